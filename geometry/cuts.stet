@@ -1,0 +1,101 @@
+// Cutting a shape in half.
+import ./shapes { Shape }
+
+// A box is cut across an axis, and a simplex through the middle of the edge between two vertices.
+pub type Direction = axis(Size) | edge(Size, Size)
+
+// A shape that spans fewer floats than this isn't cut, since its halves' samples would round onto
+// their boundaries, where a function may be singular.
+const least_span = 4096.0
+
+pub fn directions(shape: Shape) -> List<Direction> {
+  var all = List<Direction>()
+  match shape {
+    :box(sides) => for axis in 0..sides.size { all.push(:axis(axis)) }
+    :simplex(vertices) => for to in 0..vertices.size {
+      for from in 0..to { all.push(:edge(from, to)) }
+    }
+  }
+
+  all
+}
+
+// Returns the position of an edge among a simplex's directions.
+pub fn edge_number(a: Size, b: Size) -> Int {
+  require a != b
+
+  to = max(a, b)
+  to * (to - 1) / 2 + min(a, b)
+}
+
+pub fn can_cut(shape: Shape, direction: Direction) -> Bool {
+  match (shape, direction) {
+    (:box(sides), :axis(axis)) => are_apart(sides[axis].low, sides[axis].high)
+    (:simplex(vertices), :edge(from, to)) => {
+      for axis, x in vertices[from] {
+        if are_apart(x, vertices[to][axis]) { return true }
+      }
+
+      false
+    }
+    else => panic("the direction is one of the shape's")
+  }
+}
+
+fn are_apart(a: F64, b: F64) -> Bool {
+  spacing = max(max(a.abs(), b.abs()) * F64.epsilon(), F64.smallest_normal())
+  (a - b).abs() >= least_span * spacing
+}
+
+// Returns the shape's length in a direction, with each axis measured in its own unit.
+pub fn length(shape: Shape, direction: Direction, units: [F64]) -> F64 {
+  match (shape, direction) {
+    (:box(sides), :axis(axis)) => (sides[axis].high - sides[axis].low) / units[axis]
+    (:simplex(vertices), :edge(from, to)) => {
+      var squares = 0.0
+      for axis, unit in units {
+        step = (vertices[to][axis] - vertices[from][axis]) / unit
+        squares += step * step
+      }
+
+      squares.sqrt()
+    }
+    else => panic("the direction is one of the shape's")
+  }
+}
+
+// One side of a cut, with the fraction of the whole shape's volume that it has.
+pub data Half { shape: Shape, share: F64 }
+
+pub fn halves(shape: Shape, direction: Direction) -> (Half, Half) {
+  match (shape, direction) {
+    (:box(sides), :axis(axis)) => {
+      side = sides[axis]
+      middle = midpoint(side.low, side.high)
+      var lower = copy sides, upper = copy sides
+      lower[axis].high = middle
+      upper[axis].low = middle
+
+      // The midpoint is rounded, so the shares of a narrow box can differ.
+      width = side.high - side.low
+      (
+        Half { shape: :box(lower), share: (middle - side.low) / width },
+        Half { shape: :box(upper), share: (side.high - middle) / width },
+      )
+    }
+    (:simplex(vertices), :edge(from, to)) => {
+      middle = List.filled_by(vertices[from].size, axis => {
+        midpoint(vertices[from][axis], vertices[to][axis])
+      })
+
+      var lower = copy vertices, upper = copy vertices
+      lower[to] = middle
+      upper[from] = middle
+      (Half { shape: :simplex(lower), share: 0.5 }, Half { shape: :simplex(upper), share: 0.5 })
+    }
+    else => panic("the direction is one of the shape's")
+  }
+}
+
+// Unlike (a + b) / 2, this can't overflow within a shape whose widths are finite.
+fn midpoint(a: F64, b: F64) -> F64 { a + (b - a) / 2.0 }
