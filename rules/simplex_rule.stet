@@ -1,0 +1,80 @@
+// Grundmann and Möller's pair of rules for a simplex, which are exact for polynomials of degrees 9
+// and 7. See "Invariant integration formulas for the n-simplex by combinatorial methods" (1978).
+//
+// The points come in levels 0 to 4. For a point of level t, pick t vertices, with repeats allowed.
+// The point is a weighted mean of the vertices, where each counts once, and twice more for each
+// time that it was picked. Level 4 has five evenly spaced points alongside each edge, which give
+// that edge's fourth difference at no extra cost.
+import ../geometry/cuts { edge_number }
+import ./tally { Tally, Weights }
+
+const top_level = 4
+
+pub fn point_count(n: Size) -> Int { (n + 2) * (n + 3) * (n + 4) * (n + 5) / 24 }
+
+pub fn apply<E>(vertices: [List<F64>], outputs: Size, f: fn([F64], edit [F64]) fails E) -> Tally
+    fails E {
+  n = vertices.size - 1
+  var point = sum_of(vertices, 1.0 / F64(n + 1))
+  var tally = Tally.new(outputs, n * (n + 1) / 2, point, weights_of(n, 0), f)
+  for level in 1..=top_level {
+    weights = weights_of(n, level)
+    share = 1.0 / F64(n + 1 + 2 * level)
+    base = sum_of(vertices, share)
+    var picks = [0; top_level]
+    loop {
+      point.copy_from(base)
+      for pick in picks[..level] {
+        for axis, x in vertices[pick] { point[axis] += 2.0 * share * x }
+      }
+
+      tally.sample(point, weights, f)
+      if level == top_level { add_to_edges(edit tally, picks, n) }
+      if not advance(edit picks[..level], n) { break }
+    }
+  }
+
+  tally
+}
+
+// Adds up the same share of each vertex.
+fn sum_of(vertices: [List<F64>], share: F64) -> List<F64> {
+  List.filled_by(vertices.size - 1, axis => vertices.sum(vertex => share * vertex[axis]))
+}
+
+// Moves to the next sorted choice of vertices from 0..=last, or returns false if there's none.
+fn advance(edit picks: [Int], last: Int) -> Bool {
+  at = picks.find_last_where(pick => pick < last) else return false
+  picks[at..].fill(picks[at] + 1)
+  true
+}
+
+fn weights_of(n: Size, level: Int) -> Weights {
+  Weights { fine: weight(n, top_level, level), coarse: weight(n, top_level - 1, level) }
+}
+
+// Returns a point's weight in the rule that has levels up to `top`, whose degree is 2 * top + 1.
+fn weight(n: Size, top: Int, level: Int) -> F64 {
+  if level > top { return 0.0 }
+
+  degree = 2 * top + 1
+  below_top = top - level
+  var divisor = F64(1 << (2 * top))
+  for k in 1..=below_top { divisor *= -F64(k) }
+  for k in 1..=degree - below_top { divisor *= F64(n + k) }
+  F64(n + 1 + 2 * level).powi(degree) / divisor
+}
+
+// Adds the latest sample to the fourth difference of each edge that it's alongside. Those are the
+// edges whose ends are its only picks.
+fn add_to_edges(edit tally: Tally, picks: [Int; top_level], n: Size) {
+  (first, last) = (picks[0], picks[top_level - 1])
+  if first == last {
+    for other in 0..=n {
+      if other != first { tally.add_to_difference(edge_number(first, other), 1.0) }
+    }
+  } else if picks.all(pick => pick == first or pick == last) {
+    is_midway = picks[1] != picks[2]
+    tally.add_to_difference(edge_number(first, last), if is_midway { 6.0 } else { -4.0 })
+  }
+}

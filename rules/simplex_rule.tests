@@ -1,0 +1,60 @@
+import ./monomials
+
+// The origin, and the point at 1 on each axis.
+fn unit_simplex(n: Int) -> List<List<F64>> {
+  List.filled_by(n + 1, vertex => List.filled_by(n, axis => F64(Int(axis + 1 == vertex))))
+}
+
+fn factorial(n: Int) -> F64 {
+  if n <= 1 { 1.0 } else { F64(n) * factorial(n - 1) }
+}
+
+// This is Dirichlet's formula.
+fn exact_mean(powers: [Int]) -> F64 {
+  var mean = factorial(powers.size) / factorial(powers.size + powers.sum())
+  for power in powers { mean *= factorial(power) }
+  mean
+}
+
+test "the finer rule is exact to degree 9, and the coarser one to degree 7" {
+  n = each(1..=4)
+  all = monomials.all_up_to(n, 9)
+  tally = apply(unit_simplex(n), all.size, (point, edit out) => {
+    for k, powers in all { out[k] = monomials.value(powers, point) }
+  })
+
+  for k, powers in all {
+    exact = exact_mean(powers)
+    expect tally.mean(k).is_near(exact, 1e-12 * exact)
+    if powers.sum() <= 7 { expect tally.disagreement(k) < 1e-12 * exact }
+    if powers.has(8) { expect tally.disagreement(k) > 1e-5 * exact }
+  }
+}
+
+test "the mean of a linear function is its value at the centroid, wherever the simplex is" {
+  tally =
+    apply([[3.0, -1.0], [10.0, 2.0], [5.0, 8.0]], 2, (point, edit out) => out.copy_from(point))
+  expect tally.mean(0).is_near(6.0, 1e-13) and tally.mean(1).is_near(3.0, 1e-13)
+}
+
+test "it samples as many points as it says, all inside the simplex" {
+  n = each(1..=8)
+  var count = 0
+  _ = apply(unit_simplex(n), 0, (point, edit _) => {
+    count += 1
+    expect point.all(x => x > 0.0) and point.sum() < 1.0
+  })
+
+  expect count == point_count(n)
+}
+
+test "an edge is rough only if the output is more than a cubic along it" {
+  tally =
+    apply(unit_simplex(3), 1, (p, edit out) => { out[0] = 100.0 * p[0].powi(3) + p[1].powi(4) })
+
+  // Vertex 2 is the only one that's off the plane where p[1] is 0.
+  to = each(1..=3)
+  for from in 0..to {
+    expect (tally.roughness(0, edge_number(from, to)) > 1e-10) == (from == 2 or to == 2)
+  }
+}
