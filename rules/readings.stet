@@ -1,0 +1,78 @@
+// Turns a cell's samples into an estimate for each output, and the cut that would improve it most.
+import ../geometry/cuts { Direction }
+import ../geometry/shapes { Shape }
+import ./box_rule
+import ./simplex_rule
+import ./tally { Tally }
+
+// The rounding error that's assumed in a sum, relative to the size of its terms. It allows for a
+// few roundings in the user's function too.
+const noise = 8.0 * F64.epsilon()
+
+// What the rules found for one output in one cell.
+pub data Reading {
+  value: F64,
+  error: F64,
+  magnitude: F64,   // This is what the value would be if no terms canceled.
+  cut: Direction?,  // This is none if floats are too coarse for a cut to help.
+}
+
+// Returns how many times `measure` calls its function.
+pub fn cost(shape: Shape) -> Int {
+  match shape {
+    :box(sides) => box_rule.point_count(sides.size)
+    :simplex(_) => simplex_rule.point_count(shape.dimension())
+  }
+}
+
+// Returns a reading for each output. `units` has the length along each axis that counts as 1.
+pub fn measure<E>(
+  shape: Shape,
+  volume: F64,
+  units: [F64],
+  outputs: Size,
+  f: fn([F64], edit [F64]) fails E,
+) -> List<Reading> fails E {
+  tally = match shape {
+    :box(sides) => box_rule.apply(sides, outputs, f)
+    :simplex(vertices) => simplex_rule.apply(vertices, outputs, f)
+  }
+
+  directions = cuts.directions(shape)
+  List.filled_by(outputs, output => {
+    rounding = noise * tally.magnitude(output)
+    error = max(tally.disagreement(output), rounding)
+
+    // A half's volume would lose digits if it were subnormal.
+    can_improve = error > rounding and volume >= 4.0 * F64.smallest_normal()
+    Reading {
+      value: volume * tally.mean(output),
+      error: volume * error,
+      magnitude: volume * tally.magnitude(output),
+      cut: if can_improve { best_cut(shape, directions, units, tally, output) } else { none },
+    }
+  })
+}
+
+fn best_cut(
+  shape: Shape,
+  directions: [Direction],
+  units: [F64],
+  tally: Tally,
+  output: Size,
+) -> Direction? {
+  var roughest = 0
+  for at in 1..directions.size {
+    if tally.roughness(output, at) > tally.roughness(output, roughest) { roughest = at }
+  }
+
+  if tally.roughness(output, roughest) >= tally.disagreement(output) {
+    return if cuts.can_cut(shape, directions[roughest]) { directions[roughest] } else { none }
+  }
+
+  // No direction accounts for the error, so it lies off the lines that the differences are taken
+  // along. Following them anyway could slice one axis forever, and never reach it.
+  directions
+    .filter(direction => cuts.can_cut(shape, direction))
+    .max_by(direction => cuts.length(shape, direction, units))
+}

@@ -1,0 +1,50 @@
+import ../geometry/shapes { Interval }
+
+fn box(sides: [(F64, F64)]) -> Shape { :box(sides.map(((low, high)) => Interval { low, high })) }
+
+fn reading_of(shape: Shape, units: [F64], f: fn([F64]) -> F64) -> Reading {
+  volume = shape.volume() else panic("the shape isn't flat")
+  measure(shape, volume, units, 1, (point, edit out) => { out[0] = f(point) })[0]
+}
+
+test "a constant comes out exactly, with only rounding for its error, and needs no cut" {
+  shape = each(box([(0.0, 2.0), (0.0, 3.0)]), Shape.simplex([[0.0, 0.0], [4.0, 0.0], [0.0, 3.0]]))
+  reading = reading_of(shape, [1.0, 1.0], _ => 0.1)
+  expect reading.value == 6.0 * 0.1
+  expect 0.0 < reading.error < 1e-13
+  expect reading.cut is none
+}
+
+test "each output has its own roughest axis, even if that's the shortest" {
+  shape = box([(0.0, 4.0), (0.0, 1.0)])
+  readings = measure(shape, 4.0, [1.0, 1.0], 2, (p, edit out) => {
+    out[0] = p[0].exp() + p[1].exp()
+    out[1] = p[0] + (5.0 * p[1]).exp()
+  })
+
+  expect readings[0].cut == :axis(0) and readings[1].cut == :axis(1)
+  exact = 4.0.expm1() + 4.0 * 1.0.expm1()
+  expect readings[0].value.is_near(exact, readings[0].error) and readings[0].error < 0.1
+}
+
+test "a simplex is cut through its roughest edge, even if that's the shortest" {
+  shape = Shape.simplex([[0.0, 9.0], [-1.0, 0.0], [1.0, 0.0]])
+  expect reading_of(shape, [1.0, 1.0], p => (3.0 * p[0]).cosh()).cut == :edge(1, 2)
+}
+
+test "if no axis accounts for the error, the cut is across the longest in its own units" {
+  shape = box([(-8.0, 8.0), (-1.0, 1.0), (-1.0, 1.0)])
+  reading = reading_of(shape, [64.0, 4.0, 2.0], p => (p[0] / 100.0).exp() + (p[1] * p[2]).powi(4))
+  expect reading.cut == :axis(2)
+}
+
+test "there's no cut if the rough axis is too narrow for one" {
+  shape = box([(1.0, 1.0 + 1e-13), (0.0, 1.0)])
+  reading = reading_of(shape, [1.0, 1.0], p => F64(Int(p[0] > 1.0 + 3e-14)))
+  expect reading.cut is none and reading.error > 1e-15
+}
+
+test "there's no cut if a half's volume would be subnormal" {
+  shape = box([(0.0, 2e-154), (0.0, 2e-154)])
+  expect reading_of(shape, [1.0, 1.0], p => (p[0] * 1e154).exp()).cut is none
+}
