@@ -13,6 +13,7 @@ pub type Shape = box(List<Interval>) | simplex(List<List<F64>>)
 pub type Flaw =
   | no_dimensions
   | too_many_dimensions
+  | other_dimension
   | wrong_vertex_count
   | not_finite
   | reversed
@@ -23,6 +24,7 @@ Flaw is Shown {
     match self {
       :no_dimensions => "it has no dimensions"
       :too_many_dimensions => "a box can have at most {max_box_dimension} dimensions"
+      :other_dimension => "its number of dimensions isn't the first part's"
       :wrong_vertex_count => "a simplex needs n + 1 vertices that each have n coordinates"
       :not_finite => "a coordinate isn't finite"
       :reversed => "an interval's low end is above its high end"

@@ -1,0 +1,44 @@
+// The user's labeled parts, checked and measured.
+import ./geometry/shapes { Flaw, Interval, Shape }
+
+// Several parts may have the same label, as the cells of one material in a mesh would.
+pub data Part { label: Text, shape: Shape }
+
+// Makes a box from the (low, high) ends of each axis.
+pub fn Part.box(take label: Text, sides: [(F64, F64)]) -> Part {
+  Part { label, shape: :box(sides.map(((low, high)) => Interval { low, high })) }
+}
+
+// Makes a segment, a triangle, a tetrahedron or one of their kin, from its vertices in any order.
+pub fn Part.simplex(take label: Text, take vertices: List<List<F64>>) -> Part {
+  Part { label, shape: :simplex(vertices) }
+}
+
+// The first part that was refused. `index` is its position among the parts.
+pub data BadPart { index: Int, label: Text, flaw: Flaw }
+
+BadPart is Shown {
+  fn text(self) -> Text { "can't integrate over part {@index} ({@label}): {@flaw}" }
+}
+
+// A part that isn't flat. `widths` has its extent along each axis.
+pub data Solid { part: Size, volume: F64, widths: List<F64> }
+
+pub type Domain { pub readonly parts: List<Part>, pub readonly solids: List<Solid> }
+
+pub fn Domain.new(take parts: List<Part>) -> Domain fails BadPart {
+  var solids = List<Solid>()
+  for index, part in parts {
+    shape = part.shape
+    if shape.flaw() is some(flaw) { fail BadPart { index, label: part.label, flaw } }
+    if shape.dimension() != parts[0].shape.dimension() {
+      fail BadPart { index, label: part.label, flaw: :other_dimension }
+    }
+
+    if shape.is_flat() { continue }
+    volume = shape.volume() else fail BadPart { index, label: part.label, flaw: :size_out_of_range }
+    solids.push(Solid { part: index, volume, widths: shape.widths() })
+  }
+
+  Domain { parts, solids }
+}
