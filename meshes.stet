@@ -1,0 +1,103 @@
+// The cells that the parts have been split into so far, and the choice of which to split next.
+//
+// Nothing here sees a tolerance or a budget. That's why a run that's stopped and resumed makes the
+// same splits as one that isn't, so keep them out.
+import ./geometry/cuts { Direction }
+import ./geometry/shapes { Shape }
+import ./ledgers { Ledger, Standing }
+import ./rules/readings { Reading }
+
+// `solid` is a position among the domain's solids, and `depth` counts the cuts that made the cell.
+pub data Cell { solid: Size, shape: Shape, volume: F64, depth: Size, readings: List<Reading> }
+
+// A cell, by its position, and how to cut it.
+pub data Split { cell: Size, direction: Direction }
+
+// When a cell is split, its candidates stay in the queues, and the depth shows that they're stale.
+type Candidate { error: F64, cell: Size, depth: Size }
+
+// A queue has the cells that a cut could improve for its output, and never starts with a stale one.
+type Output { ledger: Ledger, queue: Heap<Candidate> }
+
+pub type Mesh {
+  pub readonly cells: List<Cell>,
+  pub readonly splits: Size,
+  pub readonly standings: List<Standing>,
+  outputs: List<Output>,
+}
+
+pub fn Mesh.new(outputs: Size) -> Mesh {
+  Mesh {
+    cells: [],
+    splits: 0,
+    standings: List.filled(outputs, Standing {}),
+    outputs: List.filled_by(outputs, _ => Output { ledger: Ledger.new(), queue: Heap() }),
+  }
+}
+
+pub fn Mesh.add(edit self, take cell: Cell) {
+  enter(edit @outputs, cell, @cells.size)
+  @cells.push(cell)
+  @catch_up()
+}
+
+// Replaces a cell with its two halves.
+pub fn Mesh.split(edit self, at: Size, take lower: Cell, take upper: Cell) {
+  require at < @cells.size
+
+  for k, edit output in @outputs { output.ledger.remove(@cells[at].readings[k]) }
+  enter(edit @outputs, lower, at)
+  enter(edit @outputs, upper, @cells.size)
+  @cells[at] = lower
+  @cells.push(upper)
+  @splits += 1
+  @catch_up()
+}
+
+fn enter(edit outputs: [Output], cell: Cell, at: Size) {
+  for k, edit output in outputs {
+    reading = cell.readings[k]
+    output.ledger.add(reading)
+    if reading.cut is not none {
+      output.queue.push(Candidate { error: reading.error, cell: at, depth: cell.depth }, is_before)
+    }
+  }
+}
+
+fn is_before(a: Candidate, b: Candidate) -> Bool {
+  a.error > b.error or (a.error == b.error and a.cell < b.cell)
+}
+
+fn Mesh.catch_up(edit self) {
+  for k, edit output in @outputs {
+    @standings[k] = output.ledger.standing()
+    while output.queue.peek() is some(first) and first.depth != @cells[first.cell].depth {
+      decreases output.queue.size
+
+      output.queue.pop(is_before)
+    }
+  }
+}
+
+// Returns the cell that's least certain for the output whose turn it is, and that output's roughest
+// direction there. Returns none if no output can improve.
+pub fn Mesh.next_split(self) -> Split? {
+  output = try output_in_turn(@standings, @splits)
+  first = @outputs[output].queue.peek() else panic("an output that can improve has a candidate")
+  direction = @cells[first.cell].readings[output].cut else panic("a candidate has a cut")
+  Split { cell: first.cell, direction }
+}
+
+// Every other turn goes to the output with the worst relative error, so that many easy outputs
+// can't slow a hard one much. The rest go round, so that a hard output with a loose tolerance can't
+// starve an easy one with a tight tolerance.
+fn output_in_turn(standings: [Standing], turn: Size) -> Size? {
+  var open = List<Size>()
+  for output, standing in standings {
+    if standing.can_improve() { open.push(output) }
+  }
+
+  if open.is_empty() { return none }
+  if turn % 2 == 1 { return open[turn / 2 % open.size] }
+  open.max_by(output => standings[output].relative_error())
+}

@@ -1,0 +1,39 @@
+import ./ledgers { Estimate }
+
+// Output k's cut is across axis k, so a split shows whose turn it was. An error of 0 has no cut.
+fn cell(depth: Size, errors: [F64]) -> Cell {
+  readings = List.filled_by(errors.size, k => {
+    cut: Direction? = if errors[k] > 0.0 { :axis(k) } else { none }
+    Reading { value: 1.0, error: errors[k], magnitude: 1.0, cut }
+  })
+
+  Cell { solid: 0, shape: :box([]), volume: 1.0, depth, readings }
+}
+
+test "the cell with the largest error is next, and a tie goes to the earlier one" {
+  var mesh = Mesh.new(1)
+  expect mesh.next_split() is none
+  for error in [1.0, 4.0, 4.0] { mesh.add(cell(0, [error])) }
+  expect mesh.next_split()?.cell == 1
+
+  mesh.split(1, cell(1, [0.5]), cell(1, [2.0]))
+  expect mesh.standings[0].estimate == Estimate { value: 4.0, error: 7.5 }
+  expect mesh.next_split()?.cell == 2
+
+  mesh.split(2, cell(1, [0.0]), cell(1, [0.0]))
+  expect mesh.next_split()?.cell == 3
+}
+
+test "a cell that one output split is no longer another's candidate" {
+  var mesh = Mesh.new(2)
+  mesh.add(cell(0, [9.0, 1.0]))
+  mesh.add(cell(0, [2.0, 0.0]))
+  mesh.split(0, cell(1, [1.0, 0.0]), cell(1, [0.0, 0.0]))
+  expect mesh.next_split() == Split { cell: 1, direction: :axis(0) }
+}
+
+test "the worst output has every other turn, and those that can improve share the rest" {
+  var mesh = Mesh.new(4)
+  mesh.add(cell(0, [1e-9, 0.0, 0.5, 1e-3]))
+  expect List.filled_by(8, turn => output_in_turn(mesh.standings, turn)) == [2, 0, 2, 2, 2, 3, 2, 0]
+}
