@@ -41,6 +41,10 @@ pub fn Ledger.standing(self) -> Standing {
   }
 }
 
+pub fn Standing.is_finite(self) -> Bool {
+  @estimate.value.is_finite() and @estimate.error.is_finite() and @magnitude.is_finite()
+}
+
 // Returns false once at least half of the error is beyond the reach of floats.
 pub fn Standing.can_improve(self) -> Bool { @reducible_error > @estimate.error / 2.0 }
 

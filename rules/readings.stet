@@ -17,6 +17,10 @@ pub data Reading {
   cut: Direction?,  // This is none if floats are too coarse for a cut to help.
 }
 
+pub fn Reading.is_finite(self) -> Bool {
+  @value.is_finite() and @error.is_finite() and @magnitude.is_finite()
+}
+
 // Returns how many times `measure` calls its function.
 pub fn cost(shape: Shape) -> Int {
   match shape {

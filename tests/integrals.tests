@@ -1,0 +1,87 @@
+// Integrals whose values are known.
+import cubature { Estimate, Part, integrate }
+import math { pi }
+import ./fixtures { absolute, covers, relative, unit_box, unit_simplex }
+
+test "a Gaussian over a box" {
+  n = each(1..=4)
+  report = integrate([unit_box(n)], [relative(1e-7)], (p, edit out) => {
+    out[0] = (-p.sum(x => x * x)).exp()
+  })
+
+  total = report.totals[0]
+  expect covers(total, (pi.sqrt() / 2.0 * 1.0.erf()).powi(n))
+  expect total.error <= 1e-7 * total.value
+}
+
+test "a peak at the corner of a simplex" {
+  n = each(1..=4)
+  report = integrate([unit_simplex(n)], [relative(1e-7)], (p, edit out) => {
+    out[0] = (1.0 + 3.0 * p.sum()).powi(-n - 1)
+  })
+
+  total = report.totals[0]
+  expect covers(total, 1.0 / 4.0.powi(n) / [1.0, 1.0, 2.0, 6.0, 24.0][n])
+  expect total.error <= 1e-7 * total.value
+}
+
+test "the mass and moments of a house, by part" {
+  parts = [
+    Part.box("wall", [(0.0, 2.0), (0.0, 1.0)]),
+    Part.simplex("roof", [[0.0, 1.0], [2.0, 1.0], [1.0, 4.0]]),
+  ]
+
+  report = integrate(parts, List.filled(3, relative(1e-12)), (p, edit out) => {
+    out.copy_from([1.0, p[0], p[1]])
+  })
+
+  for output, (wall, roof) in [(2.0, 3.0), (2.0, 3.0), (1.0, 6.0)] {
+    expect covers(report.parts[0].totals[output], wall)
+    expect covers(report.parts[1].totals[output], roof)
+    expect covers(report.totals[output], wall + roof)
+  }
+
+  expect report.splits == 0
+}
+
+test "each output meets its own tolerance, whatever its scale" {
+  tolerances = [relative(1e-3), relative(1e-11), absolute(1e-9)]
+  report = integrate([unit_box(2)], tolerances, (p, edit out) => {
+    out[0] = 1e30 * p[0].sqrt()
+    out[1] = 1e-30 * (5.0 * p[1]).exp()
+    out[2] = (2.0 * pi * p[0]).cos()
+  })
+
+  [huge, tiny, zero] = report.totals else panic("there are three outputs")
+  expect covers(huge, 2e30 / 3.0) and huge.error <= 1e-3 * huge.value
+  expect covers(tiny, 1e-30 * 5.0.expm1() / 5.0) and tiny.error <= 1e-11 * tiny.value
+  expect covers(zero, 0.0) and zero.error <= 1e-9
+}
+
+test "a singularity on the boundary is never sampled" {
+  report = integrate([unit_box(2)], [relative(1e-9)], (p, edit out) => { out[0] = p[0].ln() })
+  expect covers(report.totals[0], -1.0)
+}
+
+test "flat parts are reported, and never sampled" {
+  parts = [
+    Part.box("wire", [(5.0, 6.0), (5.0, 5.0)]),
+    unit_box(2),
+    Part.simplex("crease", [[5.0, 0.1], [5.1, 0.2], [5.2, 0.3]]),
+  ]
+
+  report = integrate(parts, [relative(1e-9)], (p, edit out) => {
+    expect p[0] < 1.0
+    out[0] = p[0].exp()
+  })
+
+  expect report.flat_labels() == ["wire", "crease"]
+  expect report.parts.map(part => part.cell_count) == [0, report.splits + 1, 0]
+  expect report.totals == report.parts[1].totals
+}
+
+test "a domain with no volume integrates to exactly 0" {
+  parts = List.filled(each(0, 1), Part.box("dot", [(1.0, 1.0)]))
+  report = integrate(parts, [relative(0.0)], (_, edit _) => {}, 0)
+  expect report.totals == [Estimate { value: 0.0, error: 0.0 }] and report.evaluations == 0
+}
