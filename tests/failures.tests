@@ -1,0 +1,102 @@
+// Runs that can't succeed say why, and keep what they found.
+import cubature { BadPart, Integration, Part, Problem, Tolerance, integrate }
+import ./fixtures { absolute, covers, relative, unit_box, unit_simplex }
+
+fn exponential(point: [F64], edit out: [F64]) { out.fill(point.sum().exp()) }
+
+test "a bad part or tolerance is refused before anything is sampled" {
+  backward = Part.box("backward", [(1.0, 0.0)])
+  expect integrate([backward], [relative(0.1)], exponential) fails BadPart {
+    index: 0,
+    flaw: :reversed,
+    ..,
+  }
+
+  var run = Integration.new([unit_box(1)], 2)
+  expect run.refine([relative(0.1)], exponential) fails Problem.wrong_tolerance_count(1, 2)
+  bad = each(relative(-0.1), absolute(-0.1), relative(F64.nan()), absolute(F64.nan()))
+  expect run.refine([relative(0.1), bad], exponential) fails Problem.bad_tolerance(1)
+  expect run.evaluations == 0
+}
+
+test "the function is called no more than is allowed, and each call is counted" (limit: u16) {
+  var run = Integration.new([unit_box(2), unit_simplex(2)], 1), calls = 0
+  expect run.refine([relative(1e-13)], (p, edit out) => {
+    calls += 1
+    out[0] = p.sum().sqrt().sqrt() * (300.0 * p[0] * p[1]).sin()
+  }, limit) fails Problem.out_of_evaluations(_)
+
+  expect calls == run.evaluations and calls == run.report().evaluations
+  expect Int(limit) - 100 < calls <= limit
+}
+
+test "a box whose rule is beyond the budget isn't started" {
+  var run = Integration.new([unit_box(60)], 1)
+  expect run.refine([relative(0.1)], exponential) fails Problem.out_of_evaluations(10_000_000)
+  expect run.evaluations == 0 and run.report().totals[0].error == F64.infinity()
+}
+
+test "a value that isn't finite is reported with its place" {
+  bad = each(F64.nan(), F64.infinity(), -F64.infinity())
+  parts = [unit_box(1), Part.box("far", [(2.0, 4.0)])]
+  var run = Integration.new(parts, 2), problem: Problem? = none
+  _ = run.refine([relative(0.1), relative(0.1)], (p, edit out) => {
+    out.copy_from([1.0, if p[0] > 2.0 { bad } else { 1.0 }])
+  }) catch e {
+    problem = e
+  }
+
+  expect problem == :not_finite(1, "far", [3.0])
+}
+
+test "an output that's only sometimes set is reported" {
+  expect integrate([unit_box(1)], [relative(0.1)], (p, edit out) => {
+    if p[0] < 0.6 { out[0] = 1.0 }
+  }) fails Problem.not_finite(0, "box", _)
+}
+
+test "an integral that overflows, in one cell or only in total, is no success" {
+  anything = Tolerance { absolute: F64.infinity(), relative: 1.0 }
+  parts = each(
+    List.filled(1, Part.box("long", [(0.0, 1e9)])),
+    List.filled(300, Part.box("short", [(0.0, 1e6)])),
+  )
+  expect integrate(parts, [anything], (_, edit out) => out.fill(1e300)) fails Problem.overflow(0)
+}
+
+test "a tolerance below rounding fails, with the best answer that floats allow" {
+  var run = Integration.new([each(unit_box(2), unit_simplex(2))], 1)
+  expect run.refine([relative(0.0)], exponential) fails Problem.precision_limit(0)
+
+  report = run.report()
+  exact = if report.parts[0].label == "box" { 1.0.expm1().powi(2) } else { 1.0 }
+  expect covers(report.totals[0], exact) and report.totals[0].error < 1e-13
+}
+
+test "an output that's stuck doesn't keep another from its tolerance" {
+  var run = Integration.new([Part.box("both sides", [(-1.0, 1.0)])], 2)
+  expect run.refine([relative(1e-6), relative(1e-10)], (p, edit out) => {
+    out.copy_from([p[0], (9.0 * p[0]).exp()])
+  }) fails Problem.precision_limit(0)
+
+  expect relative(1e-10).is_met_by(run.report().totals[1])
+}
+
+test "an integral that diverges is no success" {
+  pole = each(0.0, 1.0)
+  expect integrate([unit_box(1)], [relative(1e-4)], (p, edit out) => {
+    out[0] = 1.0 / (p[0] - pole).abs()
+  }) fails Problem.precision_limit(0)
+}
+
+test "each problem has a message" {
+  expect "{Problem.wrong_tolerance_count(1, 2)}"
+    == "expected a tolerance for each of 2 outputs, but got 1"
+  expect "{Problem.bad_tolerance(1)}" == "output 1's tolerance is negative or NaN"
+  expect "{Problem.out_of_evaluations(9)}"
+    == "the tolerances weren't met within max_evaluations (9)"
+  expect "{Problem.precision_limit(1)}" == "rounding keeps output 1 from meeting its tolerance"
+  expect "{Problem.overflow(1)}" == "output 1's integral is too large for an F64"
+  expect "{Problem.not_finite(1, "lid", [0.5, 2.0])}"
+    == "output 1 wasn't set to a finite number at [0.5, 2], in lid"
+}
