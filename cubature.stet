@@ -78,6 +78,9 @@ pub fn integrate<E>(
   integration.refine(tolerances, f, max_evaluations)
 }
 
+// A piece of a part. `part` is that part's position among those that were given.
+pub data Cell { part: Size, shape: Shape, volume: F64, estimates: List<Estimate> }
+
 // A run that can be stopped and resumed. `evaluations` counts the calls of the user's function.
 pub type Integration { domain: Domain, mesh: Mesh, pub readonly evaluations: Size }
 
@@ -117,6 +120,19 @@ pub fn Integration.refine<E>(
 // Returns the answer so far, whether or not it meets any tolerance. While a part is still to be
 // sampled, its errors and the overall ones are infinite.
 pub fn Integration.report(self) -> Report { reports.report_of(@domain, @mesh, @evaluations) }
+
+// Returns the cells that the parts have been split into so far.
+pub fn Integration.cells(self) -> List<Cell> {
+  @mesh.cells.map(cell => Cell {
+    part: @domain.solids[cell.solid].part,
+    shape: cell.shape,
+    volume: cell.volume,
+    estimates: cell.readings.map(reading => Estimate {
+      value: reading.value,
+      error: reading.error,
+    }),
+  })
+}
 
 fn check(tolerances: [Tolerance], outputs: Size) fails Problem {
   if tolerances.size != outputs { fail :wrong_tolerance_count(tolerances.size, outputs) }
