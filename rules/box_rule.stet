@@ -1,15 +1,52 @@
 // Genz and Malik's pair of rules for a box, which are exact for polynomials of degrees 7 and 5.
 // See "An adaptive algorithm for numerical integration over an N-dimensional rectangular region"
 // (1980).
+//
+// There are also probes beside each face and each corner. A probe's surprise is how far it is from
+// the polynomial of degree 5 that the rules' points predict.
 import ../geometry/shapes { Interval }
-import ./tally { Tally, Weights }
+import ./tally { Tally, Verdict, Weights, probe_margin, probe_weights }
 
 // These are distances from the center, where a face is at 1.
 const inner = F64(9.0 / 70.0).sqrt()
 const outer = F64(9.0 / 10.0).sqrt()
 const corner = F64(9.0 / 19.0).sqrt()
+const probe = 1.0 - 2.0 * probe_margin
 
-pub fn point_count(n: Size) -> Int { 1 + 4 * n + 2 * n * (n - 1) + (1 << n) }
+// How much the inner and outer points on an axis count in predicting the probes on it.
+const inner_forecast = forecast(inner, outer)
+const outer_forecast = forecast(outer, inner)
+
+// How a term in x^2 * y^2 grows from the outer points to the probes.
+const plane_forecast = (probe / outer).powi(4)
+
+// This is Lagrange's formula, in the squares of the distances, through the center and two points.
+fn forecast(point: F64, other: F64) -> F64 {
+  (probe / point).powi(2) * (probe * probe - other * other) / (point * point - other * other)
+}
+
+// How much the surprises count as error. These were chosen with bench/accuracy.stet.
+const face_factor = 0.25
+const corner_factor = 0.02
+
+// The tally's first n rows are the axes' fourth differences, and the surprises follow.
+fn face_row(n: Size, axis: Size) -> Size { n + axis }
+fn corner_row(n: Size) -> Size { 2 * n }
+
+pub fn point_count(n: Size) -> Int { 1 + 6 * n + 2 * n * (n - 1) + (2 << n) }
+
+pub fn verdict(tally: Tally, n: Size, output: Size) -> Verdict {
+  var verdict = Verdict { error: tally.disagreement(output) }, at_faces = 0.0
+  for axis in 0..n {
+    surprise = tally.difference(output, face_row(n, axis)).abs()
+    verdict.consider(axis, tally.difference(output, axis).abs() + surprise)
+    at_faces += surprise
+  }
+
+  at_corners = tally.difference(output, corner_row(n)).abs()
+  verdict.error = max(verdict.error, max(face_factor * at_faces, corner_factor * at_corners))
+  verdict
+}
 
 pub fn apply<E>(sides: [Interval], outputs: Size, f: fn([F64], edit [F64]) fails E) -> Tally
     fails E {
@@ -20,7 +57,7 @@ pub fn apply<E>(sides: [Interval], outputs: Size, f: fn([F64], edit [F64]) fails
   }
 
   var point = sides.map(side => at(side, 0.0))
-  var tally = Tally.new(outputs, sides.size, point, center, f)
+  var tally = Tally.new(outputs, corner_row(sides.size) + 1, point, center, f)
   sample_axes(edit tally, edit point, sides, f)
   sample_planes(edit tally, edit point, sides, f)
   sample_corners(edit tally, edit point, sides, f)
@@ -47,16 +84,29 @@ fn sample_axes<E>(
     coarse: (265.0 - 100.0 * n) / 1458.0,
   }
 
+  // The forecast for the corners adds up those for the axes and for the planes. Each plane's is
+  // net of its two axes.
+  corners = corner_row(sides.size)
+  outer_at_corners = (outer_forecast - (n - 1.0) * plane_forecast) / 2.0
+
   for axis, side in sides {
+    faces = face_row(sides.size, axis)
     for sign in [-1.0, 1.0] {
       point[axis] = at(side, sign * inner)
       tally.sample(point, inner_weights, f)
       tally.add_to_difference(axis, 1.0)
+      tally.add_to_difference(faces, -inner_forecast)
+      tally.add_to_difference(corners, -inner_forecast / 2.0)
 
-      // This coefficient cancels the inner points' second derivative.
       point[axis] = at(side, sign * outer)
       tally.sample(point, outer_weights, f)
-      tally.add_to_difference(axis, -1.0 / 7.0)
+      tally.add_to_difference(axis, -1.0 / 7.0)  // This cancels the second derivative.
+      tally.add_to_difference(faces, -outer_forecast)
+      tally.add_to_difference(corners, -outer_at_corners)
+
+      point[axis] = at(side, sign * probe)
+      tally.sample(point, probe_weights, f)
+      tally.add_to_difference(faces, 1.0)
     }
 
     point[axis] = at(side, 0.0)
@@ -77,6 +127,7 @@ fn sample_planes<E>(
         point[first] = at(sides[first], a)
         point[second] = at(sides[second], b)
         tally.sample(point, weights, f)
+        tally.add_to_difference(corner_row(sides.size), -plane_forecast / 4.0)
       }
 
       point[first] = at(sides[first], 0.0)
@@ -86,7 +137,7 @@ fn sample_planes<E>(
   }
 }
 
-// Samples the points that are off center along every axis. Only the finer rule uses them.
+// Samples the points that are off center along every axis. The coarser rule has none of these.
 fn sample_corners<E>(
   edit tally: Tally,
   edit point: [F64],
@@ -96,10 +147,18 @@ fn sample_corners<E>(
   count = 1 << sides.size
   weights = Weights { fine: 6859.0 / 19683.0 / F64(count), coarse: 0.0 }
   for signs in 0..count {
-    for axis, side in sides {
-      point[axis] = at(side, if ((signs >> axis) & 1) == 0 { -corner } else { corner })
-    }
-
+    move_toward_corner(edit point, sides, signs, corner)
     tally.sample(point, weights, f)
+
+    move_toward_corner(edit point, sides, signs, probe)
+    tally.sample(point, probe_weights, f)
+    tally.add_to_difference(corner_row(sides.size), 1.0 / F64(count))
+  }
+}
+
+// `signs` has a bit for each axis, which is set for its high end.
+fn move_toward_corner(edit point: [F64], sides: [Interval], signs: Int, distance: F64) {
+  for axis, side in sides {
+    point[axis] = at(side, if ((signs >> axis) & 1) == 0 { -distance } else { distance })
   }
 }

@@ -3,11 +3,7 @@ import ../geometry/cuts { Direction }
 import ../geometry/shapes { Shape }
 import ./box_rule
 import ./simplex_rule
-import ./tally { Tally }
-
-// The rounding error that's assumed in a sum, relative to the size of its terms. It allows for a
-// few roundings in the user's function too.
-const noise = 8.0 * F64.epsilon()
+import ./tally { Verdict }
 
 // What the rules found for one output in one cell.
 pub data Reading {
@@ -44,34 +40,26 @@ pub fn measure<E>(
 
   directions = cuts.directions(shape)
   List.filled_by(outputs, output => {
-    rounding = noise * tally.magnitude(output)
-    error = max(tally.disagreement(output), rounding)
+    verdict = match shape {
+      :box(_) => box_rule.verdict(tally, shape.dimension(), output)
+      :simplex(_) => simplex_rule.verdict(tally, shape.dimension(), output)
+    }
 
     // A half's volume would lose digits if it were subnormal.
-    can_improve = error > rounding and volume >= 4.0 * F64.smallest_normal()
+    can_improve = verdict.error > tally.rounding(output) and volume >= 4.0 * F64.smallest_normal()
     Reading {
       value: volume * tally.mean(output),
-      error: volume * error,
+      error: volume * max(verdict.error, tally.rounding(output)),
       magnitude: volume * tally.magnitude(output),
-      cut: if can_improve { best_cut(shape, directions, units, tally, output) } else { none },
+      cut: if can_improve { best_cut(shape, directions, units, verdict) } else { none },
     }
   })
 }
 
-fn best_cut(
-  shape: Shape,
-  directions: [Direction],
-  units: [F64],
-  tally: Tally,
-  output: Size,
-) -> Direction? {
-  var roughest = 0
-  for at in 1..directions.size {
-    if tally.roughness(output, at) > tally.roughness(output, roughest) { roughest = at }
-  }
-
-  if tally.roughness(output, roughest) >= tally.disagreement(output) {
-    return if cuts.can_cut(shape, directions[roughest]) { directions[roughest] } else { none }
+fn best_cut(shape: Shape, directions: [Direction], units: [F64], verdict: Verdict) -> Direction? {
+  if verdict.roughness >= verdict.error {
+    roughest = directions[verdict.roughest]
+    return if cuts.can_cut(shape, roughest) { roughest } else { none }
   }
 
   // No direction accounts for the error, so it lies off the lines that the differences are taken

@@ -24,7 +24,7 @@ test "each output has its own roughest axis, even if that's the shortest" {
 
   expect readings[0].cut == :axis(0) and readings[1].cut == :axis(1)
   exact = 4.0.expm1() + 4.0 * 1.0.expm1()
-  expect readings[0].value.is_near(exact, readings[0].error) and readings[0].error < 0.1
+  expect readings[0].value.is_near(exact, readings[0].error) and readings[0].error < 0.15
 }
 
 test "a simplex is cut through its roughest edge, even if that's the shortest" {

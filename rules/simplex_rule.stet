@@ -6,11 +6,17 @@
 // time that it was picked. Level 4 has five evenly spaced points alongside each edge, which give
 // that edge's fourth difference at no extra cost.
 import ../geometry/cuts { edge_number }
-import ./tally { Tally, Weights }
+import ./tally { Tally, Verdict, Weights }
 
 const top_level = 4
 
 pub fn point_count(n: Size) -> Int { (n + 2) * (n + 3) * (n + 4) * (n + 5) / 24 }
+
+pub fn verdict(tally: Tally, n: Size, output: Size) -> Verdict {
+  var verdict = Verdict { error: tally.disagreement(output) }
+  for edge in 0..n * (n + 1) / 2 { verdict.consider(edge, tally.difference(output, edge).abs()) }
+  verdict
+}
 
 pub fn apply<E>(vertices: [List<F64>], outputs: Size, f: fn([F64], edit [F64]) fails E) -> Tally
     fails E {

@@ -1,7 +1,20 @@
 // Adds up the samples that a pair of rules takes from one cell.
 
+// The rounding error that's assumed in a sum, relative to the size of its terms. It allows for a
+// few roundings in the user's function too.
+const noise = 8.0 * F64.epsilon()
+
 // What a sample counts for in the finer rule and in the coarser one. A rule's weights add up to 1.
 pub data Weights { fine: F64, coarse: F64 }
+
+// A probe is a sample that's only used to check the rules. They keep well clear of a cell's
+// boundary, so without probes they'd agree on the wrong answer whenever a step or a kink lay near
+// it.
+pub const probe_weights = Weights { fine: 0.0, coarse: 0.0 }
+
+// A probe stays this fraction of the cell's size inside it, since a function may be singular on a
+// part's boundary, or have a step exactly there.
+pub const probe_margin: F64 = 1.0 / 1024.0
 
 // The rules' sums are of differences from the value at the cell's center. So a constant comes out
 // exactly, and a large offset doesn't swamp the variation.
@@ -11,13 +24,13 @@ pub type Tally {
   latest: List<F64>,
   sums: List<Sums>,
   // There's a row for each direction, with a column for each output.
-  fourth_differences: List<F64>,
+  differences: List<F64>,
 }
 
 // Starts a tally by sampling the cell's center.
 pub fn Tally.new<E>(
   outputs: Size,
-  directions: Size,
+  rows: Size,
   center: [F64],
   weights: Weights,
   f: fn([F64], edit [F64]) fails E,
@@ -25,7 +38,7 @@ pub fn Tally.new<E>(
   var latest = List.filled(outputs, 0.0)
   f(center, edit latest)
   sums = latest.map(value => Sums { center: value, magnitude: (weights.fine * value).abs() })
-  Tally { latest, sums, fourth_differences: List.filled(directions * outputs, 0.0) }
+  Tally { latest, sums, differences: List.filled(rows * outputs, 0.0) }
 }
 
 pub fn Tally.sample<E>(edit self, point: [F64], weights: Weights, f: fn([F64], edit [F64]) fails E)
@@ -40,10 +53,11 @@ pub fn Tally.sample<E>(edit self, point: [F64], weights: Weights, f: fn([F64], e
   }
 }
 
-// Makes the latest sample a term of a direction's fourth difference.
-pub fn Tally.add_to_difference(edit self, direction: Size, coefficient: F64) {
-  edit row = @fourth_differences.chunk(direction, @latest.size)
-  for output, value in @latest { row[output] += coefficient * value }
+// Makes the latest sample a term of a difference, which is a sum that's 0 for polynomials of low
+// degree. The center gets whatever coefficient makes it 0 for a constant.
+pub fn Tally.add_to_difference(edit self, row: Size, coefficient: F64) {
+  edit sums = @differences.chunk(row, @latest.size)
+  for output, value in @latest { sums[output] += coefficient * value }
 }
 
 // Returns the finer rule's estimate of an output's mean over the cell.
@@ -57,7 +71,16 @@ pub fn Tally.disagreement(self, output: Size) -> F64 {
 // Returns what the mean would be if no terms canceled, which sets the scale of its rounding.
 pub fn Tally.magnitude(self, output: Size) -> F64 { @sums[output].magnitude }
 
-// Returns how far an output is from being a cubic along a direction.
-pub fn Tally.roughness(self, output: Size, direction: Size) -> F64 {
-  @fourth_differences[direction * @latest.size + output].abs()
+// Returns the error in the mean that rounding alone would explain.
+pub fn Tally.rounding(self, output: Size) -> F64 { noise * @magnitude(output) }
+
+pub fn Tally.difference(self, output: Size, row: Size) -> F64 {
+  @differences[row * @latest.size + output]
+}
+
+// What a rule makes of one output: the error in its mean, and the direction that's most to blame.
+pub data Verdict { error: F64, roughest: Size = 0, roughness: F64 = 0.0 }
+
+pub fn Verdict.consider(edit self, direction: Size, roughness: F64) {
+  if roughness > @roughness { (@roughest, @roughness) = (direction, roughness) }
 }
