@@ -12,19 +12,41 @@ const top_level = 4
 
 pub fn point_count(n: Size) -> Int { (n + 2) * (n + 3) * (n + 4) * (n + 5) / 24 }
 
+// The tally starts with a row for each edge's fourth difference. The next two compare the rules of
+// degrees 7 and 5, and those of degrees 5 and 3.
+fn edge_count(n: Size) -> Size { n * (n + 1) / 2 }
+fn upper_gap_row(n: Size) -> Size { edge_count(n) }
+fn lower_gap_row(n: Size) -> Size { edge_count(n) + 1 }
+
 pub fn verdict(tally: Tally, n: Size, output: Size) -> Verdict {
-  var verdict = Verdict { error: tally.disagreement(output) }
-  for edge in 0..n * (n + 1) / 2 { verdict.consider(edge, tally.difference(output, edge).abs()) }
+  var verdict = Verdict { error: pair_error(tally, n, output) }
+  for edge in 0..edge_count(n) { verdict.consider(edge, tally.difference(output, edge).abs()) }
   verdict
+}
+
+// The pair can agree by luck. So their gap is only believed as far as the gaps between the rules of
+// lower degree, which use the same points, are shrinking toward it.
+fn pair_error(tally: Tally, n: Size, output: Size) -> F64 {
+  gap = tally.disagreement(output)
+  upper = tally.difference(output, upper_gap_row(n)).abs()
+  lower = tally.difference(output, lower_gap_row(n)).abs()
+
+  // Agreement down to rounding isn't luck.
+  if gap <= tally.rounding(output) { return gap }
+
+  ratio = if gap < upper < lower { max(gap / upper, upper / lower) } else { 1.0 }
+  max(gap, lower * ratio * ratio / 2.0)
 }
 
 pub fn apply<E>(vertices: [List<F64>], outputs: Size, f: fn([F64], edit [F64]) fails E) -> Tally
     fails E {
   n = vertices.size - 1
   var point = sum_of(vertices, 1.0 / F64(n + 1))
-  var tally = Tally.new(outputs, n * (n + 1) / 2, point, weights_of(n, 0), f)
+  var tally = Tally.new(outputs, lower_gap_row(n) + 1, point, weights_of(n, 0), f)
   for level in 1..=top_level {
     weights = weights_of(n, level)
+    upper_gap = weights.coarse - weight(n, top_level - 2, level)
+    lower_gap = weight(n, top_level - 2, level) - weight(n, top_level - 3, level)
     share = 1.0 / F64(n + 1 + 2 * level)
     base = sum_of(vertices, share)
     var picks = [0; top_level]
@@ -35,7 +57,13 @@ pub fn apply<E>(vertices: [List<F64>], outputs: Size, f: fn([F64], edit [F64]) f
       }
 
       tally.sample(point, weights, f)
-      if level == top_level { add_to_edges(edit tally, picks, n) }
+      if level == top_level {
+        add_to_edges(edit tally, picks, n)
+      } else {
+        tally.add_to_difference(upper_gap_row(n), upper_gap)
+        tally.add_to_difference(lower_gap_row(n), lower_gap)
+      }
+
       if not advance(edit picks[..level], n) { break }
     }
   }

@@ -26,7 +26,7 @@ test "the finer rule is exact to degree 9, and the coarser one to degree 7" {
   for k, powers in all {
     exact = exact_mean(powers)
     expect tally.mean(k).is_near(exact, 1e-12 * exact)
-    if powers.sum() <= 7 { expect tally.disagreement(k) < 1e-12 * exact }
+    if powers.sum() <= 7 { expect verdict(tally, n, k).error < 1e-12 * exact }
     if powers.has(8) { expect tally.disagreement(k) > 1e-5 * exact }
   }
 }
@@ -57,4 +57,11 @@ test "an edge is rough only if the output is more than a cubic along it" {
   for from in 0..to {
     expect (tally.difference(0, edge_number(from, to)).abs() > 1e-10) == (from == 2 or to == 2)
   }
+}
+
+test "a pair that agrees by luck isn't believed" {
+  tally = apply(unit_simplex(1), 1, (p, edit out) => { out[0] = F64(Int(p[0] < 0.27)) })
+  true_error = (tally.mean(0) - 0.27).abs()
+  expect tally.disagreement(0) < true_error / 4.0
+  expect verdict(tally, 1, 0).error >= true_error
 }
