@@ -39,10 +39,14 @@ pub fn measure<E>(
   }
 
   directions = cuts.directions(shape)
+  var lengths = directions.map(direction => cuts.length(shape, direction, units))
+  longest = lengths.max() else panic("a shape has a direction")
+  for edit length in lengths { length /= longest }
+
   List.filled_by(outputs, output => {
     verdict = match shape {
       :box(_) => box_rule.verdict(tally, shape.dimension(), output)
-      :simplex(_) => simplex_rule.verdict(tally, shape.dimension(), output)
+      :simplex(_) => simplex_rule.verdict(tally, shape.dimension(), output, lengths)
     }
 
     // A half's volume would lose digits if it were subnormal.
@@ -51,12 +55,12 @@ pub fn measure<E>(
       value: volume * tally.mean(output),
       error: volume * max(verdict.error, tally.rounding(output)),
       magnitude: volume * tally.magnitude(output),
-      cut: if can_improve { best_cut(shape, directions, units, verdict) } else { none },
+      cut: if can_improve { best_cut(shape, directions, lengths, verdict) } else { none },
     }
   })
 }
 
-fn best_cut(shape: Shape, directions: [Direction], units: [F64], verdict: Verdict) -> Direction? {
+fn best_cut(shape: Shape, directions: [Direction], lengths: [F64], verdict: Verdict) -> Direction? {
   if verdict.roughness >= verdict.error {
     roughest = directions[verdict.roughest]
     return if cuts.can_cut(shape, roughest) { roughest } else { none }
@@ -64,7 +68,12 @@ fn best_cut(shape: Shape, directions: [Direction], units: [F64], verdict: Verdic
 
   // No direction accounts for the error, so it lies off the lines that the differences are taken
   // along. Following them anyway could slice one axis forever, and never reach it.
-  directions
-    .filter(direction => cuts.can_cut(shape, direction))
-    .max_by(direction => cuts.length(shape, direction, units))
+  var longest: Direction? = none, most = -1.0
+  for at, direction in directions {
+    if lengths[at] > most and cuts.can_cut(shape, direction) {
+      (longest, most) = (direction, lengths[at])
+    }
+  }
+
+  longest
 }

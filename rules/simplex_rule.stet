@@ -5,23 +5,69 @@
 // The point is a weighted mean of the vertices, where each counts once, and twice more for each
 // time that it was picked. Level 4 has five evenly spaced points alongside each edge, which give
 // that edge's fourth difference at no extra cost.
+//
+// There's also a probe beside each vertex. Each level has a point on the line from the center to
+// that vertex, and the probe's surprise is how far it is from the quartic through those five.
 import ../geometry/cuts { edge_number }
-import ./tally { Tally, Verdict, Weights }
+import ./tally { Tally, Verdict, Weights, probe_margin, probe_weights }
 
 const top_level = 4
 
-pub fn point_count(n: Size) -> Int { (n + 2) * (n + 3) * (n + 4) * (n + 5) / 24 }
+// This is about the share of a simplex that a step can cut off unseen by the rules.
+const blind_share = 0.2
+
+pub fn point_count(n: Size) -> Int { (n + 2) * (n + 3) * (n + 4) * (n + 5) / 24 + n + 1 }
 
 // The tally starts with a row for each edge's fourth difference. The next two compare the rules of
-// degrees 7 and 5, and those of degrees 5 and 3.
+// degrees 7 and 5, and those of degrees 5 and 3. Then each vertex has its probe's surprise, and
+// the last correction to its forecast, which is the quartic's difference from a cubic.
 fn edge_count(n: Size) -> Size { n * (n + 1) / 2 }
 fn upper_gap_row(n: Size) -> Size { edge_count(n) }
 fn lower_gap_row(n: Size) -> Size { edge_count(n) + 1 }
+fn surprise_row(n: Size, vertex: Size) -> Size { edge_count(n) + 2 + 2 * vertex }
+fn correction_row(n: Size, vertex: Size) -> Size { surprise_row(n, vertex) + 1 }
 
-pub fn verdict(tally: Tally, n: Size, output: Size) -> Verdict {
-  var verdict = Verdict { error: pair_error(tally, n, output) }
-  for edge in 0..edge_count(n) { verdict.consider(edge, tally.difference(output, edge).abs()) }
+// `lengths` has each edge's length as a fraction of the longest.
+pub fn verdict(tally: Tally, n: Size, output: Size, lengths: [F64]) -> Verdict {
+  hidden = hidden_error(tally, n, output)
+  var verdict = Verdict { error: max(pair_error(tally, n, output), hidden) }
+  for to in 0..=n {
+    for from in 0..to {
+      edge = edge_number(from, to)
+      var roughness = tally.difference(output, edge).abs()
+
+      // A step crosses the edges whose ends are surprised differently. It's as high on a short
+      // edge as on a long one, so their lengths have to decide.
+      if hidden > 0.0 {
+        at_from = tally.difference(output, surprise_row(n, from))
+        at_to = tally.difference(output, surprise_row(n, to))
+        roughness += lengths[edge] * (at_from - at_to).abs()
+      }
+
+      verdict.consider(edge, roughness)
+    }
+  }
+
   verdict
+}
+
+// The forecasts are of far lower degree than the rules, so a smooth function always surprises them
+// by more than its error. A surprise only counts if it's well above the corrections that led to it.
+fn hidden_error(tally: Tally, n: Size, output: Size) -> F64 {
+  var correction = 0.0
+  for vertex in 0..=n {
+    correction = max(correction, tally.difference(output, correction_row(n, vertex)).abs())
+  }
+
+  // A forecast magnifies rounding too.
+  expected = 2.0 * correction + 100.0 * tally.rounding(output)
+  var total = 0.0
+  for vertex in 0..=n {
+    surprise = tally.difference(output, surprise_row(n, vertex)).abs()
+    if surprise > expected { total += surprise }
+  }
+
+  blind_share * total / F64(n + 1)
 }
 
 // The pair can agree by luck. So their gap is only believed as far as the gaps between the rules of
@@ -41,35 +87,72 @@ fn pair_error(tally: Tally, n: Size, output: Size) -> F64 {
 pub fn apply<E>(vertices: [List<F64>], outputs: Size, f: fn([F64], edit [F64]) fails E) -> Tally
     fails E {
   n = vertices.size - 1
-  var point = sum_of(vertices, 1.0 / F64(n + 1))
-  var tally = Tally.new(outputs, lower_gap_row(n) + 1, point, weights_of(n, 0), f)
-  for level in 1..=top_level {
-    weights = weights_of(n, level)
-    upper_gap = weights.coarse - weight(n, top_level - 2, level)
-    lower_gap = weight(n, top_level - 2, level) - weight(n, top_level - 3, level)
-    share = 1.0 / F64(n + 1 + 2 * level)
-    base = sum_of(vertices, share)
-    var picks = [0; top_level]
-    loop {
-      point.copy_from(base)
-      for pick in picks[..level] {
-        for axis, x in vertices[pick] { point[axis] += 2.0 * share * x }
-      }
-
-      tally.sample(point, weights, f)
-      if level == top_level {
-        add_to_edges(edit tally, picks, n)
-      } else {
-        tally.add_to_difference(upper_gap_row(n), upper_gap)
-        tally.add_to_difference(lower_gap_row(n), lower_gap)
-      }
-
-      if not advance(edit picks[..level], n) { break }
-    }
+  center = sum_of(vertices, 1.0 / F64(n + 1))
+  var tally = Tally.new(outputs, correction_row(n, n) + 1, center, weights_of(n, 0), f)
+  var point = copy center
+  for level in 1..=top_level { sample_level(edit tally, edit point, vertices, level, f) }
+  for at, vertex in vertices {
+    for axis, x in vertex { point[axis] = x + probe_margin * (center[axis] - x) }
+    tally.sample(point, probe_weights, f)
+    tally.add_to_difference(surprise_row(n, at), 1.0)
   }
 
   tally
 }
+
+fn sample_level<E>(
+  edit tally: Tally,
+  edit point: [F64],
+  vertices: [List<F64>],
+  level: Int,
+  f: fn([F64], edit [F64]) fails E,
+) fails E {
+  n = vertices.size - 1
+  weights = weights_of(n, level)
+  upper_gap = weights.coarse - weight(n, top_level - 2, level)
+  lower_gap = weight(n, top_level - 2, level) - weight(n, top_level - 3, level)
+  (quartic, cubic) = (forecast(n, 0, level), forecast(n, 1, level))
+
+  share = 1.0 / F64(n + 1 + 2 * level)
+  base = sum_of(vertices, share)
+  var picks = [0; top_level]
+  loop {
+    point.copy_from(base)
+    for pick in picks[..level] {
+      for axis, x in vertices[pick] { point[axis] += 2.0 * share * x }
+    }
+
+    tally.sample(point, weights, f)
+    if level == top_level {
+      add_to_edges(edit tally, picks, n)
+    } else {
+      tally.add_to_difference(upper_gap_row(n), upper_gap)
+      tally.add_to_difference(lower_gap_row(n), lower_gap)
+    }
+
+    if picks[0] == picks[level - 1] {
+      tally.add_to_difference(surprise_row(n, picks[0]), -quartic)
+      tally.add_to_difference(correction_row(n, picks[0]), quartic - cubic)
+    }
+
+    if not advance(edit picks[..level], n) { return }
+  }
+}
+
+// Returns how much a level's point counts in forecasting a probe from the levels from `first` up.
+// This is Lagrange's formula.
+fn forecast(n: Size, first: Int, level: Int) -> F64 {
+  var coefficient = 1.0
+  for other in first..=top_level {
+    if other == level { continue }
+    coefficient *= (distance(n, other) - probe_margin) / (distance(n, other) - distance(n, level))
+  }
+
+  coefficient
+}
+
+// Returns how far a level's nearest point is from a vertex, where the center is at 1.
+fn distance(n: Size, level: Int) -> F64 { F64(n + 1) / F64(n + 1 + 2 * level) }
 
 // Adds up the same share of each vertex.
 fn sum_of(vertices: [List<F64>], share: F64) -> List<F64> {

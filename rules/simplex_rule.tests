@@ -26,7 +26,8 @@ test "the finer rule is exact to degree 9, and the coarser one to degree 7" {
   for k, powers in all {
     exact = exact_mean(powers)
     expect tally.mean(k).is_near(exact, 1e-12 * exact)
-    if powers.sum() <= 7 { expect verdict(tally, n, k).error < 1e-12 * exact }
+    if powers.sum() <= 7 { expect pair_error(tally, n, k) < 1e-12 * exact }
+    if powers.sum() <= 4 { expect hidden_error(tally, n, k) == 0.0 }
     if powers.has(8) { expect tally.disagreement(k) > 1e-5 * exact }
   }
 }
@@ -63,5 +64,18 @@ test "a pair that agrees by luck isn't believed" {
   tally = apply(unit_simplex(1), 1, (p, edit out) => { out[0] = F64(Int(p[0] < 0.27)) })
   true_error = (tally.mean(0) - 0.27).abs()
   expect tally.disagreement(0) < true_error / 4.0
-  expect verdict(tally, 1, 0).error >= true_error
+  expect verdict(tally, 1, 0, [1.0]).error >= true_error
+}
+
+test "a step beside a face is noticed, and an edge that crosses it is the roughest" {
+  tally = apply(unit_simplex(2), 1, (p, edit out) => { out[0] = F64(Int(p[1] < 0.05)) })
+  found = verdict(tally, 2, 0, [0.7, 0.7, 1.0])
+  expect tally.disagreement(0) == 0.0
+  expect found.error >= 1.0 - 0.95 * 0.95 and found.roughest == edge_number(1, 2)
+}
+
+test "a smooth function's probes add nothing to its error" {
+  n = each(1..=8)
+  tally = apply(unit_simplex(n), 2, (p, edit out) => out.copy_from([p[0].exp(), 0.3 + p.sum()]))
+  expect hidden_error(tally, n, 0) == 0.0 and hidden_error(tally, n, 1) == 0.0
 }
