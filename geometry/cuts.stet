@@ -52,13 +52,13 @@ pub fn length(shape: Shape, direction: Direction, units: [F64]) -> F64 {
   match (shape, direction) {
     (:box(sides), :axis(axis)) => (sides[axis].high - sides[axis].low) / units[axis]
     (:simplex(vertices), :edge(from, to)) => {
-      var squares = 0.0
+      // Squares would underflow in the tiny cells beside a singularity.
+      var total = 0.0
       for axis, unit in units {
-        step = (vertices[to][axis] - vertices[from][axis]) / unit
-        squares += step * step
+        total = total.hypot((vertices[to][axis] - vertices[from][axis]) / unit)
       }
 
-      squares.sqrt()
+      total
     }
     else => panic("the direction is one of the shape's")
   }

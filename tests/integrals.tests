@@ -85,3 +85,17 @@ test "a domain with no volume integrates to exactly 0" {
   report = integrate(parts, [relative(0.0)], (_, edit _) => {}, 0)
   expect report.totals == [Estimate { value: 0.0, error: 0.0 }] and report.evaluations == 0
 }
+
+test "a strong singularity at the end of a segment is followed as far as floats go" {
+  part = each(unit_box(1), unit_simplex(1))
+  report = integrate([part], [relative(1e-10)], (p, edit out) => { out[0] = p[0].pow(-0.95) })
+  expect covers(report.totals[0], 20.0)
+}
+
+test "a narrow peak isn't lost when the cuts go through it" {
+  report = integrate([unit_box(2)], [relative(1e-6)], (p, edit out) => {
+    out[0] = (-1e5 * p.sum(x => (x - 0.5) * (x - 0.5))).exp()
+  })
+
+  expect covers(report.totals[0], pi / 1e5)
+}
