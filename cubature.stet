@@ -40,6 +40,16 @@ pub fn Tolerance.is_met_by(self, estimate: Estimate) -> Bool {
     and (estimate.error <= @absolute or estimate.error <= @relative * estimate.value.abs())
 }
 
+// This is what success means. It's spelled out apart from is_met_by, so that it checks that too.
+pub spec fn meets_all(totals: [Estimate], tolerances: [Tolerance]) -> Bool {
+  totals.size == tolerances.size and every output, total in totals {
+    total.value.is_finite()
+      and total.error.is_finite()
+      and (total.error <= tolerances[output].absolute
+        or total.error <= tolerances[output].relative * total.value.abs())
+  }
+}
+
 // Why a run stopped without success.
 pub type Problem =
   | wrong_tolerance_count(given: Int, outputs: Int)
@@ -74,6 +84,8 @@ pub fn integrate<E>(
   f: fn([F64], edit [F64]) fails E,
   max_evaluations: Int = default_max_evaluations,
 ) -> Report fails BadPart | Problem | E {
+  claim if succeeds { meets_all(result.totals, tolerances) }
+
   var integration = Integration.new(parts, tolerances.size)
   integration.refine(tolerances, f, max_evaluations)
 }
@@ -100,10 +112,11 @@ pub fn Integration.refine<E>(
   f: fn([F64], edit [F64]) fails E,
   max_evaluations: Int = default_max_evaluations,
 ) -> Report fails Problem | E {
+  claim if succeeds { meets_all(result.totals, tolerances) }
+
   check(tolerances, @mesh.standings.size)
 
-  // Each solid starts as one cell, and each split adds another.
-  for solid in @mesh.cells.size - @mesh.splits..@domain.solids.size {
+  for solid in @mesh.added()..@domain.solids.size {
     @afford(readings.cost(@part_of(solid).shape), max_evaluations)
     @add_solid(solid, f)
   }
@@ -119,7 +132,13 @@ pub fn Integration.refine<E>(
 
 // Returns the answer so far, whether or not it meets any tolerance. While a part is still to be
 // sampled, its errors and the overall ones are infinite.
-pub fn Integration.report(self) -> Report { reports.report_of(@domain, @mesh, @evaluations) }
+pub fn Integration.report(self) -> Report {
+  claim if @mesh.added() >= @domain.solids.size {
+    identical(result.totals, @mesh.standings.map(standing => standing.estimate))
+  }
+
+  reports.report_of(@domain, @mesh, @evaluations)
+}
 
 // Returns the cells that the parts have been split into so far.
 pub fn Integration.cells(self) -> List<Cell> {
@@ -144,6 +163,13 @@ fn check(tolerances: [Tolerance], outputs: Size) fails Problem {
 // Returns whether every output meets its tolerance, and fails if more splits would be no use. One
 // output that's stuck doesn't stop the others from reaching theirs.
 fn has_succeeded(tolerances: [Tolerance], standings: [Standing]) -> Bool fails Problem {
+  require tolerances.size == standings.size
+
+  // It also never holds back a success, unless a total has overflowed.
+  claim (succeeds and result) == every output, standing in standings {
+    standing.is_finite() and tolerances[output].is_met_by(standing.estimate)
+  }
+
   if standings.find_where(standing => not standing.is_finite()) is some(output) {
     fail :overflow(output)
   }
@@ -166,12 +192,22 @@ fn Integration.afford(self, cost: Int, max_evaluations: Int) fails Problem {
 fn Integration.part_of(self, solid: Size) -> read Part { @domain.parts[@domain.solids[solid].part] }
 
 fn Integration.add_solid<E>(edit self, solid: Size, f: fn([F64], edit [F64]) fails E) {
+  claim identical(@domain, old @domain) and @mesh.standings.size == old @mesh.standings.size
+  claim if succeeds {
+    @mesh.added() == (old @mesh).added() + 1
+  } else {
+    identical(@mesh, old @mesh)
+  }
+
   cell = @measure(solid, @part_of(solid).shape, @domain.solids[solid].volume, 0, f)
   @mesh.add(cell)
 }
 
 // Both halves are measured before the mesh changes, so a failure leaves it as it was.
 fn Integration.split<E>(edit self, split: Split, f: fn([F64], edit [F64]) fails E) {
+  claim identical(@domain, old @domain) and @mesh.standings.size == old @mesh.standings.size
+  claim if succeeds { @mesh.added() == (old @mesh).added() } else { identical(@mesh, old @mesh) }
+
   whole = @mesh.cells[split.cell]
   (solid, volume, depth) = (whole.solid, whole.volume, whole.depth + 1)
   (a, b) = cuts.halves(whole.shape, split.direction)
@@ -189,6 +225,8 @@ fn Integration.measure<E>(
   depth: Size,
   f: fn([F64], edit [F64]) fails E,
 ) -> meshes.Cell {
+  claim identical(@domain, old @domain) and identical(@mesh, old @mesh)
+
   units = @domain.solids[solid].widths
   found = readings.measure(shape, volume, units, @mesh.standings.size, (point, edit out) => {
     // An output that `f` forgets would otherwise keep a value from another point.

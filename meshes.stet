@@ -35,6 +35,9 @@ pub fn Mesh.new(outputs: Size) -> Mesh {
   }
 }
 
+// Returns how many cells were added. Each split has made one more.
+pub fn Mesh.added(self) -> Int { @cells.size - @splits }
+
 pub fn Mesh.add(edit self, take cell: Cell) {
   enter(edit @outputs, cell, @cells.size)
   @cells.push(cell)

@@ -24,6 +24,10 @@ pub fn Report.flat_labels(self) -> List<Text> {
 }
 
 pub fn report_of(domain: Domain, mesh: Mesh, evaluations: Size) -> Report {
+  claim if mesh.added() >= domain.solids.size {
+    identical(result.totals, mesh.standings.map(standing => standing.estimate))
+  }
+
   outputs = mesh.standings.size
   var parts = domain.parts.map(part => PartReport {
     label: part.label,
@@ -47,7 +51,7 @@ pub fn report_of(domain: Domain, mesh: Mesh, evaluations: Size) -> Report {
 
   // Nothing is known about a part until it has been sampled.
   var totals = mesh.standings.map(standing => standing.estimate)
-  if cells_of.any(cells => cells.is_empty()) {
+  if mesh.added() < domain.solids.size {
     for edit total in totals { total.error = F64.infinity() }
   }
 
