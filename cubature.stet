@@ -85,6 +85,7 @@ pub fn integrate<E>(
   max_evaluations: Int = default_max_evaluations,
 ) -> Report fails BadPart | Problem | E {
   claim if succeeds { meets_all(result.totals, tolerances) }
+  claim if succeeds { reports.lists_parts(result, old parts) }
 
   var integration = Integration.new(parts, tolerances.size)
   integration.refine(tolerances, f, max_evaluations)
@@ -95,9 +96,12 @@ pub data Cell { part: Size, shape: Shape, volume: F64, estimates: List<Estimate>
 
 // A run that can be stopped and resumed. `evaluations` counts the calls of the user's function.
 pub type Integration { domain: Domain, mesh: Mesh, pub readonly evaluations: Size }
+  claim every cell in @mesh.cells { cell.solid < @domain.solids.size }
 
 // Checks the parts. Nothing is sampled until `refine` is called.
 pub fn Integration.new(take parts: List<Part>, outputs: Size) -> Integration fails BadPart {
+  claim if succeeds { identical(result.domain.parts, old parts) }
+
   Integration { domain: Domain.new(parts), mesh: Mesh.new(outputs), evaluations: 0 }
 }
 
@@ -113,6 +117,8 @@ pub fn Integration.refine<E>(
   max_evaluations: Int = default_max_evaluations,
 ) -> Report fails Problem | E {
   claim if succeeds { meets_all(result.totals, tolerances) }
+  claim if succeeds { reports.lists_parts(result, old @domain.parts) }
+  claim identical(@domain, old @domain)
 
   check(tolerances, @mesh.standings.size)
 
@@ -133,6 +139,7 @@ pub fn Integration.refine<E>(
 // Returns the answer so far, whether or not it meets any tolerance. While a part is still to be
 // sampled, its errors and the overall ones are infinite.
 pub fn Integration.report(self) -> Report {
+  claim reports.lists_parts(result, @domain.parts)
   claim if @mesh.added() >= @domain.solids.size {
     identical(result.totals, @mesh.standings.map(standing => standing.estimate))
   }
@@ -142,6 +149,10 @@ pub fn Integration.report(self) -> Report {
 
 // Returns the cells that the parts have been split into so far.
 pub fn Integration.cells(self) -> List<Cell> {
+  claim every cell in result {
+    cell.part < @domain.parts.size and not @domain.parts[cell.part].shape.is_flat()
+  }
+
   @mesh.cells.map(cell => Cell {
     part: @domain.solids[cell.solid].part,
     shape: cell.shape,
@@ -192,6 +203,8 @@ fn Integration.afford(self, cost: Int, max_evaluations: Int) fails Problem {
 fn Integration.part_of(self, solid: Size) -> read Part { @domain.parts[@domain.solids[solid].part] }
 
 fn Integration.add_solid<E>(edit self, solid: Size, f: fn([F64], edit [F64]) fails E) {
+  require solid < @domain.solids.size
+
   claim identical(@domain, old @domain) and @mesh.standings.size == old @mesh.standings.size
   claim if succeeds {
     @mesh.added() == (old @mesh).added() + 1
@@ -207,6 +220,12 @@ fn Integration.add_solid<E>(edit self, solid: Size, f: fn([F64], edit [F64]) fai
 fn Integration.split<E>(edit self, split: Split, f: fn([F64], edit [F64]) fails E) {
   claim identical(@domain, old @domain) and @mesh.standings.size == old @mesh.standings.size
   claim if succeeds { @mesh.added() == (old @mesh).added() } else { identical(@mesh, old @mesh) }
+
+  // Both halves stay in the part that the cell was in, and so does every other cell.
+  claim if succeeds {
+    @mesh.cells.map(cell => cell.solid)
+      == (old @mesh.cells).map(cell => cell.solid) + [(old @mesh.cells)[split.cell].solid]
+  }
 
   whole = @mesh.cells[split.cell]
   (solid, volume, depth) = (whole.solid, whole.volume, whole.depth + 1)
@@ -225,6 +244,9 @@ fn Integration.measure<E>(
   depth: Size,
   f: fn([F64], edit [F64]) fails E,
 ) -> meshes.Cell {
+  proved require solid < @domain.solids.size and not @part_of(solid).shape.is_flat()
+
+  claim if succeeds { result.solid == solid }
   claim identical(@domain, old @domain) and identical(@mesh, old @mesh)
 
   units = @domain.solids[solid].widths

@@ -25,10 +25,28 @@ BadPart is Shown {
 pub data Solid { part: Size, volume: F64, widths: List<F64> }
 
 pub type Domain { pub readonly parts: List<Part>, pub readonly solids: List<Solid> }
+  claim are_solids_of(@solids, @parts)
+
+// The solids are the parts that aren't flat, each once and in order.
+spec fn are_solids_of(solids: [Solid], parts: [Part]) -> Bool {
+  (every solid in solids {
+    solid.part < parts.size and not parts[solid.part].shape.is_flat()
+  })
+    and (every at, solid in solids {
+      every earlier in solids[..at] { earlier.part < solid.part }
+    })
+    and every index, part in parts {
+      part.shape.is_flat() or any solid in solids { solid.part == index }
+    }
+}
 
 pub fn Domain.new(take parts: List<Part>) -> Domain fails BadPart {
+  claim if succeeds { identical(result.parts, old parts) }
+
   var solids = List<Solid>()
   for index, part in parts {
+    invariant are_solids_of(solids, parts[..index])
+
     shape = part.shape
     if shape.flaw() is some(flaw) { fail BadPart { index, label: part.label, flaw } }
     if shape.dimension() != parts[0].shape.dimension() {

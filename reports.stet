@@ -1,6 +1,6 @@
 // What a run has found, overall and for each part.
 import math
-import ./domains { Domain }
+import ./domains { Domain, Part }
 import ./ledgers { Estimate }
 import ./meshes { Mesh }
 
@@ -23,31 +23,23 @@ pub fn Report.flat_labels(self) -> List<Text> {
   @parts.filter(part => part.is_flat).map(part => part.label)
 }
 
+// The report has each part in its place, and says whether it's flat.
+pub spec fn lists_parts(report: Report, parts: [Part]) -> Bool {
+  report.parts.size == parts.size and every index, part in parts {
+    report.parts[index].label == part.label and report.parts[index].is_flat == part.shape.is_flat()
+  }
+}
+
 pub fn report_of(domain: Domain, mesh: Mesh, evaluations: Size) -> Report {
+  claim lists_parts(result, domain.parts)
   claim if mesh.added() >= domain.solids.size {
     identical(result.totals, mesh.standings.map(standing => standing.estimate))
   }
 
-  outputs = mesh.standings.size
-  var parts = domain.parts.map(part => PartReport {
-    label: part.label,
-    is_flat: true,
-    cell_count: 0,
-    totals: List.filled(outputs, Estimate { value: 0.0, error: 0.0 }),
-  })
-
-  var cells_of = List.filled(domain.solids.size, List<Size>())
-  for at, cell in mesh.cells { cells_of[cell.solid].push(at) }
-
-  for at, solid in domain.solids {
-    edit part = parts[solid.part]
-    part.is_flat = false
-    part.cell_count = cells_of[at].size
-    for output, edit total in part.totals {
-      total = sum(cells_of[at].map(cell => estimate_in(mesh, cell, output)))
-      if part.cell_count == 0 { total.error = F64.infinity() }
-    }
-  }
+  var cells_of = List.filled(domain.parts.size, List<Size>())
+  for at, cell in mesh.cells { cells_of[domain.solids[cell.solid].part].push(at) }
+  parts =
+    List.filled_by(cells_of.size, index => part_report(domain.parts[index], cells_of[index], mesh))
 
   // Nothing is known about a part until it has been sampled.
   var totals = mesh.standings.map(standing => standing.estimate)
@@ -56,6 +48,18 @@ pub fn report_of(domain: Domain, mesh: Mesh, evaluations: Size) -> Report {
   }
 
   Report { totals, parts, splits: mesh.splits, evaluations }
+}
+
+fn part_report(part: Part, cells: [Size], mesh: Mesh) -> PartReport {
+  claim result.label == part.label and result.is_flat == part.shape.is_flat()
+
+  is_flat = part.shape.is_flat()
+  totals = List.filled_by(mesh.standings.size, output => {
+    if cells.is_empty() and not is_flat { return Estimate { value: 0.0, error: F64.infinity() } }
+    sum(cells.map(cell => estimate_in(mesh, cell, output)))
+  })
+
+  PartReport { label: part.label, is_flat, cell_count: cells.size, totals }
 }
 
 fn estimate_in(mesh: Mesh, cell: Size, output: Size) -> Estimate {

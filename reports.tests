@@ -1,4 +1,3 @@
-import ./domains { Part }
 import ./meshes { Cell }
 import ./rules/readings { Reading }
 
