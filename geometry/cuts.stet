@@ -1,5 +1,5 @@
 // Cutting a shape in half.
-import ./shapes { Shape }
+import ./shapes { Interval, Shape }
 
 // A box is cut across an axis, and a simplex through the middle of the edge between two vertices.
 pub type Direction = axis(Size) | edge(Size, Size)
@@ -68,6 +68,12 @@ pub fn length(shape: Shape, direction: Direction, units: [F64]) -> F64 {
 pub data Half { shape: Shape, share: F64 }
 
 pub fn halves(shape: Shape, direction: Direction) -> (Half, Half) {
+  claim if shape is :box(sides) and direction is :axis(axis) {
+    result.0.shape is :box(lower)
+      and result.1.shape is :box(upper)
+      and meet(sides, lower, upper, axis)
+  }
+
   match (shape, direction) {
     (:box(sides), :axis(axis)) => {
       side = sides[axis]
@@ -97,5 +103,22 @@ pub fn halves(shape: Shape, direction: Direction) -> (Half, Half) {
   }
 }
 
+// The halves share one face, and have the whole box's other faces.
+spec fn meet(whole: [Interval], lower: [Interval], upper: [Interval], cut: Int) -> Bool {
+  lower.size == whole.size and upper.size == whole.size and every axis, side in whole {
+    if axis == cut {
+      identical(lower[axis].low, side.low)
+        and identical(lower[axis].high, upper[axis].low)
+        and identical(upper[axis].high, side.high)
+    } else {
+      identical(lower[axis], side) and identical(upper[axis], side)
+    }
+  }
+}
+
 // Unlike (a + b) / 2, this can't overflow within a shape whose widths are finite.
-fn midpoint(a: F64, b: F64) -> F64 { a + (b - a) / 2.0 }
+fn midpoint(a: F64, b: F64) -> F64 {
+  tested claim if a <= b and (b - a).is_finite() { a <= result <= b }
+
+  a + (b - a) / 2.0
+}

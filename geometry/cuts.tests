@@ -1,5 +1,3 @@
-import ./shapes { Interval }
-
 fn box(sides: [(F64, F64)]) -> Shape { :box(sides.map(((low, high)) => Interval { low, high })) }
 fn triangle() -> Shape { :simplex([[0.0, 0.0], [6.0, 0.0], [0.0, 8.0]]) }
 
