@@ -86,3 +86,21 @@ test "vertices in a plane are flat, and aren't once one is lifted off it" (seed:
   vertices[rng.below(n + 1)][n - 1] += 1000.0
   expect not simplex(vertices).is_flat()
 }
+
+test "a simplex in many dimensions isn't mistaken for a flat one" {
+  var rng = random.new(1)
+  expect not simplex(List.filled_by(81, _ => List.filled_by(80, _ => 1e6 + rng.float()))).is_flat()
+}
+
+// Small coordinates give many zeros, repeated vertices, and shapes that are flat in several ways.
+test "with small whole coordinates, flat means no volume" (seed: u32) {
+  var rng = random.new(seed)
+  for _ in 0..20 {
+    n = rng.between(1, 6)
+    shape = simplex(List.filled_by(n + 1, _ => {
+      List.filled_by(n, _ => [0.0, 0.0, 0.0, 0.0, 3.0, -7.0, 11.0][rng.below(7)])
+    }))
+
+    expect shape.is_flat() == (shape.volume() is none)
+  }
+}

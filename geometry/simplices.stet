@@ -2,54 +2,74 @@
 // Each function takes n + 1 vertices that have n finite coordinates.
 import big { Integer }
 
-// A number that's only known to within a radius.
-type Blurred { value: F64, radius: F64 }
-
 // Returns whether rounding, of the coordinates or of this calculation, could account for all of the
-// volume. It's Gaussian elimination that tracks how far each entry could be off. That needs no
-// fixed threshold, so the answer doesn't depend on the units of any axis.
-pub fn is_flat(vertices: [List<F64>]) -> Bool {
+// volume. That needs no fixed threshold, so the answer doesn't depend on the units of any axis.
+pub fn is_flat(vertices: [List<F64>]) -> Bool { not (blur(vertices) < 1.0) }
+
+// Returns the fraction of the volume that rounding could account for, to first order. A change to
+// one entry of a matrix scales its determinant by that change times an entry of the inverse.
+pub fn blur(vertices: [List<F64>]) -> F64 {
   n = vertices.size - 1
-  var edges = vertices[1..].map(vertex => {
-    List.filled_by(n, axis => difference(vertex[axis], vertices[0][axis]))
+  var rows = List.filled_by(n, edge => Row {
+    edge,
+    entries: List.filled_by(n, axis => vertices[edge + 1][axis] - vertices[0][axis]),
+    doubts: List.filled_by(
+      n,
+      axis => rounding(vertices[edge + 1][axis]) + rounding(vertices[0][axis]),
+    ),
+    inverse: List.filled_by(n, column => F64(Int(column == edge))),
   })
 
-  for axis in 0..n {
-    pivot = axis + (edges[axis..].find_max_by(edge => edge[axis].least_size()) else return true)
-    if not (edges[pivot][axis].least_size() > 0.0) { return true }
-    edges.swap(axis, pivot)
-    for row in axis + 1..n {
-      factor = edges[row][axis].over(edges[axis][axis])
-      for column in axis + 1..n {
-        edges[row][column] = edges[row][column].minus_product(factor, edges[axis][column])
-      }
-    }
+  if not eliminate(edit rows) { return F64.infinity() }
+  substitute(edit rows)
+
+  var total = 0.0
+  for row in rows {
+    for axis, doubt in row.doubts { total += doubt * rows[axis].inverse[row.edge].abs() }
   }
 
-  false
+  total
 }
 
-fn difference(a: F64, b: F64) -> Blurred {
-  Blurred { value: a - b, radius: rounding(a) + rounding(b) }
-}
+// A row in Gaussian elimination. `doubts` bounds the change to each of the edge's original entries
+// that would explain all the rounding so far.
+type Row { edge: Int, entries: List<F64>, doubts: List<F64>, inverse: List<F64> }
 
 // Bounds the error of rounding to x, with as much again to spare.
 fn rounding(x: F64) -> F64 { F64.epsilon() * x.abs() }
 
-// This is positive only if the number is surely not zero.
-fn Blurred.least_size(self) -> F64 { @value.abs() - @radius }
+// Clears the entries below the diagonal, or returns false if there's a pivot of 0.
+fn eliminate(edit rows: [Row]) -> Bool {
+  for k in 0..rows.size {
+    largest = rows[k..].find_max_by(row => row.entries[k].abs()) else panic("row k is there")
+    rows.swap(k, k + largest)
+    if rows[k].entries[k] == 0.0 { return false }
 
-fn Blurred.over(self, divisor: Blurred) -> Blurred {
-  value = @value / divisor.value
-  radius = (@radius + value.abs() * divisor.radius) / divisor.least_size()
-  Blurred { value, radius: radius + rounding(value) }
+    for below in k + 1..rows.size {
+      factor = rows[below].entries[k] / rows[k].entries[k]
+      for column in 0..rows.size {
+        rows[below].inverse[column] -= factor * rows[k].inverse[column]
+        if column < k { continue }
+
+        product = factor * rows[k].entries[column]
+        rows[below].entries[column] -= product
+        rows[below].doubts[column] += rounding(product) + rounding(rows[below].entries[column])
+      }
+    }
+  }
+
+  true
 }
 
-fn Blurred.minus_product(self, a: Blurred, b: Blurred) -> Blurred {
-  product = a.value * b.value
-  value = @value - product
-  radius = @radius + a.value.abs() * b.radius + a.radius * (b.value.abs() + b.radius)
-  Blurred { value, radius: radius + rounding(product) + rounding(value) }
+// Finishes the inverse, after `eliminate`.
+fn substitute(edit rows: [Row]) {
+  for k in reverse 0..rows.size {
+    for column in 0..rows.size {
+      var rest = rows[k].inverse[column]
+      for below in k + 1..rows.size { rest -= rows[k].entries[below] * rows[below].inverse[column] }
+      rows[k].inverse[column] = rest / rows[k].entries[k]
+    }
+  }
 }
 
 // Returns the exact volume, rounded once, or none if that overflows. In floats, a sliver's volume
