@@ -87,12 +87,15 @@ fn pair_error(tally: Tally, n: Size, output: Size) -> F64 {
 pub fn apply<E>(vertices: [List<F64>], outputs: Size, f: fn([F64], edit [F64]) fails E) -> Tally
     fails E {
   n = vertices.size - 1
-  center = sum_of(vertices, 1.0 / F64(n + 1))
-  var tally = Tally.new(outputs, correction_row(n, n) + 1, center, weights_of(n, 0), f)
-  var point = copy center
+  center = offset_of(vertices, 1.0 / F64(n + 1))
+  var point = List.filled_by(n, axis => vertices[0][axis] + center[axis])
+  var tally = Tally.new(outputs, correction_row(n, n) + 1, point, weights_of(n, 0), f)
   for level in 1..=top_level { sample_level(edit tally, edit point, vertices, level, f) }
   for at, vertex in vertices {
-    for axis, x in vertex { point[axis] = x + probe_margin * (center[axis] - x) }
+    for axis, x in vertex {
+      point[axis] = x + probe_margin * (center[axis] - (x - vertices[0][axis]))
+    }
+
     tally.sample(point, probe_weights, f)
     tally.add_to_difference(surprise_row(n, at), 1.0)
   }
@@ -114,12 +117,13 @@ fn sample_level<E>(
   (quartic, cubic) = (forecast(n, 0, level), forecast(n, 1, level))
 
   share = 1.0 / F64(n + 1 + 2 * level)
-  base = sum_of(vertices, share)
+  base = offset_of(vertices, share)
   var picks = [0; top_level]
   loop {
-    point.copy_from(base)
-    for pick in picks[..level] {
-      for axis, x in vertices[pick] { point[axis] += 2.0 * share * x }
+    for axis, origin in vertices[0] {
+      var offset = base[axis]
+      for pick in picks[..level] { offset += 2.0 * share * (vertices[pick][axis] - origin) }
+      point[axis] = origin + offset
     }
 
     tally.sample(point, weights, f)
@@ -154,9 +158,12 @@ fn forecast(n: Size, first: Int, level: Int) -> F64 {
 // Returns how far a level's nearest point is from a vertex, where the center is at 1.
 fn distance(n: Size, level: Int) -> F64 { F64(n + 1) / F64(n + 1 + 2 * level) }
 
-// Adds up the same share of each vertex.
-fn sum_of(vertices: [List<F64>], share: F64) -> List<F64> {
-  List.filled_by(vertices.size - 1, axis => vertices.sum(vertex => share * vertex[axis]))
+// Adds up the same share of each vertex's offset from the first. Points are built from offsets so
+// that far from 0, where floats are coarse, they're only rounded once.
+fn offset_of(vertices: [List<F64>], share: F64) -> List<F64> {
+  List.filled_by(vertices.size - 1, axis => {
+    vertices.sum(vertex => share * (vertex[axis] - vertices[0][axis]))
+  })
 }
 
 // Moves to the next sorted choice of vertices from 0..=last, or returns false if there's none.

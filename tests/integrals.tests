@@ -99,3 +99,9 @@ test "a narrow peak isn't lost when the cuts go through it" {
 
   expect covers(report.totals[0], pi / 1e5)
 }
+
+test "a triangle far from the origin loses no more digits than its coordinates do" {
+  far = Part.simplex("far", [[1e6, 1e6], [1e6 + 1.0, 1e6], [1e6, 1e6 + 1.0]])
+  report = integrate([far], [absolute(3e-10)], (p, edit out) => { out[0] = p[0] - 1e6 }, 10_000)
+  expect covers(report.totals[0], 1.0 / 6.0)
+}
