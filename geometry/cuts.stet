@@ -1,5 +1,6 @@
 // Cutting a shape in half.
 import ./shapes { Interval, Shape }
+import ./simplices
 
 // A box is cut across an axis, and a simplex through the middle of the edge between two vertices.
 pub type Direction = axis(Size) | edge(Size, Size)
@@ -26,6 +27,14 @@ pub fn edge_number(a: Size, b: Size) -> Int {
 
   to = max(a, b)
   to * (to - 1) / 2 + min(a, b)
+}
+
+// A simplex can be too thin for any cut, however long its edges are.
+pub fn is_too_thin(shape: Shape) -> Bool {
+  :simplex(vertices) = shape else return false
+
+  // With more vertices, the samples come closer to each face.
+  not (simplices.blur(vertices) * least_span * F64(vertices.size) / 2.0 < 1.0)
 }
 
 pub fn can_cut(shape: Shape, direction: Direction) -> Bool {

@@ -43,14 +43,16 @@ pub fn measure<E>(
   longest = lengths.max() else panic("a shape has a direction")
   for edit length in lengths { length /= longest }
 
+  // A half's volume would lose digits if it were subnormal.
+  has_room = volume >= 4.0 * F64.smallest_normal() and not cuts.is_too_thin(shape)
+
   List.filled_by(outputs, output => {
     verdict = match shape {
       :box(_) => box_rule.verdict(tally, shape.dimension(), output)
       :simplex(_) => simplex_rule.verdict(tally, shape.dimension(), output, lengths)
     }
 
-    // A half's volume would lose digits if it were subnormal.
-    can_improve = verdict.error > tally.rounding(output) and volume >= 4.0 * F64.smallest_normal()
+    can_improve = has_room and verdict.error > tally.rounding(output)
     Reading {
       value: volume * tally.mean(output),
       error: volume * max(verdict.error, tally.rounding(output)),

@@ -89,6 +89,15 @@ test "an integral that diverges is no success" {
   }) fails Problem.precision_limit(0)
 }
 
+test "cells beside a singular face stop getting thinner before a sample lands on it" {
+  var run = Integration.new([unit_simplex(2)], 1)
+  expect run.refine([relative(1e-9)], (p, edit out) => {
+    out[0] = 1.0 / (1.0 - p[0] - p[1]).sqrt()
+  }) fails Problem.precision_limit(0)
+
+  expect covers(run.report().totals[0], 4.0 / 3.0) and run.report().totals[0].error < 1e-3
+}
+
 test "each problem has a message" {
   expect "{Problem.wrong_tolerance_count(1, 2)}"
     == "expected a tolerance for each of 2 outputs, but got 1"
