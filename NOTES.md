@@ -12,3 +12,16 @@
 4. Stopping and resuming, even with a tighter tolerance, makes the same splits as one uninterrupted run.
 5. The totals and error estimates that I get, overall and for each part, are the sums over the final cells.
 6. My function isn't called more often than I allowed, and a value that isn't finite never passes as an answer.
+
+## Other rules that a user would notice
+- All parts have the same number of dimensions. A domain with no parts, or only flat ones, integrates to exactly 0.
+- An interval whose low end is above its high end is refused, and so is an infinite one. A simplex's vertices can come in any order.
+- A box has at most 60 dimensions, since its count of samples has to fit in an Int.
+- A part that isn't flat is refused if its volume overflows or is subnormal.
+- Parts are first sampled in the order given, within the budget. Until a part has been, its error and the overall one are infinite.
+- Every other split is for the output with the worst error relative to its size, and the rest go round the outputs. So an output that has met its tolerance still gets turns, until rounding stops it from improving.
+- If no direction's roughness accounts for a cell's error, its longest direction is cut, measured against its part's extent on each axis.
+- A cell isn't cut once it's only some thousands of floats across, which for a simplex means in any direction. So a singularity can be followed much further at 0 than elsewhere, and a sliver that thin is sampled once and never split.
+- An output is at its precision limit once at least half of its error is rounding, or is in cells that can't be cut. The run carries on until the other outputs meet their tolerances, and then fails.
+- Calls that were spent on a split that then failed still count against the budget, and resuming repeats them.
+- A run that already meets the tolerances succeeds at once, whatever the budget. Resuming with a looser tolerance undoes no splits.
