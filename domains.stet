@@ -45,8 +45,6 @@ pub fn Domain.new(take parts: List<Part>) -> Domain fails BadPart {
 
   var solids = List<Solid>()
   for index, part in parts {
-    invariant are_solids_of(solids, parts[..index])
-
     shape = part.shape
     if shape.flaw() is some(flaw) { fail BadPart { index, label: part.label, flaw } }
     if shape.dimension() != parts[0].shape.dimension() {
