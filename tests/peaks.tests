@@ -1,0 +1,95 @@
+// A peak in a wide part is counted in full, and the functions that have none stay cheap.
+import cubature { Integration, Part, Problem, integrate }
+import math { tau }
+import ./fixtures { absolute, relative, unit_box }
+
+// This is the normal density with unit variance.
+fn normal(center: [F64], point: [F64]) -> F64 {
+  var squares = 0.0
+  for axis, x in center { squares += (point[axis] - x).powi(2) }
+  (-squares / 2.0).exp() / tau.sqrt().powi(center.size)
+}
+
+fn cube(n: Int, reach: F64) -> Part { Part.box("cube", List.filled(n, (-reach, reach))) }
+
+fn corner(n: Int, leg: F64) -> Part {
+  vertices = List.filled_by(n + 1, at => List.filled_by(n, axis => leg * F64(Int(axis + 1 == at))))
+  Part.simplex("corner", vertices)
+}
+
+fn mass_of(part: Part, center: [F64], tolerance: cubature.Tolerance) -> F64 {
+  integrate([part], [tolerance], (p, edit out) => { out[0] = normal(center, p) }).totals[0].value
+}
+
+test "a peak in a wide square" {
+  expect mass_of(cube(2, 30.0), [5.0, 1.0], relative(1e-4)).is_near(1.0, 1e-4)
+}
+
+test "a peak in a wide triangle" {
+  expect mass_of(corner(2, 90.0), [29.0, 29.0], relative(1e-6)).is_near(1.0, 1e-6)
+}
+
+test "a peak in a wide cube" {
+  set_time_limit(120s)
+  expect mass_of(cube(3, 50.0), [34.0, 26.0, 9.0], relative(1e-6)).is_near(1.0, 1e-6)
+}
+
+test "a peak in a wide tetrahedron" {
+  set_time_limit(120s)
+  expect mass_of(corner(3, 90.0), [20.0, 12.0, 12.0], relative(1e-4)).is_near(1.0, 1e-4)
+}
+
+test "a peak that only the first sample sees" {
+  (tolerance, allowed) = each((relative(1e-4), 1e-4), (absolute(1e-8), 1e-8))
+  expect mass_of(cube(2, 10_000.0), [0.0, 0.0], tolerance).is_near(1.0, allowed)
+}
+
+fn constant_and_peak(point: [F64], edit out: [F64]) {
+  out.copy_from([10_000.0, normal([9.0, -40.0], point)])
+}
+
+test "a peak in the second output, whether or not the run is stopped on the way" {
+  fine = [relative(1e-6), relative(1e-6)]
+  var direct = Integration.new([cube(2, 50.0)], 2)
+  var resumed = copy direct
+  totals = direct.refine(fine, constant_and_peak).totals
+  expect totals[0].value.is_near(1e8, 100.0) and totals[1].value.is_near(1.0, 1e-6)
+
+  _ = resumed.refine([relative(1e-2), relative(1e-2)], constant_and_peak)
+  expect resumed.refine(fine, constant_and_peak, 2000) fails Problem.out_of_evaluations(2000)
+  _ = resumed.refine(fine, constant_and_peak)
+  expect resumed.cells() == direct.cells()
+}
+
+test "a peak on a level floor" {
+  report = integrate([cube(2, 30.0)], [relative(1e-6)], (p, edit out) => {
+    out[0] = 0.001 + normal([5.0, 1.0], p)
+  })
+
+  expect report.totals[0].value.is_near(4.6, 4.6e-6)
+}
+
+test "a polynomial needs no split" {
+  report =
+    integrate([unit_box(2)], [relative(1e-10)], (p, edit out) => { out[0] = p[0] * p[0] * p[1] })
+
+  expect report.totals[0].value.is_near(1.0 / 6.0, 1e-10 / 6.0) and report.splits == 0
+}
+
+test "an exponential stays cheap" {
+  report =
+    integrate([unit_box(2)], [relative(1e-10)], (p, edit out) => { out[0] = (3.0 * p.sum()).exp() })
+
+  exact = (3.0.expm1() / 3.0).powi(2)
+  expect report.totals[0].value.is_near(exact, 1e-10 * exact) and report.evaluations <= 54_150
+}
+
+test "a step that lies on a cut stays cheap, whichever side has the cut's own points" {
+  step = each(0.5, 0.5.nextafter(1.0))
+  report = integrate([unit_box(2)], [relative(1e-8)], (p, edit out) => {
+    out[0] = if p[0] < step { (5.0 * p[1]).exp() } else { 0.0 }
+  })
+
+  exact = 5.0.expm1() / 10.0
+  expect report.totals[0].value.is_near(exact, 1e-8 * exact) and report.evaluations <= 10_000
+}
