@@ -1,0 +1,65 @@
+// Counts how often a success misses a normal peak of unit variance, as its part gets wider.
+import cubature { Tolerance, integrate }
+import random
+import ./bells { Bell, Landscape, Site }
+
+// `worst` is the largest true error, as a multiple of the tolerance. `found_misses` counts the
+// misses in which a sample came within 3 of the peak's center.
+pub data Survey { misses: Int = 0, found_misses: Int = 0, worst: F64 = 0.0, calls: Int = 0 }
+
+// Integrates 100 peaks with drawn centers, and fails if any run does.
+pub fn survey(site: Site, tolerance: Tolerance, floor_mass: F64 = 0.0) -> Survey {
+  var rng = random.new(site.n), found = Survey {}
+  for _ in 0..100 {
+    bell = Bell { center: site.draw_center(edit rng) }
+    landscape = Landscape { site, bells: [bell], floor_mass }
+    var nearest = F64.infinity()
+    report = integrate([site.part()], [tolerance], (point, edit out) => {
+      nearest = min(nearest, bell.distance(point))
+      out[0] = landscape.value(point)
+    })
+
+    allowed = max(tolerance.absolute, tolerance.relative * landscape.exact())
+    ratio = (report.totals[0].value - landscape.exact()).abs() / allowed
+    if ratio > 1.0 { found.misses += 1 }
+    if ratio > 1.0 and nearest <= 3.0 { found.found_misses += 1 }
+    found.worst = max(found.worst, ratio)
+    found.calls += report.evaluations
+  }
+
+  found
+}
+
+fn print_row(columns: [Text]) {
+  Console.print(columns.map(column => column.pad_start(14)).join(""))
+}
+
+fn main() {
+  settings = [
+    ("relative", Tolerance { relative: 1e-4 }, 0.0),
+    ("absolute", Tolerance { absolute: 1e-4 }, 0.0),
+    ("on a floor", Tolerance { relative: 1e-4 }, 1.0),
+  ]
+
+  print_row(["setting", "part", "width", "misses", "found misses", "worst", "mean calls"])
+  for (name, tolerance, floor_mass) in settings {
+    for (is_box, n) in [(true, 1), (true, 2), (true, 3), (false, 2), (false, 3)] {
+      for width in [20.0, 50.0, 100.0, 200.0, 400.0, 1000.0] {
+        // A simplex this small has no room for a whole peak.
+        if not is_box and width < 50.0 { continue }
+
+        site = Site { is_box, n, width }
+        found = survey(site, tolerance, floor_mass)
+        print_row([
+          name,
+          site.name(),
+          "{width}",
+          "{found.misses}",
+          "{found.found_misses}",
+          found.worst.to_fixed(2),
+          "{found.calls / 100}",
+        ])
+      }
+    }
+  }
+}
