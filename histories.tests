@@ -1,0 +1,49 @@
+import random
+import ./geometry/places { point_at, uneven_box, uneven_triangle }
+import ./geometry/shapes { Shape }
+
+// Makes random cuts in a part, and returns their history and the final cells.
+fn cut_up(part: Shape, seed: u32) -> (History, List<Shape>) {
+  var rng = random.new(seed), history = History.new(), cells: List<Shape> = [part]
+  blank = Record { errors: [] }
+  history.add(blank)
+  for _ in 0..20 {
+    cell = rng.below(cells.size)
+    direction = rng.choice(cuts.directions(part)) else panic("a shape has a direction")
+    (lower, upper) = cuts.halves(cells[cell], direction)
+    history.split(Split { cell, direction }, blank, blank)
+    cells[cell] = lower.shape
+    cells.push(upper.shape)
+  }
+
+  (history, cells)
+}
+
+// This goes by the user's coordinates, and by the signed areas that the point makes with the edges.
+fn is_on_boundary(part: Shape, point: [F64]) -> Bool {
+  match part {
+    :box(sides) => [0, 1].any(axis => [sides[axis].low, sides[axis].high].has(point[axis]))
+    :simplex(vertices) => [0, 1, 2].any(at => {
+      (a, b) = (vertices[at], vertices[(at + 1) % 3])
+      (a[0] - point[0]) * (b[1] - point[1]) == (a[1] - point[1]) * (b[0] - point[0])
+    })
+  }
+}
+
+test "a face leads to the same point in another cell, unless it's on the part's boundary" (
+  seed: u32,
+  is_box: Bool,
+) {
+  part = if is_box { uneven_box } else { uneven_triangle }
+  (history, cells) = cut_up(part, seed)
+  for cell, shape in cells {
+    for center in places.face_centers(shape) {
+      var place = copy center
+      found = history.cross(cell, edit place)
+      expect (found is none) == is_on_boundary(part, point_at(shape, center))
+      other = found else continue
+      expect other != cell and place.all(x => 0.0 <= x <= 1.0)
+      expect point_at(cells[other], place) == point_at(shape, center)
+    }
+  }
+}
