@@ -10,9 +10,11 @@
 
 pub module
 
+import ./alarms { Alarms }
 import ./domains { Domain, Solid }
 import ./geometry/cuts
 import ./geometry/shapes
+import ./histories { History, Record }
 import ./ledgers { Standing }
 import ./meshes { Mesh, Split }
 import ./reports
@@ -95,14 +97,26 @@ pub fn integrate<E>(
 pub data Cell { part: Size, shape: Shape, volume: F64, estimates: List<Estimate> }
 
 // A run that can be stopped and resumed. `evaluations` counts the calls of the user's function.
-pub type Integration { domain: Domain, mesh: Mesh, pub readonly evaluations: Size }
+pub type Integration {
+  domain: Domain,
+  mesh: Mesh,
+  history: History,
+  alarms: Alarms,
+  pub readonly evaluations: Size,
+}
   claim every cell in @mesh.cells { cell.solid < @domain.solids.size }
 
 // Checks the parts. Nothing is sampled until `refine` is called.
 pub fn Integration.new(take parts: List<Part>, outputs: Size) -> Integration fails BadPart {
   claim if succeeds { identical(result.domain.parts, old parts) }
 
-  Integration { domain: Domain.new(parts), mesh: Mesh.new(outputs), evaluations: 0 }
+  Integration {
+    domain: Domain.new(parts),
+    mesh: Mesh.new(outputs),
+    history: History.new(),
+    alarms: Alarms.new(),
+    evaluations: 0,
+  }
 }
 
 // Splits cells until every output meets its tolerance, and fails if it can't get there.
@@ -212,7 +226,8 @@ fn Integration.add_solid<E>(edit self, solid: Size, f: fn([F64], edit [F64]) fai
     identical(@mesh, old @mesh)
   }
 
-  cell = @measure(solid, @part_of(solid).shape, @domain.solids[solid].volume, 0, f)
+  (cell, record) = @measure(solid, @part_of(solid).shape, @domain.solids[solid].volume, 0, f)
+  @history.add(record)
   @mesh.add(cell)
 }
 
@@ -230,9 +245,13 @@ fn Integration.split<E>(edit self, split: Split, f: fn([F64], edit [F64]) fails 
   whole = @mesh.cells[split.cell]
   (solid, volume, depth) = (whole.solid, whole.volume, whole.depth + 1)
   (a, b) = cuts.halves(whole.shape, split.direction)
-  lower = @measure(solid, a.shape, a.share * volume, depth, f)
-  upper = @measure(solid, b.shape, b.share * volume, depth, f)
+  (lower, lower_record) = @measure(solid, a.shape, a.share * volume, depth, f)
+  (upper, upper_record) = @measure(solid, b.shape, b.share * volume, depth, f)
+
+  @mesh.doubt(@alarms.sound(@history, @mesh.cells, split.cell))
+  @history.split(split, lower_record, upper_record)
   @mesh.split(split.cell, lower, upper)
+  @mesh.doubt(@alarms.hand_down(split, @mesh.cells))
 }
 
 // This is the only place where the user's function is called.
@@ -243,10 +262,10 @@ fn Integration.measure<E>(
   volume: F64,
   depth: Size,
   f: fn([F64], edit [F64]) fails E,
-) -> meshes.Cell {
+) -> (meshes.Cell, Record) {
   proved require solid < @domain.solids.size and not @part_of(solid).shape.is_flat()
 
-  claim if succeeds { result.solid == solid }
+  claim if succeeds { result.0.solid == solid }
   claim identical(@domain, old @domain) and identical(@mesh, old @mesh)
 
   units = @domain.solids[solid].widths
@@ -264,5 +283,6 @@ fn Integration.measure<E>(
     fail Problem.overflow(output)
   }
 
-  meshes.Cell { solid, shape, volume, depth, readings: found }
+  record = Record { errors: found.map(reading => reading.error) }
+  (meshes.Cell { solid, shape, volume, depth, readings: found }, record)
 }

@@ -3,6 +3,7 @@
 // Nothing here sees a tolerance or a budget. That's why a run that's stopped and resumed makes the
 // same splits as one that isn't, so keep them out.
 import ./geometry/cuts { Direction }
+import ./geometry/places { Side }
 import ./geometry/shapes { Shape }
 import ./ledgers { Ledger, Standing }
 import ./rules/readings { Reading }
@@ -13,7 +14,17 @@ pub data Cell { solid: Size, shape: Shape, volume: F64, depth: Size, readings: L
 // A cell, by its position, and how to cut it.
 pub data Split { cell: Size, direction: Direction }
 
+// Returns the position of a half, right after the split.
+pub fn Split.half(self, side: Side, cells: [Cell]) -> Size {
+  if side is :lower { @cell } else { cells.size - 1 }
+}
+
+// What's known from outside a cell says that its errors are at least these. `units` has the length
+// along each axis that counts as 1, for choosing a cut.
+pub data Doubt { cell: Size, errors: List<F64>, units: List<F64> }
+
 // When a cell is split, its candidates stay in the queues, and the depth shows that they're stale.
+// A doubt adds a candidate that comes before the cell's earlier ones.
 type Candidate { error: F64, cell: Size, depth: Size }
 
 // A queue has the cells that a cut could improve for its output, and never starts with a stale one.
@@ -57,13 +68,33 @@ pub fn Mesh.split(edit self, at: Size, take lower: Cell, take upper: Cell) {
   @catch_up()
 }
 
-fn enter(edit outputs: [Output], cell: Cell, at: Size) {
-  for k, edit output in outputs {
-    reading = cell.readings[k]
-    output.ledger.add(reading)
-    if reading.cut is not none {
-      output.queue.push(Candidate { error: reading.error, cell: at, depth: cell.depth }, is_before)
+// Raises cells' errors to what the doubts say, so that the totals and the next split allow for
+// them.
+pub fn Mesh.doubt(edit self, doubts: [Doubt]) {
+  for doubt in doubts {
+    edit cell = @cells[doubt.cell]
+    for k, edit output in @outputs {
+      edit reading = cell.readings[k]
+      if not (doubt.errors[k] > reading.error) { continue }
+
+      output.ledger.remove(reading)
+      reading.error = doubt.errors[k]
+      reading.cut = readings.closer_cut(cell.shape, cell.volume, doubt.units, reading.cut)
+      output.enter(reading, doubt.cell, cell.depth)
     }
+  }
+
+  if not doubts.is_empty() { @catch_up() }
+}
+
+fn enter(edit outputs: [Output], cell: Cell, at: Size) {
+  for k, edit output in outputs { output.enter(cell.readings[k], at, cell.depth) }
+}
+
+fn Output.enter(edit self, reading: Reading, cell: Size, depth: Size) {
+  @ledger.add(reading)
+  if reading.cut is not none {
+    @queue.push(Candidate { error: reading.error, cell, depth }, is_before)
   }
 }
 

@@ -43,16 +43,14 @@ pub fn measure<E>(
   longest = lengths.max() else panic("a shape has a direction")
   for edit length in lengths { length /= longest }
 
-  // A half's volume would lose digits if it were subnormal.
-  has_room = volume >= 4.0 * F64.smallest_normal() and not cuts.is_too_thin(shape)
-
+  can_cut = has_room(shape, volume)
   List.filled_by(outputs, output => {
     verdict = match shape {
       :box(_) => box_rule.verdict(tally, shape.dimension(), output)
       :simplex(_) => simplex_rule.verdict(tally, shape.dimension(), output, lengths)
     }
 
-    can_improve = has_room and verdict.error > tally.rounding(output)
+    can_improve = can_cut and verdict.error > tally.rounding(output)
     Reading {
       value: volume * tally.mean(output),
       error: volume * max(verdict.error, tally.rounding(output)),
@@ -60,6 +58,11 @@ pub fn measure<E>(
       cut: if can_improve { best_cut(shape, directions, lengths, verdict) } else { none },
     }
   })
+}
+
+// A half's volume would lose digits if it were subnormal.
+fn has_room(shape: Shape, volume: F64) -> Bool {
+  volume >= 4.0 * F64.smallest_normal() and not cuts.is_too_thin(shape)
 }
 
 fn best_cut(shape: Shape, directions: [Direction], lengths: [F64], verdict: Verdict) -> Direction? {
@@ -70,6 +73,29 @@ fn best_cut(shape: Shape, directions: [Direction], lengths: [F64], verdict: Verd
 
   // No direction accounts for the error, so it lies off the lines that the differences are taken
   // along. Following them anyway could slice one axis forever, and never reach it.
+  longest_cut(shape, directions, lengths)
+}
+
+// Returns the cut that brings a cell's samples closer to something that they've missed.
+//
+// The cell's own choice follows what it does see, and so wastes the least. But that could slice one
+// axis forever, so it only stands while its direction isn't much shorter than the longest.
+pub fn closer_cut(shape: Shape, volume: F64, units: [F64], own: Direction?) -> Direction? {
+  if not has_room(shape, volume) { return none }
+
+  directions = cuts.directions(shape)
+  lengths = directions.map(direction => cuts.length(shape, direction, units))
+  if own is some(direction) {
+    // A simplex gets less slack, since it can turn into a sliver while every edge stays long.
+    slack = if shape is :box(_) { 5.0 } else { 2.0 }
+    length = cuts.length(shape, direction, units)
+    if lengths.all(other => other <= slack * length) { return direction }
+  }
+
+  longest_cut(shape, directions, lengths)
+}
+
+fn longest_cut(shape: Shape, directions: [Direction], lengths: [F64]) -> Direction? {
   var longest: Direction? = none, most = -1.0
   for at, direction in directions {
     if lengths[at] > most and cuts.can_cut(shape, direction) {

@@ -48,3 +48,11 @@ test "there's no cut if a half's volume would be subnormal" {
   shape = box([(0.0, 2e-154), (0.0, 2e-154)])
   expect reading_of(shape, [1.0, 1.0], p => (p[0] * 1e154).exp()).cut is none
 }
+
+test "to get closer, a cell keeps its own cut unless that direction is much the shortest" {
+  shape = box([(0.0, 8.0), (0.0, 1.0)])
+  expect closer_cut(shape, 8.0, [2.0, 1.0], :axis(1)) == :axis(1)
+  expect closer_cut(shape, 8.0, [1.0, 1.0], :axis(1)) == :axis(0)
+  expect closer_cut(shape, 8.0, [16.0, 1.0], none) == :axis(1)
+  expect closer_cut(box([(0.0, 2e-154), (0.0, 2e-154)]), 4e-308, [1.0, 1.0], none) is none
+}

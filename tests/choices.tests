@@ -1,7 +1,16 @@
 // Which cells are split, and what that costs when the outputs want different things.
-import cubature { Integration, Problem, integrate }
+import cubature { Cell, Integration, Problem, integrate }
 import ./fixtures { covers, relative, unit_box }
 import ./scenes
+
+// A split can raise its neighbors' errors, and changes nothing else about them.
+fn is_same(before: Cell, after: Cell) -> Bool {
+  (before.part, before.shape, before.volume) == (after.part, after.shape, after.volume)
+    and [0, 1, 2].all(output => {
+      (was, now) = (before.estimates[output], after.estimates[output])
+      now.value == was.value and now.error >= was.error
+    })
+}
 
 test "each split replaces a cell that has the largest error for some output" (seed: u32) {
   var run = Integration.new(scenes.parts_from(seed), scenes.outputs)
@@ -14,7 +23,7 @@ test "each split replaces a cell that has the largest error for some output" (se
     if run.report().splits == splits { continue }
 
     after = run.cells()
-    gone = before.filter(cell => not after.has(cell))
+    gone = before.filter(cell => not after.any(other => is_same(cell, other)))
     expect gone.size == 1 and after.size == before.size + 1
     expect [0, 1, 2].any(output => {
       before.all(cell => cell.estimates[output].error <= gone[0].estimates[output].error)
