@@ -4,13 +4,25 @@
 // A place on a face has a coordinate that's exactly 0 or 1, and keeps it from one cell to another.
 // So whether it's on a cut can be told exactly, which the user's coordinates wouldn't allow.
 import ./cuts { Direction }
-import ./shapes { Shape }
+import ./shapes { Interval, Shape }
 
 // These are the halves of a cut, in the order that `cuts.halves` returns them.
 pub type Side = lower | upper
 
 pub fn Side.other(self) -> Side {
   if self is :lower { :upper } else { :lower }
+}
+
+// Returns the shape of the same kind and dimension in which a point's coordinates are its place. A
+// simplex's last weight is what the others leave.
+pub fn standard(shape: Shape) -> Shape {
+  n = shape.dimension()
+  match shape {
+    :box(_) => :box(List.filled(n, Interval { low: 0.0, high: 1.0 }))
+    :simplex(_) => :simplex(List.filled_by(n + 1, vertex => {
+      List.filled_by(n, axis => F64(Int(axis == vertex)))
+    }))
+  }
 }
 
 pub fn face_centers(shape: Shape) -> List<List<F64>> {

@@ -1,5 +1,4 @@
 import math
-import ./shapes { Interval }
 
 pub const uneven_box =
   Shape.box([Interval { low: -1.0, high: 3.0 }, Interval { low: 2.0, high: 3.0 }])
