@@ -19,6 +19,7 @@ import ./ledgers { Standing }
 import ./meshes { Mesh, Split }
 import ./reports
 import ./rules/readings
+import ./witnesses { Witnesses }
 
 pub type Part = domains.Part
 pub type Shape = shapes.Shape
@@ -102,6 +103,7 @@ pub type Integration {
   mesh: Mesh,
   history: History,
   alarms: Alarms,
+  witnesses: Witnesses,
   pub readonly evaluations: Size,
 }
   claim every cell in @mesh.cells { cell.solid < @domain.solids.size }
@@ -115,6 +117,7 @@ pub fn Integration.new(take parts: List<Part>, outputs: Size) -> Integration fai
     mesh: Mesh.new(outputs),
     history: History.new(),
     alarms: Alarms.new(),
+    witnesses: Witnesses.new(),
     evaluations: 0,
   }
 }
@@ -252,6 +255,7 @@ fn Integration.split<E>(edit self, split: Split, f: fn([F64], edit [F64]) fails 
   @history.split(split, lower_record, upper_record)
   @mesh.split(split.cell, lower, upper)
   @mesh.doubt(@alarms.hand_down(split, @mesh.cells))
+  @mesh.doubt(@witnesses.hand_down(@history, split, @mesh.cells, @domain.solids[solid].widths))
 }
 
 // This is the only place where the user's function is called.
@@ -269,6 +273,8 @@ fn Integration.measure<E>(
   claim identical(@domain, old @domain) and identical(@mesh, old @mesh)
 
   units = @domain.solids[solid].widths
+  var values = List<F64>()
+  values.reserve(readings.cost(shape) * @mesh.standings.size)
   found = readings.measure(shape, volume, units, @mesh.standings.size, (point, edit out) => {
     // An output that `f` forgets would otherwise keep a value from another point.
     out.fill(F64.nan())
@@ -277,12 +283,14 @@ fn Integration.measure<E>(
     if out.find_where(value => not value.is_finite()) is some(output) {
       fail Problem.not_finite(output, @part_of(solid).label, copy point)
     }
+
+    values.extend(out)
   })
 
   if found.find_where(reading => not reading.is_finite()) is some(output) {
     fail Problem.overflow(output)
   }
 
-  record = Record { errors: found.map(reading => reading.error) }
+  record = Record { volume, errors: found.map(reading => reading.error), values }
   (meshes.Cell { solid, shape, volume, depth, readings: found }, record)
 }

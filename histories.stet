@@ -6,8 +6,9 @@ import ./geometry/cuts { Direction }
 import ./geometry/places { Side }
 import ./meshes { Split }
 
-// What was measured in a cell. `errors` has the rules' own estimate for each output.
-pub data Record { errors: List<F64> }
+// What was measured in a cell. `errors` has the rules' own estimate for each output, and `values`
+// has a row of outputs for each sample.
+pub data Record { volume: F64, errors: List<F64>, values: List<F64> }
 
 // A node's halves are next to each other, in the order of their sides.
 type Fork { direction: Direction, lower: Size }
@@ -35,7 +36,8 @@ pub fn History.split(edit self, split: Split, take lower: Record, take upper: Re
   @nodes.push(Node { record: upper, cell, parent })
 }
 
-pub fn History.record_of(self, cell: Size) -> read Record { @nodes[@node_of_cell[cell]].record }
+pub fn History.record_at(self, node: Size) -> read Record { @nodes[node].record }
+pub fn History.record_of(self, cell: Size) -> read Record { @record_at(@node_of_cell[cell]) }
 
 // One cut on the way down from a part. `node` is what was cut, and `side` is the half to go on in.
 pub data Step { node: Size, direction: Direction, side: Side }
@@ -44,6 +46,16 @@ fn History.step_to(self, node: Size) -> Step? {
   parent = try @nodes[node].parent
   fork = @nodes[parent].fork else panic("a parent was cut")
   Step { node: parent, direction: fork.direction, side: Side.all[node - fork.lower] }
+}
+
+// Returns the last cuts that made a cell, latest first.
+pub fn History.steps_back(self, cell: Size, count: Size) -> List<Step> {
+  var node = @node_of_cell[cell]
+  List.filled_by(count, _ => {
+    step = @step_to(node) else panic("the cell was made by that many cuts")
+    node = step.node
+    step
+  })
 }
 
 // Takes a place on one of a cell's faces, and turns it into a place in the cell on the other side,

@@ -5,7 +5,7 @@ import ./geometry/shapes { Shape }
 // Makes random cuts in a part, and returns their history and the final cells.
 fn cut_up(part: Shape, seed: u32) -> (History, List<Shape>) {
   var rng = random.new(seed), history = History.new(), cells: List<Shape> = [part]
-  blank = Record { errors: [] }
+  blank = Record { volume: 0.0, errors: [], values: [] }
   history.add(blank)
   for _ in 0..20 {
     cell = rng.below(cells.size)

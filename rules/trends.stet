@@ -4,12 +4,15 @@ import ../geometry/places
 import ../geometry/shapes { Shape }
 import ./readings
 
-// Each term costs a product for every sample and output, so the degree falls as dimensions are
-// added. It can't be above 3, since a box's samples in a plane all lie on four lines.
-table degree_in(n: Int) -> Int {
-  1..=4 => 3
-  5..=7 => 2
-  else  => 1
+// On a line, this is the coarser rule's degree. In a plane, a box's samples all lie on four lines,
+// and so can't fix a quartic. Beyond that, the degree falls to keep the terms few, since each costs
+// a product for every sample and output.
+table degree_for(is_box: Bool, n: Int) -> Int {
+  true  | 1     => 5
+  false | 1     => 7
+  _     | 2..=4 => 3
+  _     | 5..=7 => 2
+  _     | _     => 1
 }
 
 // Every term but the constant is an earlier one times a coordinate.
@@ -40,7 +43,7 @@ pub fn Fitter.new(shape: Shape) -> Fitter {
     sample_count,
     place_size: sample_places.size / sample_count,
     sample_places,
-    terms: terms_up_to(degree_in(n), n),
+    terms: terms_up_to(degree_for(shape is :box(_), n), n),
     sample_powers: [],
     inverse: [],
   }

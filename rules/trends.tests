@@ -32,14 +32,18 @@ test "a polynomial of the fit's degree is forecast at every face, with no scatte
       Shape.simplex(List.filled(n + 1, [])),
     )
   )
-  all = monomials.all_up_to(n, degree_in(n))
+  degree = degree_for(shape is :box(_), n)
+  all = monomials.all_up_to(n, degree)
   (fitter, values) = sampled(shape, point => all.map(powers => monomials.value(powers, point)))
   expect fitter.blank().size == all.size
+
+  // The normal equations lose more digits at a higher degree.
+  rounding = if degree == 7 { 1e-10 } else { 1e-12 }
   for output, powers in all {
     trend = fitter.fit(values, output)
-    expect trend.scatter < 1e-12
+    expect trend.scatter < rounding
     for place in places.face_centers(shape) {
-      expect expected_at(fitter, trend, place).is_near(monomials.value(powers, place), 1e-12)
+      expect expected_at(fitter, trend, place).is_near(monomials.value(powers, place), rounding)
     }
   }
 }

@@ -93,3 +93,57 @@ test "a step that lies on a cut stays cheap, whichever side has the cut's own po
   exact = 5.0.expm1() / 10.0
   expect report.totals[0].value.is_near(exact, 1e-8 * exact) and report.evaluations <= 10_000
 }
+
+test "a step that lies on a cut stays cheap beside a much larger output" {
+  is_left = each(true, false)
+  report = integrate([unit_box(2)], [relative(1e-8), relative(1e-3)], (p, edit out) => {
+    out[0] = if (p[0] <= 0.5) == is_left { (5.0 * p[1]).exp() } else { 0.0 }
+    out[1] = 1e12 * p.sum().exp()
+  })
+
+  exact = 5.0.expm1() / 10.0
+  expect report.totals[0].value.is_near(exact, 1e-8 * exact) and report.evaluations <= 10_000
+}
+
+// This is 0 at all of a box's samples, less a cubic, so no trend foresees it between them.
+test "a polynomial that the rules get exactly stays cheap beside another output" {
+  alone =
+    integrate([unit_box(2)], [relative(1e-6)], (p, edit out) => { out[0] = (3.0 * p.sum()).exp() })
+
+  both = integrate([unit_box(2)], [relative(1e-6), absolute(1e-12)], (p, edit out) => {
+    out.copy_from([(3.0 * p.sum()).exp(), p[0] * p[1] * (p[0] * p[0] - p[1] * p[1])])
+  })
+
+  expect alone.splits > 10 and both.splits <= 2 * alone.splits
+}
+
+test "a peak at the first sample is followed into every cell that meets there" {
+  set_time_limit(120s)
+  (part, center) = each((cube(3, 1000.0), 0.0), (cube(4, 1000.0), 0.0), (corner(3, 4000.0), 1000.0))
+  mass = mass_of(part, List.filled(part.shape.dimension(), center), absolute(1e-2))
+  expect mass.is_near(1.0, 1e-2)
+}
+
+test "a peak is followed at any scale of values" {
+  scale = each(1e-280, -1e290)
+  report = integrate([cube(2, 10_000.0)], [relative(1e-4)], (p, edit out) => {
+    out[0] = scale * (1e-8 + normal([0.0, 0.0], p))
+  })
+
+  expect (report.totals[0].value / scale).is_near(5.0, 5e-4)
+}
+
+test "a peak that's narrower than floats can follow is no success" {
+  expect integrate([unit_box(1)], [relative(1e-4)], (p, edit out) => {
+    out[0] = 1.0 + 1e15 * normal([0.0], [(p[0] - 0.5) * 1e15])
+  }) fails Problem.precision_limit(0)
+}
+
+// The generated test in bench/bells.tests found this one.
+test "a low peak on a steep polynomial in a segment" {
+  report = integrate([corner(1, 420.0)], [absolute(1e-5)], (p, edit out) => {
+    out[0] = 40.0 / 420.0 * (p[0] / 420.0).powi(7) + 0.01 * normal([378.4], p)
+  })
+
+  expect report.totals[0].value.is_near(5.01, 1e-5)
+}

@@ -1,0 +1,140 @@
+// Keeps a cell's samples as witnesses once it's split, so that what one of them saw isn't
+// forgotten.
+//
+// A half is sampled afresh, and can miss a peak that its parent hit. So each witness is handed down
+// to the half that it's in, and if it's far from that half's trend, the half is in doubt. None is
+// ever dropped, since one that's lost in a rough trend can stand out once the cells are smaller.
+import ./geometry/cuts { Direction }
+import ./geometry/places { Side }
+import ./histories { History, Record }
+import ./meshes { Cell, Doubt, Split }
+import ./rules/trends { Fitter, Trend }
+
+// A witness stands out if it's this many times as far from a trend as the cell's own samples are.
+// Between those samples, a smooth function can stray several times as far.
+const standing_out = 8.0
+
+// A witness that stands out is taken to speak for this much of its cell.
+const doubted_share = 0.25
+
+// A sample can be at most about this many times further out of line than its own cell's error would
+// suggest, for each sample that the cell has.
+const most_leverage = 100.0
+
+// A witness this close to a cut is on it, but for rounding.
+const on_the_cut = 1e-12
+
+// This is a sample of the cell that was `age` cuts before the one that holds it.
+type Witness { age: Size, sample: Size }
+
+// A cell's witnesses are oldest first. A fitter is only made once it's needed.
+pub type Witnesses { of_cell: List<List<Witness>>, for_boxes: Fitter?, for_simplices: Fitter? }
+
+pub fn Witnesses.new() -> Witnesses {
+  Witnesses { of_cell: [], for_boxes: none, for_simplices: none }
+}
+
+// Gives the samples and witnesses of a cell that was just split to its halves. `units` has the
+// length along each axis that counts as 1.
+pub fn Witnesses.hand_down(
+  edit self,
+  history: History,
+  split: Split,
+  cells: [Cell],
+  units: [F64],
+) -> List<Doubt> {
+  shape = cells[split.cell].shape
+  edit slot = if shape is :box(_) { @for_boxes } else { @for_simplices }
+  if slot is none { slot = Fitter.new(shape) }
+  fitter = slot else panic("it was just made")
+
+  @of_cell.grow_to(cells.size, [])
+  var held = replace(edit @of_cell[split.cell], [])
+  for sample in 0..fitter.sample_count { held.push(Witness { age: 0, sample }) }
+
+  var halves = Side.all.map(side => Half.new(fitter, history, split.half(side, cells)))
+  steps = history.steps_back(split.cell, held[0].age + 1)
+  var place = copy fitter.place_of(0), powers = fitter.blank()
+  for witness in held {
+    source = history.record_at(steps[witness.age].node)
+    values = source.values.chunk(witness.sample, source.errors.size)
+    place.copy_from(fitter.place_of(witness.sample))
+    for step in reverse steps[1..=witness.age] {
+      places.enter_half(edit place, step.direction, step.side)
+    }
+
+    side = side_for(place, values, split.direction, halves, fitter)
+    places.enter_half(edit place, split.direction, side)
+    fitter.expand(place, edit powers)
+
+    edit half = halves[Int(side)]
+    half.hear(powers, values, source, fitter.sample_count)
+    @of_cell[half.cell].push(Witness { ..witness, age: witness.age + 1 })
+  }
+
+  halves.filter_map(half => half.doubt(cells, units))
+}
+
+// For each output, this has the trend, and the furthest from it of the witnesses that stand out.
+type Half { cell: Size, trends: List<Trend>, surprises: List<F64> }
+
+fn Half.new(fitter: Fitter, history: History, cell: Size) -> Half {
+  record = history.record_of(cell)
+  Half {
+    cell,
+    trends: List.filled_by(record.errors.size, output => fitter.fit(record.values, output)),
+    surprises: List.filled(record.errors.size, 0.0),
+  }
+}
+
+fn Half.hear(edit self, powers: [F64], values: [F64], source: Record, sample_count: Size) {
+  for output, trend in @trends {
+    surprise = (values[output] - trend.at(powers)).abs()
+    if surprise > standing_out * trend.scatter {
+      // Anything beyond this is the trend's fault. It's blind to some terms that the rules get
+      // exactly, such as x^3 * y - x * y^3 in a box.
+      limit = most_leverage * F64(sample_count) * (source.errors[output] / source.volume)
+      @surprises[output] = max(@surprises[output], min(surprise, limit))
+    }
+  }
+}
+
+fn Half.doubt(self, cells: [Cell], units: [F64]) -> Doubt? {
+  if @surprises.all(surprise => surprise == 0.0) { return none }
+
+  errors = @surprises.map(surprise => doubted_share * surprise * cells[@cell].volume)
+  Doubt { cell: @cell, errors, units }
+}
+
+// A witness on the cut goes to the half that it agrees with more. If there's a step along the cut,
+// the other half could never come to agree.
+fn side_for(
+  place: [F64],
+  values: [F64],
+  direction: Direction,
+  halves: [Half],
+  fitter: Fitter,
+) -> Side {
+  if places.past_cut(place, direction).abs() > on_the_cut {
+    return places.side_of(place, direction)
+  }
+
+  var powers = [fitter.blank(), fitter.blank()]
+  for side in Side.all {
+    var there = copy place
+    places.enter_half(edit there, direction, side)
+    fitter.expand(there, edit powers[Int(side)])
+  }
+
+  // The outputs vote, each on its own scale.
+  var votes = 0.0
+  for output, value in values {
+    (below, above) = (halves[0].trends[output], halves[1].trends[output])
+    off_below = (value - below.at(powers[0])).abs()
+    off_above = (value - above.at(powers[1])).abs()
+    scale = off_below + off_above + below.scatter + above.scatter
+    if scale > 0.0 { votes += (off_below - off_above) / scale }
+  }
+
+  if votes > 0.0 { :upper } else { :lower }
+}
