@@ -219,6 +219,14 @@ fn Integration.afford(self, cost: Int, max_evaluations: Int) fails Problem {
 
 fn Integration.part_of(self, solid: Size) -> read Part { @domain.parts[@domain.solids[solid].part] }
 
+// This is everything that a run's later splits and its totals depend on, besides its domain.
+spec fn has_same_state(a: Integration, b: Integration) -> Bool {
+  identical(a.mesh, b.mesh)
+    and identical(a.history, b.history)
+    and identical(a.alarms, b.alarms)
+    and identical(a.witnesses, b.witnesses)
+}
+
 fn Integration.add_solid<E>(edit self, solid: Size, f: fn([F64], edit [F64]) fails E) {
   require solid < @domain.solids.size
 
@@ -226,7 +234,7 @@ fn Integration.add_solid<E>(edit self, solid: Size, f: fn([F64], edit [F64]) fai
   claim if succeeds {
     @mesh.added() == (old @mesh).added() + 1
   } else {
-    identical(@mesh, old @mesh)
+    has_same_state(self, old self)
   }
 
   (cell, record) = @measure(solid, @part_of(solid).shape, @domain.solids[solid].volume, 0, f)
@@ -234,10 +242,10 @@ fn Integration.add_solid<E>(edit self, solid: Size, f: fn([F64], edit [F64]) fai
   @mesh.add(cell)
 }
 
-// Both halves are measured before the mesh changes, so a failure leaves it as it was.
+// Both halves are measured before anything changes, so a failure leaves the run as it was.
 fn Integration.split<E>(edit self, split: Split, f: fn([F64], edit [F64]) fails E) {
   claim identical(@domain, old @domain) and @mesh.standings.size == old @mesh.standings.size
-  claim if succeeds { @mesh.added() == (old @mesh).added() } else { identical(@mesh, old @mesh) }
+  claim if succeeds { @mesh.added() == (old @mesh).added() } else { has_same_state(self, old self) }
 
   // Both halves stay in the part that the cell was in, and so does every other cell.
   claim if succeeds {
@@ -270,7 +278,7 @@ fn Integration.measure<E>(
   proved require solid < @domain.solids.size and not @part_of(solid).shape.is_flat()
 
   claim if succeeds { result.0.solid == solid }
-  claim identical(@domain, old @domain) and identical(@mesh, old @mesh)
+  claim identical(@domain, old @domain) and has_same_state(self, old self)
 
   units = @domain.solids[solid].widths
   var values = List<F64>()
