@@ -4,6 +4,7 @@
 - **How flat is flat?** The spec doesn't say. A box is flat when a side has no width. A simplex is flat when its volume can't be told from zero, given that its coordinates were rounded. So (0, 0.1), (0.1, 0.2), (0.2, 0.3) is flat, and (0, 0), (1, 0), (0, 1e-200) isn't.
 - **Which cell is the least certain, when there are several outputs?** Weighing errors by the tolerances would make a run that's resumed with tighter ones split differently from a run that had them from the start. The spec rules that out, so tolerances only decide when to stop, and the outputs take turns to choose a cell.
 - **Is a triangle in three dimensions a flat part, or a surface to integrate over?** Neither is assumed. It's refused, since a simplex in n dimensions needs n + 1 vertices.
+- **When has a run found a peak?** When a sample in that part stands clear of the background's curve by enough to matter at the tolerance, for a cell of its size. Following every trace, however faint, would leave an absolute tolerance with no meaning. So a faint tail on a floor, or under an absolute tolerance, isn't followed. README.md has the figures.
 
 ## Rules that must always hold
 1. When I'm told that it succeeded, every output's error estimate is within that output's own tolerance.
@@ -12,6 +13,7 @@
 4. Stopping and resuming, even with a tighter tolerance, makes the same splits as one uninterrupted run.
 5. The totals and error estimates that I get, overall and for each part, are the sums over the final cells.
 6. My function isn't called more often than I allowed, and a value that isn't finite never passes as an answer.
+7. A peak that the run has found in a part isn't partly dropped from a success, for any output.
 
 ## Other rules that a user would notice
 - All parts have the same number of dimensions. A domain with no parts, or only flat ones, integrates to exactly 0.
@@ -21,6 +23,8 @@
 - Parts are first sampled in the order given, within the budget. Until a part has been, its error and the overall one are infinite.
 - Every other split is for the output with the worst error relative to its size, and the rest go round the outputs. So an output that has met its tolerance still gets turns, until rounding stops it from improving.
 - If no direction's roughness accounts for a cell's error, its longest direction is cut, measured against its part's extent on each axis.
+- A cell's error can be above what its own samples suggest, and can rise when a neighbor is split. Its value never changes. A cell whose error was raised is cut toward what it missed, which can be along an axis on which the function is constant.
+- A step that lies exactly on a cut is cheap. A lone point whose value is out of line looks like a peak, and is followed until its cell is too small to matter.
 - A cell isn't cut once it's only some thousands of floats across, which for a simplex means in any direction. So a singularity can be followed much further at 0 than elsewhere, and a sliver that thin is sampled once and never split.
 - An output is at its precision limit once at least half of its error is rounding, or is in cells that can't be cut. The run carries on until the other outputs meet their tolerances, and then fails.
 - Calls that were spent on a split that then failed still count against the budget, and resuming repeats them.

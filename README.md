@@ -58,21 +58,47 @@ An output meets its tolerance when the error of its overall total is at most `ab
 ## How it works, and how far to trust it
 A box gets Genz and Malik's rules of degrees 7 and 5, and a simplex gets Grundmann and Möller's of degrees 9 and 7. Their disagreement is the error estimate, which extra samples near the cell's boundary can raise. The outputs take turns to have their least certain cell halved, across the axis or edge where they're roughest.
 
-**An error is an estimate, and not a bound.** A feature that no sample touches is missed. bench/accuracy.stet tries 100 random functions of each of seven kinds, in one to three dimensions, and counts the successes that were really outside their tolerance. In its worst settings, that's 1 in 100 for smooth functions and kinks (by up to 2.5 times), and 5 in 100 for steps (by up to 84 times). A step also takes very many samples, most of all in a simplex, so put a boundary between parts there if you can.
+A cell also answers for what the rest of its part has seen, so that a peak that's been found is counted in full. Its error is raised while an earlier sample inside it is far from what its own samples suggest, or while it's much larger than a neighbor that had to be split. So a split can raise the errors of the cells beside it. Compared with the rules alone, that takes up to 5% more calls for the smooth functions in the survey below, and up to 25% more for its kinks and steps. A lone peak in a wide part takes up to 25% more on average at a tolerance of 1e-3, and 40% at 1e-2, and a rare one takes a little over twice as many.
 
-In n dimensions, a box's cell takes over 2^(n+1) samples, and a simplex's about n^4 / 24. On one core, 162,000 tetrahedra take about a second, and spending the default budget on a cheap function takes less.
+**An error is an estimate, and not a bound.** bench/accuracy.stet tries 100 random functions of each of seven kinds, in one to three dimensions, and counts the successes that were really outside their tolerance. In its worst settings, that's 1 in 100 for smooth functions and kinks (by up to 2.5 times), and 5 in 100 for steps (by up to 84 times). A step also takes very many samples, most of all in a simplex, so put a boundary between parts there if you can.
+
+**A peak that no sample in its own part comes near is missed, and the run still succeeds.** A sample is near enough if the peak lifts it clear of the background's own curve, by enough to matter at your tolerance. bench/peaks.stet integrates 100 normal peaks with drawn centers and a standard deviation of σ, to 1e-4. These are the successes that were wrong, mostly by the whole peak. A simplex's width is the length of its legs.
+
+| Width of the part, in σ | 20 | 50 | 100 | 200 | 400 | 1000 |
+|-|-:|-:|-:|-:|-:|-:|
+| Interval, relative tolerance | 0 | 0 | 0 | 0 | 0 | 48 |
+| Square, relative tolerance | 0 | 0 | 0 | 0 | 60 | 94 |
+| Cube, relative tolerance | 0 | 0 | 0 | 41 | 89 | 99 |
+| Triangle, relative tolerance | - | 0 | 0 | 0 | 1 | 71 |
+| Tetrahedron, relative tolerance | - | 0 | 0 | 0 | 4 | 84 |
+| Interval, absolute tolerance | 0 | 2 | 47 | 64 | 79 | 95 |
+| Square, absolute tolerance | 0 | 55 | 87 | 97 | 97 | 100 |
+| Cube, absolute tolerance | 0 | 84 | 97 | 100 | 100 | 100 |
+| Triangle, absolute tolerance | - | 0 | 36 | 80 | 95 | 100 |
+| Tetrahedron, absolute tolerance | - | 1 | 52 | 93 | 98 | 100 |
+
+In none of those misses had a sample come within 3σ of the center. A relative tolerance does better because it follows a tail however faint it is, until that underflows at about 38σ. That needs the output to be 0 everywhere else, so a peak on a level floor of the same mass fares as it does with an absolute tolerance. At 1e-2, up to 1 in 100 were wrong even though a sample had come that near.
+
+If you know roughly where a peak is:
+- Give it a part of its own that reaches 8σ to 10σ from it on every side, and cover the rest of the domain with other parts. Parts don't share what they see, so don't put a boundary between wide parts through a peak.
+- Or have the peak at the center of a part, which is always sampled.
+
+If you don't, tile the domain with parts that are at most 10σ wide. A tighter tolerance helps only a little.
+
+In n dimensions, a box's cell takes over 2^(n+1) samples, and a simplex's about n^4 / 24. On one core, 162,000 tetrahedra take a second or two, and spending the default budget on a cheap function takes about three. A run keeps every value that `f` gave it, in 8 bytes for each output and about 20 more for each call. For one output, the default budget comes to about 300 MB, or up to 850 MB for a box in 20 dimensions.
 
 ## What's proved
 - When `refine` or `integrate` succeeds, every output's reported total is finite, and its error estimate is within that output's tolerance. That runs do succeed is only tested.
 - Every cell belongs to one part, which isn't flat, and both halves of a split cell stay in its part. No cell of a flat part is ever measured. Where the samples fall is only tested.
 - A report lists every part in its place, and marks exactly those that the test for flatness picks out. That test itself is only tested.
 - A box's halves share one face, and keep its other faces. That the cut falls inside the box is only tested.
-- A split that fails part way leaves the cells and the totals as they were.
+- A split that fails part way leaves the cells, the totals and what the run remembers of earlier cells as they were.
 
 Proofs that involve `f` are checked for the functions that this package passes, one of which can set any values or fail (proved.stet).
 
 ## What's only tested
 - Stopping by a budget, a cancel or a looser tolerance, and then resuming, makes the same splits in the same order as one uninterrupted run. The code that chooses a split is never given a tolerance or a budget.
+- A success has all of each peak that a sample came near. That's tried on drawn peaks and dips, with several outputs and on polynomial floors, and by four surveys in wide parts.
 - A part's cells cover it exactly once, up to rounding, and the totals are their exact sums, rounded once.
 - `f` is called no more often than `max_evaluations` allows, and a value that isn't finite is reported.
 - The rules are exact to their degrees, and known integrals fall within their error estimates.

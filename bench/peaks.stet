@@ -39,6 +39,8 @@ fn main() {
     ("relative", Tolerance { relative: 1e-4 }, 0.0),
     ("absolute", Tolerance { absolute: 1e-4 }, 0.0),
     ("on a floor", Tolerance { relative: 1e-4 }, 1.0),
+    ("loose", Tolerance { relative: 1e-2 }, 0.0),
+    ("loose, floor", Tolerance { relative: 1e-2 }, 1.0),
   ]
 
   print_row(["setting", "part", "width", "misses", "found misses", "worst", "mean calls"])

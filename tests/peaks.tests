@@ -1,6 +1,7 @@
 // A peak in a wide part is counted in full, and the functions that have none stay cheap.
 import cubature { Integration, Part, Problem, integrate }
 import math { tau }
+import random
 import ./fixtures { absolute, relative, unit_box }
 
 // This is the normal density with unit variance.
@@ -105,7 +106,7 @@ test "a step that lies on a cut stays cheap beside a much larger output" {
   expect report.totals[0].value.is_near(exact, 1e-8 * exact) and report.evaluations <= 10_000
 }
 
-// This is 0 at all of a box's samples, less a cubic, so no trend foresees it between them.
+// At a box's samples this equals a cubic, so no trend foresees what it does between them.
 test "a polynomial that the rules get exactly stays cheap beside another output" {
   alone =
     integrate([unit_box(2)], [relative(1e-6)], (p, edit out) => { out[0] = (3.0 * p.sum()).exp() })
@@ -146,4 +147,17 @@ test "a low peak on a steep polynomial in a segment" {
   })
 
   expect report.totals[0].value.is_near(5.01, 1e-5)
+}
+
+// README.md recommends this for a peak that could be anywhere.
+test "parts that are 10 wide find a peak wherever it is" {
+  var rng = random.new(each(0..20))
+  center = List.filled_by(2, _ => 8.0 + 44.0 * rng.float())
+  parts = List.filled_by(36, at => {
+    (x, y) = (10.0 * F64(at % 6), 10.0 * F64(at / 6))
+    Part.box("tile", [(x, x + 10.0), (y, y + 10.0)])
+  })
+
+  report = integrate(parts, [absolute(1e-4)], (p, edit out) => { out[0] = normal(center, p) })
+  expect report.totals[0].value.is_near(1.0, 1e-4)
 }
