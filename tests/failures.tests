@@ -1,6 +1,8 @@
 // Runs that can't succeed say why, and keep what they found.
 import cubature { BadPart, Integration, Part, Problem, Tolerance, integrate }
+import random
 import ./fixtures { absolute, covers, relative, unit_box, unit_simplex }
+import ./scenes
 
 fn exponential(point: [F64], edit out: [F64]) { out.fill(point.sum().exp()) }
 
@@ -30,6 +32,26 @@ test "the function is called no more than is allowed, and each call is counted" 
   expect Int(limit) - 100 < calls <= limit
 }
 
+fn ripples(point: [F64], edit out: [F64]) { out.fill((9.0 * point.sum()).sin()) }
+
+test "a budget of exactly the calls that a run needs is enough, and one call less isn't" {
+  parts = [unit_box(2), unit_simplex(2)]
+  tolerances = [each(absolute(1e9), relative(1e-6))]
+  report = integrate(parts, tolerances, ripples)
+  expect integrate(parts, tolerances, ripples, report.evaluations) == report
+
+  limit = each(report.evaluations - 1, report.evaluations / 2, 1, 0, -1, Int.min_value())
+  var calls = 0, problem: Problem? = none
+  _ = integrate(parts, tolerances, (p, edit out) => {
+    calls += 1
+    ripples(p, edit out)
+  }, limit) catch Problem(e) {
+    problem = e
+  }
+
+  expect problem == :out_of_evaluations(limit) and calls <= max(limit, 0)
+}
+
 test "a box whose rule is beyond the budget isn't started" {
   var run = Integration.new([unit_box(60)], 1)
   expect run.refine([relative(0.1)], exponential) fails Problem.out_of_evaluations(10_000_000)
@@ -47,6 +69,34 @@ test "a value that isn't finite is reported with its place" {
   }
 
   expect problem == :not_finite(1, "far", [3.0])
+}
+
+// The parts are boxes and simplices, with flat ones among them, and the call may be in a split.
+test "whichever call gives a value that isn't finite is the last, and its part is named" (
+  seed: u32,
+) {
+  var rng = random.stream(seed, 1), parts = scenes.parts_from(seed)
+  parts.push(Part.box("", List.filled(parts[0].shape.dimension(), (0.0, 0.0))))
+  parts.reverse()
+  for index, edit part in parts { part.label = "part {parts.size - 1 - index}" }
+
+  (bad_call, bad_output) = (rng.between(1, 400), rng.below(scenes.outputs))
+  bad = rng.choice([F64.nan(), F64.infinity(), -F64.infinity()]) else panic("there are three")
+  var run = Integration.new(parts, scenes.outputs)
+  var calls = 0, expected: Problem? = none, problem: Problem? = none
+  _ = run.refine(List.filled(scenes.outputs, relative(0.0)), (p, edit out) => {
+    calls += 1
+    out.fill((1e9 * p.sum()).sin())  // This is too rough for the run to end sooner.
+    if calls == bad_call {
+      out[bad_output] = bad
+      expected = :not_finite(bad_output, "part {(p[0] / 10.0).floor()}", copy p)
+    }
+  }) catch e {
+    problem = e
+  }
+
+  expect problem == expected and calls == bad_call
+  expect run.report().totals.all(total => total.value.is_finite())
 }
 
 test "an output that's only sometimes set is reported" {
