@@ -80,6 +80,43 @@ test "a resumed run ends as an uninterrupted one does" (
   expect resumed.evaluations == straight.evaluations + wasted
 }
 
+// Anything that's forgotten at a stop shows here, whichever split it would have changed.
+test "a run that's following peaks can be stopped before and during every split" (seed: u32) {
+  set_time_limit(120s)
+  peaks = scenes.peaks_from(seed, 2)
+  tolerances = tolerances_of([4, 4])
+  var straight = Integration.new([peaks.part], 2)
+  var resumed = copy straight
+  _ = straight.refine(
+    tolerances,
+    (p, edit out) => peaks.field(p, edit out),
+    budget,
+  ) catch Problem(_) {}
+
+  cost = straight.evaluations / (1 + 2 * straight.report().splits)
+  for splits in 0..=straight.report().splits {
+    step_cost = if splits == 0 { cost } else { 2 * cost }
+    last_call = resumed.evaluations + 1 + (Int(seed) + 7 * splits) % step_cost
+    var call = resumed.evaluations
+    expect resumed.refine(tolerances, (point, edit out) => {
+      call += 1
+      if call == last_call { fail Canceled {} }
+      peaks.field(point, edit out)
+    }) fails Canceled {}
+
+    limit = resumed.evaluations + step_cost
+    _ = resumed.refine(
+      tolerances,
+      (p, edit out) => peaks.field(p, edit out),
+      limit,
+    ) catch Problem(_) {}
+    expect resumed.report().splits == splits
+  }
+
+  expect resumed.cells() == straight.cells()
+  expect resumed.report().totals == straight.report().totals
+}
+
 fn wave(point: [F64], edit out: [F64]) { out[0] = (9.0 * point[0]).cos() * point[1].exp() }
 
 test "a tighter tolerance adds to the work that was done, and a looser one needs none" {

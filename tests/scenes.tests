@@ -1,5 +1,6 @@
 // Random domains and functions, for tests of what has to hold in every run.
 import cubature { Part }
+import math
 import random
 
 pub const outputs = 3
@@ -29,4 +30,31 @@ pub fn field(point: [F64], edit out: [F64]) {
   out[0] = 1e6 * (2.0 + (3.0 * first).sin())
   out[1] = 1e-6 * (last - 1.7).abs()
   out[2] = 1.0 / (0.3 + (first + last - 4.0).powi(2))
+}
+
+// A wide part with a narrow peak for each output, so that cells have to answer for what their
+// neighbors and their earlier samples saw.
+pub data Peaks { part: Part, centers: List<List<F64>> }
+
+// The part is a box or a simplex, with a corner at the origin and a different width on each axis.
+pub fn peaks_from(seed: u32, count: Size) -> Peaks {
+  var rng = random.new(seed)
+  n = rng.choice([1, 2, 2, 2, 3]) else panic("there are five")
+  widths = List.filled_by(n, _ => 30.0 + 90.0 * rng.float())
+  centers = List.filled_by(count, _ => widths.map(width => width * rng.float() / F64(n)))
+  if rng.chance(0.5) {
+    return Peaks { part: Part.box("wide", widths.map(width => (0.0, width))), centers }
+  }
+
+  vertices = List.filled_by(n + 1, at => {
+    List.filled_by(n, axis => if axis + 1 == at { widths[axis] } else { 0.0 })
+  })
+
+  Peaks { part: Part.simplex("wide", vertices), centers }
+}
+
+pub fn Peaks.field(self, point: [F64], edit out: [F64]) {
+  for output, center in @centers {
+    out[output] = (-math.sum_of_pairs(center, point, (a, b) => (a - b) * (a - b)) / 2.0).exp()
+  }
 }
