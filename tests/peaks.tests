@@ -62,6 +62,24 @@ test "a peak in the second output, whether or not the run is stopped on the way"
   expect resumed.cells() == direct.cells()
 }
 
+test "peaks in later parts and later outputs" {
+  set_time_limit(120s)
+  parts = [
+    Part.box("seam", [(0.0, 0.0), (0.0, 1.0)]),
+    cube(2, 30.0),
+    Part.simplex("triangle", [[100.0, 0.0], [190.0, 0.0], [100.0, 90.0]]),
+    Part.box("strip", [(1000.0, 21_000.0), (-500.0, 500.0)]),
+  ]
+
+  centers = [[5.0, 1.0], [129.0, 29.0], [11_000.0, 0.0]]
+  report = integrate(parts, List.filled(4, relative(1e-5)), (p, edit out) => {
+    out[0] = 1.0
+    for at, center in centers { out[at + 1] = normal(center, p) }
+  })
+
+  for at in 1..=3 { expect report.parts[at].totals[at].value.is_near(1.0, 1e-5) }
+}
+
 test "a peak on a level floor" {
   report = integrate([cube(2, 30.0)], [relative(1e-6)], (p, edit out) => {
     out[0] = 0.001 + normal([5.0, 1.0], p)
