@@ -36,6 +36,8 @@ pub type Mesh {
   pub readonly standings: List<Standing>,
   outputs: List<Output>,
 }
+  claim @standings.size == @outputs.size
+  claim every cell in @cells { cell.readings.size == @outputs.size }
 
 pub fn Mesh.new(outputs: Size) -> Mesh {
   Mesh {
@@ -50,6 +52,11 @@ pub fn Mesh.new(outputs: Size) -> Mesh {
 pub fn Mesh.added(self) -> Int { @cells.size - @splits }
 
 pub fn Mesh.add(edit self, take cell: Cell) {
+  require cell.readings.size == @standings.size
+
+  claim identical(@cells, old @cells + [old cell])
+  claim @splits == old @splits and @standings.size == old @standings.size
+
   enter(edit @outputs, cell, @cells.size)
   @cells.push(cell)
   @catch_up()
@@ -58,6 +65,10 @@ pub fn Mesh.add(edit self, take cell: Cell) {
 // Replaces a cell with its two halves.
 pub fn Mesh.split(edit self, at: Size, take lower: Cell, take upper: Cell) {
   require at < @cells.size
+  require lower.readings.size == @standings.size, upper.readings.size == @standings.size
+
+  claim identical(@cells, (old @cells).with_item_at(at, old lower) + [old upper])
+  claim @splits == old @splits + 1 and @standings.size == old @standings.size
 
   for k, edit output in @outputs { output.ledger.remove(@cells[at].readings[k]) }
   enter(edit @outputs, lower, at)
@@ -71,7 +82,14 @@ pub fn Mesh.split(edit self, at: Size, take lower: Cell, take upper: Cell) {
 // Raises cells' errors to what the doubts say, so that the totals and the next split allow for
 // them.
 pub fn Mesh.doubt(edit self, doubts: [Doubt]) {
-  for doubt in doubts {
+  claim are_doubted(old @cells, @cells)
+  claim every doubt in doubts { is_heeded(doubt, @cells) }
+  claim @splits == old @splits and @standings.size == old @standings.size
+
+  for done, doubt in doubts {
+    invariant are_doubted(old @cells, @cells)
+    invariant every earlier in doubts[..done] { is_heeded(earlier, @cells) }
+
     edit cell = @cells[doubt.cell]
     for k, edit output in @outputs {
       edit reading = cell.readings[k]
@@ -85,6 +103,27 @@ pub fn Mesh.doubt(edit self, doubts: [Doubt]) {
   }
 
   if not doubts.is_empty() { @catch_up() }
+}
+
+// The cells are the same ones, with the same values, and no error has fallen.
+spec fn are_doubted(before: [Cell], after: [Cell]) -> Bool {
+  after.size == before.size and every at, cell in before { is_doubted(cell, after[at]) }
+}
+
+spec fn is_doubted(before: Cell, after: Cell) -> Bool {
+  identical(after, Cell { ..before, readings: after.readings })
+    and after.readings.size == before.readings.size
+    and every k, was in before.readings {
+      now = after.readings[k]
+      identical(now.value, was.value) and (identical(now, was) or now.error > was.error)
+    }
+}
+
+// For every output, the cell's error is no lower than the doubt's.
+spec fn is_heeded(doubt: Doubt, cells: [Cell]) -> Bool {
+  doubt.cell < cells.size and every k, reading in cells[doubt.cell].readings {
+    k < doubt.errors.size and not (doubt.errors[k] > reading.error)
+  }
 }
 
 fn enter(edit outputs: [Output], cell: Cell, at: Size) {
