@@ -90,6 +90,13 @@ pub fn integrate<E>(
   claim if succeeds { meets_all(result.totals, tolerances) }
   claim if succeeds { reports.lists_parts(result, old parts) }
 
+  // It makes one run, which starts afresh and is given this budget.
+  claim before Integration.refine(run, _, _, limit) {
+    run.evaluations == 0 and limit == max_evaluations
+  }
+
+  claim Integration.refine.calls.size <= 1
+
   var integration = Integration.new(parts, tolerances.size)
   integration.refine(tolerances, f, max_evaluations)
 }
@@ -137,6 +144,10 @@ pub fn Integration.refine<E>(
   claim if succeeds { reports.lists_parts(result, old @domain.parts) }
   claim identical(@domain, old @domain)
 
+  // The budget is kept, however the run ends.
+  claim old @evaluations <= @evaluations <= max(old @evaluations, max_evaluations)
+  claim if succeeds { result.evaluations == @evaluations }
+
   check(tolerances, @mesh.standings.size)
 
   for solid in @mesh.added()..@domain.solids.size {
@@ -156,7 +167,7 @@ pub fn Integration.refine<E>(
 // Returns the answer so far, whether or not it meets any tolerance. While a part is still to be
 // sampled, its errors and the overall ones are infinite.
 pub fn Integration.report(self) -> Report {
-  claim reports.lists_parts(result, @domain.parts)
+  claim reports.lists_parts(result, @domain.parts) and result.evaluations == @evaluations
   claim if @mesh.added() >= @domain.solids.size {
     identical(result.totals, @mesh.standings.map(standing => standing.estimate))
   }
@@ -227,6 +238,10 @@ spec fn has_same_state(a: Integration, b: Integration) -> Bool {
     and identical(a.witnesses, b.witnesses)
 }
 
+spec fn spends_at_most(before: Integration, after: Integration, calls: Int) -> Bool {
+  0 <= after.evaluations - before.evaluations <= calls
+}
+
 fn Integration.add_solid<E>(edit self, solid: Size, f: fn([F64], edit [F64]) fails E) {
   require solid < @domain.solids.size
 
@@ -237,6 +252,8 @@ fn Integration.add_solid<E>(edit self, solid: Size, f: fn([F64], edit [F64]) fai
     has_same_state(self, old self)
   }
 
+  claim spends_at_most(old self, self, readings.cost(@part_of(solid).shape))
+
   (cell, record) = @measure(solid, @part_of(solid).shape, @domain.solids[solid].volume, 0, f)
   @history.add(record)
   @mesh.add(cell)
@@ -244,8 +261,11 @@ fn Integration.add_solid<E>(edit self, solid: Size, f: fn([F64], edit [F64]) fai
 
 // Both halves are measured before anything changes, so a failure leaves the run as it was.
 fn Integration.split<E>(edit self, split: Split, f: fn([F64], edit [F64]) fails E) {
+  require split.cell < @mesh.cells.size
+
   claim identical(@domain, old @domain) and @mesh.standings.size == old @mesh.standings.size
   claim if succeeds { @mesh.added() == (old @mesh).added() } else { has_same_state(self, old self) }
+  claim spends_at_most(old self, self, 2 * readings.cost((old @mesh.cells)[split.cell].shape))
 
   // Both halves stay in the part that the cell was in, and so does every other cell.
   claim if succeeds {
@@ -266,7 +286,6 @@ fn Integration.split<E>(edit self, split: Split, f: fn([F64], edit [F64]) fails 
   @mesh.doubt(@witnesses.hand_down(@history, split, @mesh.cells, @domain.solids[solid].widths))
 }
 
-// This is the only place where the user's function is called.
 fn Integration.measure<E>(
   edit self,
   solid: Size,
@@ -279,19 +298,18 @@ fn Integration.measure<E>(
 
   claim if succeeds { result.0.solid == solid }
   claim identical(@domain, old @domain) and has_same_state(self, old self)
+  claim spends_at_most(old self, self, readings.cost(old shape))
 
+  (start, cost) = (@evaluations, readings.cost(shape))
   units = @domain.solids[solid].widths
   var values = List<F64>()
-  values.reserve(readings.cost(shape) * @mesh.standings.size)
+  values.reserve(cost * @mesh.standings.size)
   found = readings.measure(shape, volume, units, @mesh.standings.size, (point, edit out) => {
-    // An output that `f` forgets would otherwise keep a value from another point.
-    out.fill(F64.nan())
-    @evaluations += 1
-    f(point, edit out)
-    if out.find_where(value => not value.is_finite()) is some(output) {
-      fail Problem.not_finite(output, @part_of(solid).label, copy point)
-    }
+    invariant 0 <= @evaluations - start <= cost
+    invariant identical(@domain, old @domain) and has_same_state(self, old self)
 
+    if @evaluations - start >= cost { panic("a rule takes as many samples as its cost") }
+    @sample(solid, point, edit out, f)
     values.extend(out)
   })
 
@@ -301,4 +319,27 @@ fn Integration.measure<E>(
 
   record = Record { volume, errors: found.map(reading => reading.error), values }
   (meshes.Cell { solid, shape, volume, depth, readings: found }, record)
+}
+
+// This is the only place where the user's function is called.
+fn Integration.sample<E>(
+  edit self,
+  solid: Size,
+  point: [F64],
+  edit out: [F64],
+  f: fn([F64], edit [F64]) fails E,
+) {
+  claim identical(self, Integration { ..old self, evaluations: @evaluations })
+  claim @evaluations == old @evaluations + 1
+  claim if succeeds {
+    every value in out { value.is_finite() }
+  }
+
+  // An output that `f` forgets would otherwise keep a value from another point.
+  out.fill(F64.nan())
+  @evaluations += 1
+  f(point, edit out)
+  if out.find_where(value => not value.is_finite()) is some(output) {
+    fail Problem.not_finite(output, @part_of(solid).label, copy point)
+  }
 }

@@ -31,7 +31,7 @@ pub spec fn lists_parts(report: Report, parts: [Part]) -> Bool {
 }
 
 pub fn report_of(domain: Domain, mesh: Mesh, evaluations: Size) -> Report {
-  claim lists_parts(result, domain.parts)
+  claim lists_parts(result, domain.parts) and result.evaluations == evaluations
   claim if mesh.added() >= domain.solids.size {
     identical(result.totals, mesh.standings.map(standing => standing.estimate))
   }

@@ -77,6 +77,7 @@ pub fn length(shape: Shape, direction: Direction, units: [F64]) -> F64 {
 pub data Half { shape: Shape, share: F64 }
 
 pub fn halves(shape: Shape, direction: Direction) -> (Half, Half) {
+  claim is_like(result.0.shape, shape) and is_like(result.1.shape, shape)
   claim if shape is :box(sides) and direction is :axis(axis) {
     result.0.shape is :box(lower)
       and result.1.shape is :box(upper)
@@ -110,6 +111,10 @@ pub fn halves(shape: Shape, direction: Direction) -> (Half, Half) {
     }
     else => panic("the direction is one of the shape's")
   }
+}
+
+spec fn is_like(a: Shape, b: Shape) -> Bool {
+  (a is :box(_)) == (b is :box(_)) and a.dimension() == b.dimension()
 }
 
 // The halves share one face, and have the whole box's other faces.
