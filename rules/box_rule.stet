@@ -4,7 +4,7 @@
 //
 // There are also probes beside each face and each corner. A probe's surprise is how far it is from
 // the polynomial of degree 5 that the rules' points predict.
-import ../geometry/shapes { Interval }
+import ../geometry/shapes { Interval, max_box_dimension }
 import ./tally { Tally, Verdict, Weights, probe_margin, probe_weights }
 
 // These are distances from the center, where a face is at 1.
@@ -50,6 +50,11 @@ pub fn verdict(tally: Tally, n: Size, output: Size) -> Verdict {
 
 pub fn apply<E>(sides: [Interval], outputs: Size, f: fn([F64], edit [F64]) fails E) -> Tally
     fails E {
+  // It takes as many samples as the budget was charged for. A tally takes one as it's made.
+  claim if succeeds and sides.size <= max_box_dimension {
+    Tally.new.calls.size == 1 and Tally.sample.calls.size == point_count(sides.size) - 1
+  }
+
   n = F64(sides.size)
   center = Weights {
     fine: (12824.0 - 9120.0 * n + 400.0 * n * n) / 19683.0,
@@ -77,6 +82,8 @@ fn sample_axes<E>(
   sides: [Interval],
   f: fn([F64], edit [F64]) fails E,
 ) fails E {
+  claim if succeeds { Tally.sample.calls.size == 6 * sides.size }
+
   n = F64(sides.size)
   inner_weights = Weights { fine: 980.0 / 6561.0, coarse: 245.0 / 486.0 }
   outer_weights = Weights {
@@ -90,8 +97,12 @@ fn sample_axes<E>(
   outer_at_corners = (outer_forecast - (n - 1.0) * plane_forecast) / 2.0
 
   for axis, side in sides {
+    invariant Tally.sample.calls.size == 6 * axis
+
     faces = face_row(sides.size, axis)
-    for sign in [-1.0, 1.0] {
+    for done, sign in [-1.0, 1.0] {
+      invariant Tally.sample.calls.size == 6 * axis + 3 * done
+
       point[axis] = at(side, sign * inner)
       tally.sample(point, inner_weights, f)
       tally.add_to_difference(axis, 1.0)
@@ -120,10 +131,18 @@ fn sample_planes<E>(
   sides: [Interval],
   f: fn([F64], edit [F64]) fails E,
 ) fails E {
+  claim if succeeds { Tally.sample.calls.size == 2 * sides.size * (sides.size - 1) }
+
   weights = Weights { fine: 200.0 / 19683.0, coarse: 25.0 / 729.0 }
   for second in 0..sides.size {
+    invariant Tally.sample.calls.size == 2 * second * (second - 1)
+
     for first in 0..second {
-      for (a, b) in [(-outer, -outer), (-outer, outer), (outer, -outer), (outer, outer)] {
+      invariant Tally.sample.calls.size == 2 * second * (second - 1) + 4 * first
+
+      for done, (a, b) in [(-outer, -outer), (-outer, outer), (outer, -outer), (outer, outer)] {
+        invariant Tally.sample.calls.size == 2 * second * (second - 1) + 4 * first + done
+
         point[first] = at(sides[first], a)
         point[second] = at(sides[second], b)
         tally.sample(point, weights, f)
@@ -144,9 +163,13 @@ fn sample_corners<E>(
   sides: [Interval],
   f: fn([F64], edit [F64]) fails E,
 ) fails E {
+  claim if succeeds { Tally.sample.calls.size == (2 << sides.size) }
+
   count = 1 << sides.size
   weights = Weights { fine: 6859.0 / 19683.0 / F64(count), coarse: 0.0 }
   for signs in 0..count {
+    invariant Tally.sample.calls.size == 2 * signs
+
     move_toward_corner(edit point, sides, signs, corner)
     tally.sample(point, weights, f)
 

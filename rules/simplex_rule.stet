@@ -86,12 +86,25 @@ fn pair_error(tally: Tally, n: Size, output: Size) -> F64 {
 
 pub fn apply<E>(vertices: [List<F64>], outputs: Size, f: fn([F64], edit [F64]) fails E) -> Tally
     fails E {
+  // It takes as many samples as the budget was charged for. A tally takes one as it's made.
+  claim if succeeds {
+    Tally.new.calls.size == 1 and Tally.sample.calls.size == point_count(vertices.size - 1) - 1
+  }
+
   n = vertices.size - 1
   center = offset_of(vertices, 1.0 / F64(n + 1))
   var point = List.filled_by(n, axis => vertices[0][axis] + center[axis])
   var tally = Tally.new(outputs, correction_row(n, n) + 1, point, weights_of(n, 0), f)
-  for level in 1..=top_level { sample_level(edit tally, edit point, vertices, level, f) }
+  for level in 1..top_level + 1 {
+    invariant Tally.sample.calls.size == ways(level - 1, n + 2) - 1
+
+    sample_level(edit tally, edit point, vertices, level, f)
+  }
+
+  proof ways_in_closed_form(n + 2)
   for at, vertex in vertices {
+    invariant Tally.sample.calls.size == ways(top_level, n + 2) - 1 + at
+
     for axis, x in vertex {
       point[axis] = x + probe_margin * (center[axis] - (x - vertices[0][axis]))
     }
@@ -110,6 +123,10 @@ fn sample_level<E>(
   level: Int,
   f: fn([F64], edit [F64]) fails E,
 ) fails E {
+  require 1 <= level <= top_level
+
+  claim if succeeds { Tally.sample.calls.size == ways(level, vertices.size) }
+
   n = vertices.size - 1
   weights = weights_of(n, level)
   upper_gap = weights.coarse - weight(n, top_level - 2, level)
@@ -119,7 +136,11 @@ fn sample_level<E>(
   share = 1.0 / F64(n + 1 + 2 * level)
   base = offset_of(vertices, share)
   var picks = [0; top_level]
+  proof first_choice(picks[..level], n)
   loop {
+    invariant every pick in picks[..level] { 0 <= pick <= n }
+    invariant Tally.sample.calls.size + 1 + choices_after(picks[..level], n) == ways(level, n + 1)
+
     for axis, origin in vertices[0] {
       var offset = base[axis]
       for pick in picks[..level] { offset += 2.0 * share * (vertices[pick][axis] - origin) }
@@ -168,6 +189,12 @@ fn offset_of(vertices: [List<F64>], share: F64) -> List<F64> {
 
 // Moves to the next sorted choice of vertices from 0..=last, or returns false if there's none.
 fn advance(edit picks: [Int], last: Int) -> Bool {
+  proved require every pick in picks { 0 <= pick <= last }
+  proved require 1 <= picks.size <= top_level
+
+  claim every pick in picks { 0 <= pick <= last }
+  claim choices_after(old picks, last) == if result { choices_after(picks, last) + 1 } else { 0 }
+
   at = picks.find_last_where(pick => pick < last) else return false
   picks[at..].fill(picks[at] + 1)
   true
@@ -201,4 +228,38 @@ fn add_to_edges(edit tally: Tally, picks: [Int; top_level], n: Size) {
     is_midway = picks[1] != picks[2]
     tally.add_to_difference(edge_number(first, last), if is_midway { 6.0 } else { -4.0 })
   }
+}
+
+// Counts the ways to pick `count` times from `kinds` things, with repeats and in no order.
+spec fn ways(count: Int, kinds: Int) -> Int {
+  decreases count + kinds
+
+  if count <= 0 {
+    1
+  } else if kinds <= 0 {
+    0
+  } else {
+    ways(count - 1, kinds) + ways(count, kinds - 1)
+  }
+}
+
+// Counts the sorted choices that `advance` has yet to visit.
+spec fn choices_after(picks: [Int], last: Int) -> Int {
+  if picks.is_empty() { return 0 }
+  ways(picks.size, last - picks[0]) + choices_after(picks[1..], last)
+}
+
+proof fn first_choice(picks: [Int], last: Int) {
+  require last >= 0, every pick in picks { pick == 0 }
+  claim 1 + choices_after(picks, last) == ways(picks.size, last + 1)
+}
+
+proof fn ways_in_closed_form(k: Int) {
+  require k >= 0
+  claim ways(1, k) == k
+  claim 2 * ways(2, k) == k * (k + 1)
+  claim 6 * ways(3, k) == k * (k + 1) * (k + 2)
+  claim 24 * ways(4, k) == k * (k + 1) * (k + 2) * (k + 3)
+
+  if k > 0 { ways_in_closed_form(k - 1) }
 }
