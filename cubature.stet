@@ -148,14 +148,32 @@ pub fn Integration.refine<E>(
   claim old @evaluations <= @evaluations <= max(old @evaluations, max_evaluations)
   claim if succeeds { result.evaluations == @evaluations }
 
+  // The run only changes by steps, each of which is the next for the state that it's in. A step
+  // isn't given the tolerances or the budget, so those only decide where the run stops.
+  claim is_reached(self, old self)
+  claim before Integration.add_solid(run, solid) {
+    is_reached(run, old self) and solid == run.mesh.added()
+  }
+
+  claim before Integration.split(run, split) {
+    is_reached(run, old self)
+      and run.mesh.added() >= run.domain.solids.size
+      and split == run.mesh.next_split()
+      and not meets_all(run.mesh.standings.map(standing => standing.estimate), tolerances)
+  }
+
   check(tolerances, @mesh.standings.size)
 
   for solid in @mesh.added()..@domain.solids.size {
+    invariant is_reached(self, old self) and @mesh.added() == solid
+
     @afford(readings.cost(@part_of(solid).shape), max_evaluations)
     @add_solid(solid, f)
   }
 
   while not has_succeeded(tolerances, @mesh.standings) {
+    invariant is_reached(self, old self) and @mesh.added() >= @domain.solids.size
+
     split = @mesh.next_split() else panic("an output can still improve")
     @afford(2 * readings.cost(@mesh.cells[split.cell].shape), max_evaluations)
     @split(split, f)
@@ -209,6 +227,10 @@ fn has_succeeded(tolerances: [Tolerance], standings: [Standing]) -> Bool fails P
     standing.is_finite() and tolerances[output].is_met_by(standing.estimate)
   }
 
+  claim if succeeds and not result {
+    not meets_all(standings.map(standing => standing.estimate), tolerances)
+  }
+
   if standings.find_where(standing => not standing.is_finite()) is some(output) {
     fail :overflow(output)
   }
@@ -230,12 +252,16 @@ fn Integration.afford(self, cost: Int, max_evaluations: Int) fails Problem {
 
 fn Integration.part_of(self, solid: Size) -> read Part { @domain.parts[@domain.solids[solid].part] }
 
-// This is everything that a run's later splits and its totals depend on, besides its domain.
+// This covers every field but the count of calls, including any that's added later.
 spec fn has_same_state(a: Integration, b: Integration) -> Bool {
-  identical(a.mesh, b.mesh)
-    and identical(a.history, b.history)
-    and identical(a.alarms, b.alarms)
-    and identical(a.witnesses, b.witnesses)
+  identical(a, Integration { ..b, evaluations: a.evaluations })
+}
+
+// The run is as it was at the start, or as one of the steps since then left it.
+spec fn is_reached(run: Integration, start: Integration) -> Bool {
+  has_same_state(run, start)
+    or (any Integration.add_solid(left) returned _ { has_same_state(run, left) })
+    or any Integration.split(left) returned _ { has_same_state(run, left) }
 }
 
 spec fn spends_at_most(before: Integration, after: Integration, calls: Int) -> Bool {
@@ -297,7 +323,7 @@ fn Integration.measure<E>(
   proved require solid < @domain.solids.size and not @part_of(solid).shape.is_flat()
 
   claim if succeeds { result.0.solid == solid }
-  claim identical(@domain, old @domain) and has_same_state(self, old self)
+  claim has_same_state(self, old self)
   claim spends_at_most(old self, self, readings.cost(old shape))
 
   (start, cost) = (@evaluations, readings.cost(shape))
@@ -306,7 +332,7 @@ fn Integration.measure<E>(
   values.reserve(cost * @mesh.standings.size)
   found = readings.measure(shape, volume, units, @mesh.standings.size, (point, edit out) => {
     invariant 0 <= @evaluations - start <= cost
-    invariant identical(@domain, old @domain) and has_same_state(self, old self)
+    invariant has_same_state(self, old self)
 
     if @evaluations - start >= cost { panic("a rule takes as many samples as its cost") }
     @sample(solid, point, edit out, f)
@@ -329,8 +355,7 @@ fn Integration.sample<E>(
   edit out: [F64],
   f: fn([F64], edit [F64]) fails E,
 ) {
-  claim identical(self, Integration { ..old self, evaluations: @evaluations })
-  claim @evaluations == old @evaluations + 1
+  claim has_same_state(self, old self) and @evaluations == old @evaluations + 1
   claim if succeeds {
     every value in out { value.is_finite() }
   }
