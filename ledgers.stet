@@ -12,6 +12,14 @@ pub type Ledger {
   error: ExactSum = ExactSum.new(),
   reducible_error: ExactSum = ExactSum.new(),
   magnitude: ExactSum = ExactSum.new(),
+  // These say what the sums are of. That the sums agree with them is only tested.
+  added: ProofOnly<List<Reading>> = proof_only([]),
+  removed: ProofOnly<List<Reading>> = proof_only([]),
+}
+
+// Counts how often a reading is in the sums, where a removal cancels an addition.
+pub spec fn Ledger.times_held(self, reading: Reading) -> Int {
+  @added.count_of(reading) - @removed.count_of(reading)
 }
 
 // A ledger's totals, rounded. The reducible error is that of the cells that a cut could improve.
@@ -23,8 +31,23 @@ pub data Standing {
 
 pub fn Ledger.new() -> Ledger { Ledger {} }
 
-pub fn Ledger.add(edit self, reading: Reading) { @post(reading, 1.0) }
-pub fn Ledger.remove(edit self, reading: Reading) { @post(reading, -1.0) }
+pub fn Ledger.add(edit self, reading: Reading) {
+  claim every other: Reading {
+    @times_held(other) == (old self).times_held(other) + Int(identical(reading, other))
+  }
+
+  @post(reading, 1.0)
+  @added = proof_only(@added + [reading])
+}
+
+pub fn Ledger.remove(edit self, reading: Reading) {
+  claim every other: Reading {
+    @times_held(other) == (old self).times_held(other) - Int(identical(reading, other))
+  }
+
+  @post(reading, -1.0)
+  @removed = proof_only(@removed + [reading])
+}
 
 fn Ledger.post(edit self, reading: Reading, sign: F64) {
   @value.add(sign * reading.value)

@@ -38,6 +38,9 @@ pub type Mesh {
 }
   claim @standings.size == @outputs.size
   claim every cell in @cells { cell.readings.size == @outputs.size }
+  // A ledger has each cell's reading once and no others, and its standing is up to date.
+  claim are_tracking(@outputs, @cells)
+  claim every k, output in @outputs { identical(@standings[k], output.ledger.standing()) }
 
 pub fn Mesh.new(outputs: Size) -> Mesh {
   Mesh {
@@ -59,7 +62,7 @@ pub fn Mesh.add(edit self, take cell: Cell) {
 
   enter(edit @outputs, cell, @cells.size)
   @cells.push(cell)
-  @catch_up()
+  catch_up(edit @outputs, edit @standings, @cells)
 }
 
 // Replaces a cell with its two halves.
@@ -70,64 +73,71 @@ pub fn Mesh.split(edit self, at: Size, take lower: Cell, take upper: Cell) {
   claim identical(@cells, (old @cells).with_item_at(at, old lower) + [old upper])
   claim @splits == old @splits + 1 and @standings.size == old @standings.size
 
-  for k, edit output in @outputs { output.ledger.remove(@cells[at].readings[k]) }
+  leave(edit @outputs, @cells[at])
   enter(edit @outputs, lower, at)
   enter(edit @outputs, upper, @cells.size)
   @cells[at] = lower
   @cells.push(upper)
   @splits += 1
-  @catch_up()
+  catch_up(edit @outputs, edit @standings, @cells)
 }
 
 // Raises cells' errors to what the doubts say, so that the totals and the next split allow for
 // them.
 pub fn Mesh.doubt(edit self, doubts: [Doubt]) {
   claim are_doubted(old @cells, @cells)
-  claim every doubt in doubts { is_heeded(doubt, @cells) }
+  claim every doubt in doubts {
+    doubt.cell < @cells.size and is_heeded(doubt, @cells[doubt.cell])
+  }
+
   claim @splits == old @splits and @standings.size == old @standings.size
 
   for done, doubt in doubts {
     invariant are_doubted(old @cells, @cells)
-    invariant every earlier in doubts[..done] { is_heeded(earlier, @cells) }
+    invariant every earlier in doubts[..done] {
+      earlier.cell < @cells.size and is_heeded(earlier, @cells[earlier.cell])
+    }
 
-    edit cell = @cells[doubt.cell]
-    for k, edit output in @outputs {
-      edit reading = cell.readings[k]
-      if not (doubt.errors[k] > reading.error) { continue }
+    invariant are_tracking(@outputs, @cells)
 
-      output.ledger.remove(reading)
-      reading.error = doubt.errors[k]
-      reading.cut = readings.closer_cut(cell.shape, cell.volume, doubt.units, reading.cut)
-      output.enter(reading, doubt.cell, cell.depth)
+    raise(edit @outputs, edit @cells[doubt.cell], doubt)
+  }
+
+  if not doubts.is_empty() { catch_up(edit @outputs, edit @standings, @cells) }
+}
+
+fn raise(edit outputs: [Output], edit cell: Cell, doubt: Doubt) {
+  require cell.readings.size == outputs.size
+
+  claim is_doubted(old cell, cell) and is_heeded(doubt, cell)
+  claim every k, output in outputs {
+    every reading: Reading {
+      output.ledger.times_held(reading) - times_in(cell, k, reading)
+        == (old outputs)[k].ledger.times_held(reading) - times_in(old cell, k, reading)
     }
   }
 
-  if not doubts.is_empty() { @catch_up() }
-}
+  for k, edit output in outputs {
+    edit reading = cell.readings[k]
+    if not (doubt.errors[k] > reading.error) { continue }
 
-// The cells are the same ones, with the same values, and no error has fallen.
-spec fn are_doubted(before: [Cell], after: [Cell]) -> Bool {
-  after.size == before.size and every at, cell in before { is_doubted(cell, after[at]) }
-}
-
-spec fn is_doubted(before: Cell, after: Cell) -> Bool {
-  identical(after, Cell { ..before, readings: after.readings })
-    and after.readings.size == before.readings.size
-    and every k, was in before.readings {
-      now = after.readings[k]
-      identical(now.value, was.value) and (identical(now, was) or now.error > was.error)
-    }
-}
-
-// For every output, the cell's error is no lower than the doubt's.
-spec fn is_heeded(doubt: Doubt, cells: [Cell]) -> Bool {
-  doubt.cell < cells.size and every k, reading in cells[doubt.cell].readings {
-    k < doubt.errors.size and not (doubt.errors[k] > reading.error)
+    output.ledger.remove(reading)
+    reading.error = doubt.errors[k]
+    reading.cut = readings.closer_cut(cell.shape, cell.volume, doubt.units, reading.cut)
+    output.enter(reading, doubt.cell, cell.depth)
   }
 }
 
 fn enter(edit outputs: [Output], cell: Cell, at: Size) {
+  claim have_gained(old outputs, outputs, cell, 1)
+
   for k, edit output in outputs { output.enter(cell.readings[k], at, cell.depth) }
+}
+
+fn leave(edit outputs: [Output], cell: Cell) {
+  claim have_gained(old outputs, outputs, cell, -1)
+
+  for k, edit output in outputs { output.ledger.remove(cell.readings[k]) }
 }
 
 fn Output.enter(edit self, reading: Reading, cell: Size, depth: Size) {
@@ -141,10 +151,17 @@ fn is_before(a: Candidate, b: Candidate) -> Bool {
   a.error > b.error or (a.error == b.error and a.cell < b.cell)
 }
 
-fn Mesh.catch_up(edit self) {
-  for k, edit output in @outputs {
-    @standings[k] = output.ledger.standing()
-    while output.queue.peek() is some(first) and first.depth != @cells[first.cell].depth {
+fn catch_up(edit outputs: [Output], edit standings: [Standing], cells: [Cell]) {
+  require standings.size == outputs.size
+
+  claim every k, output in outputs {
+    identical(output.ledger, (old outputs)[k].ledger)
+      and identical(standings[k], output.ledger.standing())
+  }
+
+  for k, edit output in outputs {
+    standings[k] = output.ledger.standing()
+    while output.queue.peek() is some(first) and first.depth != cells[first.cell].depth {
       decreases output.queue.size
 
       output.queue.pop(is_before)
@@ -173,4 +190,47 @@ fn output_in_turn(standings: [Standing], turn: Size) -> Size? {
   if open.is_empty() { return none }
   if turn % 2 == 1 { return open[turn / 2 % open.size] }
   open.max_by(output => standings[output].relative_error())
+}
+
+spec fn are_tracking(outputs: [Output], cells: [Cell]) -> Bool {
+  every k, output in outputs {
+    every reading: Reading {
+      output.ledger.times_held(reading) == cells.sum(cell => times_in(cell, k, reading))
+    }
+  }
+}
+
+spec fn times_in(cell: Cell, output: Int, reading: Reading) -> Int {
+  Int(cell.readings.get(output) is some(own) and identical(own, reading))
+}
+
+// The cell's readings have been added to the ledgers this many times, and nothing else has.
+spec fn have_gained(before: [Output], after: [Output], cell: Cell, times: Int) -> Bool {
+  after.size == before.size and every k, output in after {
+    every reading: Reading {
+      output.ledger.times_held(reading)
+        == before[k].ledger.times_held(reading) + times * times_in(cell, k, reading)
+    }
+  }
+}
+
+// The cells are the same ones, with the same values, and no error has fallen.
+spec fn are_doubted(before: [Cell], after: [Cell]) -> Bool {
+  after.size == before.size and every at, cell in before { is_doubted(cell, after[at]) }
+}
+
+spec fn is_doubted(before: Cell, after: Cell) -> Bool {
+  identical(after, Cell { ..before, readings: after.readings })
+    and after.readings.size == before.readings.size
+    and every k, was in before.readings {
+      now = after.readings[k]
+      identical(now.value, was.value) and (identical(now, was) or now.error > was.error)
+    }
+}
+
+// For every output, the cell's error is no lower than the doubt's.
+spec fn is_heeded(doubt: Doubt, cell: Cell) -> Bool {
+  every k, reading in cell.readings {
+    k < doubt.errors.size and not (doubt.errors[k] > reading.error)
+  }
 }
