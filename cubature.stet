@@ -142,11 +142,11 @@ pub fn Integration.refine<E>(
 ) -> Report fails Problem | E {
   claim if succeeds { meets_all(result.totals, tolerances) }
   claim if succeeds { reports.lists_parts(result, old @domain.parts) }
+  claim if succeeds { identical(result, @report()) }
   claim identical(@domain, old @domain)
 
   // The budget is kept, however the run ends.
   claim old @evaluations <= @evaluations <= max(old @evaluations, max_evaluations)
-  claim if succeeds { result.evaluations == @evaluations }
 
   // The run only changes by steps, each of which is the next for the state that it's in. A step
   // isn't given the tolerances or the budget, so those only decide where the run stops.
@@ -186,6 +186,7 @@ pub fn Integration.refine<E>(
 // sampled, its errors and the overall ones are infinite.
 pub fn Integration.report(self) -> Report {
   claim reports.lists_parts(result, @domain.parts) and result.evaluations == @evaluations
+  claim reports.adds_up(result, @domain, @mesh)
   claim if @mesh.added() >= @domain.solids.size {
     identical(result.totals, @mesh.standings.map(standing => standing.estimate))
   }
@@ -199,6 +200,10 @@ pub fn Integration.cells(self) -> List<Cell> {
     cell.part < @domain.parts.size and not @domain.parts[cell.part].shape.is_flat()
   }
 
+  claim result.size == @mesh.cells.size and every at, cell in @mesh.cells {
+    result[at].part == @domain.solids[cell.solid].part and shows(result[at], cell)
+  }
+
   @mesh.cells.map(cell => Cell {
     part: @domain.solids[cell.solid].part,
     shape: cell.shape,
@@ -208,6 +213,14 @@ pub fn Integration.cells(self) -> List<Cell> {
       error: reading.error,
     }),
   })
+}
+
+spec fn shows(shown: Cell, cell: meshes.Cell) -> Bool {
+  identical((shown.shape, shown.volume), (cell.shape, cell.volume))
+    and identical(
+      shown.estimates.map(estimate => (estimate.value, estimate.error)),
+      cell.readings.map(reading => (reading.value, reading.error)),
+    )
 }
 
 fn check(tolerances: [Tolerance], outputs: Size) fails Problem {

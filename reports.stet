@@ -30,14 +30,60 @@ pub spec fn lists_parts(report: Report, parts: [Part]) -> Bool {
   }
 }
 
+// Each part's figures come from all of its own cells, and from no others.
+pub spec fn adds_up(report: Report, domain: Domain, mesh: Mesh) -> Bool {
+  every index, part in report.parts {
+    is_sum_over(part, cells_in(index, domain, mesh.cells.size, mesh), mesh)
+  }
+}
+
+// Returns the positions of a part's cells, among the first `count`.
+spec fn cells_in(part: Int, domain: Domain, count: Int, mesh: Mesh) -> [Int] {
+  range_list(0, count).filter(
+    at => mesh.cells.get(at) is some(cell)
+      and domain.solids.get(cell.solid) is some(solid)
+      and solid.part == part
+  )
+}
+
+spec fn is_sum_over(part: PartReport, cells: [Int], mesh: Mesh) -> Bool {
+  part.cell_count == cells.size
+    and part.totals.size == mesh.standings.size
+    and every output, total in part.totals {
+      if cells.is_empty() and not part.is_flat {
+        total.error == F64.infinity()
+      } else {
+        identical(
+          total.value,
+          math.exact_sum(cells.map(at => mesh.cells[at].readings[output].value)),
+        )
+          and identical(
+            total.error,
+            math.exact_sum(cells.map(at => mesh.cells[at].readings[output].error)),
+          )
+      }
+    }
+}
+
 pub fn report_of(domain: Domain, mesh: Mesh, evaluations: Size) -> Report {
   claim lists_parts(result, domain.parts) and result.evaluations == evaluations
   claim if mesh.added() >= domain.solids.size {
     identical(result.totals, mesh.standings.map(standing => standing.estimate))
   }
 
+  claim adds_up(result, domain, mesh)
+  claim identical(
+    result.totals.map(total => total.value),
+    mesh.standings.map(standing => standing.estimate.value),
+  )
+
   var cells_of = List.filled(domain.parts.size, List<Size>())
-  for at, cell in mesh.cells { cells_of[domain.solids[cell.solid].part].push(at) }
+  for at, cell in mesh.cells {
+    invariant every index, own in cells_of { own == cells_in(index, domain, at, mesh) }
+
+    cells_of[domain.solids[cell.solid].part].push(at)
+  }
+
   parts =
     List.filled_by(cells_of.size, index => part_report(domain.parts[index], cells_of[index], mesh))
 
@@ -52,6 +98,7 @@ pub fn report_of(domain: Domain, mesh: Mesh, evaluations: Size) -> Report {
 
 fn part_report(part: Part, cells: [Size], mesh: Mesh) -> PartReport {
   claim result.label == part.label and result.is_flat == part.shape.is_flat()
+  claim if every at in cells { at < mesh.cells.size } { is_sum_over(result, cells, mesh) }
 
   is_flat = part.shape.is_flat()
   totals = List.filled_by(mesh.standings.size, output => {
