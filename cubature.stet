@@ -17,6 +17,7 @@ import ./geometry/shapes
 import ./histories { History, Record }
 import ./ledgers { Standing }
 import ./meshes { Mesh, Split }
+import ./regions { Region, regions_of }
 import ./reports
 import ./rules/readings
 import ./witnesses { Witnesses }
@@ -114,6 +115,9 @@ pub type Integration {
   pub readonly evaluations: Size,
 }
   claim every cell in @mesh.cells { cell.solid < @domain.solids.size }
+  // Once a box has been sampled, each of its points is in exactly one of its cells, and no other
+  // point is in any.
+  claim regions.cover(regions_of(@mesh.cells), @domain, @mesh.added())
 
 // Checks the parts. Nothing is sampled until `refine` is called.
 pub fn Integration.new(take parts: List<Part>, outputs: Size) -> Integration fails BadPart {
@@ -283,6 +287,7 @@ spec fn spends_at_most(before: Integration, after: Integration, calls: Int) -> B
 
 fn Integration.add_solid<E>(edit self, solid: Size, f: fn([F64], edit [F64]) fails E) {
   require solid < @domain.solids.size
+  proved require solid == @mesh.added()
 
   claim identical(@domain, old @domain) and @mesh.standings.size == old @mesh.standings.size
   claim if succeeds {
@@ -292,6 +297,12 @@ fn Integration.add_solid<E>(edit self, solid: Size, f: fn([F64], edit [F64]) fai
   }
 
   claim spends_at_most(old self, self, readings.cost(@part_of(solid).shape))
+
+  // A part's first cell is the whole of it.
+  claim if succeeds {
+    whole = Region { solid, shape: @part_of(solid).shape, volume: @domain.solids[solid].volume }
+    identical(regions_of(@mesh.cells), regions_of(old @mesh.cells) + [whole])
+  }
 
   (cell, record) = @measure(solid, @part_of(solid).shape, @domain.solids[solid].volume, 0, f)
   @history.add(record)
@@ -312,17 +323,28 @@ fn Integration.split<E>(edit self, split: Split, f: fn([F64], edit [F64]) fails 
       == (old @mesh.cells).map(cell => cell.solid) + [(old @mesh.cells)[split.cell].solid]
   }
 
+  claim if succeeds {
+    halves = cuts.halves((old @mesh.cells)[split.cell].shape, split.direction)
+    regions.is_halved(regions_of(old @mesh.cells), regions_of(@mesh.cells), split.cell, halves)
+  }
+
   whole = @mesh.cells[split.cell]
   (solid, volume, depth) = (whole.solid, whole.volume, whole.depth + 1)
   (a, b) = cuts.halves(whole.shape, split.direction)
+  spec halves = (a, b)
   (lower, lower_record) = @measure(solid, a.shape, a.share * volume, depth, f)
   (upper, upper_record) = @measure(solid, b.shape, b.share * volume, depth, f)
 
   @mesh.doubt(@alarms.sound(@history, @mesh.cells, split.cell))
+  prove identical(regions_of(@mesh.cells), regions_of(old @mesh.cells))
   @history.split(split, lower_record, upper_record)
   @mesh.split(split.cell, lower, upper)
+  spec halved = regions_of(@mesh.cells)
+  prove regions.is_halved(regions_of(old @mesh.cells), halved, split.cell, halves)
   @mesh.doubt(@alarms.hand_down(split, @mesh.cells))
   @mesh.doubt(@witnesses.hand_down(@history, split, @mesh.cells, @domain.solids[solid].widths))
+  prove identical(regions_of(@mesh.cells), halved)
+  proof regions.halving_keeps_cover(regions_of(old @mesh.cells), halved, split.cell, halves)
 }
 
 fn Integration.measure<E>(
@@ -335,7 +357,10 @@ fn Integration.measure<E>(
 ) -> (meshes.Cell, Record) {
   proved require solid < @domain.solids.size and not @part_of(solid).shape.is_flat()
 
-  claim if succeeds { result.0.solid == solid }
+  claim if succeeds {
+    result.0.solid == solid and identical((result.0.shape, result.0.volume), (old shape, volume))
+  }
+
   claim has_same_state(self, old self)
   claim spends_at_most(old self, self, readings.cost(old shape))
 

@@ -84,10 +84,20 @@ pub fn halves(shape: Shape, direction: Direction) -> (Half, Half) {
       and meet(sides, lower, upper, axis)
   }
 
+  claim if shape is :simplex(vertices) and direction is :edge(from, to) {
+    result.0.shape is :simplex(lower)
+      and result.1.shape is :simplex(upper)
+      and share_edge(vertices, lower, upper, from, to)
+  }
+
+  claim divide(shape, result)
+
   match (shape, direction) {
     (:box(sides), :axis(axis)) => {
       side = sides[axis]
       middle = midpoint(side.low, side.high)
+      if not (side.low <= middle <= side.high) { panic("a midpoint is between its ends") }
+
       var lower = copy sides, upper = copy sides
       lower[axis].high = middle
       upper[axis].low = middle
@@ -128,6 +138,39 @@ spec fn meet(whole: [Interval], lower: [Interval], upper: [Interval], cut: Int) 
       identical(lower[axis], side) and identical(upper[axis], side)
     }
   }
+}
+
+// Each half has one end of the edge, and the same new vertex in place of the other end.
+spec fn share_edge(
+  whole: [List<F64>],
+  lower: [List<F64>],
+  upper: [List<F64>],
+  from: Int,
+  to: Int,
+) -> Bool {
+  0 <= from < whole.size
+    and 0 <= to < whole.size
+    and lower.size == whole.size
+    and identical(lower, whole.with_item_at(to, lower[to]))
+    and identical(upper, whole.with_item_at(from, lower[to]))
+}
+
+// No point of a box is lost, added or in both halves.
+pub spec fn divide(whole: Shape, halves: (Half, Half)) -> Bool {
+  every point: List<F64> {
+    times_in_box(point, halves.0.shape) + times_in_box(point, halves.1.shape)
+      == times_in_box(point, whole)
+  }
+}
+
+// This is 1 if the shape is a box that has the point, and otherwise 0. A box has its low faces and
+// not its high ones, so that a point on a cut is in just one half.
+pub spec fn times_in_box(point: [F64], shape: Shape) -> Int {
+  Int(
+    shape is :box(sides)
+      and sides.size == point.size
+      and every axis, side in sides { side.low <= point[axis] < side.high }
+  )
 }
 
 // Unlike (a + b) / 2, this can't overflow within a shape whose widths are finite.
