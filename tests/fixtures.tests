@@ -1,5 +1,5 @@
-// Domains and tolerances that several tests use.
-import cubature { Estimate, Part, Tolerance }
+// Domains, tolerances and checks that several tests use.
+import cubature { Estimate, Part, Shape, Tolerance }
 
 pub fn unit_box(n: Int) -> Part { Part.box("box", List.filled(n, (0.0, 1.0))) }
 
@@ -16,4 +16,39 @@ pub fn absolute(tolerance: F64) -> Tolerance { Tolerance { absolute: tolerance }
 // Returns whether the true value is within the estimate's error.
 pub fn covers(estimate: Estimate, exact: F64) -> Bool {
   estimate.value.is_near(exact, estimate.error)
+}
+
+// Returns whether a point is in a shape or on its boundary, give or take a billionth of its size.
+pub fn touches(shape: Shape, point: [F64]) -> Bool {
+  weights = match shape {
+    :box(sides) => List.filled_by(sides.size, axis => {
+      (point[axis] - sides[axis].low) / (sides[axis].high - sides[axis].low)
+    })
+    :simplex(vertices) => weights_of(vertices, point)
+  }
+
+  weights.all(weight => -1e-9 <= weight <= 1.0 + 1e-9)
+}
+
+// Solves for the weight of each vertex in a point.
+fn weights_of(vertices: [List<F64>], point: [F64]) -> List<F64> {
+  n = point.size
+  var rows = List.filled_by(n, axis => {
+    vertices[1..].map(vertex => vertex[axis] - vertices[0][axis])
+      + [point[axis] - vertices[0][axis]]
+  })
+
+  for k in 0..n {
+    rows.swap(k, k + (rows[k..].find_max_by(row => row[k].abs()) else panic("row k is there")))
+    pivot = rows[k].map(x => x / rows[k][k])
+    for edit row in rows {
+      factor = row[k]
+      for at, edit x in row { x -= factor * pivot[at] }
+    }
+
+    rows[k] = pivot
+  }
+
+  weights = rows.map(row => row[n])
+  weights + [1.0 - weights.sum()]
 }
