@@ -248,6 +248,15 @@ fn has_succeeded(tolerances: [Tolerance], standings: [Standing]) -> Bool fails P
     not meets_all(standings.map(standing => standing.estimate), tolerances)
   }
 
+  // It only gives up once no unmet output can improve, and it names one of those.
+  claim if fails :precision_limit(output) {
+    0 <= output < standings.size
+      and not tolerances[output].is_met_by(standings[output].estimate)
+      and every k, standing in standings {
+        tolerances[k].is_met_by(standing.estimate) or not standing.can_improve()
+      }
+  }
+
   if standings.find_where(standing => not standing.is_finite()) is some(output) {
     fail :overflow(output)
   }

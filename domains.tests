@@ -28,6 +28,7 @@ test "a bad part is refused by its position and label" {
   expect flaw_in_second(Part.box("bad", [(0.0, 1.0), (1.0, 0.0)])) == :reversed
   expect flaw_in_second(Part.box("bad", [(0.0, 1.0)])) == :other_dimension
   expect flaw_in_second(Part.box("bad", [(0.0, 0.0)])) == :other_dimension
+  expect flaw_in_second(Part.box("bad", List.filled(3, (0.0, 1.0)))) == :other_dimension
 }
 
 test "a part whose volume underflows is refused, and not called flat" {

@@ -29,6 +29,7 @@ test "cells add up by part, by label and overall" {
   expect report.labeled("steel") == [Estimate { value: 52.0, error: 13.0 }]
   expect report.labeled("seam") == [Estimate { value: 0.0, error: 0.0 }]
   expect report.labeled("glass") is none
+  expect report.labeled("stee") is none and report.labeled("steels") is none
   expect report.flat_labels() == ["seam"]
 }
 

@@ -82,6 +82,11 @@ fn width_along(vertices: [List<F64>], axis: Int) -> F64 {
 }
 
 pub fn Shape.is_flat(self) -> Bool {
+  // A box has volume exactly when it has some width on every axis, however little.
+  claim if self is :box(sides) and every side in sides { side.low <= side.high } {
+    result == not every side in sides { side.low < side.high }
+  }
+
   match self {
     :box(sides) => sides.any(side => side.low == side.high)
     :simplex(vertices) => simplices.is_flat(vertices)

@@ -18,6 +18,7 @@ test "a bad part or tolerance is refused before anything is sampled" {
   expect run.refine([relative(0.1)], exponential) fails Problem.wrong_tolerance_count(1, 2)
   bad = each(relative(-0.1), absolute(-0.1), relative(F64.nan()), absolute(F64.nan()))
   expect run.refine([relative(0.1), bad], exponential) fails Problem.bad_tolerance(1)
+  expect run.refine([bad, relative(0.1)], exponential) fails Problem.bad_tolerance(0)
   expect run.evaluations == 0
 }
 
@@ -103,6 +104,30 @@ test "an output that's only sometimes set is reported" {
   expect integrate([unit_box(1)], [relative(0.1)], (p, edit out) => {
     if p[0] < 0.6 { out[0] = 1.0 }
   }) fails Problem.not_finite(0, "box", _)
+}
+
+test "a later output that's only sometimes set is reported" {
+  expect integrate([unit_box(1)], List.filled(3, relative(0.1)), (p, edit out) => {
+    out[..if p[0] < 0.6 { 3 } else { 2 }].fill(1.0)
+  }) fails Problem.not_finite(2, "box", _)
+}
+
+test "a cell in which a later output overflows is left out of the report" {
+  var run = Integration.new([unit_box(1), Part.box("long", [(0.0, 1e9)])], 2)
+  expect run.refine(List.filled(2, relative(0.1)), (_, edit out) => {
+    out.copy_from([1.0, 1e300])
+  }) fails Problem.overflow(1)
+
+  expect run.report().totals.map(total => total.value) == [1.0, 1e300]
+}
+
+test "totals that overflow by label are no success, even if they cancel overall" {
+  parts = List.filled(200, Part.box("up", [(0.0, 1e6)]))
+    + List.filled(200, Part.box("down", [(-1e6, 0.0)]))
+
+  expect integrate(parts, [absolute(F64.infinity())], (p, edit out) => {
+    out[0] = if p[0] > 0.0 { 1e300 } else { -1e300 }
+  }) fails Problem.overflow(0)
 }
 
 test "an integral that overflows, in one cell or only in total, is no success" {
