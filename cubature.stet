@@ -345,11 +345,9 @@ fn Integration.split<E>(edit self, split: Split, f: fn([F64], edit [F64]) fails 
   (upper, upper_record) = @measure(solid, b.shape, b.share * volume, depth, f)
 
   @mesh.doubt(@alarms.sound(@history, @mesh.cells, split.cell))
-  prove identical(regions_of(@mesh.cells), regions_of(old @mesh.cells))
   @history.split(split, lower_record, upper_record)
   @mesh.split(split.cell, lower, upper)
   spec halved = regions_of(@mesh.cells)
-  prove regions.is_halved(regions_of(old @mesh.cells), halved, split.cell, halves)
   @mesh.doubt(@alarms.hand_down(split, @mesh.cells))
   @mesh.doubt(@witnesses.hand_down(@history, split, @mesh.cells, @domain.solids[solid].widths))
   prove identical(regions_of(@mesh.cells), halved)

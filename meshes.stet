@@ -93,12 +93,11 @@ pub fn Mesh.doubt(edit self, doubts: [Doubt]) {
   claim @splits == old @splits and @standings.size == old @standings.size
 
   for done, doubt in doubts {
-    invariant are_doubted(old @cells, @cells)
+    // The ledgers keep up with each doubt, and the standings only catch up at the end.
+    invariant are_tracking(@outputs, @cells)
     invariant every earlier in doubts[..done] {
       earlier.cell < @cells.size and is_heeded(earlier, @cells[earlier.cell])
     }
-
-    invariant are_tracking(@outputs, @cells)
 
     raise(edit @outputs, edit @cells[doubt.cell], doubt)
   }

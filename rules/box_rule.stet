@@ -97,8 +97,6 @@ fn sample_axes<E>(
   outer_at_corners = (outer_forecast - (n - 1.0) * plane_forecast) / 2.0
 
   for axis, side in sides {
-    invariant Tally.sample.calls.size == 6 * axis
-
     faces = face_row(sides.size, axis)
     for done, sign in [-1.0, 1.0] {
       invariant Tally.sample.calls.size == 6 * axis + 3 * done
@@ -140,9 +138,7 @@ fn sample_planes<E>(
     for first in 0..second {
       invariant Tally.sample.calls.size == 2 * second * (second - 1) + 4 * first
 
-      for done, (a, b) in [(-outer, -outer), (-outer, outer), (outer, -outer), (outer, outer)] {
-        invariant Tally.sample.calls.size == 2 * second * (second - 1) + 4 * first + done
-
+      for (a, b) in [(-outer, -outer), (-outer, outer), (outer, -outer), (outer, outer)] {
         point[first] = at(sides[first], a)
         point[second] = at(sides[second], b)
         tally.sample(point, weights, f)

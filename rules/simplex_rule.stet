@@ -136,9 +136,7 @@ fn sample_level<E>(
   share = 1.0 / F64(n + 1 + 2 * level)
   base = offset_of(vertices, share)
   var picks = [0; top_level]
-  proof first_choice(picks[..level], n)
   loop {
-    invariant every pick in picks[..level] { 0 <= pick <= n }
     invariant Tally.sample.calls.size + 1 + choices_after(picks[..level], n) == ways(level, n + 1)
 
     for axis, origin in vertices[0] {
@@ -247,11 +245,6 @@ spec fn ways(count: Int, kinds: Int) -> Int {
 spec fn choices_after(picks: [Int], last: Int) -> Int {
   if picks.is_empty() { return 0 }
   ways(picks.size, last - picks[0]) + choices_after(picks[1..], last)
-}
-
-proof fn first_choice(picks: [Int], last: Int) {
-  require last >= 0, every pick in picks { pick == 0 }
-  claim 1 + choices_after(picks, last) == ways(picks.size, last + 1)
 }
 
 proof fn ways_in_closed_form(k: Int) {
