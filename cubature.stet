@@ -91,12 +91,13 @@ pub fn integrate<E>(
   claim if succeeds { meets_all(result.totals, tolerances) }
   claim if succeeds { reports.lists_parts(result, old parts) }
 
-  // It makes one run, which starts afresh and is given this budget.
+  // It makes one run, which starts afresh and is given this budget. Every claim about calls has to
+  // let `f` off, or it couldn't integrate too.
   claim before Integration.refine(run, _, _, limit) {
     run.evaluations == 0 and limit == max_evaluations
-  }
+  } except [f]
 
-  claim Integration.refine.calls.size <= 1
+  claim Integration.refine.calls.size <= 1 except [f]
 
   var integration = Integration.new(parts, tolerances.size)
   integration.refine(tolerances, f, max_evaluations)
@@ -154,17 +155,17 @@ pub fn Integration.refine<E>(
 
   // The run only changes by steps, each of which is the next for the state that it's in. A step
   // isn't given the tolerances or the budget, so those only decide where the run stops.
-  claim is_reached(self, old self)
+  claim is_reached(self, old self) except [f]
   claim before Integration.add_solid(run, solid) {
     is_reached(run, old self) and solid == run.mesh.added()
-  }
+  } except [f]
 
   claim before Integration.split(run, split) {
     is_reached(run, old self)
       and run.mesh.added() >= run.domain.solids.size
       and split == run.mesh.next_split()
       and not meets_all(run.mesh.standings.map(standing => standing.estimate), tolerances)
-  }
+  } except [f]
 
   check(tolerances, @mesh.standings.size)
 

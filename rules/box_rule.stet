@@ -53,7 +53,7 @@ pub fn apply<E>(sides: [Interval], outputs: Size, f: fn([F64], edit [F64]) fails
   // It takes as many samples as the budget was charged for. A tally takes one as it's made.
   claim if succeeds and sides.size <= max_box_dimension {
     Tally.new.calls.size == 1 and Tally.sample.calls.size == point_count(sides.size) - 1
-  }
+  } except [f]
 
   n = F64(sides.size)
   center = Weights {
@@ -82,7 +82,7 @@ fn sample_axes<E>(
   sides: [Interval],
   f: fn([F64], edit [F64]) fails E,
 ) fails E {
-  claim if succeeds { Tally.sample.calls.size == 6 * sides.size }
+  claim if succeeds { Tally.sample.calls.size == 6 * sides.size } except [f]
 
   n = F64(sides.size)
   inner_weights = Weights { fine: 980.0 / 6561.0, coarse: 245.0 / 486.0 }
@@ -129,7 +129,7 @@ fn sample_planes<E>(
   sides: [Interval],
   f: fn([F64], edit [F64]) fails E,
 ) fails E {
-  claim if succeeds { Tally.sample.calls.size == 2 * sides.size * (sides.size - 1) }
+  claim if succeeds { Tally.sample.calls.size == 2 * sides.size * (sides.size - 1) } except [f]
 
   weights = Weights { fine: 200.0 / 19683.0, coarse: 25.0 / 729.0 }
   for second in 0..sides.size {
@@ -159,7 +159,7 @@ fn sample_corners<E>(
   sides: [Interval],
   f: fn([F64], edit [F64]) fails E,
 ) fails E {
-  claim if succeeds { Tally.sample.calls.size == (2 << sides.size) }
+  claim if succeeds { Tally.sample.calls.size == (2 << sides.size) } except [f]
 
   count = 1 << sides.size
   weights = Weights { fine: 6859.0 / 19683.0 / F64(count), coarse: 0.0 }

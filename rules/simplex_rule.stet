@@ -89,7 +89,7 @@ pub fn apply<E>(vertices: [List<F64>], outputs: Size, f: fn([F64], edit [F64]) f
   // It takes as many samples as the budget was charged for. A tally takes one as it's made.
   claim if succeeds {
     Tally.new.calls.size == 1 and Tally.sample.calls.size == point_count(vertices.size - 1) - 1
-  }
+  } except [f]
 
   n = vertices.size - 1
   center = offset_of(vertices, 1.0 / F64(n + 1))
@@ -125,7 +125,7 @@ fn sample_level<E>(
 ) fails E {
   require 1 <= level <= top_level
 
-  claim if succeeds { Tally.sample.calls.size == ways(level, vertices.size) }
+  claim if succeeds { Tally.sample.calls.size == ways(level, vertices.size) } except [f]
 
   n = vertices.size - 1
   weights = weights_of(n, level)
