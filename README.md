@@ -88,19 +88,24 @@ If you don't, tile the domain with parts that are at most 10σ wide. A tighter t
 In n dimensions, a box's cell takes over 2^(n+1) samples, and a simplex's about n^4 / 24. On one core, 162,000 tetrahedra take a second or two, and spending the default budget on a cheap function takes about three. A run keeps every value that `f` gave it, in 8 bytes for each output and about 20 more for each call. For one output, the default budget comes to about 300 MB, or up to 850 MB for a box in 20 dimensions.
 
 ## What's proved
-- When `refine` or `integrate` succeeds, every output's reported total is finite, and its error estimate is within that output's tolerance. That runs do succeed is only tested.
-- Every cell belongs to one part, which isn't flat, and both halves of a split cell stay in its part. No cell of a flat part is ever measured. Where the samples fall is only tested.
-- A report lists every part in its place, and marks exactly those that the test for flatness picks out. That test itself is only tested.
-- A box's halves share one face, and keep its other faces. That the cut falls inside the box is only tested.
-- A split that fails part way leaves the cells, the totals and what the run remembers of earlier cells as they were.
+- **Success.** When `refine` or `integrate` succeeds, every output's reported total is finite, and its error estimate is within that output's tolerance. That runs do succeed is only tested.
+- **Parts.** Every cell belongs to one part, which isn't flat, and no cell of a flat part is ever measured. A report lists every part in its place, and marks exactly those that the test for flatness picks out. For a box, those are the ones with a side of no width. For a simplex, that test is only tested, and so is where the samples fall.
+- **Covering.** Once a box has been sampled, each of its points is in exactly one of its cells, and they reach nowhere else. Here a box has its low faces and not its high ones. That rests on a check, at each cut, that the midpoint is between its ends. For a simplex the proof stops sooner: its first cell is the whole of it, and a split replaces one cell by two that each have the same new vertex in place of one end of an edge. That they fill it is only tested.
+- **Resuming.** Apart from its count of calls, `refine` only changes a run by sampling the next part or making the split that its cells call for next, and it makes no split once the tolerances are met. A step that fails part way changes nothing else either. No step is given a tolerance or a budget. That a step doesn't depend on the count of calls, so that the whole of a resumed run matches an uninterrupted one, is only tested.
+- **Totals.** A part's totals are `math.exact_sum` over its own cells. The overall totals are read, up to date, from running sums in which each final cell's estimates are entered once, and all others have been taken out again. The arithmetic of those running sums is only tested, and so is adding up by label.
+- **The budget.** However `refine` ends, it hasn't raised the count of calls above `max_evaluations`, and `integrate` makes one run with the budget that it was given. That rests on a check, at each call, that a cell takes no more samples than were budgeted for it. Separately, the rules for a box and a simplex are each proved to take exactly the number that they state. That every call of `f` is counted is only tested.
+- **Doubts.** When a neighbor or an earlier sample puts a cell in doubt, its error is raised to match for every output, whichever part it's in, and no value changes. Which cells are doubted, and by how much, is only tested.
 
-Proofs that involve `f` are checked for the functions that this package passes, one of which can set any values or fail (proved.stet).
+Proofs that involve `f` are checked for the functions that this package passes, one of which can set any values or fail (proved.stet). If `f` itself integrates, that's a separate run with its own budget. The proofs don't rule out a panic.
 
 ## What's only tested
-- Stopping by a budget, a cancel or a looser tolerance, and then resuming, makes the same splits in the same order as one uninterrupted run. The code that chooses a split is never given a tolerance or a budget.
-- A success has all of each peak that a sample came near. That's tried on drawn peaks and dips, with several outputs and on polynomial floors, and by four surveys in wide parts.
-- A part's cells cover it exactly once, up to rounding, and the totals are their exact sums, rounded once.
-- `f` is called no more often than `max_evaluations` allows, and a value that isn't finite is reported.
+- Stopping by a budget, a cancel or a looser tolerance, and then resuming, makes the same splits in the same order as one uninterrupted run. Runs that follow peaks are stopped before and during every split.
+- A success has all of each peak that a sample came near. That's tried on drawn peaks and dips, with several outputs and on polynomial floors, and by four surveys in wide parts. A peak gets the same cells whichever part and output it's in, when the others are 0, and when its axes are scaled by powers of two.
+- A simplex's cells cover it exactly once, up to rounding, and the cells' volumes add up to their part's.
+- The overall totals are the exact sums over the cells, rounded once.
+- A value that isn't finite ends the run, and is reported with its output, its point and its part's label. The function that calls `f` is proved to fail on one, and the test shows that the failure reaches you.
 - The rules are exact to their degrees, and known integrals fall within their error estimates.
+- Parts and values at the ends of the range of floats keep the budget and the sums, or are refused.
 
-Indexes and integer arithmetic are checked at run time.
+## What's checked at run time
+The two checks above, on a cut's midpoint and on a cell's count of samples, panic if they fail, which only a bug in this package could cause. Indexes and integer arithmetic are checked too.
