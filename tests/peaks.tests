@@ -179,3 +179,8 @@ test "parts that are 10 wide find a peak wherever it is" {
   report = integrate(parts, [absolute(1e-4)], (p, edit out) => { out[0] = normal(center, p) })
   expect report.totals[0].value.is_near(1.0, 1e-4)
 }
+
+test "a peak isn't overcounted when a simplex's two rules happen to agree on it" {
+  center = [79.79227709671302, 18.453417027442335]
+  expect mass_of(corner(2, 115.1916903533935), center, relative(1e-2)).is_near(1.0, 1e-2)
+}
