@@ -1,0 +1,73 @@
+// Counts how often a success gets a peak wrong although a sample came near it. There are thousands
+// of trials, in parts of drawn widths, since the worst mistakes are the rarest.
+import cubature { Tolerance, integrate }
+import math { tau }
+import random { Rng }
+import ./bells { Site }
+
+pub type Profile = round | stretched
+
+// A peak whose mass is 1. It has a standard deviation for each axis.
+data Peak { center: List<F64>, deviations: List<F64> }
+
+fn Peak.draw(profile: Profile, site: Site, edit rng: Rng) -> Peak {
+  Peak {
+    center: site.draw_center(edit rng),
+    deviations: List.filled_by(site.n, _ => {
+      if profile is :stretched { 0.1.pow(rng.float()) } else { 1.0 }
+    }),
+  }
+}
+
+// This is in standard deviations.
+fn Peak.distance(self, point: [F64]) -> F64 {
+  var squares = 0.0
+  for axis, x in point { squares += ((x - @center[axis]) / @deviations[axis]).powi(2) }
+  squares.sqrt()
+}
+
+fn Peak.height(self, distance: F64) -> F64 {
+  var height = (-distance * distance / 2.0).exp()
+  for deviation in @deviations { height /= tau.sqrt() * deviation }
+  height
+}
+
+// `found` counts the runs in which a sample came within 2 standard deviations, and the rest is
+// about those. `worst` is the largest true error, as a multiple of the tolerance.
+pub data Survey { found: Int = 0, misses: Int = 0, worst: F64 = 0.0 }
+
+pub fn survey(profile: Profile, is_box: Bool, n: Int, tolerance: F64, trials: Int) -> Survey {
+  var outcome = Survey {}
+  for seed in 0..trials {
+    var rng = random.new(seed)
+    site = Site { is_box, n, width: (if is_box { 17.0 } else { 45.0 }) * 6.0.pow(rng.float()) }
+    peak = Peak.draw(profile, site, edit rng)
+    var nearest = F64.infinity()
+    report = integrate([site.part()], [Tolerance { relative: tolerance }], (point, edit out) => {
+      distance = peak.distance(point)
+      nearest = min(nearest, distance)
+      out[0] = peak.height(distance)
+    })
+
+    if nearest > 2.0 { continue }
+    ratio = (report.totals[0].value - 1.0).abs() / tolerance
+    outcome.found += 1
+    if ratio > 1.0 { outcome.misses += 1 }
+    outcome.worst = max(outcome.worst, ratio)
+  }
+
+  outcome
+}
+
+fn main() {
+  for profile in Profile.all {
+    for (is_box, n) in [(true, 1), (true, 2), (false, 1), (false, 2)] {
+      for tolerance in [1e-2, 1e-3, 1e-5] {
+        part = Site { is_box, n, width: 1.0 }.name()
+        Console.print(
+          "{profile}, {part}, {tolerance}: {survey(profile, is_box, n, tolerance, 4000)}"
+        )
+      }
+    }
+  }
+}
