@@ -80,8 +80,9 @@ fn pair_error(tally: Tally, n: Size, output: Size) -> F64 {
   // Agreement down to rounding isn't luck.
   if gap <= tally.rounding(output) { return gap }
 
+  // Either of the other gaps can be small by luck too, so it's the larger that counts.
   ratio = if gap < upper < lower { max(gap / upper, upper / lower) } else { 1.0 }
-  max(gap, lower * ratio * ratio / 2.0)
+  max(gap, max(upper, lower) * ratio * ratio / 2.0)
 }
 
 pub fn apply<E>(vertices: [List<F64>], outputs: Size, f: fn([F64], edit [F64]) fails E) -> Tally
