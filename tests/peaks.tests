@@ -184,3 +184,8 @@ test "a peak isn't overcounted when a simplex's two rules happen to agree on it"
   center = [79.79227709671302, 18.453417027442335]
   expect mass_of(corner(2, 115.1916903533935), center, relative(1e-2)).is_near(1.0, 1e-2)
 }
+
+test "a peak is followed out of slivers that are nearly as long as their neighbor" {
+  center = [57.331604860148346, 12.029082752881989]
+  expect mass_of(corner(2, 120.86383816511096), center, relative(1e-5)).is_near(1.0, 1e-5)
+}
