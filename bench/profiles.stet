@@ -5,16 +5,20 @@ import math { tau }
 import random { Rng }
 import ./bells { Site }
 
-pub type Profile = round | stretched
+pub type Profile = round | stretched | tilted
 
-// A peak whose mass is 1. It has a standard deviation for each axis.
-data Peak { center: List<F64>, deviations: List<F64> }
+// A peak whose mass is 1. It has a standard deviation for each axis. If it's tilted, its center on
+// the other axes moves along with the first coordinate.
+data Peak { profile: Profile, center: List<F64>, deviations: List<F64> }
 
 fn Peak.draw(profile: Profile, site: Site, edit rng: Rng) -> Peak {
   Peak {
+    profile,
     center: site.draw_center(edit rng),
-    deviations: List.filled_by(site.n, _ => {
-      if profile is :stretched { 0.1.pow(rng.float()) } else { 1.0 }
+    deviations: List.filled_by(site.n, axis => match profile {
+      :stretched => 0.1.pow(rng.float())
+      :tilted if axis > 0 => 0.1.pow(rng.float())
+      else => 1.0
     }),
   }
 }
@@ -22,7 +26,11 @@ fn Peak.draw(profile: Profile, site: Site, edit rng: Rng) -> Peak {
 // This is in standard deviations.
 fn Peak.distance(self, point: [F64]) -> F64 {
   var squares = 0.0
-  for axis, x in point { squares += ((x - @center[axis]) / @deviations[axis]).powi(2) }
+  for axis, x in point {
+    shift = if @profile is :tilted and axis > 0 { point[0] - @center[0] } else { 0.0 }
+    squares += ((x - @center[axis] - shift) / @deviations[axis]).powi(2)
+  }
+
   squares.sqrt()
 }
 

@@ -6,7 +6,9 @@ import ../bench/profiles { Profile }
 const settings: List<(Profile, Int, F64)> = [
   (:round, 1, 1e-2),
   (:round, 2, 1e-2),
+  (:round, 2, 1e-5),
   (:stretched, 2, 1e-2),
+  (:tilted, 2, 1e-4),
 ]
 
 fn main() -> u8 {
