@@ -30,7 +30,7 @@ pub fn Alarms.sound(edit self, history: History, cells: [Cell], cell: Size) -> L
   var doubts = List<Doubt>(), faces = places.face_centers(cells[cell].shape)
   for edit place in faces {
     neighbor = history.cross(cell, edit place) else continue
-    if is_much_larger(cells[neighbor], widths) {
+    if is_much_larger(cells[neighbor], widths, volume) {
       doubts.push(@hold(neighbor, cells, Alarm { place, errors, widths, volume }))
     }
   }
@@ -45,7 +45,9 @@ pub fn Alarms.hand_down(edit self, split: Split, cells: [Cell]) -> List<Doubt> {
     side = places.side_of(alarm.place, split.direction)
     places.enter_half(edit alarm.place, split.direction, side)
     half = split.half(side, cells)
-    if is_much_larger(cells[half], alarm.widths) { doubts.push(@hold(half, cells, alarm)) }
+    if is_much_larger(cells[half], alarm.widths, alarm.volume) {
+      doubts.push(@hold(half, cells, alarm))
+    }
   }
 
   doubts
@@ -59,7 +61,10 @@ fn Alarms.hold(edit self, cell: Size, cells: [Cell], take alarm: Alarm) -> Doubt
   doubt
 }
 
-fn is_much_larger(cell: Cell, widths: [F64]) -> Bool {
+fn is_much_larger(cell: Cell, widths: [F64], volume: F64) -> Bool {
+  // A slanted sliver is wide on every axis, so only its volume shows how fine it is.
+  if cell.volume / volume >= much_longer.powi(widths.size) { return true }
+
   directions = cuts.directions(cell.shape)
   directions.any(direction => cuts.length(cell.shape, direction, widths) >= much_longer)
 }

@@ -23,7 +23,7 @@ fn steep(pole: [F64], point: [F64]) -> F64 {
 fn answers_for(cell: meshes.Cell, parent: Parent) -> Bool {
   widths = parent.shape.widths()
   lengths = cuts.directions(cell.shape).map(direction => cuts.length(cell.shape, direction, widths))
-  lengths.all(length => length < 4.5)
+  (lengths.all(length => length < 4.5) and cell.volume < 4.5.powi(widths.size) * parent.volume)
     or cell.readings[0].error >= min(cell.volume / parent.volume, 1.0) * parent.error
 }
 
