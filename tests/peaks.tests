@@ -189,3 +189,12 @@ test "a peak is followed out of slivers that are nearly as long as their neighbo
   center = [57.331604860148346, 12.029082752881989]
   expect mass_of(corner(2, 120.86383816511096), center, relative(1e-5)).is_near(1.0, 1e-5)
 }
+
+// This is the triweight kernel, which is a polynomial until it reaches 0.
+test "a peak that ends just inside a simplex's cell" {
+  report = integrate([corner(1, 9.75)], [relative(1e-8)], (p, edit out) => {
+    out[0] = 35.0 / 128.0 * max(1.0 - ((p[0] - 4.875) / 4.0).powi(2), 0.0).powi(3)
+  })
+
+  expect report.totals[0].value.is_near(1.0, 1e-8)
+}
