@@ -1,11 +1,15 @@
 // Counts how often a success gets a peak wrong although a sample came near it. There are thousands
 // of trials, in parts of drawn widths, since the worst mistakes are the rarest.
 import cubature { Tolerance, integrate }
-import math { tau }
+import math { pi, tau }
 import random { Rng }
 import ./bells { Site }
 
-pub type Profile = round | stretched | tilted
+// The first three are normal. A bump is a polynomial that comes down smoothly to 0, and stays
+// there.
+pub type Profile = round | stretched | tilted | bump
+
+const bump_radius = 4.0
 
 // A peak whose mass is 1. It has a standard deviation for each axis. If it's tilted, its center on
 // the other axes moves along with the first coordinate.
@@ -35,6 +39,12 @@ fn Peak.distance(self, point: [F64]) -> F64 {
 }
 
 fn Peak.height(self, distance: F64) -> F64 {
+  if @profile is :bump {
+    n = @center.size
+    mass = 6.0 * (bump_radius * pi.sqrt()).powi(n) / (F64(n) / 2.0 + 4.0).gamma()
+    return max(1.0 - (distance / bump_radius).powi(2), 0.0).powi(3) / mass
+  }
+
   var height = (-distance * distance / 2.0).exp()
   for deviation in @deviations { height /= tau.sqrt() * deviation }
   height

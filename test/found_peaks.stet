@@ -9,6 +9,8 @@ const settings: List<(Profile, Int, F64)> = [
   (:round, 2, 1e-5),
   (:stretched, 2, 1e-2),
   (:tilted, 2, 1e-4),
+  (:bump, 1, 1e-5),
+  (:bump, 2, 1e-5),
 ]
 
 fn main() -> u8 {

@@ -1,6 +1,7 @@
 // Integrals whose values are known.
 import cubature { Estimate, Part, integrate }
 import math { pi }
+import random
 import ./fixtures { absolute, covers, relative, unit_box, unit_simplex }
 
 test "a Gaussian over a box" {
@@ -104,4 +105,19 @@ test "a triangle far from the origin loses no more digits than its coordinates d
   far = Part.simplex("far", [[1e6, 1e6], [1e6 + 1.0, 1e6], [1e6, 1e6 + 1.0]])
   report = integrate([far], [absolute(3e-10)], (p, edit out) => { out[0] = p[0] - 1e6 }, 10_000)
   expect covers(report.totals[0], 1.0 / 6.0)
+}
+
+test "a step near the boundary is within the error, however steep the function is" (seed: u32) {
+  var rng = random.new(seed)
+  (n, is_box, power) = (rng.between(1, 4), rng.chance(0.5), rng.between(0, 5))
+  (height, depth) = (1e-7.pow(rng.float()), 0.002 + 0.02 * rng.float())
+  part = if is_box { unit_box(n) } else { unit_simplex(n) }
+  report = integrate([part], [absolute(F64.infinity())], (p, edit out) => {
+    out[0] = (1.0 - p[0]).powi(power) + if p[0] > 1.0 - depth { height } else { 0.0 }
+  })
+
+  // The part's volume within t of where p[0] is 1 grows as this power of t.
+  growth = if is_box { 1 } else { n }
+  mean = F64(growth) / F64(growth + power) + height * depth.powi(growth)
+  expect covers(report.totals[0], mean * (part.shape.volume() else panic("the part isn't flat")))
 }
