@@ -8,29 +8,39 @@
 //
 // There's also a probe beside each vertex. Each level has a point on the line from the center to
 // that vertex, and the probe's surprise is how far it is from the quartic through those five.
+// Three more probes lie between it and them, and its residue is how far it is from the polynomial
+// through all eight, whose degree is the coarser rule's.
 import ../geometry/cuts { edge_number }
 import ./tally { Tally, Verdict, Weights, probe_margin, probe_weights }
 
 const top_level = 4
 
+// The points on the line to a vertex are its stops. The levels come first, and then the probes.
+const probes_per_vertex = 4
+const last_stop = top_level + probes_per_vertex
+
 // This is about the share of a simplex that a step can cut off unseen by the rules.
 const blind_share = 0.2
 
-pub fn point_count(n: Size) -> Int { (n + 2) * (n + 3) * (n + 4) * (n + 5) / 24 + n + 1 }
+pub fn point_count(n: Size) -> Int {
+  (n + 2) * (n + 3) * (n + 4) * (n + 5) / 24 + probes_per_vertex * (n + 1)
+}
 
 // The tally starts with a row for each edge's fourth difference. The next two compare the rules of
-// degrees 7 and 5, and those of degrees 5 and 3. Then each vertex has its probe's surprise, and
-// the last correction to its forecast, which is the quartic's difference from a cubic.
+// degrees 7 and 5, and those of degrees 5 and 3. Then each vertex has its probe's surprise, the
+// last correction to its forecast, which is the quartic's difference from a cubic, and its residue.
 fn edge_count(n: Size) -> Size { n * (n + 1) / 2 }
 fn upper_gap_row(n: Size) -> Size { edge_count(n) }
 fn lower_gap_row(n: Size) -> Size { edge_count(n) + 1 }
-fn surprise_row(n: Size, vertex: Size) -> Size { edge_count(n) + 2 + 2 * vertex }
+fn surprise_row(n: Size, vertex: Size) -> Size { edge_count(n) + 2 + 3 * vertex }
 fn correction_row(n: Size, vertex: Size) -> Size { surprise_row(n, vertex) + 1 }
+fn residue_row(n: Size, vertex: Size) -> Size { surprise_row(n, vertex) + 2 }
 
 // `lengths` has each edge's length as a fraction of the longest.
 pub fn verdict(tally: Tally, n: Size, output: Size, lengths: [F64]) -> Verdict {
   hidden = hidden_error(tally, n, output)
-  var verdict = Verdict { error: max(pair_error(tally, n, output), hidden) }
+  error = max(pair_error(tally, n, output), max(hidden, corner_error(tally, n, output)))
+  var verdict = Verdict { error }
   for to in 0..=n {
     for from in 0..to {
       edge = edge_number(from, to)
@@ -52,23 +62,48 @@ pub fn verdict(tally: Tally, n: Size, output: Size, lengths: [F64]) -> Verdict {
 }
 
 // The forecasts are of far lower degree than the rules, so a smooth function always surprises them
-// by more than its error. A surprise only counts if it's well above the corrections that led to it.
+// by more than its error. A surprise only counts if it's well above the corrections that led to it,
+// or the inner probes fail to explain it. That shows a step or a kink that's small beside the
+// function's curve.
 fn hidden_error(tally: Tally, n: Size, output: Size) -> F64 {
   var correction = 0.0
   for vertex in 0..=n {
     correction = max(correction, tally.difference(output, correction_row(n, vertex)).abs())
   }
 
-  // A forecast magnifies rounding too.
-  expected = 2.0 * correction + 100.0 * tally.rounding(output)
+  // Of a smooth function's surprise, the inner probes leave less than this. Each one shrinks it in
+  // proportion to how far the forecast has to reach.
+  unexplained = distance(n, top_level).powi(probes_per_vertex - 1) / 4.0
+
+  rounding = forecast_rounding(tally, output)
   var total = 0.0
   for vertex in 0..=n {
     surprise = tally.difference(output, surprise_row(n, vertex)).abs()
-    if surprise > expected { total += surprise }
+    residue = tally.difference(output, residue_row(n, vertex)).abs()
+    if surprise > 2.0 * correction + rounding or residue > unexplained * surprise + rounding {
+      total += max(surprise, residue)
+    }
   }
 
   blind_share * total / F64(n + 1)
 }
+
+// However small a residue is, it could be a step that cuts off the corner beyond the inner probes.
+fn corner_error(tally: Tally, n: Size, output: Size) -> F64 {
+  var total = 0.0
+  for vertex in 0..=n {
+    total += tally.difference(output, residue_row(n, vertex)).abs()
+  }
+
+  if total > forecast_rounding(tally, output) {
+    total * distance(n, last_stop - 1).powi(n)
+  } else {
+    0.0
+  }
+}
+
+// A forecast magnifies rounding.
+fn forecast_rounding(tally: Tally, output: Size) -> F64 { 100.0 * tally.rounding(output) }
 
 // The pair can agree by luck. So their gap is only believed as far as the gaps between the rules of
 // lower degree, which use the same points, are shrinking toward it.
@@ -95,7 +130,7 @@ pub fn apply<E>(vertices: [List<F64>], outputs: Size, f: fn([F64], edit [F64]) f
   n = vertices.size - 1
   center = offset_of(vertices, 1.0 / F64(n + 1))
   var point = List.filled_by(n, axis => vertices[0][axis] + center[axis])
-  var tally = Tally.new(outputs, correction_row(n, n) + 1, point, weights_of(n, 0), f)
+  var tally = Tally.new(outputs, residue_row(n, n) + 1, point, weights_of(n, 0), f)
   for level in 1..top_level + 1 {
     invariant Tally.sample.calls.size == ways(level - 1, n + 2) - 1
 
@@ -103,18 +138,39 @@ pub fn apply<E>(vertices: [List<F64>], outputs: Size, f: fn([F64], edit [F64]) f
   }
 
   proof ways_in_closed_form(n + 2)
-  for at, vertex in vertices {
-    invariant Tally.sample.calls.size == ways(top_level, n + 2) - 1 + at
+  for probe in 0..probes_per_vertex {
+    invariant Tally.sample.calls.size == ways(top_level, n + 2) - 1 + probe * (n + 1)
 
-    for axis, x in vertex {
-      point[axis] = x + probe_margin * (center[axis] - (x - vertices[0][axis]))
-    }
-
-    tally.sample(point, probe_weights, f)
-    tally.add_to_difference(surprise_row(n, at), 1.0)
+    sample_probes(edit tally, edit point, vertices, center, last_stop - probe, f)
   }
 
   tally
+}
+
+// Samples one stop on the line to each vertex. `center` is an offset from the first vertex.
+fn sample_probes<E>(
+  edit tally: Tally,
+  edit point: [F64],
+  vertices: [List<F64>],
+  center: [F64],
+  stop: Int,
+  f: fn([F64], edit [F64]) fails E,
+) fails E {
+  claim if succeeds { Tally.sample.calls.size == vertices.size } except [f]
+
+  n = vertices.size - 1
+  (away, in_residue) = (distance(n, stop), share_in_residue(n, stop))
+  for at, vertex in vertices {
+    invariant Tally.sample.calls.size == at
+
+    for axis, x in vertex {
+      point[axis] = x + away * (center[axis] - (x - vertices[0][axis]))
+    }
+
+    tally.sample(point, probe_weights, f)
+    tally.add_to_difference(residue_row(n, at), in_residue)
+    if stop == last_stop { tally.add_to_difference(surprise_row(n, at), 1.0) }
+  }
 }
 
 fn sample_level<E>(
@@ -132,7 +188,8 @@ fn sample_level<E>(
   weights = weights_of(n, level)
   upper_gap = weights.coarse - weight(n, top_level - 2, level)
   lower_gap = weight(n, top_level - 2, level) - weight(n, top_level - 3, level)
-  (quartic, cubic) = (forecast(n, 0, level), forecast(n, 1, level))
+  (quartic, cubic) = (forecast(n, 0, top_level, level), forecast(n, 1, top_level, level))
+  in_residue = share_in_residue(n, level)
 
   share = 1.0 / F64(n + 1 + 2 * level)
   base = offset_of(vertices, share)
@@ -157,26 +214,37 @@ fn sample_level<E>(
     if picks[0] == picks[level - 1] {
       tally.add_to_difference(surprise_row(n, picks[0]), -quartic)
       tally.add_to_difference(correction_row(n, picks[0]), quartic - cubic)
+      tally.add_to_difference(residue_row(n, picks[0]), in_residue)
     }
 
     if not advance(edit picks[..level], n) { return }
   }
 }
 
-// Returns how much a level's point counts in forecasting a probe from the levels from `first` up.
-// This is Lagrange's formula.
-fn forecast(n: Size, first: Int, level: Int) -> F64 {
+// Returns how much a stop counts in forecasting the last one from those in first..=last. This is
+// Lagrange's formula.
+fn forecast(n: Size, first: Int, last: Int, stop: Int) -> F64 {
   var coefficient = 1.0
-  for other in first..=top_level {
-    if other == level { continue }
-    coefficient *= (distance(n, other) - probe_margin) / (distance(n, other) - distance(n, level))
+  for other in first..=last {
+    if other == stop { continue }
+    coefficient *= (distance(n, other) - probe_margin) / (distance(n, other) - distance(n, stop))
   }
 
   coefficient
 }
 
-// Returns how far a level's nearest point is from a vertex, where the center is at 1.
-fn distance(n: Size, level: Int) -> F64 { F64(n + 1) / F64(n + 1 + 2 * level) }
+fn share_in_residue(n: Size, stop: Int) -> F64 {
+  if stop == last_stop { 1.0 } else { -forecast(n, 0, last_stop - 1, stop) }
+}
+
+// Returns how far a stop is from its vertex, where the center is at 1.
+fn distance(n: Size, stop: Int) -> F64 {
+  if stop == last_stop { return probe_margin }
+
+  of_level = F64(n + 1) / F64(n + 1 + 2 * min(stop, top_level))
+  if stop <= top_level { return of_level }
+  of_level * F64(last_stop - stop) / F64(probes_per_vertex)
+}
 
 // Adds up the same share of each vertex's offset from the first. Points are built from offsets so
 // that far from 0, where floats are coarse, they're only rounded once.

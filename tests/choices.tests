@@ -1,6 +1,6 @@
 // Which cells are split, and what that costs when the outputs want different things.
 import cubature { Cell, Integration, Problem, integrate }
-import ./fixtures { covers, relative, unit_box }
+import ./fixtures { covers, relative, unit_box, unit_simplex }
 import ./scenes
 
 // A split can raise its neighbors' errors, and changes nothing else about them.
@@ -64,4 +64,13 @@ test "many easy outputs at most double the work of a hard one" {
   })
 
   expect report.splits <= 2 * splits_for_smooth_alone()
+}
+
+// There, the probes are far from most of the volume, and could easily overstate the error.
+test "a smooth function needs no split in a simplex with many dimensions" {
+  report = integrate([unit_simplex(each(8, 12, 20))], [relative(1e-6)], (p, edit out) => {
+    out[0] = 1.0 / (1.0 + p.sum())
+  }, 100_000)
+
+  expect report.splits == 0
 }
