@@ -121,3 +121,15 @@ test "a step near the boundary is within the error, however steep the function i
   mean = F64(growth) / F64(growth + power) + height * depth.powi(growth)
   expect covers(report.totals[0], mean * (part.shape.volume() else panic("the part isn't flat")))
 }
+
+test "a needle isn't dropped as flat, whichever vertex is first and whatever the units" {
+  (vertices, area) = each(
+    ([[0.0, 0.0], [1.0, 0.0], [1e16, 1e16]], 5e15),
+    ([[1e16, 1e16], [0.0, 0.0], [1.0, 0.0]], 5e15),
+    ([[0.0, 0.0], [1e300, 0.0], [0.0, 1e-310]], 5e-11),
+  )
+
+  needle = Part.simplex("needle", vertices.map(vertex => copy vertex[..]))
+  report = integrate([needle], [relative(1e-9)], (_, edit out) => out.fill(1.0))
+  expect report.totals[0].value.is_near(area, 1e-9 * area) and report.flat_labels().is_empty()
+}
