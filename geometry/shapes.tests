@@ -104,3 +104,25 @@ test "with small whole coordinates, flat means no volume" (seed: u32) {
     expect shape.is_flat() == (shape.volume() is none)
   }
 }
+
+test "flatness doesn't depend on the order of the vertices, or on the units" (seed: u32) {
+  var rng = random.new(seed)
+  n = rng.between(1, 4)
+
+  // The vertices have very different sizes, and two of them may be within a few floats.
+  var vertices = List.filled_by(n + 1, _ => {
+    exponent = rng.between(-60, 0)
+    List.filled_by(n, _ => (1.0 + rng.float()).ldexp(exponent))
+  })
+
+  if rng.chance(0.5) {
+    vertices[1] = vertices[0].map(x => x + 1e-14 * rng.float() * x)
+  }
+
+  is_flat = simplex(vertices).is_flat()
+
+  rng.shuffle(edit vertices)
+  exponents = List.filled_by(n, _ => [-960, 0, 1020][rng.below(3)])
+  scaled = vertices.map(vertex => List.filled_by(n, axis => vertex[axis].ldexp(exponents[axis])))
+  expect simplex(vertices).is_flat() == is_flat and simplex(scaled).is_flat() == is_flat
+}
