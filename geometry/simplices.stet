@@ -2,12 +2,34 @@
 // Each function takes n + 1 vertices that have n finite coordinates.
 import big { Integer }
 
-// Returns whether rounding, of the coordinates or of this calculation, could account for all of the
-// volume. That needs no fixed threshold, so the answer doesn't depend on the units of any axis.
-pub fn is_flat(vertices: [List<F64>]) -> Bool { not (blur(vertices) < 1.0) }
+// A coordinate is trusted to this many bits, which allows for a few roundings.
+const trusted_bits = 51
 
-// Returns the fraction of the volume that rounding could account for, to first order. A change to
-// one entry of a matrix scales its determinant by that change times an entry of the inverse.
+// Returns whether the rounding of the coordinates could account for all of the volume. The answer
+// doesn't depend on the order of the vertices, or on the units of any axis.
+pub fn is_flat(vertices: [List<F64>]) -> Bool {
+  // Floats settle most cases, but their own rounding or overflow can make a needle look flat.
+  if blur(vertices) < 1e-3 { return false }
+
+  // This is `blur` in whole numbers. A vertex's row is its coordinates, a 1 and an identity's row.
+  (points, _) = in_whole_units(vertices)
+  size = points.size
+  var rows = List.filled_by(size, at => {
+    points[at] + List.filled_by(size + 1, k => Integer.from_int(Int(k == 0 or k == at + 1)))
+  })
+
+  determinant = reduce(edit rows)
+  var total = Integer.from_int(0)
+  for at, point in points {
+    for axis, x in point { total = total.add(x.mul(rows[axis][size + at]).abs()) }
+  }
+
+  total.compare(determinant.shl(trusted_bits)) >= 0
+}
+
+// Returns the fraction of the volume that rounding, of the coordinates or of this calculation,
+// could account for, to first order. A change to one entry of a matrix scales its determinant by
+// that change times an entry of the inverse.
 pub fn blur(vertices: [List<F64>]) -> F64 {
   n = vertices.size - 1
   var rows = List.filled_by(n, edge => Row {
@@ -76,21 +98,22 @@ fn substitute(edit rows: [Row]) {
 // would lose most of its digits, and no error estimate would show it.
 pub fn volume(vertices: [List<F64>]) -> F64? {
   n = vertices.size - 1
+  (points, unit) = in_whole_units(vertices)
+  var edges = points[1..].map(point => List.filled_by(n, axis => point[axis].sub(points[0][axis])))
 
-  // Every coordinate is a whole multiple of 2^unit.
+  var factorial = Integer.from_int(1)
+  for k in 2..=n { factorial = factorial.mul_int(k) }
+  reduce(edit edges).divide_to_float(factorial.shl(-unit * n))
+}
+
+// Returns the coordinates as whole multiples of 2^unit, and that unit.
+fn in_whole_units(vertices: [List<F64>]) -> (List<List<Integer>>, Int) {
   var unit = 0
   for vertex in vertices {
     for x in vertex { unit = min(unit, x.frexp().1 - 53) }
   }
 
-  origin = vertices[0].map(x => in_units(x, unit))
-  edges = vertices[1..].map(vertex => {
-    List.filled_by(n, axis => in_units(vertex[axis], unit).sub(origin[axis]))
-  })
-
-  var factorial = Integer.from_int(1)
-  for k in 2..=n { factorial = factorial.mul_int(k) }
-  absolute_determinant(edges).divide_to_float(factorial.shl(-unit * n))
+  (vertices.map(vertex => vertex.map(x => in_units(x, unit))), unit)
 }
 
 fn in_units(x: F64, unit: Int) -> Integer {
@@ -99,14 +122,17 @@ fn in_units(x: F64, unit: Int) -> Integer {
   Integer.from_int(digits).shl(exponent - 53 - unit)
 }
 
-// This is Bareiss's elimination, in which every division is exact.
-fn absolute_determinant(take rows: List<List<Integer>>) -> Integer {
+// Returns the absolute determinant of the square matrix that the rows start with. Unless that's 0,
+// any further columns are multiplied by it and by the inverse, up to their sign. This is Bareiss's
+// elimination, in which every division is exact.
+fn reduce(edit rows: [List<Integer>]) -> Integer {
   var divisor = Integer.from_int(1)
   for k in 0..rows.size {
     pivot = rows[k..].find_where(row => not row[k].is_zero()) else return Integer.from_int(0)
     rows.swap(k, k + pivot)
-    for i in k + 1..rows.size {
-      for j in k + 1..rows.size {
+    for i in 0..rows.size {
+      if i == k { continue }
+      for j in k + 1..rows[i].size {
         minor = rows[i][j].mul(rows[k][k]).sub(rows[i][k].mul(rows[k][j]))
         rows[i][j] = (minor.div_rem_truncated(divisor) else panic("a pivot isn't zero")).quotient
       }
