@@ -184,3 +184,10 @@ test "each problem has a message" {
   expect "{Problem.not_finite(1, "lid", [0.5, 2.0])}"
     == "output 1 wasn't set to a finite number at [0.5, 2], in lid"
 }
+
+// A likelihood can be this small. Its values have only three or four digits.
+test "digits that were lost to underflow are no success" {
+  expect integrate([Part.box("long", [(0.0, 1e100)])], [relative(1e-9)], (p, edit out) => {
+    out[0] = (p[0] / 1e100 - 737.0).exp()
+  }) fails Problem.precision_limit(0)
+}
