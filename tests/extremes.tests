@@ -80,3 +80,27 @@ test "an extreme run keeps the rules, or is refused" (seed: u32, looks: (Look, L
     expect volume.is_near(expected, 1e-13 * expected)
   }
 }
+
+test "an error covers the true one, however small the values or the volume are" (seed: u32) {
+  var rng = random.new(seed)
+  (n, is_box) = (rng.between(1, 3), rng.chance(0.5))
+  (of_values, of_width) = [(-1000, -10), (-1050, 0), (-1050, 100), (-600, -150)][rng.below(4)]
+  (exponent, width) = (of_values + rng.between(-22, 22), 1.0.ldexp(of_width))
+  part = if is_box {
+    Part.box("box", List.filled(n, (0.0, width)))
+  } else {
+    Part.simplex("simplex", List.filled_by(n + 1, at => {
+      List.filled_by(n, axis => if axis + 1 == at { width } else { 0.0 })
+    }))
+  }
+
+  var run = Integration.new([part], 1)
+  _ = run.refine([Tolerance { relative: 1e-6 }], (point, edit out) => {
+    out[0] = (1.0 - point[0] / width).powi(2).ldexp(exponent)
+  }, budget) catch Problem(_) {}
+
+  // Scaling up by a power of two is exact.
+  (total, up) = (run.report().totals[0], -exponent - n * of_width)
+  exact = if is_box { 1.0 / 3.0 } else { [1.0 / 3.0, 1.0 / 4.0, 1.0 / 10.0][n - 1] }
+  expect total.value.ldexp(up).is_near(exact, total.error.ldexp(up))
+}
