@@ -5,6 +5,9 @@ import ./box_rule
 import ./simplex_rule
 import ./tally { Verdict }
 
+// Below the normal range, rounding is by this much, however small a number is.
+const smallest_float = F64.smallest_normal() * F64.epsilon()
+
 // What the rules found for one output in one cell.
 pub data Reading {
   value: F64,
@@ -43,6 +46,9 @@ pub fn measure<E>(
   longest = lengths.max() else panic("a shape has a direction")
   for edit length in lengths { length /= longest }
 
+  // Each of the mean's terms can underflow, and so can its product with the volume.
+  underflow = smallest_float * F64(cost(shape)) * volume + smallest_float
+
   can_cut = has_room(shape, volume)
   List.filled_by(outputs, output => {
     verdict = match shape {
@@ -50,10 +56,12 @@ pub fn measure<E>(
       :simplex(_) => simplex_rule.verdict(tally, shape.dimension(), output, lengths)
     }
 
-    can_improve = can_cut and verdict.error > tally.rounding(output)
+    can_improve = can_cut and volume * verdict.error > volume * tally.rounding(output)
+    is_zero = tally.mean(output) == 0.0 and tally.magnitude(output) == 0.0
     Reading {
       value: volume * tally.mean(output),
-      error: volume * max(verdict.error, tally.rounding(output)),
+      error: volume * max(verdict.error, tally.rounding(output))
+        + if is_zero { 0.0 } else { underflow },
       magnitude: volume * tally.magnitude(output),
       cut: if can_improve { best_cut(shape, directions, lengths, verdict) } else { none },
     }
