@@ -3,7 +3,8 @@
 import math
 import random
 import ./geometry/places { point_at }
-import ./tests/fixtures { absolute, touches, unit_box, unit_simplex }
+import ./tests/fixtures { absolute, relative, touches, unit_box, unit_simplex }
+import ./tests/scenes
 
 // A cell as it was when it was split, with the error that its own samples gave it.
 data Parent { shape: Shape, volume: F64, error: F64 }
@@ -78,4 +79,21 @@ test "whichever sample sees a lone spike, it's followed until its cell is small"
   })
 
   expect run.cells().any(cell => touches(cell.shape, spike) and cell.volume <= 4e-5 * volume)
+}
+
+// Canceled splits can leave a resumed run with any count of calls.
+test "the count of calls so far changes no split" (seed: u32) {
+  peaks = scenes.peaks_from(seed, 1)
+  endings = [0, 1 + Int(seed), 1 << 50].map(wasted => {
+    var run = Integration { ..Integration.new([peaks.part], 1), evaluations: wasted }
+    _ = run.refine(
+      [relative(1e-4)],
+      (p, edit out) => peaks.field(p, edit out),
+      wasted + 4000,
+    ) catch Problem.out_of_evaluations(_) {}
+
+    run.cells()
+  })
+
+  expect endings.all(cells => cells == endings[0])
 }

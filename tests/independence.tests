@@ -93,3 +93,20 @@ test "a part has the same cells when its axes are in other units" (seed: u32) {
   expect run.cells().map(cell => cell.shape)
     == cells_alone(peaks).map(cell => stretched(cell.shape, factors))
 }
+
+test "a peak has the same cells in the last of many outputs, after thousands of other parts" {
+  set_time_limit(120s)
+  (peaks, outputs, index) = (scenes.peaks_from(u32(each(0..8)), 1), 20, 3000)
+  other = Part.box("other", List.filled(peaks.part.shape.dimension(), (-2.0, -1.0)))
+  spent_on_each = integrate([other], [relative(0.0)], (_, edit out) => out.fill(0.0)).evaluations
+
+  var run = Integration.new(List.filled(index, other) + [peaks.part], outputs)
+  _ = run.refine(List.filled(outputs, relative(1e-4)), (p, edit out) => {
+    out.fill(0.0)
+    if p[0] >= 0.0 { peaks.field(p, edit out[outputs - 1..]) }
+  }, budget + index * spent_on_each) catch Problem.out_of_evaluations(_) {}
+
+  own = run.cells()[index..]
+    .map(cell => Cell { ..cell, part: 0, estimates: [cell.estimates[outputs - 1]] })
+  expect own == cells_alone(peaks)
+}
