@@ -148,6 +148,7 @@ pub fn Integration.refine<E>(
   claim if succeeds { meets_all(result.totals, tolerances) }
   claim if succeeds { reports.lists_parts(result, old @domain.parts) }
   claim if succeeds { identical(result, @report()) }
+  claim if succeeds { @mesh.added() >= @domain.solids.size }
   claim identical(@domain, old @domain)
 
   // The budget is kept, however the run ends.
@@ -194,6 +195,8 @@ pub fn Integration.report(self) -> Report {
   claim reports.adds_up(result, @domain, @mesh)
   claim if @mesh.added() >= @domain.solids.size {
     identical(result.totals, @mesh.standings.map(standing => standing.estimate))
+  } else {
+    every total in result.totals { total.error == F64.infinity() }
   }
 
   reports.report_of(@domain, @mesh, @evaluations)

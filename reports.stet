@@ -69,6 +69,8 @@ pub fn report_of(domain: Domain, mesh: Mesh, evaluations: Size) -> Report {
   claim lists_parts(result, domain.parts) and result.evaluations == evaluations
   claim if mesh.added() >= domain.solids.size {
     identical(result.totals, mesh.standings.map(standing => standing.estimate))
+  } else {
+    every total in result.totals { total.error == F64.infinity() }
   }
 
   claim adds_up(result, domain, mesh)

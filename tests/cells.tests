@@ -107,6 +107,12 @@ test "totals are the exact sums over the final cells" (seed: u32) {
     for index, part in report.parts {
       own = cells.filter(cell => cell.part == index)
       expect (part.totals[output].value, part.totals[output].error) == sums_of(own, output)
+
+      alike = cells.filter(cell => report.parts[cell.part].label == part.label)
+      (value, error) = sums_of(alike, output)
+      labeled = (report.labeled(part.label) else panic("a part has that label"))[output]
+      expect labeled.value.is_near(value, 1e-14 * value)
+        and labeled.error.is_near(error, 1e-14 * error)
     }
   }
 }
