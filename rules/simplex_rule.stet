@@ -22,6 +22,9 @@ const last_stop = top_level + probes_per_vertex
 // This is about the share of a simplex that a step can cut off unseen by the rules.
 const blind_share = 0.2
 
+// Noise in a function's values can make a residue about this many times the pair's error.
+const noise_leverage = 50.0
+
 pub fn point_count(n: Size) -> Int {
   (n + 2) * (n + 3) * (n + 4) * (n + 5) / 24 + probes_per_vertex * (n + 1)
 }
@@ -76,11 +79,12 @@ fn hidden_error(tally: Tally, n: Size, output: Size) -> F64 {
   unexplained = distance(n, top_level).powi(probes_per_vertex - 1) / 4.0
 
   rounding = forecast_rounding(tally, output)
+  noise = rounding + noise_leverage * pair_error(tally, n, output)
   var total = 0.0
   for vertex in 0..=n {
     surprise = tally.difference(output, surprise_row(n, vertex)).abs()
     residue = tally.difference(output, residue_row(n, vertex)).abs()
-    if surprise > 2.0 * correction + rounding or residue > unexplained * surprise + rounding {
+    if surprise > 2.0 * correction + rounding or residue > unexplained * surprise + noise {
       total += max(surprise, residue)
     }
   }

@@ -74,3 +74,13 @@ test "a smooth function needs no split in a simplex with many dimensions" {
 
   expect report.splits == 0
 }
+
+// A function that itself integrates or iterates has noise like this.
+test "noise that's a tenth of the tolerance costs few splits" {
+  n = each(1..=3)
+  report = integrate([each(unit_box(n), unit_simplex(n))], [relative(1e-9)], (p, edit out) => {
+    out[0] = (3.0 * p[0]).exp() * (1.0 + 1e-10 * (1e12 * p.sum(x => x.sqrt())).sin())
+  }, 100_000)
+
+  expect report.splits <= 20
+}
