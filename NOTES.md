@@ -1,7 +1,9 @@
 # Notes
 
 ## Open questions about the spec
-- **How flat is flat?** The spec doesn't say. A box is flat when a side has no width. A simplex is flat when its volume can't be told from zero, given that its coordinates were rounded. So (0, 0.1), (0.1, 0.2), (0.2, 0.3) is flat, and (0, 0), (1, 0), (0, 1e-200) isn't.
+- **Should a cell take samples that aren't symmetric?** Today it doesn't, so a function that's 0 on all of a part's mirror planes, or a staircase of equal steps, can succeed with a wrong answer and almost no error. README.md has examples. A few lopsided probes should expose both. But every cell would cost more, and an odd function over a centered box, which is exact today with no split, would take far more than twice the calls.
+- **How strictly does rule 7 hold at loose tolerances?** At 1e-2 and 1e-3 a few found peaks are still off, at worst by a fifth of a bump in a square. README.md has the figures. Warning neighbors sooner should help, but smooth functions would then take over twice the calls.
+- **How flat is flat?** The spec doesn't say. A box is flat when a side has no width. A simplex is flat when its volume can't be told from zero, given that each coordinate may be off by two to four floats. So (0, 0.1), (0.1, 0.2), (0.2, 0.3) is flat, and (0, 0), (1, 0), (0, 1e-200) isn't.
 - **Which cell is the least certain, when there are several outputs?** Weighing errors by the tolerances would make a run that's resumed with tighter ones split differently from a run that had them from the start. The spec rules that out, so tolerances only decide when to stop, and the outputs take turns to choose a cell.
 - **Is a triangle in three dimensions a flat part, or a surface to integrate over?** Neither is assumed. It's refused, since a simplex in n dimensions needs n + 1 vertices.
 - **When has a run found a peak?** When a sample in that part stands clear of the background's curve by enough to matter at the tolerance, for a cell of its size. Following every trace, however faint, would leave an absolute tolerance with no meaning. So a faint tail on a floor, or under an absolute tolerance, isn't followed. README.md has the figures.
@@ -27,5 +29,6 @@
 - A step that lies exactly on a cut is cheap. A lone point whose value is out of line looks like a peak, and is followed until its cell is too small to matter.
 - A cell isn't cut once it's only some thousands of floats across, which for a simplex means in any direction. So a singularity can be followed much further at 0 than elsewhere, and a sliver that thin is sampled once and never split.
 - An output is at its precision limit once at least half of its error is rounding, or is in cells that can't be cut. The run carries on until the other outputs meet their tolerances, and then fails.
+- An integral that underflows can't meet a relative tolerance finer than the digits that it has left. An output that's 0 at every sample meets any.
 - Calls that were spent on a split that then failed still count against the budget, and resuming repeats them.
 - A run that already meets the tolerances succeeds at once, whatever the budget. Resuming with a looser tolerance undoes no splits.

@@ -50,17 +50,21 @@ An output meets its tolerance when the error of its overall total is at most `ab
 | Problem | Meaning |
 |-|-|
 | `out_of_evaluations` | The next step would pass `max_evaluations`. That's an optional last argument, which is 10,000,000 by default and includes the run's earlier calls. |
-| `precision_limit` | Floats are too coarse for an output's tolerance, or its integral diverges. |
+| `precision_limit` | Floats are too coarse for an output's tolerance, or its integral underflows or diverges. At a tolerance as loose as 0.1, one that diverges can succeed. |
 | `not_finite` | `f` left an output unset, infinite or NaN. It says where. |
-| `overflow` | An integral is too large for an F64. |
+| `overflow` | An integral is too large for an F64, or the rules' sums are, which values above about 1e305 can cause. |
 | `bad_tolerance`, `wrong_tolerance_count` | A tolerance is negative or NaN, or there isn't one for each output. |
 
 ## How it works, and how far to trust it
 A box gets Genz and Malik's rules of degrees 7 and 5, and a simplex gets Grundmann and Möller's of degrees 9 and 7. Their disagreement is the error estimate, which extra samples near the cell's boundary can raise. The outputs take turns to have their least certain cell halved, across the axis or edge where they're roughest.
 
-A cell also answers for what the rest of its part has seen, so that a peak that's been found is counted in full. Its error is raised while an earlier sample inside it is far from what its own samples suggest, or while it's much larger than a neighbor that had to be split. So a split can raise the errors of the cells beside it. Compared with the rules alone, that takes up to 5% more calls for the smooth functions in the survey below, and up to 25% more for its kinks and steps. A lone peak in a wide part takes up to 25% more on average at a tolerance of 1e-3, and 40% at 1e-2, and a rare one takes a little over twice as many.
+A cell also answers for what the rest of its part has seen, so that a peak that's been found is counted in full. Its error is raised while an earlier sample inside it is far from what its own samples suggest, or while it's much larger than a neighbor that had to be split. So a split can raise the errors of the cells beside it. Compared with the rules alone, that takes up to 5% more calls for the smooth functions in the survey below, and up to 25% more for its kinks and steps. A lone peak in a wide part takes up to about 25% more on average at a tolerance of 1e-3, and 40% at 1e-2, and a rare one takes a little over twice as many.
 
 **An error is an estimate, and not a bound.** bench/accuracy.stet tries 100 random functions of each of seven kinds, in one to three dimensions, and counts the successes that were really outside their tolerance. In its worst settings, that's 1 in 100 for smooth functions and kinks (by up to 2.5 times), and 5 in 100 for steps (by up to 84 times). A step also takes very many samples, most of all in a simplex, so put a boundary between parts there if you can.
+
+**The samples are symmetric, and two kinds of function can hide in that, while the run succeeds.**
+- One that's 0 on all of a part's mirror planes. Every sample is on one, in a box with two or more dimensions and a simplex with three or more. So (xy(x² - y²))² over a square centered on 0 comes out as 0, give or take 0, and so does the chance that w < x < y < z in a unit cube. Give the pieces between the planes as separate simplices.
+- A staircase of equal steps, which can cancel on either side of a cell's center. Over a box from 0 to 1, floor(kx) was wrong for 63 in 100 values of k from 2 to 20, by up to 10%, at a tolerance of 1e-8. Give each stair its own part.
 
 **A peak that no sample in its own part comes near is missed, and the run still succeeds.** A sample is near enough if the peak lifts it clear of the background's own curve, by enough to matter at your tolerance. bench/peaks.stet integrates 100 normal peaks with drawn centers and a standard deviation of σ, to 1e-4. These are the successes that were wrong, mostly by the whole peak. A simplex's width is the length of its legs.
 
@@ -69,15 +73,22 @@ A cell also answers for what the rest of its part has seen, so that a peak that'
 | Interval, relative tolerance | 0 | 0 | 0 | 0 | 0 | 48 |
 | Square, relative tolerance | 0 | 0 | 0 | 0 | 60 | 94 |
 | Cube, relative tolerance | 0 | 0 | 0 | 41 | 89 | 99 |
-| Triangle, relative tolerance | - | 0 | 0 | 0 | 1 | 71 |
+| Triangle, relative tolerance | - | 0 | 0 | 0 | 0 | 69 |
 | Tetrahedron, relative tolerance | - | 0 | 0 | 0 | 4 | 84 |
 | Interval, absolute tolerance | 0 | 2 | 47 | 64 | 79 | 95 |
 | Square, absolute tolerance | 0 | 55 | 87 | 97 | 97 | 100 |
 | Cube, absolute tolerance | 0 | 84 | 97 | 100 | 100 | 100 |
-| Triangle, absolute tolerance | - | 0 | 36 | 80 | 95 | 100 |
+| Triangle, absolute tolerance | - | 0 | 36 | 79 | 94 | 100 |
 | Tetrahedron, absolute tolerance | - | 1 | 52 | 93 | 98 | 100 |
 
-In none of those misses had a sample come within 3σ of the center. A relative tolerance does better because it follows a tail however faint it is, until that underflows at about 38σ. That needs the output to be 0 everywhere else, so a peak on a level floor of the same mass fares as it does with an absolute tolerance. At 1e-2, up to 1 in 100 were wrong even though a sample had come that near.
+In none of those misses had a sample come within 3σ of the center. A relative tolerance does better because it follows a tail however faint it is, until that underflows at about 38σ. That needs the output to be 0 everywhere else, so a peak on a level floor of the same mass fares as it does with an absolute tolerance.
+
+**At a loose tolerance, even a peak that was found can be counted wrongly.** bench/profiles.stet tries 4,000 peaks in each setting, in one and two dimensions. Of those that a sample came within 2σ of, these were outside the tolerance in the worst settings.
+
+| Relative tolerance | 1e-2 | 1e-3 | 1e-5 |
+|-|-|-|-|
+| Normal: round, stretched or tilted | 2%, by up to 6 times | 0.1%, by up to 2 times | None |
+| A polynomial bump that comes down to 0 | 3.5%, by up to 19 times | 0.7%, by up to 27 times | 0.4%, by up to 2 times |
 
 If you know roughly where a peak is:
 - Give it a part of its own that reaches 8σ to 10σ from it on every side, and cover the rest of the domain with other parts. Parts don't share what they see, so don't put a boundary between wide parts through a peak.
@@ -85,14 +96,14 @@ If you know roughly where a peak is:
 
 If you don't, tile the domain with parts that are at most 10σ wide. A tighter tolerance helps only a little.
 
-In n dimensions, a box's cell takes over 2^(n+1) samples, and a simplex's about n^4 / 24. On one core, 162,000 tetrahedra take a second or two, and spending the default budget on a cheap function takes about three. A run keeps every value that `f` gave it, in 8 bytes for each output and about 20 more for each call. For one output, the default budget comes to about 300 MB, or up to 850 MB for a box in 20 dimensions.
+In n dimensions, a box's cell takes over 2^(n+1) samples, and a simplex's about n^4 / 24. On one core, 162,000 tetrahedra take a second or two, and spending the default budget on a cheap function takes about three. A run keeps every value that `f` gave it, in 8 bytes for each output and about 20 more for each call. For one output, the default budget comes to 300 to 400 MB. Many dimensions take more: 850 MB for a box in 20, and 2.6 GB for a simplex in 80.
 
 ## What's proved
-- **Success.** When `refine` or `integrate` succeeds, every output's reported total is finite, and its error estimate is within that output's tolerance. That runs do succeed is only tested.
+- **Success.** When `refine` or `integrate` succeeds, every part that isn't flat has been sampled, every output's reported total is finite, and its error estimate is within that output's tolerance. That runs do succeed is only tested.
 - **Parts.** Every cell belongs to one part, which isn't flat, and no cell of a flat part is ever measured. A report lists every part in its place, and marks exactly those that the test for flatness picks out. For a box, those are the ones with a side of no width. For a simplex, that test is only tested, and so is where the samples fall.
 - **Covering.** Once a box has been sampled, each of its points is in exactly one of its cells, and they reach nowhere else. Here a box has its low faces and not its high ones. That rests on a check, at each cut, that the midpoint is between its ends. For a simplex the proof stops sooner: its first cell is the whole of it, and a split replaces one cell by two that each have the same new vertex in place of one end of an edge. That they fill it is only tested.
-- **Resuming.** Apart from its count of calls, `refine` only changes a run by sampling the next part or making the split that its cells call for next, and it makes no split once the tolerances are met. A step that fails part way changes nothing else either. No step is given a tolerance or a budget. That a step doesn't depend on the count of calls, so that the whole of a resumed run matches an uninterrupted one, is only tested.
-- **Totals.** A part's totals are `math.exact_sum` over its own cells. The overall totals are read, up to date, from running sums in which each final cell's estimates are entered once, and all others have been taken out again. The arithmetic of those running sums is only tested, and so is adding up by label.
+- **Resuming.** Each step of `refine` samples the next part or makes the split that the cells call for next, and it makes no split once the tolerances are met. Apart from its count of calls, the run is left as it was at the start or after one of those steps. That no finished step is undone is only tested. A step that fails part way changes nothing else either. No step is given a tolerance or a budget. That a step doesn't depend on the count of calls, so that the whole of a resumed run matches an uninterrupted one, is only tested.
+- **Totals.** A part's totals are `math.exact_sum` over its own cells. The overall totals are read, up to date, from running sums in which each final cell's estimates are entered once, and all others have been taken out again. While a part is unsampled, every overall error is infinite. The arithmetic of those running sums is only tested, and so is adding up by label.
 - **The budget.** However `refine` ends, it hasn't raised the count of calls above `max_evaluations`, and `integrate` makes one run with the budget that it was given. That rests on a check, at each call, that a cell takes no more samples than were budgeted for it. Separately, the rules for a box and a simplex are each proved to take exactly the number that they state. That every call of `f` is counted is only tested.
 - **Doubts.** When a neighbor or an earlier sample puts a cell in doubt, its error is raised to match for every output, whichever part it's in, and no value changes. Which cells are doubted, and by how much, is only tested.
 
@@ -100,12 +111,13 @@ Proofs that involve `f` are checked for the functions that this package passes, 
 
 ## What's only tested
 - Stopping by a budget, a cancel or a looser tolerance, and then resuming, makes the same splits in the same order as one uninterrupted run. Runs that follow peaks are stopped before and during every split.
-- A success has all of each peak that a sample came near. That's tried on drawn peaks and dips, with several outputs and on polynomial floors, and by four surveys in wide parts. A peak gets the same cells whichever part and output it's in, when the others are 0, and when its axes are scaled by powers of two.
+- A success has all of each peak that a sample came near. That's tried on drawn peaks and dips, with several outputs and on polynomial floors, and by surveys of thousands, which allow 2 in 100 to be off by up to ten times the tolerance. The table above has the settings that do worse. A peak gets the same cells whichever part and output it's in, even after thousands of parts, when the others are 0, and when its axes are scaled by powers of two.
 - A simplex's cells cover it exactly once, up to rounding, and the cells' volumes add up to their part's.
+- Whether a simplex is flat doesn't depend on the order of its vertices, or on scaling an axis by a power of two.
 - The overall totals are the exact sums over the cells, rounded once.
 - A value that isn't finite ends the run, and is reported with its output, its point and its part's label. The function that calls `f` is proved to fail on one, and the test shows that the failure reaches you.
 - The rules are exact to their degrees, and known integrals fall within their error estimates.
-- Parts and values at the ends of the range of floats keep the budget and the sums, or are refused.
+- Parts and values at the ends of the range of floats keep the budget and the sums, or are refused. An error allows for digits that underflow.
 
 ## What's checked at run time
 The two checks above, on a cut's midpoint and on a cell's count of samples, panic if they fail, which only a bug in this package could cause. Indexes and integer arithmetic are checked too.

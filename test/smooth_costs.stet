@@ -1,12 +1,13 @@
-// Runs the smooth part of the accuracy survey through optimized code. Following peaks may at most
-// double the calls that the rules alone would take.
+// Runs the smooth part of the accuracy survey through optimized code. Counting peaks in full may at
+// most double the calls.
 import ../bench/accuracy
 import ../bench/families { Family }
 
 // These are the dimensions and the tolerance.
 const settings = [(1, 1e-8), (2, 1e-3), (2, 1e-6), (3, 1e-2), (3, 1e-4)]
 
-// For a box or not, and a family, these are the mean calls in each setting if no cell is doubted.
+// For a box or not, and a family, these are the mean calls in each setting if no cell is doubted,
+// and a simplex has just one probe for each vertex.
 const plain_calls: List<(Bool, Family, [Int; 5])> = [
   (true, :wave, [193, 203, 2136, 242, 2749]),
   (true, :peak, [408, 511, 5359, 1070, 12277]),
