@@ -178,6 +178,7 @@ pub fn Integration.refine<E>(
   }
 
   while not has_succeeded(tolerances, @mesh.standings) {
+    // Every part has been sampled by now, and only splits change the run from here on.
     invariant is_reached(self, old self) and @mesh.added() >= @domain.solids.size
 
     split = @mesh.next_split() else panic("an output can still improve")

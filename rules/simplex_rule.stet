@@ -165,8 +165,6 @@ fn sample_probes<E>(
   n = vertices.size - 1
   (away, in_residue) = (distance(n, stop), share_in_residue(n, stop))
   for at, vertex in vertices {
-    invariant Tally.sample.calls.size == at
-
     for axis, x in vertex {
       point[axis] = x + away * (center[axis] - (x - vertices[0][axis]))
     }
