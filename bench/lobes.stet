@@ -1,0 +1,74 @@
+// Polynomials that are 0 on all of a part's mirror planes, and whose integrals are known.
+import random { Rng }
+import ./bells { Site }
+
+// What has to differ from one axis to the next, for a term not to be 0. In a box that's the
+// distances from the center or else the coordinates, and in a simplex it's the vertices' weights.
+type Variable = distance | coordinate | weight
+
+// This is the product of the variables' squared differences on some of the axes. Each variable v
+// also gives a factor of v^rise * (1 - v)^fall, which moves the lobes between the planes.
+pub type Lobes { site: Site, variable: Variable, axes: List<Int>, rise: Int, fall: Int, scale: F64 }
+
+// Draws lobes with this mean over the part. A box needs two dimensions, and a simplex three.
+pub fn Lobes.draw(site: Site, mean: F64, edit rng: Rng) -> Lobes {
+  variable: Variable = if not site.is_box {
+    :weight
+  } else if site.n >= 4 and rng.chance(0.5) {
+    :coordinate
+  } else {
+    :distance
+  }
+
+  all = List.filled_by(if site.is_box { site.n } else { site.n + 1 }, axis => axis)
+  fewest = if variable is :distance { 2 } else { 4 }
+  count = if rng.chance(0.5) { all.size } else { rng.between(fewest, all.size) }
+  lobes = Lobes {
+    site,
+    variable,
+    axes: rng.sample(all, count),
+    rise: rng.between(Int(variable is :distance), 3),
+    fall: if site.is_box { rng.between(0, 4) } else { 0 },
+    scale: 1.0,
+  }
+
+  Lobes { ..lobes, scale: mean / lobes.unscaled_mean() }
+}
+
+pub fn Lobes.value(self, point: [F64]) -> F64 {
+  variables = @axes.map(axis => {
+    along = (if axis == @site.n { @site.width - point.sum() } else { point[axis] }) / @site.width
+    if @variable is :distance { (2.0 * along - 1.0).powi(2) } else { along }
+  })
+
+  var product = @scale
+  for at, v in variables {
+    product *= v.powi(@rise) * (1.0 - v).powi(@fall)
+    for other in variables[..at] { product *= (v - other) * (v - other) }
+  }
+
+  product
+}
+
+// These are Selberg's integrals.
+fn Lobes.unscaled_mean(self) -> F64 {
+  (m, n) = (F64(@axes.size), F64(@site.n))
+  a = F64(@rise) + if @variable is :distance { 0.5 } else { 1.0 }
+  b = F64(@fall) + 1.0
+
+  var log_mean = match @variable {
+    :distance => -m * 2.0.ln()
+    :coordinate => 0.0
+    :weight => (n + 1.0).ln_gamma() - (n + 1.0 + m * (m - 1.0 + F64(@rise))).ln_gamma()
+  }
+
+  for k in 0..@axes.size {
+    j = F64(k)
+    log_mean += (a + j).ln_gamma() + (j + 2.0).ln_gamma()
+    if @site.is_box {
+      log_mean += (b + j).ln_gamma() - (a + b + m + j - 1.0).ln_gamma()
+    }
+  }
+
+  log_mean.exp()
+}
