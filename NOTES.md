@@ -1,7 +1,6 @@
 # Notes
 
 ## Open questions about the spec
-- **Should a cell take samples that aren't symmetric?** Today it doesn't, so a function that's 0 on all of a part's mirror planes, or a staircase of equal steps, can succeed with a wrong answer and almost no error. README.md has examples. A few lopsided probes should expose both. But every cell would cost more, and an odd function over a centered box, which is exact today with no split, would take far more than twice the calls.
 - **How strictly does rule 7 hold at loose tolerances?** At 1e-2 and 1e-3 a few found peaks are still off, at worst by a fifth of a bump in a square. README.md has the figures. Warning neighbors sooner should help, but smooth functions would then take over twice the calls.
 - **How flat is flat?** The spec doesn't say. A box is flat when a side has no width. A simplex is flat when its volume can't be told from zero, given that each coordinate may be off by two to four floats. So (0, 0.1), (0.1, 0.2), (0.2, 0.3) is flat, and (0, 0), (1, 0), (0, 1e-200) isn't.
 - **Which cell is the least certain, when there are several outputs?** Weighing errors by the tolerances would make a run that's resumed with tighter ones split differently from a run that had them from the start. The spec rules that out, so tolerances only decide when to stop, and the outputs take turns to choose a cell.
@@ -11,11 +10,13 @@
 ## Rules that must always hold
 1. When I'm told that it succeeded, every output's error estimate is within that output's own tolerance.
 2. Every final cell belongs to exactly one of my parts, and a part's cells cover it once, so nothing is lost or counted twice.
-3. My flat parts are reported, and my function is never called for them.
+3. My flat parts are reported, and my function is only called inside the others.
 4. Stopping and resuming, even with a tighter tolerance, makes the same splits as one uninterrupted run.
 5. The totals and error estimates that I get, overall and for each part, are the sums over the final cells.
 6. My function isn't called more often than I allowed, and a value that isn't finite never passes as an answer.
 7. A peak that the run has found in a part isn't partly dropped from a success, for any output.
+8. A success never takes a smooth output for a constant just because it's level on a part's mirror planes.
+9. The same input always gives the same answer.
 
 ## Other rules that a user would notice
 - All parts have the same number of dimensions. A domain with no parts, or only flat ones, integrates to exactly 0.
@@ -26,6 +27,8 @@
 - Every other split is for the output with the worst error relative to its size, and the rest go round the outputs. So an output that has met its tolerance still gets turns, until rounding stops it from improving.
 - If no direction's roughness accounts for a cell's error, its longest direction is cut, measured against its part's extent on each axis.
 - A cell's error can be above what its own samples suggest, and can rise when a neighbor is split. Its value never changes. A cell whose error was raised is cut toward what it missed, which can be along an axis on which the function is constant.
+- A polynomial of up to degree 3 needs no split, at any tolerance that rounding allows. A function that's odd about a cell's center may be split as it would be anywhere else.
+- When a sample off the mirror planes shows something that the others don't, the cell's error is put far above what was seen. So an early error can be much too high.
 - A step that lies exactly on a cut is cheap. A lone point whose value is out of line looks like a peak, and is followed until its cell is too small to matter.
 - A cell isn't cut once it's only some thousands of floats across, which for a simplex means in any direction. So a singularity can be followed much further at 0 than elsewhere, and a sliver that thin is sampled once and never split.
 - An output is at its precision limit once at least half of its error is rounding, or is in cells that can't be cut. The run carries on until the other outputs meet their tolerances, and then fails.

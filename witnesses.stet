@@ -91,8 +91,8 @@ fn Half.hear(edit self, powers: [F64], values: [F64], source: Record, sample_cou
   for output, trend in @trends {
     surprise = (values[output] - trend.at(powers)).abs()
     if surprise > standing_out * trend.scatter {
-      // Anything beyond this is the trend's fault. It's blind to some terms that the rules get
-      // exactly, such as x^3 * y - x * y^3 in a box.
+      // Anything beyond this is the trend's fault. It's nearly blind to some terms that the rules
+      // get exactly, such as x^3 * y - x * y^3 in a box.
       limit = most_leverage * F64(sample_count) * (source.errors[output] / source.volume)
       @surprises[output] = max(@surprises[output], min(surprise, limit))
     }

@@ -35,6 +35,9 @@ pub fn Lobes.draw(site: Site, mean: F64, edit rng: Rng) -> Lobes {
   Lobes { ..lobes, scale: mean / lobes.unscaled_mean() }
 }
 
+// Returns whether it's 0 on the planes between every two axes, and not just some.
+pub fn Lobes.is_on_all_axes(self) -> Bool { @axes.size == @site.n + Int(not @site.is_box) }
+
 pub fn Lobes.value(self, point: [F64]) -> F64 {
   variables = @axes.map(axis => {
     along = (if axis == @site.n { @site.width - point.sum() } else { point[axis] }) / @site.width

@@ -4,7 +4,12 @@
 //
 // There are also probes beside each face and each corner. A probe's surprise is how far it is from
 // the polynomial of degree 5 that the rules' points predict.
+//
+// In two dimensions or more, each of those points is level with the center on some axis, or as far
+// from it on two, so it's on a mirror plane. The chords aren't.
+import math { pi }
 import ../geometry/shapes { Interval, max_box_dimension }
+import ./chords
 import ./tally { Tally, Verdict, Weights, probe_margin, probe_weights }
 
 // These are distances from the center, where a face is at 1.
@@ -29,13 +34,32 @@ fn forecast(point: F64, other: F64) -> F64 {
 const face_factor = 0.25
 const corner_factor = 0.02
 
-// The tally's first n rows are the axes' fourth differences, and the surprises follow.
+// A term that's odd on some axis adds nothing to the integral, but it does to a chord's difference,
+// by less than this fraction of how far apart it puts the diagonals' fourth differences.
+const odd_share = 0.01
+
+// Rounding a coordinate moves a cubic's difference by less than this, times its variation.
+const blur_leverage = 32.0
+
+// No two are as far from the center, so that they sample a ring or a shell at six distances.
+const chord_stops = [-0.907, -0.553, -0.197, 0.347, 0.751, 0.991]
+
+fn chord_count(n: Size) -> Size { max(n - 1, 0) }
+fn diagonal_count(n: Size) -> Size { (1 << n) / 2 }
+
+// The tally's first n rows are the axes' fourth differences. The surprises follow, and then the
+// chords' differences and the diagonals' fourth differences.
 fn face_row(n: Size, axis: Size) -> Size { n + axis }
 fn corner_row(n: Size) -> Size { 2 * n }
+fn chord_row(n: Size, chord: Size) -> Size { corner_row(n) + 1 + chord }
+fn diagonal_row(n: Size, diagonal: Size) -> Size { chord_row(n, chord_count(n)) + diagonal }
 
-pub fn point_count(n: Size) -> Int { 1 + 6 * n + 2 * n * (n - 1) + (2 << n) }
+pub fn point_count(n: Size) -> Int {
+  1 + 6 * n + 2 * n * (n - 1) + (2 << n) + chord_stops.size * chord_count(n)
+}
 
-pub fn verdict(tally: Tally, n: Size, output: Size) -> Verdict {
+pub fn verdict(tally: Tally, sides: [Interval], output: Size) -> Verdict {
+  n = sides.size
   var verdict = Verdict { error: tally.disagreement(output) }, at_faces = 0.0
   for axis in 0..n {
     surprise = tally.difference(output, face_row(n, axis)).abs()
@@ -45,7 +69,31 @@ pub fn verdict(tally: Tally, n: Size, output: Size) -> Verdict {
 
   at_corners = tally.difference(output, corner_row(n)).abs()
   verdict.error = max(verdict.error, max(face_factor * at_faces, corner_factor * at_corners))
-  verdict
+
+  on_chords = tally.largest_difference(output, chord_row(n, 0), chord_row(n, chord_count(n)))
+  rounding = lopsided_rounding(tally, output, sides.sum(side => blur(side)))
+  chords.revise(verdict, on_chords, rounding + odd_share * diagonals_spread(tally, n, output))
+}
+
+// Returns the spacing of floats along a side, as a fraction of its width.
+fn blur(side: Interval) -> F64 {
+  F64.epsilon() * (max(side.low.abs(), side.high.abs()) / (side.high - side.low))
+}
+
+// Returns how much of a difference rounding would explain. That of the coordinates cancels between
+// symmetric samples, but not between lopsided ones.
+fn lopsided_rounding(tally: Tally, output: Size, total_blur: F64) -> F64 {
+  tally.forecast_rounding(output) + blur_leverage * total_blur * tally.variation(output)
+}
+
+fn diagonals_spread(tally: Tally, n: Size, output: Size) -> F64 {
+  var least = F64.infinity(), most = -F64.infinity()
+  for diagonal in 0..diagonal_count(n) {
+    difference = tally.difference(output, diagonal_row(n, diagonal))
+    (least, most) = (min(least, difference), max(most, difference))
+  }
+
+  most - least
 }
 
 pub fn apply<E>(sides: [Interval], outputs: Size, f: fn([F64], edit [F64]) fails E) -> Tally
@@ -62,10 +110,12 @@ pub fn apply<E>(sides: [Interval], outputs: Size, f: fn([F64], edit [F64]) fails
   }
 
   var point = sides.map(side => at(side, 0.0))
-  var tally = Tally.new(outputs, corner_row(sides.size) + 1, point, center, f)
+  rows = diagonal_row(sides.size, diagonal_count(sides.size))
+  var tally = Tally.new(outputs, rows, point, center, f)
   sample_axes(edit tally, edit point, sides, f)
   sample_planes(edit tally, edit point, sides, f)
   sample_corners(edit tally, edit point, sides, f)
+  sample_chords(edit tally, sides, f)
   tally
 }
 
@@ -166,12 +216,35 @@ fn sample_corners<E>(
   for signs in 0..count {
     invariant Tally.sample.calls.size == 2 * signs
 
+    // Opposite corners are on the same diagonal.
+    diagonal = diagonal_row(sides.size, min(signs, count - 1 - signs))
     move_toward_corner(edit point, sides, signs, corner)
     tally.sample(point, weights, f)
+    tally.add_to_difference(diagonal, -(probe / corner).powi(2))  // This cancels the curvature.
 
     move_toward_corner(edit point, sides, signs, probe)
     tally.sample(point, probe_weights, f)
     tally.add_to_difference(corner_row(sides.size), 1.0 / F64(count))
+    tally.add_to_difference(diagonal, 1.0)
+  }
+}
+
+// A chord's slopes along the axes are Chebyshev's nodes, with alternating signs, which keeps it
+// about as far as a line can be from all of the mirror planes. Each chord starts at another axis.
+fn sample_chords<E>(edit tally: Tally, sides: [Interval], f: fn([F64], edit [F64]) fails E)
+    fails E {
+  claim if succeeds {
+    Tally.sample.calls.size == chord_stops.size * chord_count(sides.size)
+  } except [f]
+
+  n = sides.size
+  slopes = List.filled_by(n, k => (-1.0).powi(k) * (pi * F64(k + 1) / F64(2 * n + 1)).sin())
+  for chord in 0..chord_count(n) {
+    invariant Tally.sample.calls.size == chord_stops.size * chord
+
+    chords.sample(edit tally, chord_row(n, chord), n, chord_stops, (stop, axis) => {
+      at(sides[axis], stop * slopes[(axis + chord) % n])
+    }, f)
   }
 }
 

@@ -1,5 +1,7 @@
 import ./monomials
 
+const cube = [Interval { low: 0.0, high: 1.0 }; 3]
+
 fn uneven_box(n: Int) -> List<Interval> {
   List.filled_by(n, axis => Interval { low: -0.5 + 0.1 * F64(axis), high: 1.0 + 0.05 * F64(axis) })
 }
@@ -23,7 +25,7 @@ test "the finer rule is exact to degree 7, and the coarser one to degree 5" {
 
   for k, powers in all {
     expect tally.mean(k).is_near(exact_mean(powers, sides), 1e-14)
-    if powers.sum() <= 5 { expect verdict(tally, sides.size, k).error < 1e-14 }
+    if powers.sum() <= 5 { expect verdict(tally, sides, k).error < 1e-14 }
     if powers.has(6) and powers.sum() == 6 { expect tally.disagreement(k) > 1e-4 }
   }
 }
@@ -57,21 +59,19 @@ test "an axis is rough only if the output is more than a cubic along it" {
 
 test "a step beside a face is noticed, and its axis is the roughest" {
   axis = each(0..3)
-  tally = apply(List.filled(3, Interval { low: 0.0, high: 1.0 }), 2, (p, edit out) => {
+  tally = apply(cube, 2, (p, edit out) => {
     out.copy_from([F64(Int(p[axis] < 0.02)), F64(Int(p[axis] > 0.98))])
   })
 
   output = each(0, 1)
-  found = verdict(tally, 3, output)
+  found = verdict(tally, cube, output)
   expect tally.disagreement(output) == 0.0
   expect found.error >= 0.02 and found.roughest == axis
 }
 
 test "a step that cuts off a corner is noticed" {
-  tally = apply(List.filled(3, Interval { low: 0.0, high: 1.0 }), 1, (p, edit out) => {
-    out[0] = F64(Int(p.sum() < 0.2))
-  })
+  tally = apply(cube, 1, (p, edit out) => { out[0] = F64(Int(p.sum() < 0.2)) })
 
   expect tally.disagreement(0) == 0.0
-  expect verdict(tally, 3, 0).error >= 0.2.powi(3) / 6.0
+  expect verdict(tally, cube, 0).error >= 0.2.powi(3) / 6.0
 }

@@ -52,12 +52,12 @@ pub fn measure<E>(
   can_cut = has_room(shape, volume)
   List.filled_by(outputs, output => {
     verdict = match shape {
-      :box(_) => box_rule.verdict(tally, shape.dimension(), output)
+      :box(sides) => box_rule.verdict(tally, sides, output)
       :simplex(_) => simplex_rule.verdict(tally, shape.dimension(), output, lengths)
     }
 
     can_improve = can_cut and volume * verdict.error > volume * tally.rounding(output)
-    is_zero = tally.mean(output) == 0.0 and tally.magnitude(output) == 0.0
+    is_zero = tally.mean(output) == 0.0 and tally.magnitude(output) == 0.0 and verdict.error == 0.0
     Reading {
       value: volume * tally.mean(output),
       error: volume * max(verdict.error, tally.rounding(output))

@@ -10,7 +10,11 @@
 // that vertex, and the probe's surprise is how far it is from the quartic through those five.
 // Three more probes lie between it and them, and its residue is how far it is from the polynomial
 // through all eight, whose degree is the coarser rule's.
+//
+// In three dimensions or more, each of those points has two vertices' weights equal, so it's on a
+// mirror plane. The chords aren't.
 import ../geometry/cuts { edge_number }
+import ./chords
 import ./tally { Tally, Verdict, Weights, probe_margin, probe_weights }
 
 const top_level = 4
@@ -25,19 +29,30 @@ const blind_share = 0.2
 // Noise in a function's values can make a residue about this many times the pair's error.
 const noise_leverage = 50.0
 
+// A chord's reach ends on a face, and there's room for half as much on the center's other side.
+const chord_stops = [-0.497, -0.419, -0.233, 0.271, 0.523, 0.761, 0.917, 0.991]
+
+// One chord is far from the planes of all the vertices. It takes more to be far from those of any
+// four, and to reach toward each vertex.
+fn chord_count(n: Size) -> Size { max(min(2 * n - 4, n + 1), 0) }
+
 pub fn point_count(n: Size) -> Int {
-  (n + 2) * (n + 3) * (n + 4) * (n + 5) / 24 + probes_per_vertex * (n + 1)
+  (n + 2) * (n + 3) * (n + 4) * (n + 5) / 24
+    + probes_per_vertex * (n + 1)
+    + chord_stops.size * chord_count(n)
 }
 
 // The tally starts with a row for each edge's fourth difference. The next two compare the rules of
 // degrees 7 and 5, and those of degrees 5 and 3. Then each vertex has its probe's surprise, the
 // last correction to its forecast, which is the quartic's difference from a cubic, and its residue.
+// The chords come last.
 fn edge_count(n: Size) -> Size { n * (n + 1) / 2 }
 fn upper_gap_row(n: Size) -> Size { edge_count(n) }
 fn lower_gap_row(n: Size) -> Size { edge_count(n) + 1 }
 fn surprise_row(n: Size, vertex: Size) -> Size { edge_count(n) + 2 + 3 * vertex }
 fn correction_row(n: Size, vertex: Size) -> Size { surprise_row(n, vertex) + 1 }
 fn residue_row(n: Size, vertex: Size) -> Size { surprise_row(n, vertex) + 2 }
+fn chord_row(n: Size, chord: Size) -> Size { residue_row(n, n) + 1 + chord }
 
 // `lengths` has each edge's length as a fraction of the longest.
 pub fn verdict(tally: Tally, n: Size, output: Size, lengths: [F64]) -> Verdict {
@@ -61,7 +76,8 @@ pub fn verdict(tally: Tally, n: Size, output: Size, lengths: [F64]) -> Verdict {
     }
   }
 
-  verdict
+  on_chords = tally.largest_difference(output, chord_row(n, 0), chord_row(n, chord_count(n)))
+  chords.revise(verdict, on_chords, tally.forecast_rounding(output))
 }
 
 // The forecasts are of far lower degree than the rules, so a smooth function always surprises them
@@ -78,7 +94,7 @@ fn hidden_error(tally: Tally, n: Size, output: Size) -> F64 {
   // proportion to how far the forecast has to reach.
   unexplained = distance(n, top_level).powi(probes_per_vertex - 1) / 4.0
 
-  rounding = forecast_rounding(tally, output)
+  rounding = tally.forecast_rounding(output)
   noise = rounding + noise_leverage * pair_error(tally, n, output)
   var total = 0.0
   for vertex in 0..=n {
@@ -99,15 +115,12 @@ fn corner_error(tally: Tally, n: Size, output: Size) -> F64 {
     total += tally.difference(output, residue_row(n, vertex)).abs()
   }
 
-  if total > forecast_rounding(tally, output) {
+  if total > tally.forecast_rounding(output) {
     total * distance(n, last_stop - 1).powi(n)
   } else {
     0.0
   }
 }
-
-// A forecast magnifies rounding.
-fn forecast_rounding(tally: Tally, output: Size) -> F64 { 100.0 * tally.rounding(output) }
 
 // The pair can agree by luck. So their gap is only believed as far as the gaps between the rules of
 // lower degree, which use the same points, are shrinking toward it.
@@ -134,7 +147,7 @@ pub fn apply<E>(vertices: [List<F64>], outputs: Size, f: fn([F64], edit [F64]) f
   n = vertices.size - 1
   center = offset_of(vertices, 1.0 / F64(n + 1))
   var point = List.filled_by(n, axis => vertices[0][axis] + center[axis])
-  var tally = Tally.new(outputs, residue_row(n, n) + 1, point, weights_of(n, 0), f)
+  var tally = Tally.new(outputs, chord_row(n, chord_count(n)), point, weights_of(n, 0), f)
   for level in 1..top_level + 1 {
     invariant Tally.sample.calls.size == ways(level - 1, n + 2) - 1
 
@@ -148,7 +161,39 @@ pub fn apply<E>(vertices: [List<F64>], outputs: Size, f: fn([F64], edit [F64]) f
     sample_probes(edit tally, edit point, vertices, center, last_stop - probe, f)
   }
 
+  sample_chords(edit tally, vertices, center, f)
   tally
+}
+
+// At the end of a chord's reach, the vertices' weights are in proportion to 0, 1, 4, 9 and so on,
+// which is about as far as a point can be from all of the mirror planes. Each chord starts that
+// count at another vertex. `center` is an offset from the first vertex.
+fn sample_chords<E>(
+  edit tally: Tally,
+  vertices: [List<F64>],
+  center: [F64],
+  f: fn([F64], edit [F64]) fails E,
+) fails E {
+  claim if succeeds {
+    Tally.sample.calls.size == chord_stops.size * chord_count(vertices.size - 1)
+  } except [f]
+
+  n = vertices.size - 1
+  total = F64(n * (n + 1) * (2 * n + 1) / 6)
+  for chord in 0..chord_count(n) {
+    invariant Tally.sample.calls.size == chord_stops.size * chord
+
+    shift = chord * (n + 1) / chord_count(n)
+    var reach = center.map(offset => -offset)
+    for at, vertex in vertices {
+      share = F64((at + shift) % (n + 1)).powi(2) / total
+      for axis, x in vertex { reach[axis] += share * (x - vertices[0][axis]) }
+    }
+
+    chords.sample(edit tally, chord_row(n, chord), n, chord_stops, (stop, axis) => {
+      vertices[0][axis] + (center[axis] + stop * reach[axis])
+    }, f)
+  }
 }
 
 // Samples one stop on the line to each vertex. `center` is an offset from the first vertex.

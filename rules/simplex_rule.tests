@@ -39,7 +39,7 @@ test "the mean of a linear function is its value at the centroid, wherever the s
 }
 
 test "it samples as many points as it says, all inside the simplex" {
-  n = each(1..=8)
+  n = each(1, 2, 3, 4, 5, 6, 7, 8, 30)
   var count = 0
   _ = apply(unit_simplex(n), 0, (point, edit _) => {
     count += 1

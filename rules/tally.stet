@@ -18,7 +18,13 @@ pub const probe_margin: F64 = 1.0 / 1024.0
 
 // The rules' sums are of differences from the value at the cell's center. So a constant comes out
 // exactly, and a large offset doesn't swamp the variation.
-type Sums { center: F64, fine: F64 = 0.0, coarse: F64 = 0.0, magnitude: F64 = 0.0 }
+type Sums {
+  center: F64,
+  fine: F64 = 0.0,
+  coarse: F64 = 0.0,
+  magnitude: F64 = 0.0,
+  variation: F64 = 0.0,
+}
 
 pub type Tally {
   latest: List<F64>,
@@ -50,6 +56,7 @@ pub fn Tally.sample<E>(edit self, point: [F64], weights: Weights, f: fn([F64], e
     value -= sums.center
     sums.fine += weights.fine * value
     sums.coarse += weights.coarse * value
+    sums.variation += (weights.fine * value).abs()
   }
 }
 
@@ -71,11 +78,24 @@ pub fn Tally.disagreement(self, output: Size) -> F64 {
 // Returns what the mean would be if no terms canceled, which sets the scale of its rounding.
 pub fn Tally.magnitude(self, output: Size) -> F64 { @sums[output].magnitude }
 
+// Returns about how far the rules' own samples are from the value at the center.
+pub fn Tally.variation(self, output: Size) -> F64 { @sums[output].variation }
+
 // Returns the error in the mean that rounding alone would explain.
 pub fn Tally.rounding(self, output: Size) -> F64 { noise * @magnitude(output) }
 
+// Returns how much of a difference rounding would explain, since a forecast magnifies it.
+pub fn Tally.forecast_rounding(self, output: Size) -> F64 { 100.0 * @rounding(output) }
+
 pub fn Tally.difference(self, output: Size, row: Size) -> F64 {
   @differences[row * @latest.size + output]
+}
+
+// Returns the size of the largest difference in the rows first..end, or 0 if there are none.
+pub fn Tally.largest_difference(self, output: Size, first: Size, end: Size) -> F64 {
+  var largest = 0.0
+  for row in first..end { largest = max(largest, @difference(output, row).abs()) }
+  largest
 }
 
 // What a rule makes of one output: the error in its mean, and the direction that's most to blame.

@@ -4,9 +4,9 @@ import ../geometry/places
 import ../geometry/shapes { Shape }
 import ./readings
 
-// On a line, this is the coarser rule's degree. In a plane, a box's samples all lie on four lines,
-// and so can't fix a quartic. Beyond that, the degree falls to keep the terms few, since each costs
-// a product for every sample and output.
+// On a line, this is the coarser rule's degree. In a plane, most of a box's samples lie on four
+// lines, and so can't fix a quartic. Beyond that, the degree falls to keep the terms few, since
+// each costs a product for every sample and output.
 table degree_for(is_box: Bool, n: Int) -> Int {
   true  | 1     => 5
   false | 1     => 7

@@ -124,7 +124,7 @@ test "a step that lies on a cut stays cheap beside a much larger output" {
   expect report.totals[0].value.is_near(exact, 1e-8 * exact) and report.evaluations <= 10_000
 }
 
-// At a box's samples this equals a cubic, so no trend foresees what it does between them.
+// At most of a box's samples this equals a cubic, so no trend foresees what it does between them.
 test "a polynomial that the rules get exactly stays cheap beside another output" {
   alone =
     integrate([unit_box(2)], [relative(1e-6)], (p, edit out) => { out[0] = (3.0 * p.sum()).exp() })
