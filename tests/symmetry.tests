@@ -113,3 +113,18 @@ test "an odd function over a centered square comes to 0" {
 
   expect report.totals[0].value.is_near(0.0, 1e-8)
 }
+
+test "a slab whose density rises by 1 with each layer" {
+  slab = Part.box("slab", [(0.0, 2.0), (0.0, 3.0), (0.0, 6.5)])
+  report = integrate([slab], [relative(1e-6)], (p, edit out) => { out[0] = 1.0 + p[2].floor() })
+  expect report.totals[0].value.is_near(147.0, 147e-6)
+}
+
+test "equal steps on a line" {
+  (part, k, tolerance, exact) =
+    each((unit_simplex(1), 2.9, 1e-3, 28.0 / 29.0), (unit_box(1), 4.8, 1e-8, 23.0 / 12.0))
+
+  report =
+    integrate([part], [relative(tolerance)], (p, edit out) => { out[0] = (k * p[0]).floor() })
+  expect report.totals[0].value.is_near(exact, tolerance * exact)
+}
