@@ -29,6 +29,7 @@
 - A cell's error can be above what its own samples suggest, and can rise when a neighbor is split. Its value never changes. A cell whose error was raised is cut toward what it missed, which can be along an axis on which the function is constant.
 - A polynomial of up to degree 3 needs no split, at any tolerance that rounding allows. A function that's odd about a cell's center may be split as it would be anywhere else.
 - When a sample off the mirror planes shows something that the others don't, the cell's error is put far above what was seen. So an early error can be much too high.
+- Equal steps don't cancel, so each stair is followed as a lone step would be. For floor(kx) from 0 to 1, with k from 2 to 20, in a box or a segment, at a relative 1e-3 or 1e-6, every run succeeds and at most 2 in 100 are off by over ten times the tolerance.
 - A step that lies exactly on a cut is cheap. A lone point whose value is out of line looks like a peak, and is followed until its cell is too small to matter.
 - A cell isn't cut once it's only some thousands of floats across, which for a simplex means in any direction. So a singularity can be followed much further at 0 than elsewhere, and a sliver that thin is sampled once and never split.
 - An output is at its precision limit once at least half of its error is rounding, or is in cells that can't be cut. The run carries on until the other outputs meet their tolerances, and then fails.

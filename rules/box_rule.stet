@@ -5,6 +5,10 @@
 // There are also probes beside each face and each corner. A probe's surprise is how far it is from
 // the polynomial of degree 5 that the rules' points predict.
 //
+// Those points all come in opposite pairs, so a step down on one side of the center can cancel a
+// step up on the other. Each axis has one probe with no partner, which gives a seventh difference
+// in which they don't.
+//
 // In two dimensions or more, each of those points is level with the center on some axis, or as far
 // from it on two, so it's on a mirror plane. The chords aren't.
 import math { pi }
@@ -17,6 +21,13 @@ const inner = F64(9.0 / 70.0).sqrt()
 const outer = F64(9.0 / 10.0).sqrt()
 const corner = F64(9.0 / 19.0).sqrt()
 const probe = 1.0 - 2.0 * probe_margin
+
+// Of the distances tried, this one best shows the staircases that look symmetric to the pairs.
+const unpaired = 0.48
+
+// How much each point on an axis counts in its seventh difference, in the order they're sampled.
+const seventh_shares: List<F64> =
+  chords.shares_in_difference([-inner, -outer, -probe, inner, outer, probe, unpaired])
 
 // How much the inner and outer points on an axis count in predicting the probes on it.
 const inner_forecast = forecast(inner, outer)
@@ -34,6 +45,9 @@ fn forecast(point: F64, other: F64) -> F64 {
 const face_factor = 0.25
 const corner_factor = 0.02
 
+// When equal steps cancel, the mean is off by up to about this many times the seventh difference.
+const seventh_factor = 8.0
+
 // A term that's odd on some axis adds nothing to the integral, but it does to a chord's difference,
 // by less than this fraction of how far apart it puts the diagonals' fourth differences.
 const odd_share = 0.01
@@ -47,32 +61,39 @@ const chord_stops = [-0.907, -0.553, -0.197, 0.347, 0.751, 0.991]
 fn chord_count(n: Size) -> Size { max(n - 1, 0) }
 fn diagonal_count(n: Size) -> Size { (1 << n) / 2 }
 
-// The tally's first n rows are the axes' fourth differences. The surprises follow, and then the
-// chords' differences and the diagonals' fourth differences.
+// The tally's first n rows are the axes' fourth differences. The faces' surprises and the axes'
+// seventh differences follow, and then the corners' surprise, the chords' differences and the
+// diagonals' fourth differences.
 fn face_row(n: Size, axis: Size) -> Size { n + axis }
-fn corner_row(n: Size) -> Size { 2 * n }
+fn seventh_row(n: Size, axis: Size) -> Size { 2 * n + axis }
+fn corner_row(n: Size) -> Size { 3 * n }
 fn chord_row(n: Size, chord: Size) -> Size { corner_row(n) + 1 + chord }
 fn diagonal_row(n: Size, diagonal: Size) -> Size { chord_row(n, chord_count(n)) + diagonal }
 
 pub fn point_count(n: Size) -> Int {
-  1 + 6 * n + 2 * n * (n - 1) + (2 << n) + chord_stops.size * chord_count(n)
+  1 + 7 * n + 2 * n * (n - 1) + (2 << n) + chord_stops.size * chord_count(n)
 }
 
 pub fn verdict(tally: Tally, sides: [Interval], output: Size) -> Verdict {
   n = sides.size
-  var verdict = Verdict { error: tally.disagreement(output) }, at_faces = 0.0
+  var verdict = Verdict { error: tally.disagreement(output) }, at_faces = 0.0, on_axes = 0.0
+  rounding = lopsided_rounding(tally, output, sides.sum(side => blur(side)))
   for axis in 0..n {
     surprise = tally.difference(output, face_row(n, axis)).abs()
-    verdict.consider(axis, tally.difference(output, axis).abs() + surprise)
+    seventh = tally.difference(output, seventh_row(n, axis)).abs()
+    canceled = if seventh > rounding { seventh_factor * seventh } else { 0.0 }
+    verdict.consider(axis, tally.difference(output, axis).abs() + surprise + canceled)
+    on_axes = max(on_axes, canceled)
     at_faces += surprise
   }
 
   at_corners = tally.difference(output, corner_row(n)).abs()
-  verdict.error = max(verdict.error, max(face_factor * at_faces, corner_factor * at_corners))
+  at_boundary = max(face_factor * at_faces, corner_factor * at_corners)
+  verdict.error = max(verdict.error, max(at_boundary, on_axes))
 
   on_chords = tally.largest_difference(output, chord_row(n, 0), chord_row(n, chord_count(n)))
-  rounding = lopsided_rounding(tally, output, sides.sum(side => blur(side)))
-  chords.revise(verdict, on_chords, rounding + odd_share * diagonals_spread(tally, n, output))
+  on_diagonals = tally.spread(output, diagonal_row(n, 0), diagonal_row(n, diagonal_count(n)))
+  chords.revise(verdict, on_chords, rounding + odd_share * on_diagonals)
 }
 
 // Returns the spacing of floats along a side, as a fraction of its width.
@@ -84,16 +105,6 @@ fn blur(side: Interval) -> F64 {
 // symmetric samples, but not between lopsided ones.
 fn lopsided_rounding(tally: Tally, output: Size, total_blur: F64) -> F64 {
   tally.forecast_rounding(output) + blur_leverage * total_blur * tally.variation(output)
-}
-
-fn diagonals_spread(tally: Tally, n: Size, output: Size) -> F64 {
-  var least = F64.infinity(), most = -F64.infinity()
-  for diagonal in 0..diagonal_count(n) {
-    difference = tally.difference(output, diagonal_row(n, diagonal))
-    (least, most) = (min(least, difference), max(most, difference))
-  }
-
-  most - least
 }
 
 pub fn apply<E>(sides: [Interval], outputs: Size, f: fn([F64], edit [F64]) fails E) -> Tally
@@ -132,7 +143,7 @@ fn sample_axes<E>(
   sides: [Interval],
   f: fn([F64], edit [F64]) fails E,
 ) fails E {
-  claim if succeeds { Tally.sample.calls.size == 6 * sides.size } except [f]
+  claim if succeeds { Tally.sample.calls.size == 7 * sides.size } except [f]
 
   n = F64(sides.size)
   inner_weights = Weights { fine: 980.0 / 6561.0, coarse: 245.0 / 486.0 }
@@ -147,27 +158,33 @@ fn sample_axes<E>(
   outer_at_corners = (outer_forecast - (n - 1.0) * plane_forecast) / 2.0
 
   for axis, side in sides {
-    faces = face_row(sides.size, axis)
+    (faces, seventh) = (face_row(sides.size, axis), seventh_row(sides.size, axis))
     for done, sign in [-1.0, 1.0] {
-      invariant Tally.sample.calls.size == 6 * axis + 3 * done
+      invariant Tally.sample.calls.size == 7 * axis + 3 * done
 
       point[axis] = at(side, sign * inner)
       tally.sample(point, inner_weights, f)
       tally.add_to_difference(axis, 1.0)
       tally.add_to_difference(faces, -inner_forecast)
       tally.add_to_difference(corners, -inner_forecast / 2.0)
+      tally.add_to_difference(seventh, seventh_shares[3 * done])
 
       point[axis] = at(side, sign * outer)
       tally.sample(point, outer_weights, f)
       tally.add_to_difference(axis, -1.0 / 7.0)  // This cancels the second derivative.
       tally.add_to_difference(faces, -outer_forecast)
       tally.add_to_difference(corners, -outer_at_corners)
+      tally.add_to_difference(seventh, seventh_shares[3 * done + 1])
 
       point[axis] = at(side, sign * probe)
       tally.sample(point, probe_weights, f)
       tally.add_to_difference(faces, 1.0)
+      tally.add_to_difference(seventh, seventh_shares[3 * done + 2])
     }
 
+    point[axis] = at(side, unpaired)
+    tally.sample(point, probe_weights, f)
+    tally.add_to_difference(seventh, seventh_shares[6])
     point[axis] = at(side, 0.0)
   }
 }

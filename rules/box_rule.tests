@@ -75,3 +75,11 @@ test "a step that cuts off a corner is noticed" {
   expect tally.disagreement(0) == 0.0
   expect verdict(tally, cube, 0).error >= 0.2.powi(3) / 6.0
 }
+
+test "two steps that cancel are noticed, and their axis accounts for the error" {
+  axis = each(0..3)
+  tally = apply(cube, 1, (p, edit out) => { out[0] = (2.2 * p[axis] + 0.45).floor() })
+  found = verdict(tally, cube, 0)
+  expect tally.disagreement(0) < 1e-15 and tally.mean(0).is_near(1.0, 1e-15)
+  expect found.roughness >= found.error >= 0.1 / 2.2 and found.roughest == axis
+}

@@ -24,24 +24,29 @@ pub fn sample<E>(
 ) fails E {
   claim if succeeds { Tally.sample.calls.size == stops.size } except [f]
 
-  shares = stops.map(stop => share_in_difference(stops, stop))
-  total = shares.sum(share => share.abs())
+  shares = shares_in_difference(stops)
   var point = List.filled(n, 0.0)
   for at, stop in stops {
     for axis, edit x in point { x = coordinate(stop, axis) }
     tally.sample(point, probe_weights, f)
-    tally.add_to_difference(row, shares[at] / total)
+    tally.add_to_difference(row, shares[at])
   }
 }
 
-// This is Newton's divided difference, through the stops and the center.
-fn share_in_difference(stops: [F64], stop: F64) -> F64 {
-  var product = stop
-  for other in stops {
-    if other != stop { product *= stop - other }
-  }
+// This is Newton's divided difference through the stops and the center, scaled so that the stops'
+// shares add up to 1 in size.
+pub fn shares_in_difference(stops: [F64]) -> List<F64> {
+  shares = stops.map(stop => {
+    var product = stop
+    for other in stops {
+      if other != stop { product *= stop - other }
+    }
 
-  1.0 / product
+    1.0 / product
+  })
+
+  total = shares.sum(share => share.abs())
+  shares.map(share => share / total)
 }
 
 // Returns the verdict once a chord has been heard. A difference of up to `harmless` has some other

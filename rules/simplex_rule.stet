@@ -11,6 +11,10 @@
 // Three more probes lie between it and them, and its residue is how far it is from the polynomial
 // through all eight, whose degree is the coarser rule's.
 //
+// The rules are symmetric, so a step down on one side of a mirror plane can cancel a step up on the
+// other, in both alike. They don't cancel in the function's moment about that plane, so the rules
+// are compared on its moments too.
+//
 // In three dimensions or more, each of those points has two vertices' weights equal, so it's on a
 // mirror plane. The chords aren't.
 import ../geometry/cuts { edge_number }
@@ -29,6 +33,15 @@ const blind_share = 0.2
 // Noise in a function's values can make a residue about this many times the pair's error.
 const noise_leverage = 50.0
 
+// For a smooth function, the rules' gap on a moment is seldom more than this many times the error.
+const most_moment_gap = 200.0
+
+// When equal steps cancel, the mean is off by up to about this many times that gap.
+const moment_factor = 4.0
+
+// Steps leave residues of well over this fraction of that gap, even when they're near the center.
+const least_step_residue = 1e-8
+
 // A chord's reach ends on a face, and there's room for half as much on the center's other side.
 const chord_stops = [-0.497, -0.419, -0.233, 0.271, 0.523, 0.761, 0.917, 0.991]
 
@@ -45,20 +58,21 @@ pub fn point_count(n: Size) -> Int {
 // The tally starts with a row for each edge's fourth difference. The next two compare the rules of
 // degrees 7 and 5, and those of degrees 5 and 3. Then each vertex has its probe's surprise, the
 // last correction to its forecast, which is the quartic's difference from a cubic, and its residue.
-// The chords come last.
+// Next are the rules' gaps on the moment toward each vertex, and the chords come last.
 fn edge_count(n: Size) -> Size { n * (n + 1) / 2 }
 fn upper_gap_row(n: Size) -> Size { edge_count(n) }
 fn lower_gap_row(n: Size) -> Size { edge_count(n) + 1 }
 fn surprise_row(n: Size, vertex: Size) -> Size { edge_count(n) + 2 + 3 * vertex }
 fn correction_row(n: Size, vertex: Size) -> Size { surprise_row(n, vertex) + 1 }
 fn residue_row(n: Size, vertex: Size) -> Size { surprise_row(n, vertex) + 2 }
-fn chord_row(n: Size, chord: Size) -> Size { residue_row(n, n) + 1 + chord }
+fn moment_row(n: Size, vertex: Size) -> Size { residue_row(n, n) + 1 + vertex }
+fn chord_row(n: Size, chord: Size) -> Size { moment_row(n, n) + 1 + chord }
 
 // `lengths` has each edge's length as a fraction of the longest.
 pub fn verdict(tally: Tally, n: Size, output: Size, lengths: [F64]) -> Verdict {
   hidden = hidden_error(tally, n, output)
   error = max(pair_error(tally, n, output), max(hidden, corner_error(tally, n, output)))
-  var verdict = Verdict { error }
+  var verdict = Verdict { error: max(error, canceled_error(tally, n, output, error)) }
   for to in 0..=n {
     for from in 0..to {
       edge = edge_number(from, to)
@@ -110,16 +124,32 @@ fn hidden_error(tally: Tally, n: Size, output: Size) -> F64 {
 
 // However small a residue is, it could be a step that cuts off the corner beyond the inner probes.
 fn corner_error(tally: Tally, n: Size, output: Size) -> F64 {
-  var total = 0.0
-  for vertex in 0..=n {
-    total += tally.difference(output, residue_row(n, vertex)).abs()
-  }
-
+  total = total_residue(tally, n, output)
   if total > tally.forecast_rounding(output) {
     total * distance(n, last_stop - 1).powi(n)
   } else {
     0.0
   }
+}
+
+// Returns the error from steps that cancel, or 0 if the error that's been `seen` explains the
+// rules' gaps on the moments. The difference of two vertices' moments is the one about their mirror
+// plane.
+fn canceled_error(tally: Tally, n: Size, output: Size, seen: F64) -> F64 {
+  gap = tally.spread(output, moment_row(n, 0), moment_row(n, n + 1))
+  if gap <= most_moment_gap * seen + tally.forecast_rounding(output) { return 0.0 }
+
+  // A polynomial of degree 7 has such a gap too, but its residues are only rounding.
+  if total_residue(tally, n, output) > least_step_residue * gap { moment_factor * gap } else { 0.0 }
+}
+
+fn total_residue(tally: Tally, n: Size, output: Size) -> F64 {
+  var total = 0.0
+  for vertex in 0..=n {
+    total += tally.difference(output, residue_row(n, vertex)).abs()
+  }
+
+  total
 }
 
 // The pair can agree by luck. So their gap is only believed as far as the gaps between the rules of
@@ -239,6 +269,7 @@ fn sample_level<E>(
   in_residue = share_in_residue(n, level)
 
   share = 1.0 / F64(n + 1 + 2 * level)
+  in_moment = 2.0 * share * (weights.fine - weights.coarse)
   base = offset_of(vertices, share)
   var picks = [0; top_level]
   loop {
@@ -251,6 +282,7 @@ fn sample_level<E>(
     }
 
     tally.sample(point, weights, f)
+    for pick in picks[..level] { tally.add_to_difference(moment_row(n, pick), in_moment) }
     if level == top_level {
       add_to_edges(edit tally, picks, n)
     } else {

@@ -27,6 +27,7 @@ test "the finer rule is exact to degree 9, and the coarser one to degree 7" {
     exact = exact_mean(powers)
     expect tally.mean(k).is_near(exact, 1e-12 * exact)
     if powers.sum() <= 7 { expect pair_error(tally, n, k) < 1e-12 * exact }
+    if powers.sum() <= 7 { expect canceled_error(tally, n, k, 0.0) == 0.0 }
     if powers.sum() <= 4 { expect hidden_error(tally, n, k) == 0.0 }
     if powers.has(8) { expect tally.disagreement(k) > 1e-5 * exact }
   }

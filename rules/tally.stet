@@ -98,6 +98,17 @@ pub fn Tally.largest_difference(self, output: Size, first: Size, end: Size) -> F
   largest
 }
 
+// Returns how far apart the differences in the rows first..end are. There has to be one.
+pub fn Tally.spread(self, output: Size, first: Size, end: Size) -> F64 {
+  var least = F64.infinity(), most = -F64.infinity()
+  for row in first..end {
+    difference = @difference(output, row)
+    (least, most) = (min(least, difference), max(most, difference))
+  }
+
+  most - least
+}
+
 // What a rule makes of one output: the error in its mean, and the direction that's most to blame.
 pub data Verdict { error: F64, roughest: Size = 0, roughness: F64 = 0.0 }
 

@@ -117,7 +117,7 @@ test "an odd function over a centered square comes to 0" {
 test "a slab whose density rises by 1 with each layer" {
   slab = Part.box("slab", [(0.0, 2.0), (0.0, 3.0), (0.0, 6.5)])
   report = integrate([slab], [relative(1e-6)], (p, edit out) => { out[0] = 1.0 + p[2].floor() })
-  expect report.totals[0].value.is_near(147.0, 147e-6)
+  expect report.totals[0].value.is_near(147.0, 147e-6) and report.evaluations <= 20_000
 }
 
 test "equal steps on a line" {
