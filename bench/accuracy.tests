@@ -19,3 +19,10 @@ test "a step is seldom missed" {
   found = survey(parts, :step, 1, 1e-8, 100)
   expect found.unfinished == 0 and found.misses <= 3
 }
+
+// The calls go as the square of what a lone step counts for in a cell's error.
+test "a ball's surface is followed no further than it has to be" {
+  set_time_limit(120s)
+  found = survey(families.cube_as_box(3), :ball, 3, 1e-2, 2)
+  expect found.unfinished == 0 and found.misses == 0 and found.calls < 2 * 350_000
+}

@@ -23,7 +23,7 @@ const corner = F64(9.0 / 19.0).sqrt()
 const probe = 1.0 - 2.0 * probe_margin
 
 // Of the distances tried, this one best shows the staircases that look symmetric to the pairs.
-const unpaired = 0.48
+const unpaired = 0.27
 
 // How much each point on an axis counts in its seventh difference, in the order they're sampled.
 const seventh_shares: List<F64> =
@@ -46,7 +46,8 @@ const face_factor = 0.25
 const corner_factor = 0.02
 
 // When equal steps cancel, the mean is off by up to about this many times the seventh difference.
-const seventh_factor = 8.0
+// Much less, and their axis wouldn't account for the error, so the other axes would be cut too.
+const seventh_factor = 16.0
 
 // A term that's odd on some axis adds nothing to the integral, but it does to a chord's difference,
 // by less than this fraction of how far apart it puts the diagonals' fourth differences.
@@ -80,8 +81,10 @@ pub fn verdict(tally: Tally, sides: [Interval], output: Size) -> Verdict {
   rounding = lopsided_rounding(tally, output, sides.sum(side => blur(side)))
   for axis in 0..n {
     surprise = tally.difference(output, face_row(n, axis)).abs()
+
+    // A lone step's seventh difference is under half of its surprise, and needn't count as well.
     seventh = tally.difference(output, seventh_row(n, axis)).abs()
-    canceled = if seventh > rounding { seventh_factor * seventh } else { 0.0 }
+    canceled = if seventh > surprise / 2.0 + rounding { seventh_factor * seventh } else { 0.0 }
     verdict.consider(axis, tally.difference(output, axis).abs() + surprise + canceled)
     on_axes = max(on_axes, canceled)
     at_faces += surprise
