@@ -1,3 +1,5 @@
+import random
+import ../geometry/places
 import ../geometry/shapes { Interval }
 
 fn box(sides: [(F64, F64)]) -> Shape { :box(sides.map(((low, high)) => Interval { low, high })) }
@@ -55,4 +57,48 @@ test "to get closer, a cell keeps its own cut unless that direction is much the 
   expect closer_cut(shape, 8.0, [1.0, 1.0], :axis(1)) == :axis(0)
   expect closer_cut(shape, 8.0, [16.0, 1.0], none) == :axis(1)
   expect closer_cut(box([(0.0, 2e-154), (0.0, 2e-154)]), 4e-308, [1.0, 1.0], none) is none
+}
+
+// Each of these has its error decided by a different part of the rules.
+type Look = zero | constant | underflow | smooth | kink | step | stairs | hidden
+
+fn Look.at(self, point: [F64]) -> F64 {
+  x = point[point.size - 1]
+  match self {
+    :zero => 0.0
+    :constant => 1e9
+    :underflow => (x - 737.0).exp()
+    :smooth => (5.0 * x).sin()
+    :kink => (1.0 - x).powi(7) + 0.1 * max(x - 0.85, 0.0)
+    :step => F64(Int(x > 0.99))
+    :stairs => (2.9 * x).floor()
+    :hidden => {
+      var product = 1.0
+      for at, a in point {
+        for b in point[..at] { product *= (a - b) * (a - b) }
+      }
+
+      product
+    }
+  }
+}
+
+test "an output's reading is the same alone as in any place among others" (seed: u32) {
+  var rng = random.new(seed)
+  n = rng.between(1, 6)
+  shape = places.standard(
+    if rng.chance(0.5) {
+      box(List.filled(n, (0.0, 1.0)))
+    } else {
+      Shape.simplex(List.filled(n + 1, []))
+    }
+  )
+
+  looks = List.filled_by(rng.between(2, 12), _ => Look.all[rng.below(Look.all.size)])
+  volume = shape.volume() else panic("the shape isn't flat")
+  together = measure(shape, volume, shape.widths(), looks.size, (point, edit out) => {
+    for output, look in looks { out[output] = look.at(point) }
+  })
+
+  expect together == looks.map(look => reading_of(shape, shape.widths(), point => look.at(point)))
 }

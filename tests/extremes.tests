@@ -94,13 +94,17 @@ test "an error covers the true one, however small the values or the volume are" 
     }))
   }
 
-  var run = Integration.new([part], 1)
-  _ = run.refine([Tolerance { relative: 1e-6 }], (point, edit out) => {
-    out[0] = (1.0 - point[0] / width).powi(2).ldexp(exponent)
+  // The other outputs are 0, or of an ordinary size.
+  others = List.filled_by(rng.between(1, 5), _ => F64(rng.below(2)))
+  output = rng.below(others.size)
+  var run = Integration.new([part], others.size)
+  _ = run.refine(List.filled(others.size, Tolerance { relative: 1e-6 }), (point, edit out) => {
+    out.copy_from(others)
+    out[output] = (1.0 - point[0] / width).powi(2).ldexp(exponent)
   }, budget) catch Problem(_) {}
 
   // Scaling up by a power of two is exact.
-  (total, up) = (run.report().totals[0], -exponent - n * of_width)
+  (total, up) = (run.report().totals[output], -exponent - n * of_width)
   exact = if is_box { 1.0 / 3.0 } else { [1.0 / 3.0, 1.0 / 4.0, 1.0 / 10.0][n - 1] }
   expect total.value.ldexp(up).is_near(exact, total.error.ldexp(up))
 }

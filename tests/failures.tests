@@ -191,3 +191,13 @@ test "digits that were lost to underflow are no success" {
     out[0] = (p[0] / 1e100 - 737.0).exp()
   }) fails Problem.precision_limit(0)
 }
+
+test "digits that a later output lost to underflow are no success either" {
+  var run = Integration.new([Part.box("long", [(0.0, 1e100)])], 2)
+  expect run.refine([relative(1e-9), relative(1e-9)], (p, edit out) => {
+    out.copy_from([1.0, (p[0] / 1e100 - 737.0).exp()])
+  }) fails Problem.precision_limit(1)
+
+  total = run.report().totals[1]
+  expect total.value.is_near(1.4456436e-220, total.error)
+}
