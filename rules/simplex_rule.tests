@@ -80,3 +80,31 @@ test "a smooth function's probes add nothing to its error" {
   tally = apply(unit_simplex(n), 2, (p, edit out) => out.copy_from([p[0].exp(), 0.3 + p.sum()]))
   expect hidden_error(tally, n, 0) == 0.0 and hidden_error(tally, n, 1) == 0.0
 }
+
+test "a small kink or step beside any vertex counts, however steep the function is" {
+  set_time_limit(120s)
+  (n, is_step) = (each(1, 2, 3, 4, 5, 6, 7, 8, 12, 20), each(false, true))
+  tally = apply(unit_simplex(n), n + 1, (p, edit out) => {
+    for vertex, edit value in out {
+      away = if vertex == 0 { p.sum() } else { 1.0 - p[vertex - 1] }
+      beyond = max(0.05 - away, 0.0)
+      value = away.powi(4) + 1e-4 * if is_step { beyond.ceil() } else { beyond }
+    }
+  })
+
+  // Either one raises the mean by less than this.
+  for vertex in 0..=n {
+    expect hidden_error(tally, n, vertex) >= 1e-4 * 0.05.powi(n + Int(not is_step))
+  }
+}
+
+// That includes the depths at which it leaves no residue.
+test "beside a gentle function, a kink counts at every depth that the rules don't reach" {
+  n = each(1..=8)
+  depths = List.filled_by(200, k => F64(k + 2) / 202.0 * F64(n) / F64(n + 9))
+  tally = apply(unit_simplex(n), depths.size, (p, edit out) => {
+    for k, depth in depths { out[k] = p[0] + 1e-4 * max(p[0] - 1.0 + depth, 0.0) }
+  })
+
+  for k in 0..depths.size { expect hidden_error(tally, n, k) > 0.0 }
+}

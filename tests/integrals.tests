@@ -133,3 +133,32 @@ test "a needle isn't dropped as flat, whichever vertex is first and whatever the
   report = integrate([needle], [relative(1e-9)], (_, edit out) => out.fill(1.0))
   expect report.totals[0].value.is_near(area, 1e-9 * area) and report.flat_labels().is_empty()
 }
+
+test "a small kink near a tetrahedron's corner, beside a steep polynomial" {
+  report = integrate([unit_simplex(3)], [relative(1e-5)], (p, edit out) => {
+    out[0] = (1.0 - p[0]).powi(7) + 0.1 * max(p[0] - 0.85, 0.0)
+  })
+
+  expect report.totals[0].value.is_near(0.050002109375, 1e-5 * 0.050002109375)
+}
+
+// At a few depths, the probes happen to lie on one polynomial in spite of the kink.
+test "at least 96 in 100 small kinks near a simplex's vertices are within its first error" {
+  set_time_limit(120s)
+  n = each(1..=10)
+  volume = unit_simplex(n).shape.volume() else panic("the part isn't flat")
+  var rng = random.new(n), misses = 0
+  for _ in 0..500 {
+    (vertex, power) = (rng.between(0, n), rng.between(0, 7))
+    (slope, depth) = (1e-3.pow(rng.float()), 0.01 + 0.19 * rng.float())
+    report = integrate([unit_simplex(n)], [absolute(F64.infinity())], (p, edit out) => {
+      away = if vertex == 0 { p.sum() } else { 1.0 - p[vertex - 1] }
+      out[0] = away.powi(power) + slope * max(depth - away, 0.0)
+    })
+
+    mean = F64(n) / F64(n + power) + slope * depth.powi(n + 1) / F64(n + 1)
+    if not covers(report.totals[0], mean * volume) { misses += 1 }
+  }
+
+  expect misses <= 20
+}
