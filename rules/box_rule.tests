@@ -77,9 +77,14 @@ test "a step that cuts off a corner is noticed" {
 }
 
 test "two steps that cancel are noticed, and their axis accounts for the error" {
-  axis = each(0..3)
-  tally = apply(cube, 1, (p, edit out) => { out[0] = (2.2 * p[axis] + 0.45).floor() })
-  found = verdict(tally, cube, 0)
-  expect tally.disagreement(0) < 1e-15 and tally.mean(0).is_near(1.0, 1e-15)
-  expect found.roughness >= found.error >= 0.1 / 2.2 and found.roughest == axis
+  sides = List.filled(each(1..=8), cube[0])
+  tally = apply(sides, sides.size, (p, edit out) => {
+    for axis, x in p { out[axis] = (2.2 * x + 0.45).floor() }
+  })
+
+  for axis in 0..sides.size {
+    found = verdict(tally, sides, axis)
+    expect tally.disagreement(axis) < 1e-14 and tally.mean(axis).is_near(1.0, 1e-14)
+    expect found.roughness >= found.error >= 0.1 / 2.2 and found.roughest == axis
+  }
 }
