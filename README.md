@@ -58,24 +58,37 @@ An output meets its tolerance when the error of its overall total is at most `ab
 ## How it works, and how far to trust it
 A box gets Genz and Malik's rules of degrees 7 and 5, and a simplex gets Grundmann and Möller's of degrees 9 and 7. Their disagreement is the error estimate, which extra samples can raise. Some are near the cell's boundary, and some are on slanted lines through its center, since the rules' own samples are symmetric, and can all be on its mirror planes. Equal steps could cancel between symmetric samples too, so a box has an unpaired sample on each axis, and a simplex's rules are also compared on the function's moments. The outputs take turns to have their least certain cell halved, across the axis or edge where they're roughest.
 
-A cell also answers for what the rest of its part has seen, so that a peak that's been found is counted in full. Its error is raised while an earlier sample inside it is far from what its own samples suggest, or while it's much larger than a neighbor that had to be split. So a split can raise the errors of the cells beside it. Compared with the rules alone, that takes up to 5% more calls for the smooth functions in the survey below, and up to 25% more for its kinks and steps. A lone peak in a wide part takes up to about 25% more on average at a tolerance of 1e-3, and 40% at 1e-2, and a rare one takes a little over twice as many.
+A cell also answers for what the rest of its part has seen, so that a peak that's been found is counted in full. Its error is raised while an earlier sample inside it is far from what its own samples suggest, or while it's much larger than a neighbor that had to be split. So a split can raise the errors of the cells beside it. That takes up to 5% more calls for the smooth functions in the survey below, and up to 25% more for its kinks and steps. A lone peak in a wide part takes up to about 25% more on average at a tolerance of 1e-3, and 40% at 1e-2, and a rare one takes a little over twice as many.
 
 **An error is an estimate, and not a bound.** bench/accuracy.stet tries 100 random functions of each of seven kinds, in one to three dimensions, and counts the successes that were really outside their tolerance. In its worst settings, that's 1 in 100 for smooth functions and kinks (by up to 2.5 times), and 5 in 100 for steps (by up to 84 times). A step also takes very many samples, most of all in a simplex, so put a boundary between parts there if you can.
+
+**A step within a thousandth of a cell's width of its boundary can be missed.** The more steps there are, the likelier that is. bench/stairs.stet integrates floor(kx) from 0 to 1, for 1,000 values of k from 2 to 20. Every run succeeded, and this many were outside the tolerance, with those that were off by over ten times in brackets. The worst was off by 1 part in 7,000. Give each stair its own part if you can, which is also far cheaper.
+
+| Relative tolerance | 1e-3 | 1e-6 | 1e-8 |
+|-|-:|-:|-:|
+| Interval or cube | 0 | 24 (5) | 45 (34) |
+| Segment | 0 | 8 (1) | 19 (14) |
+
+**Few samples lie between a part's mirror planes, so some things there are missed, and the run still succeeds.** bench/lobes.stet tries 1,000 polynomials that are 0 on those planes, in each setting. On a level floor, the first cell's error covered every one, in boxes of up to nine dimensions and simplices of up to six. These limits remain.
+- **A term that's faint beside the function's own curve.** Beside exp(3x) in a unit square, at a tolerance of 1e-3, a term that was 10% of the integral was never missed, one of 1% was missed 48 times in 100, and one of 0.1% always. At 1e-4 none was. So tighten the tolerance until the part has been split several times, or make the term an output of its own.
+- **A term that depends on just a few of many axes.** The first error was too low for 0.5 in 100 in a box of ten dimensions, and for 0.1 to 3 in 100 in simplices of seven to ten, by up to 13 times. A rare one is far worse. Make it an output of its own, with a relative tolerance.
+- **A region that no sample falls in.** A cube's first samples fall strictly inside 6 of the 24 orderings of four variables, and 8 of the 120 of five. The chance of any other comes out as 0, give or take 0. Make the region a part. An ordering is a simplex.
+- **Lobes that are narrow beside their part,** which fare as the peaks below do, even if they surround its center. With an absolute tolerance of 1e-2, the joint density of a random matrix's four eigenvalues is right from -20 to 20 on each axis, and 0 from -40 to 40. A relative tolerance gets both.
 
 **A peak that no sample in its own part comes near is missed, and the run still succeeds.** A sample is near enough if the peak lifts it clear of the background's own curve, by enough to matter at your tolerance. bench/peaks.stet integrates 100 normal peaks with drawn centers and a standard deviation of σ, to 1e-4. These are the successes that were wrong, mostly by the whole peak. A simplex's width is the length of its legs.
 
 | Width of the part, in σ | 20 | 50 | 100 | 200 | 400 | 1000 |
 |-|-:|-:|-:|-:|-:|-:|
-| Interval, relative tolerance | 0 | 0 | 0 | 0 | 0 | 48 |
-| Square, relative tolerance | 0 | 0 | 0 | 0 | 60 | 94 |
-| Cube, relative tolerance | 0 | 0 | 0 | 41 | 89 | 99 |
+| Interval, relative tolerance | 0 | 0 | 0 | 0 | 0 | 41 |
+| Square, relative tolerance | 0 | 0 | 0 | 0 | 45 | 91 |
+| Cube, relative tolerance | 0 | 0 | 0 | 32 | 84 | 99 |
 | Triangle, relative tolerance | - | 0 | 0 | 0 | 0 | 69 |
 | Tetrahedron, relative tolerance | - | 0 | 0 | 0 | 4 | 84 |
-| Interval, absolute tolerance | 0 | 2 | 47 | 64 | 79 | 95 |
-| Square, absolute tolerance | 0 | 55 | 87 | 97 | 97 | 100 |
-| Cube, absolute tolerance | 0 | 84 | 97 | 100 | 100 | 100 |
+| Interval, absolute tolerance | 0 | 0 | 40 | 57 | 74 | 93 |
+| Square, absolute tolerance | 0 | 36 | 80 | 96 | 97 | 100 |
+| Cube, absolute tolerance | 0 | 78 | 97 | 100 | 100 | 100 |
 | Triangle, absolute tolerance | - | 0 | 36 | 79 | 94 | 100 |
-| Tetrahedron, absolute tolerance | - | 1 | 52 | 93 | 98 | 100 |
+| Tetrahedron, absolute tolerance | - | 0 | 43 | 90 | 98 | 100 |
 
 In none of those misses had a sample come within 3σ of the center. A relative tolerance does better because it follows a tail however faint it is, until that underflows at about 38σ. That needs the output to be 0 everywhere else, so a peak on a level floor of the same mass fares as it does with an absolute tolerance.
 
@@ -83,8 +96,8 @@ In none of those misses had a sample come within 3σ of the center. A relative t
 
 | Relative tolerance | 1e-2 | 1e-3 | 1e-5 |
 |-|-|-|-|
-| Normal: round, stretched or tilted | 2%, by up to 6 times | 0.1%, by up to 2 times | None |
-| A polynomial bump that comes down to 0 | 3.5%, by up to 19 times | 0.7%, by up to 27 times | 0.4%, by up to 2 times |
+| Normal: round, stretched or tilted | 1.6%, by up to 5 times | 0.1%, by up to 2 times | None |
+| A polynomial bump that comes down to 0 | 2.1%, by up to 6 times | 0.7%, by up to 27 times | 0.4%, by up to 2 times |
 
 If you know roughly where a peak is:
 - Give it a part of its own that reaches 8σ to 10σ from it on every side, and cover the rest of the domain with other parts. Parts don't share what they see, so don't put a boundary between wide parts through a peak.
@@ -92,7 +105,7 @@ If you know roughly where a peak is:
 
 If you don't, tile the domain with parts that are at most 10σ wide. A tighter tolerance helps only a little.
 
-In n dimensions, a box's cell takes over 2^(n+1) samples, and a simplex's about n^4 / 24. On one core, 162,000 tetrahedra take a second or two, and spending the default budget on a cheap function takes about three. A run keeps every value that `f` gave it, in 8 bytes for each output and about 20 more for each call. For one output, the default budget comes to 300 to 400 MB. Many dimensions take more: 850 MB for a box in 20, and 2.6 GB for a simplex in 80.
+In n dimensions, a box's cell takes over 2^(n+1) samples, and a simplex's about n^4 / 24. A square takes 33, a cube 62, a triangle 47 and a tetrahedron 102. On one core, 162,000 tetrahedra take a second or two, and spending the default budget on a cheap function takes about three. A run keeps every value that `f` gave it, in 8 bytes for each output and about 20 more for each call. For one output, the default budget comes to 200 to 400 MB. Many dimensions take more: 850 MB for a box in 20, and 2.6 GB for a simplex in 80.
 
 ## What's proved
 - **Success.** When `refine` or `integrate` succeeds, every part that isn't flat has been sampled, every output's reported total is finite, and its error estimate is within that output's tolerance. That runs do succeed is only tested.
@@ -108,12 +121,17 @@ Proofs that involve `f` are checked for the functions that this package passes, 
 ## What's only tested
 - Stopping by a budget, a cancel or a looser tolerance, and then resuming, makes the same splits in the same order as one uninterrupted run. Runs that follow peaks are stopped before and during every split.
 - A success has all of each peak that a sample came near. That's tried on drawn peaks and dips, with several outputs and on polynomial floors, and by surveys of thousands, which allow 2 in 100 to be off by up to ten times the tolerance. The table above has the settings that do worse. A peak gets the same cells whichever part and output it's in, even after thousands of parts, when the others are 0, and when its axes are scaled by powers of two.
+- A smooth output isn't taken for a constant because it's level on a part's mirror planes. That's tried on drawn polynomials, in any output and up to ten dimensions.
+- Equal steps don't cancel, in any output, along any axis and in up to five dimensions. Surveys at 1e-3 and 1e-6 allow 2 in 100 staircases to be off by over ten times the tolerance.
+- A polynomial of up to degree 3 needs no split.
+- At least 96 in 100 small kinks near a simplex's vertices are within its first error, in each number of dimensions up to ten.
+- What a cell's own samples make of an output doesn't depend on the other outputs, or on its place among them.
 - A simplex's cells cover it exactly once, up to rounding, and the cells' volumes add up to their part's.
 - Whether a simplex is flat doesn't depend on the order of its vertices, or on scaling an axis by a power of two.
 - The overall totals are the exact sums over the cells, rounded once.
 - A value that isn't finite ends the run, and is reported with its output, its point and its part's label. The function that calls `f` is proved to fail on one, and the test shows that the failure reaches you.
 - The rules are exact to their degrees, and known integrals fall within their error estimates.
-- Parts and values at the ends of the range of floats keep the budget and the sums, or are refused. An error allows for digits that underflow.
+- Parts and values at the ends of the range of floats keep the budget and the sums, or are refused. Every output's error allows for digits that underflow.
 
 ## What's checked at run time
 The two checks above, on a cut's midpoint and on a cell's count of samples, panic if they fail, which only a bug in this package could cause. Indexes and integer arithmetic are checked too.

@@ -1,4 +1,6 @@
-// Polynomials that are 0 on all of a part's mirror planes, and whose integrals are known.
+// Polynomials that are 0 on all of a part's mirror planes, and whose integrals are known. Its
+// surveys count how often they still go unnoticed.
+import cubature { Tolerance, integrate }
 import random { Rng }
 import ./bells { Site }
 
@@ -74,4 +76,69 @@ fn Lobes.unscaled_mean(self) -> F64 {
   }
 
   log_mean.exp()
+}
+
+// This stops a run at its first cell.
+const any_error = Tolerance { absolute: F64.infinity() }
+
+// `misses` counts the successes whose error was below the true one. `worst` is by how many times.
+data Survey { misses: Int = 0, worst: F64 = 0.0 }
+
+// Tries 1000 lobes with this mean, on a floor of exp(rate * x) in a box, where x is the first
+// coordinate. A simplex's floor is (1 + rate * x)^-(n + 1). Each is scaled to have a mean of 1.
+fn survey(site: Site, mean: F64, rate: F64, tolerance: Tolerance) -> Survey {
+  volume = site.part().shape.volume() else panic("the part isn't flat")
+  var rng = random.new(site.n), found = Survey {}
+  for _ in 0..1000 {
+    lobes = Lobes.draw(site, mean, edit rng)
+    report = integrate([site.part()], [tolerance], (point, edit out) => {
+      out[0] = lobes.value(point)
+        + if site.is_box and rate > 0.0 {
+          (rate * point[0]).exp() * rate / rate.expm1()
+        } else {
+          (1.0 + rate) * (1.0 + rate * point[0]).powi(-site.n - 1)
+        }
+    })
+
+    ratio = (report.totals[0].value - (1.0 + mean) * volume).abs() / report.totals[0].error
+    if ratio > 1.0 { found.misses += 1 }
+    found.worst = max(found.worst, ratio)
+  }
+
+  found
+}
+
+// Returns how many orderings of n coordinates the first samples of a cube fall in.
+fn orderings_sampled(n: Int) -> Int {
+  var seen = Set<List<Int>>()
+  _ = integrate([Site { is_box: true, n, width: 1.0 }.part()], [any_error], (point, edit out) => {
+    ranks: List<Int> = point.map(x => point.count(other => other < x))
+    if Set.of(ranks).size == n { seen.add(ranks) }
+    out.fill(0.0)
+  })
+
+  seen.size
+}
+
+fn main() {
+  for is_box in [true, false] {
+    for n in (if is_box { 2 } else { 3 })..=10 {
+      site = Site { is_box, n, width: 1.0 }
+      Console.print("{site.name()}, level: {survey(site, 1.0, 0.0, any_error)}")
+    }
+  }
+
+  for (is_box, n, rate) in [(true, 2, 3.0), (true, 3, 3.0), (false, 3, 1.0)] {
+    site = Site { is_box, n, width: 1.0 }
+    for mean in [1e-1, 1e-2, 1e-3] {
+      for relative in [1e-3, 1e-4] {
+        found = survey(site, mean, rate, Tolerance { relative })
+        Console.print("{site.name()}, {mean} of a curve, to {relative}: {found}")
+      }
+    }
+  }
+
+  for n in 3..=5 {
+    Console.print("{orderings_sampled(n)} orderings of {n} are sampled")
+  }
 }
