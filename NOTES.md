@@ -1,7 +1,8 @@
 # Notes
 
 ## Open questions about the spec
-- **How strictly does rule 7 hold at loose tolerances?** At 1e-2 and 1e-3 a few found peaks are still off, at worst by a fifth of a bump in a square. README.md has the figures. Warning neighbors sooner should help, but smooth functions would then take over twice the calls.
+None. The owner has settled these five, as they're answered here.
+- **How strictly does rule 7 hold at loose tolerances?** At 1e-2 and 1e-3 a few found peaks are still off, at worst by about a twentieth of the peak. README.md has the figures. Warning neighbors sooner should help, but smooth functions would then take over twice the calls.
 - **How flat is flat?** The spec doesn't say. A box is flat when a side has no width. A simplex is flat when its volume can't be told from zero, given that each coordinate may be off by two to four floats. So (0, 0.1), (0.1, 0.2), (0.2, 0.3) is flat, and (0, 0), (1, 0), (0, 1e-200) isn't.
 - **Which cell is the least certain, when there are several outputs?** Weighing errors by the tolerances would make a run that's resumed with tighter ones split differently from a run that had them from the start. The spec rules that out, so tolerances only decide when to stop, and the outputs take turns to choose a cell.
 - **Is a triangle in three dimensions a flat part, or a surface to integrate over?** Neither is assumed. It's refused, since a simplex in n dimensions needs n + 1 vertices.
@@ -28,6 +29,7 @@
 - If no direction's roughness accounts for a cell's error, its longest direction is cut, measured against its part's extent on each axis.
 - A cell's error can be above what its own samples suggest, and can rise when a neighbor is split. Its value never changes. A cell whose error was raised is cut toward what it missed, which can be along an axis on which the function is constant.
 - A polynomial of up to degree 3 needs no split, at any tolerance that rounding allows. A function that's odd about a cell's center may be split as it would be anywhere else.
+- Rule 8 doesn't cover a region that no sample falls in, or a hidden term that's faint beside the function's own curve.
 - When a sample off the mirror planes shows something that the others don't, the cell's error is put far above what was seen. So an early error can be much too high.
 - Equal steps don't cancel, so each stair is followed as a lone step would be. For floor(kx) from 0 to 1, with k from 2 to 20, in a box or a segment, at a relative 1e-3 or 1e-6, every run succeeds and at most 2 in 100 are off by over ten times the tolerance.
 - A step that lies exactly on a cut is cheap. A lone point whose value is out of line looks like a peak, and is followed until its cell is too small to matter.
