@@ -108,3 +108,24 @@ test "an error covers the true one, however small the values or the volume are" 
   exact = if is_box { 1.0 / 3.0 } else { [1.0 / 3.0, 1.0 / 4.0, 1.0 / 10.0][n - 1] }
   expect total.value.ldexp(up).is_near(exact, total.error.ldexp(up))
 }
+
+// The first test found this, at seed 458508597.
+test "a simplex that's a few subnormal floats wide isn't sampled beyond its vertices" {
+  (n, floats) = (each(2..=4), each(1..=20))
+  (low, high) = (22.0.ldexp(-1074), F64(22 + floats).ldexp(-1074))
+  (base, tip) = each((low, high), (high, low))
+  for first in 0..=n {
+    vertices = List.filled_by(n + 1, at => List.filled_by(n, axis => {
+      is_far = (first + at) % (n + 1) == axis
+      if axis > 0 { 1e40 * F64(Int(is_far)) } else if is_far { tip } else { base }
+    }))
+
+    var run = Integration.new([Part.simplex("film", vertices)], 1)
+    report = run.refine([Tolerance { relative: 1e-3 }], (point, edit out) => {
+      expect low <= point[0] <= high
+      out.fill(1.0)
+    })
+
+    expect report.evaluations > 0
+  }
+}
