@@ -34,6 +34,7 @@ None. The owner has settled these five, as they're answered here.
 - Equal steps don't cancel, so each stair is followed as a lone step would be. For floor(kx) from 0 to 1, with k from 2 to 20, in a box or a segment, at a relative 1e-3 or 1e-6, every run succeeds and at most 2 in 100 are off by over ten times the tolerance.
 - A step that lies exactly on a cut is cheap. A lone point whose value is out of line looks like a peak, and is followed until its cell is too small to matter.
 - A cell isn't cut once it's only some thousands of floats across, which for a simplex means in any direction. So a singularity can be followed much further at 0 than elsewhere, and a sliver that thin is sampled once and never split.
+- A sample is rounded to floats. In a simplex that's too thin to cut, that can put it just across a slanted face, but never beyond the vertices on any axis.
 - An output is at its precision limit once at least half of its error is rounding, or is in cells that can't be cut. The run carries on until the other outputs meet their tolerances, and then fails.
 - An integral that underflows can't meet a relative tolerance finer than the digits that it has left. An output that's 0 at every sample meets any.
 - Calls that were spent on a split that then failed still count against the budget, and resuming repeats them.

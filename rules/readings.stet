@@ -3,7 +3,7 @@ import ../geometry/cuts { Direction }
 import ../geometry/shapes { Shape }
 import ./box_rule
 import ./simplex_rule
-import ./tally { Verdict }
+import ./tally { Tally, Verdict }
 
 // Below the normal range, rounding is by this much, however small a number is.
 const smallest_float = F64.smallest_normal() * F64.epsilon()
@@ -38,7 +38,7 @@ pub fn measure<E>(
 ) -> List<Reading> fails E {
   tally = match shape {
     :box(sides) => box_rule.apply(sides, outputs, f)
-    :simplex(vertices) => simplex_rule.apply(vertices, outputs, f)
+    :simplex(vertices) => sample_simplex(vertices, shape.widths(), outputs, f)
   }
 
   directions = cuts.directions(shape)
@@ -65,6 +65,26 @@ pub fn measure<E>(
       magnitude: volume * tally.magnitude(output),
       cut: if can_improve { best_cut(shape, directions, lengths, verdict) } else { none },
     }
+  })
+}
+
+// A sample's coordinate is a sum of shares of the vertices. If those were subnormal, their rounding
+// could take it outside. So an axis that narrow is magnified, and each coordinate is rounded once.
+fn sample_simplex<E>(
+  vertices: [List<F64>],
+  widths: [F64],
+  outputs: Size,
+  f: fn([F64], edit [F64]) fails E,
+) -> Tally fails E {
+  if widths.all(width => width >= F64.smallest_normal()) {
+    return simplex_rule.apply(vertices, outputs, f)
+  }
+
+  units = widths.map(width => if width < F64.smallest_normal() { F64.epsilon() } else { 1.0 })
+  magnified =
+    vertices.map(vertex => List.filled_by(vertex.size, axis => vertex[axis] / units[axis]))
+  simplex_rule.apply(magnified, outputs, (point, edit out) => {
+    f(List.filled_by(point.size, axis => point[axis] * units[axis]), edit out)
   })
 }
 
