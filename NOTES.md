@@ -1,7 +1,9 @@
 # Notes
 
 ## Open questions about the spec
-None. The owner has settled these five, as they're answered here.
+- **What if an infinite box's scales or ends are too extreme for floats?** The ticket doesn't say. It's refused as `size_out_of_range`, as a finite box of that size is. That's when the product of its scales and finite widths overflows or is subnormal, or when there aren't some thousands of scales between its center and the largest float.
+
+The owner has settled these five, as they're answered here.
 - **How strictly does rule 7 hold at loose tolerances?** At 1e-2 and 1e-3 a few found peaks are still off, at worst by about a twentieth of the peak. README.md has the figures. Warning neighbors sooner should help, but smooth functions would then take over twice the calls.
 - **How flat is flat?** The spec doesn't say. A box is flat when a side has no width. A simplex is flat when its volume can't be told from zero, given that each coordinate may be off by two to four floats. So (0, 0.1), (0.1, 0.2), (0.2, 0.3) is flat, and (0, 0), (1, 0), (0, 1e-200) isn't.
 - **Which cell is the least certain, when there are several outputs?** Weighing errors by the tolerances would make a run that's resumed with tighter ones split differently from a run that had them from the start. The spec rules that out, so tolerances only decide when to stop, and the outputs take turns to choose a cell.
@@ -11,17 +13,23 @@ None. The owner has settled these five, as they're answered here.
 ## Rules that must always hold
 1. When I'm told that it succeeded, every output's error estimate is within that output's own tolerance.
 2. Every final cell belongs to exactly one of my parts, and a part's cells cover it once, so nothing is lost or counted twice.
-3. My flat parts are reported, and my function is only called inside the others.
+3. My flat parts are reported, and my function is only called at finite points inside the others.
 4. Stopping and resuming, even with a tighter tolerance, makes the same splits as one uninterrupted run.
 5. The totals and error estimates that I get, overall and for each part, are the sums over the final cells.
 6. My function isn't called more often than I allowed, and a value that isn't finite never passes as an answer.
 7. A peak that the run has found in a part isn't partly dropped from a success, for any output.
 8. A success never takes a smooth output for a constant just because it's level on a part's mirror planes.
 9. The same input always gives the same answer.
+10. A success never leaves a tail out of both its total and its error, and never rests on divergent tails canceling.
 
 ## Other rules that a user would notice
 - All parts have the same number of dimensions. A domain with no parts, or only flat ones, integrates to exactly 0.
-- An interval whose low end is above its high end is refused, and so is an infinite one. A simplex's vertices can come in any order.
+- An interval whose low end is above its high end is refused, and so are a NaN and an infinite vertex. A simplex's vertices can come in any order.
+- A box's side may be infinite at either end. One whose ends are equal makes its box flat, even if they're infinite.
+- Points and cells are always in my own coordinates. A cell that reaches infinity has that as its end and as its volume.
+- A center and a scale only guide the sampling of an infinite side. They're checked on every part, even a finite or a flat one, and a simplex can't have any.
+- A rough guess is enough. For normal densities within 3 scales of the center and 1/4 to 4 scales wide, in up to three dimensions and at 1e-4, every run succeeds and at most 2 in 100 are outside the tolerance.
+- Tails as slow as |x|^-1.5 reach a relative 1e-9. One that falls no faster than 1/|x| fails at 1e-3 or tighter, unless it's too faint to notice.
 - A box has at most 60 dimensions, since its count of samples has to fit in an Int.
 - A part that isn't flat is refused if its volume overflows or is subnormal.
 - Parts are first sampled in the order given, within the budget. Until a part has been, its error and the overall one are infinite.
