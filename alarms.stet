@@ -4,6 +4,7 @@
 // to see it. So a cell that's split warns the neighbors that are much larger, and they're no more
 // certain than it was until they've been cut down toward its size there. That doesn't depend on the
 // function's values, so it works on any background.
+import ./geometry/charts { Chart }
 import ./geometry/cuts
 import ./geometry/places
 import ./histories { History }
@@ -22,15 +23,21 @@ pub type Alarms { of_cell: Map<Size, List<Alarm>> }
 pub fn Alarms.new() -> Alarms { Alarms { of_cell: Map() } }
 
 // Warns the neighbors of a cell that's about to be split.
-pub fn Alarms.sound(edit self, history: History, cells: [Cell], cell: Size) -> List<Doubt> {
+pub fn Alarms.sound(
+  edit self,
+  history: History,
+  cells: [Cell],
+  cell: Size,
+  chart: Chart,
+) -> List<Doubt> {
   // These are the cell's own errors. If a doubt were passed on, it could go round forever.
   errors = history.record_of(cell).errors
-  (widths, volume) = (cells[cell].shape.widths(), cells[cell].volume)
+  (widths, volume) = (chart.widths(cells[cell].shape), cells[cell].volume)
 
   var doubts = List<Doubt>(), faces = places.face_centers(cells[cell].shape)
   for edit place in faces {
     neighbor = history.cross(cell, edit place) else continue
-    if is_much_larger(cells[neighbor], widths, volume) {
+    if is_much_larger(cells[neighbor], chart, widths, volume) {
       doubts.push(@hold(neighbor, cells, Alarm { place, errors, widths, volume }))
     }
   }
@@ -39,13 +46,13 @@ pub fn Alarms.sound(edit self, history: History, cells: [Cell], cell: Size) -> L
 }
 
 // Gives the alarms of a cell that was just split to its halves, if they're still too large.
-pub fn Alarms.hand_down(edit self, split: Split, cells: [Cell]) -> List<Doubt> {
+pub fn Alarms.hand_down(edit self, split: Split, cells: [Cell], chart: Chart) -> List<Doubt> {
   var doubts = List<Doubt>(), held = @of_cell.swap_remove(split.cell) else []
   for edit alarm in held {
     side = places.side_of(alarm.place, split.direction)
     places.enter_half(edit alarm.place, split.direction, side)
     half = split.half(side, cells)
-    if is_much_larger(cells[half], alarm.widths, alarm.volume) {
+    if is_much_larger(cells[half], chart, alarm.widths, alarm.volume) {
       doubts.push(@hold(half, cells, alarm))
     }
   }
@@ -61,10 +68,10 @@ fn Alarms.hold(edit self, cell: Size, cells: [Cell], take alarm: Alarm) -> Doubt
   doubt
 }
 
-fn is_much_larger(cell: Cell, widths: [F64], volume: F64) -> Bool {
+fn is_much_larger(cell: Cell, chart: Chart, widths: [F64], volume: F64) -> Bool {
   // A slanted sliver is wide on every axis, so only its volume shows how fine it is.
   if cell.volume / volume >= much_longer.powi(widths.size) { return true }
 
   directions = cuts.directions(cell.shape)
-  directions.any(direction => cuts.length(cell.shape, direction, widths) >= much_longer)
+  directions.any(direction => cuts.length(cell.shape, direction, widths, chart) >= much_longer)
 }

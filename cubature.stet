@@ -12,6 +12,7 @@ pub module
 
 import ./alarms { Alarms }
 import ./domains { Domain, Solid }
+import ./geometry/charts { Chart }
 import ./geometry/cuts
 import ./geometry/shapes
 import ./histories { History, Record }
@@ -103,7 +104,8 @@ pub fn integrate<E>(
   integration.refine(tolerances, f, max_evaluations)
 }
 
-// A piece of a part. `part` is that part's position among those that were given.
+// A piece of a part. `part` is that part's position among those that were given. A cell that
+// reaches infinity has that as its end, and as its volume.
 pub data Cell { part: Size, shape: Shape, volume: F64, estimates: List<Estimate> }
 
 // A run that can be stopped and resumed. `evaluations` counts the calls of the user's function.
@@ -210,13 +212,14 @@ pub fn Integration.cells(self) -> List<Cell> {
   }
 
   claim result.size == @mesh.cells.size and every at, cell in @mesh.cells {
-    result[at].part == @domain.solids[cell.solid].part and shows(result[at], cell)
+    result[at].part == @domain.solids[cell.solid].part
+      and shows(result[at], cell, @domain.solids[cell.solid].chart)
   }
 
   @mesh.cells.map(cell => Cell {
     part: @domain.solids[cell.solid].part,
     shape: cell.shape,
-    volume: cell.volume,
+    volume: @domain.solids[cell.solid].chart.real_volume(cell.shape, cell.volume),
     estimates: cell.readings.map(reading => Estimate {
       value: reading.value,
       error: reading.error,
@@ -224,8 +227,9 @@ pub fn Integration.cells(self) -> List<Cell> {
   })
 }
 
-spec fn shows(shown: Cell, cell: meshes.Cell) -> Bool {
-  identical((shown.shape, shown.volume), (cell.shape, cell.volume))
+spec fn shows(shown: Cell, cell: meshes.Cell, chart: Chart) -> Bool {
+  volume = if chart.is_plain() { cell.volume } else { chart.real_volume(cell.shape, cell.volume) }
+  identical((shown.shape, shown.volume), (cell.shape, volume))
     and identical(
       shown.estimates.map(estimate => (estimate.value, estimate.error)),
       cell.readings.map(reading => (reading.value, reading.error)),
@@ -338,23 +342,28 @@ fn Integration.split<E>(edit self, split: Split, f: fn([F64], edit [F64]) fails 
   }
 
   claim if succeeds {
-    halves = cuts.halves((old @mesh.cells)[split.cell].shape, split.direction)
+    was = (old @mesh.cells)[split.cell]
+    halves = cuts.halves(was.shape, split.direction, @domain.solids[was.solid].chart)
     regions.is_halved(regions_of(old @mesh.cells), regions_of(@mesh.cells), split.cell, halves)
   }
 
   whole = @mesh.cells[split.cell]
   (solid, volume, depth) = (whole.solid, whole.volume, whole.depth + 1)
-  (a, b) = cuts.halves(whole.shape, split.direction)
+  chart = @domain.solids[solid].chart
+  (a, b) = cuts.halves(whole.shape, split.direction, chart)
   spec halves = (a, b)
   (lower, lower_record) = @measure(solid, a.shape, a.share * volume, depth, f)
   (upper, upper_record) = @measure(solid, b.shape, b.share * volume, depth, f)
 
-  @mesh.doubt(@alarms.sound(@history, @mesh.cells, split.cell))
+  @mesh.doubt(@alarms.sound(@history, @mesh.cells, split.cell, chart), chart)
   @history.split(split, lower_record, upper_record)
   @mesh.split(split.cell, lower, upper)
   spec halved = regions_of(@mesh.cells)
-  @mesh.doubt(@alarms.hand_down(split, @mesh.cells))
-  @mesh.doubt(@witnesses.hand_down(@history, split, @mesh.cells, @domain.solids[solid].widths))
+  @mesh.doubt(@alarms.hand_down(split, @mesh.cells, chart), chart)
+  @mesh.doubt(
+    @witnesses.hand_down(@history, split, @mesh.cells, @domain.solids[solid].widths),
+    chart,
+  )
   prove identical(regions_of(@mesh.cells), halved)
   proof regions.halving_keeps_cover(regions_of(old @mesh.cells), halved, split.cell, halves)
 }
@@ -377,17 +386,25 @@ fn Integration.measure<E>(
   claim spends_at_most(old self, self, readings.cost(old shape))
 
   (start, cost) = (@evaluations, readings.cost(shape))
-  units = @domain.solids[solid].widths
+  (chart, units) = (@domain.solids[solid].chart, @domain.solids[solid].widths)
+  outputs = @mesh.standings.size
   var values = List<F64>()
-  values.reserve(cost * @mesh.standings.size)
-  found = readings.measure(shape, volume, units, @mesh.standings.size, (point, edit out) => {
-    invariant 0 <= @evaluations - start <= cost
-    invariant has_same_state(self, old self)
+  values.reserve(cost * outputs)
+  found = readings.measure_and_keep(
+    shape,
+    chart,
+    volume,
+    units,
+    outputs,
+    edit values,
+    (point, edit out) => {
+      invariant 0 <= @evaluations - start <= cost
+      invariant has_same_state(self, old self)
 
-    if @evaluations - start >= cost { panic("a rule takes as many samples as its cost") }
-    @sample(solid, point, edit out, f)
-    values.extend(out)
-  })
+      if @evaluations - start >= cost { panic("a rule takes as many samples as its cost") }
+      @sample(solid, point, edit out, f)
+    },
+  )
 
   if found.find_where(reading => not reading.is_finite()) is some(output) {
     fail Problem.overflow(output)

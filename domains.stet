@@ -1,4 +1,5 @@
 // The user's labeled parts, checked and measured.
+import ./geometry/charts { Chart }
 import ./geometry/shapes { Flaw, Interval, Shape }
 
 // Several parts may have the same label, as the cells of one material in a mesh would.
@@ -21,8 +22,9 @@ BadPart is Shown {
   fn text(self) -> Text { "can't integrate over part {@index} ({@label}): {@flaw}" }
 }
 
-// A part that isn't flat. `widths` has its extent along each axis.
-pub data Solid { part: Size, volume: F64, widths: List<F64> }
+// A part that isn't flat. `widths` has its extent along each axis. Those and its volume are as its
+// chart draws them, and so are finite.
+pub data Solid { part: Size, volume: F64, widths: List<F64>, chart: Chart = charts.plain }
 
 pub type Domain { pub readonly parts: List<Part>, pub readonly solids: List<Solid> }
   claim are_solids_of(@solids, @parts)
@@ -52,8 +54,10 @@ pub fn Domain.new(take parts: List<Part>) -> Domain fails BadPart {
     }
 
     if shape.is_flat() { continue }
-    volume = shape.volume() else fail BadPart { index, label: part.label, flaw: :size_out_of_range }
-    solids.push(Solid { part: index, volume, widths: shape.widths() })
+    chart = Chart.new(shape)
+    volume = chart.volume(shape)
+      else fail BadPart { index, label: part.label, flaw: :size_out_of_range }
+    solids.push(Solid { part: index, volume, widths: chart.widths(shape), chart })
   }
 
   Domain { parts, solids }

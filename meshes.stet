@@ -2,6 +2,7 @@
 //
 // Nothing here sees a tolerance or a budget. That's why a run that's stopped and resumed makes the
 // same splits as one that isn't, so keep them out.
+import ./geometry/charts { Chart }
 import ./geometry/cuts { Direction }
 import ./geometry/places { Side }
 import ./geometry/shapes { Shape }
@@ -9,6 +10,7 @@ import ./ledgers { Ledger, Standing }
 import ./rules/readings { Reading }
 
 // `solid` is a position among the domain's solids, and `depth` counts the cuts that made the cell.
+// `volume` is as that solid's chart draws it.
 pub data Cell { solid: Size, shape: Shape, volume: F64, depth: Size, readings: List<Reading> }
 
 // A cell, by its position, and how to cut it.
@@ -83,8 +85,8 @@ pub fn Mesh.split(edit self, at: Size, take lower: Cell, take upper: Cell) {
 }
 
 // Raises cells' errors to what the doubts say, so that the totals and the next split allow for
-// them.
-pub fn Mesh.doubt(edit self, doubts: [Doubt]) {
+// them. The cells are in one part, which has this chart.
+pub fn Mesh.doubt(edit self, doubts: [Doubt], chart: Chart = charts.plain) {
   claim are_doubted(old @cells, @cells)
   claim every doubt in doubts {
     doubt.cell < @cells.size and is_heeded(doubt, @cells[doubt.cell])
@@ -99,13 +101,13 @@ pub fn Mesh.doubt(edit self, doubts: [Doubt]) {
       earlier.cell < @cells.size and is_heeded(earlier, @cells[earlier.cell])
     }
 
-    raise(edit @outputs, edit @cells[doubt.cell], doubt)
+    raise(edit @outputs, edit @cells[doubt.cell], doubt, chart)
   }
 
   if not doubts.is_empty() { catch_up(edit @outputs, edit @standings, @cells) }
 }
 
-fn raise(edit outputs: [Output], edit cell: Cell, doubt: Doubt) {
+fn raise(edit outputs: [Output], edit cell: Cell, doubt: Doubt, chart: Chart) {
   require cell.readings.size == outputs.size
 
   claim is_doubted(old cell, cell) and is_heeded(doubt, cell)
@@ -122,7 +124,7 @@ fn raise(edit outputs: [Output], edit cell: Cell, doubt: Doubt) {
 
     output.ledger.remove(reading)
     reading.error = doubt.errors[k]
-    reading.cut = readings.closer_cut(cell.shape, cell.volume, doubt.units, reading.cut)
+    reading.cut = readings.closer_cut(cell.shape, cell.volume, doubt.units, reading.cut, chart)
     output.enter(reading, doubt.cell, cell.depth)
   }
 }

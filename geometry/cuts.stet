@@ -1,6 +1,8 @@
-// Cutting a shape in half.
+// Cutting a shape in half, as its part's chart draws it.
+import ./charts { Chart }
 import ./shapes { Interval, Shape }
 import ./simplices
+import ./stretches { Stretch }
 
 // A box is cut across an axis, and a simplex through the middle of the edge between two vertices.
 pub type Direction = axis(Size) | edge(Size, Size)
@@ -37,9 +39,16 @@ pub fn is_too_thin(shape: Shape) -> Bool {
   not (simplices.blur(vertices) * least_span * F64(vertices.size) / 2.0 < 1.0)
 }
 
-pub fn can_cut(shape: Shape, direction: Direction) -> Bool {
+pub fn can_cut(shape: Shape, direction: Direction, chart: Chart = charts.plain) -> Bool {
   match (shape, direction) {
-    (:box(sides), :axis(axis)) => are_apart(sides[axis].low, sides[axis].high)
+    (:box(sides), :axis(axis)) => {
+      if chart.along(axis) is some(stretch) and not stretch.is_within_reach(sides[axis]) {
+        return false
+      }
+
+      core = chart.core(axis, sides[axis])
+      are_apart(core.low, core.high)
+    }
     (:simplex(vertices), :edge(from, to)) => {
       for axis, x in vertices[from] {
         if are_apart(x, vertices[to][axis]) { return true }
@@ -57,9 +66,14 @@ fn are_apart(a: F64, b: F64) -> Bool {
 }
 
 // Returns the shape's length in a direction, with each axis measured in its own unit.
-pub fn length(shape: Shape, direction: Direction, units: [F64]) -> F64 {
+pub fn length(
+  shape: Shape,
+  direction: Direction,
+  units: [F64],
+  chart: Chart = charts.plain,
+) -> F64 {
   match (shape, direction) {
-    (:box(sides), :axis(axis)) => (sides[axis].high - sides[axis].low) / units[axis]
+    (:box(sides), :axis(axis)) => chart.width(axis, sides[axis]) / units[axis]
     (:simplex(vertices), :edge(from, to)) => {
       // Squares would underflow in the tiny cells beside a singularity.
       var total = 0.0
@@ -76,7 +90,7 @@ pub fn length(shape: Shape, direction: Direction, units: [F64]) -> F64 {
 // One side of a cut, with the fraction of the whole shape's volume that it has.
 pub data Half { shape: Shape, share: F64 }
 
-pub fn halves(shape: Shape, direction: Direction) -> (Half, Half) {
+pub fn halves(shape: Shape, direction: Direction, chart: Chart = charts.plain) -> (Half, Half) {
   claim is_like(result.0.shape, shape) and is_like(result.1.shape, shape)
   claim if shape is :box(sides) and direction is :axis(axis) {
     result.0.shape is :box(lower)
@@ -95,7 +109,7 @@ pub fn halves(shape: Shape, direction: Direction) -> (Half, Half) {
   match (shape, direction) {
     (:box(sides), :axis(axis)) => {
       side = sides[axis]
-      middle = midpoint(side.low, side.high)
+      middle = middle_of(side, chart.along(axis))
       if not (side.low <= middle <= side.high) { panic("a midpoint is between its ends") }
 
       var lower = copy sides, upper = copy sides
@@ -103,11 +117,9 @@ pub fn halves(shape: Shape, direction: Direction) -> (Half, Half) {
       upper[axis].low = middle
 
       // The midpoint is rounded, so the shares of a narrow box can differ.
-      width = side.high - side.low
-      (
-        Half { shape: :box(lower), share: (middle - side.low) / width },
-        Half { shape: :box(upper), share: (side.high - middle) / width },
-      )
+      width = chart.width(axis, side)
+      shares = (chart.width(axis, lower[axis]) / width, chart.width(axis, upper[axis]) / width)
+      (Half { shape: :box(lower), share: shares.0 }, Half { shape: :box(upper), share: shares.1 })
     }
     (:simplex(vertices), :edge(from, to)) => {
       middle = List.filled_by(vertices[from].size, axis => {
@@ -171,6 +183,10 @@ pub spec fn times_in_box(point: [F64], shape: Shape) -> Int {
       and sides.size == point.size
       and every axis, side in sides { side.low <= point[axis] < side.high }
   )
+}
+
+fn middle_of(side: Interval, stretch: Stretch?) -> F64 {
+  if stretch is some(own) { own.at(side, 0.5).x } else { midpoint(side.low, side.high) }
 }
 
 // Unlike (a + b) / 2, this can't overflow within a shape whose widths are finite.

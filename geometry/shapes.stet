@@ -6,7 +6,10 @@ pub const max_box_dimension = 60
 
 pub data Interval { low: F64, high: F64 }
 
-// A box has an interval for each axis. A simplex in n dimensions has n + 1 vertices, in any order.
+pub fn Interval.is_finite(self) -> Bool { @low.is_finite() and @high.is_finite() }
+
+// A box has an interval for each axis, which may be infinite. A simplex in n dimensions has n + 1
+// vertices, in any order.
 pub type Shape = box(List<Interval>) | simplex(List<List<F64>>)
 
 // Why a shape can't be integrated over.
@@ -45,21 +48,24 @@ pub fn Shape.flaw(self) -> Flaw? {
   match self {
     :box(sides) => {
       if sides.size > max_box_dimension { return :too_many_dimensions }
-      if sides.any(side => not (side.low.is_finite() and side.high.is_finite())) {
-        return :not_finite
-      }
+      if sides.any(side => side.low.is_nan() or side.high.is_nan()) { return :not_finite }
 
       // Other libraries negate the result, or swap the ends, so either guess could be wrong.
       if sides.any(side => side.low > side.high) { return :reversed }
+      if sides.any(side => side.is_finite() and not (side.high - side.low).is_finite()) {
+        return :size_out_of_range
+      }
     }
     :simplex(vertices) => {
       if vertices.any(vertex => vertex.size != vertices.size - 1) { return :wrong_vertex_count }
       if vertices.any(vertex => vertex.any(x => not x.is_finite())) { return :not_finite }
+      if @dimension() >= 1 and @widths().any(width => not width.is_finite()) {
+        return :size_out_of_range
+      }
     }
   }
 
   if @dimension() < 1 { return :no_dimensions }
-  if @widths().any(width => not width.is_finite()) { return :size_out_of_range }
   none
 }
 
@@ -95,16 +101,18 @@ pub fn Shape.is_flat(self) -> Bool {
 
 // Returns none if an F64 can't hold the volume to full precision, which includes a volume of 0.
 pub fn Shape.volume(self) -> F64? {
-  volume = match self {
+  within_range(match self {
     :box(_) => product(@widths())
     :simplex(vertices) => try simplices.volume(vertices)
-  }
+  })
+}
 
+internal fn within_range(volume: F64) -> F64? {
   if volume.is_finite() and volume >= F64.smallest_normal() { volume } else { none }
 }
 
 // The exponents are kept apart, so that only the final result can overflow or underflow.
-fn product(factors: [F64]) -> F64 {
+internal fn product(factors: [F64]) -> F64 {
   var fraction = 1.0, exponent = 0
   for factor in factors {
     (its_fraction, its_exponent) = factor.frexp()

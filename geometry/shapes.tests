@@ -14,9 +14,14 @@ test "shapes that make no sense have a flaw" {
   expect simplex([[0.0, 0.0], [1.0, 0.0], [1.0]]).flaw() == :wrong_vertex_count
   expect simplex([[0.0, 0.0, 0.0], [1.0, 0.0, 0.0], [0.0, 1.0, 0.0]]).flaw() == :wrong_vertex_count
 
+  expect box([(0.0, F64.nan())]).flaw() == :not_finite
+  expect box([(F64.nan(), 0.0)]).flaw() == :not_finite
+  expect box([(0.0, -F64.infinity())]).flaw() == :reversed
+  expect box([(F64.infinity(), 0.0)]).flaw() == :reversed
+
   bad = each(F64.nan(), F64.infinity(), -F64.infinity())
-  expect box([(0.0, bad)]).flaw() == :not_finite
-  expect box([(bad, 0.0)]).flaw() == :not_finite
+  expect box([(F64.nan(), bad)]).flaw() == :not_finite
+  expect box([(bad, F64.nan())]).flaw() == :not_finite
   expect simplex([[0.0], [bad]]).flaw() == :not_finite
 }
 

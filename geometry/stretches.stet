@@ -42,6 +42,9 @@ pub fn Stretch.new(side: Interval, center: F64, scale: F64) -> Stretch {
 // further out. Lengths there are drawn shorter by the square of that.
 pub data Spot { x: F64, remoteness: F64 }
 
+// Returns what a value there counts for. The square alone could overflow where the value is 0.
+pub fn Spot.weigh(self, value: F64) -> F64 { value * @remoteness * @remoteness }
+
 // Returns the spot that's drawn a fraction of the way from a piece's low end to its high one.
 pub fn Stretch.at(self, piece: Interval, fraction: F64) -> Spot {
   if not @straddles(piece) { return @leg(piece).at(fraction) }
@@ -63,7 +66,7 @@ pub fn Stretch.width(self, piece: Interval) -> F64 {
 // Only the whole side can have the center inside it, since that's where it's first cut.
 pub fn Stretch.straddles(self, piece: Interval) -> Bool { piece.low < @center < piece.high }
 
-// Returns what's drawn as the middle half of a piece. It shows how coarse floats are for the piece.
+// Returns what's drawn as the middle half of a piece.
 pub fn Stretch.core(self, piece: Interval) -> Interval {
   Interval { low: @at(piece, 0.25).x, high: @at(piece, 0.75).x }
 }
@@ -77,8 +80,7 @@ pub fn Stretch.is_within_reach(self, piece: Interval) -> Bool {
 
 // Returns whether a piece runs to infinity from more than this many strides out.
 pub fn Stretch.is_tail_beyond(self, piece: Interval, strides: F64) -> Bool {
-  is_tail = not (piece.low.is_finite() and piece.high.is_finite())
-  is_tail and max(piece.low - @center, @center - piece.high) > strides * @stride
+  not piece.is_finite() and max(piece.low - @center, @center - piece.high) > strides * @stride
 }
 
 // A piece of one arm, seen from its end that's nearer the center. `pace` is the length that it

@@ -1,7 +1,9 @@
 // Turns a cell's samples into an estimate for each output, and the cut that would improve it most.
+import ../geometry/charts { Chart }
 import ../geometry/cuts { Direction }
 import ../geometry/shapes { Shape }
 import ./box_rule
+import ./lenses { Lens }
 import ./simplex_rule
 import ./tally { Tally, Verdict }
 
@@ -28,7 +30,36 @@ pub fn cost(shape: Shape) -> Int {
   }
 }
 
-// Returns a reading for each output. `units` has the length along each axis that counts as 1.
+// Measures a cell of any part, and adds its samples' values to `values`, as the rules saw them.
+pub fn measure_and_keep<E>(
+  shape: Shape,
+  chart: Chart,
+  volume: F64,
+  units: [F64],
+  outputs: Size,
+  edit values: List<F64>,
+  f: fn([F64], edit [F64]) fails E,
+) -> List<Reading> fails E {
+  if chart.is_plain() {
+    return measure(shape, volume, units, outputs, (point, edit out) => {
+      f(point, edit out)
+      values.extend(out)
+    })
+  }
+
+  :box(sides) = shape else panic("only a box has infinite sides")
+  var lens = Lens.new(chart, sides)
+  tally = box_rule.apply(lens.drawn_sides(), outputs, (drawn, edit out) => {
+    lens.sample(drawn, edit out, f)
+    values.extend(out)
+  })
+
+  site = Site.new(shape, chart, volume, units, lens.weigh(smallest_float))
+  List.filled_by(outputs, output => site.reading(tally, output, lens.verdict(tally, output)))
+}
+
+// Returns a reading for each output, in a finite part. `units` has the length along each axis that
+// counts as 1.
 pub fn measure<E>(
   shape: Shape,
   volume: F64,
@@ -41,31 +72,46 @@ pub fn measure<E>(
     :simplex(vertices) => sample_simplex(vertices, shape.widths(), outputs, f)
   }
 
+  site = Site.new(shape, charts.plain, volume, units, smallest_float)
+  List.filled_by(outputs, output => site.reading(tally, output, match shape {
+    :box(sides) => box_rule.verdict(tally, sides, output)
+    :simplex(_) => simplex_rule.verdict(tally, shape.dimension(), output, site.lengths)
+  }))
+}
+
+// What a cell's outputs have in common. `lengths` has each direction's, where the longest is 1.
+type Site {
+  shape: read Shape,
+  chart: read Chart,
+  volume: F64,
+  directions: List<Direction>,
+  lengths: List<F64>,
+  underflow: F64,
+  has_room: Bool,
+}
+
+// `least_value` is the least that the rules can see of a value that isn't 0.
+fn Site.new(shape: Shape, chart: Chart, volume: F64, units: [F64], least_value: F64) -> Site {
   directions = cuts.directions(shape)
-  var lengths = directions.map(direction => cuts.length(shape, direction, units))
+  var lengths = directions.map(direction => cuts.length(shape, direction, units, chart))
   longest = lengths.max() else panic("a shape has a direction")
   for edit length in lengths { length /= longest }
 
   // Each of the mean's terms can underflow, and so can its product with the volume.
-  underflow = smallest_float * F64(cost(shape)) * volume + smallest_float
+  underflow = least_value * F64(cost(shape)) * volume + smallest_float
+  Site { shape, chart, volume, directions, lengths, underflow, has_room: has_room(shape, volume) }
+}
 
-  can_cut = has_room(shape, volume)
-  List.filled_by(outputs, output => {
-    verdict = match shape {
-      :box(sides) => box_rule.verdict(tally, sides, output)
-      :simplex(_) => simplex_rule.verdict(tally, shape.dimension(), output, lengths)
-    }
-
-    can_improve = can_cut and volume * verdict.error > volume * tally.rounding(output)
-    is_zero = tally.mean(output) == 0.0 and tally.magnitude(output) == 0.0 and verdict.error == 0.0
-    Reading {
-      value: volume * tally.mean(output),
-      error: volume * max(verdict.error, tally.rounding(output))
-        + if is_zero { 0.0 } else { underflow },
-      magnitude: volume * tally.magnitude(output),
-      cut: if can_improve { best_cut(shape, directions, lengths, verdict) } else { none },
-    }
-  })
+fn Site.reading(self, tally: Tally, output: Size, verdict: Verdict) -> Reading {
+  can_improve = @has_room and @volume * verdict.error > @volume * tally.rounding(output)
+  is_zero = tally.mean(output) == 0.0 and tally.magnitude(output) == 0.0 and verdict.error == 0.0
+  Reading {
+    value: @volume * tally.mean(output),
+    error: @volume * max(verdict.error, tally.rounding(output))
+      + if is_zero { 0.0 } else { @underflow },
+    magnitude: @volume * tally.magnitude(output),
+    cut: if can_improve { @best_cut(verdict) } else { none },
+  }
 }
 
 // A sample's coordinate is a sum of shares of the vertices. If those were subnormal, their rounding
@@ -93,40 +139,46 @@ fn has_room(shape: Shape, volume: F64) -> Bool {
   volume >= 4.0 * F64.smallest_normal() and not cuts.is_too_thin(shape)
 }
 
-fn best_cut(shape: Shape, directions: [Direction], lengths: [F64], verdict: Verdict) -> Direction? {
+fn Site.best_cut(self, verdict: Verdict) -> Direction? {
   if verdict.roughness >= verdict.error {
-    roughest = directions[verdict.roughest]
-    return if cuts.can_cut(shape, roughest) { roughest } else { none }
+    roughest = @directions[verdict.roughest]
+    return if cuts.can_cut(@shape, roughest, @chart) { roughest } else { none }
   }
 
   // No direction accounts for the error, so it lies off the lines that the differences are taken
   // along. Following them anyway could slice one axis forever, and never reach it.
-  longest_cut(shape, directions, lengths)
+  longest_cut(@shape, @chart, @directions, @lengths)
 }
 
 // Returns the cut that brings a cell's samples closer to something that they've missed.
 //
 // The cell's own choice follows what it does see, and so wastes the least. But that could slice one
 // axis forever, so it only stands while its direction isn't much shorter than the longest.
-pub fn closer_cut(shape: Shape, volume: F64, units: [F64], own: Direction?) -> Direction? {
+pub fn closer_cut(
+  shape: Shape,
+  volume: F64,
+  units: [F64],
+  own: Direction?,
+  chart: Chart = charts.plain,
+) -> Direction? {
   if not has_room(shape, volume) { return none }
 
   directions = cuts.directions(shape)
-  lengths = directions.map(direction => cuts.length(shape, direction, units))
+  lengths = directions.map(direction => cuts.length(shape, direction, units, chart))
   if own is some(direction) {
     // A simplex gets less slack, since it can turn into a sliver while every edge stays long.
     slack = if shape is :box(_) { 5.0 } else { 2.0 }
-    length = cuts.length(shape, direction, units)
+    length = cuts.length(shape, direction, units, chart)
     if lengths.all(other => other <= slack * length) { return direction }
   }
 
-  longest_cut(shape, directions, lengths)
+  longest_cut(shape, chart, directions, lengths)
 }
 
-fn longest_cut(shape: Shape, directions: [Direction], lengths: [F64]) -> Direction? {
+fn longest_cut(shape: Shape, chart: Chart, directions: [Direction], lengths: [F64]) -> Direction? {
   var longest: Direction? = none, most = -1.0
   for at, direction in directions {
-    if lengths[at] > most and cuts.can_cut(shape, direction) {
+    if lengths[at] > most and cuts.can_cut(shape, direction, chart) {
       (longest, most) = (direction, lengths[at])
     }
   }

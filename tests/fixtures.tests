@@ -1,5 +1,13 @@
 // Domains, tolerances and checks that several tests use.
 import cubature { Estimate, Part, Shape, Tolerance }
+import math { tau }
+
+pub const infinity = F64.infinity()
+pub const whole_line = (-infinity, infinity)
+pub const half_line = (0.0, infinity)
+
+// This is the standard normal density.
+pub fn phi(x: F64) -> F64 { (-x * x / 2.0).exp() / tau.sqrt() }
 
 pub fn unit_box(n: Int) -> Part { Part.box("box", List.filled(n, (0.0, 1.0))) }
 
