@@ -26,6 +26,7 @@ import ./witnesses { Witnesses }
 pub type Part = domains.Part
 pub type Shape = shapes.Shape
 pub type Interval = shapes.Interval
+pub type Guide = charts.Guide
 pub type BadPart = domains.BadPart
 pub type Flaw = shapes.Flaw
 pub type Estimate = ledgers.Estimate

@@ -1,13 +1,14 @@
 // The user's labeled parts, checked and measured.
-import ./geometry/charts { Chart }
+import ./geometry/charts { Chart, Guide }
 import ./geometry/shapes { Flaw, Interval, Shape }
 
 // Several parts may have the same label, as the cells of one material in a mesh would.
-pub data Part { label: Text, shape: Shape }
+pub data Part { label: Text, shape: Shape, guides: List<Guide> = [] }
 
-// Makes a box from the (low, high) ends of each axis.
-pub fn Part.box(take label: Text, sides: [(F64, F64)]) -> Part {
-  Part { label, shape: :box(sides.map(((low, high)) => Interval { low, high })) }
+// Makes a box from the (low, high) ends of each axis, which may be infinite. If there are
+// `guides`, there's one for each axis.
+pub fn Part.box(take label: Text, sides: [(F64, F64)], take guides: List<Guide> = []) -> Part {
+  Part { label, shape: :box(sides.map(((low, high)) => Interval { low, high })), guides }
 }
 
 // Makes a segment, a triangle, a tetrahedron or one of their kin, from its vertices in any order.
@@ -48,13 +49,16 @@ pub fn Domain.new(take parts: List<Part>) -> Domain fails BadPart {
   var solids = List<Solid>()
   for index, part in parts {
     shape = part.shape
-    if shape.flaw() is some(flaw) { fail BadPart { index, label: part.label, flaw } }
+    if (shape.flaw() else charts.flaw_in(part.guides, shape)) is some(flaw) {
+      fail BadPart { index, label: part.label, flaw }
+    }
+
     if shape.dimension() != parts[0].shape.dimension() {
       fail BadPart { index, label: part.label, flaw: :other_dimension }
     }
 
     if shape.is_flat() { continue }
-    chart = Chart.new(shape)
+    chart = Chart.new(shape, part.guides)
     volume = chart.volume(shape)
       else fail BadPart { index, label: part.label, flaw: :size_out_of_range }
     solids.push(Solid { part: index, volume, widths: chart.widths(shape), chart })

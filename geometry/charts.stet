@@ -2,8 +2,21 @@
 //
 // Cells keep their real shapes. Their widths, volumes and places are as they're drawn, so a cut
 // still halves them.
-import ./shapes { Interval, Shape }
+import ./shapes { Flaw, Interval, Shape }
 import ./stretches { Stretch }
+
+// Roughly where a function lives along an axis, and how wide it is. This guides the sampling of an
+// infinite side, and never changes which integral is meant.
+pub data Guide { center: F64 = 0.0, scale: F64 = 1.0 }
+
+// A box has a guide for each axis, or none at all. A simplex has none.
+pub fn flaw_in(guides: [Guide], shape: Shape) -> Flaw? {
+  if guides.is_empty() { return none }
+  if not (shape is :box(sides) and sides.size == guides.size) { return :wrong_guide_count }
+  if guides.any(guide => not guide.center.is_finite()) { return :bad_center }
+  if guides.any(guide => not (guide.scale.is_finite() and guide.scale > 0.0)) { return :bad_scale }
+  none
+}
 
 // This has an entry for each axis, unless the part is finite.
 pub type Chart { stretches: List<Stretch?> }
@@ -11,12 +24,19 @@ pub type Chart { stretches: List<Stretch?> }
 // This is the chart of every finite part.
 pub const plain = Chart { stretches: [] }
 
-pub fn Chart.new(shape: Shape) -> Chart {
+pub fn Chart.new(shape: Shape, guides: [Guide]) -> Chart {
   :box(sides) = shape else return plain
   if sides.all(side => side.is_finite()) { return plain }
 
   Chart {
-    stretches: sides.map(side => if side.is_finite() { none } else { Stretch.new(side, 0.0, 1.0) }),
+    stretches: List.filled_by(sides.size, axis => {
+      guide = if guides.is_empty() { Guide {} } else { guides[axis] }
+      if sides[axis].is_finite() {
+        none
+      } else {
+        Stretch.new(sides[axis], guide.center, guide.scale)
+      }
+    }),
   }
 }
 

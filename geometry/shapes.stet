@@ -21,6 +21,9 @@ pub type Flaw =
   | not_finite
   | reversed
   | size_out_of_range
+  | bad_center
+  | bad_scale
+  | wrong_guide_count
 
 Flaw is Shown {
   fn text(self) -> Text {
@@ -32,6 +35,10 @@ Flaw is Shown {
       :not_finite => "a coordinate isn't finite"
       :reversed => "an interval's low end is above its high end"
       :size_out_of_range => "its width or volume is too large or too small for an F64"
+      :bad_center => "a center isn't finite"
+      :bad_scale => "a scale isn't finite and above 0"
+      :wrong_guide_count =>
+        "centers and scales have to be given for every axis of a box, or for none"
     }
   }
 }

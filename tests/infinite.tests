@@ -1,5 +1,5 @@
 // Boxes with infinite sides.
-import cubature { BadPart, Estimate, Flaw, Integration, Part, Problem, Tolerance, integrate }
+import cubature { BadPart, Estimate, Flaw, Guide, Integration, Part, Problem, Tolerance, integrate }
 import math { pi }
 import ./fixtures { absolute, half_line, infinity, phi, relative, unit_box, whole_line }
 
@@ -116,4 +116,62 @@ test "a reversed side, a NaN and an infinite vertex are refused" {
 test "a side that leaves no floats to sample is refused" {
   expect flaw_of(Part.box("bad", [(F64.max_value(), infinity)])) == :size_out_of_range
   expect flaw_of(Part.box("far", [(1e308, infinity)])) is none
+}
+
+test "a bad center or scale is refused, on any side" {
+  sides = [whole_line, each(half_line, (0.0, 1.0), (1.0, 1.0))]
+  for center in [infinity, -infinity, F64.nan()] {
+    expect flaw_of(Part.box("bad", sides, [Guide {}, Guide { center }])) == :bad_center
+  }
+
+  for scale in [0.0, -1.0, infinity, F64.nan()] {
+    expect flaw_of(Part.box("bad", sides, [Guide {}, Guide { scale }])) == :bad_scale
+  }
+
+  for count in [1, 3] {
+    expect flaw_of(Part.box("bad", sides, List.filled(count, Guide {}))) == :wrong_guide_count
+  }
+}
+
+test "a simplex can't have guides" {
+  expect flaw_of(Part { ..Part.simplex("bad", [[0.0], [1.0]]), guides: [Guide {}] })
+    == :wrong_guide_count
+}
+
+test "a refusal says what's wrong with the guides" {
+  expect "{Flaw.bad_center}" == "a center isn't finite"
+  expect "{Flaw.bad_scale}" == "a scale isn't finite and above 0"
+  expect "{Flaw.wrong_guide_count}"
+    == "centers and scales have to be given for every axis of a box, or for none"
+}
+
+test "guides find a function that's far away on one axis and narrow on the other" {
+  along_x = each(Guide { center: 50_000.0, scale: 20.0 }, Guide { center: 49_950.0, scale: 50.0 })
+  part = Part.box("quadrant", [half_line, half_line], [along_x, Guide { scale: 1e-9 }])
+  report = integrate([part], List.filled(3, relative(1e-6)), (p, edit out) => {
+    g = phi((p[0] - 50_000.0) / 20.0) / 20.0 * 1e9 * (-1e9 * p[1]).exp()
+    out.copy_from([g, p[0] * g, p[1] * g])
+  })
+
+  for output, exact in [1.0, 50_000.0, 1e-9] {
+    expect report.totals[output].value.is_near(exact, 1e-6 * exact)
+  }
+}
+
+test "on a finite side, a guide changes nothing" {
+  guide = Guide { center: 0.3, scale: 0.01 }
+  (second, its_guide, damping) = each(((0.0, 1.0), guide, 0.0), (half_line, Guide {}, 2.0))
+  choices: List<List<Guide>> = [[], [guide, its_guide]]
+  endings = choices.map(guides => {
+    var run = Integration.new([Part.box("box", [(0.0, 1.0), second], guides)], 1)
+    var points = List<F64>()
+    report = run.refine([relative(1e-10)], (p, edit out) => {
+      points.extend(p)
+      out[0] = (p[0] * p[1] - damping * p[1]).exp()
+    })
+
+    (report, run.cells(), points)
+  })
+
+  expect endings[0] == endings[1]
 }
