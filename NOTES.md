@@ -28,6 +28,8 @@ The owner has settled these five, as they're answered here.
 - A box's side may be infinite at either end. One whose ends are equal makes its box flat, even if they're infinite.
 - Points and cells are always in my own coordinates. A cell that reaches infinity has that as its end and as its volume.
 - A center and a scale only guide the sampling of an infinite side. They're checked on every part, even a finite or a flat one, and a simplex can't have any.
+- A center that's outside its side, or within a scale of the finite end, is taken to be at that end. A scale that's too small for the floats at its center is raised.
+- An infinite side is cut at its center, and once more on each side of that, unless next to nothing was seen. Until then the error is put 1e100 times too high.
 - A rough guess is enough. For normal densities within 3 scales of the center and 1/4 to 4 scales wide, in up to three dimensions and at 1e-4, every run succeeds and at most 2 in 100 are outside the tolerance.
 - Tails as slow as |x|^-1.5 reach a relative 1e-9. One that falls no faster than 1/|x| fails at 1e-3 or tighter, unless it's too faint to notice.
 - A box has at most 60 dimensions, since its count of samples has to fit in an Int.

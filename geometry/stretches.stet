@@ -8,6 +8,7 @@
 // piece of the side keeps its real ends, and everything is measured from the nearer one.
 import ./shapes { Interval }
 
+// This was chosen with bench/guesses.stet. More loses narrow peaks, and less takes more calls.
 const scales_per_unit = 2.0
 
 // A unit is at least this fraction of its center, so that floats leave room for the first cuts.
@@ -64,7 +65,13 @@ pub fn Stretch.width(self, piece: Interval) -> F64 {
 }
 
 // Only the whole side can have the center inside it, since that's where it's first cut.
-pub fn Stretch.straddles(self, piece: Interval) -> Bool { piece.low < @center < piece.high }
+fn Stretch.straddles(self, piece: Interval) -> Bool { piece.low < @center < piece.high }
+
+// Returns whether a piece runs all the way from the center to an end of the side.
+pub fn Stretch.has_whole_arm(self, piece: Interval) -> Bool {
+  (piece.low == @side.low and piece.low < @center <= piece.high)
+    or (piece.high == @side.high and piece.low <= @center < piece.high)
+}
 
 // Returns what's drawn as the middle half of a piece.
 pub fn Stretch.core(self, piece: Interval) -> Interval {

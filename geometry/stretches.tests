@@ -63,3 +63,14 @@ test "a short length is drawn shorter by the square of its remoteness" (seed: u3
   drawn = 2.0 * step * stretch.width(side)
   expect (real / drawn / stretch.at(side, fraction).remoteness.powi(2)).is_near(1.0, 1e-4)
 }
+
+test "only the side and its arms have a whole arm" {
+  stretch = Stretch.new(above(-9.0), 0.0, 1.0)
+  for (low, high) in [(-9.0, infinity), (-9.0, 0.0), (0.0, infinity)] {
+    expect stretch.has_whole_arm(Interval { low, high })
+  }
+
+  for (low, high) in [(-9.0, -2.0), (-2.0, 0.0), (0.0, 2.0), (2.0, infinity)] {
+    expect not stretch.has_whole_arm(Interval { low, high })
+  }
+}

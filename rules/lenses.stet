@@ -8,6 +8,12 @@ import ../geometry/stretches { Spot }
 import ./box_rule
 import ./tally { Tally, Verdict }
 
+// When its samples can't bound a cell's error, it's put this many times higher than they suggest.
+// That stands in for infinity, but keeps such cells in order, and stops short of overflowing a
+// total.
+const distrust_factor = 1e100
+const most_distrust = 1e295
+
 // `spots` and `point` both say where the latest sample really was.
 pub type Lens { chart: Chart, sides: List<Interval>, spots: List<Spot>, point: List<F64> }
 
@@ -55,7 +61,23 @@ pub fn Lens.weigh(self, value: F64) -> F64 {
   weighed
 }
 
-pub fn Lens.verdict(self, tally: Tally, output: Size) -> Verdict {
+pub fn Lens.verdict(self, tally: Tally, output: Size, volume: F64) -> Verdict {
   cores = List.filled_by(@sides.size, axis => @chart.core(axis, @sides[axis]))
-  box_rule.verdict(tally, cores, output)
+  verdict = box_rule.verdict(tally, cores, output)
+  seen = max(verdict.error, tally.rounding(output))
+
+  // Along a whole arm, the samples are too far apart for a narrow peak a few scales off center.
+  for axis, side in @sides {
+    if @chart.along(axis) is some(stretch) and stretch.has_whole_arm(side) {
+      return distrust(seen, volume, axis)
+    }
+  }
+
+  verdict
+}
+
+// Returns a verdict that has an axis cut at any tolerance, unless next to nothing was seen.
+fn distrust(seen: F64, volume: F64, axis: Size) -> Verdict {
+  error = max(seen, min(distrust_factor * seen, most_distrust / max(volume, 1.0)))
+  Verdict { error, roughest: axis, roughness: error }
 }

@@ -175,3 +175,11 @@ test "on a finite side, a guide changes nothing" {
 
   expect endings[0] == endings[1]
 }
+
+test "a narrow peak three scales off center is found, even with an absolute tolerance" {
+  means = each([3.0, -3.0, 3.0], [-3.0, 0.0, 1.3])
+  expect_integral(List.filled(3, whole_line), absolute(1e-4), 1.0, p => {
+    64.0 * phi(4.0 * (p[0] - means[0])) * phi(4.0 * (p[1] - means[1]))
+      * phi(4.0 * (p[2] - means[2]))
+  })
+}
