@@ -73,6 +73,14 @@ pub fn Stretch.has_whole_arm(self, piece: Interval) -> Bool {
     or (piece.high == @side.high and piece.low <= @center < piece.high)
 }
 
+// Returns whether a piece of one arm is infinite, or so long that most of it is drawn within a
+// fraction `margin` of its far end.
+pub fn Stretch.trails_off(self, piece: Interval, margin: F64) -> Bool {
+  not @straddles(piece) and @leg(piece).taper < margin
+}
+
+pub fn Stretch.is_upward(self, piece: Interval) -> Bool { piece.low >= @center }
+
 // Returns what's drawn as the middle half of a piece.
 pub fn Stretch.core(self, piece: Interval) -> Interval {
   Interval { low: @at(piece, 0.25).x, high: @at(piece, 0.75).x }
@@ -95,7 +103,7 @@ pub fn Stretch.is_tail_beyond(self, piece: Interval, strides: F64) -> Bool {
 type Leg { start: Spot, is_upward: Bool, pace: F64, taper: F64 }
 
 fn Stretch.leg(self, piece: Interval) -> Leg {
-  is_upward = piece.low >= @center
+  is_upward = @is_upward(piece)
   (x, arm_end) = if is_upward { (piece.low, @side.high) } else { (piece.high, @side.low) }
   bend = 1.0 - @unit / (arm_end - @center).abs()
   radius = @unit + bend * (x - @center).abs()

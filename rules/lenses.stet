@@ -6,7 +6,8 @@ import ../geometry/charts { Chart }
 import ../geometry/shapes { Interval }
 import ../geometry/stretches { Spot }
 import ./box_rule
-import ./tally { Tally, Verdict }
+import ./tails { Tail }
+import ./tally { Tally, Verdict, probe_margin }
 
 // When its samples can't bound a cell's error, it's put this many times higher than they suggest.
 // That stands in for infinity, but keeps such cells in order, and stops short of overflowing a
@@ -14,15 +15,30 @@ import ./tally { Tally, Verdict }
 const distrust_factor = 1e100
 const most_distrust = 1e295
 
-// `spots` and `point` both say where the latest sample really was.
-pub type Lens { chart: Chart, sides: List<Interval>, spots: List<Spot>, point: List<F64> }
+// `spots` and `point` both say where the latest sample really was. `center` is the first, as drawn.
+pub type Lens {
+  chart: Chart,
+  sides: List<Interval>,
+  spots: List<Spot>,
+  point: List<F64>,
+  center: List<F64> = [],
+  tails: List<Tail>,
+}
 
-pub fn Lens.new(chart: Chart, sides: [Interval]) -> Lens {
+pub fn Lens.new(chart: Chart, sides: [Interval], outputs: Size) -> Lens {
+  var watched = List<Tail>()
+  for axis, side in sides {
+    if chart.along(axis) is some(stretch) and stretch.trails_off(side, probe_margin) {
+      watched.push(Tail.new(axis, stretch.is_upward(side), outputs))
+    }
+  }
+
   Lens {
     chart,
     sides: copy sides,
     spots: sides.map(_ => Spot { x: 0.0, remoteness: 1.0 }),
     point: sides.map(_ => 0.0),
+    tails: watched,
   }
 }
 
@@ -46,6 +62,8 @@ pub fn Lens.sample<E>(edit self, drawn: [F64], edit out: [F64], f: fn([F64], edi
   }
 
   f(@point, edit out)
+  if @center.is_empty() { @center.extend(drawn) }
+  for edit tail in @tails { tail.hear(drawn, @center, @spots[tail.axis].remoteness, out) }
   for spot in @spots {
     for edit value in out { value = spot.weigh(value) }
   }
@@ -71,6 +89,10 @@ pub fn Lens.verdict(self, tally: Tally, output: Size, volume: F64) -> Verdict {
     if @chart.along(axis) is some(stretch) and stretch.has_whole_arm(side) {
       return distrust(seen, volume, axis)
     }
+  }
+
+  if @tails.first_where(tail => tail.is_level(output)) is some(level) {
+    return distrust(seen, volume, level.axis)
   }
 
   verdict

@@ -48,7 +48,7 @@ pub fn measure_and_keep<E>(
   }
 
   :box(sides) = shape else panic("only a box has infinite sides")
-  var lens = Lens.new(chart, sides)
+  var lens = Lens.new(chart, sides, outputs)
   tally = box_rule.apply(lens.drawn_sides(), outputs, (drawn, edit out) => {
     lens.sample(drawn, edit out, f)
     values.extend(out)

@@ -1,0 +1,48 @@
+// Watches how a function falls along an axis on which its cell runs far beyond the last sample.
+//
+// A slow tail is drawn as a singularity. The probe beside it puts the error at about 250 times its
+// value times its distance, which covers what lies beyond for any power steeper than 1.004. This
+// looks for the tails that the probe can't answer for.
+import ./tally { probe_margin }
+
+// A tail is level if its heft keeps this much between two samples, as powers up to 1.006 do.
+const level_share = 0.98
+
+// On a cell's axis, only the rules' outer point and the probe are further out than this.
+const outer_depth = 0.9
+
+// A heft is a value's size times its remoteness, so for 1/|x| it's constant. These are the totals
+// of the probes beside each of two faces, and the last two hefts on the cell's axis.
+type Hefts { near_face: F64 = 0.0, far_face: F64 = 0.0, outer: F64 = 0.0, probe: F64 = 0.0 }
+
+pub type Tail { pub readonly axis: Size, is_upward: Bool, of_output: List<Hefts> }
+
+pub fn Tail.new(axis: Size, is_upward: Bool, outputs: Size) -> Tail {
+  Tail { axis, is_upward, of_output: List.filled(outputs, Hefts {}) }
+}
+
+// Takes in the function's own values at a sample. It and the cell's center are as they're drawn.
+pub fn Tail.hear(edit self, sample: [F64], center: [F64], remoteness: F64, values: [F64]) {
+  depth = if @is_upward { sample[@axis] } else { 1.0 - sample[@axis] }
+  if probe_margin < depth < outer_depth { return }
+
+  is_on_axis = sample[..@axis] == center[..@axis] and sample[@axis + 1..] == center[@axis + 1..]
+  for output, edit hefts in @of_output {
+    heft = values[output].abs() * remoteness
+    if depth <= probe_margin {
+      hefts.near_face += heft
+    } else if depth >= 1.0 - probe_margin {
+      hefts.far_face += heft
+      if is_on_axis { hefts.probe = heft }
+    } else if is_on_axis {
+      hefts.outer = heft
+    }
+  }
+}
+
+// Returns whether an output falls no faster than about 1/|x|, so that nothing bounds what's beyond.
+// The axis shows that past the bulk of a function, and the faces do if it's 0 on the axis.
+pub fn Tail.is_level(self, output: Size) -> Bool {
+  hefts = @of_output[output]
+  hefts.probe > level_share * hefts.outer or hefts.far_face > level_share * hefts.near_face
+}

@@ -1,0 +1,70 @@
+// A tail is in the total or in the error, and one that has no integral is no success.
+import cubature { Guide, Integration, Part, Problem, Tolerance, integrate }
+import math { pi }
+import ./fixtures { absolute, half_line, infinity, phi, relative, whole_line }
+
+const loose = Tolerance { absolute: 1e-3, relative: 1e-3 }
+
+// Returns the value of a success.
+fn outcome(sides: [(F64, F64)], tolerance: Tolerance, f: fn([F64]) -> F64) -> F64? {
+  report = integrate([Part.box("box", sides)], [tolerance], (p, edit out) => {
+    out[0] = f(p)
+  }) catch Problem(_) {
+    return none
+  }
+
+  report.totals[0].value
+}
+
+test "tails that fall no faster than 1/x fail" {
+  expect outcome([half_line], loose, _ => 1.0) is none
+  expect outcome([(1.0, infinity)], loose, p => 1.0 / p[0]) is none
+  expect outcome([(-infinity, -1.0)], loose, p => 1.0 / p[0]) is none
+  expect outcome([half_line], loose, p => p[0].powi(3) / (1.0 + p[0] * p[0]).powi(2)) is none
+  expect outcome([whole_line], loose, p => p[0].sin()) is none
+  expect outcome([whole_line], loose, p => p[0].sin_full_range()) is none
+  expect outcome(List.filled(3, whole_line), loose, _ => 1.0) is none
+}
+
+test "a tail that's too slow to follow fails, with what lies beyond in its error" {
+  var run = Integration.new([Part.box("tail", [(1.0, infinity)])], 1)
+  excess = each(0.1, 0.01, 0.001, 0.0001)
+  expect run.refine([relative(1e-6)], (p, edit out) => {
+    expect p[0] < 1e30
+    out[0] = p[0].pow(-1.0 - excess)
+  }) fails Problem.precision_limit(0)
+
+  expect fixtures.covers(run.report().totals[0], 1.0 / excess)
+}
+
+test "a mean that diverges doesn't keep the mass from its tolerance" {
+  var run = Integration.new([Part.box("line", [whole_line])], 2)
+  expect run.refine([loose, loose], (p, edit out) => {
+    out[0] = 1.0 / (pi * (1.0 + p[0] * p[0]))
+    out[1] = p[0] / (pi * (1.0 + p[0] * p[0]))
+  }) fails Problem.precision_limit(1)
+
+  expect run.report().totals[0].value.is_near(1.0, 1e-3)
+}
+
+test "a tail that's faint only because it starts far out isn't left out" {
+  side = each((1e12, infinity), (-infinity, -1e12))
+  expect outcome([side], absolute(1e-9), p => p[0].abs().pow(-1.5)) is some(value)
+    and value.is_near(2e-6, 1e-9)
+  expect outcome([side], loose, p => 1.0 / p[0]) is none
+  expect outcome([side], loose, p => (1e12 - p[0].abs()).exp() + 1.0 / p[0].abs()) is none
+  expect outcome([(-1.0, 1.0), side], loose, p => p[0] * p[0] / p[1]) is none
+}
+
+test "a density that's far wider than its scale isn't left out" {
+  side = each(whole_line, (-infinity, 1e40))
+  expect outcome([side], absolute(1e-4), p => phi(p[0]) + phi(p[0] / 1e12) / 1e12) is some(value)
+    and value.is_near(2.0, 1e-4)
+}
+
+test "a scale that's too small to reach the function's bulk is no success" {
+  part = Part.box("line", [whole_line], [Guide { scale: 1e-60 }])
+  expect integrate([part], [loose], (p, edit out) => {
+    out[0] = phi(p[0])
+  }) fails Problem.precision_limit(0)
+}
