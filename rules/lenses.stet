@@ -15,6 +15,9 @@ import ./tally { Tally, Verdict, probe_margin }
 const distrust_factor = 1e100
 const most_distrust = 1e295
 
+// The total sizes of an output's positive samples and of its negative ones, as the rules saw them.
+type Balance { positive: F64 = 0.0, negative: F64 = 0.0 }
+
 // `spots` and `point` both say where the latest sample really was. `center` is the first, as drawn.
 pub type Lens {
   chart: Chart,
@@ -23,6 +26,7 @@ pub type Lens {
   point: List<F64>,
   center: List<F64> = [],
   tails: List<Tail>,
+  balances: List<Balance>,
 }
 
 pub fn Lens.new(chart: Chart, sides: [Interval], outputs: Size) -> Lens {
@@ -39,6 +43,7 @@ pub fn Lens.new(chart: Chart, sides: [Interval], outputs: Size) -> Lens {
     spots: sides.map(_ => Spot { x: 0.0, remoteness: 1.0 }),
     point: sides.map(_ => 0.0),
     tails: watched,
+    balances: List.filled(outputs, Balance {}),
   }
 }
 
@@ -67,6 +72,14 @@ pub fn Lens.sample<E>(edit self, drawn: [F64], edit out: [F64], f: fn([F64], edi
   for spot in @spots {
     for edit value in out { value = spot.weigh(value) }
   }
+
+  for output, edit balance in @balances {
+    if out[output] > 0.0 {
+      balance.positive += out[output]
+    } else {
+      balance.negative -= out[output]
+    }
+  }
 }
 
 // Returns what a value at the cell's center counts for.
@@ -79,7 +92,8 @@ pub fn Lens.weigh(self, value: F64) -> F64 {
   weighed
 }
 
-pub fn Lens.verdict(self, tally: Tally, output: Size, volume: F64) -> Verdict {
+// `lengths` has the cell's length along each axis, for choosing a cut.
+pub fn Lens.verdict(self, tally: Tally, output: Size, volume: F64, lengths: [F64]) -> Verdict {
   cores = List.filled_by(@sides.size, axis => @chart.core(axis, @sides[axis]))
   verdict = box_rule.verdict(tally, cores, output)
   seen = max(verdict.error, tally.rounding(output))
@@ -87,19 +101,28 @@ pub fn Lens.verdict(self, tally: Tally, output: Size, volume: F64) -> Verdict {
   // Along a whole arm, the samples are too far apart for a narrow peak a few scales off center.
   for axis, side in @sides {
     if @chart.along(axis) is some(stretch) and stretch.has_whole_arm(side) {
-      return distrust(seen, volume, axis)
+      return blame(axis, distrusted(seen, volume))
     }
   }
 
   if @tails.first_where(tail => tail.is_level(output)) is some(level) {
-    return distrust(seen, volume, level.axis)
+    return blame(level.axis, distrusted(seen, volume))
+  }
+
+  // The rules are symmetric, so tails of opposite signs could cancel in their error too. Whatever
+  // cancels counts as error, and so has to die away as the tails are cut.
+  balance = @balances[output]
+  canceled = 2.0 * min(balance.positive, balance.negative) / F64(box_rule.point_count(@sides.size))
+  if canceled > verdict.error and @tails.max_by(tail => lengths[tail.axis]) is some(longest) {
+    return blame(longest.axis, canceled)
   }
 
   verdict
 }
 
-// Returns a verdict that has an axis cut at any tolerance, unless next to nothing was seen.
-fn distrust(seen: F64, volume: F64, axis: Size) -> Verdict {
-  error = max(seen, min(distrust_factor * seen, most_distrust / max(volume, 1.0)))
-  Verdict { error, roughest: axis, roughness: error }
+fn blame(axis: Size, error: F64) -> Verdict { Verdict { error, roughest: axis, roughness: error } }
+
+// Returns an error that has a cell cut at any tolerance, unless next to nothing was seen.
+fn distrusted(seen: F64, volume: F64) -> F64 {
+  max(seen, min(distrust_factor * seen, most_distrust / max(volume, 1.0)))
 }

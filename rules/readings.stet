@@ -55,10 +55,9 @@ pub fn measure_and_keep<E>(
   })
 
   site = Site.new(shape, chart, volume, units, lens.weigh(smallest_float))
-  List.filled_by(
-    outputs,
-    output => site.reading(tally, output, lens.verdict(tally, output, volume)),
-  )
+  List.filled_by(outputs, output => {
+    site.reading(tally, output, lens.verdict(tally, output, volume, site.lengths))
+  })
 }
 
 // Returns a reading for each output, in a finite part. `units` has the length along each axis that

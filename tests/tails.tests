@@ -68,3 +68,39 @@ test "a scale that's too small to reach the function's bulk is no success" {
     out[0] = phi(p[0])
   }) fails Problem.precision_limit(0)
 }
+
+test "opposite tails don't cancel, whatever lies between them" {
+  (bulk, n) = (each(0.0, 1.0, 100.0), each(1, 2))
+  expect outcome(List.filled(n, whole_line), loose, p => {
+    x = p[n - 1]
+    (bulk + x) / (1.0 + x * x) * if n == 2 { phi(p[0]) } else { 1.0 }
+  }) is none
+}
+
+test "a divergent tail doesn't cancel across another axis" {
+  across = (-1.0, 1.0)
+  expect outcome([half_line, across], loose, p => p[1] / (1.0 + p[0])) is none
+  expect outcome([across, half_line], loose, p => (p[0] - p[0].powi(3)) / (1.0 + p[1])) is none
+  expect outcome([half_line, whole_line], loose, p => p[1] * phi(p[1]) / (1.0 + p[0])) is none
+
+  // The bulk hides that these tails are level, and they're 0 on each cell's axis.
+  height = each(1.0, 0.1, 0.01)
+  expect outcome(
+    [half_line, across],
+    loose,
+    p => (2.0 + p[0]).powi(-2) + height * p[1] / (2.0 + p[0]),
+  ) is none
+  expect outcome([half_line, across], loose, p => (-p[0]).exp() + height * p[1] / (1.0 + p[0]))
+    is none
+}
+
+test "tails that have integrals may cancel" {
+  expect outcome([whole_line], absolute(1e-9), p => p[0] / (1.0 + p[0] * p[0]).pow(1.25))
+      is some(odd)
+    and odd.is_near(0.0, 1e-9)
+  expect outcome([whole_line], absolute(1e-3), p => p[0].cos() / (1.0 + p[0] * p[0])) is some(wave)
+    and wave.is_near(pi / 1.0.exp(), 1e-3)
+  expect outcome([half_line, (-1.0, 2.0)], relative(1e-9), p => p[1] / (1.0 + p[0] * p[0]))
+      is some(slope)
+    and slope.is_near(0.75 * pi, 2e-9)
+}
