@@ -9,7 +9,8 @@
 import ./shapes { Interval }
 
 // This was chosen with bench/guesses.stet. More loses narrow peaks, and less takes more calls.
-const scales_per_unit = 2.0
+// It isn't a power of two, since formulas overflow at those, and a drop right on a cut isn't seen.
+const scales_per_unit = 2.1
 
 // A unit is at least this fraction of its center, so that floats leave room for the first cuts.
 const least_unit = 1e-11
@@ -88,14 +89,22 @@ pub fn Stretch.core(self, piece: Interval) -> Interval {
 
 // Returns whether a piece and its halves can be sampled without going too far out.
 pub fn Stretch.is_within_reach(self, piece: Interval) -> Bool {
-  not @is_tail_beyond(piece, reach)
+  (piece.is_finite() or not @is_beyond(piece, reach))
     and @at(piece, unsampled).x.is_finite()
     and @at(piece, 1.0 - unsampled).x.is_finite()
 }
 
-// Returns whether a piece runs to infinity from more than this many strides out.
-pub fn Stretch.is_tail_beyond(self, piece: Interval, strides: F64) -> Bool {
-  not piece.is_finite() and max(piece.low - @center, @center - piece.high) > strides * @stride
+// Returns whether a piece starts more than this many strides along an infinite arm.
+pub fn Stretch.is_beyond(self, piece: Interval, strides: F64) -> Bool {
+  if @straddles(piece) { return false }
+
+  (start, arm_end) = @outward_from(piece)
+  not arm_end.is_finite() and (start - @center).abs() > strides * @stride
+}
+
+// Returns a piece's end that's nearer the center, and the far end of its arm.
+fn Stretch.outward_from(self, piece: Interval) -> (F64, F64) {
+  if @is_upward(piece) { (piece.low, @side.high) } else { (piece.high, @side.low) }
 }
 
 // A piece of one arm, seen from its end that's nearer the center. `pace` is the length that it
@@ -104,7 +113,7 @@ type Leg { start: Spot, is_upward: Bool, pace: F64, taper: F64 }
 
 fn Stretch.leg(self, piece: Interval) -> Leg {
   is_upward = @is_upward(piece)
-  (x, arm_end) = if is_upward { (piece.low, @side.high) } else { (piece.high, @side.low) }
+  (x, arm_end) = @outward_from(piece)
   bend = 1.0 - @unit / (arm_end - @center).abs()
   radius = @unit + bend * (x - @center).abs()
 

@@ -15,6 +15,9 @@ import ./tally { Tally, Verdict, probe_margin }
 const distrust_factor = 1e100
 const most_distrust = 1e295
 
+// This makes the step where a tail was lost count for about what the tail would have at a probe.
+const lost_factor = 1000.0
+
 // The total sizes of an output's positive samples and of its negative ones, as the rules saw them.
 type Balance { positive: F64 = 0.0, negative: F64 = 0.0 }
 
@@ -32,8 +35,9 @@ pub type Lens {
 pub fn Lens.new(chart: Chart, sides: [Interval], outputs: Size) -> Lens {
   var watched = List<Tail>()
   for axis, side in sides {
-    if chart.along(axis) is some(stretch) and stretch.trails_off(side, probe_margin) {
-      watched.push(Tail.new(axis, stretch.is_upward(side), outputs))
+    if chart.along(axis) is some(stretch)
+        and Tail.along(axis, stretch, side, outputs) is some(tail) {
+      watched.push(tail)
     }
   }
 
@@ -92,6 +96,11 @@ pub fn Lens.weigh(self, value: F64) -> F64 {
   weighed
 }
 
+// Returns whether floats have cut an output's tail short. No cut can bring that back.
+pub fn Lens.has_lost_tail(self, output: Size) -> Bool {
+  @tails.any(tail => tail.has_vanished(output))
+}
+
 // `lengths` has the cell's length along each axis, for choosing a cut.
 pub fn Lens.verdict(self, tally: Tally, output: Size, volume: F64, lengths: [F64]) -> Verdict {
   cores = List.filled_by(@sides.size, axis => @chart.core(axis, @sides[axis]))
@@ -109,12 +118,15 @@ pub fn Lens.verdict(self, tally: Tally, output: Size, volume: F64, lengths: [F64
     return blame(level.axis, distrusted(seen, volume))
   }
 
+  if @has_lost_tail(output) { return Verdict { error: lost_factor * seen } }
+
   // The rules are symmetric, so tails of opposite signs could cancel in their error too. Whatever
   // cancels counts as error, and so has to die away as the tails are cut.
   balance = @balances[output]
   canceled = 2.0 * min(balance.positive, balance.negative) / F64(box_rule.point_count(@sides.size))
-  if canceled > verdict.error and @tails.max_by(tail => lengths[tail.axis]) is some(longest) {
-    return blame(longest.axis, canceled)
+  open_axes = @tails.filter_map(tail => if tail.is_open { tail.axis } else { none })
+  if canceled > verdict.error and open_axes.max_by(axis => lengths[axis]) is some(longest) {
+    return blame(longest, canceled)
   }
 
   verdict

@@ -56,7 +56,8 @@ pub fn measure_and_keep<E>(
 
   site = Site.new(shape, chart, volume, units, lens.weigh(smallest_float))
   List.filled_by(outputs, output => {
-    site.reading(tally, output, lens.verdict(tally, output, volume, site.lengths))
+    reading = site.reading(tally, output, lens.verdict(tally, output, volume, site.lengths))
+    if lens.has_lost_tail(output) { Reading { ..reading, cut: none } } else { reading }
   })
 }
 

@@ -1,8 +1,10 @@
-// Watches how a function falls along an axis on which its cell runs far beyond the last sample.
+// Watches how a function falls across a cell, on its way out along an infinite side.
 //
 // A slow tail is drawn as a singularity. The probe beside it puts the error at about 250 times its
 // value times its distance, which covers what lies beyond for any power steeper than 1.004. This
 // looks for the tails that the probe can't answer for.
+import ../geometry/shapes { Interval }
+import ../geometry/stretches { Stretch }
 import ./tally { probe_margin }
 
 // A tail is level if its heft keeps this much between two samples, as powers up to 1.006 do.
@@ -11,14 +13,28 @@ const level_share = 0.98
 // On a cell's axis, only the rules' outer point and the probe are further out than this.
 const outer_depth = 0.9
 
+// Beyond this many strides, a formula may well be 0 just because a term overflowed, as x^20 does.
+const horizon = 1e14
+
 // A heft is a value's size times its remoteness, so for 1/|x| it's constant. These are the totals
 // of the probes beside each of two faces, and the last two hefts on the cell's axis.
 type Hefts { near_face: F64 = 0.0, far_face: F64 = 0.0, outer: F64 = 0.0, probe: F64 = 0.0 }
 
-pub type Tail { pub readonly axis: Size, is_upward: Bool, of_output: List<Hefts> }
+pub type Tail {
+  pub readonly axis: Size,
+  is_upward: Bool,
+  // The cell runs on far beyond its last sample. If not, it's beyond the horizon.
+  pub readonly is_open: Bool,
+  of_output: List<Hefts>,
+}
 
-pub fn Tail.new(axis: Size, is_upward: Bool, outputs: Size) -> Tail {
-  Tail { axis, is_upward, of_output: List.filled(outputs, Hefts {}) }
+// Returns none if there's nothing to watch for along this side of a cell.
+pub fn Tail.along(axis: Size, stretch: Stretch, side: Interval, outputs: Size) -> Tail? {
+  is_open = stretch.trails_off(side, probe_margin)
+  if not (is_open or stretch.is_beyond(side, horizon)) { return none }
+
+  of_output = List.filled(outputs, Hefts {})
+  Tail { axis, is_upward: stretch.is_upward(side), is_open, of_output }
 }
 
 // Takes in the function's own values at a sample. It and the cell's center are as they're drawn.
@@ -44,5 +60,13 @@ pub fn Tail.hear(edit self, sample: [F64], center: [F64], remoteness: F64, value
 // The axis shows that past the bulk of a function, and the faces do if it's 0 on the axis.
 pub fn Tail.is_level(self, output: Size) -> Bool {
   hefts = @of_output[output]
-  hefts.probe > level_share * hefts.outer or hefts.far_face > level_share * hefts.near_face
+  @is_open
+    and (hefts.probe > level_share * hefts.outer or hefts.far_face > level_share * hefts.near_face)
+}
+
+// Returns whether an output has turned to 0 so far out that floats are the likely cause. An open
+// cell is cut first, since its samples are too far apart to tell a sudden drop from a gradual one.
+pub fn Tail.has_vanished(self, output: Size) -> Bool {
+  hefts = @of_output[output]
+  not @is_open and hefts.near_face > 0.0 and hefts.far_face == 0.0
 }

@@ -104,3 +104,45 @@ test "tails that have integrals may cancel" {
       is some(slope)
     and slope.is_near(0.75 * pi, 2e-9)
 }
+
+// This is about 1/x, until the power overflows and makes it 0.
+fn softened(x: F64, power: Int) -> F64 { (1.0 + x.powi(power)).pow(-1.0 / F64(power)) }
+
+test "a tail isn't taken to end where floats turn its formula to 0" {
+  side = each(half_line, (-infinity, 0.0))
+  for power in 2..=20 by 2 {
+    expect outcome([side], loose, p => softened(p[0], power)) is none
+  }
+
+  expect outcome([whole_line, side], loose, p => phi(p[0]) * softened(p[1], 20)) is none
+  expect outcome([side], relative(1e-9), p => softened(p[0], 20).pow(1.5)) is none
+  expect outcome([(1e60, infinity)], loose, p => p[0].powi(3) / (1.0 + p[0] * p[0]).powi(2)) is none
+}
+
+test "that holds when another output takes the cells past that point" {
+  power = each(12..=20)
+  expect integrate([Part.box("tail", [half_line])], [relative(1e-11), loose], (p, edit out) => {
+    out.copy_from([(1.0 + p[0]).pow(-1.5), softened(p[0], power)])
+  }) fails Problem.precision_limit(1)
+}
+
+test "a tail that underflows by degrees may end very far out" {
+  report = integrate(
+    [Part.box("tail", [half_line])],
+    List.filled(2, relative(1e-10)),
+    (p, edit out) => {
+      out.copy_from([(1.0 + p[0]).pow(-1.5), phi(p[0].ln()) / p[0]])
+    },
+  )
+
+  expect report.totals[1].value.is_near(1.0, 1e-10)
+
+  // This gets wider along y as it goes out along x.
+  mass =
+    outcome([(1.0, infinity), whole_line], relative(1e-6), p => phi(p[1] / p[0]) * p[0].pow(-2.5))
+  expect mass is some(value) and value.is_near(2.0, 2e-6)
+}
+
+test "the part of a tail that underflows counts as error" {
+  expect outcome([(1.0, infinity)], relative(1e-6), p => 1e-308 * p[0].pow(-1.5)) is none
+}
