@@ -20,6 +20,7 @@ import ./ledgers { Standing }
 import ./meshes { Mesh, Split }
 import ./regions { Region, regions_of }
 import ./reports
+import ./rules/lenses { Lens }
 import ./rules/readings
 import ./witnesses { Witnesses }
 
@@ -387,25 +388,34 @@ fn Integration.measure<E>(
   claim spends_at_most(old self, self, readings.cost(old shape))
 
   (start, cost) = (@evaluations, readings.cost(shape))
-  (chart, units) = (@domain.solids[solid].chart, @domain.solids[solid].widths)
   outputs = @mesh.standings.size
+  var lens = Lens.for_cell(shape, @domain.solids[solid].chart, outputs)
+  stretched = lens.map(own => own.drawn_shape())
+  drawn_shape = stretched else shape
   var values = List<F64>()
   values.reserve(cost * outputs)
-  found = readings.measure_and_keep(
-    shape,
-    chart,
-    volume,
-    units,
-    outputs,
-    edit values,
-    (point, edit out) => {
-      invariant 0 <= @evaluations - start <= cost
-      invariant has_same_state(self, old self)
+  tally = readings.sample(drawn_shape, outputs, (drawn, edit out) => {
+    invariant 0 <= @evaluations - start <= cost
+    invariant has_same_state(self, old self)
 
-      if @evaluations - start >= cost { panic("a rule takes as many samples as its cost") }
-      @sample(solid, point, edit out, f)
-    },
-  )
+    if @evaluations - start >= cost { panic("a rule takes as many samples as its cost") }
+    if edit lens is some(own) {
+      own.aim(drawn)
+      @sample(solid, own.point, edit out, f)
+      own.pass(drawn, edit out)
+    } else {
+      @sample(solid, drawn, edit out, f)
+    }
+
+    values.extend(out)
+  })
+
+  units = @domain.solids[solid].widths
+  found = if lens is some(own) {
+    readings.through_lens(own, tally, shape, volume, units)
+  } else {
+    readings.from_tally(tally, shape, volume, units)
+  }
 
   if found.find_where(reading => not reading.is_finite()) is some(output) {
     fail Problem.overflow(output)

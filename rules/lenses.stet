@@ -3,7 +3,7 @@
 // The rules see the cell as it's drawn, where a value counts for more by as much as its
 // surroundings have shrunk. The function only sees real coordinates.
 import ../geometry/charts { Chart }
-import ../geometry/shapes { Interval }
+import ../geometry/shapes { Interval, Shape }
 import ../geometry/stretches { Spot }
 import ./box_rule
 import ./tails { Tail }
@@ -23,16 +23,20 @@ type Balance { positive: F64 = 0.0, negative: F64 = 0.0 }
 
 // `spots` and `point` both say where the latest sample really was. `center` is the first, as drawn.
 pub type Lens {
-  chart: Chart,
+  pub readonly chart: Chart,
   sides: List<Interval>,
   spots: List<Spot>,
-  point: List<F64>,
+  pub readonly point: List<F64>,
   center: List<F64> = [],
   tails: List<Tail>,
   balances: List<Balance>,
 }
 
-pub fn Lens.new(chart: Chart, sides: [Interval], outputs: Size) -> Lens {
+// Returns none for a cell of a finite part, which is sampled as it is.
+pub fn Lens.for_cell(shape: Shape, chart: Chart, outputs: Size) -> Lens? {
+  if chart.is_plain() { return none }
+
+  :box(sides) = shape else panic("only a box has infinite sides")
   var watched = List<Tail>()
   for axis, side in sides {
     if chart.along(axis) is some(stretch)
@@ -43,7 +47,7 @@ pub fn Lens.new(chart: Chart, sides: [Interval], outputs: Size) -> Lens {
 
   Lens {
     chart,
-    sides: copy sides,
+    sides,
     spots: sides.map(_ => Spot { x: 0.0, remoteness: 1.0 }),
     point: sides.map(_ => 0.0),
     tails: watched,
@@ -52,14 +56,14 @@ pub fn Lens.new(chart: Chart, sides: [Interval], outputs: Size) -> Lens {
 }
 
 // Returns the box for the rules to sample. Along a stretched axis, a coordinate is a fraction.
-pub fn Lens.drawn_sides(self) -> List<Interval> {
-  List.filled_by(@sides.size, axis => {
+pub fn Lens.drawn_shape(self) -> Shape {
+  :box(List.filled_by(@sides.size, axis => {
     if @chart.along(axis) is none { @sides[axis] } else { Interval { low: 0.0, high: 1.0 } }
-  })
+  }))
 }
 
-pub fn Lens.sample<E>(edit self, drawn: [F64], edit out: [F64], f: fn([F64], edit [F64]) fails E)
-    fails E {
+// Sets `point` to where a sample of the drawn shape really is.
+pub fn Lens.aim(edit self, drawn: [F64]) {
   for axis, edit spot in @spots {
     if @chart.along(axis) is some(stretch) {
       spot = stretch.at(@sides[axis], drawn[axis])
@@ -69,8 +73,10 @@ pub fn Lens.sample<E>(edit self, drawn: [F64], edit out: [F64], f: fn([F64], edi
 
     @point[axis] = spot.x
   }
+}
 
-  f(@point, edit out)
+// Takes note of the function's values at that point, and turns them into what the rules should see.
+pub fn Lens.pass(edit self, drawn: [F64], edit out: [F64]) {
   if @center.is_empty() { @center.extend(drawn) }
   for edit tail in @tails { tail.hear(drawn, @center, @spots[tail.axis].remoteness, out) }
   for spot in @spots {

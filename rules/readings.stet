@@ -30,39 +30,7 @@ pub fn cost(shape: Shape) -> Int {
   }
 }
 
-// Measures a cell of any part, and adds its samples' values to `values`, as the rules saw them.
-pub fn measure_and_keep<E>(
-  shape: Shape,
-  chart: Chart,
-  volume: F64,
-  units: [F64],
-  outputs: Size,
-  edit values: List<F64>,
-  f: fn([F64], edit [F64]) fails E,
-) -> List<Reading> fails E {
-  if chart.is_plain() {
-    return measure(shape, volume, units, outputs, (point, edit out) => {
-      f(point, edit out)
-      values.extend(out)
-    })
-  }
-
-  :box(sides) = shape else panic("only a box has infinite sides")
-  var lens = Lens.new(chart, sides, outputs)
-  tally = box_rule.apply(lens.drawn_sides(), outputs, (drawn, edit out) => {
-    lens.sample(drawn, edit out, f)
-    values.extend(out)
-  })
-
-  site = Site.new(shape, chart, volume, units, lens.weigh(smallest_float))
-  List.filled_by(outputs, output => {
-    reading = site.reading(tally, output, lens.verdict(tally, output, volume, site.lengths))
-    if lens.has_lost_tail(output) { Reading { ..reading, cut: none } } else { reading }
-  })
-}
-
-// Returns a reading for each output, in a finite part. `units` has the length along each axis that
-// counts as 1.
+// Returns a reading for each output, in a finite part.
 pub fn measure<E>(
   shape: Shape,
   volume: F64,
@@ -70,16 +38,40 @@ pub fn measure<E>(
   outputs: Size,
   f: fn([F64], edit [F64]) fails E,
 ) -> List<Reading> fails E {
-  tally = match shape {
+  from_tally(sample(shape, outputs, f), shape, volume, units)
+}
+
+// This is inline so that the prover sees every call of `f`, which the budget's proof needs.
+pub inline fn sample<E>(shape: Shape, outputs: Size, f: fn([F64], edit [F64]) fails E) -> Tally
+    fails E {
+  match shape {
     :box(sides) => box_rule.apply(sides, outputs, f)
     :simplex(vertices) => sample_simplex(vertices, shape.widths(), outputs, f)
   }
+}
 
+// Returns a reading for each output. `units` has the length along each axis that counts as 1.
+pub fn from_tally(tally: Tally, shape: Shape, volume: F64, units: [F64]) -> List<Reading> {
   site = Site.new(shape, charts.plain, volume, units, smallest_float)
-  List.filled_by(outputs, output => site.reading(tally, output, match shape {
+  List.filled_by(tally.outputs(), output => site.reading(tally, output, match shape {
     :box(sides) => box_rule.verdict(tally, sides, output)
     :simplex(_) => simplex_rule.verdict(tally, shape.dimension(), output, site.lengths)
   }))
+}
+
+// Does the same for a cell that was sampled through a lens.
+pub fn through_lens(
+  lens: Lens,
+  tally: Tally,
+  shape: Shape,
+  volume: F64,
+  units: [F64],
+) -> List<Reading> {
+  site = Site.new(shape, lens.chart, volume, units, lens.weigh(smallest_float))
+  List.filled_by(tally.outputs(), output => {
+    reading = site.reading(tally, output, lens.verdict(tally, output, volume, site.lengths))
+    if lens.has_lost_tail(output) { Reading { ..reading, cut: none } } else { reading }
+  })
 }
 
 // What a cell's outputs have in common. `lengths` has each direction's, where the longest is 1.

@@ -60,6 +60,8 @@ pub fn Tally.sample<E>(edit self, point: [F64], weights: Weights, f: fn([F64], e
   }
 }
 
+pub fn Tally.outputs(self) -> Size { @sums.size }
+
 // Makes the latest sample a term of a difference, which is a sum that's 0 for polynomials of low
 // degree. The center gets whatever coefficient makes it 0 for a constant.
 pub fn Tally.add_to_difference(edit self, row: Size, coefficient: F64) {
