@@ -43,8 +43,18 @@ spec fn are_solids_of(solids: [Solid], parts: [Part]) -> Bool {
     }
 }
 
+spec fn has_sound_guides(part: Part) -> Bool {
+  (part.guides.is_empty() or (part.shape is :box(sides) and sides.size == part.guides.size))
+    and every guide in part.guides {
+      guide.center.is_finite() and guide.scale.is_finite() and guide.scale > 0.0
+    }
+}
+
 pub fn Domain.new(take parts: List<Part>) -> Domain fails BadPart {
   claim if succeeds { identical(result.parts, old parts) }
+  claim if succeeds {
+    every part in result.parts { has_sound_guides(part) }
+  }
 
   var solids = List<Solid>()
   for index, part in parts {

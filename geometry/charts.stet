@@ -25,6 +25,14 @@ pub type Chart { stretches: List<Stretch?> }
 pub const plain = Chart { stretches: [] }
 
 pub fn Chart.new(shape: Shape, guides: [Guide]) -> Chart {
+  // Whatever the guides say, exactly the infinite sides are stretched.
+  claim result.is_plain() == not (shape is :box(all) and any side in all { not side.is_finite() })
+  claim if shape is :box(all) and not result.is_plain() {
+    result.stretches.size == all.size and every axis, side in all {
+      (result.stretches[axis] is none) == (side.low.is_finite() and side.high.is_finite())
+    }
+  }
+
   :box(sides) = shape else return plain
   if sides.all(side => side.is_finite()) { return plain }
 

@@ -7,7 +7,7 @@ import ../geometry/shapes { Interval, Shape }
 import ../geometry/stretches { Spot }
 import ./box_rule
 import ./tails { Tail }
-import ./tally { Tally, Verdict, probe_margin }
+import ./tally { Tally, Verdict }
 
 // When its samples can't bound a cell's error, it's put this many times higher than they suggest.
 // That stands in for infinity, but keeps such cells in order, and stops short of overflowing a
