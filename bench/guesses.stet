@@ -60,11 +60,11 @@ pub const tolerances = [Tolerance { relative: 1e-4 }, Tolerance { absolute: 1e-4
 
 fn main() {
   var settings: List<Roughness> = [Roughness {}]
-  for offset in [5.0, 10.0, 20.0, 50.0, 100.0] {
+  for offset in [10.0, 20.0, 50.0, 200.0] {
     settings.push(Roughness { offsets: (0.0, offset), deviations: (1.0, 1.0) })
   }
 
-  for deviation in [0.01, 0.03, 0.1, 0.25, 100.0, 1e6] {
+  for deviation in [0.03, 0.1, 10.0, 100.0] {
     settings.push(Roughness { deviations: (deviation, deviation) })
   }
 

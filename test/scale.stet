@@ -35,6 +35,11 @@ fn tetrahedra(steps: Int) -> List<Part> {
 }
 
 fn cube(n: Int) -> Part { Part.box("cube", List.filled(n, (0.0, 1.0))) }
+
+fn space(n: Int) -> Part {
+  Part.box("space", List.filled(n, (-F64.infinity(), F64.infinity())))
+}
+
 fn exponential(point: [F64], edit out: [F64]) { out[0] = point.sum().exp() }
 
 fn main() {
@@ -49,6 +54,21 @@ fn main() {
     }) catch Problem.out_of_evaluations(_) {
       run.report()
     }
+  })
+
+  check("the default budget, spent on a ball in all of space", 4.0 * pi / 3.0, () => {
+    var run = Integration.new([space(3)], 1)
+    run.refine([Tolerance { relative: 1e-12 }], (point, edit out) => {
+      out[0] = F64(Int(point.sum(x => x * x) < 1.0))
+    }) catch Problem.out_of_evaluations(_) {
+      run.report()
+    }
+  })
+
+  check("all of space in 5 dimensions", pi.pow(2.5), () => {
+    integrate([space(5)], [Tolerance { relative: 1e-2 }], (point, edit out) => {
+      out[0] = (-point.sum(x => x * x)).exp()
+    })
   })
 
   check("500 outputs", 1.0 / 500.0 / 2.0, () => {
