@@ -1,7 +1,7 @@
 # Notes
 
 ## Open questions about the spec
-- **What if an infinite box's scales or ends are too extreme for floats?** The ticket doesn't say. It's refused as `size_out_of_range`, as a finite box of that size is. That's when the product of its scales and finite widths overflows or is subnormal, or when there aren't some thousands of scales between its center and the largest float.
+- **What if an infinite box's scales or ends are too extreme for floats?** The ticket doesn't say. It's refused as `size_out_of_range`, as a finite box of that size is. That's when the product of its scales and finite widths overflows or is subnormal, or when there aren't some 20,000 scales between its center and the largest float.
 
 The owner has settled these five, as they're answered here.
 - **How strictly does rule 7 hold at loose tolerances?** At 1e-2 and 1e-3 a few found peaks are still off, at worst by about a twentieth of the peak. README.md has the figures. Warning neighbors sooner should help, but smooth functions would then take over twice the calls.
@@ -32,7 +32,7 @@ The owner has settled these five, as they're answered here.
 - An infinite side is cut at its center, and once more on each side of that, unless next to nothing was seen. Until then the error is put 1e100 times too high.
 - A rough guess is enough. For normal densities within 3 scales of the center and 1/4 to 4 scales wide, in up to three dimensions and at 1e-4, every run succeeds and at most 2 in 100 are outside the tolerance.
 - Tails as slow as |x|^-1.5 reach a relative 1e-9. One that falls no faster than 1/|x| fails at 1e-3 or tighter, unless it's too faint to notice.
-- While a cell's furthest samples fall no faster than about 1/|x|, its error is put 1e100 times too high. So even a faint floor out to infinity usually fails.
+- While a cell's furthest samples fall no faster than about 1/|x|, its error is put 1e100 times too high. So even a faint floor out to infinity usually fails. A scale that's over 1e100 times too small makes the whole function too faint for an absolute tolerance.
 - In a cell that reaches infinity, whatever cancels between samples counts as error. So a tail whose size has no integral fails, even if it oscillates to a limit, as sin(x)/x does.
 - A value that drops suddenly to 0 more than 2e14 scales out is put down to floats, and what was lost counts as error. So a function that really ends out there needs a larger scale.
 - A box has at most 60 dimensions, since its count of samples has to fit in an Int.
@@ -41,7 +41,7 @@ The owner has settled these five, as they're answered here.
 - Every other split is for the output with the worst error relative to its size, and the rest go round the outputs. So an output that has met its tolerance still gets turns, until rounding stops it from improving.
 - If no direction's roughness accounts for a cell's error, its longest direction is cut, measured against its part's extent on each axis.
 - A cell's error can be above what its own samples suggest, and can rise when a neighbor is split. Its value never changes. A cell whose error was raised is cut toward what it missed, which can be along an axis on which the function is constant.
-- A polynomial of up to degree 3 needs no split, at any tolerance that rounding allows. A function that's odd about a cell's center may be split as it would be anywhere else.
+- In a finite part, a polynomial of up to degree 3 needs no split, at any tolerance that rounding allows. A function that's odd about a cell's center may be split as it would be anywhere else.
 - Rule 8 doesn't cover a region that no sample falls in, or a hidden term that's faint beside the function's own curve.
 - When a sample off the mirror planes shows something that the others don't, the cell's error is put far above what was seen. So an early error can be much too high.
 - Equal steps don't cancel, so each stair is followed as a lone step would be. For floor(kx) from 0 to 1, with k from 2 to 20, in a box or a segment, at a relative 1e-3 or 1e-6, every run succeeds and at most 2 in 100 are off by over ten times the tolerance.

@@ -1,5 +1,5 @@
 # cubature
-Integrates a function with one or more outputs over labeled boxes and simplices (segments, triangles, tetrahedra and their kin), by adaptive cubature. It returns totals and error estimates, overall and for each part, and can resume with a tighter tolerance.
+Integrates a function with one or more outputs over labeled boxes and simplices (segments, triangles, tetrahedra and their kin), by adaptive cubature. A box's sides may be infinite. It returns totals and error estimates, overall and for each part, and can resume with a tighter tolerance.
 
 Add it to a program with `stet add DIR numerics/cubature`, where DIR is this folder.
 
@@ -44,19 +44,85 @@ demo/main.stet is a longer example, in three dimensions.
 
 An output meets its tolerance when the error of its overall total is at most `absolute`, or at most `relative` times its size. Give an `absolute` one to an integral that may be 0. Parts that overlap are each counted in full.
 
+## Infinite sides
+Any side of a box may start at minus infinity, end at infinity, or both.
+
+```stet
+import math { tau }
+import numerics/cubature { Guide, Part, Tolerance, integrate }
+
+// A part's size is normal, with a mean of 500 and a deviation of 20. Its life is exponential, with a
+// mean of 1,000 hours.
+fn density(point: [F64], edit out: [F64]) {
+  score = (point[0] - 500.0) / 20.0
+  out[0] = (-score * score / 2.0 - point[1] / 1000.0).exp() / (tau.sqrt() * 20.0 * 1000.0)
+}
+
+fn main() {
+  sides = [(-F64.infinity(), 520.0), (100.0, F64.infinity())]
+  guides: List<Guide> = [Guide { center: 500.0, scale: 20.0 }, Guide { scale: 1000.0 }]
+  part = Part.box("fits and lasts", sides, guides)
+  report = integrate([part], [Tolerance { relative: 1e-8 }], density)
+  Console.print("probability {report.totals[0].value.to_fixed(6)}")  // This is 0.761280.
+}
+```
+
+A `Guide` says roughly where your function lives along an axis, and how wide it is. Give one for every axis, or none, which means a center of 0 and a scale of 1. The center may be outside the side. Guides never change which integral is meant, and do nothing on a finite side. Points and cells are always in your own coordinates, and a cell that reaches infinity has that as its end and its volume.
+
+A `BadPart` has the flaw `bad_center` if a center isn't finite, `bad_scale` if a scale isn't finite and above 0, or `wrong_guide_count`. It has `size_out_of_range` if the product of the scales and the finite widths doesn't fit in an F64, or the center is within some 20,000 scales of the largest float.
+
+**How far off a guide may be.** Aim to have the center within 3 scales of the bulk, and the scale within 4 times its width. If in doubt, a scale that's too small is the safer mistake. bench/guesses.stet integrates 100 products of normal densities over whole and half lines, to 1e-4. These are the successes that were outside the tolerance, in one, two and three dimensions. As in a finite box, a peak that no sample comes near is missed.
+
+| Means, in scales from the center | Deviations, in scales | Relative tolerance | Absolute tolerance |
+|-|-|-:|-:|
+| Up to 3 | 1/4 to 4 | 0, 0, 0 | 0, 0, 0 |
+| Up to 10 | 1 | 0, 0, 0 | 0, 0, 3 |
+| Up to 20 | 1 | 0, 0, 0 | 4, 7, 17 |
+| Up to 50 | 1 | 0, 0, 1 | 10, 24, 43 |
+| Up to 200 | 1 | 19, 39, 61 | 35, 60, 79 |
+| Up to 3 | 0.1 | 0, 0, 0 | 0, 1, 14 |
+| Up to 3 | 0.03 | 4, 21, 47 | 13, 45, 67 |
+| Up to 3 | 100 | 0, 0, 0 | 0, 0, 0 |
+
+Every run succeeded, but for one with means up to 50. A function that's much wider than its scale costs calls. A normal that's 1e25 scales wide takes 4,300 in one dimension. In three, 100 scales take about a million, and 1,000 use up the default budget. A finite end that's far from the center is sampled as thinly as a tail is, so give a second peak there a part of its own.
+
+**How far out `f` is called.** The first samples go up to 2,200 scales from the center, and a tail is followed further only as its error calls for. For a normal density that's about 20,000 scales, and for |x|^-1.5 to 1e-9 it's 5e24. It's never beyond 5e29 scales toward infinity. For that limit, add to the scale any distance by which the center is outside its side. A scale also counts as at least 5e-12 of the center's size. Every output is asked for at every point, so write formulas that stay finite: exp(x) / (1 + exp(x))² is NaN from 710 on, but is fine with -|x| in place of x. Stet's `sin` is NaN beyond 9e15, and `sin_full_range` isn't.
+
+**Slow and divergent tails.** What lies beyond the last sample counts in the error, and so does whatever cancels in a cell that reaches infinity. If that's too much for the tolerance, the run fails, usually with `precision_limit`. From 1 on, x^-1.4 reaches a relative 1e-9, x^-1.3 reaches 1e-6 and x^-1.2 reaches 1e-3. An integral that only converges by canceling, such as that of sin(x) / x, fails. Where nothing bounds a cell's error yet, `report()` has it about 1e100 times too high. These kinds of divergence can go unnoticed:
+- **A faint tail under another one.** Added to 1 / (1 + x²), c / (1 + x) is noticed down to c = 1e-5 at a tolerance of 1e-3, and 1e-8 at 1e-6. Added to a normal density, it's noticed down to about 1e-105.
+- **One that no sample sees,** since it starts beyond the last, or runs along a narrow ridge between them.
+- **A formula that floats turn to 0 within 2e14 scales,** as they do 1 / ln(1 + exp(x)) at 710. That looks like a function that ends. Further out, a sudden drop to 0 counts as a lost tail, unless it's within a thousandth of a cell's width of a cut.
+
+**The cost.** bench/reach.stet counts the calls beside those for a well-placed cut, with a relative tolerance.
+
+| Function | Side, and the cut | Dimensions | Tolerance | Infinite | Cut by hand |
+|-|-|-:|-|-:|-:|
+| Normal | -∞ to 1, at -8 | 1 | 1e-8 | 612 | 516 |
+| Normal | -∞ to 1, at -8 | 2 | 1e-8 | 40,029 | 29,139 |
+| Normal | -∞ to 1, at -8 | 3 | 1e-6 | 184,574 | 127,286 |
+| Normal | -∞ to 1, at -8 | 4 | 1e-4 | 185,709 | 102,279 |
+| Normal | The whole line, at ±8 | 3 | 1e-6 | 646,598 | 549,134 |
+| x⁴ · exp(-x) | 0 to ∞, at 40 | 1 | 1e-10 | 1,644 | 1,788 |
+| 1 / (1 + x²) | The whole line, at ±1e10 | 1 | 1e-9 | 924 | 6,228 |
+| x^-1.5 | 1 to ∞, at 1e20 | 1 | 1e-9 | 3,852 | 5,724 |
+
+The gap grows with many axes. At any tolerance, each half line at least doubles the cells, and each whole line quadruples them. To 1e-2, a normal over seven half lines takes 12 times the calls of a cut at 6, and one over six whole lines needs more than the default budget.
+
 ## When it doesn't succeed
 `refine` and `integrate` only return when every tolerance is met. Otherwise they fail with a `Problem`, or with whatever `f` failed with, which is also how to cancel. A run keeps its cells, so you can read `report()` or call `refine` again.
 
 | Problem | Meaning |
 |-|-|
 | `out_of_evaluations` | The next step would pass `max_evaluations`. That's an optional last argument, which is 10,000,000 by default and includes the run's earlier calls. |
-| `precision_limit` | Floats are too coarse for an output's tolerance, or its integral underflows or diverges. At a tolerance as loose as 0.1, one that diverges can succeed. |
+| `precision_limit` | Floats are too coarse for an output's tolerance, or its integral underflows or diverges, or its tail is too slow to follow. At a tolerance as loose as 0.1, one that diverges can succeed. |
 | `not_finite` | `f` left an output unset, infinite or NaN. It says where. |
 | `overflow` | An integral is too large for an F64, or the rules' sums are, which values above about 1e305 can cause. |
 | `bad_tolerance`, `wrong_tolerance_count` | A tolerance is negative or NaN, or there isn't one for each output. |
 
 ## How it works, and how far to trust it
 A box gets Genz and Malik's rules of degrees 7 and 5, and a simplex gets Grundmann and Möller's of degrees 9 and 7. Their disagreement is the error estimate, which extra samples can raise. Some are near the cell's boundary, and some are on slanted lines through its center, since the rules' own samples are symmetric, and can all be on its mirror planes. Equal steps could cancel between symmetric samples too, so a box has an unpaired sample on each axis, and a simplex's rules are also compared on the function's moments. The outputs take turns to have their least certain cell halved, across the axis or edge where they're roughest.
+
+An infinite side is drawn at a finite width for those rules, with a point d from its center at d / (1 + d / u), where u is about two scales. Its cells are halved as they're drawn, so each cut of a tail is about twice as far out as the last.
 
 A cell also answers for what the rest of its part has seen, so that a peak that's been found is counted in full. Its error is raised while an earlier sample inside it is far from what its own samples suggest, or while it's much larger than a neighbor that had to be split. So a split can raise the errors of the cells beside it. That takes up to 5% more calls for the smooth functions in the survey below, and up to 25% more for its kinks and steps. A lone peak in a wide part takes up to about 25% more on average at a tolerance of 1e-3, and 40% at 1e-2, and a rare one takes a little over twice as many.
 
@@ -110,7 +176,8 @@ In n dimensions, a box's cell takes over 2^(n+1) samples, and a simplex's about 
 ## What's proved
 - **Success.** When `refine` or `integrate` succeeds, every part that isn't flat has been sampled, every output's reported total is finite, and its error estimate is within that output's tolerance. That runs do succeed is only tested.
 - **Parts.** Every cell belongs to one part, which isn't flat, and no cell of a flat part is ever measured. A report lists every part in its place, and marks exactly those that the test for flatness picks out. For a box, those are the ones with a side of no width. For a simplex, that test is only tested, and so is where the samples fall.
-- **Covering.** Once a box has been sampled, each of its points is in exactly one of its cells, and they reach nowhere else. Here a box has its low faces and not its high ones. That rests on a check, at each cut, that the midpoint is between its ends. For a simplex the proof stops sooner: its first cell is the whole of it, and a split replaces one cell by two that each have the same new vertex in place of one end of an edge. That they fill it is only tested.
+- **Covering.** Once a box has been sampled, whether it's finite or not, each of its points is in exactly one of its cells, and they reach nowhere else. Here a box has its low faces and not its high ones. That rests on a check, at each cut, that the midpoint is between its ends. For a simplex the proof stops sooner: its first cell is the whole of it, and a split replaces one cell by two that each have the same new vertex in place of one end of an edge. That they fill it is only tested.
+- **Guides.** A run only starts if every center is finite, every scale is finite and above 0, and each part that has guides is a box with one for each axis. Exactly the infinite sides are drawn differently, whatever the guides say. That sound guides are accepted, and how a side is drawn, are only tested.
 - **Resuming.** Each step of `refine` samples the next part or makes the split that the cells call for next, and it makes no split once the tolerances are met. Apart from its count of calls, the run is left as it was at the start or after one of those steps. That no finished step is undone is only tested. A step that fails part way changes nothing else either. No step is given a tolerance or a budget. That a step doesn't depend on the count of calls, so that the whole of a resumed run matches an uninterrupted one, is only tested.
 - **Totals.** A part's totals are `math.exact_sum` over its own cells. The overall totals are read, up to date, from running sums in which each final cell's estimates are entered once, and all others have been taken out again. While a part is unsampled, every overall error is infinite. The arithmetic of those running sums is only tested, and so is adding up by label.
 - **The budget.** However `refine` ends, it hasn't raised the count of calls above `max_evaluations`, and `integrate` makes one run with the budget that it was given. That rests on a check, at each call, that a cell takes no more samples than were budgeted for it. Separately, the rules for a box and a simplex are each proved to take exactly the number that they state. That every call of `f` is counted is only tested.
@@ -123,7 +190,10 @@ Proofs that involve `f` are checked for the functions that this package passes, 
 - A success has all of each peak that a sample came near. That's tried on drawn peaks and dips, with several outputs and on polynomial floors, and by surveys of thousands, which allow 2 in 100 to be off by up to ten times the tolerance. The table above has the settings that do worse. A peak gets the same cells whichever part and output it's in, even after thousands of parts, when the others are 0, and when its axes are scaled by powers of two.
 - A smooth output isn't taken for a constant because it's level on a part's mirror planes. That's tried on drawn polynomials, in any output and up to ten dimensions.
 - Equal steps don't cancel, in any output, along any axis and in up to five dimensions. Surveys at 1e-3 and 1e-6 allow 2 in 100 staircases to be off by over ten times the tolerance.
-- A polynomial of up to degree 3 needs no split.
+- In an infinite box, `f` is only called at finite points inside it, with ends, centers and scales from the whole range of floats. Its cells have their real volumes.
+- A tail is in the total or in the error, and one that diverges fails, even if it cancels against another or across an axis, or floats turn it to 0. The limits are above.
+- A rough center and scale are enough. Surveys allow 2 in 100 to be outside the tolerance, even when every density is as narrow and as far off as the first row of the table of guides allows.
+- In a finite part, a polynomial of up to degree 3 needs no split.
 - At least 96 in 100 small kinks near a simplex's vertices are within its first error, in each number of dimensions up to ten.
 - What a cell's own samples make of an output doesn't depend on the other outputs, or on its place among them.
 - A simplex's cells cover it exactly once, up to rounding, and the cells' volumes add up to their part's.
