@@ -32,7 +32,7 @@ The owner has settled these five, as they're answered here.
 - An infinite side is cut at its center, and once more on each side of that, unless next to nothing was seen. Until then the error is put 1e100 times too high.
 - A rough guess is enough. For normal densities within 3 scales of the center and 1/4 to 4 scales wide, in up to three dimensions and at 1e-4, every run succeeds and at most 2 in 100 are outside the tolerance.
 - Tails as slow as |x|^-1.5 reach a relative 1e-9. One that falls no faster than 1/|x| fails at 1e-3 or tighter, unless it's too faint to notice.
-- While a cell's furthest samples fall no faster than about 1/|x|, its error is put 1e100 times too high. So even a faint floor out to infinity usually fails. A scale that's over 1e100 times too small makes the whole function too faint for an absolute tolerance.
+- While a cell's furthest samples fall no faster than about 1/|x|, its error is put 1e100 times too high. So even a faint floor out to infinity usually fails.
 - In a cell that reaches infinity, whatever cancels between samples counts as error. So a tail whose size has no integral fails, even if it oscillates to a limit, as sin(x)/x does.
 - A value that drops suddenly to 0 more than 2e14 scales out is put down to floats, and what was lost counts as error. So a function that really ends out there needs a larger scale.
 - A box has at most 60 dimensions, since its count of samples has to fit in an Int.

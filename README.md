@@ -71,7 +71,7 @@ A `Guide` says roughly where your function lives along an axis, and how wide it 
 
 A `BadPart` has the flaw `bad_center` if a center isn't finite, `bad_scale` if a scale isn't finite and above 0, or `wrong_guide_count`. It has `size_out_of_range` if the product of the scales and the finite widths doesn't fit in an F64, or the center is within some 20,000 scales of the largest float.
 
-**How far off a guide may be.** Aim to have the center within 3 scales of the bulk, and the scale within 4 times its width. If in doubt, a scale that's too small is the safer mistake. bench/guesses.stet integrates 100 products of normal densities over whole and half lines, to 1e-4. These are the successes that were outside the tolerance, in one, two and three dimensions. As in a finite box, a peak that no sample comes near is missed.
+**How far off a guide may be.** Aim to have the center within 3 scales of the bulk, and the scale within 4 times its width. If you're sure of the center, a scale that's too small is the safer mistake. bench/guesses.stet integrates 100 products of normal densities over whole and half lines, to 1e-4. These are the successes that were outside the tolerance, in one, two and three dimensions. As in a finite box, a peak that no sample comes near is missed.
 
 | Means, in scales from the center | Deviations, in scales | Relative tolerance | Absolute tolerance |
 |-|-|-:|-:|

@@ -15,6 +15,10 @@ import ./tally { Tally, Verdict }
 const distrust_factor = 1e100
 const most_distrust = 1e295
 
+// Such a cell counts as at least this large, or a tiny scale would make a whole function look
+// faint.
+const least_distrusted_volume = 1e-50
+
 // This makes the step where a tail was lost count for about what the tail would have at a probe.
 const lost_factor = 1000.0
 
@@ -142,5 +146,6 @@ fn blame(axis: Size, error: F64) -> Verdict { Verdict { error, roughest: axis, r
 
 // Returns an error that has a cell cut at any tolerance, unless next to nothing was seen.
 fn distrusted(seen: F64, volume: F64) -> F64 {
-  max(seen, min(distrust_factor * seen, most_distrust / max(volume, 1.0)))
+  raised = distrust_factor * seen * max(least_distrusted_volume / volume, 1.0)
+  max(seen, min(raised, min(most_distrust / volume, F64.max_value())))
 }

@@ -63,7 +63,7 @@ test "a density that's far wider than its scale isn't left out" {
 }
 
 test "a scale that's too small to reach the function's bulk is no success" {
-  part = Part.box("line", [whole_line], [Guide { scale: 1e-60 }])
+  part = Part.box("line", [whole_line], [Guide { scale: each(1e-60, 1e-200, 1e-300) }])
   expect integrate([part], [loose], (p, edit out) => {
     out[0] = phi(p[0])
   }) fails Problem.precision_limit(0)
