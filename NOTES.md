@@ -1,9 +1,11 @@
 # Notes
 
 ## Open questions about the spec
-- **What if an infinite box's scales or ends are too extreme for floats?** The ticket doesn't say. It's refused as `size_out_of_range`, as a finite box of that size is. That's when the product of its scales and finite widths overflows or is subnormal, or when there aren't some 20,000 scales between its center and the largest float.
+- **May a run that's under way take on a new label, or drop one?** The ticket only says that tolerances may be tightened or loosened. A label with tolerances changes the splits from the start, so either would break rule 4. A run's labels are named when it starts, as its outputs are, and every `refine` gives tolerances for just those. To let one go, give it an infinite tolerance.
+- **How dear may it be when many labels have very different tolerances?** By rule 4, a tolerance can't choose a split, so a label that has met its own still gets turns. One tight label among many loose ones can then cost more than the ticket's "a few times". Rule 4 is kept. README.md has the figures.
 
-The owner has settled these five, as they're answered here.
+The owner has settled these six, as they're answered here.
+- **What if an infinite box's scales or ends are too extreme for floats?** It's refused as `size_out_of_range`, as a finite box of that size is. That's when the product of its scales and finite widths overflows or is subnormal, or when there aren't some 20,000 scales between its center and the largest float.
 - **How strictly does rule 7 hold at loose tolerances?** At 1e-2 and 1e-3 a few found peaks are still off, at worst by about a twentieth of the peak. README.md has the figures. Warning neighbors sooner should help, but smooth functions would then take over twice the calls.
 - **How flat is flat?** The spec doesn't say. A box is flat when a side has no width. A simplex is flat when its volume can't be told from zero, given that each coordinate may be off by two to four floats. So (0, 0.1), (0.1, 0.2), (0.2, 0.3) is flat, and (0, 0), (1, 0), (0, 1e-200) isn't.
 - **Which cell is the least certain, when there are several outputs?** Weighing errors by the tolerances would make a run that's resumed with tighter ones split differently from a run that had them from the start. The spec rules that out, so tolerances only decide when to stop, and the outputs take turns to choose a cell.
@@ -21,6 +23,8 @@ The owner has settled these five, as they're answered here.
 8. A success never takes a smooth output for a constant just because it's level on a part's mirror planes.
 9. The same input always gives the same answer.
 10. A success never leaves a tail out of both its total and its error, and never rests on divergent tails canceling.
+11. When I'm told that it succeeded, each label that I gave tolerances is within them for every output, by the figures that the report gives for that label.
+12. A run in which no label has tolerances gets exactly the answers and cells that it did before labels could have them, from the same calls.
 
 ## Other rules that a user would notice
 - All parts have the same number of dimensions. A domain with no parts, or only flat ones, integrates to exactly 0.
@@ -38,7 +42,10 @@ The owner has settled these five, as they're answered here.
 - A box has at most 60 dimensions, since its count of samples has to fit in an Int.
 - A part that isn't flat is refused if its volume overflows or is subnormal.
 - Parts are first sampled in the order given, within the budget. Until a part has been, its error and the overall one are infinite.
-- Every other split is for the output with the worst error relative to its size, and the rest go round the outputs. So an output that has met its tolerance still gets turns, until rounding stops it from improving.
+- A label's tolerances apply to the totals over all the parts that have it, and a relative one is relative to that label's own total. A label whose parts are all flat meets any.
+- A label that no part has, one that's given twice, the wrong number of tolerances for one, and a tolerance that's negative or NaN are refused before my function is called, with the label's name. Labels are compared exactly, and the order in which they're given changes no split.
+- Half of the calls go to splits for the overall totals, and half to the labels that have tolerances. Every other turn of the labels is for the one with the worst error relative to its size, and the rest are for the one that has had the fewest. So the whole, or a label, that has met its tolerances still gets turns, until rounding stops it from improving.
+- Of the splits for the whole, or for one label, every other one is for the output with the worst error relative to its size, and the rest go round the outputs. So an output that has met its tolerance still gets turns too.
 - If no direction's roughness accounts for a cell's error, its longest direction is cut, measured against its part's extent on each axis.
 - A cell's error can be above what its own samples suggest, and can rise when a neighbor is split. Its value never changes. A cell whose error was raised is cut toward what it missed, which can be along an axis on which the function is constant.
 - In a finite part, a polynomial of up to degree 3 needs no split, at any tolerance that rounding allows. A function that's odd about a cell's center may be split as it would be anywhere else.
@@ -48,7 +55,8 @@ The owner has settled these five, as they're answered here.
 - A step that lies exactly on a cut is cheap. A lone point whose value is out of line looks like a peak, and is followed until its cell is too small to matter.
 - A cell isn't cut once it's only some thousands of floats across, which for a simplex means in any direction. So a singularity can be followed much further at 0 than elsewhere, and a sliver that thin is sampled once and never split.
 - A sample is rounded to floats. In a simplex that's too thin to cut, that can put it just across a slanted face, but never beyond the vertices on any axis.
-- An output is at its precision limit once at least half of its error is rounding, or is in cells that can't be cut. The run carries on until the other outputs meet their tolerances, and then fails.
+- An output is at its precision limit once at least half of its error is rounding, or is in cells that can't be cut. That goes for a label's outputs too. The run carries on until every other tolerance is met or is at its limit as well, and then fails.
+- If a label and the overall totals are both at their limit, as a divergent tail leaves them, the failure names the label. Of several labels, it names the first that I gave.
 - An integral that underflows can't meet a relative tolerance finer than the digits that it has left. An output that's 0 at every sample meets any.
 - Calls that were spent on a split that then failed still count against the budget, and resuming repeats them.
 - A run that already meets the tolerances succeeds at once, whatever the budget. Resuming with a looser tolerance undoes no splits.
