@@ -169,10 +169,10 @@ pub fn Integration.refine<E>(
     is_reached(run, old self)
       and run.mesh.added() >= run.domain.solids.size
       and split == run.mesh.next_split()
-      and not meets_all(run.mesh.standings.map(standing => standing.estimate), tolerances)
+      and not meets_all(run.mesh.overall.standings.map(standing => standing.estimate), tolerances)
   } except [f]
 
-  check(tolerances, @mesh.standings.size)
+  check(tolerances, @mesh.outputs())
 
   for solid in @mesh.added()..@domain.solids.size {
     invariant is_reached(self, old self) and @mesh.added() == solid
@@ -181,7 +181,7 @@ pub fn Integration.refine<E>(
     @add_solid(solid, f)
   }
 
-  while not has_succeeded(tolerances, @mesh.standings) {
+  while not has_succeeded(tolerances, @mesh.overall.standings) {
     // Every part has been sampled by now, and only splits change the run from here on.
     invariant is_reached(self, old self) and @mesh.added() >= @domain.solids.size
 
@@ -199,7 +199,7 @@ pub fn Integration.report(self) -> Report {
   claim reports.lists_parts(result, @domain.parts) and result.evaluations == @evaluations
   claim reports.adds_up(result, @domain, @mesh)
   claim if @mesh.added() >= @domain.solids.size {
-    identical(result.totals, @mesh.standings.map(standing => standing.estimate))
+    identical(result.totals, @mesh.overall.standings.map(standing => standing.estimate))
   } else {
     every total in result.totals { total.error == F64.infinity() }
   }
@@ -309,7 +309,7 @@ fn Integration.add_solid<E>(edit self, solid: Size, f: fn([F64], edit [F64]) fai
   require solid < @domain.solids.size
   proved require solid == @mesh.added()
 
-  claim identical(@domain, old @domain) and @mesh.standings.size == old @mesh.standings.size
+  claim identical(@domain, old @domain) and @mesh.outputs() == (old @mesh).outputs()
   claim if succeeds {
     @mesh.added() == (old @mesh).added() + 1
   } else {
@@ -333,7 +333,7 @@ fn Integration.add_solid<E>(edit self, solid: Size, f: fn([F64], edit [F64]) fai
 fn Integration.split<E>(edit self, split: Split, f: fn([F64], edit [F64]) fails E) {
   require split.cell < @mesh.cells.size
 
-  claim identical(@domain, old @domain) and @mesh.standings.size == old @mesh.standings.size
+  claim identical(@domain, old @domain) and @mesh.outputs() == (old @mesh).outputs()
   claim if succeeds { @mesh.added() == (old @mesh).added() } else { has_same_state(self, old self) }
   claim spends_at_most(old self, self, 2 * readings.cost((old @mesh.cells)[split.cell].shape))
 
@@ -388,7 +388,7 @@ fn Integration.measure<E>(
   claim spends_at_most(old self, self, readings.cost(old shape))
 
   (start, cost) = (@evaluations, readings.cost(shape))
-  outputs = @mesh.standings.size
+  outputs = @mesh.outputs()
   var lens = Lens.for_cell(shape, @domain.solids[solid].chart, outputs)
   stretched = lens.map(own => own.drawn_shape())
   drawn_shape = stretched else shape

@@ -6,8 +6,8 @@ import ./geometry/charts { Chart }
 import ./geometry/cuts { Direction }
 import ./geometry/places { Side }
 import ./geometry/shapes { Shape }
-import ./ledgers { Ledger, Standing }
 import ./rules/readings { Reading }
+import ./scopes { Scope, times_in }
 
 // `solid` is a position among the domain's solids, and `depth` counts the cuts that made the cell.
 // `volume` is as that solid's chart draws it.
@@ -25,63 +25,51 @@ pub fn Split.half(self, side: Side, cells: [Cell]) -> Size {
 // along each axis that counts as 1, for choosing a cut.
 pub data Doubt { cell: Size, errors: List<F64>, units: List<F64> }
 
-// When a cell is split, its candidates stay in the queues, and the depth shows that they're stale.
-// A doubt adds a candidate that comes before the cell's earlier ones.
-type Candidate { error: F64, cell: Size, depth: Size }
-
-// A queue has the cells that a cut could improve for its output, and never starts with a stale one.
-type Output { ledger: Ledger, queue: Heap<Candidate> }
-
 pub type Mesh {
   pub readonly cells: List<Cell>,
   pub readonly splits: Size,
-  pub readonly standings: List<Standing>,
-  outputs: List<Output>,
+  pub readonly overall: Scope,
 }
-  claim @standings.size == @outputs.size
-  claim every cell in @cells { cell.readings.size == @outputs.size }
-  // A ledger has each cell's reading once and no others, and its standing is up to date.
-  claim are_tracking(@outputs, @cells)
-  claim every k, output in @outputs { identical(@standings[k], output.ledger.standing()) }
+  claim every cell in @cells { cell.readings.size == @overall.standings.size }
+  // The totals have each cell's readings once and no others, and the standings are up to date.
+  claim is_tracking(@overall, @cells) and @overall.is_up_to_date()
 
 pub fn Mesh.new(outputs: Size) -> Mesh {
-  Mesh {
-    cells: [],
-    splits: 0,
-    standings: List.filled(outputs, Standing {}),
-    outputs: List.filled_by(outputs, _ => Output { ledger: Ledger.new(), queue: Heap() }),
-  }
+  Mesh { cells: [], splits: 0, overall: Scope.new(outputs) }
 }
+
+pub fn Mesh.outputs(self) -> Size { @overall.standings.size }
 
 // Returns how many cells were added. Each split has made one more.
 pub fn Mesh.added(self) -> Int { @cells.size - @splits }
 
 pub fn Mesh.add(edit self, take cell: Cell) {
-  require cell.readings.size == @standings.size
+  require cell.readings.size == @outputs()
 
   claim identical(@cells, old @cells + [old cell])
-  claim @splits == old @splits and @standings.size == old @standings.size
+  claim @splits == old @splits and @outputs() == (old self).outputs()
 
-  enter(edit @outputs, cell, @cells.size)
+  @overall.enter(cell, @cells.size)
   @cells.push(cell)
-  catch_up(edit @outputs, edit @standings, @cells)
+  @overall.catch_up(@cells)
 }
 
 // Replaces a cell with its two halves.
 pub fn Mesh.split(edit self, at: Size, take lower: Cell, take upper: Cell) {
   require at < @cells.size
-  require lower.readings.size == @standings.size, upper.readings.size == @standings.size
+  require lower.readings.size == @outputs(), upper.readings.size == @outputs()
 
   claim identical(@cells, (old @cells).with_item_at(at, old lower) + [old upper])
-  claim @splits == old @splits + 1 and @standings.size == old @standings.size
+  claim @splits == old @splits + 1 and @outputs() == (old self).outputs()
 
-  leave(edit @outputs, @cells[at])
-  enter(edit @outputs, lower, at)
-  enter(edit @outputs, upper, @cells.size)
+  @overall.leave(@cells[at])
+  @overall.enter(lower, at)
+  @overall.enter(upper, @cells.size)
   @cells[at] = lower
   @cells.push(upper)
   @splits += 1
-  catch_up(edit @outputs, edit @standings, @cells)
+  @overall.count_turn()
+  @overall.catch_up(@cells)
 }
 
 // Raises cells' errors to what the doubts say, so that the totals and the next split allow for
@@ -92,125 +80,49 @@ pub fn Mesh.doubt(edit self, doubts: [Doubt], chart: Chart = charts.plain) {
     doubt.cell < @cells.size and is_heeded(doubt, @cells[doubt.cell])
   }
 
-  claim @splits == old @splits and @standings.size == old @standings.size
+  claim @splits == old @splits and @outputs() == (old self).outputs()
 
   for done, doubt in doubts {
     // The ledgers keep up with each doubt, and the standings only catch up at the end.
-    invariant are_tracking(@outputs, @cells)
+    invariant is_tracking(@overall, @cells)
     invariant every earlier in doubts[..done] {
       earlier.cell < @cells.size and is_heeded(earlier, @cells[earlier.cell])
     }
 
-    raise(edit @outputs, edit @cells[doubt.cell], doubt, chart)
+    raise(edit @overall, edit @cells[doubt.cell], doubt, chart)
   }
 
-  if not doubts.is_empty() { catch_up(edit @outputs, edit @standings, @cells) }
+  if not doubts.is_empty() { @overall.catch_up(@cells) }
 }
 
-fn raise(edit outputs: [Output], edit cell: Cell, doubt: Doubt, chart: Chart) {
-  require cell.readings.size == outputs.size
+fn raise(edit scope: Scope, edit cell: Cell, doubt: Doubt, chart: Chart) {
+  require cell.readings.size == scope.standings.size
 
   claim is_doubted(old cell, cell) and is_heeded(doubt, cell)
-  claim every k, output in outputs {
+  claim every k in 0..cell.readings.size {
     every reading: Reading {
-      output.ledger.times_held(reading) - times_in(cell, k, reading)
-        == (old outputs)[k].ledger.times_held(reading) - times_in(old cell, k, reading)
+      scope.times_held(k, reading) - times_in(cell, k, reading)
+        == (old scope).times_held(k, reading) - times_in(old cell, k, reading)
     }
   }
 
-  for k, edit output in outputs {
-    edit reading = cell.readings[k]
-    if not (doubt.errors[k] > reading.error) { continue }
+  for k in 0..cell.readings.size {
+    was = cell.readings[k]
+    if not (doubt.errors[k] > was.error) { continue }
 
-    output.ledger.remove(reading)
-    reading.error = doubt.errors[k]
-    reading.cut = readings.closer_cut(cell.shape, cell.volume, doubt.units, reading.cut, chart)
-    output.enter(reading, doubt.cell, cell.depth)
+    cut = readings.closer_cut(cell.shape, cell.volume, doubt.units, was.cut, chart)
+    cell.readings[k] = Reading { ..was, error: doubt.errors[k], cut }
+    scope.raise(k, was, cell, doubt.cell)
   }
 }
 
-fn enter(edit outputs: [Output], cell: Cell, at: Size) {
-  claim have_gained(old outputs, outputs, cell, 1)
+// Returns none if no output can improve.
+pub fn Mesh.next_split(self) -> Split? { @overall.next_split(@cells) }
 
-  for k, edit output in outputs { output.enter(cell.readings[k], at, cell.depth) }
-}
-
-fn leave(edit outputs: [Output], cell: Cell) {
-  claim have_gained(old outputs, outputs, cell, -1)
-
-  for k, edit output in outputs { output.ledger.remove(cell.readings[k]) }
-}
-
-fn Output.enter(edit self, reading: Reading, cell: Size, depth: Size) {
-  @ledger.add(reading)
-  if reading.cut is not none {
-    @queue.push(Candidate { error: reading.error, cell, depth }, is_before)
-  }
-}
-
-fn is_before(a: Candidate, b: Candidate) -> Bool {
-  a.error > b.error or (a.error == b.error and a.cell < b.cell)
-}
-
-fn catch_up(edit outputs: [Output], edit standings: [Standing], cells: [Cell]) {
-  require standings.size == outputs.size
-
-  claim every k, output in outputs {
-    identical(output.ledger, (old outputs)[k].ledger)
-      and identical(standings[k], output.ledger.standing())
-  }
-
-  for k, edit output in outputs {
-    standings[k] = output.ledger.standing()
-    while output.queue.peek() is some(first) and first.depth != cells[first.cell].depth {
-      decreases output.queue.size
-
-      output.queue.pop(is_before)
-    }
-  }
-}
-
-// Returns the cell that's least certain for the output whose turn it is, and that output's roughest
-// direction there. Returns none if no output can improve.
-pub fn Mesh.next_split(self) -> Split? {
-  output = try output_in_turn(@standings, @splits)
-  first = @outputs[output].queue.peek() else panic("an output that can improve has a candidate")
-  direction = @cells[first.cell].readings[output].cut else panic("a candidate has a cut")
-  Split { cell: first.cell, direction }
-}
-
-// Every other turn goes to the output with the worst relative error, so that many easy outputs
-// can't slow a hard one much. The rest go round, so that a hard output with a loose tolerance can't
-// starve an easy one with a tight tolerance.
-fn output_in_turn(standings: [Standing], turn: Size) -> Size? {
-  var open = List<Size>()
-  for output, standing in standings {
-    if standing.can_improve() { open.push(output) }
-  }
-
-  if open.is_empty() { return none }
-  if turn % 2 == 1 { return open[turn / 2 % open.size] }
-  open.max_by(output => standings[output].relative_error())
-}
-
-spec fn are_tracking(outputs: [Output], cells: [Cell]) -> Bool {
-  every k, output in outputs {
+spec fn is_tracking(scope: Scope, cells: [Cell]) -> Bool {
+  every k in 0..scope.standings.size {
     every reading: Reading {
-      output.ledger.times_held(reading) == cells.sum(cell => times_in(cell, k, reading))
-    }
-  }
-}
-
-spec fn times_in(cell: Cell, output: Int, reading: Reading) -> Int {
-  Int(cell.readings.get(output) is some(own) and identical(own, reading))
-}
-
-// The cell's readings have been added to the ledgers this many times, and nothing else has.
-spec fn have_gained(before: [Output], after: [Output], cell: Cell, times: Int) -> Bool {
-  after.size == before.size and every k, output in after {
-    every reading: Reading {
-      output.ledger.times_held(reading)
-        == before[k].ledger.times_held(reading) + times * times_in(cell, k, reading)
+      scope.times_held(k, reading) == cells.sum(cell => times_in(cell, k, reading))
     }
   }
 }

@@ -17,7 +17,7 @@ test "the cell with the largest error is next, and a tie goes to the earlier one
   expect mesh.next_split()?.cell == 1
 
   mesh.split(1, cell(1, [0.5]), cell(1, [2.0]))
-  expect mesh.standings[0].estimate == Estimate { value: 4.0, error: 7.5 }
+  expect mesh.overall.standings[0].estimate == Estimate { value: 4.0, error: 7.5 }
   expect mesh.next_split()?.cell == 2
 
   mesh.split(2, cell(1, [0.0]), cell(1, [0.0]))
@@ -32,18 +32,12 @@ test "a cell that one output split is no longer another's candidate" {
   expect mesh.next_split() == Split { cell: 1, direction: :axis(0) }
 }
 
-test "the worst output has every other turn, and those that can improve share the rest" {
-  var mesh = Mesh.new(4)
-  mesh.add(cell(0, [1e-9, 0.0, 0.5, 1e-3]))
-  expect List.filled_by(8, turn => output_in_turn(mesh.standings, turn)) == [2, 0, 2, 2, 2, 3, 2, 0]
-}
-
 test "a doubt raises only the errors that are below it, and makes their cell a candidate" {
   var mesh = Mesh.new(2)
   mesh.add(cell(0, [2.0, 0.0]))
   mesh.add(Cell { ..cell(0, [0.0, 1.0]), shape: places.uneven_box })
   mesh.doubt([Doubt { cell: 1, errors: [3.0, 0.5], units: [1.0, 0.1] }])
-  expect mesh.standings.map(standing => standing.estimate.error) == [5.0, 1.0]
+  expect mesh.overall.standings.map(standing => standing.estimate.error) == [5.0, 1.0]
   expect mesh.cells[1].readings.map(reading => reading.error) == [3.0, 1.0]
   expect mesh.next_split() == Split { cell: 1, direction: :axis(1) }
 }

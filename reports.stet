@@ -48,7 +48,7 @@ spec fn cells_in(part: Int, domain: Domain, count: Int, mesh: Mesh) -> [Int] {
 
 spec fn is_sum_over(part: PartReport, cells: [Int], mesh: Mesh) -> Bool {
   part.cell_count == cells.size
-    and part.totals.size == mesh.standings.size
+    and part.totals.size == mesh.outputs()
     and every output, total in part.totals {
       if cells.is_empty() and not part.is_flat {
         total.error == F64.infinity()
@@ -68,7 +68,7 @@ spec fn is_sum_over(part: PartReport, cells: [Int], mesh: Mesh) -> Bool {
 pub fn report_of(domain: Domain, mesh: Mesh, evaluations: Size) -> Report {
   claim lists_parts(result, domain.parts) and result.evaluations == evaluations
   claim if mesh.added() >= domain.solids.size {
-    identical(result.totals, mesh.standings.map(standing => standing.estimate))
+    identical(result.totals, mesh.overall.standings.map(standing => standing.estimate))
   } else {
     every total in result.totals { total.error == F64.infinity() }
   }
@@ -76,7 +76,7 @@ pub fn report_of(domain: Domain, mesh: Mesh, evaluations: Size) -> Report {
   claim adds_up(result, domain, mesh)
   claim identical(
     result.totals.map(total => total.value),
-    mesh.standings.map(standing => standing.estimate.value),
+    mesh.overall.standings.map(standing => standing.estimate.value),
   )
 
   var cells_of = List.filled(domain.parts.size, List<Size>())
@@ -90,7 +90,7 @@ pub fn report_of(domain: Domain, mesh: Mesh, evaluations: Size) -> Report {
     List.filled_by(cells_of.size, index => part_report(domain.parts[index], cells_of[index], mesh))
 
   // Nothing is known about a part until it has been sampled.
-  var totals = mesh.standings.map(standing => standing.estimate)
+  var totals = mesh.overall.standings.map(standing => standing.estimate)
   if mesh.added() < domain.solids.size {
     for edit total in totals { total.error = F64.infinity() }
   }
@@ -103,7 +103,7 @@ fn part_report(part: Part, cells: [Size], mesh: Mesh) -> PartReport {
   claim if every at in cells { at < mesh.cells.size } { is_sum_over(result, cells, mesh) }
 
   is_flat = part.shape.is_flat()
-  totals = List.filled_by(mesh.standings.size, output => {
+  totals = List.filled_by(mesh.outputs(), output => {
     if cells.is_empty() and not is_flat { return Estimate { value: 0.0, error: F64.infinity() } }
     sum(cells.map(cell => estimate_in(mesh, cell, output)))
   })
