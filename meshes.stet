@@ -6,15 +6,23 @@ import ./geometry/charts { Chart }
 import ./geometry/cuts { Direction }
 import ./geometry/places { Side }
 import ./geometry/shapes { Shape }
+import ./rotas { Rota }
 import ./rules/readings { Reading }
 import ./scopes { Scope, times_in }
 
 // `solid` is a position among the domain's solids, and `depth` counts the cuts that made the cell.
-// `volume` is as that solid's chart draws it.
-pub data Cell { solid: Size, shape: Shape, volume: F64, depth: Size, readings: List<Reading> }
+// `volume` is as that solid's chart draws it. `label` is a position among the mesh's labels.
+pub data Cell {
+  solid: Size,
+  shape: Shape,
+  volume: F64,
+  depth: Size,
+  readings: List<Reading>,
+  label: Size? = none,
+}
 
-// A cell, by its position, and how to cut it.
-pub data Split { cell: Size, direction: Direction }
+// A cell, by its position, and how to cut it. `for_label` is none on the overall totals' turn.
+pub data Split { cell: Size, direction: Direction, for_label: Size? = none }
 
 // Returns the position of a half, right after the split.
 pub fn Split.half(self, side: Side, cells: [Cell]) -> Size {
@@ -25,17 +33,29 @@ pub fn Split.half(self, side: Side, cells: [Cell]) -> Size {
 // along each axis that counts as 1, for choosing a cut.
 pub data Doubt { cell: Size, errors: List<F64>, units: List<F64> }
 
+// `labels` has a scope for each label that has tolerances of its own.
 pub type Mesh {
   pub readonly cells: List<Cell>,
   pub readonly splits: Size,
   pub readonly overall: Scope,
+  pub readonly labels: List<Scope>,
+  rota: Rota,
 }
   claim every cell in @cells { cell.readings.size == @overall.standings.size }
+  claim every scope in @labels { scope.standings.size == @overall.standings.size }
   // The totals have each cell's readings once and no others, and the standings are up to date.
   claim is_tracking(@overall, @cells) and @overall.is_up_to_date()
+  // The same goes for each label, and the cells that have it.
+  claim are_tracking(@labels, @cells) and every scope in @labels { scope.is_up_to_date() }
 
-pub fn Mesh.new(outputs: Size) -> Mesh {
-  Mesh { cells: [], splits: 0, overall: Scope.new(outputs) }
+pub fn Mesh.new(outputs: Size, labels: Size = 0) -> Mesh {
+  Mesh {
+    cells: [],
+    splits: 0,
+    overall: Scope.new(outputs),
+    labels: List.filled_by(labels, _ => Scope.new(outputs)),
+    rota: Rota.new(labels),
+  }
 }
 
 pub fn Mesh.outputs(self) -> Size { @overall.standings.size }
@@ -49,27 +69,40 @@ pub fn Mesh.add(edit self, take cell: Cell) {
   claim identical(@cells, old @cells + [old cell])
   claim @splits == old @splits and @outputs() == (old self).outputs()
 
+  label = cell.label
   @overall.enter(cell, @cells.size)
+  if label is some(own) { @labels[own].enter(cell, @cells.size) }
   @cells.push(cell)
   @overall.catch_up(@cells)
+  catch_up(edit @labels, edit @rota, label, @cells)
 }
 
-// Replaces a cell with its two halves.
-pub fn Mesh.split(edit self, at: Size, take lower: Cell, take upper: Cell) {
+// Replaces a cell with its two halves, on the turn of a label or else of the overall totals.
+pub fn Mesh.split(
+  edit self,
+  at: Size,
+  take lower: Cell,
+  take upper: Cell,
+  for_label: Size? = none,
+) {
   require at < @cells.size
+  require lower.label == @cells[at].label, upper.label == @cells[at].label
   require lower.readings.size == @outputs(), upper.readings.size == @outputs()
 
   claim identical(@cells, (old @cells).with_item_at(at, old lower) + [old upper])
   claim @splits == old @splits + 1 and @outputs() == (old self).outputs()
 
-  @overall.leave(@cells[at])
-  @overall.enter(lower, at)
-  @overall.enter(upper, @cells.size)
+  label = @cells[at].label
+  if for_label is some(own) { @labels[own].count_turn() } else { @overall.count_turn() }
+  @rota.charge(for_label, readings.cost(@cells[at].shape))
+
+  @overall.split(@cells, at, lower, upper)
+  if label is some(own) { @labels[own].split(@cells, at, lower, upper) }
   @cells[at] = lower
   @cells.push(upper)
   @splits += 1
-  @overall.count_turn()
   @overall.catch_up(@cells)
+  catch_up(edit @labels, edit @rota, label, @cells)
 }
 
 // Raises cells' errors to what the doubts say, so that the totals and the next split allow for
@@ -83,26 +116,27 @@ pub fn Mesh.doubt(edit self, doubts: [Doubt], chart: Chart = charts.plain) {
   claim @splits == old @splits and @outputs() == (old self).outputs()
 
   for done, doubt in doubts {
-    // The ledgers keep up with each doubt, and the standings only catch up at the end.
-    invariant is_tracking(@overall, @cells)
+    // The ledgers keep up with each doubt, and the overall standings only catch up at the end.
+    invariant is_tracking(@overall, @cells) and are_tracking(@labels, @cells)
     invariant every earlier in doubts[..done] {
       earlier.cell < @cells.size and is_heeded(earlier, @cells[earlier.cell])
     }
 
-    raise(edit @overall, edit @cells[doubt.cell], doubt, chart)
+    raise(edit @overall, edit @labels, edit @cells[doubt.cell], doubt, chart)
+    catch_up(edit @labels, edit @rota, @cells[doubt.cell].label, @cells)
   }
 
   if not doubts.is_empty() { @overall.catch_up(@cells) }
 }
 
-fn raise(edit scope: Scope, edit cell: Cell, doubt: Doubt, chart: Chart) {
-  require cell.readings.size == scope.standings.size
+fn raise(edit overall: Scope, edit labels: [Scope], edit cell: Cell, doubt: Doubt, chart: Chart) {
+  require cell.readings.size == overall.standings.size
 
   claim is_doubted(old cell, cell) and is_heeded(doubt, cell)
   claim every k in 0..cell.readings.size {
     every reading: Reading {
-      scope.times_held(k, reading) - times_in(cell, k, reading)
-        == (old scope).times_held(k, reading) - times_in(old cell, k, reading)
+      overall.times_held(k, reading) - times_in(cell, k, reading)
+        == (old overall).times_held(k, reading) - times_in(old cell, k, reading)
     }
   }
 
@@ -112,17 +146,41 @@ fn raise(edit scope: Scope, edit cell: Cell, doubt: Doubt, chart: Chart) {
 
     cut = readings.closer_cut(cell.shape, cell.volume, doubt.units, was.cut, chart)
     cell.readings[k] = Reading { ..was, error: doubt.errors[k], cut }
-    scope.raise(k, was, cell, doubt.cell)
+    overall.raise(k, was, cell, doubt.cell)
+    if cell.label is some(own) { labels[own].raise(k, was, cell, doubt.cell) }
   }
 }
 
-// Returns none if no output can improve.
-pub fn Mesh.next_split(self) -> Split? { @overall.next_split(@cells) }
+fn catch_up(edit labels: [Scope], edit rota: Rota, label: Size?, cells: [Cell]) {
+  own = label else return
+  labels[own].catch_up(cells)
+  rota.post(own, labels[own].turns, labels[own].worst_relative_error())
+}
+
+// Returns none if no output can improve, overall or for any label.
+pub fn Mesh.next_split(self) -> Split? {
+  if @rota.is_overall_due() and @overall.next_split(@cells) is some(split) { return split }
+
+  label = @rota.next_label() else return @overall.next_split(@cells)
+  split = @labels[label].next_split(@cells) else panic("a label in the rota can improve")
+  Split { ..split, for_label: label }
+}
 
 spec fn is_tracking(scope: Scope, cells: [Cell]) -> Bool {
   every k in 0..scope.standings.size {
     every reading: Reading {
       scope.times_held(k, reading) == cells.sum(cell => times_in(cell, k, reading))
+    }
+  }
+}
+
+spec fn are_tracking(labels: [Scope], cells: [Cell]) -> Bool {
+  every label, scope in labels {
+    every k in 0..scope.standings.size {
+      every reading: Reading {
+        scope.times_held(k, reading)
+          == cells.sum(cell => if cell.label == label { times_in(cell, k, reading) } else { 0 })
+      }
     }
   }
 }

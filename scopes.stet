@@ -59,10 +59,17 @@ pub fn Scope.enter(edit self, cell: Cell, at: Size) {
   for k, edit output in @outputs { output.enter(cell.readings[k], at, cell.depth) }
 }
 
-pub fn Scope.leave(edit self, cell: Cell) {
+fn Scope.leave(edit self, cell: Cell) {
   claim has_gained(old self, self, cell, -1)
 
   for k, edit output in @outputs { output.ledger.remove(cell.readings[k]) }
+}
+
+// Enters two halves in place of the cell at a position, before the mesh has changed.
+pub fn Scope.split(edit self, cells: [Cell], at: Size, lower: Cell, upper: Cell) {
+  @leave(cells[at])
+  @enter(lower, at)
+  @enter(upper, cells.size)
 }
 
 // Enters a cell's reading for one output in place of the one that it had, whose error was lower.
@@ -97,6 +104,14 @@ pub fn Scope.catch_up(edit self, cells: [Cell]) {
 }
 
 pub fn Scope.count_turn(edit self) { @turns += 1 }
+
+// Returns the worst among the outputs that can improve, or none if none can.
+pub fn Scope.worst_relative_error(self) -> F64? {
+  @standings
+    .filter(standing => standing.can_improve())
+    .map(standing => standing.relative_error())
+    .max()
+}
 
 // Returns the cell that's least certain for the output whose turn it is, and that output's roughest
 // direction there. Returns none if no output can improve.
