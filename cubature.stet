@@ -16,12 +16,13 @@ import ./geometry/charts { Chart }
 import ./geometry/cuts
 import ./geometry/shapes
 import ./histories { History, Record }
-import ./ledgers { Standing }
+import ./ledgers
 import ./meshes { Mesh, Split }
 import ./regions { Region, regions_of }
 import ./reports
 import ./rules/lenses { Lens }
 import ./rules/readings
+import ./scopes { Scope }
 import ./witnesses { Witnesses }
 
 pub type Part = domains.Part
@@ -57,6 +58,16 @@ pub spec fn meets_all(totals: [Estimate], tolerances: [Tolerance]) -> Bool {
   }
 }
 
+// A label's own tolerances, one for each output. They apply to the totals over all the parts that
+// have the label, and a relative one is relative to that total.
+pub data LabelTolerances { label: Text, tolerances: List<Tolerance> }
+
+pub spec fn meets_labels(report: Report, by_label: [LabelTolerances]) -> Bool {
+  every own in by_label {
+    report.labeled(own.label) is some(totals) and meets_all(totals, own.tolerances)
+  }
+}
+
 // Why a run stopped without success.
 pub type Problem =
   | wrong_tolerance_count(given: Int, outputs: Int)
@@ -65,6 +76,13 @@ pub type Problem =
   | precision_limit(output: Int)
   | not_finite(output: Int, label: Text, point: List<F64>)
   | overflow(output: Int)
+  | unknown_label(label: Text)
+  | repeated_label(label: Text)
+  | added_label(label: Text)
+  | dropped_label(label: Text)
+  | wrong_label_tolerance_count(label: Text, given: Int, outputs: Int)
+  | bad_label_tolerance(label: Text, output: Int)
+  | label_precision_limit(label: Text, output: Int)
 
 Problem is Shown {
   fn text(self) -> Text {
@@ -79,31 +97,44 @@ Problem is Shown {
         "output {output} wasn't set to a finite number at {point}, in {label}"
       }
       :overflow(output) => "output {output}'s integral is too large for an F64"
+      :unknown_label(label) => "no part has the label {label}"
+      :repeated_label(label) => "the label {label} is given twice"
+      :added_label(label) =>
+        "{label} can't have tolerances, since the run wasn't started with that label"
+      :dropped_label(label) => "{label} needs tolerances, since the run was started with that label"
+      :wrong_label_tolerance_count(label, given, outputs) =>
+        "{Problem.wrong_tolerance_count(given, outputs)}, in {label}"
+      :bad_label_tolerance(label, output) => "{Problem.bad_tolerance(output)}, in {label}"
+      :label_precision_limit(label, output) => "{Problem.precision_limit(output)}, in {label}"
     }
   }
 }
 
 // Integrates in one call. There's a tolerance for each output, and `f` sets every output at a
-// point.
+// point. Any label may have its own tolerances as well, in `by_label`.
 pub fn integrate<E>(
   take parts: List<Part>,
   tolerances: [Tolerance],
   f: fn([F64], edit [F64]) fails E,
   max_evaluations: Int = default_max_evaluations,
+  by_label: [LabelTolerances] = [],
 ) -> Report fails BadPart | Problem | E {
-  claim if succeeds { meets_all(result.totals, tolerances) }
+  claim if succeeds {
+    meets_all(result.totals, tolerances) and meets_labels(result, by_label)
+  }
+
   claim if succeeds { reports.lists_parts(result, old parts) }
 
   // It makes one run, which starts afresh and is given this budget. Every claim about calls has to
   // let `f` off, or it couldn't integrate too.
-  claim before Integration.refine(run, _, _, limit) {
+  claim before Integration.refine(run, _, _, limit, _) {
     run.evaluations == 0 and limit == max_evaluations
   } except [f]
 
   claim Integration.refine.calls.size <= 1 except [f]
 
-  var integration = Integration.new(parts, tolerances.size)
-  integration.refine(tolerances, f, max_evaluations)
+  var integration = Integration.with_labels(parts, tolerances.size, by_label.map(own => own.label))
+  integration.refine(tolerances, f, max_evaluations, by_label)
 }
 
 // A piece of a part. `part` is that part's position among those that were given. A cell that
@@ -120,6 +151,9 @@ pub type Integration {
   pub readonly evaluations: Size,
 }
   claim every cell in @mesh.cells { cell.solid < @domain.solids.size }
+  // A cell counts toward the label of its own part, and no other.
+  claim @mesh.labels.size == @domain.labels.size
+  claim every cell in @mesh.cells { cell.label == @domain.solids[cell.solid].label }
   // Once a box has been sampled, each of its points is in exactly one of its cells, and no other
   // point is in any.
   claim regions.cover(regions_of(@mesh.cells), @domain, @mesh.added())
@@ -128,9 +162,26 @@ pub type Integration {
 pub fn Integration.new(take parts: List<Part>, outputs: Size) -> Integration fails BadPart {
   claim if succeeds { identical(result.domain.parts, old parts) }
 
+  Integration.over(Domain.new(parts), outputs)
+}
+
+// Starts a run in which these labels have their own tolerances, which each `refine` has to give.
+//
+// They're named now because they get their share of the splits from the start. If one were added or
+// dropped later, the run wouldn't make the same splits as an uninterrupted one.
+pub fn Integration.with_labels(take parts: List<Part>, outputs: Size, labels: [Text]) -> Integration
+    fails BadPart | Problem {
+  claim if succeeds { identical(result.domain.parts, old parts) }
+
+  domain = Domain.new(parts, labels)
+  _ = positions_of(labels, domain)
+  Integration.over(domain, outputs)
+}
+
+fn Integration.over(take domain: Domain, outputs: Size) -> Integration {
   Integration {
-    domain: Domain.new(parts),
-    mesh: Mesh.new(outputs),
+    mesh: Mesh.new(outputs, domain.labels.size),
+    domain,
     history: History.new(),
     alarms: Alarms.new(),
     witnesses: Witnesses.new(),
@@ -138,7 +189,8 @@ pub fn Integration.new(take parts: List<Part>, outputs: Size) -> Integration fai
   }
 }
 
-// Splits cells until every output meets its tolerance, and fails if it can't get there.
+// Splits cells until every output meets its tolerance, and fails if it can't get there. `by_label`
+// has the tolerances of each label that the run was started with, which have to be met too.
 //
 // `f` has to set every output at the point that it's given, and be the same function each time. It
 // can stop the run by failing. However the run stops, `report` has the best answer so far, and
@@ -148,8 +200,12 @@ pub fn Integration.refine<E>(
   tolerances: [Tolerance],
   f: fn([F64], edit [F64]) fails E,
   max_evaluations: Int = default_max_evaluations,
+  by_label: [LabelTolerances] = [],
 ) -> Report fails Problem | E {
-  claim if succeeds { meets_all(result.totals, tolerances) }
+  claim if succeeds {
+    meets_all(result.totals, tolerances) and meets_labels(result, by_label)
+  }
+
   claim if succeeds { reports.lists_parts(result, old @domain.parts) }
   claim if succeeds { identical(result, @report()) }
   claim if succeeds { @mesh.added() >= @domain.solids.size }
@@ -169,10 +225,14 @@ pub fn Integration.refine<E>(
     is_reached(run, old self)
       and run.mesh.added() >= run.domain.solids.size
       and split == run.mesh.next_split()
-      and not meets_all(run.mesh.overall.standings.map(standing => standing.estimate), tolerances)
+      and not (meets_all(run.mesh.overall.totals(), tolerances) and every own in by_label {
+        run.domain.labels.position(own.label) is some(at)
+          and meets_all(run.mesh.labels[at].totals(), own.tolerances)
+      })
   } except [f]
 
   check(tolerances, @mesh.outputs())
+  goals = goals_of(by_label, @domain, @mesh.outputs())
 
   for solid in @mesh.added()..@domain.solids.size {
     invariant is_reached(self, old self) and @mesh.added() == solid
@@ -181,7 +241,8 @@ pub fn Integration.refine<E>(
     @add_solid(solid, f)
   }
 
-  while not has_succeeded(tolerances, @mesh.overall.standings) {
+  var lagging: Size = 0
+  while not has_succeeded(tolerances, goals, @mesh, edit lagging) {
     // Every part has been sampled by now, and only splits change the run from here on.
     invariant is_reached(self, old self) and @mesh.added() >= @domain.solids.size
 
@@ -199,7 +260,7 @@ pub fn Integration.report(self) -> Report {
   claim reports.lists_parts(result, @domain.parts) and result.evaluations == @evaluations
   claim reports.adds_up(result, @domain, @mesh)
   claim if @mesh.added() >= @domain.solids.size {
-    identical(result.totals, @mesh.overall.standings.map(standing => standing.estimate))
+    identical(result.totals, @mesh.overall.totals())
   } else {
     every total in result.totals { total.error == F64.infinity() }
   }
@@ -240,47 +301,141 @@ spec fn shows(shown: Cell, cell: meshes.Cell, chart: Chart) -> Bool {
 
 fn check(tolerances: [Tolerance], outputs: Size) fails Problem {
   if tolerances.size != outputs { fail :wrong_tolerance_count(tolerances.size, outputs) }
-  for output, tolerance in tolerances {
-    if not (tolerance.absolute >= 0.0 and tolerance.relative >= 0.0) { fail :bad_tolerance(output) }
-  }
+  if first_bad(tolerances) is some(output) { fail :bad_tolerance(output) }
 }
 
-// Returns whether every output meets its tolerance, and fails if more splits would be no use. One
-// output that's stuck doesn't stop the others from reaching theirs.
-fn has_succeeded(tolerances: [Tolerance], standings: [Standing]) -> Bool fails Problem {
-  require tolerances.size == standings.size
+fn first_bad(tolerances: [Tolerance]) -> Size? {
+  tolerances.find_where(tolerance => not (tolerance.absolute >= 0.0 and tolerance.relative >= 0.0))
+}
+
+// A label's tolerances once they've been checked. `at` is its position among the run's labels.
+type Goal { label: Text, at: Size, tolerances: List<Tolerance> }
+
+fn goals_of(by_label: [LabelTolerances], domain: Domain, outputs: Size) -> List<Goal>
+    fails Problem {
+  positions = positions_of(by_label.map(own => own.label), domain)
+  var goals = List<Goal>()
+  for index, own in by_label {
+    if own.tolerances.size != outputs {
+      fail :wrong_label_tolerance_count(own.label, own.tolerances.size, outputs)
+    }
+
+    if first_bad(own.tolerances) is some(output) { fail :bad_label_tolerance(own.label, output) }
+    goals.push(Goal { label: own.label, at: positions[index], tolerances: own.tolerances })
+  }
+
+  given = Set.of(positions)
+  for at in 0..domain.labels.size {
+    if not given.has(at) { fail :dropped_label(domain.labels.key_at(at)) }
+  }
+
+  goals
+}
+
+// Returns where each label is among the run's.
+fn positions_of(labels: [Text], domain: Domain) -> List<Size> fails Problem {
+  var positions = List<Size>(), seen = Set<Text>()
+  for label in labels {
+    at = domain.labels.position(label) else {
+      is_known = domain.parts.any(part => part.label == label)
+      fail if is_known { Problem.added_label(label) } else { Problem.unknown_label(label) }
+    }
+
+    if not seen.add(label) { fail :repeated_label(label) }
+    positions.push(at)
+  }
+
+  positions
+}
+
+// Returns whether every tolerance is met, and fails if more splits would be no use. One output or
+// label that's stuck doesn't stop the others from reaching theirs.
+//
+// `lagging` is the goal that last held the run back. Looking from there saves going through all the
+// labels at every split, and changes no answer.
+fn has_succeeded(tolerances: [Tolerance], goals: [Goal], mesh: Mesh, edit lagging: Size) -> Bool
+    fails Problem {
+  require tolerances.size == mesh.outputs()
 
   // It also never holds back a success, unless a total has overflowed.
-  claim (succeeds and result) == every output, standing in standings {
-    standing.is_finite() and tolerances[output].is_met_by(standing.estimate)
-  }
+  claim (succeeds and result)
+    == (mesh.overall.standings.all(standing => standing.is_finite())
+      and meets_all(mesh.overall.totals(), tolerances)
+      and meets_goals(mesh, goals))
 
   claim if succeeds and not result {
-    not meets_all(standings.map(standing => standing.estimate), tolerances)
+    not (meets_all(mesh.overall.totals(), tolerances) and meets_goals(mesh, goals))
   }
 
-  // It only gives up once no unmet output can improve, and it names one of those.
+  // It only gives up once no unmet output can improve, overall or for a label, and it names one of
+  // those.
   claim if fails :precision_limit(output) {
-    0 <= output < standings.size
-      and not tolerances[output].is_met_by(standings[output].estimate)
-      and every k, standing in standings {
-        tolerances[k].is_met_by(standing.estimate) or not standing.can_improve()
-      }
+    is_unmet(output, tolerances, mesh.overall)
+      and is_settled(tolerances, mesh.overall)
+      and meets_goals(mesh, goals)
   }
 
-  if standings.find_where(standing => not standing.is_finite()) is some(output) {
+  claim if fails :label_precision_limit(label, output) {
+    (any goal in goals {
+      goal.label == label and is_unmet(output, goal.tolerances, mesh.labels[goal.at])
+    })
+      and is_settled(tolerances, mesh.overall)
+      and every goal in goals { is_settled(goal.tolerances, mesh.labels[goal.at]) }
+  }
+
+  // A label's totals can't overflow unless the overall error or magnitude does.
+  if mesh.overall.standings.find_where(standing => not standing.is_finite()) is some(output) {
     fail :overflow(output)
   }
 
-  var stuck: Int? = none
-  for output, standing in standings {
-    if tolerances[output].is_met_by(standing.estimate) { continue }
-    if standing.can_improve() { return false }
-    if stuck is none { stuck = output }
+  if needs_splits(tolerances, mesh.overall) { return false }
+  for start in [lagging, 0] {
+    found = goals[start..].find_where(goal => needs_splits(goal.tolerances, mesh.labels[goal.at]))
+    lagging = start + (found else continue)
+    return false
   }
 
-  if stuck is some(output) { fail :precision_limit(output) }
+  // A label's divergent tail leaves the overall totals stuck too, and the label says more.
+  for goal in goals {
+    output = first_unmet(goal.tolerances, mesh.labels[goal.at]) else continue
+    fail :label_precision_limit(goal.label, output)
+  }
+
+  if first_unmet(tolerances, mesh.overall) is some(output) { fail :precision_limit(output) }
   true
+}
+
+fn needs_splits(tolerances: [Tolerance], scope: Scope) -> Bool {
+  for output, standing in scope.standings {
+    if standing.can_improve() and not tolerances[output].is_met_by(standing.estimate) {
+      return true
+    }
+  }
+
+  false
+}
+
+fn first_unmet(tolerances: [Tolerance], scope: Scope) -> Size? {
+  for output, standing in scope.standings {
+    if not tolerances[output].is_met_by(standing.estimate) { return output }
+  }
+
+  none
+}
+
+spec fn meets_goals(mesh: Mesh, goals: [Goal]) -> Bool {
+  every goal in goals { meets_all(mesh.labels[goal.at].totals(), goal.tolerances) }
+}
+
+spec fn is_unmet(output: Int, tolerances: [Tolerance], scope: Scope) -> Bool {
+  0 <= output < scope.standings.size
+    and not tolerances[output].is_met_by(scope.standings[output].estimate)
+}
+
+spec fn is_settled(tolerances: [Tolerance], scope: Scope) -> Bool {
+  every output, standing in scope.standings {
+    tolerances[output].is_met_by(standing.estimate) or not standing.can_improve()
+  }
 }
 
 fn Integration.afford(self, cost: Int, max_evaluations: Int) fails Problem {
@@ -359,7 +514,7 @@ fn Integration.split<E>(edit self, split: Split, f: fn([F64], edit [F64]) fails 
 
   @mesh.doubt(@alarms.sound(@history, @mesh.cells, split.cell, chart), chart)
   @history.split(split, lower_record, upper_record)
-  @mesh.split(split.cell, lower, upper)
+  @mesh.split(split.cell, lower, upper, split.for_label)
   spec halved = regions_of(@mesh.cells)
   @mesh.doubt(@alarms.hand_down(split, @mesh.cells, chart), chart)
   @mesh.doubt(
@@ -381,7 +536,9 @@ fn Integration.measure<E>(
   proved require solid < @domain.solids.size and not @part_of(solid).shape.is_flat()
 
   claim if succeeds {
-    result.0.solid == solid and identical((result.0.shape, result.0.volume), (old shape, volume))
+    result.0.solid == solid
+      and result.0.label == @domain.solids[solid].label
+      and identical((result.0.shape, result.0.volume), (old shape, volume))
   }
 
   claim has_same_state(self, old self)
@@ -422,7 +579,8 @@ fn Integration.measure<E>(
   }
 
   record = Record { volume, errors: found.map(reading => reading.error), values }
-  (meshes.Cell { solid, shape, volume, depth, readings: found }, record)
+  label = @domain.solids[solid].label
+  (meshes.Cell { solid, shape, volume, depth, readings: found, label }, record)
 }
 
 // This is the only place where the user's function is called.

@@ -24,11 +24,23 @@ BadPart is Shown {
 }
 
 // A part that isn't flat. `widths` has its extent along each axis. Those and its volume are as its
-// chart draws them, and so are finite.
-pub data Solid { part: Size, volume: F64, widths: List<F64>, chart: Chart = charts.plain }
+// chart draws them, and so are finite. `label` is a position among the domain's labels.
+pub data Solid {
+  part: Size,
+  volume: F64,
+  widths: List<F64>,
+  chart: Chart = charts.plain,
+  label: Size? = none,
+}
 
-pub type Domain { pub readonly parts: List<Part>, pub readonly solids: List<Solid> }
+// `labels` has those with tolerances of their own, in the order of their first parts.
+pub type Domain {
+  pub readonly parts: List<Part>,
+  pub readonly solids: List<Solid>,
+  pub readonly labels: Set<Text>,
+}
   claim are_solids_of(@solids, @parts)
+  claim every solid in @solids { solid.label == @labels.position(@parts[solid.part].label) }
 
 // The solids are the parts that aren't flat, each once and in order.
 spec fn are_solids_of(solids: [Solid], parts: [Part]) -> Bool {
@@ -50,10 +62,17 @@ spec fn has_sound_guides(part: Part) -> Bool {
     }
 }
 
-pub fn Domain.new(take parts: List<Part>) -> Domain fails BadPart {
+// It leaves out any of the `named` labels that no part has.
+pub fn Domain.new(take parts: List<Part>, named: [Text] = []) -> Domain fails BadPart {
   claim if succeeds { identical(result.parts, old parts) }
   claim if succeeds {
     every part in result.parts { has_sound_guides(part) }
+  }
+
+  wanted = Set.of(named)
+  var labels = Set<Text>()
+  for part in parts {
+    if wanted.has(part.label) { labels.add(part.label) }
   }
 
   var solids = List<Solid>()
@@ -71,8 +90,9 @@ pub fn Domain.new(take parts: List<Part>) -> Domain fails BadPart {
     chart = Chart.new(shape, part.guides)
     volume = chart.volume(shape)
       else fail BadPart { index, label: part.label, flaw: :size_out_of_range }
-    solids.push(Solid { part: index, volume, widths: chart.widths(shape), chart })
+    label = labels.position(part.label)
+    solids.push(Solid { part: index, volume, widths: chart.widths(shape), chart, label })
   }
 
-  Domain { parts, solids }
+  Domain { parts, solids, labels }
 }

@@ -8,11 +8,22 @@ import ./meshes { Mesh }
 pub data PartReport { label: Text, is_flat: Bool, cell_count: Size, totals: List<Estimate> }
 
 // Each list of totals has an estimate for each output. `parts` is in the order that they were
-// given.
-pub data Report { totals: List<Estimate>, parts: List<PartReport>, splits: Size, evaluations: Size }
+// given. Once every part has been sampled, `by_label` has the totals of each label that has its own
+// tolerances.
+pub data Report {
+  totals: List<Estimate>,
+  parts: List<PartReport>,
+  splits: Size,
+  evaluations: Size,
+  by_label: Map<Text, List<Estimate>> = Map(),
+}
 
 // Returns the totals over all the parts that have a label, or none if no part has it.
 pub fn Report.labeled(self, label: Str) -> List<Estimate>? {
+  // These are the figures that were held to the tolerances. The parts' totals are each rounded, so
+  // their sum could be just outside.
+  if @by_label.get(label) is some(totals) { return totals }
+
   parts = @parts.filter(part => part.label == label)
   if parts.is_empty() { return none }
   List.filled_by(@totals.size, output => sum(parts.map(part => part.totals[output])))
@@ -68,7 +79,7 @@ spec fn is_sum_over(part: PartReport, cells: [Int], mesh: Mesh) -> Bool {
 pub fn report_of(domain: Domain, mesh: Mesh, evaluations: Size) -> Report {
   claim lists_parts(result, domain.parts) and result.evaluations == evaluations
   claim if mesh.added() >= domain.solids.size {
-    identical(result.totals, mesh.overall.standings.map(standing => standing.estimate))
+    identical(result.totals, mesh.overall.totals())
   } else {
     every total in result.totals { total.error == F64.infinity() }
   }
@@ -90,12 +101,14 @@ pub fn report_of(domain: Domain, mesh: Mesh, evaluations: Size) -> Report {
     List.filled_by(cells_of.size, index => part_report(domain.parts[index], cells_of[index], mesh))
 
   // Nothing is known about a part until it has been sampled.
-  var totals = mesh.overall.standings.map(standing => standing.estimate)
+  var totals = mesh.overall.totals(), by_label = Map<Text, List<Estimate>>()
   if mesh.added() < domain.solids.size {
     for edit total in totals { total.error = F64.infinity() }
+  } else {
+    for at, scope in mesh.labels { by_label[domain.labels.key_at(at)] = scope.totals() }
   }
 
-  Report { totals, parts, splits: mesh.splits, evaluations }
+  Report { totals, parts, splits: mesh.splits, evaluations, by_label }
 }
 
 fn part_report(part: Part, cells: [Size], mesh: Mesh) -> PartReport {

@@ -1,7 +1,7 @@
 // The running totals over some of a mesh's cells, and which of those each output would split next.
 //
 // Nothing here sees a tolerance or a budget, for the reason that meshes.stet gives.
-import ./ledgers { Ledger, Standing }
+import ./ledgers { Estimate, Ledger, Standing }
 import ./meshes { Cell, Split }
 import ./rules/readings { Reading }
 
@@ -102,6 +102,8 @@ pub fn Scope.catch_up(edit self, cells: [Cell]) {
     }
   }
 }
+
+pub fn Scope.totals(self) -> List<Estimate> { @standings.map(standing => standing.estimate) }
 
 pub fn Scope.count_turn(edit self) { @turns += 1 }
 

@@ -1,5 +1,5 @@
 // Domains, tolerances and checks that several tests use.
-import cubature { Estimate, Part, Shape, Tolerance }
+import cubature { Estimate, LabelTolerances, Part, Shape, Tolerance }
 import math { tau }
 
 pub const infinity = F64.infinity()
@@ -20,6 +20,10 @@ pub fn unit_simplex(n: Int) -> Part {
 
 pub fn relative(tolerance: F64) -> Tolerance { Tolerance { relative: tolerance } }
 pub fn absolute(tolerance: F64) -> Tolerance { Tolerance { absolute: tolerance } }
+
+pub fn own(take label: Text, take tolerances: List<Tolerance>) -> LabelTolerances {
+  LabelTolerances { label, tolerances }
+}
 
 // Returns whether the true value is within the estimate's error.
 pub fn covers(estimate: Estimate, exact: F64) -> Bool {

@@ -1,6 +1,6 @@
 // Labels that have tolerances of their own.
-import cubature { Estimate, Part, integrate }
-import ./fixtures { phi, relative }
+import cubature { Estimate, Integration, LabelTolerances, Part, Problem, Report, integrate }
+import ./fixtures { absolute, infinity, own, phi, relative, whole_line }
 
 fn normal(point: [F64], edit out: [F64]) {
   out[0] = 1.0
@@ -39,4 +39,142 @@ test "so does one whose outputs take turns" {
     Estimate { value: 0.39957640295385227, error: 1.0303381134661134e-12 },
     Estimate { value: 0.16703228621682925, error: 1.6630171010220263e-12 },
   ]
+}
+
+fn totals_of(report: Report, label: Str) -> List<Estimate> {
+  report.labeled(label) else panic("a part has that label")
+}
+
+// Both the real error and the estimated one have to be within a relative tolerance.
+fn is_within(estimate: Estimate, exact: F64, tolerance: F64) -> Bool {
+  estimate.value.is_near(exact, tolerance * exact) and estimate.error <= tolerance * estimate.value
+}
+
+test "a small tail beside the bulk" {
+  report =
+    integrate(bulk_and_tail(), [relative(1e-4)], normal, 50_000, [own("tail", [relative(1e-4)])])
+  expect is_within(report.totals[0], 1.0, 1e-4)
+  expect is_within(totals_of(report, "tail")[0], 2.8665157e-7, 1e-4)
+}
+
+test "a chance of failure in all of space" {
+  parts = [
+    Part.box("works", [(-infinity, 5.0), whole_line, whole_line]),
+    Part.box("fails", [(5.0, infinity), whole_line, whole_line]),
+  ]
+
+  report = integrate(parts, [relative(1e-3)], normal, 500_000, [own("fails", [relative(1e-4)])])
+  expect is_within(report.totals[0], 1.0, 1e-3)
+  expect is_within(totals_of(report, "fails")[0], 2.8665157e-7, 1e-4)
+}
+
+test "two tails that share a label" {
+  parts = [
+    Part.box("bulk", [(-10.0, 10.0)]),
+    Part.box("tails", [(-infinity, -10.0)]),
+    Part.box("tails", [(10.0, infinity)]),
+  ]
+
+  report = integrate(parts, [relative(1e-6)], normal, by_label: [own("tails", [relative(1e-8)])])
+  expect is_within(report.totals[0], 1.0, 1e-6)
+  expect is_within(totals_of(report, "tails")[0], 1.52397060483e-23, 1e-8)
+}
+
+test "two outputs, a triangle, and a flat label that meets a tolerance of 0" {
+  report = integrate(plate_tip_and_edge(), List.filled(2, relative(1e-3)), decay, by_label: [
+    own("tip", List.filled(2, relative(1e-8))),
+    own("edge", List.filled(2, relative(0.0))),
+  ])
+
+  expect is_within(report.totals[0], 0.3995764, 1e-3)
+    and is_within(report.totals[1], 0.1670323, 1e-3)
+  expect is_within(totals_of(report, "tip")[0], 2.06012428391e-9, 1e-8)
+  expect is_within(totals_of(report, "tip")[1], 4.32579311507e-8, 1e-8)
+  expect totals_of(report, "edge") == List.filled(2, Estimate { value: 0.0, error: 0.0 })
+}
+
+fn odd(point: [F64], edit out: [F64]) { out[0] = point[0].powi(3) * (-point[0] * point[0]).exp() }
+
+test "a label that floats keep from its tolerance is named, once the others have met theirs" {
+  parts = [Part.box("middle", [(-1.0, 1.0)]), Part.box("side", [(1.0, 5.0)])]
+  side = own("side", [relative(1e-10)])
+  var run = Integration.with_labels(parts, 1, ["middle", "side"])
+  expect run.refine([relative(1e-3)], odd, by_label: [
+    own("middle", [relative(1e-6)]),
+    side,
+  ]) fails Problem.label_precision_limit("middle", 0)
+  expect is_within(totals_of(run.report(), "side")[0], 0.367879440991, 1e-10)
+  expect is_within(run.report().totals[0], 0.367879440991, 1e-3)
+
+  report =
+    integrate(parts, [relative(1e-3)], odd, by_label: [own("middle", [absolute(1e-12)]), side])
+  expect totals_of(report, "middle")[0].value.is_near(0.0, 1e-12)
+  expect is_within(totals_of(report, "side")[0], 0.367879440991, 1e-10)
+}
+
+fn never_called(_point: [F64], edit _out: [F64]) { panic("it should have been refused") }
+
+// Returns why a single call was refused.
+fn refusal(by_label: [LabelTolerances]) -> Problem? {
+  _ = integrate(
+    bulk_and_tail(),
+    [relative(1e-4)],
+    never_called,
+    by_label: by_label,
+  ) catch Problem(problem) {
+    return problem
+  }
+
+  none
+}
+
+test "a label's tolerances are checked before the function is called" {
+  fine = relative(1e-4)
+  expect refusal([own("Tail", [fine])]) == :unknown_label("Tail")
+  expect refusal([own("tail", [fine]), own("bulk", [fine]), own("tail", [fine])])
+    == :repeated_label("tail")
+  expect refusal([own("tail", [fine, fine])]) == :wrong_label_tolerance_count("tail", 2, 1)
+  expect refusal([own("tail", [])]) == :wrong_label_tolerance_count("tail", 0, 1)
+
+  bad = each(relative(-1.0), absolute(-1.0), relative(F64.nan()), absolute(F64.nan()))
+  expect refusal([own("bulk", [fine]), own("tail", [bad])]) == :bad_label_tolerance("tail", 0)
+}
+
+test "a run that can be resumed takes tolerances for just the labels that it was started with" {
+  expect Integration.with_labels(bulk_and_tail(), 2, ["Tail"]) fails Problem.unknown_label("Tail")
+  expect Integration.with_labels(bulk_and_tail(), 2, ["tail", "tail"]) fails Problem.repeated_label(
+    "tail"
+  )
+
+  var run = Integration.with_labels(bulk_and_tail(), 2, ["tail"])
+  fine = List.filled(2, relative(1e-4))
+  tail = own("tail", fine)
+  cases: List<(List<LabelTolerances>, Problem)> = [
+    ([tail, own("Tail", fine)], :unknown_label("Tail")),
+    ([tail, tail], :repeated_label("tail")),
+    ([tail, own("bulk", fine)], :added_label("bulk")),
+    ([], :dropped_label("tail")),
+    ([own("tail", [fine[0], relative(-1.0)])], :bad_label_tolerance("tail", 1)),
+  ]
+
+  for (by_label, expected) in cases {
+    var problem: Problem? = none
+    _ = run.refine(fine, never_called, by_label: by_label) catch e { problem = e }
+    expect problem == expected
+  }
+}
+
+test "each problem with a label has a message that names it" {
+  expect "{Problem.unknown_label("lid")}" == "no part has the label lid"
+  expect "{Problem.repeated_label("lid")}" == "the label lid is given twice"
+  expect "{Problem.added_label("lid")}"
+    == "lid can't have tolerances, since the run wasn't started with that label"
+  expect "{Problem.dropped_label("lid")}"
+    == "lid needs tolerances, since the run was started with that label"
+  expect "{Problem.wrong_label_tolerance_count("lid", 1, 2)}"
+    == "expected a tolerance for each of 2 outputs, but got 1, in lid"
+  expect "{Problem.bad_label_tolerance("lid", 1)}"
+    == "output 1's tolerance is negative or NaN, in lid"
+  expect "{Problem.label_precision_limit("lid", 1)}"
+    == "rounding keeps output 1 from meeting its tolerance, in lid"
 }
