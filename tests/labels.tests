@@ -178,3 +178,69 @@ test "each problem with a label has a message that names it" {
   expect "{Problem.label_precision_limit("lid", 1)}"
     == "rounding keeps output 1 from meeting its tolerance, in lid"
 }
+
+test "a label with a divergent tail is named, with its output, though the whole is stuck too" {
+  parts = [Part.box("near", [(-9.0, -5.0)]), Part.box("far", [(1.0, infinity)])]
+  var run = Integration.with_labels(parts, 2, ["far", "near"])
+  fine = List.filled(2, relative(1e-9))
+  expect run.refine(
+    fine,
+    (p, edit out) => {
+      out.copy_from([phi(p[0]), if p[0] > 0.0 { 1.0 / p[0] } else { phi(p[0]) }])
+    },
+    by_label: [own("far", fine), own("near", fine)],
+  ) fails Problem.label_precision_limit("far", 1)
+
+  report = run.report()
+  expect is_within(report.totals[0], 0.158655540583029, 1e-9)
+  expect is_within(totals_of(report, "far")[0], 0.158655253931457, 1e-9)
+  expect totals_of(report, "near").all(total => is_within(total, 2.8665157187908e-7, 1e-9))
+}
+
+test "overall totals that are stuck don't keep a label from its tolerance" {
+  parts = [Part.box("left", [(-5.0, -1.0)]), Part.box("right", [(1.0, 5.0)])]
+  var run = Integration.with_labels(parts, 1, ["right"])
+  expect run.refine([relative(1e-3)], odd, by_label: [
+    own("right", [relative(1e-10)]),
+  ]) fails Problem.precision_limit(0)
+  expect is_within(totals_of(run.report(), "right")[0], 0.367879440991, 1e-10)
+}
+
+test "a relative tolerance is of the label's own total, even if its parts cancel" {
+  parts = [
+    Part.box("ends", [(-5.0, -1.0)]),
+    Part.box("ends", [(1.0, 5.0)]),
+    Part.box("rest", [(0.0, 1.0)]),
+  ]
+  expect integrate(parts, [relative(1e-3)], odd, by_label: [
+    own("ends", [relative(1e-3)]),
+  ]) fails Problem.label_precision_limit("ends", 0)
+}
+
+test "tolerances for a flat label change no split" {
+  overall = List.filled(2, relative(1e-8))
+  report = integrate(plate_tip_and_edge(), overall, decay, by_label: [own("edge", overall)])
+  expect Report { ..report, by_label: Map() } == integrate(plate_tip_and_edge(), overall, decay)
+}
+
+test "a label's error is infinite until its own parts have been sampled" {
+  var run = Integration.with_labels(bulk_and_tail(), 1, ["bulk", "tail"])
+  loose = [absolute(infinity)]
+  expect run.refine(loose, normal, 40, [
+    own("bulk", loose),
+    own("tail", loose),
+  ]) fails Problem.out_of_evaluations(40)
+  expect totals_of(run.report(), "bulk")[0].error.is_finite()
+  expect totals_of(run.report(), "tail")[0].error == infinity
+}
+
+test "a label's tolerance can be tightened, and loosened without a call" {
+  var run = Integration.with_labels(bulk_and_tail(), 1, ["tail"])
+  overall = [relative(1e-2)]
+  rough = run.refine(overall, normal, by_label: [own("tail", [relative(1e-2)])])
+  tight = [own("tail", [relative(1e-6)])]
+  fine = run.refine(overall, normal, by_label: tight)
+  expect rough.splits < fine.splits
+  expect fine == integrate(bulk_and_tail(), overall, normal, by_label: tight)
+  expect run.refine(overall, never_called, 0, [own("tail", [absolute(infinity)])]) == fine
+}
