@@ -1,6 +1,8 @@
-// Runs large inputs through optimized code: many parts, many cells, many outputs and many
-// dimensions.
-import cubature { Estimate, Integration, Part, Problem, Report, Tolerance, integrate }
+// Runs large inputs through optimized code: many parts, many cells, many outputs, many
+// labels and many dimensions.
+import cubature {
+  Estimate, Integration, LabelTolerances, Part, Problem, Report, Tolerance, integrate,
+}
 import math { pi }
 
 data Wrong { estimate: Estimate, exact: F64 }
@@ -45,6 +47,22 @@ fn exponential(point: [F64], edit out: [F64]) { out[0] = point.sum().exp() }
 fn main() {
   check("162,000 tetrahedra", 1.0.expm1().powi(3), () => {
     integrate(tetrahedra(30), [Tolerance { relative: 1e-12 }], exponential, 100_000_000)
+  })
+
+  check("162,000 labels with their own tolerances", 30.0.expm1() / 30.0, () => {
+    count = 162_000
+    parts =
+      List.filled_by(count, k => Part.box("{k}", [(F64(k) / F64(count), F64(k + 1) / F64(count))]))
+    by_label = parts.map(part => LabelTolerances {
+      label: part.label,
+      tolerances: [Tolerance { relative: 1e-4 }],
+    })
+
+    // The wave adds nothing to any part, but each has to be split to find that out.
+    integrate(parts, [Tolerance { relative: 1e-3 }], (point, edit out) => {
+      wave = (2.0 * pi * F64(count) * point[0]).cos()
+      out[0] = (30.0 * point[0]).exp() * (1.0 + wave / 2.0)
+    }, 100_000_000, by_label)
   })
 
   check("the default budget, spent on a disk's edge", pi / 4.0, () => {
