@@ -103,9 +103,11 @@ Problem is Shown {
         "{label} can't have tolerances, since the run wasn't started with that label"
       :dropped_label(label) => "{label} needs tolerances, since the run was started with that label"
       :wrong_label_tolerance_count(label, given, outputs) =>
-        "{Problem.wrong_tolerance_count(given, outputs)}, in {label}"
-      :bad_label_tolerance(label, output) => "{Problem.bad_tolerance(output)}, in {label}"
-      :label_precision_limit(label, output) => "{Problem.precision_limit(output)}, in {label}"
+        "expected a tolerance for each of {outputs} outputs, but got {given}, in {label}"
+      :bad_label_tolerance(label, output) =>
+        "output {output}'s tolerance is negative or NaN, in {label}"
+      :label_precision_limit(label, output) =>
+        "rounding keeps output {output} from meeting its tolerance, in {label}"
     }
   }
 }
