@@ -68,6 +68,19 @@ pub spec fn meets_labels(report: Report, by_label: [LabelTolerances]) -> Bool {
   }
 }
 
+// Each label is a part's and is given once, with a tolerance for each output that isn't negative or
+// NaN.
+spec fn are_sound(by_label: [LabelTolerances], parts: [Part], outputs: Int) -> Bool {
+  every index, own in by_label {
+    (any part in parts { part.label == own.label })
+      and (every earlier in by_label[..index] { earlier.label != own.label })
+      and own.tolerances.size == outputs
+      and every tolerance in own.tolerances {
+        tolerance.absolute >= 0.0 and tolerance.relative >= 0.0
+      }
+  }
+}
+
 // Why a run stopped without success.
 pub type Problem =
   | wrong_tolerance_count(given: Int, outputs: Int)
@@ -213,6 +226,11 @@ pub fn Integration.refine<E>(
   claim if succeeds { @mesh.added() >= @domain.solids.size }
   claim identical(@domain, old @domain)
 
+  // Labels' tolerances that make no sense are refused before any call.
+  claim if not are_sound(by_label, old @domain.parts, (old @mesh).outputs()) {
+    fails and @evaluations == old @evaluations
+  }
+
   // The budget is kept, however the run ends.
   claim old @evaluations <= @evaluations <= max(old @evaluations, max_evaluations)
 
@@ -261,6 +279,7 @@ pub fn Integration.refine<E>(
 pub fn Integration.report(self) -> Report {
   claim reports.lists_parts(result, @domain.parts) and result.evaluations == @evaluations
   claim reports.adds_up(result, @domain, @mesh)
+  claim if @mesh.added() >= @domain.solids.size { reports.shows_labels(result, @domain, @mesh) }
   claim if @mesh.added() >= @domain.solids.size {
     identical(result.totals, @mesh.overall.totals())
   } else {
@@ -315,6 +334,15 @@ type Goal { label: Text, at: Size, tolerances: List<Tolerance> }
 
 fn goals_of(by_label: [LabelTolerances], domain: Domain, outputs: Size) -> List<Goal>
     fails Problem {
+  claim if succeeds { are_sound(by_label, domain.parts, outputs) }
+  claim if succeeds {
+    result.size == by_label.size and every index, goal in result {
+      goal.label == by_label[index].label
+        and domain.labels.position(goal.label) == goal.at
+        and identical(goal.tolerances, by_label[index].tolerances)
+    }
+  }
+
   positions = positions_of(by_label.map(own => own.label), domain)
   var goals = List<Goal>()
   for index, own in by_label {
@@ -336,6 +364,12 @@ fn goals_of(by_label: [LabelTolerances], domain: Domain, outputs: Size) -> List<
 
 // Returns where each label is among the run's.
 fn positions_of(labels: [Text], domain: Domain) -> List<Size> fails Problem {
+  claim if succeeds {
+    result.size == labels.size and every index, label in labels {
+      domain.labels.position(label) == result[index] and not labels[..index].has(label)
+    }
+  }
+
   var positions = List<Size>(), seen = Set<Text>()
   for label in labels {
     at = domain.labels.position(label) else {
@@ -352,12 +386,11 @@ fn positions_of(labels: [Text], domain: Domain) -> List<Size> fails Problem {
 
 // Returns whether every tolerance is met, and fails if more splits would be no use. One output or
 // label that's stuck doesn't stop the others from reaching theirs.
-//
-// `lagging` is the goal that last held the run back. Looking from there saves going through all the
-// labels at every split, and changes no answer.
+// `lagging` is the goal that last held the run back.
 fn has_succeeded(tolerances: [Tolerance], goals: [Goal], mesh: Mesh, edit lagging: Size) -> Bool
     fails Problem {
   require tolerances.size == mesh.outputs()
+  proved require are_for(goals, mesh)
 
   // It also never holds back a success, unless a total has overflowed.
   claim (succeeds and result)
@@ -391,14 +424,15 @@ fn has_succeeded(tolerances: [Tolerance], goals: [Goal], mesh: Mesh, edit laggin
   }
 
   if needs_splits(tolerances, mesh.overall) { return false }
-  for start in [lagging, 0] {
-    found = goals[start..].find_where(goal => needs_splits(goal.tolerances, mesh.labels[goal.at]))
-    lagging = start + (found else continue)
+  if find_lagging(goals, mesh, lagging) is some(index) {
+    lagging = index
     return false
   }
 
   // A label's divergent tail leaves the overall totals stuck too, and the label says more.
-  for goal in goals {
+  for index, goal in goals {
+    invariant meets_goals(mesh, goals[..index])
+
     output = first_unmet(goal.tolerances, mesh.labels[goal.at]) else continue
     fail :label_precision_limit(goal.label, output)
   }
@@ -407,7 +441,29 @@ fn has_succeeded(tolerances: [Tolerance], goals: [Goal], mesh: Mesh, edit laggin
   true
 }
 
+// Returns a goal that needs more splits. Looking from the last one that did saves going through all
+// the labels at every split.
+fn find_lagging(goals: [Goal], mesh: Mesh, start: Size) -> Size? {
+  proved require are_for(goals, mesh)
+
+  claim if result is some(index) {
+    index < goals.size
+      and not meets_all(mesh.labels[goals[index].at].totals(), goals[index].tolerances)
+  } else {
+    every goal in goals { is_settled(goal.tolerances, mesh.labels[goal.at]) }
+  }
+
+  found = goals[start..].find_where(goal => needs_splits(goal.tolerances, mesh.labels[goal.at]))
+  if found is some(skipped) { return start + skipped }
+  goals[..start].find_where(goal => needs_splits(goal.tolerances, mesh.labels[goal.at]))
+}
+
 fn needs_splits(tolerances: [Tolerance], scope: Scope) -> Bool {
+  require tolerances.size == scope.standings.size
+
+  claim result == not is_settled(tolerances, scope)
+  claim if result { not meets_all(scope.totals(), tolerances) }
+
   for output, standing in scope.standings {
     if standing.can_improve() and not tolerances[output].is_met_by(standing.estimate) {
       return true
@@ -418,11 +474,22 @@ fn needs_splits(tolerances: [Tolerance], scope: Scope) -> Bool {
 }
 
 fn first_unmet(tolerances: [Tolerance], scope: Scope) -> Size? {
+  require tolerances.size == scope.standings.size
+
+  claim (result is none) == meets_all(scope.totals(), tolerances)
+  claim if result is some(output) { is_unmet(output, tolerances, scope) }
+
   for output, standing in scope.standings {
     if not tolerances[output].is_met_by(standing.estimate) { return output }
   }
 
   none
+}
+
+spec fn are_for(goals: [Goal], mesh: Mesh) -> Bool {
+  every goal in goals {
+    goal.at < mesh.labels.size and goal.tolerances.size == mesh.outputs()
+  }
 }
 
 spec fn meets_goals(mesh: Mesh, goals: [Goal]) -> Bool {

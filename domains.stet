@@ -40,6 +40,9 @@ pub type Domain {
   pub readonly labels: Set<Text>,
 }
   claim are_solids_of(@solids, @parts)
+  claim every label in @labels {
+    any part in @parts { part.label == label }
+  }
   claim every solid in @solids { solid.label == @labels.position(@parts[solid.part].label) }
 
 // The solids are the parts that aren't flat, each once and in order.

@@ -68,6 +68,7 @@ pub fn Mesh.add(edit self, take cell: Cell) {
 
   claim identical(@cells, old @cells + [old cell])
   claim @splits == old @splits and @outputs() == (old self).outputs()
+  claim @labels.size == old @labels.size
 
   label = cell.label
   @overall.enter(cell, @cells.size)
@@ -91,6 +92,7 @@ pub fn Mesh.split(
 
   claim identical(@cells, (old @cells).with_item_at(at, old lower) + [old upper])
   claim @splits == old @splits + 1 and @outputs() == (old self).outputs()
+  claim @labels.size == old @labels.size
 
   label = @cells[at].label
   if for_label is some(own) { @labels[own].count_turn() } else { @overall.count_turn() }
@@ -114,10 +116,12 @@ pub fn Mesh.doubt(edit self, doubts: [Doubt], chart: Chart = charts.plain) {
   }
 
   claim @splits == old @splits and @outputs() == (old self).outputs()
+  claim @labels.size == old @labels.size
 
   for done, doubt in doubts {
     // The ledgers keep up with each doubt, and the overall standings only catch up at the end.
     invariant is_tracking(@overall, @cells) and are_tracking(@labels, @cells)
+    invariant every scope in @labels { scope.is_up_to_date() }
     invariant every earlier in doubts[..done] {
       earlier.cell < @cells.size and is_heeded(earlier, @cells[earlier.cell])
     }
@@ -137,6 +141,19 @@ fn raise(edit overall: Scope, edit labels: [Scope], edit cell: Cell, doubt: Doub
     every reading: Reading {
       overall.times_held(k, reading) - times_in(cell, k, reading)
         == (old overall).times_held(k, reading) - times_in(old cell, k, reading)
+    }
+  }
+
+  claim every label, scope in labels {
+    cell.label == label or identical(scope, (old labels)[label])
+  }
+
+  claim every label, scope in labels {
+    every k in 0..scope.standings.size {
+      every reading: Reading {
+        scope.times_held(k, reading) - times_under(label, cell, k, reading)
+          == (old labels)[label].times_held(k, reading) - times_under(label, old cell, k, reading)
+      }
     }
   }
 
@@ -178,11 +195,14 @@ spec fn are_tracking(labels: [Scope], cells: [Cell]) -> Bool {
   every label, scope in labels {
     every k in 0..scope.standings.size {
       every reading: Reading {
-        scope.times_held(k, reading)
-          == cells.sum(cell => if cell.label == label { times_in(cell, k, reading) } else { 0 })
+        scope.times_held(k, reading) == cells.sum(cell => times_under(label, cell, k, reading))
       }
     }
   }
+}
+
+spec fn times_under(label: Int, cell: Cell, output: Int, reading: Reading) -> Int {
+  if cell.label is some(own) and own == label { times_in(cell, output, reading) } else { 0 }
 }
 
 // The cells are the same ones, with the same values, and no error has fallen.

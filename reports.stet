@@ -48,6 +48,17 @@ pub spec fn adds_up(report: Report, domain: Domain, mesh: Mesh) -> Bool {
   }
 }
 
+// A label that has its own tolerances is reported with its own running totals.
+pub spec fn shows_labels(report: Report, domain: Domain, mesh: Mesh) -> Bool {
+  every label: Text {
+    if domain.labels.position(label) is some(at) {
+      at < mesh.labels.size
+        and report.by_label.get(label) is some(totals)
+        and identical(totals, mesh.labels[at].totals())
+    }
+  }
+}
+
 // Returns the positions of a part's cells, among the first `count`.
 spec fn cells_in(part: Int, domain: Domain, count: Int, mesh: Mesh) -> [Int] {
   range_list(0, count).filter(
@@ -77,7 +88,10 @@ spec fn is_sum_over(part: PartReport, cells: [Int], mesh: Mesh) -> Bool {
 }
 
 pub fn report_of(domain: Domain, mesh: Mesh, evaluations: Size) -> Report {
+  require mesh.labels.size == domain.labels.size
+
   claim lists_parts(result, domain.parts) and result.evaluations == evaluations
+  claim if mesh.added() >= domain.solids.size { shows_labels(result, domain, mesh) }
   claim if mesh.added() >= domain.solids.size {
     identical(result.totals, mesh.overall.totals())
   } else {
