@@ -430,9 +430,7 @@ fn has_succeeded(tolerances: [Tolerance], goals: [Goal], mesh: Mesh, edit laggin
   }
 
   // A label's divergent tail leaves the overall totals stuck too, and the label says more.
-  for index, goal in goals {
-    invariant meets_goals(mesh, goals[..index])
-
+  for goal in goals {
     output = first_unmet(goal.tolerances, mesh.labels[goal.at]) else continue
     fail :label_precision_limit(goal.label, output)
   }

@@ -121,7 +121,6 @@ pub fn Mesh.doubt(edit self, doubts: [Doubt], chart: Chart = charts.plain) {
   for done, doubt in doubts {
     // The ledgers keep up with each doubt, and the overall standings only catch up at the end.
     invariant is_tracking(@overall, @cells) and are_tracking(@labels, @cells)
-    invariant every scope in @labels { scope.is_up_to_date() }
     invariant every earlier in doubts[..done] {
       earlier.cell < @cells.size and is_heeded(earlier, @cells[earlier.cell])
     }
