@@ -1,5 +1,5 @@
 # cubature
-Integrates a function with one or more outputs over labeled boxes and simplices (segments, triangles, tetrahedra and their kin), by adaptive cubature. A box's sides may be infinite. It returns totals and error estimates, overall and for each part, and can resume with a tighter tolerance.
+Integrates a function with one or more outputs over labeled boxes and simplices (segments, triangles, tetrahedra and their kin), by adaptive cubature. A box's sides may be infinite. It returns totals and error estimates, overall and for each part, and can resume with a tighter tolerance. Any label can have tolerances of its own.
 
 Add it to a program with `stet add DIR numerics/cubature`, where DIR is this folder.
 
@@ -35,6 +35,7 @@ demo/main.stet is a longer example, in three dimensions.
 |-|-|
 | `integrate(parts, tolerances, f)` | Integrates in one call, and returns a Report. |
 | `Integration.new(parts, outputs)` | Starts a run that can be resumed. It fails with `BadPart` if a part makes no sense. |
+| `Integration.with_labels(parts, outputs, labels)` | Does the same for a run in which those labels have their own tolerances. |
 | `run.refine(tolerances, f)` | Splits cells until every output meets its tolerance, and returns a Report. Pass the same `f` each time. |
 | `run.report()` | Returns the best answer so far, even after a failure. |
 | `run.cells()` | Lists the cells, each with its part, shape, volume and estimates. |
@@ -43,6 +44,50 @@ demo/main.stet is a longer example, in three dimensions.
 | `report.flat_labels()` | Lists the parts that have no volume, and so weren't sampled. |
 
 An output meets its tolerance when the error of its overall total is at most `absolute`, or at most `relative` times its size. Give an `absolute` one to an integral that may be 0. Parts that overlap are each counted in full.
+
+## A tolerance for a label
+The overall tolerances say little about a label whose total is small. Here they'd leave "tail" at 1.1e-6, give or take 1.6e-6. So give it its own, in `by_label`.
+
+```stet
+import math { tau }
+import numerics/cubature { LabelTolerances, Part, Tolerance, integrate }
+
+fn density(point: [F64], edit out: [F64]) { out[0] = (-point.sum(x => x * x) / 2.0).exp() / tau }
+
+fn main() {
+  parts = [
+    Part.box("bulk", [(-8.0, 5.0), (-8.0, 8.0)]),
+    Part.box("tail", [(5.0, 12.0), (-8.0, 8.0)]),
+  ]
+
+  tail = LabelTolerances { label: "tail", tolerances: [Tolerance { relative: 1e-4 }] }
+  report = integrate(parts, [Tolerance { relative: 1e-4 }], density, by_label: [tail])
+  chance = (report.labeled("tail") else panic("a part has that label"))[0].value
+  Console.print("the tail has {chance.to_fixed(10)}")  // This is 0.0000002867.
+}
+```
+
+A label has a tolerance for each output. They apply to the totals over all the parts with that label, as `report.labeled` gives them, and a relative one is relative to the label's own total. A run only succeeds when the overall tolerances and every label's are met. A label whose parts are all flat meets any.
+
+**To resume,** name the labels at the start, with `Integration.with_labels(parts, 1, ["tail"])`, and pass `by_label` to each `refine`. You can tighten or loosen their tolerances from one call to the next, but can't add or drop a label, since it has its share of the splits from the start. If you may want a label later, name it now, and give it `Tolerance { absolute: F64.infinity() }` until then.
+
+**The cost.** Half of the calls go to the overall totals, and half to the labels. bench/labels.stet counts them beside those for integrating the whole and each label separately. The tolerances are relative.
+
+| Job | Overall | Labels | Together | Separately | Ratio |
+|-|-|-|-:|-:|-:|
+| The example, which takes 4,026 with no label | 1e-4 | 1e-4 | 7,656 | 6,633 | 1.2 |
+| The same | 1e-2 | 1e-10 | 429,066 | 215,721 | 2.0 |
+| The same | 1e-10 | 1e-2 | 741,708 | 379,467 | 2.0 |
+| A normal's tail in all of space, in three dimensions | 1e-3 | 1e-4 | 75,020 | 76,694 | 1.0 |
+| A faint triangle, with two outputs | 1e-3 | 1e-8 | 3,808 | 2,007 | 1.9 |
+| A label with a step, and a smooth one | 0.1 | 0.1 and 1e-10 | 378,642 | 95,304 | 4.0 |
+| A normal in 10 labeled strips | 1e-6 | All 1e-6 | 108,174 | 53,658 | 2.0 |
+| In 100 | 1e-6 | All 1e-6 | 238,920 | 186,450 | 1.3 |
+| In 3 | 1e-2 | 1e-2, and one 1e-8 | 186,615 | 47,586 | 3.9 |
+| In 10 | 1e-2 | 1e-2, and one 1e-8 | 532,422 | 40,590 | 13.1 |
+| In 100 | 1e-2 | 1e-2, and one 1e-8 | 723,096 | 46,200 | 15.7 |
+
+The last two are dear because a label that has met its tolerances still gets turns, so that resuming makes the same splits. At worst, n labels can take about 4(n - 1) times the calls. So if one of many needs far more digits than the rest, integrate it by itself. Each label also takes about 2.5 KB for each output. With 162,000 labels, 15 million calls take about six seconds and 1.2 GB.
 
 ## Infinite sides
 Any side of a box may start at minus infinity, end at infinity, or both.
@@ -113,14 +158,18 @@ The gap grows with many axes. At any tolerance, each half line at least doubles 
 
 | Problem | Meaning |
 |-|-|
-| `out_of_evaluations` | The next step would pass `max_evaluations`. That's an optional last argument, which is 10,000,000 by default and includes the run's earlier calls. |
+| `out_of_evaluations` | The next step would pass `max_evaluations`. That's an optional argument after `f`, which is 10,000,000 by default and includes the run's earlier calls. |
 | `precision_limit` | Floats are too coarse for an output's tolerance, or its integral underflows or diverges, or its tail is too slow to follow. At a tolerance as loose as 0.1, one that diverges can succeed. |
 | `not_finite` | `f` left an output unset, infinite or NaN. It says where. |
 | `overflow` | An integral is too large for an F64, or the rules' sums are, which values above about 1e305 can cause. |
 | `bad_tolerance`, `wrong_tolerance_count` | A tolerance is negative or NaN, or there isn't one for each output. |
+| `label_precision_limit` | This is `precision_limit` for a label, and names it and the output. The run first carries on until every other tolerance is met, or is stuck too. A divergent tail usually leaves the overall totals stuck as well, and then it's the label that's named. |
+| `unknown_label`, `repeated_label` | No part has a label, or it's given twice. |
+| `bad_label_tolerance`, `wrong_label_tolerance_count` | A label's tolerance is negative or NaN, or it doesn't have one for each output. |
+| `added_label`, `dropped_label` | `refine` was given tolerances for a label that the run wasn't started with, or none for one that it was. |
 
 ## How it works, and how far to trust it
-A box gets Genz and Malik's rules of degrees 7 and 5, and a simplex gets Grundmann and Möller's of degrees 9 and 7. Their disagreement is the error estimate, which extra samples can raise. Some are near the cell's boundary, and some are on slanted lines through its center, since the rules' own samples are symmetric, and can all be on its mirror planes. Equal steps could cancel between symmetric samples too, so a box has an unpaired sample on each axis, and a simplex's rules are also compared on the function's moments. The outputs take turns to have their least certain cell halved, across the axis or edge where they're roughest.
+A box gets Genz and Malik's rules of degrees 7 and 5, and a simplex gets Grundmann and Möller's of degrees 9 and 7. Their disagreement is the error estimate, which extra samples can raise. Some are near the cell's boundary, and some are on slanted lines through its center, since the rules' own samples are symmetric, and can all be on its mirror planes. Equal steps could cancel between symmetric samples too, so a box has an unpaired sample on each axis, and a simplex's rules are also compared on the function's moments. The outputs take turns to have their least certain cell halved, across the axis or edge where they're roughest. A label with its own tolerances gets turns too, in which its outputs choose among its own cells.
 
 An infinite side is drawn at a finite width for those rules, with a point d from its center at d / (1 + d / u), where u is about two scales. Its cells are halved as they're drawn, so each cut of a tail is about twice as far out as the last.
 
@@ -174,19 +223,23 @@ If you don't, tile the domain with parts that are at most 10σ wide. A tighter t
 In n dimensions, a box's cell takes over 2^(n+1) samples, and a simplex's about n^4 / 24. A square takes 33, a cube 62, a triangle 47 and a tetrahedron 102. On one core, 162,000 tetrahedra take a second or two, and spending the default budget on a cheap function takes about three. A run keeps every value that `f` gave it, in 8 bytes for each output and about 20 more for each call. For one output, the default budget comes to 200 to 400 MB. Many dimensions take more: 850 MB for a box in 20, and 2.6 GB for a simplex in 80.
 
 ## What's proved
-- **Success.** When `refine` or `integrate` succeeds, every part that isn't flat has been sampled, every output's reported total is finite, and its error estimate is within that output's tolerance. That runs do succeed is only tested.
+- **Success.** When `refine` or `integrate` succeeds, every part that isn't flat has been sampled, every output's reported total is finite, and its error estimate is within that output's tolerance. The same goes for each label that was given tolerances, by the figures that `report.labeled` returns. That runs do succeed is only tested.
 - **Parts.** Every cell belongs to one part, which isn't flat, and no cell of a flat part is ever measured. A report lists every part in its place, and marks exactly those that the test for flatness picks out. For a box, those are the ones with a side of no width. For a simplex, that test is only tested, and so is where the samples fall.
 - **Covering.** Once a box has been sampled, whether it's finite or not, each of its points is in exactly one of its cells, and they reach nowhere else. Here a box has its low faces and not its high ones. That rests on a check, at each cut, that the midpoint is between its ends. For a simplex the proof stops sooner: its first cell is the whole of it, and a split replaces one cell by two that each have the same new vertex in place of one end of an edge. That they fill it is only tested.
 - **Guides.** A run only starts if every center is finite, every scale is finite and above 0, and each part that has guides is a box with one for each axis. Exactly the infinite sides are drawn differently, whatever the guides say. That sound guides are accepted, and how a side is drawn, are only tested.
-- **Resuming.** Each step of `refine` samples the next part or makes the split that the cells call for next, and it makes no split once the tolerances are met. Apart from its count of calls, the run is left as it was at the start or after one of those steps. That no finished step is undone is only tested. A step that fails part way changes nothing else either. No step is given a tolerance or a budget. That a step doesn't depend on the count of calls, so that the whole of a resumed run matches an uninterrupted one, is only tested.
-- **Totals.** A part's totals are `math.exact_sum` over its own cells. The overall totals are read, up to date, from running sums in which each final cell's estimates are entered once, and all others have been taken out again. While a part is unsampled, every overall error is infinite. The arithmetic of those running sums is only tested, and so is adding up by label.
+- **Labels.** `refine` fails without counting a call if a label is no part's or is given twice, or if it has the wrong number of tolerances or one that's negative or NaN. Which reason it gives, and that sound ones are accepted, are only tested.
+- **Resuming.** Each step of `refine` samples the next part or makes the split that the cells call for next, and it makes no split once the overall tolerances and the labels' are met. Apart from its count of calls, the run is left as it was at the start or after one of those steps. That no finished step is undone is only tested. A step that fails part way changes nothing else either. No step is given a tolerance or a budget. That a step doesn't depend on the count of calls, so that the whole of a resumed run matches an uninterrupted one, is only tested.
+- **Totals.** A part's totals are `math.exact_sum` over its own cells. The overall totals are read, up to date, from running sums in which each final cell's estimates are entered once, and all others have been taken out again. Once every part is sampled, so are those of a label with its own tolerances, from the cells of just the parts that have it. While a part is unsampled, every overall error is infinite. The arithmetic of those running sums is only tested, and so is adding up the parts of any other label.
 - **The budget.** However `refine` ends, it hasn't raised the count of calls above `max_evaluations`, and `integrate` makes one run with the budget that it was given. That rests on a check, at each call, that a cell takes no more samples than were budgeted for it. Separately, the rules for a box and a simplex are each proved to take exactly the number that they state. That every call of `f` is counted is only tested.
 - **Doubts.** When a neighbor or an earlier sample puts a cell in doubt, its error is raised to match for every output, whichever part it's in, and no value changes. Which cells are doubted, and by how much, is only tested.
 
 Proofs that involve `f` are checked for the functions that this package passes, one of which can set any values or fail (proved.stet). If `f` itself integrates, that's a separate run with its own budget. The proofs don't rule out a panic.
 
 ## What's only tested
-- Stopping by a budget, a cancel or a looser tolerance, and then resuming, makes the same splits in the same order as one uninterrupted run. Runs that follow peaks are stopped before and during every split.
+- Stopping by a budget, a cancel or a looser tolerance, and then resuming, makes the same splits in the same order as one uninterrupted run. Runs that follow peaks are stopped before and during every split. It holds when labels' tolerances are tightened too, in whatever order they're given.
+- A run in which no label has tolerances gets exactly the answers that it did before labels could have them, from as many calls.
+- In the first eight rows of the table of labels' costs, one label takes at most 2.2 times the calls of separate runs, and more labels at most 4.4 times.
+- A label that's stuck is named with its output, and doesn't keep the other labels or the overall totals from tolerances that they can reach.
 - A success has all of each peak that a sample came near. That's tried on drawn peaks and dips, with several outputs and on polynomial floors, and by surveys of thousands, which allow 2 in 100 to be off by up to ten times the tolerance. The table above has the settings that do worse. A peak gets the same cells whichever part and output it's in, even after thousands of parts, when the others are 0, and when its axes are scaled by powers of two.
 - A smooth output isn't taken for a constant because it's level on a part's mirror planes. That's tried on drawn polynomials, in any output and up to ten dimensions.
 - Equal steps don't cancel, in any output, along any axis and in up to five dimensions. Surveys at 1e-3 and 1e-6 allow 2 in 100 staircases to be off by over ten times the tolerance.
@@ -198,7 +251,7 @@ Proofs that involve `f` are checked for the functions that this package passes, 
 - What a cell's own samples make of an output doesn't depend on the other outputs, or on its place among them.
 - A simplex's cells cover it exactly once, up to rounding, and the cells' volumes add up to their part's.
 - Whether a simplex is flat doesn't depend on the order of its vertices, or on scaling an axis by a power of two.
-- The overall totals are the exact sums over the cells, rounded once.
+- The overall totals, and those of a label with its own tolerances, are the exact sums over the cells, rounded once.
 - A value that isn't finite ends the run, and is reported with its output, its point and its part's label. The function that calls `f` is proved to fail on one, and the test shows that the failure reaches you.
 - The rules are exact to their degrees, and known integrals fall within their error estimates.
 - Parts and values at the ends of the range of floats keep the budget and the sums, or are refused. Every output's error allows for digits that underflow.
