@@ -239,7 +239,7 @@ Proofs that involve `f` are checked for the functions that this package passes, 
 - Stopping by a budget, a cancel or a looser tolerance, and then resuming, makes the same splits in the same order as one uninterrupted run. Runs that follow peaks are stopped before and during every split. It holds when labels' tolerances are tightened too, in whatever order they're given.
 - A run in which no label has tolerances gets exactly the answers that it did before labels could have them, from as many calls.
 - In the first eight rows of the table of labels' costs, one label takes at most 2.2 times the calls of separate runs, and more labels at most 4.4 times.
-- A label that's stuck is named with its output, and doesn't keep the other labels or the overall totals from tolerances that they can reach.
+- A label that's stuck is named with its output, once the other labels and the overall totals have met their tolerances or are stuck too.
 - A success has all of each peak that a sample came near. That's tried on drawn peaks and dips, with several outputs and on polynomial floors, and by surveys of thousands, which allow 2 in 100 to be off by up to ten times the tolerance. The table above has the settings that do worse. A peak gets the same cells whichever part and output it's in, even after thousands of parts, when the others are 0, and when its axes are scaled by powers of two.
 - A smooth output isn't taken for a constant because it's level on a part's mirror planes. That's tried on drawn polynomials, in any output and up to ten dimensions.
 - Equal steps don't cancel, in any output, along any axis and in up to five dimensions. Surveys at 1e-3 and 1e-6 allow 2 in 100 staircases to be off by over ten times the tolerance.

@@ -20,6 +20,8 @@ pub data Report {
 
 // Returns the totals over all the parts that have a label, or none if no part has it.
 pub fn Report.labeled(self, label: Str) -> List<Estimate>? {
+  claim if @by_label.get(label) is some(held) { result is some(totals) and identical(totals, held) }
+
   // These are the figures that were held to the tolerances. The parts' totals are each rounded, so
   // their sum could be just outside.
   if @by_label.get(label) is some(totals) { return totals }
