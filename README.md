@@ -223,15 +223,17 @@ If you don't, tile the domain with parts that are at most 10σ wide. A tighter t
 In n dimensions, a box's cell takes over 2^(n+1) samples, and a simplex's about n^4 / 24. A square takes 33, a cube 62, a triangle 47 and a tetrahedron 102. On one core, 162,000 tetrahedra take a second or two, and spending the default budget on a cheap function takes about three. A run keeps every value that `f` gave it, in 8 bytes for each output and about 20 more for each call. For one output, the default budget comes to 200 to 400 MB. Many dimensions take more: 850 MB for a box in 20, and 2.6 GB for a simplex in 80.
 
 ## What's proved
-- **Success.** When `refine` or `integrate` succeeds, every part that isn't flat has been sampled, every output's reported total is finite, and its error estimate is within that output's tolerance. The same goes for each label that was given tolerances, by the figures that `report.labeled` returns. That runs do succeed is only tested.
-- **Parts.** Every cell belongs to one part, which isn't flat, and no cell of a flat part is ever measured. A report lists every part in its place, and marks exactly those that the test for flatness picks out. For a box, those are the ones with a side of no width. For a simplex, that test is only tested, and so is where the samples fall.
-- **Covering.** Once a box has been sampled, whether it's finite or not, each of its points is in exactly one of its cells, and they reach nowhere else. Here a box has its low faces and not its high ones. That rests on a check, at each cut, that the midpoint is between its ends. For a simplex the proof stops sooner: its first cell is the whole of it, and a split replaces one cell by two that each have the same new vertex in place of one end of an edge. That they fill it is only tested.
-- **Guides.** A run only starts if every center is finite, every scale is finite and above 0, and each part that has guides is a box with one for each axis. Exactly the infinite sides are drawn differently, whatever the guides say. That sound guides are accepted, and how a side is drawn, are only tested.
-- **Labels.** `refine` fails without counting a call if a label is no part's or is given twice, or if it has the wrong number of tolerances or one that's negative or NaN. Which reason it gives, and that sound ones are accepted, are only tested.
-- **Resuming.** Each step of `refine` samples the next part or makes the split that the cells call for next, and it makes no split once the overall tolerances and the labels' are met. Apart from its count of calls, the run is left as it was at the start or after one of those steps. That no finished step is undone is only tested. A step that fails part way changes nothing else either. No step is given a tolerance or a budget. That a step doesn't depend on the count of calls, so that the whole of a resumed run matches an uninterrupted one, is only tested.
-- **Totals.** A part's totals are `math.exact_sum` over its own cells. The overall totals are read, up to date, from running sums in which each final cell's estimates are entered once, and all others have been taken out again. Once every part is sampled, so are those of a label with its own tolerances, from the cells of just the parts that have it. While a part is unsampled, every overall error is infinite. The arithmetic of those running sums is only tested, and so is adding up the parts of any other label.
-- **The budget.** However `refine` ends, it hasn't raised the count of calls above `max_evaluations`, and `integrate` makes one run with the budget that it was given. That rests on a check, at each call, that a cell takes no more samples than were budgeted for it. Separately, the rules for a box and a simplex are each proved to take exactly the number that they state. That every call of `f` is counted is only tested.
-- **Doubts.** When a neighbor or an earlier sample puts a cell in doubt, its error is raised to match for every output, whichever part it's in, and no value changes. Which cells are doubted, and by how much, is only tested.
+The proofs are about how a run keeps its cells and figures. That an answer is within its error estimate of the true integral is only tested, and so is that sound input is accepted and runs do succeed.
+
+- **Success.** When `refine` or `integrate` succeeds, every part that isn't flat has been sampled, every output's reported total is finite, and its error estimate is within that output's tolerance. The same goes for each label that was given tolerances, by the figures that `report.labeled` returns.
+- **Parts.** Every cell belongs to exactly one part, and a flat part is never sampled. A report lists every part in its place, and marks just the flat ones. A box is flat exactly when a side has no width. Which simplices count as flat is only tested, and so is that a part's samples fall inside it.
+- **Covering.** Once a box has been sampled, whether it's finite or not, its cells cover it with no gap or overlap, and reach nowhere else. That rests on a check, at each cut, that the midpoint is between its ends. A simplex starts as one cell, and a split replaces one cell by two that share a new vertex. That those two fill it is only tested, and so are all cells' volumes.
+- **Guides.** A run only starts if every center is finite, every scale is finite and above 0, and each part that has guides is a box with one for each axis. That guides never change which integral is found is only tested.
+- **Labels.** `refine` fails, and spends none of the budget, if no part has a label that you give it, if a label is given twice, or if one has the wrong number of tolerances or one that's negative or NaN. Which reason it gives is only tested, and so is that `integrate` refuses them too.
+- **Resuming.** A resumed run makes the same splits as an uninterrupted one, but only part of that is proved: `refine` always takes the step that the run's state calls for next, whatever the tolerances or the budget, and makes no split once every tolerance is met. A step that fails part way changes nothing but the count of calls. That no finished step is undone, and that the count of calls doesn't affect a step, are only tested.
+- **Totals.** A part's totals are the exact sums over its own cells. The overall totals count each final cell once, and nothing else. So do those of a label with its own tolerances, for just its own parts' cells, once every part is sampled. Until then, every overall error is infinite. The arithmetic of the overall and label totals is only tested, and so is which parts any other label adds up.
+- **The budget.** However `refine` or `integrate` ends, it hasn't raised the run's count of calls above `max_evaluations`. That rests on a check, at each call, that a cell takes no more samples than were budgeted for it. That every call of `f` is counted is only tested.
+- **Found peaks.** A peak that's been found should be counted in full, but only one step of that is proved: raising a cell's errors, for what was seen nearby, covers every output and changes no value. Whether the right cells' errors are raised, and by enough, is only tested. REVIEWS.md has a very wide box that loses half of a peak.
 
 Proofs that involve `f` are checked for the functions that this package passes, one of which can set any values or fail (proved.stet). If `f` itself integrates, that's a separate run with its own budget. The proofs don't rule out a panic.
 
