@@ -46,3 +46,37 @@ README.md or NOTES.md names each kind. Every run in this table reported success.
 - 4,000 drawn runs in one to four dimensions, mixing boxes, simplices, flat parts, infinite sides, guides, shared and empty labels and up to three outputs. A third had extreme floats. None panicked or passed its budget. Labels added up and met their tolerances, and runs of only boxes were sampled inside them. Resuming after a budget, a looser tolerance or a failed call gave the same cells.
 - 22,000 drawn integrals with known answers: common densities, mixtures, Dirichlet terms, cusps, logarithms, waves, bumps, rings, ridges and triangles far from 0. Apart from shapes that were missed altogether, under 20 successes were outside their tolerance, by at most 3 times.
 - By hand: correlations up to 0.9999, singular ends, tails that are slow, oscillate or cancel, no parts, no outputs, 500 outputs, a box in 18 dimensions and a simplex in 30. The whole default budget took at most 8 s.
+
+## 2027-01-08, a second review, at 4e78dad
+The code hasn't changed since the review above, so its bugs are still open. These are new. Tolerances are relative, and budgets and guides are the default, unless a line says otherwise. φ and Φ are the standard normal density and its distribution function.
+
+### Bugs, worst first
+1. **Equal steps in opposite corners of a box cancel, and the run succeeds even at 1e-12.**
+   - Input: in the unit square, f is 2 where x and y are both above 0.55, 0 where both are below 0.2, and 1 elsewhere.
+   - Right answer: 1 + 0.45² - 0.2² = 1.1625. NOTES.md says "Equal steps don't cancel, so each stair is followed as a lone step would be", and either step alone is right to 1e-12. This isn't a region that no sample falls in, since `f` returned 0 three times and 2 three times.
+   - It gave 1 ± 2.5e-15 after 33 calls, at each tolerance tried from 1e-2 to 1e-12. With drawn corners at 1e-4, 34 of 300 squares and 37 of 300 cubes were off by over ten times the tolerance.
+   - A slanted staircase does it too. One that rises from 0 by 1 at x + y = 0.3, and again at 1.9, has the integral 0.96. It gave 1 ± 2.5e-15.
+   - So does a smooth function. With S(t) = Φ(50t), 1 + S(x - 0.6) · S(y - 0.6) - S(0.25 - x) · S(0.25 - y) has the integral 1.0975. It gave 1.0000003 ± 1.0e-7 at 1e-6.
+2. **A thin, tilted peak is found and then dropped almost whole, and the run succeeds.**
+   - Input: the normal density φ(x) · φ((y - 0.67x) / 0.003) / 0.003, from -8 to 8 on both axes, at an absolute 1e-2. That's a quantity and a precise measurement of it.
+   - Right answer: 1. The first sample is the top of the peak, so rule 7 applies. The owner settled for losing "at worst about a twentieth of the peak" at loose tolerances, and README.md has tilted normals off by at most 5 times the tolerance.
+   - It gave 0.0118 ± 0.0092, after 5,115 calls. Of 100 drawn slopes, 2 did this, and so did 4 of 100 in three dimensions. None did with 0.01 in place of 0.003.
+   - On a floor, it happens at a relative 1e-3. 1 + φ((y - 0.6x) / 0.0003) / 0.0003, from -1 to 1 on both axes, has the integral 6. It gave 4.003 ± 0.004. It's right at 1e-4, or if the ridge isn't tilted.
+3. **Faint divergent tails cancel across a finite axis, and the run succeeds.**
+   - Input: 1 / (1 + y²) + 1e-4 · x / (1 + y), with x from -1 to 1 and y from 0 to ∞, at 1e-6.
+   - Right answer: a failure, since the half with x above 0 is +∞ and the other is -∞. Rule 10 says that a success "never rests on divergent tails canceling". README.md says that at 1e-6 such a tail is noticed down to 1e-8, which is 10,000 times fainter. The run does fail with |x| in place of x, or with the two halves as separate parts.
+   - It gave 3.14159265 ± 1.1e-6, after 429 calls. With 1 / (2 + y)² as the first term, it gave 1 ± 9.6e-13 even at 1e-10. A tail of 5e-4 is noticed.
+
+### Known gaps that could hurt a user, for the owner to decide
+- **A label's tolerance is met by a tail that no sample saw.** In the ticket's case 1, let "tail" end at x = 1e5 and not 12. The run succeeds with "tail" at 0 ± 0, where it's 2.87e-7. Likewise, exp(-x) from 0 to 1e6 gives 0 ± 0.
+- **A region that no sample falls in can be large.** In the unit square, the chance that x and y are both between 0.51 and 0.83 is 0.1024. It gave 0 ± 0 at 1e-6. Of 300 rectangles with drawn sides, 125 came out as 0.
+- **Divergence at finite faces can cancel.** 1 + xy / ((1 - x²)(1 - y²)), from -1 to 1 on both axes, has no integral. It gave 4 ± 3.7e-14 at 1e-6. Rule 10 only speaks of tails, though 1 + x / (1 - x²) does fail on a line.
+- **The default budget doesn't keep memory in bounds when there are many outputs.** A distribution function at 1,000 points, as 1,000 outputs, took 3 GB for 284,580 calls. By README.md's figures, a run like that which never settled would need over 80 GB to reach `out_of_evaluations`.
+
+### What else was tried, with no bug found
+- Rule 12, on 1,500 drawn runs built both here and at a68ffd4, before labels had tolerances. The points called, the cells, the totals and the failures were the same.
+- A separate program that took the package by `stet add`. README.md's three examples ran. Nesting, canceling, resuming a copy of a run and integrating in several tasks all worked, and `stet release` passed.
+- 3,360 drawn integrals of the bench's seven kinds, in boxes of four to ten dimensions and simplices of four and five. Of the 1,606 that finished within a million calls, one was outside its tolerance, by 1%.
+- Some 1,200 set cases: maxima, minima and entropies in up to ten dimensions, divergent corners, funnels, gamma and lognormal densities, offsets up to 1e15, and values from 1e-305 to 1e300. Beyond the gaps that README.md names and the one above, the worst success was off by 1.5 times its tolerance.
+- Staircases such as floor(k(x + y)) and floor(kx) · floor(ky), opposite steps at a simplex's vertices, and opposite kinks at a square's corners.
+- Times: 40,000 labels with tolerances took 3 s, whether given in order, reversed or shuffled. 100,000 flat tetrahedra took under 2 s, or 12 s in the plane z = 1e-300. A drawn simplex in 80 dimensions took 1 s.
