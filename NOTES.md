@@ -1,10 +1,9 @@
 # Notes
 
 ## Open questions about the spec
-- **May a run that's under way take on a new label, or drop one?** The ticket only says that tolerances may be tightened or loosened. A label with tolerances changes the splits from the start, so either would break rule 4. A run's labels are named when it starts, as its outputs are, and every `refine` gives tolerances for just those. To let one go, give it an infinite tolerance.
-- **How dear may it be when many labels have very different tolerances?** By rule 4, a tolerance can't choose a split, so a label that has met its own still gets turns. One tight label among many loose ones can then cost more than the ticket's "a few times". Rule 4 is kept. README.md has the figures.
-
-The owner has settled these six, as they're answered here.
+None is open. The owner has settled these eight, as they're answered here.
+- **May a run that's under way take on a new label, or drop one?** No. A label with tolerances changes the splits from the start, so either would break rule 4. A run's labels are named when it starts, as its outputs are, and every `refine` gives tolerances for just those. To let one go, give it an infinite absolute tolerance. An infinite relative one isn't met by a total of 0.
+- **How dear may it be when many labels have very different tolerances?** By rule 4, a tolerance can't choose a split, so a label or an output that has met its own still gets turns. One tight label among many loose ones can then cost many times the calls of separate runs, and those turns can fail a run whose formula loses its digits near a point. Rule 4 comes first. README.md has the figures, and what a user can do.
 - **What if an infinite box's scales or ends are too extreme for floats?** It's refused as `size_out_of_range`, as a finite box of that size is. That's when the product of its scales and finite widths overflows or is subnormal, or when there aren't some 20,000 scales between its center and the largest float.
 - **How strictly does rule 7 hold at loose tolerances?** At 1e-2 and 1e-3 a few found peaks are still off, at worst by about a twentieth of the peak. README.md has the figures. Warning neighbors sooner should help, but smooth functions would then take over twice the calls.
 - **How flat is flat?** The spec doesn't say. A box is flat when a side has no width. A simplex is flat when its volume can't be told from zero, given that each coordinate may be off by two to four floats. So (0, 0.1), (0.1, 0.2), (0.2, 0.3) is flat, and (0, 0), (1, 0), (0, 1e-200) isn't.

@@ -69,7 +69,9 @@ fn main() {
 
 A label has a tolerance for each output. They apply to the totals over all the parts with that label, as `report.labeled` gives them, and a relative one is relative to the label's own total. A run only succeeds when the overall tolerances and every label's are met. A label whose parts are all flat meets any.
 
-**To resume,** name the labels at the start, with `Integration.with_labels(parts, 1, ["tail"])`, and pass `by_label` to each `refine`. You can tighten or loosen their tolerances from one call to the next, but can't add or drop a label, since it has its share of the splits from the start. If you may want a label later, name it now, and give it `Tolerance { absolute: F64.infinity() }` until then.
+**To resume,** name the labels at the start, with `Integration.with_labels(parts, 1, ["tail"])`, and pass `by_label` to each `refine`. You can tighten or loosen their tolerances from one call to the next, but can't add or drop a label, since it has its share of the splits from the start. If you may want a label later, name it now, and give it `Tolerance { absolute: F64.infinity() }` until then. It has to be `absolute`, since a total of 0 doesn't meet even an infinite relative tolerance.
+
+**Naming a label early costs calls, and can fail the run.** A label gets its turns even when it has met its tolerances, and they go wherever its error is largest. If a formula loses its digits near a point, as (exp(-x) - 1 + x) / x² does near 0, they follow the noise toward that point until `f` gives a value that isn't finite. By then the best answer so far is spoiled too. A second output can do the same, by keeping the run going after the first has met its tolerance. So write the formula to keep its digits, as with 1/2 - x/6 + x²/24 for x below 0.001. Or give that label or output a run of its own, and start a new run if you come to want another label.
 
 **The cost.** Half of the calls go to the overall totals, and half to the labels. bench/labels.stet counts them beside those for integrating the whole and each label separately. The tolerances are relative.
 

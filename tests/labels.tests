@@ -244,3 +244,39 @@ test "a label's tolerance can be tightened, and loosened without a call" {
   expect fine == integrate(bulk_and_tail(), overall, normal, by_label: tight)
   expect run.refine(overall, never_called, 0, [own("tail", [absolute(infinity)])]) == fine
 }
+
+fn noisy_near_zero(x: F64) -> F64 { ((-x).exp() - 1.0 + x) / (x * x) }
+
+fn steady_near_zero(x: F64) -> F64 {
+  if x < 0.001 { 0.5 - x / 6.0 + x * x / 24.0 } else { noisy_near_zero(x) }
+}
+
+// README.md warns of this, and gives these remedies.
+test "a label that was let go fails a formula that loses its digits, but not one that keeps them" {
+  parts = [Part.box("low", [(0.0, 1.0)]), Part.box("high", [(1.0, 1000.0)])]
+  (overall, let_go) = ([relative(1e-8)], [own("low", [absolute(infinity)])])
+  expect integrate(parts, overall, (p, edit out) => {
+    out[0] = noisy_near_zero(p[0])
+  }, by_label: let_go) fails Problem.not_finite(0, "low", _)
+
+  steady = integrate(parts, overall, (p, edit out) => {
+    out[0] = steady_near_zero(p[0])
+  }, by_label: let_go)
+
+  unnamed = integrate(parts, overall, (p, edit out) => { out[0] = noisy_near_zero(p[0]) })
+  expect is_within(steady.totals[0], 6.48597094, 1e-8)
+  expect is_within(unnamed.totals[0], 6.48597094, 1e-8)
+}
+
+test "so does a second output" {
+  (parts, tolerances) = ([Part.box("low", [(0.0, 1.0)])], List.filled(2, relative(1e-6)))
+  expect integrate(parts, tolerances, (p, edit out) => {
+    out.copy_from([noisy_near_zero(p[0]), (50.0 * p[0]).sin()])
+  }) fails Problem.not_finite(0, "low", _)
+
+  steady = integrate(parts, tolerances, (p, edit out) => {
+    out.copy_from([steady_near_zero(p[0]), (50.0 * p[0]).sin()])
+  })
+
+  expect is_within(steady.totals[0], 0.42872016, 1e-6)
+}
