@@ -1,5 +1,5 @@
 // Domains, tolerances and checks that several tests use.
-import cubature { Estimate, LabelTolerances, Part, Shape, Tolerance }
+import cubature { Estimate, Integration, LabelTolerances, Part, Problem, Shape, Tolerance }
 import math { tau }
 
 pub const infinity = F64.infinity()
@@ -28,6 +28,20 @@ pub fn own(take label: Text, take tolerances: List<Tolerance>) -> LabelTolerance
 // Returns whether the true value is within the estimate's error.
 pub fn covers(estimate: Estimate, exact: F64) -> Bool {
   estimate.value.is_near(exact, estimate.error)
+}
+
+// A run goes to 1e-2, is stopped by a budget on its way to a relative tolerance, and then goes on.
+// It has to end with the same cells as the direct one.
+pub fn expect_resumable(part: Part, tolerance: F64, f: fn([F64]) -> F64) {
+  var direct = Integration.new([part], 1)
+  var resumed = copy direct
+  _ = direct.refine([relative(tolerance)], (p, edit out) => { out[0] = f(p) })
+
+  _ = resumed.refine([relative(1e-2)], (p, edit out) => { out[0] = f(p) })
+  expect resumed.refine([relative(tolerance)], (p, edit out) => { out[0] = f(p) }, 2000)
+    fails Problem.out_of_evaluations(2000)
+  _ = resumed.refine([relative(tolerance)], (p, edit out) => { out[0] = f(p) })
+  expect resumed.cells() == direct.cells()
 }
 
 // Returns whether a point is in a shape or on its boundary, give or take a billionth of its size.
