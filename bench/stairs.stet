@@ -1,5 +1,5 @@
 // Counts how often a success gets a staircase of equal steps wrong.
-import cubature { Part, Problem, Tolerance, integrate }
+import cubature { Part, Problem, Report, Tolerance, integrate }
 import random
 
 // A part that runs from 0 to 1 along an axis, and is symmetric about the middle of that run.
@@ -40,6 +40,15 @@ pub data Survey {
   calls: Int = 0,
 }
 
+// Takes in a success, whose tolerance was relative.
+pub fn Survey.count(edit self, report: Report, exact: F64, tolerance: F64) {
+  ratio = (report.totals[0].value / exact - 1.0).abs() / tolerance
+  if ratio > 1.0 { @misses += 1 }
+  if ratio > 10.0 { @far_misses += 1 }
+  @worst = max(@worst, ratio)
+  @calls += report.evaluations
+}
+
 // Integrates floor(kx) for drawn values of k from 2 to 20.
 pub fn survey(ground: Ground, tolerance: F64, trials: Int) -> Survey {
   var rng = random.new(1), found = Survey {}
@@ -53,11 +62,7 @@ pub fn survey(ground: Ground, tolerance: F64, trials: Int) -> Survey {
     }
 
     volume = ground.part().shape.volume() else panic("the part isn't flat")
-    ratio = (report.totals[0].value / volume / stairs.mean() - 1.0).abs() / tolerance
-    if ratio > 1.0 { found.misses += 1 }
-    if ratio > 10.0 { found.far_misses += 1 }
-    found.worst = max(found.worst, ratio)
-    found.calls += report.evaluations
+    found.count(report, volume * stairs.mean(), tolerance)
   }
 
   found

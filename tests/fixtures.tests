@@ -38,8 +38,10 @@ pub fn expect_resumable(part: Part, tolerance: F64, f: fn([F64]) -> F64) {
   _ = direct.refine([relative(tolerance)], (p, edit out) => { out[0] = f(p) })
 
   _ = resumed.refine([relative(1e-2)], (p, edit out) => { out[0] = f(p) })
-  expect resumed.refine([relative(tolerance)], (p, edit out) => { out[0] = f(p) }, 2000)
-    fails Problem.out_of_evaluations(2000)
+  expect resumed.refine([relative(tolerance)], (p, edit out) => {
+    out[0] = f(p)
+  }, 2000) fails Problem.out_of_evaluations(2000)
+
   _ = resumed.refine([relative(tolerance)], (p, edit out) => { out[0] = f(p) })
   expect resumed.cells() == direct.cells()
 }

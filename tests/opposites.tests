@@ -1,6 +1,7 @@
 // A step up in one place doesn't cancel an equal step down in another.
-import cubature { integrate }
-import ./fixtures { relative, unit_box }
+import cubature { Part, integrate }
+import random
+import ./fixtures { absolute, infinity, relative, unit_box, unit_simplex }
 
 fn corners(point: [F64]) -> F64 {
   if point.all(x => x > 0.55) { 2.0 } else if point.all(x => x < 0.2) { 0.0 } else { 1.0 }
@@ -38,4 +39,65 @@ test "smooth steps in opposite corners" {
 
 test "a run that's following opposite corners can be stopped and resumed" {
   fixtures.expect_resumable(unit_box(2), 1e-8, corners)
+}
+
+fn first_samples(part: Part) -> List<List<F64>> {
+  var points = List<List<F64>>()
+  _ = integrate([part], [absolute(infinity)], (point, edit out) => {
+    points.push(copy point)
+    out[0] = 0.0
+  })
+
+  points
+}
+
+// Each pair has an output, which is a cubic but for being 1 higher at one sample and 1 lower at the
+// other. Returns the least of their first errors, as a share of the volume.
+fn least_error(part: Part, pairs: [(List<F64>, List<F64>)]) -> F64 {
+  report = integrate([part], pairs.map(_ => absolute(infinity)), (p, edit out) => {
+    floor = (1.0 + p[0]) * p.sum().powi(2)
+    for at, (up, down) in pairs { out[at] = floor + F64(Int(p == up) - Int(p == down)) }
+  })
+
+  volume = part.shape.volume() else panic("the part isn't flat")
+  (report.totals.map(total => total.error).min() else panic("there's a pair")) / volume
+}
+
+test "whichever two samples see opposite steps, the first error shows it" {
+  set_time_limit(120s)
+  n = each(1..=4)
+  part = each(unit_box(n), unit_simplex(n))
+  samples = first_samples(part)
+  var pairs = List<(List<F64>, List<F64>)>()
+  for at, up in samples {
+    for down in samples[..at] {
+      if up != down { pairs.push((up, down)) }
+    }
+  }
+
+  expect least_error(part, pairs) >= 1e-3
+}
+
+// The signs are those of a product of some of the coordinates, about the center. So half of the
+// corners are raised and half are lowered, and each by as much, but their sizes differ.
+test "a first error covers steps in all of a box's corners, whatever their signs" (seed: u32) {
+  var rng = random.new(seed)
+  n = rng.between(2, 6)
+  signed_axes = rng.between(1, (1 << n) - 1)
+  depths = List.filled_by(2 * n, _ => 0.16 + 0.13 * rng.float())
+  report = integrate([unit_box(n)], [absolute(infinity)], (p, edit out) => {
+    out[0] = 1.0
+    for axis, x in p {
+      sign = if ((signed_axes >> axis) & 1) == 1 { -1.0 } else { 1.0 }
+      out[0] *= F64(Int(x > 1.0 - depths[2 * axis])) + sign * F64(Int(x < depths[2 * axis + 1]))
+    }
+  })
+
+  var exact = 1.0
+  for axis in 0..n {
+    sign = if ((signed_axes >> axis) & 1) == 1 { -1.0 } else { 1.0 }
+    exact *= depths[2 * axis] + sign * depths[2 * axis + 1]
+  }
+
+  expect fixtures.covers(report.totals[0], exact)
 }
