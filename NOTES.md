@@ -18,12 +18,11 @@ None is open. The owner has settled these eight, as they're answered here.
 4. Stopping and resuming, even with a tighter tolerance, makes the same splits as one uninterrupted run.
 5. The totals and error estimates that I get, overall and for each part, are the sums over the final cells.
 6. My function isn't called more often than I allowed, and a value that isn't finite never passes as an answer.
-7. A peak that the run has found in a part isn't partly dropped from a success, for any output.
+7. A step or a peak that the run has found in a part isn't canceled or partly dropped from a success, for any output.
 8. A success never takes a smooth output for a constant just because it's level on a part's mirror planes.
 9. The same input always gives the same answer.
 10. A success never leaves a tail out of both its total and its error, and never rests on divergent tails canceling.
 11. When I'm told that it succeeded, each label that I gave tolerances is within them for every output, by the figures that the report gives for that label.
-12. A run in which no label has tolerances gets exactly the answers and cells that it did before labels could have them, from the same calls.
 
 ## Other rules that a user would notice
 - All parts have the same number of dimensions. A domain with no parts, or only flat ones, integrates to exactly 0.
@@ -51,6 +50,7 @@ None is open. The owner has settled these eight, as they're answered here.
 - Rule 8 doesn't cover a region that no sample falls in, or a hidden term that's faint beside the function's own curve.
 - When a sample off the mirror planes shows something that the others don't, the cell's error is put far above what was seen. So an early error can be much too high.
 - Equal steps don't cancel, so each stair is followed as a lone step would be. For floor(kx) from 0 to 1, with k from 2 to 20, in a box or a segment, at a relative 1e-3 or 1e-6, every run succeeds and at most 2 in 100 are off by over ten times the tolerance.
+- That goes for steps in opposite corners too. In a unit square or cube at a relative 1e-4, every run succeeds and at most 1 in 100 is off by over ten times the tolerance.
 - A step that lies exactly on a cut is cheap. A lone point whose value is out of line looks like a peak, and is followed until its cell is too small to matter.
 - A cell isn't cut once it's only some thousands of floats across, which for a simplex means in any direction. So a singularity can be followed much further at 0 than elsewhere, and a sliver that thin is sampled once and never split.
 - A sample is rounded to floats. In a simplex that's too thin to cut, that can put it just across a slanted face, but never beyond the vertices on any axis.

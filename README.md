@@ -171,7 +171,7 @@ The gap grows with many axes. At any tolerance, each half line at least doubles 
 | `added_label`, `dropped_label` | `refine` was given tolerances for a label that the run wasn't started with, or none for one that it was. |
 
 ## How it works, and how far to trust it
-A box gets Genz and Malik's rules of degrees 7 and 5, and a simplex gets Grundmann and Möller's of degrees 9 and 7. Their disagreement is the error estimate, which extra samples can raise. Some are near the cell's boundary, and some are on slanted lines through its center, since the rules' own samples are symmetric, and can all be on its mirror planes. Equal steps could cancel between symmetric samples too, so a box has an unpaired sample on each axis, and a simplex's rules are also compared on the function's moments. The outputs take turns to have their least certain cell halved, across the axis or edge where they're roughest. A label with its own tolerances gets turns too, in which its outputs choose among its own cells.
+A box gets Genz and Malik's rules of degrees 7 and 5, and a simplex gets Grundmann and Möller's of degrees 9 and 7. Their disagreement is the error estimate, which extra samples can raise. Some are near the cell's boundary, and some are on slanted lines through its center, since the rules' own samples are symmetric, and can all be on its mirror planes. Equal steps could cancel between symmetric samples too, so a box has an unpaired sample on each axis, and the odd parts of the function have to be smooth along its diagonals. A simplex's rules are also compared on the function's moments. The outputs take turns to have their least certain cell halved, across the axis or edge where they're roughest. A label with its own tolerances gets turns too, in which its outputs choose among its own cells.
 
 An infinite side is drawn at a finite width for those rules, with a point d from its center at d / (1 + d / u), where u is about two scales. Its cells are halved as they're drawn, so each cut of a tail is about twice as far out as the last.
 
@@ -222,7 +222,7 @@ If you know roughly where a peak is:
 
 If you don't, tile the domain with parts that are at most 10σ wide. A tighter tolerance helps only a little.
 
-In n dimensions, a box's cell takes over 2^(n+1) samples, and a simplex's about n^4 / 24. A square takes 33, a cube 62, a triangle 47 and a tetrahedron 102. On one core, 162,000 tetrahedra take a second or two, and spending the default budget on a cheap function takes about three. A run keeps every value that `f` gave it, in 8 bytes for each output and about 20 more for each call. For one output, the default budget comes to 200 to 400 MB. Many dimensions take more: 850 MB for a box in 20, and 2.6 GB for a simplex in 80.
+In n dimensions, a box's cell takes about 3 · 2^n samples or more, and a simplex's about n^4 / 24. A square takes 37, a cube 70, a triangle 47 and a tetrahedron 102. On one core, 162,000 tetrahedra take a second or two, and spending the default budget on a cheap function takes about three. A run keeps every value that `f` gave it, in 8 bytes for each output and about 20 more for each call. For one output, the default budget comes to 200 to 400 MB. Many dimensions take more: 850 MB for a box in 20, and 2.6 GB for a simplex in 80.
 
 ## What's proved
 The proofs are about how a run keeps its cells and figures. That an answer is within its error estimate of the true integral is only tested, and so is that sound input is accepted and runs do succeed.
@@ -241,12 +241,12 @@ Proofs that involve `f` are checked for the functions that this package passes, 
 
 ## What's only tested
 - Stopping by a budget, a cancel or a looser tolerance, and then resuming, makes the same splits in the same order as one uninterrupted run. Runs that follow peaks are stopped before and during every split. It holds when labels' tolerances are tightened too, in whatever order they're given.
-- A run in which no label has tolerances gets exactly the answers that it did before labels could have them, from as many calls.
 - In the first eight rows of the table of labels' costs, one label takes at most 2.2 times the calls of separate runs, and more labels at most 4.4 times.
 - A label that's stuck is named with its output, once the other labels and the overall totals have met their tolerances or are stuck too.
 - A success has all of each peak that a sample came near. That's tried on drawn peaks and dips, with several outputs and on polynomial floors, and by surveys of thousands, which allow 2 in 100 to be off by up to ten times the tolerance. The table above has the settings that do worse. A peak gets the same cells whichever part and output it's in, even after thousands of parts, when the others are 0, and when its axes are scaled by powers of two.
 - A smooth output isn't taken for a constant because it's level on a part's mirror planes. That's tried on drawn polynomials, in any output and up to ten dimensions.
 - Equal steps don't cancel, in any output, along any axis and in up to five dimensions. Surveys at 1e-3 and 1e-6 allow 2 in 100 staircases to be off by over ten times the tolerance.
+- Nor do opposite steps that any two of a part's first samples see, in up to four dimensions. Surveys of a box's opposite corners allow 1 in 100 to be off by over ten times the tolerance.
 - In an infinite box, `f` is only called at finite points inside it, with ends, centers and scales from the whole range of floats. Its cells have their real volumes.
 - A tail is in the total or in the error, and one that diverges fails, even if it cancels against another or across an axis, or floats turn it to 0. The limits are above.
 - A rough center and scale are enough. Surveys allow 2 in 100 to be outside the tolerance, even when every density is as narrow and as far off as the first row of the table of guides allows.

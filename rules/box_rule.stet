@@ -7,20 +7,21 @@
 //
 // Those points all come in opposite pairs, so a step down on one side of the center can cancel a
 // step up on the other. Each axis has one probe with no partner, which gives a seventh difference
-// in which they don't.
+// in which they don't. Off the axes, it's parities.stet that keeps them from canceling.
 //
 // In two dimensions or more, each of those points is level with the center on some axis, or as far
 // from it on two, so it's on a mirror plane. The chords aren't.
 import math { pi }
 import ../geometry/shapes { Interval, max_box_dimension }
 import ./chords
+import ./parities
 import ./tally { Tally, Verdict, Weights, probe_margin, probe_weights }
 
 // These are distances from the center, where a face is at 1.
-const inner = F64(9.0 / 70.0).sqrt()
-const outer = F64(9.0 / 10.0).sqrt()
-const corner = F64(9.0 / 19.0).sqrt()
-const probe = 1.0 - 2.0 * probe_margin
+internal const inner = F64(9.0 / 70.0).sqrt()
+internal const outer = F64(9.0 / 10.0).sqrt()
+internal const corner = F64(9.0 / 19.0).sqrt()
+internal const probe = 1.0 - 2.0 * probe_margin
 
 // Of the distances tried, this one best shows the staircases that look symmetric to the pairs.
 const unpaired = 0.27
@@ -53,6 +54,13 @@ const seventh_factor = 16.0
 // by less than this fraction of how far apart it puts the diagonals' fourth differences.
 const odd_share = 0.01
 
+// A smooth function's odd parts are seldom further from their forecasts than this many times its
+// error, times the square of the dimensions. Much more, and steps that nearly cancel get through.
+const most_odd_surprise = 2.5
+
+// This is what the diagonals' middle stops count for in the finer rule, all told.
+const corners_weight = 6859.0 / 19683.0
+
 // Rounding a coordinate moves a cubic's difference by less than this, times its variation.
 const blur_leverage = 32.0
 
@@ -62,17 +70,26 @@ const chord_stops = [-0.907, -0.553, -0.197, 0.347, 0.751, 0.991]
 fn chord_count(n: Size) -> Size { max(n - 1, 0) }
 fn diagonal_count(n: Size) -> Size { (1 << n) / 2 }
 
+// On a line, the diagonal's near stops are the axis's inner points.
+fn samples_per_corner(n: Size) -> Size {
+  if n == 1 { 2 } else { 3 }
+}
+
 // The tally's first n rows are the axes' fourth differences. The faces' surprises and the axes'
 // seventh differences follow, and then the corners' surprise, the chords' differences and the
-// diagonals' fourth differences.
+// diagonals' fourth differences. The parities' rows are last.
 fn face_row(n: Size, axis: Size) -> Size { n + axis }
 fn seventh_row(n: Size, axis: Size) -> Size { 2 * n + axis }
 fn corner_row(n: Size) -> Size { 3 * n }
 fn chord_row(n: Size, chord: Size) -> Size { corner_row(n) + 1 + chord }
 fn diagonal_row(n: Size, diagonal: Size) -> Size { chord_row(n, chord_count(n)) + diagonal }
 
+fn parity_rows(n: Size) -> parities.Rows {
+  parities.Rows { n, first: diagonal_row(n, diagonal_count(n)) }
+}
+
 pub fn point_count(n: Size) -> Int {
-  1 + 7 * n + 2 * n * (n - 1) + (2 << n) + chord_stops.size * chord_count(n)
+  1 + 7 * n + 2 * n * (n - 1) + samples_per_corner(n) * (1 << n) + chord_stops.size * chord_count(n)
 }
 
 pub fn verdict(tally: Tally, sides: [Interval], output: Size) -> Verdict {
@@ -96,7 +113,15 @@ pub fn verdict(tally: Tally, sides: [Interval], output: Size) -> Verdict {
 
   on_chords = tally.largest_difference(output, chord_row(n, 0), chord_row(n, chord_count(n)))
   on_diagonals = tally.spread(output, diagonal_row(n, 0), diagonal_row(n, diagonal_count(n)))
-  chords.revise(verdict, on_chords, rounding + odd_share * on_diagonals)
+  verdict = chords.revise(verdict, on_chords, rounding + odd_share * on_diagonals)
+
+  // Any cut breaks the symmetry, so this blames no axis.
+  odd_surprise = parity_rows(n).surprise(tally, output)
+  if odd_surprise > most_odd_surprise * F64(max(n * n, 4)) * verdict.error + rounding {
+    verdict.error = corners_weight * odd_surprise
+  }
+
+  verdict
 }
 
 // Returns the spacing of floats along a side, as a fraction of its width.
@@ -124,8 +149,7 @@ pub fn apply<E>(sides: [Interval], outputs: Size, f: fn([F64], edit [F64]) fails
   }
 
   var point = sides.map(side => at(side, 0.0))
-  rows = diagonal_row(sides.size, diagonal_count(sides.size))
-  var tally = Tally.new(outputs, rows, point, center, f)
+  var tally = Tally.new(outputs, parity_rows(sides.size).end(), point, center, f)
   sample_axes(edit tally, edit point, sides, f)
   sample_planes(edit tally, edit point, sides, f)
   sample_corners(edit tally, edit point, sides, f)
@@ -160,6 +184,7 @@ fn sample_axes<E>(
   corners = corner_row(sides.size)
   outer_at_corners = (outer_forecast - (n - 1.0) * plane_forecast) / 2.0
 
+  odd = parity_rows(sides.size)
   for axis, side in sides {
     (faces, seventh) = (face_row(sides.size, axis), seventh_row(sides.size, axis))
     for done, sign in [-1.0, 1.0] {
@@ -171,6 +196,8 @@ fn sample_axes<E>(
       tally.add_to_difference(faces, -inner_forecast)
       tally.add_to_difference(corners, -inner_forecast / 2.0)
       tally.add_to_difference(seventh, seventh_shares[3 * done])
+      odd.add_on_axis(edit tally, axis, sign, 0)
+      if sides.size == 1 { odd.add_on_diagonal(edit tally, :near, done) }
 
       point[axis] = at(side, sign * outer)
       tally.sample(point, outer_weights, f)
@@ -178,11 +205,13 @@ fn sample_axes<E>(
       tally.add_to_difference(faces, -outer_forecast)
       tally.add_to_difference(corners, -outer_at_corners)
       tally.add_to_difference(seventh, seventh_shares[3 * done + 1])
+      odd.add_on_axis(edit tally, axis, sign, 1)
 
       point[axis] = at(side, sign * probe)
       tally.sample(point, probe_weights, f)
       tally.add_to_difference(faces, 1.0)
       tally.add_to_difference(seventh, seventh_shares[3 * done + 2])
+      odd.add_on_axis(edit tally, axis, sign, 2)
     }
 
     point[axis] = at(side, unpaired)
@@ -202,17 +231,19 @@ fn sample_planes<E>(
   claim if succeeds { Tally.sample.calls.size == 2 * sides.size * (sides.size - 1) } except [f]
 
   weights = Weights { fine: 200.0 / 19683.0, coarse: 25.0 / 729.0 }
+  odd = parity_rows(sides.size)
   for second in 0..sides.size {
     invariant Tally.sample.calls.size == 2 * second * (second - 1)
 
     for first in 0..second {
       invariant Tally.sample.calls.size == 2 * second * (second - 1) + 4 * first
 
-      for (a, b) in [(-outer, -outer), (-outer, outer), (outer, -outer), (outer, outer)] {
-        point[first] = at(sides[first], a)
-        point[second] = at(sides[second], b)
+      for signs in [(-1.0, -1.0), (-1.0, 1.0), (1.0, -1.0), (1.0, 1.0)] {
+        point[first] = at(sides[first], signs.0 * outer)
+        point[second] = at(sides[second], signs.1 * outer)
         tally.sample(point, weights, f)
         tally.add_to_difference(corner_row(sides.size), -plane_forecast / 4.0)
+        odd.add_on_plane(edit tally, first, second, signs)
       }
 
       point[first] = at(sides[first], 0.0)
@@ -229,23 +260,33 @@ fn sample_corners<E>(
   sides: [Interval],
   f: fn([F64], edit [F64]) fails E,
 ) fails E {
-  claim if succeeds { Tally.sample.calls.size == (2 << sides.size) } except [f]
+  claim if succeeds {
+    Tally.sample.calls.size == samples_per_corner(sides.size) * (1 << sides.size)
+  } except [f]
 
   count = 1 << sides.size
-  weights = Weights { fine: 6859.0 / 19683.0 / F64(count), coarse: 0.0 }
+  weights = Weights { fine: corners_weight / F64(count), coarse: 0.0 }
+  odd = parity_rows(sides.size)
   for signs in 0..count {
-    invariant Tally.sample.calls.size == 2 * signs
+    invariant Tally.sample.calls.size == samples_per_corner(sides.size) * signs
 
     // Opposite corners are on the same diagonal.
     diagonal = diagonal_row(sides.size, min(signs, count - 1 - signs))
     move_toward_corner(edit point, sides, signs, corner)
     tally.sample(point, weights, f)
     tally.add_to_difference(diagonal, -(probe / corner).powi(2))  // This cancels the curvature.
+    odd.add_on_diagonal(edit tally, :middle, signs)
 
     move_toward_corner(edit point, sides, signs, probe)
     tally.sample(point, probe_weights, f)
     tally.add_to_difference(corner_row(sides.size), 1.0 / F64(count))
     tally.add_to_difference(diagonal, 1.0)
+    odd.add_on_diagonal(edit tally, :far, signs)
+    if sides.size == 1 { continue }
+
+    move_toward_corner(edit point, sides, signs, inner)
+    tally.sample(point, probe_weights, f)
+    odd.add_on_diagonal(edit tally, :near, signs)
   }
 }
 

@@ -139,8 +139,11 @@ fn canceled_error(tally: Tally, n: Size, output: Size, seen: F64) -> F64 {
   gap = tally.spread(output, moment_row(n, 0), moment_row(n, n + 1))
   if gap <= most_moment_gap * seen + tally.forecast_rounding(output) { return 0.0 }
 
-  // A polynomial of degree 7 has such a gap too, but its residues are only rounding.
-  if total_residue(tally, n, output) > least_step_residue * gap { moment_factor * gap } else { 0.0 }
+  // A polynomial of degree 7 has such a gap too. Its residues are only rounding, as they are when
+  // the steps miss the lines to the vertices, but it bends those lines by far more than the gap.
+  is_polynomial = total_residue(tally, n, output) <= least_step_residue * gap
+    and tally.largest_difference(output, surprise_row(n, 0), moment_row(n, 0)) > gap
+  if is_polynomial { 0.0 } else { moment_factor * gap }
 }
 
 fn total_residue(tally: Tally, n: Size, output: Size) -> F64 {

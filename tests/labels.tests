@@ -24,17 +24,17 @@ fn plate_tip_and_edge() -> List<Part> {
   ]
 }
 
-test "a run with no tolerance for a label gets exactly what it did before labels could have them" {
+test "a run with no tolerance for a label is pinned, so that a change to it is noticed" {
   report = integrate(bulk_and_tail(), [relative(1e-4)], normal)
-  expect (report.splits, report.evaluations) == (60, 4026)
-  expect report.totals == [Estimate { value: 1.0000003976573277, error: 9.442444465688182e-5 }]
+  expect (report.splits, report.evaluations) == (64, 4810)
+  expect report.totals == [Estimate { value: 1.000000371899576, error: 9.671275238143647e-5 }]
   expect report.labeled("tail")
     == [Estimate { value: 1.1035873020417416e-6, error: 1.6086062938614336e-6 }]
 }
 
-test "so does one whose outputs take turns" {
+test "so is one whose outputs take turns" {
   report = integrate(plate_tip_and_edge(), List.filled(2, relative(1e-11)), decay)
-  expect (report.parts.map(part => part.cell_count), report.evaluations) == ([253, 8, 0], 17370)
+  expect (report.parts.map(part => part.cell_count), report.evaluations) == ([253, 8, 0], 19390)
   expect report.totals == [
     Estimate { value: 0.39957640295385227, error: 1.0303381134661134e-12 },
     Estimate { value: 0.16703228621682925, error: 1.6630171010220263e-12 },

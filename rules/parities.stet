@@ -1,0 +1,145 @@
+// Checks the parts of a function that a box's symmetric sums can't see.
+//
+// Those sums only keep the part that's even about the center on every axis. The rest should add
+// nothing to the integral, but a step up in one corner and a step down in another can look as if
+// they mirrored each other when they don't. So the rest has to be smooth too.
+//
+// It's sorted by the set of axes on which it's odd. Along a diagonal, the part that's odd on k axes
+// is t^k times a polynomial in t^2. That lets each of its samples be forecast from the others, and
+// the forecasts are exact up to degree 5, as the coarser rule is.
+import arrays
+import math
+import ../geometry/shapes { max_box_dimension }
+import ./box_rule { corner, inner, outer, probe }
+import ./tally { Tally }
+
+// A diagonal is sampled on both sides of the center, at the distances `inner`, `corner` and
+// `probe`.
+pub type Stop = near | middle | far
+
+// Some terms of degrees 4 and 5 are 0 at a plane's points, but not on the diagonals. They put those
+// points off their forecast by less than this many times the diagonals' bend, for each other axis.
+const most_plane_bend = 10.0
+
+// A plane's points count for less in the rule than the diagonals' middle stops do.
+const plane_share = 0.2
+
+// These rows of a box's tally start at `first`. Each axis has its slope at the center, and its odd
+// part at the planes' points. Each plane has the part that's odd on both of its axes, and each
+// sample on a diagonal has a row to itself.
+pub data Rows { n: Size, first: Size }
+
+fn Rows.slope(self, axis: Size) -> Size { @first + axis }
+fn Rows.odd(self, axis: Size) -> Size { @slope(@n) + axis }
+fn Rows.twist(self, low: Size, high: Size) -> Size { @odd(@n) + high * (high - 1) / 2 + low }
+fn Rows.ray(self, stop: Stop, signs: Size) -> Size { @twist(0, @n) + (Int(stop) << @n) + signs }
+pub fn Rows.end(self) -> Size { @ray(:far, 1 << @n) }
+
+// How much an axis's inner point, outer point and probe count in its slope.
+const slope_shares: List<F64> =
+  [inner, outer, probe].map(t => share_in_forecast(0, 0.0, t, [inner, outer, probe]) / t / 2.0)
+
+// Takes in the latest sample, which is an axis's inner point, outer point or probe, by its position
+// in that list.
+pub fn Rows.add_on_axis(self, edit tally: Tally, axis: Size, sign: F64, point: Size) {
+  tally.add_to_difference(@slope(axis), sign * slope_shares[point])
+
+  // Every plane has the axis's own odd part, and it's only wanted once.
+  if point == 1 {
+    tally.add_to_difference(@odd(axis), sign * F64(2 - @n) / 2.0)
+  }
+}
+
+// Takes in the latest sample, which is on these sides of the center along two axes.
+pub fn Rows.add_on_plane(self, edit tally: Tally, low: Size, high: Size, signs: (F64, F64)) {
+  tally.add_to_difference(@odd(low), signs.0 / 4.0)
+  tally.add_to_difference(@odd(high), signs.1 / 4.0)
+  tally.add_to_difference(@twist(low, high), signs.0 * signs.1 / 4.0)
+}
+
+// Takes in the latest sample. `signs` has a bit for each axis, which is set for its high end.
+pub fn Rows.add_on_diagonal(self, edit tally: Tally, stop: Stop, signs: Size) {
+  tally.add_to_difference(@ray(stop, signs), 1.0)
+}
+
+// A part's value at each stop, or what each counts for in a forecast.
+type Stops = [F64; 3]
+
+// For a part that's odd on k axes, these forecast its middle stop, the same with one term fewer,
+// and its value at the planes' points. If k is 1, the first also needs the slope at the center.
+type Forecasts { middle: Stops, from_slope: F64, rougher: Stops, plane: Stops }
+
+const forecasts: List<Forecasts> = List.filled_by(max_box_dimension + 1, k => {
+  known: List<F64> = if k == 1 {
+    [0.0, inner, probe]
+  } else if k <= 3 {
+    [inner, probe]
+  } else {
+    [probe]
+  }
+
+  Forecasts {
+    middle: shares(k, corner, known),
+    from_slope: if k == 1 { corner * share_in_forecast(0, corner, 0.0, known) } else { 0.0 },
+    rougher: shares(k, corner, known[1..]),
+    plane: shares(k, outer, [inner, corner, probe]),
+  }
+})
+
+fn shares(k: Int, target: F64, known: [F64]) -> Stops {
+  arrays.map([inner, corner, probe], t => {
+    if known.has(t) { share_in_forecast(k, target, t, known) } else { 0.0 }
+  })
+}
+
+// This is Lagrange's formula, for t^k times a polynomial in t^2.
+fn share_in_forecast(k: Int, target: F64, point: F64, known: [F64]) -> F64 {
+  var share = if k == 0 { 1.0 } else { (target / point).powi(k) }
+  for other in known {
+    if other != point {
+      share *= (target * target - other * other) / (point * point - other * other)
+    }
+  }
+
+  share
+}
+
+// Returns the furthest that any odd part of an output is from its forecast.
+pub fn Rows.surprise(self, tally: Tally, output: Size) -> F64 {
+  parts = @parts(tally, output)
+  var surprise = 0.0, bend = 0.0, on_planes = 0.0
+  for axes in 1..parts.size {
+    (part, set) = (parts[axes], u64(axes))
+    (k, low, high) =
+      (Int(set.count_ones()), Int(set.trailing_zeros()), 63 - Int(set.leading_zeros()))
+    from_slope = forecasts[k].from_slope * tally.difference(output, @slope(low))
+    surprise = max(surprise, (part[1] - math.dot(forecasts[k].middle, part) - from_slope).abs())
+    if k > 2 { continue }
+
+    bend = max(bend, (part[1] - math.dot(forecasts[k].rougher, part)).abs())
+    seen = tally.difference(output, if k == 1 { @odd(low) } else { @twist(low, high) })
+    on_planes = max(on_planes, (seen - math.dot(forecasts[k].plane, part)).abs())
+  }
+
+  max(surprise, plane_share * (on_planes - most_plane_bend * F64(max(@n - 2, 0)) * bend))
+}
+
+// Returns the part for each set of axes, which has a bit for each. This is the Walsh transform.
+fn Rows.parts(self, tally: Tally, output: Size) -> List<Stops> {
+  var parts = List.filled_by(1 << @n, signs => {
+    arrays.map(Stop.all, stop => tally.difference(output, @ray(stop, signs)))
+  })
+
+  for axis in 0..@n {
+    for low in 0..parts.size {
+      if ((low >> axis) & 1) == 1 { continue }
+      high = low + (1 << axis)
+      for stop in 0..3 {
+        (below, above) = (parts[low][stop] / 2.0, parts[high][stop] / 2.0)
+        (parts[low][stop], parts[high][stop]) = (above + below, above - below)
+      }
+    }
+  }
+
+  parts
+}
