@@ -47,3 +47,38 @@ test "a face leads to the same point in another cell, unless it's on the part's 
     }
   }
 }
+
+// The cells close in on the center, so that they're soon a smaller fraction of the part than a
+// float can tell from 0.
+test "a box's face leads to a cell that touches it, however small they are" (seed: u32) {
+  var rng = random.new(seed), history = History.new()
+  var cells: List<Shape> = [:box(List.filled(2, shapes.Interval { low: -1e30, high: 1e30 }))]
+  blank = Record { volume: 0.0, errors: [], values: [] }
+  history.add(blank)
+  for _ in 0..700 {
+    at_center =
+      List.filled_by(cells.size, cell => cell).filter(cell => has(cells[cell], [0.0, 0.0]))
+    cell = rng.choice(at_center) else panic("the cells cover the part")
+    direction = Direction.axis(rng.below(2))
+    (lower, upper) = cuts.halves(cells[cell], direction)
+    history.split(Split { cell, direction }, blank, blank)
+    cells[cell] = lower.shape
+    cells.push(upper.shape)
+  }
+
+  for cell, shape in cells {
+    for center in places.face_centers(shape) {
+      var place = copy center
+      point = point_at(shape, center)
+      if history.cross(cell, edit place) is some(other) {
+        expect other != cell and has(cells[other], point)
+      } else {
+        expect point.any(x => x.abs() == 1e30)
+      }
+    }
+  }
+}
+
+fn has(shape: Shape, point: [F64]) -> Bool {
+  shape is :box(sides) and [0, 1].all(axis => sides[axis].low <= point[axis] <= sides[axis].high)
+}

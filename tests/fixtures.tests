@@ -1,5 +1,5 @@
 // Domains, tolerances and checks that several tests use.
-import cubature { Estimate, Integration, LabelTolerances, Part, Problem, Shape, Tolerance }
+import cubature { Estimate, Integration, LabelTolerances, Part, Problem, Shape, Tolerance, integrate }
 import math { tau }
 
 pub const infinity = F64.infinity()
@@ -28,6 +28,16 @@ pub fn own(take label: Text, take tolerances: List<Tolerance>) -> LabelTolerance
 // Returns whether the true value is within the estimate's error.
 pub fn covers(estimate: Estimate, exact: F64) -> Bool {
   estimate.value.is_near(exact, estimate.error)
+}
+
+pub fn first_samples(part: Part) -> List<List<F64>> {
+  var points = List<List<F64>>()
+  _ = integrate([part], [absolute(infinity)], (point, edit out) => {
+    points.push(copy point)
+    out[0] = 0.0
+  })
+
+  points
 }
 
 // A run goes to 1e-2, is stopped by a budget on its way to a relative tolerance, and then goes on.

@@ -41,16 +41,6 @@ test "a run that's following opposite corners can be stopped and resumed" {
   fixtures.expect_resumable(unit_box(2), 1e-8, corners)
 }
 
-fn first_samples(part: Part) -> List<List<F64>> {
-  var points = List<List<F64>>()
-  _ = integrate([part], [absolute(infinity)], (point, edit out) => {
-    points.push(copy point)
-    out[0] = 0.0
-  })
-
-  points
-}
-
 // Each pair has an output, which is a cubic but for being 1 higher at one sample and 1 lower at the
 // other. Returns the least of their first errors, as a share of the volume.
 fn least_error(part: Part, pairs: [(List<F64>, List<F64>)]) -> F64 {
@@ -67,7 +57,7 @@ test "whichever two samples see opposite steps, the first error shows it" {
   set_time_limit(120s)
   n = each(1..=4)
   part = each(unit_box(n), unit_simplex(n))
-  samples = first_samples(part)
+  samples = fixtures.first_samples(part)
   var pairs = List<(List<F64>, List<F64>)>()
   for at, up in samples {
     for down in samples[..at] {

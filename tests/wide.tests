@@ -1,6 +1,7 @@
 // A peak that's been found is counted whole however wide its part is, or the run fails.
-import cubature { Guide, Part, integrate }
-import ./fixtures { phi, relative, whole_line }
+import cubature { Guide, Interval, Part, Problem, integrate }
+import random { Rng }
+import ./fixtures { absolute, phi, relative, whole_line }
 
 fn normal(point: [F64]) -> F64 {
   var density = 1.0
@@ -29,4 +30,54 @@ test "a normal at the center of a very wide box in three or four dimensions" {
 
 test "a run in a very wide square can be stopped and resumed" {
   fixtures.expect_resumable(cube(2, 1e20), 1e-6, normal)
+}
+
+fn moved(part: Part, by: [F64]) -> Part {
+  Part {
+    ..part,
+    shape: match part.shape {
+      :box(sides) => :box(List.filled_by(sides.size, axis => {
+        Interval { low: sides[axis].low - by[axis], high: sides[axis].high - by[axis] }
+      }))
+      :simplex(vertices) => :simplex(vertices.map(vertex => {
+        List.filled_by(vertex.size, axis => vertex[axis] - by[axis])
+      }))
+    },
+  }
+}
+
+// Returns a part that's about this wide, and one of its first samples. That one is near 0, since
+// anywhere else floats would be too coarse for a peak.
+fn draw_part(width: F64, edit rng: Rng) -> (Part, List<F64>) {
+  n = rng.between(1, 2)
+  part = if rng.chance(0.5) {
+    Part.box("box", List.filled_by(n, _ => (0.0, width * (1.0 + rng.float()))))
+  } else {
+    Part.simplex("simplex", List.filled_by(n + 1, vertex => List.filled_by(n, axis => {
+      width * (F64(Int(axis + 1 == vertex)) + 0.3 * rng.float())
+    })))
+  }
+
+  samples = fixtures.first_samples(part)
+  sample = if rng.chance(0.5) { 0 } else { rng.below(samples.size) }
+  near_zero = moved(part, samples[sample])
+  (near_zero, fixtures.first_samples(near_zero)[sample])
+}
+
+test "a success has all of a peak at any first sample, in a part of any width" (seed: u32) {
+  set_time_limit(120s)
+  var rng = random.new(seed)
+  (part, center) = draw_part(10.0.pow(5.0 + 20.0 * rng.float()), edit rng)
+  tolerance = if rng.chance(0.5) { relative(1e-4) } else { absolute(1e-4) }
+  report = integrate([part], [tolerance], (p, edit out) => {
+    out[0] = 1.0
+    for axis, x in p { out[0] *= phi(x - center[axis]) }
+  }, 100_000) catch Problem(_) {
+    // A box's center is on its cuts, so it can always be followed.
+    expect not (part.shape is :box(_) and center == fixtures.first_samples(part)[0])
+    expect part.shape.widths().any(width => width > 1e10)
+    return
+  }
+
+  expect report.totals[0].value.is_near(1.0, 1e-3)
 }
