@@ -52,6 +52,7 @@ None is open. The owner has settled these eight, as they're answered here.
 - Equal steps don't cancel, so each stair is followed as a lone step would be. For floor(kx) from 0 to 1, with k from 2 to 20, in a box or a segment, at a relative 1e-3 or 1e-6, every run succeeds and at most 2 in 100 are off by over ten times the tolerance.
 - That goes for steps in opposite corners too. In a unit square or cube at a relative 1e-4, every run succeeds and at most 1 in 100 is off by over ten times the tolerance.
 - A step that lies exactly on a cut is cheap. A lone point whose value is out of line looks like a peak, and is followed until its cell is too small to matter.
+- A peak at a box's center is counted whole however wide the box is, if the budget allows. One that any other sample found fails the run if its part is over about 1e14 times as wide, as a peak at a triangle's center does.
 - A cell isn't cut once it's only some thousands of floats across, which for a simplex means in any direction. So a singularity can be followed much further at 0 than elsewhere, and a sliver that thin is sampled once and never split.
 - A sample is rounded to floats. In a simplex that's too thin to cut, that can put it just across a slanted face, but never beyond the vertices on any axis.
 - An output is at its precision limit once at least half of its error is rounding, or is in cells that can't be cut. That goes for a label's outputs too. The run carries on until every other tolerance is met or is at its limit as well, and then fails.

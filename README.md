@@ -218,7 +218,7 @@ In none of those misses had a sample come within 3σ of the center. A relative t
 
 If you know roughly where a peak is:
 - Give it a part of its own that reaches 8σ to 10σ from it on every side, and cover the rest of the domain with other parts. Parts don't share what they see, so don't put a boundary between wide parts through a peak.
-- Or have the peak at the center of a part, which is always sampled.
+- Or have the peak at the center of a part, which is always sampled. A box can then be as wide as you like, and a normal takes about 60,000 calls to 1e-6 in a square with ends of ±1e20. Floats can't follow a peak at any other sample, or at a triangle's center, once its part is over about 1e14 times as wide, and the run fails.
 
 If you don't, tile the domain with parts that are at most 10σ wide. A tighter tolerance helps only a little.
 
@@ -235,7 +235,7 @@ The proofs are about how a run keeps its cells and figures. That an answer is wi
 - **Resuming.** A resumed run makes the same splits as an uninterrupted one, but only part of that is proved: `refine` always takes the step that the run's state calls for next, whatever the tolerances or the budget, and makes no split once every tolerance is met. A step that fails part way changes nothing but the count of calls. That no finished step is undone, and that the count of calls doesn't affect a step, are only tested.
 - **Totals.** A part's totals are the exact sums over its own cells. The overall totals count each final cell once, and nothing else. So do those of a label with its own tolerances, for just its own parts' cells, once every part is sampled. Until then, every overall error is infinite. The arithmetic of the overall and label totals is only tested, and so is which parts any other label adds up.
 - **The budget.** However `refine` or `integrate` ends, it hasn't raised the run's count of calls above `max_evaluations`. That rests on a check, at each call, that a cell takes no more samples than were budgeted for it. That every call of `f` is counted is only tested.
-- **Found peaks.** A peak that's been found should be counted in full, but only one step of that is proved: raising a cell's errors, for what was seen nearby, covers every output and changes no value. Whether the right cells' errors are raised, and by enough, is only tested. REVIEWS.md has a very wide box that loses half of a peak.
+- **Found peaks.** A peak that's been found should be counted in full, but only one step of that is proved: raising a cell's errors, for what was seen nearby, covers every output and changes no value. Whether the right cells' errors are raised, and by enough, is only tested.
 
 Proofs that involve `f` are checked for the functions that this package passes, one of which can set any values or fail (proved.stet). If `f` itself integrates, that's a separate run with its own budget. The proofs don't rule out a panic.
 
@@ -244,6 +244,7 @@ Proofs that involve `f` are checked for the functions that this package passes, 
 - In the first eight rows of the table of labels' costs, one label takes at most 2.2 times the calls of separate runs, and more labels at most 4.4 times.
 - A label that's stuck is named with its output, once the other labels and the overall totals have met their tolerances or are stuck too.
 - A success has all of each peak that a sample came near. That's tried on drawn peaks and dips, with several outputs and on polynomial floors, and by surveys of thousands, which allow 2 in 100 to be off by up to ten times the tolerance. The table above has the settings that do worse. A peak gets the same cells whichever part and output it's in, even after thousands of parts, when the others are 0, and when its axes are scaled by powers of two.
+- A peak at one of a part's first samples is counted whole, or the run fails, however wide the part is. That's tried up to 1e25 times the peak's width, and up to 1e100 at a square's center.
 - A smooth output isn't taken for a constant because it's level on a part's mirror planes. That's tried on drawn polynomials, in any output and up to ten dimensions.
 - Equal steps don't cancel, in any output, along any axis and in up to five dimensions. Surveys at 1e-3 and 1e-6 allow 2 in 100 staircases to be off by over ten times the tolerance.
 - Nor do opposite steps that any two of a part's first samples see, in up to four dimensions. Surveys of a box's opposite corners allow 1 in 100 to be off by over ten times the tolerance.

@@ -6,7 +6,7 @@
 // function's values, so it works on any background.
 import ./geometry/charts { Chart }
 import ./geometry/cuts
-import ./geometry/places
+import ./geometry/marks { Cut }
 import ./histories { History }
 import ./meshes { Cell, Doubt, Split }
 
@@ -14,9 +14,9 @@ import ./meshes { Cell, Doubt, Split }
 // smooth functions cost over twice the calls. Much more, and the neighbor loses the edge of a peak.
 const much_longer = 4.5
 
-// `place` is where the cell that was split touches the one that holds the alarm. The other fields
+// `mark` is where the cell that was split touches the one that holds the alarm. The other fields
 // are that first cell's.
-type Alarm { place: List<F64>, errors: List<F64>, widths: List<F64>, volume: F64 }
+type Alarm { mark: List<F64>, errors: List<F64>, widths: List<F64>, volume: F64 }
 
 pub type Alarms { of_cell: Map<Size, List<Alarm>> }
 
@@ -34,11 +34,11 @@ pub fn Alarms.sound(
   errors = history.record_of(cell).errors
   (widths, volume) = (chart.widths(cells[cell].shape), cells[cell].volume)
 
-  var doubts = List<Doubt>(), faces = places.face_centers(cells[cell].shape)
-  for edit place in faces {
-    neighbor = history.cross(cell, edit place) else continue
+  var doubts = List<Doubt>(), faces = marks.face_centers(cells[cell].shape, chart)
+  for edit mark in faces {
+    neighbor = history.cross(cell, edit mark) else continue
     if is_much_larger(cells[neighbor], chart, widths, volume) {
-      doubts.push(@hold(neighbor, cells, Alarm { place, errors, widths, volume }))
+      doubts.push(@hold(neighbor, cells, Alarm { mark, errors, widths, volume }))
     }
   }
 
@@ -46,11 +46,17 @@ pub fn Alarms.sound(
 }
 
 // Gives the alarms of a cell that was just split to its halves, if they're still too large.
-pub fn Alarms.hand_down(edit self, split: Split, cells: [Cell], chart: Chart) -> List<Doubt> {
+pub fn Alarms.hand_down(
+  edit self,
+  split: Split,
+  cut: Cut,
+  cells: [Cell],
+  chart: Chart,
+) -> List<Doubt> {
   var doubts = List<Doubt>(), held = @of_cell.swap_remove(split.cell) else []
   for edit alarm in held {
-    side = places.side_of(alarm.place, split.direction)
-    places.enter_half(edit alarm.place, split.direction, side)
+    side = marks.side_of(alarm.mark, cut)
+    marks.enter_half(edit alarm.mark, cut, side)
     half = split.half(side, cells)
     if is_much_larger(cells[half], chart, alarm.widths, alarm.volume) {
       doubts.push(@hold(half, cells, alarm))

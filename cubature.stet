@@ -14,6 +14,7 @@ import ./alarms { Alarms }
 import ./domains { Domain, Solid }
 import ./geometry/charts { Chart }
 import ./geometry/cuts
+import ./geometry/marks { Cut }
 import ./geometry/shapes
 import ./histories { History, Record }
 import ./ledgers
@@ -579,11 +580,12 @@ fn Integration.split<E>(edit self, split: Split, f: fn([F64], edit [F64]) fails 
   (lower, lower_record) = @measure(solid, a.shape, a.share * volume, depth, f)
   (upper, upper_record) = @measure(solid, b.shape, b.share * volume, depth, f)
 
+  cut = Cut.new(split.direction, lower.shape)
   @mesh.doubt(@alarms.sound(@history, @mesh.cells, split.cell, chart), chart)
-  @history.split(split, lower_record, upper_record)
+  @history.split(split.cell, cut, lower_record, upper_record)
   @mesh.split(split.cell, lower, upper, split.for_label)
   spec halved = regions_of(@mesh.cells)
-  @mesh.doubt(@alarms.hand_down(split, @mesh.cells, chart), chart)
+  @mesh.doubt(@alarms.hand_down(split, cut, @mesh.cells, chart), chart)
   @mesh.doubt(
     @witnesses.hand_down(@history, split, @mesh.cells, @domain.solids[solid].widths),
     chart,

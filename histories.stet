@@ -2,16 +2,15 @@
 //
 // A `cell` is a position in the mesh, which a split reuses. A `node` is a position here, and stays
 // with what it was measured for.
-import ./geometry/cuts { Direction }
+import ./geometry/marks { Cut }
 import ./geometry/places { Side }
-import ./meshes { Split }
 
 // What was measured in a cell. `errors` has the rules' own estimate for each output, and `values`
 // has a row of outputs for each sample.
 pub data Record { volume: F64, errors: List<F64>, values: List<F64> }
 
 // A node's halves are next to each other, in the order of their sides.
-type Fork { direction: Direction, lower: Size }
+type Fork { cut: Cut, lower: Size }
 type Node { record: Record, cell: Size, parent: Size?, fork: Fork? = none }
 
 pub type History { nodes: List<Node>, node_of_cell: List<Size> }
@@ -25,27 +24,27 @@ pub fn History.add(edit self, take record: Record) {
   @nodes.push(Node { record, cell, parent: none })
 }
 
-pub fn History.split(edit self, split: Split, take lower: Record, take upper: Record) {
-  parent = @node_of_cell[split.cell]
-  @nodes[parent].fork = Fork { direction: split.direction, lower: @nodes.size }
-  @node_of_cell[split.cell] = @nodes.size
-  @nodes.push(Node { record: lower, cell: split.cell, parent })
+pub fn History.split(edit self, cell: Size, cut: Cut, take lower: Record, take upper: Record) {
+  parent = @node_of_cell[cell]
+  @nodes[parent].fork = Fork { cut, lower: @nodes.size }
+  @node_of_cell[cell] = @nodes.size
+  @nodes.push(Node { record: lower, cell, parent })
 
-  cell = @node_of_cell.size
+  added = @node_of_cell.size
   @node_of_cell.push(@nodes.size)
-  @nodes.push(Node { record: upper, cell, parent })
+  @nodes.push(Node { record: upper, cell: added, parent })
 }
 
 pub fn History.record_at(self, node: Size) -> read Record { @nodes[node].record }
 pub fn History.record_of(self, cell: Size) -> read Record { @record_at(@node_of_cell[cell]) }
 
 // One cut on the way down from a part. `node` is what was cut, and `side` is the half to go on in.
-pub data Step { node: Size, direction: Direction, side: Side }
+pub data Step { node: Size, cut: Cut, side: Side }
 
 fn History.step_to(self, node: Size) -> Step? {
   parent = try @nodes[node].parent
   fork = @nodes[parent].fork else panic("a parent was cut")
-  Step { node: parent, direction: fork.direction, side: Side.all[node - fork.lower] }
+  Step { node: parent, cut: fork.cut, side: Side.all[node - fork.lower] }
 }
 
 // Returns the last cuts that made a cell, latest first.
@@ -58,26 +57,24 @@ pub fn History.steps_back(self, cell: Size, count: Size) -> List<Step> {
   })
 }
 
-// Takes a place on one of a cell's faces, and turns it into a place in the cell on the other side,
+// Takes a mark on one of a cell's faces, and turns it into a mark in the cell on the other side,
 // which it returns. Returns none if the face is on the boundary of the part.
-pub fn History.cross(self, cell: Size, edit place: [F64]) -> Size? {
+pub fn History.cross(self, cell: Size, edit mark: [F64]) -> Size? {
   var node = @node_of_cell[cell]
   loop {
     step = try @step_to(node)
-    places.leave_half(edit place, step.direction, step.side)
+    marks.leave_half(edit mark, step.cut, step.side)
     node = step.node
-    if places.past_cut(place, step.direction) == 0.0 {
-      return @descend(node, step.side.other(), edit place)
-    }
+    if marks.past_cut(mark, step.cut) == 0.0 { return @descend(node, step.side.other(), edit mark) }
   }
 }
 
-// Follows a place from one side of a node's cut down to the cell that has it.
-fn History.descend(self, start: Size, first: Side, edit place: [F64]) -> Size {
+// Follows a mark from one side of a node's cut down to the cell that has it.
+fn History.descend(self, start: Size, first: Side, edit mark: [F64]) -> Size {
   var node = start
   while @nodes[node].fork is some(fork) {
-    side = if node == start { first } else { places.side_of(place, fork.direction) }
-    places.enter_half(edit place, fork.direction, side)
+    side = if node == start { first } else { marks.side_of(mark, fork.cut) }
+    marks.enter_half(edit mark, fork.cut, side)
     node = fork.lower + Int(side)
   }
 

@@ -1,4 +1,6 @@
 import random
+import ./geometry/charts
+import ./geometry/cuts { Direction }
 import ./geometry/places { point_at, uneven_box, uneven_triangle }
 import ./geometry/shapes { Shape }
 
@@ -11,7 +13,7 @@ fn cut_up(part: Shape, seed: u32) -> (History, List<Shape>) {
     cell = rng.below(cells.size)
     direction = rng.choice(cuts.directions(part)) else panic("a shape has a direction")
     (lower, upper) = cuts.halves(cells[cell], direction)
-    history.split(Split { cell, direction }, blank, blank)
+    history.split(cell, Cut.new(direction, lower.shape), blank, blank)
     cells[cell] = lower.shape
     cells.push(upper.shape)
   }
@@ -37,13 +39,18 @@ test "a face leads to the same point in another cell, unless it's on the part's 
   part = if is_box { uneven_box } else { uneven_triangle }
   (history, cells) = cut_up(part, seed)
   for cell, shape in cells {
-    for center in places.face_centers(shape) {
-      var place = copy center
-      found = history.cross(cell, edit place)
-      expect (found is none) == is_on_boundary(part, point_at(shape, center))
+    for face, center in marks.face_centers(shape, charts.plain) {
+      point = point_at(shape, places.face_centers(shape)[face])
+      var mark = copy center
+      found = history.cross(cell, edit mark)
+      expect (found is none) == is_on_boundary(part, point)
       other = found else continue
-      expect other != cell and place.all(x => 0.0 <= x <= 1.0)
-      expect point_at(cells[other], place) == point_at(shape, center)
+      expect other != cell
+      if is_box {
+        expect mark == point and has(cells[other], point)
+      } else {
+        expect mark.all(x => 0.0 <= x <= 1.0) and point_at(cells[other], mark) == point
+      }
     }
   }
 }
@@ -61,16 +68,15 @@ test "a box's face leads to a cell that touches it, however small they are" (see
     cell = rng.choice(at_center) else panic("the cells cover the part")
     direction = Direction.axis(rng.below(2))
     (lower, upper) = cuts.halves(cells[cell], direction)
-    history.split(Split { cell, direction }, blank, blank)
+    history.split(cell, Cut.new(direction, lower.shape), blank, blank)
     cells[cell] = lower.shape
     cells.push(upper.shape)
   }
 
   for cell, shape in cells {
-    for center in places.face_centers(shape) {
-      var place = copy center
-      point = point_at(shape, center)
-      if history.cross(cell, edit place) is some(other) {
+    for point in marks.face_centers(shape, charts.plain) {
+      var mark = copy point
+      if history.cross(cell, edit mark) is some(other) {
         expect other != cell and has(cells[other], point)
       } else {
         expect point.any(x => x.abs() == 1e30)

@@ -4,9 +4,10 @@
 // A half is sampled afresh, and can miss a peak that its parent hit. So each witness is handed down
 // to the half that it's in, and if it's far from that half's trend, the half is in doubt. None is
 // ever dropped, since one that's lost in a rough trend can stand out once the cells are smaller.
+import math
 import ./geometry/cuts { Direction }
 import ./geometry/places { Side }
-import ./histories { History, Record }
+import ./histories { History, Record, Step }
 import ./meshes { Cell, Doubt, Split }
 import ./rules/trends { Fitter, Trend }
 
@@ -23,6 +24,9 @@ const most_leverage = 100.0
 
 // A witness this close to a cut is on it, but for rounding.
 const on_the_cut = 1e-12
+
+// Rounding grows with each cut. A witness is adrift once it could be off by this much of its cell.
+const most_drift = 1.0 / 16.0
 
 // This is a sample of the cell that was `age` cuts before the one that holds it.
 type Witness { age: Size, sample: Size }
@@ -59,51 +63,85 @@ pub fn Witnesses.hand_down(
     source = history.record_at(steps[witness.age].node)
     values = source.values.chunk(witness.sample, source.errors.size)
     place.copy_from(fitter.place_of(witness.sample))
-    for step in reverse steps[1..=witness.age] {
-      places.enter_half(edit place, step.direction, step.side)
-    }
+    follow(edit place, steps[1..=witness.age])
 
     side = side_for(place, values, split.direction, halves, fitter)
     places.enter_half(edit place, split.direction, side)
     fitter.expand(place, edit powers)
 
     edit half = halves[Int(side)]
-    half.hear(powers, values, source, fitter.sample_count)
+    for output, value in values {
+      surprise = half.surprise_at(powers, output, value, source, fitter.sample_count)
+      if surprise == 0.0 { continue }
+
+      // Cuts would close in on the wrong spot, so they mustn't settle the doubt.
+      is_lost = is_adrift(fitter.place_of(witness.sample), steps[1..=witness.age])
+      volume = if is_lost { source.volume } else { cells[half.cell].volume }
+      half.errors[output] = max(half.errors[output], doubted_share * surprise * volume)
+    }
+
     @of_cell[half.cell].push(Witness { ..witness, age: witness.age + 1 })
   }
 
-  halves.filter_map(half => half.doubt(cells, units))
+  halves.filter_map(half => half.doubt(units))
 }
 
-// For each output, this has the trend, and the furthest from it of the witnesses that stand out.
-type Half { cell: Size, trends: List<Trend>, surprises: List<F64> }
+// Takes a place down through some cuts, which are listed latest first.
+fn follow(edit place: [F64], steps: [Step]) {
+  for step in reverse steps {
+    places.enter_half(edit place, step.cut.direction(), step.side)
+  }
+}
+
+// Returns whether a sample's place could be far from where it really was, after these cuts. A
+// coordinate of one half is exact, since a cut there is rounded just as the sample was.
+fn is_adrift(sampled: [F64], steps: [Step]) -> Bool {
+  var place = copy sampled, nudged = copy sampled
+  for at, edit x in nudged {
+    if x != 0.5 { x += (-1.0).powi(at) * F64.epsilon() }
+  }
+
+  follow(edit place, steps)
+  follow(edit nudged, steps)
+  not (math.sum_of_pairs(place, nudged, (a, b) => (a - b).abs()) < most_drift)
+}
+
+// For each output, this has the trend, and the error that the witnesses call for.
+type Half { cell: Size, trends: List<Trend>, errors: List<F64> }
 
 fn Half.new(fitter: Fitter, history: History, cell: Size) -> Half {
   record = history.record_of(cell)
   Half {
     cell,
     trends: List.filled_by(record.errors.size, output => fitter.fit(record.values, output)),
-    surprises: List.filled(record.errors.size, 0.0),
+    errors: List.filled(record.errors.size, 0.0),
   }
 }
 
-fn Half.hear(edit self, powers: [F64], values: [F64], source: Record, sample_count: Size) {
-  for output, trend in @trends {
-    surprise = (values[output] - trend.at(powers)).abs()
-    if surprise > standing_out * trend.scatter {
-      // Anything beyond this is the trend's fault. It's nearly blind to some terms that the rules
-      // get exactly, such as x^3 * y - x * y^3 in a box.
-      limit = most_leverage * F64(sample_count) * (source.errors[output] / source.volume)
-      @surprises[output] = max(@surprises[output], min(surprise, limit))
-    }
-  }
+// Returns how far a witness's value is from the trend, or 0 if it doesn't stand out.
+fn Half.surprise_at(
+  self,
+  powers: [F64],
+  output: Size,
+  value: F64,
+  source: Record,
+  sample_count: Size,
+) -> F64 {
+  trend = @trends[output]
+  surprise = (value - trend.at(powers)).abs()
+  if not (surprise > standing_out * trend.scatter) { return 0.0 }
+
+  // Anything beyond this is the trend's fault. It's nearly blind to some terms that the rules get
+  // exactly, such as x^3 * y - x * y^3 in a box.
+  min(surprise, most_leverage * F64(sample_count) * (source.errors[output] / source.volume))
 }
 
-fn Half.doubt(self, cells: [Cell], units: [F64]) -> Doubt? {
-  if @surprises.all(surprise => surprise == 0.0) { return none }
-
-  errors = @surprises.map(surprise => doubted_share * surprise * cells[@cell].volume)
-  Doubt { cell: @cell, errors, units }
+fn Half.doubt(self, units: [F64]) -> Doubt? {
+  if @errors.all(error => error == 0.0) {
+    none
+  } else {
+    Doubt { cell: @cell, errors: @errors, units }
+  }
 }
 
 // A witness on the cut goes to the half that it agrees with more. If there's a step along the cut,

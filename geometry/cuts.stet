@@ -185,7 +185,7 @@ pub spec fn times_in_box(point: [F64], shape: Shape) -> Int {
   )
 }
 
-fn middle_of(side: Interval, stretch: Stretch?) -> F64 {
+internal fn middle_of(side: Interval, stretch: Stretch?) -> F64 {
   if stretch is some(own) { own.at(side, 0.5).x } else { midpoint(side.low, side.high) }
 }
 

@@ -2,7 +2,8 @@
 // axis, and in a simplex, it's a weight for each vertex.
 //
 // A place on a face has a coordinate that's exactly 0 or 1, and keeps it from one cell to another.
-// So whether it's on a cut can be told exactly, which the user's coordinates wouldn't allow.
+// So whether it's on a simplex's cut can be told exactly, which the user's coordinates wouldn't
+// allow.
 import ./cuts { Direction }
 import ./shapes { Interval, Shape }
 

@@ -1,5 +1,7 @@
 // Domains, tolerances and checks that several tests use.
-import cubature { Estimate, Integration, LabelTolerances, Part, Problem, Shape, Tolerance, integrate }
+import cubature {
+  Estimate, Integration, LabelTolerances, Part, Problem, Shape, Tolerance, integrate,
+}
 import math { tau }
 
 pub const infinity = F64.infinity()
