@@ -1,0 +1,48 @@
+// A thin ridge that's been found is followed along its whole length.
+import cubature { Part, integrate }
+import math { pi }
+import ./fixtures { absolute, phi, relative }
+
+fn square(reach: F64) -> Part { Part.box("square", List.filled(2, (-reach, reach))) }
+
+test "a quantity and a precise measurement of it" {
+  set_time_limit(120s)
+  report = integrate([square(8.0)], [absolute(1e-2)], (p, edit out) => {
+    out[0] = phi(p[0]) * phi((p[1] - 0.67 * p[0]) / 0.003) / 0.003
+  })
+
+  expect report.totals[0].value.is_near(1.0, 1e-2)
+}
+
+fn ridge_on_floor(point: [F64]) -> F64 { 1.0 + phi((point[1] - 0.6 * point[0]) / 0.0003) / 0.0003 }
+
+test "a tilted ridge on a floor" {
+  set_time_limit(120s)
+  report =
+    integrate([square(1.0)], [relative(1e-3)], (p, edit out) => { out[0] = ridge_on_floor(p) })
+  expect report.totals[0].value.is_near(6.0, 6e-3)
+}
+
+test "a run that's following a ridge can be stopped and resumed" {
+  set_time_limit(120s)
+  fixtures.expect_resumable(square(1.0), 1e-3, ridge_on_floor)
+}
+
+test "two ridges along the axes of a very wide square" {
+  set_time_limit(120s)
+  report = integrate([square(1e12)], [relative(1e-4)], (p, edit out) => {
+    out[0] = p.sum(x => (-x * x).exp())
+  })
+
+  expect (report.totals[0].value / (4e12 * pi.sqrt())).is_near(1.0, 1e-4)
+}
+
+test "a ridge that's 30 times the tolerance, at several slopes" {
+  set_time_limit(120s)
+  slope = each(-0.81, -0.47, 0.13, 0.29, 0.71)
+  report = integrate([square(1.0)], [relative(1e-2)], (p, edit out) => {
+    out[0] = 1.0 + phi((p[1] - slope * p[0]) / 0.001) / 0.001
+  })
+
+  expect report.totals[0].value.is_near(6.0, 6e-2)
+}
