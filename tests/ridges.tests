@@ -1,6 +1,7 @@
 // A thin ridge that's been found is followed along its whole length.
 import cubature { Part, integrate }
 import math { pi }
+import random
 import ./fixtures { absolute, phi, relative }
 
 fn square(reach: F64) -> Part { Part.box("square", List.filled(2, (-reach, reach))) }
@@ -45,4 +46,20 @@ test "a ridge that's 30 times the tolerance, at several slopes" {
   })
 
   expect report.totals[0].value.is_near(6.0, 6e-2)
+}
+
+// Measured against such a box, even a round peak is a thin ridge along its shorter side.
+test "a peak at a box's center is counted whole in any output, whatever its sides" (seed: u32) {
+  set_time_limit(120s)
+  var rng = random.new(seed)
+  var reaches = [8.0 * 100.0.pow(rng.float()), 8.0 * 1e14.pow(rng.float())]
+  rng.shuffle(edit reaches)
+  part = Part.box("box", reaches.map(reach => (-reach, reach)))
+  output = rng.below(2)
+  report = integrate([part], List.filled(output + 1, absolute(1e-2)), (p, edit out) => {
+    out.fill(0.0)
+    out[output] = phi(p[0]) * phi(p[1])
+  })
+
+  expect report.totals[output].value.is_near(1.0, 0.1)
 }
