@@ -51,7 +51,8 @@ None is open. The owner has settled these eight, as they're answered here.
 - When a sample off the mirror planes shows something that the others don't, the cell's error is put far above what was seen. So an early error can be much too high.
 - Equal steps don't cancel, so each stair is followed as a lone step would be. For floor(kx) from 0 to 1, with k from 2 to 20, in a box or a segment, at a relative 1e-3 or 1e-6, every run succeeds and at most 2 in 100 are off by over ten times the tolerance.
 - That goes for steps in opposite corners too. In a unit square or cube at a relative 1e-4, every run succeeds and at most 1 in 100 is off by over ten times the tolerance.
-- A step that lies exactly on a cut is cheap. A lone point whose value is out of line looks like a peak, and is followed until its cell is too small to matter.
+- A step that lies exactly on a cut is cheap. A lone point whose value is out of line looks like a thin ridge, and is followed until a ridge as thick as its cell wouldn't matter. Away from 0, that can fail a relative tolerance below about 1e-12, as a step can.
+- A thin ridge that's been found is followed along its whole length, even where each piece of it is under the tolerance. One that's too thin for the budget fails the run. Of ridges 0.0003 wide on a floor, at 1e-3 and with drawn slopes, every run succeeds and at most 1 in 100 is off by over ten times the tolerance.
 - A peak at a box's center is counted whole however wide the box is, if the budget allows. One that any other sample found fails the run if its part is over about 1e14 times as wide, as a peak at a triangle's center does.
 - A cell isn't cut once it's only some thousands of floats across, which for a simplex means in any direction. So a singularity can be followed much further at 0 than elsewhere, and a sliver that thin is sampled once and never split.
 - A sample is rounded to floats. In a simplex that's too thin to cut, that can put it just across a slanted face, but never beyond the vertices on any axis.

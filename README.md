@@ -177,6 +177,8 @@ An infinite side is drawn at a finite width for those rules, with a point d from
 
 A cell also answers for what the rest of its part has seen, so that a peak that's been found is counted in full. Its error is raised while an earlier sample inside it is far from what its own samples suggest, or while it's much larger than a neighbor that had to be split. So a split can raise the errors of the cells beside it. That takes up to 5% more calls for the smooth functions in the survey below, and up to 25% more for its kinks and steps. A lone peak in a wide part takes up to about 25% more on average at a tolerance of 1e-3, and 40% at 1e-2, and a rare one takes a little over twice as many.
 
+Something that's still a spike in a cell 16 times smaller than the one that found it may be a thin ridge, which runs on through cells whose samples miss it. So a cell that only glimpses it answers for a ridge of that length, and passes that duty to its neighbors.
+
 **An error is an estimate, and not a bound.** bench/accuracy.stet tries 100 random functions of each of seven kinds, in one to three dimensions, and counts the successes that were really outside their tolerance. In its worst settings, that's 1 in 100 for smooth functions and kinks (by up to 2.5 times), and 5 in 100 for steps (by up to 84 times). A step also takes very many samples, most of all in a simplex, so put a boundary between parts there if you can.
 
 **A step within a thousandth of a cell's width of its boundary can be missed.** The more steps there are, the likelier that is. bench/stairs.stet integrates floor(kx) from 0 to 1, for 1,000 values of k from 2 to 20. Every run succeeded, and this many were outside the tolerance, with those that were off by over ten times in brackets. The worst was off by 1 part in 7,000. Give each stair its own part if you can, which is also far cheaper.
@@ -244,6 +246,7 @@ Proofs that involve `f` are checked for the functions that this package passes, 
 - In the first eight rows of the table of labels' costs, one label takes at most 2.2 times the calls of separate runs, and more labels at most 4.4 times.
 - A label that's stuck is named with its output, once the other labels and the overall totals have met their tolerances or are stuck too.
 - A success has all of each peak that a sample came near. That's tried on drawn peaks and dips, with several outputs and on polynomial floors, and by surveys of thousands, which allow 2 in 100 to be off by up to ten times the tolerance. The table above has the settings that do worse. A peak gets the same cells whichever part and output it's in, even after thousands of parts, when the others are 0, and when its axes are scaled by powers of two.
+- A thin ridge through a part's center is followed along its length. Surveys of drawn slopes allow 1 in 100 to be off by over ten times the tolerance.
 - A peak at one of a part's first samples is counted whole, or the run fails, however wide the part is. That's tried up to 1e25 times the peak's width, and up to 1e100 at a square's center.
 - A smooth output isn't taken for a constant because it's level on a part's mirror planes. That's tried on drawn polynomials, in any output and up to ten dimensions.
 - Equal steps don't cancel, in any output, along any axis and in up to five dimensions. Surveys at 1e-3 and 1e-6 allow 2 in 100 staircases to be off by over ten times the tolerance.

@@ -7,7 +7,9 @@
 import ./geometry/charts { Chart }
 import ./geometry/cuts
 import ./geometry/marks { Cut }
-import ./histories { History }
+import ./geometry/places
+import ./geometry/shapes { Shape }
+import ./histories { Contact, View }
 import ./meshes { Cell, Doubt, Split }
 
 // A neighbor is much larger if it's this many times as long in some direction. Less than this, and
@@ -22,27 +24,46 @@ pub type Alarms { of_cell: Map<Size, List<Alarm>> }
 
 pub fn Alarms.new() -> Alarms { Alarms { of_cell: Map() } }
 
-// Warns the neighbors of a cell that's about to be split.
+// Warns the neighbors of a cell that's about to be split. If it has glimpsed something thin, it
+// warns them of that too, with the errors that its leads call for.
 pub fn Alarms.sound(
   edit self,
-  history: History,
-  cells: [Cell],
   cell: Size,
-  chart: Chart,
+  contacts: [Contact],
+  glimpsed: List<F64>?,
+  view: View,
 ) -> List<Doubt> {
-  // These are the cell's own errors. If a doubt were passed on, it could go round forever.
-  errors = history.record_of(cell).errors
+  (cells, chart, record) = (view.cells, view.solid.chart, view.history.record_of(cell))
   (widths, volume) = (chart.widths(cells[cell].shape), cells[cell].volume)
+  var doubts = List<Doubt>()
+  for contact in contacts {
+    (neighbor, mark) = (contact.neighbor, contact.mark)
 
-  var doubts = List<Doubt>(), faces = marks.face_centers(cells[cell].shape, chart)
-  for edit mark in faces {
-    neighbor = history.cross(cell, edit mark) else continue
+    // These are the cell's own errors. If a doubt were passed on, it could go round forever.
     if is_much_larger(cells[neighbor], chart, widths, volume) {
-      doubts.push(@hold(neighbor, cells, Alarm { mark, errors, widths, volume }))
+      doubts.push(@hold(neighbor, cells, Alarm { mark, errors: record.errors, widths, volume }))
+    }
+
+    errors = glimpsed else continue
+    narrow = narrowed(widths, cells[cell].shape, contact.face)
+    if is_much_larger(cells[neighbor], chart, narrow, volume) {
+      doubts.push(@hold(neighbor, cells, Alarm { mark, errors, widths: narrow, volume }))
     }
   }
 
   doubts
+}
+
+// A ridge can cross a box's face anywhere, so a neighbor has to be finer along that face to see it.
+// It may still be long in the direction that the ridge runs.
+fn narrowed(widths: [F64], shape: Shape, face: Size) -> List<F64> {
+  List.filled_by(widths.size, axis => {
+    if shape is :box(_) and axis != places.axis_of(face) {
+      widths[axis] / 2.0
+    } else {
+      widths[axis]
+    }
+  })
 }
 
 // Gives the alarms of a cell that was just split to its halves, if they're still too large.

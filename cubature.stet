@@ -15,10 +15,12 @@ import ./domains { Domain, Solid }
 import ./geometry/charts { Chart }
 import ./geometry/cuts
 import ./geometry/marks { Cut }
+import ./geometry/places { Side }
 import ./geometry/shapes
-import ./histories { History, Record }
+import ./histories { History, Record, View }
+import ./leads { Leads }
 import ./ledgers
-import ./meshes { Mesh, Split }
+import ./meshes { Doubt, Mesh, Split }
 import ./regions { Region, regions_of }
 import ./reports
 import ./rules/lenses { Lens }
@@ -164,6 +166,7 @@ pub type Integration {
   history: History,
   alarms: Alarms,
   witnesses: Witnesses,
+  leads: Leads,
   pub readonly evaluations: Size,
 }
   claim every cell in @mesh.cells { cell.solid < @domain.solids.size }
@@ -201,6 +204,7 @@ fn Integration.over(take domain: Domain, outputs: Size) -> Integration {
     history: History.new(),
     alarms: Alarms.new(),
     witnesses: Witnesses.new(),
+    leads: Leads.new(),
     evaluations: 0,
   }
 }
@@ -581,17 +585,36 @@ fn Integration.split<E>(edit self, split: Split, f: fn([F64], edit [F64]) fails 
   (upper, upper_record) = @measure(solid, b.shape, b.share * volume, depth, f)
 
   cut = Cut.new(split.direction, lower.shape)
-  @mesh.doubt(@alarms.sound(@history, @mesh.cells, split.cell, chart), chart)
+  before = View { cells: @mesh.cells, history: @history, solid: @domain.solids[solid] }
+  @mesh.doubt(warn(edit @alarms, edit @leads, split.cell, before), chart)
   @history.split(split.cell, cut, lower_record, upper_record)
   @mesh.split(split.cell, lower, upper, split.for_label)
   spec halved = regions_of(@mesh.cells)
   @mesh.doubt(@alarms.hand_down(split, cut, @mesh.cells, chart), chart)
-  @mesh.doubt(
-    @witnesses.hand_down(@history, split, @mesh.cells, @domain.solids[solid].widths),
-    chart,
-  )
+  after = View { cells: @mesh.cells, history: @history, solid: @domain.solids[solid] }
+  @mesh.doubt(hand_down(edit @witnesses, edit @leads, split, after), chart)
   prove identical(regions_of(@mesh.cells), halved)
   proof regions.halving_keeps_cover(regions_of(old @mesh.cells), halved, split.cell, halves)
+}
+
+// Returns the doubts for the neighbors of a cell that's about to be split.
+fn warn(edit alarms: Alarms, edit leads: Leads, cell: Size, view: View) -> List<Doubt> {
+  contacts =
+    view.history.contacts(cell, marks.face_centers(view.cells[cell].shape, view.solid.chart))
+  passed_on = leads.pass_on(cell, contacts, view)
+  passed_on + alarms.sound(cell, contacts, leads.errors_in(cell, view), view)
+}
+
+// Returns the doubts for the halves of a cell that was just split.
+fn hand_down(
+  edit witnesses: Witnesses,
+  edit leads: Leads,
+  split: Split,
+  view: View,
+) -> List<Doubt> {
+  leads.hand_down(split, view)
+  surprises = witnesses.hand_down(split, view, edit leads)
+  surprises + Side.all.filter_map(side => leads.doubt(split.half(side, view.cells), view))
 }
 
 fn Integration.measure<E>(

@@ -2,8 +2,10 @@
 //
 // A `cell` is a position in the mesh, which a split reuses. A `node` is a position here, and stays
 // with what it was measured for.
+import ./domains { Solid }
 import ./geometry/marks { Cut }
 import ./geometry/places { Side }
+import ./meshes { Cell }
 
 // What was measured in a cell. `errors` has the rules' own estimate for each output, and `values`
 // has a row of outputs for each sample.
@@ -14,6 +16,9 @@ type Fork { cut: Cut, lower: Size }
 type Node { record: Record, cell: Size, parent: Size?, fork: Fork? = none }
 
 pub type History { nodes: List<Node>, node_of_cell: List<Size> }
+
+// A run's cells and their history, and the part that a split is in.
+pub data View { cells: [Cell], history: read History, solid: read Solid }
 
 pub fn History.new() -> History { History { nodes: [], node_of_cell: [] } }
 
@@ -57,9 +62,22 @@ pub fn History.steps_back(self, cell: Size, count: Size) -> List<Step> {
   })
 }
 
+// Where the center of one of a cell's faces touches another cell. The mark is in that neighbor.
+pub data Contact { face: Size, neighbor: Size, mark: List<F64> }
+
+pub fn History.contacts(self, cell: Size, take face_centers: List<List<F64>>) -> List<Contact> {
+  var contacts = List<Contact>()
+  for face, edit mark in face_centers {
+    neighbor = @cross(cell, edit mark) else continue
+    contacts.push(Contact { face, neighbor, mark: replace(edit mark, []) })
+  }
+
+  contacts
+}
+
 // Takes a mark on one of a cell's faces, and turns it into a mark in the cell on the other side,
 // which it returns. Returns none if the face is on the boundary of the part.
-pub fn History.cross(self, cell: Size, edit mark: [F64]) -> Size? {
+fn History.cross(self, cell: Size, edit mark: [F64]) -> Size? {
   var node = @node_of_cell[cell]
   loop {
     step = try @step_to(node)

@@ -7,16 +7,14 @@
 import math
 import ./geometry/cuts { Direction }
 import ./geometry/places { Side }
-import ./histories { History, Record, Step }
-import ./meshes { Cell, Doubt, Split }
+import ./histories { History, Record, Step, View }
+import ./leads { Leads }
+import ./meshes { Doubt, Split }
 import ./rules/trends { Fitter, Trend }
 
 // A witness stands out if it's this many times as far from a trend as the cell's own samples are.
 // Between those samples, a smooth function can stray several times as far.
 const standing_out = 8.0
-
-// A witness that stands out is taken to speak for this much of its cell.
-const doubted_share = 0.25
 
 // A sample can be at most about this many times further out of line than its own cell's error would
 // suggest, for each sample that the cell has.
@@ -38,15 +36,16 @@ pub fn Witnesses.new() -> Witnesses {
   Witnesses { of_cell: [], for_boxes: none, for_simplices: none }
 }
 
-// Gives the samples and witnesses of a cell that was just split to its halves. `units` has the
-// length along each axis that counts as 1.
+// Gives the samples and witnesses of a cell that was just split to its halves. A witness that has
+// become a spike starts a lead.
 pub fn Witnesses.hand_down(
   edit self,
-  history: History,
   split: Split,
-  cells: [Cell],
-  units: [F64],
+  view: View,
+  edit all_leads: Leads,
 ) -> List<Doubt> {
+  cells = view.cells
+  history = view.history
   shape = cells[split.cell].shape
   edit slot = if shape is :box(_) { @for_boxes } else { @for_simplices }
   if slot is none { slot = Fitter.new(shape) }
@@ -70,20 +69,27 @@ pub fn Witnesses.hand_down(
     fitter.expand(place, edit powers)
 
     edit half = halves[Int(side)]
+    depth = cells[half.cell].depth - (witness.age + 1)
+    all_leads.hear(values, depth, half.cell, view)
     for output, value in values {
       surprise = half.surprise_at(powers, output, value, source, fitter.sample_count)
       if surprise == 0.0 { continue }
 
       // Cuts would close in on the wrong spot, so they mustn't settle the doubt.
       is_lost = is_adrift(fitter.place_of(witness.sample), steps[1..=witness.age])
-      volume = if is_lost { source.volume } else { cells[half.cell].volume }
-      half.errors[output] = max(half.errors[output], doubted_share * surprise * volume)
+      error = if is_lost {
+        leads.doubted_share * surprise * source.volume
+      } else {
+        leads.error_for(surprise, depth, cells[half.cell])
+      }
+
+      half.errors[output] = max(half.errors[output], error)
     }
 
     @of_cell[half.cell].push(Witness { ..witness, age: witness.age + 1 })
   }
 
-  halves.filter_map(half => half.doubt(units))
+  halves.filter_map(half => half.doubt(view.solid.widths))
 }
 
 // Takes a place down through some cuts, which are listed latest first.

@@ -33,7 +33,8 @@ pub fn face_centers(shape: Shape, chart: Chart) -> List<List<F64>> {
   center = List.filled_by(sides.size, axis => cuts.middle_of(sides[axis], chart.along(axis)))
   List.filled_by(2 * sides.size, face => {
     var mark = copy center
-    mark[face / 2] = if face % 2 == 0 { sides[face / 2].low } else { sides[face / 2].high }
+    axis = places.axis_of(face)
+    mark[axis] = if face % 2 == 0 { sides[axis].low } else { sides[axis].high }
     mark
   })
 }

@@ -26,11 +26,14 @@ pub fn standard(shape: Shape) -> Shape {
   }
 }
 
+// Returns the axis that's across one of a box's faces, in the order of `face_centers`.
+pub fn axis_of(face: Size) -> Size { face / 2 }
+
 pub fn face_centers(shape: Shape) -> List<List<F64>> {
   n = shape.dimension()
   match shape {
     :box(_) => List.filled_by(2 * n, face => {
-      List.filled_by(n, axis => if axis == face / 2 { F64(face % 2) } else { 0.5 })
+      List.filled_by(n, axis => if axis == axis_of(face) { F64(face % 2) } else { 0.5 })
     })
     :simplex(_) => List.filled_by(n + 1, face => {
       List.filled_by(n + 1, vertex => if vertex == face { 0.0 } else { 1.0 / F64(n) })

@@ -49,9 +49,9 @@ test "a ridge that's 30 times the tolerance, at several slopes" {
 }
 
 // Measured against such a box, even a round peak is a thin ridge along its shorter side.
-test "a peak at a box's center is counted whole in any output, whatever its sides" (seed: u32) {
+test "a peak at a box's center is counted whole in any output, whatever its sides" {
   set_time_limit(120s)
-  var rng = random.new(seed)
+  var rng = random.new(each(0..12))
   var reaches = [8.0 * 100.0.pow(rng.float()), 8.0 * 1e14.pow(rng.float())]
   rng.shuffle(edit reaches)
   part = Part.box("box", reaches.map(reach => (-reach, reach)))
