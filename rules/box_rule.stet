@@ -58,6 +58,9 @@ const odd_share = 0.01
 // error, times the square of the dimensions. Much more, and steps that nearly cancel get through.
 const most_odd_surprise = 2.5
 
+// A lone slanted step's odd parts are often that far off, so the square counts as at least this.
+const least_square = 8
+
 // This is what the diagonals' middle stops count for in the finer rule, all told.
 const corners_weight = 6859.0 / 19683.0
 
@@ -117,7 +120,7 @@ pub fn verdict(tally: Tally, sides: [Interval], output: Size) -> Verdict {
 
   // Any cut breaks the symmetry, so this blames no axis.
   odd_surprise = parity_rows(n).surprise(tally, output)
-  if odd_surprise > most_odd_surprise * F64(max(n * n, 4)) * verdict.error + rounding {
+  if odd_surprise > most_odd_surprise * F64(max(n * n, least_square)) * verdict.error + rounding {
     verdict.error = corners_weight * odd_surprise
   }
 

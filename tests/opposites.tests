@@ -91,3 +91,9 @@ test "a first error covers steps in all of a box's corners, whatever their signs
 
   expect fixtures.covers(report.totals[0], exact)
 }
+
+test "a lone step along a square's diagonal isn't taken for two that cancel" {
+  report =
+    integrate([unit_box(2)], [relative(1e-3)], (p, edit out) => { out[0] = F64(Int(p[0] < p[1])) })
+  expect report.totals[0].value.is_near(0.5, 0.5e-3) and report.evaluations <= 100_000
+}
