@@ -146,3 +146,35 @@ test "a tail that underflows by degrees may end very far out" {
 test "the part of a tail that underflows counts as error" {
   expect outcome([(1.0, infinity)], relative(1e-6), p => 1e-308 * p[0].pow(-1.5)) is none
 }
+
+test "a faint divergent tail doesn't cancel across a finite axis" {
+  across = (-1.0, 1.0)
+  expect outcome([across, half_line], relative(1e-6), p => {
+    1.0 / (1.0 + p[1] * p[1]) + 1e-4 * p[0] / (1.0 + p[1])
+  }) is none
+
+  expect outcome([half_line, across], relative(1e-6), p => {
+    1.0 / (1.0 + p[0] * p[0]) + 1e-4 * p[1] / (1.0 + p[0])
+  }) is none
+
+  expect outcome([across, half_line], relative(1e-10), p => {
+    (2.0 + p[1]).powi(-2) + 1e-4 * p[0] / (1.0 + p[1])
+  }) is none
+
+  // Here the tail is lost in the bulk's error, or in the bulk's own samples.
+  expect outcome([across, half_line], relative(1e-3), p => {
+    1.0 / (1.0 + p[1] * p[1]) + 1e-4 * p[0] / (1.0 + p[1])
+  }) is none
+
+  expect outcome([across, half_line], relative(1e-6), p => {
+    phi(p[1]) + 1e-20 * p[0] / (1.0 + p[1])
+  }) is none
+}
+
+test "a tail that has an integral may cancel across a finite axis, beside a bulk" {
+  total = outcome([(-1.0, 1.0), half_line], relative(1e-6), p => {
+    1.0 / (1.0 + p[1] * p[1]) + p[0] / (1.0 + p[1]).powi(2)
+  })
+
+  expect total is some(value) and value.is_near(pi, 1e-6 * pi)
+}
