@@ -1,6 +1,7 @@
 // A tail is in the total or in the error, and one that has no integral is no success.
 import cubature { Guide, Integration, Part, Problem, Tolerance, integrate }
 import math { pi }
+import random
 import ./fixtures { absolute, half_line, infinity, phi, relative, whole_line }
 
 const loose = Tolerance { absolute: 1e-3, relative: 1e-3 }
@@ -177,4 +178,72 @@ test "a tail that has an integral may cancel across a finite axis, beside a bulk
   })
 
   expect total is some(value) and value.is_near(pi, 1e-6 * pi)
+}
+
+// Each of these is a function of the distance along a tail, and of a coordinate across it.
+type Bulk = cauchy | square | fourth | slow | normal | leaning
+
+fn Bulk.at(self, out: F64, across: F64) -> F64 {
+  match self {
+    :cauchy => 1.0 / (1.0 + out * out)
+    :square => (2.0 + out).powi(-2)
+    :fourth => (1.0 + out).powi(-4)
+    :slow => (1.0 + out).pow(-1.5)
+    :normal => phi(out)
+    :leaning => (2.0 + across) / (2.0 + out).powi(2)
+  }
+}
+
+// Each of these changes sign, and is at most 1 in size.
+type Profile = line | cube | wave | offset | saddle
+
+fn Profile.at(self, across: [F64]) -> F64 {
+  match self {
+    :line => across[0]
+    :cube => across[0].powi(3)
+    :wave => (pi * across[0]).sin()
+    :offset => 0.9 * across[0] + 0.02
+    :saddle => across[0] * if across.size > 1 { across[1] } else { across[0].abs() }
+  }
+}
+
+test "a divergent tail that changes sign fails if one a tenth as large, that keeps it, does" (
+  seed: u32,
+) {
+  set_time_limit(120s)
+  var rng = random.new(seed)
+  (bulk, profile) = (Bulk.all[rng.below(Bulk.all.size)], Profile.all[rng.below(Profile.all.size)])
+  n = rng.between(2, 3)
+  axis = rng.below(n)
+  var sides = List.filled(n, (-1.0, 1.0))
+  sides[axis] = if rng.chance(0.5) { half_line } else { (-infinity, 0.0) }
+
+  // Most heights are near where a tail is first noticed.
+  tolerance = 1e-3 * 1e-3.pow(rng.float())
+  height = if rng.chance(0.8) { tolerance * 0.003.pow(rng.float()) } else { 1e-30 }
+
+  // The first is the one that keeps its sign. Its level profile is a fair match unless the other is
+  // 0 at the ends of its axis, as well as at the center.
+  is_level = profile != :wave and rng.chance(0.5)
+  var has_failed = [false, false]
+  for changes_sign in [false, true] {
+    _ = integrate([Part.box("box", sides)], [relative(tolerance)], (p, edit out) => {
+      across = p[..axis] + p[axis + 1..]
+      share = if changes_sign {
+        profile.at(across)
+      } else if is_level {
+        0.1
+      } else {
+        0.1 * profile.at(across).abs()
+      }
+
+      out[0] = bulk.at(p[axis].abs(), across[0]) + height * share / (1.0 + p[axis].abs())
+    }, 100_000) catch Problem(problem) {
+      // This small budget can run out on a kink in the profile's size, which says nothing of a
+      // tail.
+      has_failed[Int(changes_sign)] = changes_sign or problem is :precision_limit(_)
+    }
+  }
+
+  expect has_failed[1] or not has_failed[0]
 }
