@@ -1,7 +1,9 @@
 # Notes
 
 ## Open questions about the spec
-None is open. The owner has settled these eight, as they're answered here.
+- **Which tail is a sign-changing one compared with?** The ticket says "one a tenth as large, that keeps its sign". That's taken to have the same shape, as |x| has for x. A level one is matched too, unless the other is 0 at the middle and the ends of its axis, as sin(πx) is from -1 to 1. A cell's furthest samples are only there, so that tail has to be up to 1,000 times as large as a level one. README.md has the figures.
+
+The owner has settled these eight, as they're answered here.
 - **May a run that's under way take on a new label, or drop one?** No. A label with tolerances changes the splits from the start, so either would break rule 4. A run's labels are named when it starts, as its outputs are, and every `refine` gives tolerances for just those. To let one go, give it an infinite absolute tolerance. An infinite relative one isn't met by a total of 0.
 - **How dear may it be when many labels have very different tolerances?** By rule 4, a tolerance can't choose a split, so a label or an output that has met its own still gets turns. One tight label among many loose ones can then cost many times the calls of separate runs, and those turns can fail a run whose formula loses its digits near a point. Rule 4 comes first. README.md has the figures, and what a user can do.
 - **What if an infinite box's scales or ends are too extreme for floats?** It's refused as `size_out_of_range`, as a finite box of that size is. That's when the product of its scales and finite widths overflows or is subnormal, or when there aren't some 20,000 scales between its center and the largest float.
@@ -35,6 +37,7 @@ None is open. The owner has settled these eight, as they're answered here.
 - A rough guess is enough. For normal densities within 3 scales of the center and 1/4 to 4 scales wide, in up to three dimensions and at 1e-4, every run succeeds and at most 2 in 100 are outside the tolerance.
 - Tails as slow as |x|^-1.5 reach a relative 1e-9. One that falls no faster than 1/|x| fails at 1e-3 or tighter, unless it's too faint to notice.
 - While a cell's furthest samples fall no faster than about 1/|x|, its error is put 1e100 times too high. So even a faint floor out to infinity usually fails.
+- A divergent tail that changes sign across another axis fails wherever one of the same shape and a tenth as large, that keeps its sign, does.
 - In a cell that reaches infinity, whatever cancels between samples counts as error. So a tail whose size has no integral fails, even if it oscillates to a limit, as sin(x)/x does.
 - A value that drops suddenly to 0 more than 2e14 scales out is put down to floats, and what was lost counts as error. So a function that really ends out there needs a larger scale.
 - A box has at most 60 dimensions, since its count of samples has to fit in an Int.

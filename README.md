@@ -136,9 +136,19 @@ Every run succeeded, but for one with means up to 50. A function that's much wid
 **How far out `f` is called.** The first samples go up to 2,200 scales from the center, and a tail is followed further only as its error calls for. For a normal density that's about 20,000 scales, and for |x|^-1.5 to 1e-9 it's 5e24. It's never beyond 5e29 scales toward infinity. For that limit, add to the scale any distance by which the center is outside its side. A scale also counts as at least 5e-12 of the center's size. Every output is asked for at every point, so write formulas that stay finite: exp(x) / (1 + exp(x))² is NaN from 710 on, but is fine with -|x| in place of x. Stet's `sin` is NaN beyond 9e15, and `sin_full_range` isn't.
 
 **Slow and divergent tails.** What lies beyond the last sample counts in the error, and so does whatever cancels in a cell that reaches infinity. If that's too much for the tolerance, the run fails, usually with `precision_limit`. From 1 on, x^-1.4 reaches a relative 1e-9, x^-1.3 reaches 1e-6 and x^-1.2 reaches 1e-3. An integral that only converges by canceling, such as that of sin(x) / x, fails. Where nothing bounds a cell's error yet, `report()` has it about 1e100 times too high. These kinds of divergence can go unnoticed:
-- **A faint tail under another one.** Added to 1 / (1 + x²), c / (1 + x) is noticed down to c = 1e-5 at a tolerance of 1e-3, and 1e-8 at 1e-6. Added to a normal density, it's noticed down to about 1e-105.
+- **A faint tail under another one.** In one dimension, added to 1 / (1 + x²), c / (1 + x) is noticed down to c = 1e-5 at a tolerance of 1e-3, and 1e-8 at 1e-6. Added to a normal density, it's noticed down to about 1e-105. The table below has two dimensions.
 - **One that no sample sees,** since it starts beyond the last, or runs along a narrow ridge between them.
 - **A formula that floats turn to 0 within 2e14 scales,** as they do 1 / ln(1 + exp(x)) at 710. That looks like a function that ends. Further out, a sudden drop to 0 counts as a lost tail, unless it's within a thousandth of a cell's width of a cut.
+
+With x from -1 to 1 and y from 0 to ∞, these are the faintest tails c · g(x) / (1 + y) that bench/reach.stet finds to be noticed. One that's 0 at the middle of x, or at its ends too, is harder to see. Over the whole plane, c / (1 + x² + y²) is noticed beside a normal density down to 1e-8 at a tolerance of 1e-3, and 1e-11 at 1e-6.
+
+| g(x) | Beside 1 / (1 + y²), at 1e-3 | At 1e-6 | Beside a normal in y, at 1e-3 | At 1e-6 |
+|-|-:|-:|-:|-:|
+| 1 | 1e-5 | 1e-8 | 1e-105 | 1e-108 |
+| x | 1e-4 | 1e-7 | 1e-105 | 1e-108 |
+| abs(x) | 1e-4 | 1e-7 | 1e-4 | 1e-8 |
+| sin(πx) | 1e-2 | 1e-5 | 1e-105 | 1e-108 |
+| abs(sin(πx)) | 1e-2 | 1e-6 | 1e-3 | 1e-6 |
 
 **The cost.** bench/reach.stet counts the calls beside those for a well-placed cut, with a relative tolerance.
 
@@ -252,7 +262,7 @@ Proofs that involve `f` are checked for the functions that this package passes, 
 - Equal steps don't cancel, in any output, along any axis and in up to five dimensions. Surveys at 1e-3 and 1e-6 allow 2 in 100 staircases to be off by over ten times the tolerance.
 - Nor do opposite steps that any two of a part's first samples see, in up to four dimensions. Surveys of a box's opposite corners allow 1 in 100 to be off by over ten times the tolerance.
 - In an infinite box, `f` is only called at finite points inside it, with ends, centers and scales from the whole range of floats. Its cells have their real volumes.
-- A tail is in the total or in the error, and one that diverges fails, even if it cancels against another or across an axis, or floats turn it to 0. The limits are above.
+- A tail is in the total or in the error, and one that diverges fails, even if it cancels against another or across an axis, or floats turn it to 0. One that changes sign across another axis fails wherever one of the same shape and a tenth as large, that keeps its sign, does. The limits are above.
 - A rough center and scale are enough. Surveys allow 2 in 100 to be outside the tolerance, even when every density is as narrow and as far off as the first row of the table of guides allows.
 - In a finite part, a polynomial of up to degree 3 needs no split.
 - At least 96 in 100 small kinks near a simplex's vertices are within its first error, in each number of dimensions up to ten.

@@ -1,6 +1,7 @@
 // Measures what an infinite side costs beside a cut made by hand, how far out the function is
 // called, and how faint a divergent tail has to be to go unnoticed.
 import cubature { Integration, Part, Problem, Tolerance }
+import math { pi }
 
 const infinity = F64.infinity()
 const line = (-infinity, infinity)
@@ -42,6 +43,50 @@ fn unnoticed(relative: F64, bulk: fn(F64) -> F64) -> F64 {
   0.0
 }
 
+// Does the same in two dimensions, where the tail has a profile across a side from -1 to 1.
+fn unnoticed_in_strip(relative: F64, bulk: fn(F64) -> F64, profile: fn(F64) -> F64) -> F64 {
+  for digits in 0..300 {
+    c = 10.0.powi(-digits)
+    var run = Integration.new([Part.box("strip", [(-1.0, 1.0), (0.0, infinity)])], 1)
+    _ = run.refine([Tolerance { relative }], (point, edit out) => {
+      out[0] = bulk(point[1]) + c * profile(point[0]) / (1.0 + point[1])
+    }) catch Problem(_) {
+      continue
+    }
+
+    return c
+  }
+
+  0.0
+}
+
+fn compare_profile(name: Str, profile: fn(F64) -> F64) {
+  for relative in [1e-3, 1e-6] {
+    beside_bell = unnoticed_in_strip(relative, bell, profile)
+    beside_cauchy = unnoticed_in_strip(relative, x => 1.0 / (1.0 + x * x), profile)
+    Console.print(
+      "{name} across, at {relative}: {beside_bell} beside a normal, {beside_cauchy} beside Cauchy"
+    )
+  }
+}
+
+// Here the tail is c / (1 + x² + y²), beside a normal over the plane.
+fn unnoticed_in_plane(relative: F64) -> F64 {
+  for digits in 0..300 {
+    c = 10.0.powi(-digits)
+    var run = Integration.new([Part.box("plane", [line, line])], 1)
+    _ = run.refine([Tolerance { relative }], (p, edit out) => {
+      out[0] = bell(p[0]) * bell(p[1]) / (2.0 * pi) + c / (1.0 + p.sum(x => x * x))
+    }) catch Problem(_) {
+      continue
+    }
+
+    return c
+  }
+
+  0.0
+}
+
 fn main() {
   for (n, relative) in [(1, 1e-8), (2, 1e-8), (3, 1e-6), (4, 1e-4)] {
     compare("a normal", [(-infinity, 1.0), (-8.0, 1.0)], n, relative, bell)
@@ -61,5 +106,12 @@ fn main() {
     Console.print(
       "unnoticed at {relative}: {beside_bell} beside a normal, {beside_cauchy} beside Cauchy"
     )
+    Console.print("in the plane: {unnoticed_in_plane(relative)}")
   }
+
+  compare_profile("1", _ => 1.0)
+  compare_profile("x", x => x)
+  compare_profile("|x|", x => x.abs())
+  compare_profile("sin(πx)", x => (pi * x).sin())
+  compare_profile("|sin(πx)|", x => (pi * x).sin().abs())
 }

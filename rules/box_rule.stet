@@ -95,6 +95,11 @@ pub fn point_count(n: Size) -> Int {
   1 + 7 * n + 2 * n * (n - 1) + samples_per_corner(n) * (1 << n) + chord_stops.size * chord_count(n)
 }
 
+// Returns the furthest that any of an output's odd parts is from its forecast.
+pub fn odd_surprise(tally: Tally, n: Size, output: Size) -> F64 {
+  parity_rows(n).surprise(tally, output)
+}
+
 pub fn verdict(tally: Tally, sides: [Interval], output: Size) -> Verdict {
   n = sides.size
   var verdict = Verdict { error: tally.disagreement(output) }, at_faces = 0.0, on_axes = 0.0
@@ -119,9 +124,9 @@ pub fn verdict(tally: Tally, sides: [Interval], output: Size) -> Verdict {
   verdict = chords.revise(verdict, on_chords, rounding + odd_share * on_diagonals)
 
   // Any cut breaks the symmetry, so this blames no axis.
-  odd_surprise = parity_rows(n).surprise(tally, output)
-  if odd_surprise > most_odd_surprise * F64(max(n * n, least_square)) * verdict.error + rounding {
-    verdict.error = corners_weight * odd_surprise
+  odd = odd_surprise(tally, n, output)
+  if odd > most_odd_surprise * F64(max(n * n, least_square)) * verdict.error + rounding {
+    verdict.error = corners_weight * odd
   }
 
   verdict

@@ -22,6 +22,10 @@ const least_distrusted_volume = 1e-50
 // This makes the step where a tail was lost count for about what the tail would have at a probe.
 const lost_factor = 1000.0
 
+// An even tail's probe counts as error at a quarter of its value. An odd tail as high spreads over
+// twice that value.
+const spread_share = 1.0 / 8.0
+
 // The total sizes of an output's positive samples and of its negative ones, as the rules saw them.
 type Balance { positive: F64 = 0.0, negative: F64 = 0.0 }
 
@@ -87,6 +91,7 @@ pub fn Lens.pass(edit self, drawn: [F64], edit out: [F64]) {
     for edit value in out { value = spot.weigh(value) }
   }
 
+  for edit tail in @tails { tail.hear_drawn(drawn, @center, out) }
   for output, edit balance in @balances {
     if out[output] > 0.0 {
       balance.positive += out[output]
@@ -114,7 +119,7 @@ pub fn Lens.has_lost_tail(self, output: Size) -> Bool {
 // `lengths` has the cell's length along each axis, for choosing a cut.
 pub fn Lens.verdict(self, tally: Tally, output: Size, volume: F64, lengths: [F64]) -> Verdict {
   cores = List.filled_by(@sides.size, axis => @chart.core(axis, @sides[axis]))
-  verdict = box_rule.verdict(tally, cores, output)
+  var verdict = box_rule.verdict(tally, cores, output)
   seen = max(verdict.error, tally.rounding(output))
 
   // Along a whole arm, the samples are too far apart for a narrow peak a few scales off center.
@@ -128,7 +133,19 @@ pub fn Lens.verdict(self, tally: Tally, output: Size, volume: F64, lengths: [F64
     return blame(level.axis, distrusted(seen, volume))
   }
 
+  if @tails.filter_map(tail => tail.axis_of_balance(output)).first() is some(axis) {
+    return blame(axis, distrusted(seen, volume))
+  }
+
   if @has_lost_tail(output) { return Verdict { error: lost_factor * seen } }
+
+  // A faint tail that's odd across the cell only shows in its odd parts. They count however smooth
+  // the rest is, but for no more than the far face bears out, which spares a tail that dies away.
+  spread = spread_share * (@tails.map(tail => tail.spread(output)).max() else 0.0)
+  if spread > verdict.error {
+    verdict.error =
+      max(verdict.error, min(spread, box_rule.odd_surprise(tally, @sides.size, output)))
+  }
 
   // The rules are symmetric, so tails of opposite signs could cancel in their error too. Whatever
   // cancels counts as error, and so has to die away as the tails are cut.
