@@ -159,3 +159,23 @@ test "a peak that's been found in a faint label is counted in full" (seed: u32) 
   totals = sums_over_cells(run, parts, "faint")
   expect report.labeled("faint") == totals and totals[0].value.is_near(1.0, 1e-3)
 }
+
+test "a label with no tolerances adds up just its own parts, however far the run has got" (
+  seed: u32,
+) {
+  var rng = random.stream(seed, 1)
+  scene = scene_from(seed, edit rng)
+  var run = Integration.new(scene.parts, scenes.outputs)
+  _ = run.refine(any_tolerances(6, edit rng), fading, rng.below(budget / 4)) catch Problem(_) {}
+
+  report = run.report()
+  for k in 0..=3 {
+    parts = report.parts.filter(part => part.label == "label {k}")
+    sums = List.filled_by(scenes.outputs, output => Estimate {
+      value: math.exact_sum(parts.map(part => part.totals[output].value)),
+      error: math.exact_sum(parts.map(part => part.totals[output].error)),
+    })
+
+    expect report.labeled("label {k}") == if parts.is_empty() { none } else { some(sums) }
+  }
+}
