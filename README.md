@@ -40,7 +40,7 @@ demo/main.stet is a longer example, in three dimensions.
 | `run.report()` | Returns the best answer so far, even after a failure. |
 | `run.cells()` | Lists the cells, each with its part, shape, volume and estimates. |
 | `report.totals`, `report.parts` | Have a `value` and an `error` for each output, overall and for each part. |
-| `report.labeled(label)` | Adds up the parts that share a label. |
+| `report.labeled(label)` | Adds up the parts that share a label, in a time that only depends on how many those are. |
 | `report.flat_labels()` | Lists the parts that have no volume, and so weren't sampled. |
 
 An output meets its tolerance when the error of its overall total is at most `absolute`, or at most `relative` times its size. Give an `absolute` one to an integral that may be 0. Parts that overlap are each counted in full.

@@ -9,13 +9,14 @@ pub data PartReport { label: Text, is_flat: Bool, cell_count: Size, totals: List
 
 // Each list of totals has an estimate for each output. `parts` is in the order that they were
 // given. Once every part has been sampled, `by_label` has the totals of each label that has its own
-// tolerances.
+// tolerances. `parts_of` has the positions of every label's parts.
 pub data Report {
   totals: List<Estimate>,
   parts: List<PartReport>,
   splits: Size,
   evaluations: Size,
   by_label: Map<Text, List<Estimate>> = Map(),
+  parts_of: Map<Text, List<Size>>,
 }
 
 // Returns the totals over all the parts that have a label, or none if no part has it.
@@ -26,9 +27,8 @@ pub fn Report.labeled(self, label: Str) -> List<Estimate>? {
   // their sum could be just outside.
   if @by_label.get(label) is some(totals) { return totals }
 
-  parts = @parts.filter(part => part.label == label)
-  if parts.is_empty() { return none }
-  List.filled_by(@totals.size, output => sum(parts.map(part => part.totals[output])))
+  positions = try @parts_of.get(label)
+  List.filled_by(@totals.size, output => sum(positions.map(at => @parts[at].totals[output])))
 }
 
 // Returns the labels of the parts that have no volume, and so were never sampled.
@@ -124,7 +124,20 @@ pub fn report_of(domain: Domain, mesh: Mesh, evaluations: Size) -> Report {
     for at, scope in mesh.labels { by_label[domain.labels.key_at(at)] = scope.totals() }
   }
 
-  Report { totals, parts, splits: mesh.splits, evaluations, by_label }
+  Report {
+    totals,
+    parts,
+    splits: mesh.splits,
+    evaluations,
+    by_label,
+    parts_of: positions_by_label(domain.parts),
+  }
+}
+
+fn positions_by_label(parts: [Part]) -> Map<Text, List<Size>> {
+  var positions = Map<Text, List<Size>>()
+  for at, part in parts { positions.get_or_insert(part.label, []).push(at) }
+  positions
 }
 
 fn part_report(part: Part, cells: [Size], mesh: Mesh) -> PartReport {
