@@ -46,7 +46,7 @@ demo/main.stet is a longer example, in three dimensions.
 An output meets its tolerance when the error of its overall total is at most `absolute`, or at most `relative` times its size. Give an `absolute` one to an integral that may be 0. Parts that overlap are each counted in full.
 
 ## A tolerance for a label
-The overall tolerances say little about a label whose total is small. Here they'd leave "tail" at 1.4e-6, give or take 7.8e-6. So give it its own, in `by_label`.
+The overall tolerances say little about a label whose total is small. Here they'd leave "tail" at 1.1e-6, give or take 1.6e-6. So give it its own, in `by_label`.
 
 ```stet
 import math { tau }

@@ -95,8 +95,7 @@ pub fn point_count(n: Size) -> Int {
   1 + 7 * n + 2 * n * (n - 1) + samples_per_corner(n) * (1 << n) + chord_stops.size * chord_count(n)
 }
 
-// Returns the furthest that any of an output's odd parts is from its forecast.
-pub fn odd_surprise(tally: Tally, n: Size, output: Size) -> F64 {
+pub fn odd_surprise(tally: Tally, n: Size, output: Size) -> parities.Surprise {
   parity_rows(n).surprise(tally, output)
 }
 
@@ -124,7 +123,7 @@ pub fn verdict(tally: Tally, sides: [Interval], output: Size) -> Verdict {
   verdict = chords.revise(verdict, on_chords, rounding + odd_share * on_diagonals)
 
   // Any cut breaks the symmetry, so this blames no axis.
-  odd = odd_surprise(tally, n, output)
+  odd = odd_surprise(tally, n, output).rough
   if odd > most_odd_surprise * F64(max(n * n, least_square)) * verdict.error + rounding {
     verdict.error = corners_weight * odd
   }

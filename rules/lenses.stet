@@ -144,7 +144,7 @@ pub fn Lens.verdict(self, tally: Tally, output: Size, volume: F64, lengths: [F64
   spread = spread_share * (@tails.map(tail => tail.spread(output)).max() else 0.0)
   if spread > verdict.error {
     verdict.error =
-      max(verdict.error, min(spread, box_rule.odd_surprise(tally, @sides.size, output)))
+      max(verdict.error, min(spread, box_rule.odd_surprise(tally, @sides.size, output).whole))
   }
 
   // The rules are symmetric, so tails of opposite signs could cancel in their error too. Whatever

@@ -17,6 +17,14 @@ import ./tally { Tally }
 // `probe`.
 pub type Stop = near | middle | far
 
+// A part's bend is how far it is from a forecast with one term fewer. A step misses the full
+// forecast by about as much, and a smooth part by less than this fraction of it.
+const smooth_miss = 0.1
+
+// Such a miss counts for only this much, or a moment such as y * f(x) would take several times the
+// calls. A tight tolerance still finds a faint step behind it.
+const smooth_share = 0.003
+
 // Some terms of degrees 4 and 5 are 0 at a plane's points, but not on the diagonals. They put those
 // points off their forecast by less than this many times the diagonals' bend, for each other axis.
 const most_plane_bend = 10.0
@@ -104,24 +112,33 @@ fn share_in_forecast(k: Int, target: F64, point: F64, known: [F64]) -> F64 {
   share
 }
 
-// Returns the furthest that any odd part of an output is from its forecast.
-pub fn Rows.surprise(self, tally: Tally, output: Size) -> F64 {
+// `whole` is the furthest that any odd part of an output is from its forecast. `rough` leaves out
+// most of what the part's own curve would explain.
+pub data Surprise { whole: F64 = 0.0, rough: F64 = 0.0 }
+
+pub fn Rows.surprise(self, tally: Tally, output: Size) -> Surprise {
   parts = @parts(tally, output)
-  var surprise = 0.0, bend = 0.0, on_planes = 0.0
+  var surprise = Surprise {}, most_bend = 0.0, on_planes = 0.0
   for axes in 1..parts.size {
     (part, set) = (parts[axes], u64(axes))
     (k, low, high) =
       (Int(set.count_ones()), Int(set.trailing_zeros()), 63 - Int(set.leading_zeros()))
     from_slope = forecasts[k].from_slope * tally.difference(output, @slope(low))
-    surprise = max(surprise, (part[1] - math.dot(forecasts[k].middle, part) - from_slope).abs())
+    miss = (part[1] - math.dot(forecasts[k].middle, part) - from_slope).abs()
+    bend = (part[1] - math.dot(forecasts[k].rougher, part)).abs()
+    surprise.whole = max(surprise.whole, miss)
+    surprise.rough =
+      max(surprise.rough, if miss > smooth_miss * bend { miss } else { smooth_share * miss })
     if k > 2 { continue }
 
-    bend = max(bend, (part[1] - math.dot(forecasts[k].rougher, part)).abs())
     seen = tally.difference(output, if k == 1 { @odd(low) } else { @twist(low, high) })
     on_planes = max(on_planes, (seen - math.dot(forecasts[k].plane, part)).abs())
+    most_bend = max(most_bend, bend)
   }
 
-  max(surprise, plane_share * (on_planes - most_plane_bend * F64(max(@n - 2, 0)) * bend))
+  expected = max(most_plane_bend * F64(@n - 2), smooth_miss) * most_bend
+  off_planes = plane_share * (on_planes - expected)
+  Surprise { whole: max(surprise.whole, off_planes), rough: max(surprise.rough, off_planes) }
 }
 
 // Returns the part for each set of axes, which has a bit for each. This is the Walsh transform.

@@ -7,8 +7,8 @@ test "a finite box's answer and calls are pinned, so that a change to them is no
   report =
     integrate([unit_box(2)], [relative(1e-10)], (p, edit out) => { out[0] = (p[0] * p[1]).exp() })
 
-  expect report.totals == [Estimate { value: 1.3179021514544398, error: 1.3123800976958088e-10 }]
-  expect (report.splits, report.evaluations) == (98, 7289)
+  expect report.totals == [Estimate { value: 1.3179021514544627, error: 1.3060376970514443e-10 }]
+  expect (report.splits, report.evaluations) == (92, 6845)
 }
 
 fn expect_integral(sides: [(F64, F64)], tolerance: Tolerance, exact: F64, f: fn([F64]) -> F64) {

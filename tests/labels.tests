@@ -27,9 +27,9 @@ fn plate_tip_and_edge() -> List<Part> {
 test "a run with no tolerance for a label is pinned, so that a change to it is noticed" {
   report = integrate(bulk_and_tail(), [relative(1e-4)], normal)
   expect (report.splits, report.evaluations) == (60, 4514)
-  expect report.totals == [Estimate { value: 1.0000006835873891, error: 9.953244272930952e-5 }]
+  expect report.totals == [Estimate { value: 1.0000003976573277, error: 9.442444465688182e-5 }]
   expect report.labeled("tail")
-    == [Estimate { value: 1.3799061754385623e-6, error: 7.76323899154108e-6 }]
+    == [Estimate { value: 1.1035873020417416e-6, error: 1.6086062938614336e-6 }]
 }
 
 test "so is one whose outputs take turns" {

@@ -97,3 +97,22 @@ test "a lone step along a square's diagonal isn't taken for two that cancel" {
     integrate([unit_box(2)], [relative(1e-3)], (p, edit out) => { out[0] = F64(Int(p[0] < p[1])) })
   expect report.totals[0].value.is_near(0.5, 0.5e-3) and report.evaluations <= 100_000
 }
+
+// Its part that's odd in y is smooth, but is far rougher than the rules' error.
+test "a moment takes about the calls that its density does" {
+  calls = [0, 1].map(power => {
+    integrate([unit_box(2)], [relative(1e-10)], (p, edit out) => {
+      out[0] = p[1].powi(power) * (20.0 * p[0]).sin()
+    }).evaluations
+  })
+
+  expect calls[1] <= calls[0] * 5 / 4
+}
+
+test "faint steps in opposite corners are found behind a polynomial that the rules get exactly" {
+  report = integrate([unit_box(2)], [relative(1e-8)], (p, edit out) => {
+    out[0] = p.sum().powi(5) + 1e-3 * corners(p)
+  })
+
+  expect report.totals[0].value.is_near(3.0 + 1.1625e-3, 3e-8)
+}
