@@ -35,7 +35,7 @@ const sliver_share = 0.03
 // What one sample saw is taken to speak for this much of the room that there is for it.
 pub const doubted_share = 0.25
 
-// This stops short of overflowing a total.
+// What may lie outside a cell counts for at most this, which stops short of overflowing a total.
 const most_error = 1e295
 
 // `depth` is that of the cell whose sample found the thing.
@@ -53,7 +53,11 @@ fn Lead.covers(self, other: Lead) -> Bool {
 pub fn error_for(height: F64, depth: Int, cell: Cell) -> F64 {
   n = cell.shape.dimension()
   cuts_since = max(cell.depth - depth - thin_cuts * n, 0)
-  min(doubted_share * height * cell.volume.ldexp(cuts_since - cuts_since / n), most_error)
+  inside = doubted_share * height * cell.volume
+  max(
+    inside,
+    min(doubted_share * height * cell.volume.ldexp(cuts_since - cuts_since / n), most_error),
+  )
 }
 
 // How far a cell's samples of one output are from their mean, on average and at most.

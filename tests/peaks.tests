@@ -144,7 +144,7 @@ test "a peak at the first sample is followed into every cell that meets there" {
 }
 
 test "a peak is followed at any scale of values" {
-  scale = each(1e-280, -1e290)
+  scale = each(1e-280, -1e290, 1e299)
   report = integrate([cube(2, 10_000.0)], [relative(1e-4)], (p, edit out) => {
     out[0] = scale * (1e-8 + normal([0.0, 0.0], p))
   })
