@@ -77,17 +77,17 @@ A label has a tolerance for each output. They apply to the totals over all the p
 
 | Job | Overall | Labels | Together | Separately | Ratio |
 |-|-|-|-:|-:|-:|
-| The example, which takes 4,026 with no label | 1e-4 | 1e-4 | 7,656 | 6,633 | 1.2 |
-| The same | 1e-2 | 1e-10 | 429,066 | 215,721 | 2.0 |
-| The same | 1e-10 | 1e-2 | 741,708 | 379,467 | 2.0 |
-| A normal's tail in all of space, in three dimensions | 1e-3 | 1e-4 | 75,020 | 76,694 | 1.0 |
-| A faint triangle, with two outputs | 1e-3 | 1e-8 | 3,808 | 2,007 | 1.9 |
-| A label with a step, and a smooth one | 0.1 | 0.1 and 1e-10 | 378,642 | 95,304 | 4.0 |
-| A normal in 10 labeled strips | 1e-6 | All 1e-6 | 108,174 | 53,658 | 2.0 |
-| In 100 | 1e-6 | All 1e-6 | 238,920 | 186,450 | 1.3 |
-| In 3 | 1e-2 | 1e-2, and one 1e-8 | 186,615 | 47,586 | 3.9 |
-| In 10 | 1e-2 | 1e-2, and one 1e-8 | 532,422 | 40,590 | 13.1 |
-| In 100 | 1e-2 | 1e-2, and one 1e-8 | 723,096 | 46,200 | 15.7 |
+| The example, which takes 4,514 with no label | 1e-4 | 1e-4 | 8,584 | 7,437 | 1.2 |
+| The same | 1e-2 | 1e-10 | 481,074 | 241,869 | 2.0 |
+| The same | 1e-10 | 1e-2 | 831,612 | 425,463 | 2.0 |
+| A normal's tail in all of space, in three dimensions | 1e-3 | 1e-4 | 84,700 | 86,590 | 1.0 |
+| A faint triangle, with two outputs | 1e-3 | 1e-8 | 3,814 | 2,011 | 1.9 |
+| A label with a step, and a smooth one | 0.1 | 0.1 and 1e-10 | 424,538 | 106,856 | 4.0 |
+| A normal in 10 labeled strips | 1e-6 | All 1e-6 | 121,286 | 60,162 | 2.0 |
+| In 100 | 1e-6 | All 1e-6 | 267,880 | 209,050 | 1.3 |
+| In 3 | 1e-2 | 1e-2, and one 1e-8 | 209,235 | 53,354 | 3.9 |
+| In 10 | 1e-2 | 1e-2, and one 1e-8 | 596,958 | 45,510 | 13.1 |
+| In 100 | 1e-2 | 1e-2, and one 1e-8 | 810,744 | 51,800 | 15.7 |
 
 The last two are dear because a label that has met its tolerances still gets turns, so that resuming makes the same splits. At worst, n labels can take about 4(n - 1) times the calls. So if one of many needs far more digits than the rest, integrate it by itself. Each label also takes about 2.5 KB for each output. With 162,000 labels, 15 million calls take about six seconds and 1.2 GB.
 
@@ -123,15 +123,15 @@ A `BadPart` has the flaw `bad_center` if a center isn't finite, `bad_scale` if a
 | Means, in scales from the center | Deviations, in scales | Relative tolerance | Absolute tolerance |
 |-|-|-:|-:|
 | Up to 3 | 1/4 to 4 | 0, 0, 0 | 0, 0, 0 |
-| Up to 10 | 1 | 0, 0, 0 | 0, 0, 3 |
+| Up to 10 | 1 | 0, 0, 0 | 0, 0, 2 |
 | Up to 20 | 1 | 0, 0, 0 | 4, 7, 17 |
-| Up to 50 | 1 | 0, 0, 1 | 10, 24, 43 |
+| Up to 50 | 1 | 0, 0, 1 | 10, 25, 42 |
 | Up to 200 | 1 | 19, 39, 61 | 35, 60, 79 |
-| Up to 3 | 0.1 | 0, 0, 0 | 0, 1, 14 |
-| Up to 3 | 0.03 | 4, 21, 47 | 13, 45, 67 |
+| Up to 3 | 0.1 | 0, 0, 0 | 0, 1, 8 |
+| Up to 3 | 0.03 | 4, 18, 43 | 13, 43, 67 |
 | Up to 3 | 100 | 0, 0, 0 | 0, 0, 0 |
 
-Every run succeeded, but for one with means up to 50. A function that's much wider than its scale costs calls. A normal that's 1e25 scales wide takes 4,300 in one dimension. In three, 100 scales take about a million, and 1,000 use up the default budget. A finite end that's far from the center is sampled as thinly as a tail is, so give a second peak there a part of its own.
+Every run succeeded, but for one with means up to 50 and one with means up to 200. A function that's much wider than its scale costs calls. A normal that's 1e25 scales wide takes 4,300 in one dimension. In three, 100 scales take about a million, and 1,000 use up the default budget. A finite end that's far from the center is sampled as thinly as a tail is, so give a second peak there a part of its own.
 
 **How far out `f` is called.** The first samples go up to 2,200 scales from the center, and a tail is followed further only as its error calls for. For a normal density that's about 20,000 scales, and for |x|^-1.5 to 1e-9 it's 5e24. It's never beyond 5e29 scales toward infinity. For that limit, add to the scale any distance by which the center is outside its side. A scale also counts as at least 5e-12 of the center's size. Every output is asked for at every point, so write formulas that stay finite: exp(x) / (1 + exp(x))² is NaN from 710 on, but is fine with -|x| in place of x. Stet's `sin` is NaN beyond 9e15, and `sin_full_range` isn't.
 
@@ -155,10 +155,10 @@ With x from -1 to 1 and y from 0 to ∞, these are the faintest tails c · g(x) 
 | Function | Side, and the cut | Dimensions | Tolerance | Infinite | Cut by hand |
 |-|-|-:|-|-:|-:|
 | Normal | -∞ to 1, at -8 | 1 | 1e-8 | 612 | 516 |
-| Normal | -∞ to 1, at -8 | 2 | 1e-8 | 40,029 | 29,139 |
-| Normal | -∞ to 1, at -8 | 3 | 1e-6 | 184,574 | 127,286 |
-| Normal | -∞ to 1, at -8 | 4 | 1e-4 | 185,709 | 102,279 |
-| Normal | The whole line, at ±8 | 3 | 1e-6 | 646,598 | 549,134 |
+| Normal | -∞ to 1, at -8 | 2 | 1e-8 | 44,881 | 32,671 |
+| Normal | -∞ to 1, at -8 | 3 | 1e-6 | 209,090 | 144,690 |
+| Normal | -∞ to 1, at -8 | 4 | 1e-4 | 215,033 | 120,071 |
+| Normal | The whole line, at ±8 | 3 | 1e-6 | 730,030 | 619,990 |
 | x⁴ · exp(-x) | 0 to ∞, at 40 | 1 | 1e-10 | 1,644 | 1,788 |
 | 1 / (1 + x²) | The whole line, at ±1e10 | 1 | 1e-9 | 924 | 6,228 |
 | x^-1.5 | 1 to ∞, at 1e20 | 1 | 1e-9 | 3,852 | 5,724 |
@@ -189,7 +189,7 @@ A cell also answers for what the rest of its part has seen, so that a peak that'
 
 Something that's still a spike in a cell 16 times smaller than the one that found it may be a thin ridge, which runs on through cells whose samples miss it. So a cell that only glimpses it answers for a ridge of that length, and passes that duty to its neighbors.
 
-**An error is an estimate, and not a bound.** bench/accuracy.stet tries 100 random functions of each of seven kinds, in one to three dimensions, and counts the successes that were really outside their tolerance. In its worst settings, that's 1 in 100 for smooth functions and kinks (by up to 2.5 times), and 5 in 100 for steps (by up to 84 times). A step also takes very many samples, most of all in a simplex, so put a boundary between parts there if you can.
+**An error is an estimate, and not a bound.** bench/accuracy.stet tries 100 random functions of each of seven kinds, in one to three dimensions, and counts the successes that were really outside their tolerance. In its worst settings, that's none for smooth functions, 1 in 100 for kinks (by 1.2 times), and 5 in 100 for steps (by up to 84 times). A step also takes very many samples, most of all in a simplex, so put a boundary between parts there if you can.
 
 **A step within a thousandth of a cell's width of its boundary can be missed.** The more steps there are, the likelier that is. bench/stairs.stet integrates floor(kx) from 0 to 1, for 1,000 values of k from 2 to 20. Every run succeeded, and this many were outside the tolerance, with those that were off by over ten times in brackets. The worst was off by 1 part in 7,000. Give each stair its own part if you can, which is also far cheaper.
 
@@ -197,6 +197,8 @@ Something that's still a spike in a cell 16 times smaller than the one that foun
 |-|-:|-:|-:|
 | Interval or cube | 0 | 24 (5) | 45 (34) |
 | Segment | 0 | 8 (1) | 19 (14) |
+
+Equal steps in opposite corners of a box are followed as lone ones are. bench/corners.stet tries 300 pairs in each setting, in two to four dimensions and from 1e-2 to 1e-4. Up to 8 in 100 were outside the tolerance, by at most 7 times.
 
 **Few samples lie between a part's mirror planes, so some things there are missed, and the run still succeeds.** bench/lobes.stet tries 1,000 polynomials that are 0 on those planes, in each setting. On a level floor, the first cell's error covered every one, in boxes of up to nine dimensions and simplices of up to six. These limits remain.
 - **A term that's faint beside the function's own curve.** Beside exp(3x) in a unit square, at a tolerance of 1e-3, a term that was 10% of the integral was never missed, one of 1% was missed 48 times in 100, and one of 0.1% always. At 1e-4 none was. So tighten the tolerance until the part has been split several times, or make the term an output of its own.
@@ -209,13 +211,13 @@ Something that's still a spike in a cell 16 times smaller than the one that foun
 | Width of the part, in σ | 20 | 50 | 100 | 200 | 400 | 1000 |
 |-|-:|-:|-:|-:|-:|-:|
 | Interval, relative tolerance | 0 | 0 | 0 | 0 | 0 | 41 |
-| Square, relative tolerance | 0 | 0 | 0 | 0 | 45 | 91 |
-| Cube, relative tolerance | 0 | 0 | 0 | 32 | 84 | 99 |
+| Square, relative tolerance | 0 | 0 | 0 | 0 | 33 | 89 |
+| Cube, relative tolerance | 0 | 0 | 0 | 19 | 81 | 98 |
 | Triangle, relative tolerance | - | 0 | 0 | 0 | 0 | 69 |
 | Tetrahedron, relative tolerance | - | 0 | 0 | 0 | 4 | 84 |
 | Interval, absolute tolerance | 0 | 0 | 40 | 57 | 74 | 93 |
-| Square, absolute tolerance | 0 | 36 | 80 | 96 | 97 | 100 |
-| Cube, absolute tolerance | 0 | 78 | 97 | 100 | 100 | 100 |
+| Square, absolute tolerance | 0 | 21 | 73 | 93 | 96 | 100 |
+| Cube, absolute tolerance | 0 | 57 | 94 | 100 | 100 | 100 |
 | Triangle, absolute tolerance | - | 0 | 36 | 79 | 94 | 100 |
 | Tetrahedron, absolute tolerance | - | 0 | 43 | 90 | 98 | 100 |
 
@@ -225,8 +227,18 @@ In none of those misses had a sample come within 3σ of the center. A relative t
 
 | Relative tolerance | 1e-2 | 1e-3 | 1e-5 |
 |-|-|-|-|
-| Normal: round, stretched or tilted | 1.6%, by up to 5 times | 0.1%, by up to 2 times | None |
-| A polynomial bump that comes down to 0 | 2.1%, by up to 6 times | 0.7%, by up to 27 times | 0.4%, by up to 2 times |
+| Normal: round, stretched or tilted | 1.0%, by up to 5 times | 0.1%, by up to 2 times | None |
+| A polynomial bump that comes down to 0 | 1.6%, by up to 6 times | 0.6%, by up to 27 times | 0.4%, by up to 2 times |
+
+**A thin ridge takes calls in proportion to its length over its width.** bench/ridges.stet tries 500 tilted ridges through a part's center, in each setting. Every run succeeded, and none was off by over ten times the tolerance. But at a loose one, the run can lose a ridge part way along. A ridge that's too thin for the budget fails, so choose coordinates that straighten it if you can, and give it a part that's about as wide as it is.
+
+| Ridge | Deviation, in widths of the part | Tolerance, as a share of the ridge | Outside it | Most that was lost | Mean calls |
+|-|-:|-:|-:|-:|-:|
+| On a level floor | 1.5e-4 | 0.3% | 0 | | 1,140,000 |
+| On a level floor | 1.5e-4 | 3% | 1 | 29% | 600,000 |
+| On a steep floor | 1.5e-4 | 8% | 9 | 42% | 500,000 |
+| Fading as a normal, in a square | 1.9e-4 | 1% | 1 | 2% | 300,000 |
+| The same in a triangle | 8e-5 | 1% | 1 | 1% | 460,000 |
 
 If you know roughly where a peak is:
 - Give it a part of its own that reaches 8σ to 10σ from it on every side, and cover the rest of the domain with other parts. Parts don't share what they see, so don't put a boundary between wide parts through a peak.
@@ -234,7 +246,7 @@ If you know roughly where a peak is:
 
 If you don't, tile the domain with parts that are at most 10σ wide. A tighter tolerance helps only a little.
 
-In n dimensions, a box's cell takes about 3 · 2^n samples or more, and a simplex's about n^4 / 24. A square takes 37, a cube 70, a triangle 47 and a tetrahedron 102. On one core, 162,000 tetrahedra take a second or two, and spending the default budget on a cheap function takes about three. A run keeps every value that `f` gave it, in 8 bytes for each output and about 20 more for each call. For one output, the default budget comes to 200 to 400 MB. Many dimensions take more: 850 MB for a box in 20, and 2.6 GB for a simplex in 80.
+In n dimensions, a box's cell takes about 3 · 2^n samples or more, and a simplex's about n^4 / 24. A square takes 37, a cube 70, a triangle 47 and a tetrahedron 102. On one core, 162,000 tetrahedra take a second or two, and spending the default budget on a cheap function takes about three. A run keeps every value that `f` gave it, in 8 bytes for each output and about 20 more for each call. For one output, the default budget comes to 200 to 400 MB. Many dimensions take more: 1.2 GB for a box in 20, and 2.6 GB for a simplex in 80.
 
 ## What's proved
 The proofs are about how a run keeps its cells and figures. That an answer is within its error estimate of the true integral is only tested, and so is that sound input is accepted and runs do succeed.
