@@ -7,7 +7,6 @@
 // It's sorted by the set of axes on which it's odd. Along a diagonal, the part that's odd on k axes
 // is t^k times a polynomial in t^2. That lets each of its samples be forecast from the others, and
 // the forecasts are exact up to degree 5, as the coarser rule is.
-import arrays
 import math
 import ../geometry/shapes { max_box_dimension }
 import ./box_rule { corner, inner, outer, probe }
@@ -95,9 +94,12 @@ const forecasts: List<Forecasts> = List.filled_by(max_box_dimension + 1, k => {
 })
 
 fn shares(k: Int, target: F64, known: [F64]) -> Stops {
-  arrays.map([inner, corner, probe], t => {
-    if known.has(t) { share_in_forecast(k, target, t, known) } else { 0.0 }
-  })
+  var all = [0.0; 3]
+  for stop, t in [inner, corner, probe] {
+    if known.has(t) { all[stop] = share_in_forecast(k, target, t, known) }
+  }
+
+  all
 }
 
 // This is Lagrange's formula, for t^k times a polynomial in t^2.
@@ -143,9 +145,12 @@ pub fn Rows.surprise(self, tally: Tally, output: Size) -> Surprise {
 
 // Returns the part for each set of axes, which has a bit for each. This is the Walsh transform.
 fn Rows.parts(self, tally: Tally, output: Size) -> List<Stops> {
-  var parts = List.filled_by(1 << @n, signs => {
-    arrays.map(Stop.all, stop => tally.difference(output, @ray(stop, signs)))
-  })
+  var parts = List.filled(1 << @n, [0.0; 3])
+  for signs, edit part in parts {
+    for stop in Stop.all {
+      part[Int(stop)] = tally.difference(output, @ray(stop, signs))
+    }
+  }
 
   for axis in 0..@n {
     for low in 0..parts.size {
