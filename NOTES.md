@@ -2,7 +2,7 @@
 
 ## Open questions about the spec
 - **Which tail is a sign-changing one compared with?** The ticket says "one a tenth as large, that keeps its sign". That's taken to have the same shape, as |x| has for x. A level one is matched too, unless the other is 0 at the middle and the ends of its axis, as sin(πx) is from -1 to 1. A cell's furthest samples are only there, so that tail has to be up to 1,000 times as large as a level one. README.md has the figures.
-- **May a thin ridge still be partly lost at a loose tolerance?** The ticket allows 1 run in 100 to be off by over ten times the tolerance, and none of 2,500 was. But with a tolerance of 3% to 8% of the ridge, up to 2 in 100 lose some of it, at worst two fifths. That's more than the twentieth that was accepted for peaks. Following fainter glimpses would help, but a thin peak in three dimensions could then use up the default budget.
+- **May a thin ridge still be partly lost at a loose tolerance?** The ticket allows 1 run in 100 to be off by over ten times the tolerance, and none of 2,500 was. But with a tolerance of 8% of the ridge, about 1 in 100 loses some of it, at worst two fifths. That's more than the twentieth that was accepted for peaks. Following ridges more closely takes more calls, and a thin peak in three dimensions already takes twice what it did.
 
 The owner has settled these eight, as they're answered here.
 - **May a run that's under way take on a new label, or drop one?** No. A label with tolerances changes the splits from the start, so either would break rule 4. A run's labels are named when it starts, as its outputs are, and every `refine` gives tolerances for just those. To let one go, give it an infinite absolute tolerance. An infinite relative one isn't met by a total of 0.

@@ -234,11 +234,11 @@ In none of those misses had a sample come within 3σ of the center. A relative t
 
 | Ridge | Deviation, in widths of the part | Tolerance, as a share of the ridge | Outside it | Most that was lost | Mean calls |
 |-|-:|-:|-:|-:|-:|
-| On a level floor | 1.5e-4 | 0.3% | 0 | | 1,140,000 |
-| On a level floor | 1.5e-4 | 3% | 1 | 29% | 600,000 |
-| On a steep floor | 1.5e-4 | 8% | 9 | 42% | 500,000 |
-| Fading as a normal, in a square | 1.9e-4 | 1% | 1 | 2% | 300,000 |
-| The same in a triangle | 8e-5 | 1% | 1 | 1% | 460,000 |
+| On a level floor | 1.5e-4 | 0.3% | 0 | | 1,200,000 |
+| On a level floor | 1.5e-4 | 3% | 0 | | 680,000 |
+| On a steep floor | 1.5e-4 | 8% | 4 | 42% | 570,000 |
+| Fading as a normal, in a square | 1.9e-4 | 1% | 1 | 2% | 350,000 |
+| The same in a triangle | 8e-5 | 1% | 1 | 1% | 490,000 |
 
 If you know roughly where a peak is:
 - Give it a part of its own that reaches 8σ to 10σ from it on every side, and cover the rest of the domain with other parts. Parts don't share what they see, so don't put a boundary between wide parts through a peak.

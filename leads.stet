@@ -20,9 +20,9 @@ const thin_cuts = 4
 // eighth of them are on it.
 const spike_ratio = 4.0
 
-// A glimpse has at least this much of its lead's height. Less takes more calls, and with much more
-// the lead is lost along the way.
-const least_glimpse = 0.01
+// A glimpse has at least this much of its lead's height. Less takes more calls, and with more the
+// lead is more often lost along the way.
+const least_glimpse = 0.001
 
 // A glimpse also leaves the rules with an error of this much of its height. A slope doesn't, though
 // in many dimensions it looks like a spike. Beyond two, nor does a lone corner, and following those
