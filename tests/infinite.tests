@@ -158,6 +158,22 @@ test "guides find a function that's far away on one axis and narrow on the other
   }
 }
 
+test "each part goes by its own guides" {
+  parts = [
+    Part.box("left", [(-infinity, 0.0)]),
+    Part.box("right", [(100.0, infinity)], [Guide { center: 50_000.0, scale: 20.0 }]),
+  ]
+
+  report = integrate(parts, [relative(1e-8)], (p, edit out) => {
+    out[0] = phi(p[0]) + phi((p[0] - 50_000.0) / 20.0) / 20.0
+  })
+
+  expect report.totals[0].value.is_near(1.5, 1.5e-8)
+  for (label, exact) in [("left", 0.5), ("right", 1.0)] {
+    expect report.labeled(label) is some(totals) and totals[0].value.is_near(exact, 1.5e-8)
+  }
+}
+
 test "on a finite side, a guide changes nothing" {
   guide = Guide { center: 0.3, scale: 0.01 }
   (second, its_guide, damping) = each(((0.0, 1.0), guide, 0.0), (half_line, Guide {}, 2.0))

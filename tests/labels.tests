@@ -164,6 +164,18 @@ test "a run that can be resumed takes tolerances for just the labels that it was
   }
 }
 
+test "a run refuses to drop its second label, and then takes both in either order" {
+  parts = [Part.box("a", [(0.0, 1.0)]), Part.box("b", [(1.0, 2.0)])]
+  fine = [relative(1e-6)]
+  (a, b) = (own("a", fine), own("b", fine))
+  var run = Integration.with_labels(parts, 1, ["a", "b"])
+  expect run.refine(fine, never_called, by_label: [a]) fails Problem.dropped_label("b")
+
+  report = run.refine(fine, (p, edit out) => { out[0] = p[0] }, by_label: [b, a])
+  expect is_within(totals_of(report, "a")[0], 0.5, 1e-6)
+  expect is_within(totals_of(report, "b")[0], 1.5, 1e-6)
+}
+
 test "each problem with a label has a message that names it" {
   expect "{Problem.unknown_label("lid")}" == "no part has the label lid"
   expect "{Problem.repeated_label("lid")}" == "the label lid is given twice"

@@ -48,6 +48,16 @@ test "a ridge that's 30 times the tolerance, at several slopes" {
   expect report.totals[0].value.is_near(6.0, 6e-2)
 }
 
+test "a ridge is followed in a later part and a later output" {
+  set_time_limit(120s)
+  parts = [Part.box("aside", [(5.0, 6.0), (0.0, 1.0)]), square(1.0)]
+  report = integrate(parts, List.filled(2, relative(1e-2)), (p, edit out) => {
+    out.copy_from([1.0, 1.0 + phi((p[1] - 0.29 * p[0]) / 0.001) / 0.001])
+  })
+
+  expect report.totals[0].value.is_near(5.0, 5e-2) and report.totals[1].value.is_near(7.0, 7e-2)
+}
+
 // Measured against such a box, even a round peak is a thin ridge along its shorter side.
 test "a peak at a box's center is counted whole in any output, whatever its sides" {
   set_time_limit(120s)

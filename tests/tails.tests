@@ -48,6 +48,25 @@ test "a mean that diverges doesn't keep the mass from its tolerance" {
   expect run.report().totals[0].value.is_near(1.0, 1e-3)
 }
 
+test "a later output's faint, wide tail is named, once the first output has met its tolerance" {
+  var run = Integration.new([Part.box("tail", [half_line])], 2)
+  expect run.refine([loose, loose], (p, edit out) => {
+    out.copy_from([(-p[0]).exp(), 1e-12 / (1.0 + 1e-12 * p[0])])
+  }) fails Problem.precision_limit(1)
+
+  expect run.report().totals[0].value.is_near(1.0, 1e-3)
+}
+
+test "a later output's tail that barely diverges, and changes sign across an axis, is named" {
+  set_time_limit(120s)
+  var run = Integration.new([Part.box("strip", [(-1.0, 1.0), (2.0, infinity)])], 2)
+  expect run.refine([loose, loose], (p, edit out) => {
+    out.copy_from([(-p[1]).exp(), p[0] / (p[1] * p[1].ln())])
+  }) fails Problem.precision_limit(1)
+
+  expect run.report().totals[0].value.is_near(0.270671, 1e-3)
+}
+
 test "a tail that's faint only because it starts far out isn't left out" {
   side = each((1e12, infinity), (-infinity, -1e12))
   expect outcome([side], absolute(1e-9), p => p[0].abs().pow(-1.5)) is some(value)
@@ -170,6 +189,17 @@ test "a faint divergent tail doesn't cancel across a finite axis" {
   expect outcome([across, half_line], relative(1e-6), p => {
     phi(p[1]) + 1e-20 * p[0] / (1.0 + p[1])
   }) is none
+}
+
+test "a later output's faint divergent tail doesn't cancel across a finite axis" {
+  strip = Part.box("strip", [(-1.0, 1.0), half_line])
+  expect integrate([strip], List.filled(2, relative(1e-6)), (p, edit out) => {
+    out.copy_from([phi(p[1]), phi(p[1]) + 1e-20 * p[0] / (1.0 + p[1])])
+  }) fails Problem.precision_limit(1)
+
+  expect integrate([strip], List.filled(2, relative(1e-3)), (p, edit out) => {
+    out.copy_from([0.0, 1.0 / (1.0 + p[1] * p[1]) + 0.01 * (pi * p[0]).sin() / (1.0 + p[1])])
+  }) fails Problem.precision_limit(1)
 }
 
 test "a tail that has an integral may cancel across a finite axis, beside a bulk" {
