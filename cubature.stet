@@ -21,11 +21,13 @@ import ./histories { History, Record, View }
 import ./leads { Leads }
 import ./ledgers
 import ./meshes { Doubt, Mesh, Split }
+import ./problems
 import ./regions { Region, regions_of }
 import ./reports
 import ./rules/lenses { Lens }
 import ./rules/readings
-import ./scopes { Scope }
+import ./stopping { has_succeeded }
+import ./tolerances as tolerance_rules { are_sound, check_overall, goals_of, positions_of }
 import ./witnesses { Witnesses }
 
 pub type Part = domains.Part
@@ -37,94 +39,21 @@ pub type Flaw = shapes.Flaw
 pub type Estimate = ledgers.Estimate
 pub type Report = reports.Report
 pub type PartReport = reports.PartReport
+pub type Tolerance = tolerance_rules.Tolerance
+pub type LabelTolerances = tolerance_rules.LabelTolerances
+pub type Problem = problems.Problem
 
 // Without a budget, a function that never settles would be sampled until memory ran out.
 pub const default_max_evaluations = 10_000_000
 
-// An output meets its tolerance when its error is within either of these. An integral that may be
-// 0 needs an absolute one.
-pub data Tolerance { absolute: F64 = 0.0, relative: F64 = 0.0 }
-
-pub fn Tolerance.is_met_by(self, estimate: Estimate) -> Bool {
-  estimate.value.is_finite()
-    and estimate.error.is_finite()
-    and (estimate.error <= @absolute or estimate.error <= @relative * estimate.value.abs())
-}
-
-// This is what success means. It's spelled out apart from is_met_by, so that it checks that too.
+// These two say what success means, for the overall totals and for the labels.
 pub spec fn meets_all(totals: [Estimate], tolerances: [Tolerance]) -> Bool {
-  totals.size == tolerances.size and every output, total in totals {
-    total.value.is_finite()
-      and total.error.is_finite()
-      and (total.error <= tolerances[output].absolute
-        or total.error <= tolerances[output].relative * total.value.abs())
-  }
+  tolerance_rules.meets_all(totals, tolerances)
 }
-
-// A label's own tolerances, one for each output. They apply to the totals over all the parts that
-// have the label, and a relative one is relative to that total.
-pub data LabelTolerances { label: Text, tolerances: List<Tolerance> }
 
 pub spec fn meets_labels(report: Report, by_label: [LabelTolerances]) -> Bool {
   every own in by_label {
     report.labeled(own.label) is some(totals) and meets_all(totals, own.tolerances)
-  }
-}
-
-// Each label is a part's and is given once, with a tolerance for each output that isn't negative or
-// NaN.
-spec fn are_sound(by_label: [LabelTolerances], parts: [Part], outputs: Int) -> Bool {
-  every index, own in by_label {
-    (any part in parts { part.label == own.label })
-      and (every earlier in by_label[..index] { earlier.label != own.label })
-      and own.tolerances.size == outputs
-      and every tolerance in own.tolerances {
-        tolerance.absolute >= 0.0 and tolerance.relative >= 0.0
-      }
-  }
-}
-
-// Why a run stopped without success.
-pub type Problem =
-  | wrong_tolerance_count(given: Int, outputs: Int)
-  | bad_tolerance(output: Int)
-  | out_of_evaluations(max_evaluations: Int)
-  | precision_limit(output: Int)
-  | not_finite(output: Int, label: Text, point: List<F64>)
-  | overflow(output: Int)
-  | unknown_label(label: Text)
-  | repeated_label(label: Text)
-  | added_label(label: Text)
-  | dropped_label(label: Text)
-  | wrong_label_tolerance_count(label: Text, given: Int, outputs: Int)
-  | bad_label_tolerance(label: Text, output: Int)
-  | label_precision_limit(label: Text, output: Int)
-
-Problem is Shown {
-  fn text(self) -> Text {
-    match self {
-      :wrong_tolerance_count(given, outputs) => {
-        "expected a tolerance for each of {outputs} outputs, but got {given}"
-      }
-      :bad_tolerance(output) => "output {output}'s tolerance is negative or NaN"
-      :out_of_evaluations(limit) => "the tolerances weren't met within max_evaluations ({limit})"
-      :precision_limit(output) => "rounding keeps output {output} from meeting its tolerance"
-      :not_finite(output, label, point) => {
-        "output {output} wasn't set to a finite number at {point}, in {label}"
-      }
-      :overflow(output) => "output {output}'s integral is too large for an F64"
-      :unknown_label(label) => "no part has the label {label}"
-      :repeated_label(label) => "the label {label} is given twice"
-      :added_label(label) =>
-        "{label} can't have tolerances, since the run wasn't started with that label"
-      :dropped_label(label) => "{label} needs tolerances, since the run was started with that label"
-      :wrong_label_tolerance_count(label, given, outputs) =>
-        "expected a tolerance for each of {outputs} outputs, but got {given}, in {label}"
-      :bad_label_tolerance(label, output) =>
-        "output {output}'s tolerance is negative or NaN, in {label}"
-      :label_precision_limit(label, output) =>
-        "rounding keeps output {output} from meeting its tolerance, in {label}"
-    }
   }
 }
 
@@ -256,7 +185,7 @@ pub fn Integration.refine<E>(
       })
   } except [f]
 
-  check(tolerances, @mesh.outputs())
+  check_overall(tolerances, @mesh.outputs())
   goals = goals_of(by_label, @domain, @mesh.outputs())
 
   for solid in @mesh.added()..@domain.solids.size {
@@ -323,191 +252,6 @@ spec fn shows(shown: Cell, cell: meshes.Cell, chart: Chart) -> Bool {
       shown.estimates.map(estimate => (estimate.value, estimate.error)),
       cell.readings.map(reading => (reading.value, reading.error)),
     )
-}
-
-fn check(tolerances: [Tolerance], outputs: Size) fails Problem {
-  if tolerances.size != outputs { fail :wrong_tolerance_count(tolerances.size, outputs) }
-  if first_bad(tolerances) is some(output) { fail :bad_tolerance(output) }
-}
-
-fn first_bad(tolerances: [Tolerance]) -> Size? {
-  tolerances.find_where(tolerance => not (tolerance.absolute >= 0.0 and tolerance.relative >= 0.0))
-}
-
-// A label's tolerances once they've been checked. `at` is its position among the run's labels.
-type Goal { label: Text, at: Size, tolerances: List<Tolerance> }
-
-fn goals_of(by_label: [LabelTolerances], domain: Domain, outputs: Size) -> List<Goal>
-    fails Problem {
-  claim if succeeds { are_sound(by_label, domain.parts, outputs) }
-  claim if succeeds {
-    result.size == by_label.size and every index, goal in result {
-      goal.label == by_label[index].label
-        and domain.labels.position(goal.label) == goal.at
-        and identical(goal.tolerances, by_label[index].tolerances)
-    }
-  }
-
-  positions = positions_of(by_label.map(own => own.label), domain)
-  var goals = List<Goal>()
-  for index, own in by_label {
-    if own.tolerances.size != outputs {
-      fail :wrong_label_tolerance_count(own.label, own.tolerances.size, outputs)
-    }
-
-    if first_bad(own.tolerances) is some(output) { fail :bad_label_tolerance(own.label, output) }
-    goals.push(Goal { label: own.label, at: positions[index], tolerances: own.tolerances })
-  }
-
-  given = Set.of(positions)
-  for at in 0..domain.labels.size {
-    if not given.has(at) { fail :dropped_label(domain.labels.key_at(at)) }
-  }
-
-  goals
-}
-
-// Returns where each label is among the run's.
-fn positions_of(labels: [Text], domain: Domain) -> List<Size> fails Problem {
-  claim if succeeds {
-    result.size == labels.size and every index, label in labels {
-      domain.labels.position(label) == result[index] and not labels[..index].has(label)
-    }
-  }
-
-  var positions = List<Size>(), seen = Set<Text>()
-  for label in labels {
-    at = domain.labels.position(label) else {
-      is_known = domain.parts.any(part => part.label == label)
-      fail if is_known { Problem.added_label(label) } else { Problem.unknown_label(label) }
-    }
-
-    if not seen.add(label) { fail :repeated_label(label) }
-    positions.push(at)
-  }
-
-  positions
-}
-
-// Returns whether every tolerance is met, and fails if more splits would be no use. One output or
-// label that's stuck doesn't stop the others from reaching theirs.
-// `lagging` is the goal that last held the run back.
-fn has_succeeded(tolerances: [Tolerance], goals: [Goal], mesh: Mesh, edit lagging: Size) -> Bool
-    fails Problem {
-  require tolerances.size == mesh.outputs()
-  proved require are_for(goals, mesh)
-
-  // It also never holds back a success, unless a total has overflowed.
-  claim (succeeds and result)
-    == (mesh.overall.standings.all(standing => standing.is_finite())
-      and meets_all(mesh.overall.totals(), tolerances)
-      and meets_goals(mesh, goals))
-
-  claim if succeeds and not result {
-    not (meets_all(mesh.overall.totals(), tolerances) and meets_goals(mesh, goals))
-  }
-
-  // It only gives up once no unmet output can improve, overall or for a label, and it names one of
-  // those.
-  claim if fails :precision_limit(output) {
-    is_unmet(output, tolerances, mesh.overall)
-      and is_settled(tolerances, mesh.overall)
-      and meets_goals(mesh, goals)
-  }
-
-  claim if fails :label_precision_limit(label, output) {
-    (any goal in goals {
-      goal.label == label and is_unmet(output, goal.tolerances, mesh.labels[goal.at])
-    })
-      and is_settled(tolerances, mesh.overall)
-      and every goal in goals { is_settled(goal.tolerances, mesh.labels[goal.at]) }
-  }
-
-  // A label's totals can't overflow unless the overall error or magnitude does.
-  if mesh.overall.standings.find_where(standing => not standing.is_finite()) is some(output) {
-    fail :overflow(output)
-  }
-
-  if needs_splits(tolerances, mesh.overall) { return false }
-  if find_lagging(goals, mesh, lagging) is some(index) {
-    lagging = index
-    return false
-  }
-
-  // A label's divergent tail leaves the overall totals stuck too, and the label says more.
-  for goal in goals {
-    output = first_unmet(goal.tolerances, mesh.labels[goal.at]) else continue
-    fail :label_precision_limit(goal.label, output)
-  }
-
-  if first_unmet(tolerances, mesh.overall) is some(output) { fail :precision_limit(output) }
-  true
-}
-
-// Returns a goal that needs more splits. Looking from the last one that did saves going through all
-// the labels at every split.
-fn find_lagging(goals: [Goal], mesh: Mesh, start: Size) -> Size? {
-  proved require are_for(goals, mesh)
-
-  claim if result is some(index) {
-    index < goals.size
-      and not meets_all(mesh.labels[goals[index].at].totals(), goals[index].tolerances)
-  } else {
-    every goal in goals { is_settled(goal.tolerances, mesh.labels[goal.at]) }
-  }
-
-  found = goals[start..].find_where(goal => needs_splits(goal.tolerances, mesh.labels[goal.at]))
-  if found is some(skipped) { return start + skipped }
-  goals[..start].find_where(goal => needs_splits(goal.tolerances, mesh.labels[goal.at]))
-}
-
-fn needs_splits(tolerances: [Tolerance], scope: Scope) -> Bool {
-  require tolerances.size == scope.standings.size
-
-  claim result == not is_settled(tolerances, scope)
-  claim if result { not meets_all(scope.totals(), tolerances) }
-
-  for output, standing in scope.standings {
-    if standing.can_improve() and not tolerances[output].is_met_by(standing.estimate) {
-      return true
-    }
-  }
-
-  false
-}
-
-fn first_unmet(tolerances: [Tolerance], scope: Scope) -> Size? {
-  require tolerances.size == scope.standings.size
-
-  claim (result is none) == meets_all(scope.totals(), tolerances)
-  claim if result is some(output) { is_unmet(output, tolerances, scope) }
-
-  for output, standing in scope.standings {
-    if not tolerances[output].is_met_by(standing.estimate) { return output }
-  }
-
-  none
-}
-
-spec fn are_for(goals: [Goal], mesh: Mesh) -> Bool {
-  every goal in goals {
-    goal.at < mesh.labels.size and goal.tolerances.size == mesh.outputs()
-  }
-}
-
-spec fn meets_goals(mesh: Mesh, goals: [Goal]) -> Bool {
-  every goal in goals { meets_all(mesh.labels[goal.at].totals(), goal.tolerances) }
-}
-
-spec fn is_unmet(output: Int, tolerances: [Tolerance], scope: Scope) -> Bool {
-  0 <= output < scope.standings.size
-    and not tolerances[output].is_met_by(scope.standings[output].estimate)
-}
-
-spec fn is_settled(tolerances: [Tolerance], scope: Scope) -> Bool {
-  every output, standing in scope.standings {
-    tolerances[output].is_met_by(standing.estimate) or not standing.can_improve()
-  }
 }
 
 fn Integration.afford(self, cost: Int, max_evaluations: Int) fails Problem {
