@@ -10,7 +10,7 @@
 
 pub module
 
-import ./alarms { Alarms }
+import ./doubts/alarms { Alarms }
 import ./domains { Domain, Solid }
 import ./geometry/charts { Chart }
 import ./geometry/cuts
@@ -18,7 +18,7 @@ import ./geometry/marks { Cut }
 import ./geometry/places { Side }
 import ./geometry/shapes
 import ./histories { History, Record, View }
-import ./leads { Leads }
+import ./doubts/leads { Leads }
 import ./ledgers
 import ./meshes { Doubt, Mesh, Split }
 import ./problems
@@ -28,7 +28,7 @@ import ./rules/lenses { Lens }
 import ./rules/readings
 import ./stopping { has_succeeded }
 import ./tolerances as tolerance_rules { are_sound, check_overall, goals_of, positions_of }
-import ./witnesses { Witnesses }
+import ./doubts/witnesses { Witnesses }
 
 pub type Part = domains.Part
 pub type Shape = shapes.Shape

@@ -6,15 +6,12 @@
 // ridge as long as that could be. When it's split, it passes the lead to its neighbors.
 //
 // A lead ends where many of a cell's samples see the thing, which then isn't thin beside that cell.
-import ./domains { Solid }
-import ./geometry/cuts
-import ./geometry/places { Side }
-import ./histories { Contact, View }
-import ./meshes { Cell, Doubt, Split }
-
-// Something is thin once it has outlasted this many cuts for each axis. With fewer, the flanks of a
-// round peak count as ridges, and in five dimensions that doubles the calls.
-const thin_cuts = 4
+import ../domains { Solid }
+import ../geometry/cuts
+import ../geometry/places { Side }
+import ../histories { Contact, View }
+import ../meshes { Cell, Doubt, Split }
+import ./stakes
 
 // A spike is this many times as far from a cell's mean as its samples are on average. So at most an
 // eighth of them are on it.
@@ -32,12 +29,6 @@ const least_error = 0.004
 // A simplex is a sliver if it has less than this much of the volume that its longest edge suggests.
 const sliver_share = 0.03
 
-// What one sample saw is taken to speak for this much of the room that there is for it.
-pub const doubted_share = 0.25
-
-// What may lie outside a cell counts for at most this, which stops short of overflowing a total.
-const most_error = 1e295
-
 // `depth` is that of the cell whose sample found the thing.
 type Lead { output: Size, height: F64, depth: Size }
 
@@ -46,18 +37,6 @@ fn Lead.covers(self, other: Lead) -> Bool {
   @output == other.output
     and @depth <= other.depth
     and other.height / 2.0 <= @height <= 4.0 * other.height
-}
-
-// Returns the error in a cell for something of this height, which was found at this depth. It may
-// be as thick as the cell is, and nearly as long and broad as the one that found it.
-pub fn error_for(height: F64, depth: Int, cell: Cell) -> F64 {
-  n = cell.shape.dimension()
-  cuts_since = max(cell.depth - depth - thin_cuts * n, 0)
-  inside = doubted_share * height * cell.volume
-  max(
-    inside,
-    min(doubted_share * height * cell.volume.ldexp(cuts_since - cuts_since / n), most_error),
-  )
 }
 
 // How far a cell's samples of one output are from their mean, on average and at most.
@@ -104,7 +83,7 @@ pub fn Leads.new() -> Leads { Leads { of_cell: Map() } }
 
 // Starts a lead for each output in which a witness is a spike. It's a sample from this depth.
 pub fn Leads.hear(edit self, values: [F64], depth: Size, cell: Size, view: View) {
-  if view.cells[cell].depth - depth < thin_cuts * view.cells[cell].shape.dimension() { return }
+  if view.cells[cell].depth - depth < stakes.thin_age(view.cells[cell]) { return }
 
   for output, value in values {
     height = (value - Relief.new(cell, output, view).mean).abs()
@@ -123,7 +102,7 @@ fn Leads.offer(edit self, lead: Lead, cell: Size, view: View) {
 
   // A singularity outgrows any lead, and mustn't be taken for a ridge of its own height.
   height = if is_glimpsed { min(relief.most, lead.height) } else { 0.0 }
-  error = error_for(height, lead.depth, view.cells[cell])
+  error = stakes.through(view.cells[cell], height, lead.depth)
 
   edit all = @of_cell.get_or_insert(cell, [])
   if all.any(held => held.lead.covers(lead)) { return }

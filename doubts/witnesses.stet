@@ -5,12 +5,13 @@
 // to the half that it's in, and if it's far from that half's trend, the half is in doubt. None is
 // ever dropped, since one that's lost in a rough trend can stand out once the cells are smaller.
 import math
-import ./geometry/cuts { Direction }
-import ./geometry/places { Side }
-import ./histories { History, Record, Step, View }
+import ../geometry/cuts { Direction }
+import ../geometry/places { Side }
+import ../histories { History, Record, Step, View }
 import ./leads { Leads }
-import ./meshes { Doubt, Split }
-import ./rules/trends { Fitter, Trend }
+import ./stakes
+import ../meshes { Doubt, Split }
+import ../rules/trends { Fitter, Trend }
 
 // A witness stands out if it's this many times as far from a trend as the cell's own samples are.
 // Between those samples, a smooth function can stray several times as far.
@@ -78,9 +79,9 @@ pub fn Witnesses.hand_down(
       // Cuts would close in on the wrong spot, so they mustn't settle the doubt.
       is_lost = is_adrift(fitter.place_of(witness.sample), steps[1..=witness.age])
       error = if is_lost {
-        leads.doubted_share * surprise * source.volume
+        stakes.within(source.volume, surprise)
       } else {
-        leads.error_for(surprise, depth, cells[half.cell])
+        stakes.through(cells[half.cell], surprise, depth)
       }
 
       half.errors[output] = max(half.errors[output], error)

@@ -4,13 +4,13 @@
 // to see it. So a cell that's split warns the neighbors that are much larger, and they're no more
 // certain than it was until they've been cut down toward its size there. That doesn't depend on the
 // function's values, so it works on any background.
-import ./geometry/charts { Chart }
-import ./geometry/cuts
-import ./geometry/marks { Cut }
-import ./geometry/places
-import ./geometry/shapes { Shape }
-import ./histories { Contact, View }
-import ./meshes { Cell, Doubt, Split }
+import ../geometry/charts { Chart }
+import ../geometry/cuts
+import ../geometry/marks { Cut }
+import ../geometry/places
+import ../geometry/shapes { Shape }
+import ../histories { Contact, View }
+import ../meshes { Cell, Doubt, Split }
 
 // A neighbor is much larger if it's this many times as long in some direction. Less than this, and
 // smooth functions cost over twice the calls. Much more, and the neighbor loses the edge of a peak.
