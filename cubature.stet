@@ -10,15 +10,12 @@
 
 pub module
 
-import ./doubts/alarms { Alarms }
 import ./domains { Domain, Solid }
 import ./geometry/charts { Chart }
 import ./geometry/cuts
 import ./geometry/marks { Cut }
-import ./geometry/places { Side }
 import ./geometry/shapes
 import ./histories { History, Record, View }
-import ./doubts/leads { Leads }
 import ./ledgers
 import ./meshes { Doubt, Mesh, Split }
 import ./problems
@@ -28,7 +25,7 @@ import ./rules/lenses { Lens }
 import ./rules/readings
 import ./stopping { has_succeeded }
 import ./tolerances as tolerance_rules { are_sound, check_overall, goals_of, positions_of }
-import ./doubts/witnesses { Witnesses }
+import ./doubts/lookouts { Lookout }
 
 pub type Part = domains.Part
 pub type Shape = shapes.Shape
@@ -93,9 +90,7 @@ pub type Integration {
   domain: Domain,
   mesh: Mesh,
   history: History,
-  alarms: Alarms,
-  witnesses: Witnesses,
-  leads: Leads,
+  lookout: Lookout,
   pub readonly evaluations: Size,
 }
   claim every cell in @mesh.cells { cell.solid < @domain.solids.size }
@@ -131,9 +126,7 @@ fn Integration.over(take domain: Domain, outputs: Size) -> Integration {
     mesh: Mesh.new(outputs, domain.labels.size),
     domain,
     history: History.new(),
-    alarms: Alarms.new(),
-    witnesses: Witnesses.new(),
-    leads: Leads.new(),
+    lookout: Lookout.new(),
     evaluations: 0,
   }
 }
@@ -328,37 +321,19 @@ fn Integration.split<E>(edit self, split: Split, f: fn([F64], edit [F64]) fails 
   (lower, lower_record) = @measure(solid, a.shape, a.share * volume, depth, f)
   (upper, upper_record) = @measure(solid, b.shape, b.share * volume, depth, f)
 
-  cut = Cut.new(split.direction, lower.shape)
+  // The neighbors are found from the whole cell's faces, so they're warned while it's still there.
   before = View { cells: @mesh.cells, history: @history, solid: @domain.solids[solid] }
-  @mesh.doubt(warn(edit @alarms, edit @leads, split.cell, before), chart)
-  @history.split(split.cell, cut, lower_record, upper_record)
+  @mesh.doubt(@lookout.warn_neighbors(split.cell, before), chart)
+
+  @history.split(split.cell, Cut.new(split.direction, lower.shape), lower_record, upper_record)
   @mesh.split(split.cell, lower, upper, split.for_label)
   spec halved = regions_of(@mesh.cells)
-  @mesh.doubt(@alarms.hand_down(split, cut, @mesh.cells, chart), chart)
+
+  // What the cell held is judged by its halves' shapes and samples, so they have to be in place.
   after = View { cells: @mesh.cells, history: @history, solid: @domain.solids[solid] }
-  @mesh.doubt(hand_down(edit @witnesses, edit @leads, split, after), chart)
+  @mesh.doubt(@lookout.hand_down(split, after), chart)
   prove identical(regions_of(@mesh.cells), halved)
   proof regions.halving_keeps_cover(regions_of(old @mesh.cells), halved, split.cell, halves)
-}
-
-// Returns the doubts for the neighbors of a cell that's about to be split.
-fn warn(edit alarms: Alarms, edit leads: Leads, cell: Size, view: View) -> List<Doubt> {
-  contacts =
-    view.history.contacts(cell, marks.face_centers(view.cells[cell].shape, view.solid.chart))
-  passed_on = leads.pass_on(cell, contacts, view)
-  passed_on + alarms.sound(cell, contacts, leads.errors_in(cell, view), view)
-}
-
-// Returns the doubts for the halves of a cell that was just split.
-fn hand_down(
-  edit witnesses: Witnesses,
-  edit leads: Leads,
-  split: Split,
-  view: View,
-) -> List<Doubt> {
-  leads.hand_down(split, view)
-  surprises = witnesses.hand_down(split, view, edit leads)
-  surprises + Side.all.filter_map(side => leads.doubt(split.half(side, view.cells), view))
 }
 
 fn Integration.measure<E>(

@@ -11,6 +11,8 @@ import ./meshes { Cell }
 // has a row of outputs for each sample.
 pub data Record { volume: F64, errors: List<F64>, values: List<F64> }
 
+pub fn Record.values_at(self, sample: Size) -> [F64] { @values.chunk(sample, @errors.size) }
+
 // A node's halves are next to each other, in the order of their sides.
 type Fork { cut: Cut, lower: Size }
 type Node { record: Record, cell: Size, parent: Size?, fork: Fork? = none }
@@ -50,6 +52,10 @@ fn History.step_to(self, node: Size) -> Step? {
   parent = try @nodes[node].parent
   fork = @nodes[parent].fork else panic("a parent was cut")
   Step { node: parent, cut: fork.cut, side: Side.all[node - fork.lower] }
+}
+
+pub fn History.last_cut(self, cell: Size) -> Cut {
+  (@step_to(@node_of_cell[cell]) else panic("the cell was made by a cut")).cut
 }
 
 // Returns the last cuts that made a cell, latest first.

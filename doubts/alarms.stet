@@ -6,7 +6,7 @@
 // function's values, so it works on any background.
 import ../geometry/charts { Chart }
 import ../geometry/cuts
-import ../geometry/marks { Cut }
+import ../geometry/marks
 import ../geometry/places
 import ../geometry/shapes { Shape }
 import ../histories { Contact, View }
@@ -67,13 +67,8 @@ fn narrowed(widths: [F64], shape: Shape, face: Size) -> List<F64> {
 }
 
 // Gives the alarms of a cell that was just split to its halves, if they're still too large.
-pub fn Alarms.hand_down(
-  edit self,
-  split: Split,
-  cut: Cut,
-  cells: [Cell],
-  chart: Chart,
-) -> List<Doubt> {
+pub fn Alarms.hand_down(edit self, split: Split, view: View) -> List<Doubt> {
+  (cells, chart, cut) = (view.cells, view.solid.chart, view.history.last_cut(split.cell))
   var doubts = List<Doubt>(), held = @of_cell.swap_remove(split.cell) else []
   for edit alarm in held {
     side = marks.side_of(alarm.mark, cut)

@@ -12,6 +12,7 @@ import ../geometry/places { Side }
 import ../histories { Contact, View }
 import ../meshes { Cell, Doubt, Split }
 import ./stakes
+import ./witnesses { Witnesses }
 
 // A spike is this many times as far from a cell's mean as its samples are on average. So at most an
 // eighth of them are on it.
@@ -82,9 +83,7 @@ pub type Leads { of_cell: Map<Size, List<Held>> }
 pub fn Leads.new() -> Leads { Leads { of_cell: Map() } }
 
 // Starts a lead for each output in which a witness is a spike. It's a sample from this depth.
-pub fn Leads.hear(edit self, values: [F64], depth: Size, cell: Size, view: View) {
-  if view.cells[cell].depth - depth < stakes.thin_age(view.cells[cell]) { return }
-
+fn Leads.hear(edit self, values: [F64], depth: Size, cell: Size, view: View) {
   for output, value in values {
     height = (value - Relief.new(cell, output, view).mean).abs()
     @offer(Lead { output, height, depth }, cell, view)
@@ -123,7 +122,7 @@ pub fn Leads.errors_in(self, cell: Size, view: View) -> List<F64>? {
   errors
 }
 
-pub fn Leads.doubt(self, cell: Size, view: View) -> Doubt? {
+fn Leads.doubt(self, cell: Size, view: View) -> Doubt? {
   errors = try @errors_in(cell, view)
 
   // A long, thin box is best for a ridge along an axis, so it keeps its own cut. A simplex could be
@@ -151,9 +150,20 @@ pub fn Leads.pass_on(edit self, cell: Size, contacts: [Contact], view: View) -> 
   contacts.filter_map(contact => @doubt(contact.neighbor, view))
 }
 
-// Gives all the leads of a cell that was just split to its halves.
-pub fn Leads.hand_down(edit self, split: Split, view: View) {
-  for held in @of_cell.swap_remove(split.cell) else [] {
-    for side in Side.all { @offer(held.lead, split.half(side, view.cells), view) }
+// Gives all the leads of a cell that was just split to its halves, and starts any that their old
+// witnesses call for.
+pub fn Leads.hand_down(edit self, split: Split, view: View, witnesses: Witnesses) -> List<Doubt> {
+  inherited = @of_cell.swap_remove(split.cell) else []
+  var doubts = List<Doubt>()
+  for side in Side.all {
+    half = split.half(side, view.cells)
+    for held in inherited { @offer(held.lead, half, view) }
+    witnesses.recall(half, stakes.thin_age(view.cells[half]), view, (values, depth) => {
+      @hear(values, depth, half, view)
+    })
+
+    if @doubt(half, view) is some(doubt) { doubts.push(doubt) }
   }
+
+  doubts
 }

@@ -8,7 +8,6 @@ import math
 import ../geometry/cuts { Direction }
 import ../geometry/places { Side }
 import ../histories { History, Record, Step, View }
-import ./leads { Leads }
 import ./stakes
 import ../meshes { Doubt, Split }
 import ../rules/trends { Fitter, Trend }
@@ -37,14 +36,8 @@ pub fn Witnesses.new() -> Witnesses {
   Witnesses { of_cell: [], for_boxes: none, for_simplices: none }
 }
 
-// Gives the samples and witnesses of a cell that was just split to its halves. A witness that has
-// become a spike starts a lead.
-pub fn Witnesses.hand_down(
-  edit self,
-  split: Split,
-  view: View,
-  edit all_leads: Leads,
-) -> List<Doubt> {
+// Gives the samples and witnesses of a cell that was just split to its halves.
+pub fn Witnesses.hand_down(edit self, split: Split, view: View) -> List<Doubt> {
   cells = view.cells
   history = view.history
   shape = cells[split.cell].shape
@@ -61,7 +54,7 @@ pub fn Witnesses.hand_down(
   var place = copy fitter.place_of(0), powers = fitter.blank()
   for witness in held {
     source = history.record_at(steps[witness.age].node)
-    values = source.values.chunk(witness.sample, source.errors.size)
+    values = source.values_at(witness.sample)
     place.copy_from(fitter.place_of(witness.sample))
     follow(edit place, steps[1..=witness.age])
 
@@ -71,7 +64,6 @@ pub fn Witnesses.hand_down(
 
     edit half = halves[Int(side)]
     depth = cells[half.cell].depth - (witness.age + 1)
-    all_leads.hear(values, depth, half.cell, view)
     for output, value in values {
       surprise = half.surprise_at(powers, output, value, source, fitter.sample_count)
       if surprise == 0.0 { continue }
@@ -91,6 +83,21 @@ pub fn Witnesses.hand_down(
   }
 
   halves.filter_map(half => half.doubt(view.solid.widths))
+}
+
+// Calls `hear` for each of a cell's witnesses that has outlasted this many cuts, oldest first, with
+// its values and the depth of the cell that sampled it.
+pub fn Witnesses.recall(self, cell: Size, least_age: Int, view: View, hear: fn([F64], Size)) {
+  held = @of_cell[cell]
+  if held.is_empty() or held[0].age < least_age { return }
+
+  steps = view.history.steps_back(cell, held[0].age)
+  for witness in held {
+    if witness.age < least_age { return }
+
+    source = view.history.record_at(steps[witness.age - 1].node)
+    hear(source.values_at(witness.sample), view.cells[cell].depth - witness.age)
+  }
 }
 
 // Takes a place down through some cuts, which are listed latest first.
