@@ -53,7 +53,7 @@ fn Ledger.post(edit self, reading: Reading, sign: F64) {
   @value.add(sign * reading.value)
   @error.add(sign * reading.error)
   @magnitude.add(sign * reading.magnitude)
-  if reading.cut is not none { @reducible_error.add(sign * reading.error) }
+  if reading.direction is not none { @reducible_error.add(sign * reading.error) }
 }
 
 pub fn Ledger.standing(self) -> Standing {

@@ -2,7 +2,7 @@ import random
 import ./geometry/cuts
 
 fn reading(value: F64, error: F64) -> Reading {
-  Reading { value, error, magnitude: value.abs(), cut: :axis(0) }
+  Reading { value, error, magnitude: value.abs(), direction: :axis(0) }
 }
 
 test "a huge reading that's removed leaves no trace" {
@@ -21,9 +21,9 @@ test "an output can improve while most of its error is in cells that can be cut"
   var ledger = Ledger.new()
   expect not ledger.standing().can_improve()
   ledger.add(reading(1.0, 3.0))
-  ledger.add(Reading { ..reading(1.0, 2.0), cut: none })
+  ledger.add(Reading { ..reading(1.0, 2.0), direction: none })
   expect ledger.standing().can_improve()
-  ledger.add(Reading { ..reading(1.0, 1.0), cut: none })
+  ledger.add(Reading { ..reading(1.0, 1.0), direction: none })
   expect not ledger.standing().can_improve()
 }
 
@@ -37,12 +37,12 @@ test "the totals are the exact sums of the readings that were added and not remo
       [value, error, magnitude] = List.filled_by(3, _ => rng.float().ldexp(rng.between(-80, 80)))
         else panic("there are three")
 
-      cut: cuts.Direction? = if rng.chance(0.7) { :axis(0) } else { none }
+      direction: cuts.Direction? = if rng.chance(0.7) { :axis(0) } else { none }
       held.push(Reading {
         value: if rng.chance(0.5) { value } else { -value },
         error,
         magnitude,
-        cut,
+        direction,
       })
 
       ledger.add(held[held.size - 1])
@@ -53,7 +53,9 @@ test "the totals are the exact sums of the readings that were added and not remo
         value: math.exact_sum(held.map(it => it.value)),
         error: math.exact_sum(held.map(it => it.error)),
       },
-      reducible_error: math.exact_sum(held.filter(it => it.cut is not none).map(it => it.error)),
+      reducible_error: math.exact_sum(
+        held.filter(it => it.direction is not none).map(it => it.error)
+      ),
       magnitude: math.exact_sum(held.map(it => it.magnitude)),
     }
   }

@@ -160,8 +160,9 @@ fn raise(edit overall: Scope, edit labels: [Scope], edit cell: Cell, doubt: Doub
     was = cell.readings[k]
     if not (doubt.errors[k] > was.error) { continue }
 
-    cut = readings.closer_cut(cell.shape, cell.volume, doubt.units, was.cut, chart)
-    cell.readings[k] = Reading { ..was, error: doubt.errors[k], cut }
+    direction =
+      readings.closer_direction(cell.shape, cell.volume, doubt.units, was.direction, chart)
+    cell.readings[k] = Reading { ..was, error: doubt.errors[k], direction }
     overall.raise(k, was, cell, doubt.cell)
     if cell.label is some(own) { labels[own].raise(k, was, cell, doubt.cell) }
   }

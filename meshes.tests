@@ -3,8 +3,8 @@ import ./ledgers { Estimate }
 // Output k's cut is across axis k, so a split shows whose turn it was. An error of 0 has no cut.
 fn cell(depth: Size, errors: [F64]) -> Cell {
   readings = List.filled_by(errors.size, k => {
-    cut: Direction? = if errors[k] > 0.0 { :axis(k) } else { none }
-    Reading { value: 1.0, error: errors[k], magnitude: 1.0, cut }
+    direction: Direction? = if errors[k] > 0.0 { :axis(k) } else { none }
+    Reading { value: 1.0, error: errors[k], magnitude: 1.0, direction }
   })
 
   Cell { solid: 0, shape: :box([]), volume: 1.0, depth, readings }
@@ -83,7 +83,7 @@ test "the overall totals and a label alternate, and each goes round its own outp
 
 test "a label has every turn once the overall totals can't improve" {
   var mesh = Mesh.new(1, labels: 1)
-  stuck = Reading { value: 1.0, error: 9.0, magnitude: 1.0, cut: none }
+  stuck = Reading { value: 1.0, error: 9.0, magnitude: 1.0, direction: none }
   mesh.add(Cell { ..cell(0, []), readings: [stuck] })
   mesh.add(labeled(0, 0, [1.0]))
   expect mesh.next_split() == Split { cell: 1, direction: :axis(0), for_label: 0 }

@@ -14,7 +14,7 @@ fn domain() -> Domain {
 fn report_with(cells: [(Size, F64)]) -> Report {
   var mesh = Mesh.new(1)
   for (solid, value) in cells {
-    reading = Reading { value, error: value / 4.0, magnitude: value, cut: none }
+    reading = Reading { value, error: value / 4.0, magnitude: value, direction: none }
     mesh.add(Cell { solid, shape: :box([]), volume: 1.0, depth: 0, readings: [reading] })
   }
 

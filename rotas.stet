@@ -15,7 +15,7 @@ pub type Rota {
   label_turns: Size = 0,
   // The samples of the cells that were split for labels, less those for the overall totals. Turns
   // wouldn't do, since in many dimensions a box costs far more than a simplex.
-  lead: Int = 0,
+  label_surplus: Int = 0,
 }
 
 pub fn Rota.new(labels: Size) -> Rota { Rota { ranks: List.filled(labels, none) } }
@@ -38,15 +38,15 @@ pub fn Rota.post(edit self, label: Size, turns: Size, relative_error: F64?) {
 // Records a split that was for a label, or else for the overall totals, of a cell with this cost.
 pub fn Rota.charge(edit self, label: Size?, cost: Int) {
   if label is none {
-    @lead -= cost
+    @label_surplus -= cost
   } else {
-    @lead += cost
+    @label_surplus += cost
     @label_turns += 1
   }
 }
 
 // The overall totals get half of the calls, and the labels share the rest.
-pub fn Rota.is_overall_due(self) -> Bool { @lead >= 0 }
+pub fn Rota.is_overall_due(self) -> Bool { @label_surplus >= 0 }
 
 // Every other turn goes to the label with the worst relative error, so that many easy labels can't
 // slow a hard one much. The rest go to the one that has had the fewest, so that a hard label with a

@@ -80,7 +80,7 @@ pub fn Scope.raise(edit self, output: Size, was: Reading, cell: Cell, at: Size) 
 
 fn Output.enter(edit self, reading: Reading, cell: Size, depth: Size) {
   @ledger.add(reading)
-  if reading.cut is not none {
+  if reading.direction is not none {
     @queue.push(Candidate { error: reading.error, cell, depth }, is_before)
   }
 }
@@ -120,7 +120,7 @@ pub fn Scope.worst_relative_error(self) -> F64? {
 pub fn Scope.next_split(self, cells: [Cell]) -> Split? {
   output = try output_in_turn(@standings, @turns)
   first = @outputs[output].queue.peek() else panic("an output that can improve has a candidate")
-  direction = cells[first.cell].readings[output].cut else panic("a candidate has a cut")
+  direction = cells[first.cell].readings[output].direction else panic("a candidate has a cut")
   Split { cell: first.cell, direction }
 }
 

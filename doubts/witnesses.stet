@@ -49,7 +49,7 @@ pub fn Witnesses.hand_down(edit self, split: Split, view: View) -> List<Doubt> {
   var held = replace(edit @of_cell[split.cell], [])
   for sample in 0..fitter.sample_count { held.push(Witness { age: 0, sample }) }
 
-  var halves = Side.all.map(side => Half.new(fitter, history, split.half(side, cells)))
+  var halves = Side.all.map(side => Hearing.new(fitter, history, split.half(side, cells)))
   steps = history.steps_back(split.cell, held[0].age + 1)
   var place = copy fitter.place_of(0), powers = fitter.blank()
   for witness in held {
@@ -120,12 +120,12 @@ fn is_adrift(sampled: [F64], steps: [Step]) -> Bool {
   not (math.sum_of_pairs(place, nudged, (a, b) => (a - b).abs()) < most_drift)
 }
 
-// For each output, this has the trend, and the error that the witnesses call for.
-type Half { cell: Size, trends: List<Trend>, errors: List<F64> }
+// One half's hearing of its witnesses. Each output has a trend, and the error that they call for.
+type Hearing { cell: Size, trends: List<Trend>, errors: List<F64> }
 
-fn Half.new(fitter: Fitter, history: History, cell: Size) -> Half {
+fn Hearing.new(fitter: Fitter, history: History, cell: Size) -> Hearing {
   record = history.record_of(cell)
-  Half {
+  Hearing {
     cell,
     trends: List.filled_by(record.errors.size, output => fitter.fit(record.values, output)),
     errors: List.filled(record.errors.size, 0.0),
@@ -133,7 +133,7 @@ fn Half.new(fitter: Fitter, history: History, cell: Size) -> Half {
 }
 
 // Returns how far a witness's value is from the trend, or 0 if it doesn't stand out.
-fn Half.surprise_at(
+fn Hearing.surprise_at(
   self,
   powers: [F64],
   output: Size,
@@ -150,7 +150,7 @@ fn Half.surprise_at(
   min(surprise, most_leverage * F64(sample_count) * (source.errors[output] / source.volume))
 }
 
-fn Half.doubt(self, units: [F64]) -> Doubt? {
+fn Hearing.doubt(self, units: [F64]) -> Doubt? {
   if @errors.all(error => error == 0.0) {
     none
   } else {
@@ -164,7 +164,7 @@ fn side_for(
   place: [F64],
   values: [F64],
   direction: Direction,
-  halves: [Half],
+  halves: [Hearing],
   fitter: Fitter,
 ) -> Side {
   if places.past_cut(place, direction).abs() > on_the_cut {

@@ -14,8 +14,8 @@ const smallest_float = F64.smallest_normal() * F64.epsilon()
 pub data Reading {
   value: F64,
   error: F64,
-  magnitude: F64,   // This is what the value would be if no terms canceled.
-  cut: Direction?,  // This is none if floats are too coarse for a cut to help.
+  magnitude: F64,         // This is what the value would be if no terms canceled.
+  direction: Direction?,  // This is the way to cut, or none if floats are too coarse for that.
 }
 
 pub fn Reading.is_finite(self) -> Bool {
@@ -70,7 +70,7 @@ pub fn through_lens(
   site = Site.new(shape, lens.chart, volume, units, lens.weigh(smallest_float))
   List.filled_by(tally.outputs(), output => {
     reading = site.reading(tally, output, lens.verdict(tally, output, volume, site.lengths))
-    if lens.has_lost_tail(output) { Reading { ..reading, cut: none } } else { reading }
+    if lens.has_lost_tail(output) { Reading { ..reading, direction: none } } else { reading }
   })
 }
 
@@ -105,7 +105,7 @@ fn Site.reading(self, tally: Tally, output: Size, verdict: Verdict) -> Reading {
     error: @volume * max(verdict.error, tally.rounding(output))
       + if is_zero { 0.0 } else { @underflow },
     magnitude: @volume * tally.magnitude(output),
-    cut: if can_improve { @best_cut(verdict) } else { none },
+    direction: if can_improve { @best_direction(verdict) } else { none },
   }
 }
 
@@ -134,7 +134,7 @@ fn has_room(shape: Shape, volume: F64) -> Bool {
   volume >= 4.0 * F64.smallest_normal() and not cuts.is_too_thin(shape)
 }
 
-fn Site.best_cut(self, verdict: Verdict) -> Direction? {
+fn Site.best_direction(self, verdict: Verdict) -> Direction? {
   if verdict.roughness >= verdict.error {
     roughest = @directions[verdict.roughest]
     return if cuts.can_cut(@shape, roughest, @chart) { roughest } else { none }
@@ -142,14 +142,14 @@ fn Site.best_cut(self, verdict: Verdict) -> Direction? {
 
   // No direction accounts for the error, so it lies off the lines that the differences are taken
   // along. Following them anyway could slice one axis forever, and never reach it.
-  longest_cut(@shape, @chart, @directions, @lengths)
+  longest_direction(@shape, @chart, @directions, @lengths)
 }
 
 // Returns the cut that brings a cell's samples closer to something that they've missed.
 //
 // The cell's own choice follows what it does see, and so wastes the least. But that could slice one
 // axis forever, so it only stands while its direction isn't much shorter than the longest.
-pub fn closer_cut(
+pub fn closer_direction(
   shape: Shape,
   volume: F64,
   units: [F64],
@@ -167,10 +167,15 @@ pub fn closer_cut(
     if lengths.all(other => other <= slack * length) { return direction }
   }
 
-  longest_cut(shape, chart, directions, lengths)
+  longest_direction(shape, chart, directions, lengths)
 }
 
-fn longest_cut(shape: Shape, chart: Chart, directions: [Direction], lengths: [F64]) -> Direction? {
+fn longest_direction(
+  shape: Shape,
+  chart: Chart,
+  directions: [Direction],
+  lengths: [F64],
+) -> Direction? {
   var longest: Direction? = none, most = -1.0
   for at, direction in directions {
     if lengths[at] > most and cuts.can_cut(shape, direction, chart) {

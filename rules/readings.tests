@@ -14,7 +14,7 @@ test "a constant comes out exactly, with only rounding for its error, and needs 
   reading = reading_of(shape, [1.0, 1.0], _ => 0.1)
   expect reading.value == 6.0 * 0.1
   expect 0.0 < reading.error < 1e-13
-  expect reading.cut is none
+  expect reading.direction is none
 }
 
 test "each output has its own roughest axis, even if that's the shortest" {
@@ -24,39 +24,39 @@ test "each output has its own roughest axis, even if that's the shortest" {
     out[1] = p[0] + (5.0 * p[1]).exp()
   })
 
-  expect readings[0].cut == :axis(0) and readings[1].cut == :axis(1)
+  expect readings[0].direction == :axis(0) and readings[1].direction == :axis(1)
   exact = 4.0.expm1() + 4.0 * 1.0.expm1()
   expect readings[0].value.is_near(exact, readings[0].error) and readings[0].error < 0.15
 }
 
 test "a simplex is cut through its roughest edge, even if that's the shortest" {
   shape = Shape.simplex([[0.0, 9.0], [-1.0, 0.0], [1.0, 0.0]])
-  expect reading_of(shape, [1.0, 1.0], p => (3.0 * p[0]).cosh()).cut == :edge(1, 2)
+  expect reading_of(shape, [1.0, 1.0], p => (3.0 * p[0]).cosh()).direction == :edge(1, 2)
 }
 
 test "if no axis accounts for the error, the cut is across the longest in its own units" {
   shape = box([(-8.0, 8.0), (-1.0, 1.0), (-1.0, 1.0)])
   reading = reading_of(shape, [64.0, 4.0, 2.0], p => (p[0] / 100.0).exp() + (p[1] * p[2]).powi(4))
-  expect reading.cut == :axis(2)
+  expect reading.direction == :axis(2)
 }
 
 test "there's no cut if the rough axis is too narrow for one" {
   shape = box([(1.0, 1.0 + 1e-13), (0.0, 1.0)])
   reading = reading_of(shape, [1.0, 1.0], p => F64(Int(p[0] > 1.0 + 3e-14)))
-  expect reading.cut is none and reading.error > 1e-15
+  expect reading.direction is none and reading.error > 1e-15
 }
 
 test "there's no cut if a half's volume would be subnormal" {
   shape = box([(0.0, 2e-154), (0.0, 2e-154)])
-  expect reading_of(shape, [1.0, 1.0], p => (p[0] * 1e154).exp()).cut is none
+  expect reading_of(shape, [1.0, 1.0], p => (p[0] * 1e154).exp()).direction is none
 }
 
 test "to get closer, a cell keeps its own cut unless that direction is much the shortest" {
   shape = box([(0.0, 8.0), (0.0, 1.0)])
-  expect closer_cut(shape, 8.0, [2.0, 1.0], :axis(1)) == :axis(1)
-  expect closer_cut(shape, 8.0, [1.0, 1.0], :axis(1)) == :axis(0)
-  expect closer_cut(shape, 8.0, [16.0, 1.0], none) == :axis(1)
-  expect closer_cut(box([(0.0, 2e-154), (0.0, 2e-154)]), 4e-308, [1.0, 1.0], none) is none
+  expect closer_direction(shape, 8.0, [2.0, 1.0], :axis(1)) == :axis(1)
+  expect closer_direction(shape, 8.0, [1.0, 1.0], :axis(1)) == :axis(0)
+  expect closer_direction(shape, 8.0, [16.0, 1.0], none) == :axis(1)
+  expect closer_direction(box([(0.0, 2e-154), (0.0, 2e-154)]), 4e-308, [1.0, 1.0], none) is none
 }
 
 // Each of these has its error decided by a different part of the rules.
