@@ -15,8 +15,7 @@ part steps
 import ./domains { Domain }
 import ./doubts/lookouts { Lookout }
 import ./geometry/charts { Chart }
-import ./geometry/cuts
-import ./geometry/marks { Cut }
+import ./geometry/cuts { Cut }
 import ./geometry/shapes
 import ./histories { History, Record, View }
 import ./ledgers

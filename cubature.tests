@@ -49,7 +49,7 @@ test "a cell that's much larger than a split neighbor is never more certain than
   }
 
   for parent in parents {
-    for face in places.face_centers(parent.shape) {
+    for face in places.face_places(parent.shape) {
       point = point_at(parent.shape, face)
       across = run.mesh.cells.filter(cell => {
         touches(cell.shape, point) and not touches(parent.shape, center_of(cell.shape))

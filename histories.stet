@@ -3,8 +3,8 @@
 // A `cell` is a position in the mesh, which a split reuses. A `node` is a position here, and stays
 // with what it was measured for.
 import ./domains { Solid }
-import ./geometry/marks { Cut }
-import ./geometry/places { Side }
+import ./geometry/cuts { Cut, Side }
+import ./geometry/marks { Mark }
 import ./meshes { Cell }
 
 // What was measured in a cell. `errors` has the rules' own estimate for each output, and `values`
@@ -69,13 +69,14 @@ pub fn History.steps_back(self, cell: Size, count: Size) -> List<Step> {
 }
 
 // Where the center of one of a cell's faces touches another cell. The mark is in that neighbor.
-pub data Contact { face: Size, neighbor: Size, mark: List<F64> }
+pub data Contact { face: Size, neighbor: Size, mark: Mark }
 
-pub fn History.contacts(self, cell: Size, take face_centers: List<List<F64>>) -> List<Contact> {
+pub fn History.contacts(self, cell: Size, take face_centers: List<Mark>) -> List<Contact> {
   var contacts = List<Contact>()
-  for face, edit mark in face_centers {
+  for face, center in take face_centers {
+    var mark = center
     neighbor = @cross(cell, edit mark) else continue
-    contacts.push(Contact { face, neighbor, mark: replace(edit mark, []) })
+    contacts.push(Contact { face, neighbor, mark })
   }
 
   contacts
@@ -83,24 +84,25 @@ pub fn History.contacts(self, cell: Size, take face_centers: List<List<F64>>) ->
 
 // Takes a mark on one of a cell's faces, and turns it into a mark in the cell on the other side,
 // which it returns. Returns none if the face is on the boundary of the part.
-fn History.cross(self, cell: Size, edit mark: [F64]) -> Size? {
+fn History.cross(self, cell: Size, edit mark: Mark) -> Size? {
   var node = @node_of_cell[cell]
   loop {
     step = try @step_to(node)
-    marks.leave_half(edit mark, step.cut, step.side)
+    mark.climb_from(step.cut, step.side)
+    if mark.is_on(step.cut) {
+      other = step.side.other()
+      mark.descend_to(step.cut, other)
+      sibling = node - Int(step.side) + Int(other)
+      return @descend(sibling, edit mark)
+    }
+
     node = step.node
-    if marks.past_cut(mark, step.cut) == 0.0 { return @descend(node, step.side.other(), edit mark) }
   }
 }
 
-// Follows a mark from one side of a node's cut down to the cell that has it.
-fn History.descend(self, start: Size, first: Side, edit mark: [F64]) -> Size {
+// Follows a mark from a node down to the cell that has it.
+fn History.descend(self, start: Size, edit mark: Mark) -> Size {
   var node = start
-  while @nodes[node].fork is some(fork) {
-    side = if node == start { first } else { marks.side_of(mark, fork.cut) }
-    marks.enter_half(edit mark, fork.cut, side)
-    node = fork.lower + Int(side)
-  }
-
+  while @nodes[node].fork is some(fork) { node = fork.lower + Int(mark.descend(fork.cut)) }
   @nodes[node].cell
 }

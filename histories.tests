@@ -40,16 +40,17 @@ test "a face leads to the same point in another cell, unless it's on the part's 
   (history, cells) = cut_up(part, seed)
   for cell, shape in cells {
     for face, center in marks.face_centers(shape, charts.plain) {
-      point = point_at(shape, places.face_centers(shape)[face])
+      point = point_at(shape, places.face_places(shape)[face])
       var mark = copy center
       found = history.cross(cell, edit mark)
       expect (found is none) == is_on_boundary(part, point)
       other = found else continue
       expect other != cell
       if is_box {
-        expect mark == point and has(cells[other], point)
+        expect mark.coordinates == point and has(cells[other], point)
       } else {
-        expect mark.all(x => 0.0 <= x <= 1.0) and point_at(cells[other], mark) == point
+        expect mark.coordinates.all(x => 0.0 <= x <= 1.0)
+        expect point_at(cells[other], mark.coordinates) == point
       }
     }
   }
@@ -74,8 +75,9 @@ test "a box's face leads to a cell that touches it, however small they are" (see
   }
 
   for cell, shape in cells {
-    for point in marks.face_centers(shape, charts.plain) {
-      var mark = copy point
+    for center in marks.face_centers(shape, charts.plain) {
+      point = center.coordinates
+      var mark = copy center
       if history.cross(cell, edit mark) is some(other) {
         expect other != cell and has(cells[other], point)
       } else {

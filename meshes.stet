@@ -3,8 +3,7 @@
 // Nothing here sees a tolerance or a budget. That's why a run that's stopped and resumed makes the
 // same splits as one that isn't, so keep them out.
 import ./geometry/charts { Chart }
-import ./geometry/cuts { Direction }
-import ./geometry/places { Side }
+import ./geometry/cuts { Direction, Side }
 import ./geometry/shapes { Shape }
 import ./rotas { Rota }
 import ./rules/readings { Reading }

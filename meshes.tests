@@ -1,3 +1,4 @@
+import ./geometry/places
 import ./ledgers { Estimate }
 
 // Output k's cut is across axis k, so a split shows whose turn it was. An error of 0 has no cut.

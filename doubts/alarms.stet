@@ -6,8 +6,7 @@
 // function's values, so it works on any background.
 import ../geometry/charts { Chart }
 import ../geometry/cuts
-import ../geometry/marks
-import ../geometry/places
+import ../geometry/marks { Mark }
 import ../geometry/shapes { Shape }
 import ../histories { Contact, View }
 import ../meshes { Cell, Doubt, Split }
@@ -18,7 +17,7 @@ const much_longer = 4.5
 
 // `mark` is where the cell that was split touches the one that holds the alarm. The other fields
 // are that first cell's.
-type Alarm { mark: List<F64>, errors: List<F64>, widths: List<F64>, volume: F64 }
+type Alarm { mark: Mark, errors: List<F64>, widths: List<F64>, volume: F64 }
 
 pub type Alarms { of_cell: Map<Size, List<Alarm>> }
 
@@ -58,11 +57,7 @@ pub fn Alarms.sound(
 // It may still be long in the direction that the ridge runs.
 fn narrowed(widths: [F64], shape: Shape, face: Size) -> List<F64> {
   List.filled_by(widths.size, axis => {
-    if shape is :box(_) and axis != places.axis_of(face) {
-      widths[axis] / 2.0
-    } else {
-      widths[axis]
-    }
+    if shape is :box(_) and axis != marks.axis_of(face) { widths[axis] / 2.0 } else { widths[axis] }
   })
 }
 
@@ -71,8 +66,7 @@ pub fn Alarms.hand_down(edit self, split: Split, view: View) -> List<Doubt> {
   (cells, chart, cut) = (view.cells, view.solid.chart, view.history.last_cut(split.cell))
   var doubts = List<Doubt>(), held = @of_cell.swap_remove(split.cell) else []
   for edit alarm in held {
-    side = marks.side_of(alarm.mark, cut)
-    marks.enter_half(edit alarm.mark, cut, side)
+    side = alarm.mark.descend(cut)
     half = split.half(side, cells)
     if is_much_larger(cells[half], chart, alarm.widths, alarm.volume) {
       doubts.push(@hold(half, cells, alarm))

@@ -7,8 +7,7 @@
 //
 // A lead ends where many of a cell's samples see the thing, which then isn't thin beside that cell.
 import ../domains { Solid }
-import ../geometry/cuts
-import ../geometry/places { Side }
+import ../geometry/cuts { Side }
 import ../histories { Contact, View }
 import ../meshes { Cell, Doubt, Split }
 import ./stakes

@@ -5,8 +5,8 @@
 // to the half that it's in, and if it's far from that half's trend, the half is in doubt. None is
 // ever dropped, since one that's lost in a rough trend can stand out once the cells are smaller.
 import math
-import ../geometry/cuts { Direction }
-import ../geometry/places { Side }
+import ../geometry/cuts { Cut, Side }
+import ../geometry/places
 import ../histories { History, Record, Step, View }
 import ./stakes
 import ../meshes { Doubt, Split }
@@ -51,6 +51,7 @@ pub fn Witnesses.hand_down(edit self, split: Split, view: View) -> List<Doubt> {
 
   var halves = Side.all.map(side => Hearing.new(fitter, history, split.half(side, cells)))
   steps = history.steps_back(split.cell, held[0].age + 1)
+  cut = steps[0].cut
   var place = copy fitter.place_of(0), powers = fitter.blank()
   for witness in held {
     source = history.record_at(steps[witness.age].node)
@@ -58,8 +59,8 @@ pub fn Witnesses.hand_down(edit self, split: Split, view: View) -> List<Doubt> {
     place.copy_from(fitter.place_of(witness.sample))
     follow(edit place, steps[1..=witness.age])
 
-    side = side_for(place, values, split.direction, halves, fitter)
-    places.enter_half(edit place, split.direction, side)
+    side = side_for(place, values, cut, halves, fitter)
+    places.enter_half(edit place, cut, side)
     fitter.expand(place, edit powers)
 
     edit half = halves[Int(side)]
@@ -102,9 +103,7 @@ pub fn Witnesses.recall(self, cell: Size, least_age: Int, view: View, hear: fn([
 
 // Takes a place down through some cuts, which are listed latest first.
 fn follow(edit place: [F64], steps: [Step]) {
-  for step in reverse steps {
-    places.enter_half(edit place, step.cut.direction(), step.side)
-  }
+  for step in reverse steps { places.enter_half(edit place, step.cut, step.side) }
 }
 
 // Returns whether a sample's place could be far from where it really was, after these cuts. A
@@ -160,21 +159,13 @@ fn Hearing.doubt(self, units: [F64]) -> Doubt? {
 
 // A witness on the cut goes to the half that it agrees with more. If there's a step along the cut,
 // the other half could never come to agree.
-fn side_for(
-  place: [F64],
-  values: [F64],
-  direction: Direction,
-  halves: [Hearing],
-  fitter: Fitter,
-) -> Side {
-  if places.past_cut(place, direction).abs() > on_the_cut {
-    return places.side_of(place, direction)
-  }
+fn side_for(place: [F64], values: [F64], cut: Cut, halves: [Hearing], fitter: Fitter) -> Side {
+  if places.past_cut(place, cut).abs() > on_the_cut { return places.side_of(place, cut) }
 
   var powers = [fitter.blank(), fitter.blank()]
   for side in Side.all {
     var there = copy place
-    places.enter_half(edit there, direction, side)
+    places.enter_half(edit there, cut, side)
     fitter.expand(there, edit powers[Int(side)])
   }
 

@@ -7,6 +7,31 @@ import ./stretches { Stretch }
 // A box is cut across an axis, and a simplex through the middle of the edge between two vertices.
 pub type Direction = axis(Size) | edge(Size, Size)
 
+// A cut that's been made. A direction only says which way to cut, and suits any cell of its kind.
+// This also says where, which on a box's axis is a coordinate of the user's.
+pub type Cut = axis(Size, F64) | edge(Size, Size)
+
+// Returns the cut that left this lower half.
+pub fn Cut.new(direction: Direction, lower: Shape) -> Cut {
+  match (lower, direction) {
+    (:box(sides), :axis(axis)) => :axis(axis, sides[axis].high)
+    (:simplex(_), :edge(from, to)) => :edge(from, to)
+    else => panic("the direction is one of the shape's")
+  }
+}
+
+// These are the halves of a cut, in the order that `halves` returns them.
+pub type Side = lower | upper
+
+pub fn Side.other(self) -> Side {
+  if self is :lower { :upper } else { :lower }
+}
+
+// Returns the end of a cut edge that this half keeps, and then the one that moves to the middle.
+internal fn Side.kept_and_moved(self, from: Size, to: Size) -> (Size, Size) {
+  if self is :lower { (from, to) } else { (to, from) }
+}
+
 // A shape that spans fewer floats than this isn't cut, since its halves' samples would round onto
 // their boundaries, where a function may be singular.
 const least_span = 4096.0

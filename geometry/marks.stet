@@ -1,57 +1,61 @@
-// A mark is a point on a face between a part's cells, in a form that tells exactly which cuts it's
-// on.
-//
-// In a box it has the user's own coordinates, as the cuts do. A place wouldn't do, since near 0 a
-// cell can be a far smaller fraction of its part than a float has digits for. A simplex's cuts are
-// slanted, so there a mark is a place, and has to be turned from one cell's into another's.
+// A mark is a point on a cell's face. It's carried up and down a part's cuts to find the cell on
+// the other side, so it has to tell exactly which cuts it's on.
 import ./charts { Chart }
-import ./cuts { Direction }
-import ./places { Side }
+import ./cuts { Cut, Side }
+import ./places
 import ./shapes { Shape }
 
-// Where a cell was cut: at a coordinate on an axis, or through the middle of an edge.
-pub type Cut = axis(Size, F64) | edge(Size, Size)
+// In a box, these are the user's coordinates, which are the same in every cell. A place wouldn't
+// do, since near 0 a cell can be a far smaller fraction of its part than a float has digits for.
+//
+// A simplex's cuts are slanted, so there they're a place. On a face, one of its weights is exactly
+// 0, and stays so from one cell to another.
+pub type Mark { pub readonly coordinates: List<F64> }
 
-// Returns the cut that left this lower half.
-pub fn Cut.new(direction: Direction, lower: Shape) -> Cut {
-  match (lower, direction) {
-    (:box(sides), :axis(axis)) => :axis(axis, sides[axis].high)
-    (:simplex(_), :edge(from, to)) => :edge(from, to)
-    else => panic("the direction is one of the shape's")
+// Returns a mark at the center of each face.
+pub fn face_centers(shape: Shape, chart: Chart) -> List<Mark> {
+  n = shape.dimension()
+  match shape {
+    :box(sides) => {
+      center = List.filled_by(n, axis => cuts.middle_of(sides[axis], chart.along(axis)))
+      List.filled_by(2 * n, face => {
+        var coordinates = copy center
+        axis = axis_of(face)
+        coordinates[axis] = if face % 2 == 0 { sides[axis].low } else { sides[axis].high }
+        Mark { coordinates }
+      })
+    }
+    :simplex(_) => List.filled_by(n + 1, face => Mark {
+      coordinates: List.filled_by(n + 1, vertex => if vertex == face { 0.0 } else { 1.0 / F64(n) }),
+    })
   }
 }
 
-pub fn Cut.direction(self) -> Direction {
-  match self {
-    :axis(axis, _) => :axis(axis)
-    :edge(from, to) => :edge(from, to)
-  }
+// Returns the axis that's across one of a box's faces, in the order of `face_centers`.
+pub fn axis_of(face: Size) -> Size { face / 2 }
+
+pub fn Mark.is_on(self, cut: Cut) -> Bool { @offset_from(cut) == 0.0 }
+
+fn Mark.offset_from(self, cut: Cut) -> F64 {
+  if cut is :axis(axis, at) { @coordinates[axis] - at } else { places.past_cut(@coordinates, cut) }
 }
 
-pub fn face_centers(shape: Shape, chart: Chart) -> List<List<F64>> {
-  :box(sides) = shape else return places.face_centers(shape)
-  center = List.filled_by(sides.size, axis => cuts.middle_of(sides[axis], chart.along(axis)))
-  List.filled_by(2 * sides.size, face => {
-    var mark = copy center
-    axis = places.axis_of(face)
-    mark[axis] = if face % 2 == 0 { sides[axis].low } else { sides[axis].high }
-    mark
-  })
+// Moves the mark from one half up to the cell that was cut.
+pub fn Mark.climb_from(edit self, cut: Cut, side: Side) {
+  :edge(from, to) = cut else return
+  (kept, moved) = side.kept_and_moved(from, to)
+  @coordinates[moved] /= 2.0
+  @coordinates[kept] += @coordinates[moved]
 }
 
-// Returns a number that's negative in the lower half, positive in the upper one, and 0 on the cut.
-pub fn past_cut(mark: [F64], cut: Cut) -> F64 {
-  if cut is :axis(axis, at) { mark[axis] - at } else { places.past_cut(mark, cut.direction()) }
+// Moves the mark down to the half that has it, and returns which that is.
+pub fn Mark.descend(edit self, cut: Cut) -> Side {
+  side: Side = if @offset_from(cut) > 0.0 { :upper } else { :lower }
+  @descend_to(cut, side)
+  side
 }
 
-pub fn side_of(mark: [F64], cut: Cut) -> Side {
-  if past_cut(mark, cut) > 0.0 { :upper } else { :lower }
-}
-
-pub fn enter_half(edit mark: [F64], cut: Cut, side: Side) {
-  if cut is :edge(_, _) { places.enter_half(edit mark, cut.direction(), side) }
-}
-
-pub fn leave_half(edit mark: [F64], cut: Cut, side: Side) {
-  if cut is :edge(_, _) { places.leave_half(edit mark, cut.direction(), side) }
+// A mark that's on the cut can go down to either half.
+pub fn Mark.descend_to(edit self, cut: Cut, side: Side) {
+  if cut is :edge(_, _) { places.enter_half(edit @coordinates, cut, side) }
 }

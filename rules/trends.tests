@@ -42,7 +42,7 @@ test "a polynomial of the fit's degree is forecast at every face, with no scatte
   for output, powers in all {
     trend = fitter.fit(values, output)
     expect trend.scatter < rounding
-    for place in places.face_centers(shape) {
+    for place in places.face_places(shape) {
       expect expected_at(fitter, trend, place).is_near(monomials.value(powers, place), rounding)
     }
   }
@@ -54,7 +54,7 @@ test "a smooth function strays from its trend by about the scatter, whatever its
   (fitter, values) = sampled(shape, p => [offset + (p.sum() / 4.0).sin()])
   trend = fitter.fit(values, 0)
   expect 1e-4 < trend.scatter < 0.2
-  for place in places.face_centers(shape) {
+  for place in places.face_places(shape) {
     exact = offset + (places.point_at(shape, place).sum() / 4.0).sin()
     expect expected_at(fitter, trend, place).is_near(exact, 4.0 * trend.scatter)
   }
