@@ -104,21 +104,21 @@ pub fn verdict(tally: Tally, sides: [Interval], output: Size) -> Verdict {
   var verdict = Verdict { error: tally.disagreement(output) }, at_faces = 0.0, on_axes = 0.0
   rounding = lopsided_rounding(tally, output, sides.sum(side => blur(side)))
   for axis in 0..n {
-    surprise = tally.difference(output, face_row(n, axis)).abs()
+    surprise = tally.row_total(output, face_row(n, axis)).abs()
 
     // A lone step's seventh difference is under half of its surprise, and needn't count as well.
-    seventh = tally.difference(output, seventh_row(n, axis)).abs()
+    seventh = tally.row_total(output, seventh_row(n, axis)).abs()
     canceled = if seventh > surprise / 2.0 + rounding { seventh_factor * seventh } else { 0.0 }
-    verdict.consider(axis, tally.difference(output, axis).abs() + surprise + canceled)
+    verdict.consider(axis, tally.row_total(output, axis).abs() + surprise + canceled)
     on_axes = max(on_axes, canceled)
     at_faces += surprise
   }
 
-  at_corners = tally.difference(output, corner_row(n)).abs()
+  at_corners = tally.row_total(output, corner_row(n)).abs()
   at_boundary = max(face_factor * at_faces, corner_factor * at_corners)
   verdict.error = max(verdict.error, max(at_boundary, on_axes))
 
-  on_chords = tally.largest_difference(output, chord_row(n, 0), chord_row(n, chord_count(n)))
+  on_chords = tally.largest_total(output, chord_row(n, 0), chord_row(n, chord_count(n)))
   on_diagonals = tally.spread(output, diagonal_row(n, 0), diagonal_row(n, diagonal_count(n)))
   verdict = chords.revise(verdict, on_chords, rounding + odd_share * on_diagonals)
 
@@ -199,31 +199,31 @@ fn sample_axes<E>(
 
       point[axis] = at(side, sign * inner)
       tally.sample(point, inner_weights, f)
-      tally.add_to_difference(axis, 1.0)
-      tally.add_to_difference(faces, -inner_forecast)
-      tally.add_to_difference(corners, -inner_forecast / 2.0)
-      tally.add_to_difference(seventh, seventh_shares[3 * done])
+      tally.add_to_row(axis, 1.0)
+      tally.add_to_row(faces, -inner_forecast)
+      tally.add_to_row(corners, -inner_forecast / 2.0)
+      tally.add_to_row(seventh, seventh_shares[3 * done])
       odd.add_on_axis(edit tally, axis, sign, 0)
       if sides.size == 1 { odd.add_on_diagonal(edit tally, :near, done) }
 
       point[axis] = at(side, sign * outer)
       tally.sample(point, outer_weights, f)
-      tally.add_to_difference(axis, -1.0 / 7.0)  // This cancels the second derivative.
-      tally.add_to_difference(faces, -outer_forecast)
-      tally.add_to_difference(corners, -outer_at_corners)
-      tally.add_to_difference(seventh, seventh_shares[3 * done + 1])
+      tally.add_to_row(axis, -1.0 / 7.0)  // This cancels the second derivative.
+      tally.add_to_row(faces, -outer_forecast)
+      tally.add_to_row(corners, -outer_at_corners)
+      tally.add_to_row(seventh, seventh_shares[3 * done + 1])
       odd.add_on_axis(edit tally, axis, sign, 1)
 
       point[axis] = at(side, sign * probe)
       tally.sample(point, probe_weights, f)
-      tally.add_to_difference(faces, 1.0)
-      tally.add_to_difference(seventh, seventh_shares[3 * done + 2])
+      tally.add_to_row(faces, 1.0)
+      tally.add_to_row(seventh, seventh_shares[3 * done + 2])
       odd.add_on_axis(edit tally, axis, sign, 2)
     }
 
     point[axis] = at(side, unpaired)
     tally.sample(point, probe_weights, f)
-    tally.add_to_difference(seventh, seventh_shares[6])
+    tally.add_to_row(seventh, seventh_shares[6])
     point[axis] = at(side, 0.0)
   }
 }
@@ -249,7 +249,7 @@ fn sample_planes<E>(
         point[first] = at(sides[first], signs.0 * outer)
         point[second] = at(sides[second], signs.1 * outer)
         tally.sample(point, weights, f)
-        tally.add_to_difference(corner_row(sides.size), -plane_forecast / 4.0)
+        tally.add_to_row(corner_row(sides.size), -plane_forecast / 4.0)
         odd.add_on_plane(edit tally, first, second, signs)
       }
 
@@ -281,13 +281,13 @@ fn sample_corners<E>(
     diagonal = diagonal_row(sides.size, min(signs, count - 1 - signs))
     move_toward_corner(edit point, sides, signs, corner)
     tally.sample(point, weights, f)
-    tally.add_to_difference(diagonal, -(probe / corner).powi(2))  // This cancels the curvature.
+    tally.add_to_row(diagonal, -(probe / corner).powi(2))  // This cancels the curvature.
     odd.add_on_diagonal(edit tally, :middle, signs)
 
     move_toward_corner(edit point, sides, signs, probe)
     tally.sample(point, probe_weights, f)
-    tally.add_to_difference(corner_row(sides.size), 1.0 / F64(count))
-    tally.add_to_difference(diagonal, 1.0)
+    tally.add_to_row(corner_row(sides.size), 1.0 / F64(count))
+    tally.add_to_row(diagonal, 1.0)
     odd.add_on_diagonal(edit tally, :far, signs)
     if sides.size == 1 { continue }
 

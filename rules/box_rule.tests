@@ -53,8 +53,8 @@ test "an axis is rough only if the output is more than a cubic along it" {
     out[1] = p[2].exp()
   })
 
-  expect [0, 1, 2].map(axis => tally.difference(0, axis).abs() > 1e-12) == [false, true, false]
-  expect [0, 1, 2].map(axis => tally.difference(1, axis).abs() > 1e-12) == [false, false, true]
+  expect [0, 1, 2].map(axis => tally.row_total(0, axis).abs() > 1e-12) == [false, true, false]
+  expect [0, 1, 2].map(axis => tally.row_total(1, axis).abs() > 1e-12) == [false, false, true]
 }
 
 test "a step beside a face is noticed, and its axis is the roughest" {

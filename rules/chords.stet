@@ -29,7 +29,7 @@ pub fn sample<E>(
   for at, stop in stops {
     for axis, edit x in point { x = coordinate(stop, axis) }
     tally.sample(point, probe_weights, f)
-    tally.add_to_difference(row, shares[at])
+    tally.add_to_row(row, shares[at])
   }
 }
 

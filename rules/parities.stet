@@ -49,24 +49,22 @@ const slope_shares: List<F64> =
 // Takes in the latest sample, which is an axis's inner point, outer point or probe, by its position
 // in that list.
 pub fn Rows.add_on_axis(self, edit tally: Tally, axis: Size, sign: F64, point: Size) {
-  tally.add_to_difference(@slope(axis), sign * slope_shares[point])
+  tally.add_to_row(@slope(axis), sign * slope_shares[point])
 
   // Every plane has the axis's own odd part, and it's only wanted once.
-  if point == 1 {
-    tally.add_to_difference(@odd(axis), sign * F64(2 - @n) / 2.0)
-  }
+  if point == 1 { tally.add_to_row(@odd(axis), sign * F64(2 - @n) / 2.0) }
 }
 
 // Takes in the latest sample, which is on these sides of the center along two axes.
 pub fn Rows.add_on_plane(self, edit tally: Tally, low: Size, high: Size, signs: (F64, F64)) {
-  tally.add_to_difference(@odd(low), signs.0 / 4.0)
-  tally.add_to_difference(@odd(high), signs.1 / 4.0)
-  tally.add_to_difference(@twist(low, high), signs.0 * signs.1 / 4.0)
+  tally.add_to_row(@odd(low), signs.0 / 4.0)
+  tally.add_to_row(@odd(high), signs.1 / 4.0)
+  tally.add_to_row(@twist(low, high), signs.0 * signs.1 / 4.0)
 }
 
 // Takes in the latest sample. `signs` has a bit for each axis, which is set for its high end.
 pub fn Rows.add_on_diagonal(self, edit tally: Tally, stop: Stop, signs: Size) {
-  tally.add_to_difference(@ray(stop, signs), 1.0)
+  tally.add_to_row(@ray(stop, signs), 1.0)
 }
 
 // A part's value at each stop, or what each counts for in a forecast.
@@ -125,7 +123,7 @@ pub fn Rows.surprise(self, tally: Tally, output: Size) -> Surprise {
     (part, set) = (parts[axes], u64(axes))
     (k, low, high) =
       (Int(set.count_ones()), Int(set.trailing_zeros()), 63 - Int(set.leading_zeros()))
-    from_slope = forecasts[k].from_slope * tally.difference(output, @slope(low))
+    from_slope = forecasts[k].from_slope * tally.row_total(output, @slope(low))
     miss = (part[1] - math.dot(forecasts[k].middle, part) - from_slope).abs()
     bend = (part[1] - math.dot(forecasts[k].rougher, part)).abs()
     surprise.whole = max(surprise.whole, miss)
@@ -133,7 +131,7 @@ pub fn Rows.surprise(self, tally: Tally, output: Size) -> Surprise {
       max(surprise.rough, if miss > smooth_miss * bend { miss } else { smooth_share * miss })
     if k > 2 { continue }
 
-    seen = tally.difference(output, if k == 1 { @odd(low) } else { @twist(low, high) })
+    seen = tally.row_total(output, if k == 1 { @odd(low) } else { @twist(low, high) })
     on_planes = max(on_planes, (seen - math.dot(forecasts[k].plane, part)).abs())
     most_bend = max(most_bend, bend)
   }
@@ -147,9 +145,7 @@ pub fn Rows.surprise(self, tally: Tally, output: Size) -> Surprise {
 fn Rows.parts(self, tally: Tally, output: Size) -> List<Stops> {
   var parts = List.filled(1 << @n, [0.0; 3])
   for signs, edit part in parts {
-    for stop in Stop.all {
-      part[Int(stop)] = tally.difference(output, @ray(stop, signs))
-    }
+    for stop in Stop.all { part[Int(stop)] = tally.row_total(output, @ray(stop, signs)) }
   }
 
   for axis in 0..@n {

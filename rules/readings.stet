@@ -1,4 +1,6 @@
 // Turns a cell's samples into an estimate for each output, and the cut that would improve it most.
+//
+// A run calls `sample`, and then `from_tally`, or `through_lens` if the part has infinite sides.
 import ../geometry/charts { Chart }
 import ../geometry/cuts { Direction }
 import ../geometry/shapes { Shape }
@@ -22,23 +24,12 @@ pub fn Reading.is_finite(self) -> Bool {
   @value.is_finite() and @error.is_finite() and @magnitude.is_finite()
 }
 
-// Returns how many times `measure` calls its function.
+// Returns how many times `sample` calls its function.
 pub fn cost(shape: Shape) -> Int {
   match shape {
     :box(sides) => box_rule.point_count(sides.size)
     :simplex(_) => simplex_rule.point_count(shape.dimension())
   }
-}
-
-// Returns a reading for each output, in a finite part.
-pub fn measure<E>(
-  shape: Shape,
-  volume: F64,
-  units: [F64],
-  outputs: Size,
-  f: fn([F64], edit [F64]) fails E,
-) -> List<Reading> fails E {
-  from_tally(sample(shape, outputs, f), shape, volume, units)
 }
 
 // This is inline so that the prover sees every call of `f`, which the budget's proof needs.
@@ -50,7 +41,8 @@ pub inline fn sample<E>(shape: Shape, outputs: Size, f: fn([F64], edit [F64]) fa
   }
 }
 
-// Returns a reading for each output. `units` has the length along each axis that counts as 1.
+// Returns a reading for each output, in a finite part. `units` has the length along each axis that
+// counts as 1.
 pub fn from_tally(tally: Tally, shape: Shape, volume: F64, units: [F64]) -> List<Reading> {
   site = Site.new(shape, charts.plain, volume, units, smallest_float)
   List.filled_by(tally.outputs(), output => site.reading(tally, output, match shape {

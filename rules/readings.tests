@@ -4,9 +4,18 @@ import ../geometry/shapes { Interval }
 
 fn box(sides: [(F64, F64)]) -> Shape { :box(sides.map(((low, high)) => Interval { low, high })) }
 
-fn reading_of(shape: Shape, units: [F64], f: fn([F64]) -> F64) -> Reading {
+fn readings_of(
+  shape: Shape,
+  units: [F64],
+  outputs: Size,
+  f: fn([F64], edit [F64]),
+) -> List<Reading> {
   volume = shape.volume() else panic("the shape isn't flat")
-  measure(shape, volume, units, 1, (point, edit out) => { out[0] = f(point) })[0]
+  from_tally(sample(shape, outputs, f), shape, volume, units)
+}
+
+fn reading_of(shape: Shape, units: [F64], f: fn([F64]) -> F64) -> Reading {
+  readings_of(shape, units, 1, (point, edit out) => { out[0] = f(point) })[0]
 }
 
 test "a constant comes out exactly, with only rounding for its error, and needs no cut" {
@@ -19,7 +28,7 @@ test "a constant comes out exactly, with only rounding for its error, and needs 
 
 test "each output has its own roughest axis, even if that's the shortest" {
   shape = box([(0.0, 4.0), (0.0, 1.0)])
-  readings = measure(shape, 4.0, [1.0, 1.0], 2, (p, edit out) => {
+  readings = readings_of(shape, [1.0, 1.0], 2, (p, edit out) => {
     out[0] = p[0].exp() + p[1].exp()
     out[1] = p[0] + (5.0 * p[1]).exp()
   })
@@ -95,8 +104,7 @@ test "an output's reading is the same alone as in any place among others" (seed:
   )
 
   looks = List.filled_by(rng.between(2, 12), _ => Look.all[rng.below(Look.all.size)])
-  volume = shape.volume() else panic("the shape isn't flat")
-  together = measure(shape, volume, shape.widths(), looks.size, (point, edit out) => {
+  together = readings_of(shape, shape.widths(), looks.size, (point, edit out) => {
     for output, look in looks { out[output] = look.at(point) }
   })
 

@@ -76,13 +76,13 @@ pub fn verdict(tally: Tally, n: Size, output: Size, lengths: [F64]) -> Verdict {
   for to in 0..=n {
     for from in 0..to {
       edge = edge_number(from, to)
-      var roughness = tally.difference(output, edge).abs()
+      var roughness = tally.row_total(output, edge).abs()
 
       // A step crosses the edges whose ends are surprised differently. It's as high on a short
       // edge as on a long one, so their lengths have to decide.
       if hidden > 0.0 {
-        at_from = tally.difference(output, surprise_row(n, from))
-        at_to = tally.difference(output, surprise_row(n, to))
+        at_from = tally.row_total(output, surprise_row(n, from))
+        at_to = tally.row_total(output, surprise_row(n, to))
         roughness += lengths[edge] * (at_from - at_to).abs()
       }
 
@@ -90,7 +90,7 @@ pub fn verdict(tally: Tally, n: Size, output: Size, lengths: [F64]) -> Verdict {
     }
   }
 
-  on_chords = tally.largest_difference(output, chord_row(n, 0), chord_row(n, chord_count(n)))
+  on_chords = tally.largest_total(output, chord_row(n, 0), chord_row(n, chord_count(n)))
   chords.revise(verdict, on_chords, tally.forecast_rounding(output))
 }
 
@@ -101,7 +101,7 @@ pub fn verdict(tally: Tally, n: Size, output: Size, lengths: [F64]) -> Verdict {
 fn hidden_error(tally: Tally, n: Size, output: Size) -> F64 {
   var correction = 0.0
   for vertex in 0..=n {
-    correction = max(correction, tally.difference(output, correction_row(n, vertex)).abs())
+    correction = max(correction, tally.row_total(output, correction_row(n, vertex)).abs())
   }
 
   // Of a smooth function's surprise, the inner probes leave less than this. Each one shrinks it in
@@ -112,8 +112,8 @@ fn hidden_error(tally: Tally, n: Size, output: Size) -> F64 {
   noise = rounding + noise_leverage * pair_error(tally, n, output)
   var total = 0.0
   for vertex in 0..=n {
-    surprise = tally.difference(output, surprise_row(n, vertex)).abs()
-    residue = tally.difference(output, residue_row(n, vertex)).abs()
+    surprise = tally.row_total(output, surprise_row(n, vertex)).abs()
+    residue = tally.row_total(output, residue_row(n, vertex)).abs()
     if surprise > 2.0 * correction + rounding or residue > unexplained * surprise + noise {
       total += max(surprise, residue)
     }
@@ -142,14 +142,14 @@ fn canceled_error(tally: Tally, n: Size, output: Size, seen: F64) -> F64 {
   // A polynomial of degree 7 has such a gap too. Its residues are only rounding, as they are when
   // the steps miss the lines to the vertices, but it bends those lines by far more than the gap.
   is_polynomial = total_residue(tally, n, output) <= least_step_residue * gap
-    and tally.largest_difference(output, surprise_row(n, 0), moment_row(n, 0)) > gap
+    and tally.largest_total(output, surprise_row(n, 0), moment_row(n, 0)) > gap
   if is_polynomial { 0.0 } else { moment_factor * gap }
 }
 
 fn total_residue(tally: Tally, n: Size, output: Size) -> F64 {
   var total = 0.0
   for vertex in 0..=n {
-    total += tally.difference(output, residue_row(n, vertex)).abs()
+    total += tally.row_total(output, residue_row(n, vertex)).abs()
   }
 
   total
@@ -159,8 +159,8 @@ fn total_residue(tally: Tally, n: Size, output: Size) -> F64 {
 // lower degree, which use the same points, are shrinking toward it.
 fn pair_error(tally: Tally, n: Size, output: Size) -> F64 {
   gap = tally.disagreement(output)
-  upper = tally.difference(output, upper_gap_row(n)).abs()
-  lower = tally.difference(output, lower_gap_row(n)).abs()
+  upper = tally.row_total(output, upper_gap_row(n)).abs()
+  lower = tally.row_total(output, lower_gap_row(n)).abs()
 
   // Agreement down to rounding isn't luck.
   if gap <= tally.rounding(output) { return gap }
@@ -248,8 +248,8 @@ fn sample_probes<E>(
     }
 
     tally.sample(point, probe_weights, f)
-    tally.add_to_difference(residue_row(n, at), in_residue)
-    if stop == last_stop { tally.add_to_difference(surprise_row(n, at), 1.0) }
+    tally.add_to_row(residue_row(n, at), in_residue)
+    if stop == last_stop { tally.add_to_row(surprise_row(n, at), 1.0) }
   }
 }
 
@@ -285,18 +285,18 @@ fn sample_level<E>(
     }
 
     tally.sample(point, weights, f)
-    for pick in picks[..level] { tally.add_to_difference(moment_row(n, pick), in_moment) }
+    for pick in picks[..level] { tally.add_to_row(moment_row(n, pick), in_moment) }
     if level == top_level {
       add_to_edges(edit tally, picks, n)
     } else {
-      tally.add_to_difference(upper_gap_row(n), upper_gap)
-      tally.add_to_difference(lower_gap_row(n), lower_gap)
+      tally.add_to_row(upper_gap_row(n), upper_gap)
+      tally.add_to_row(lower_gap_row(n), lower_gap)
     }
 
     if picks[0] == picks[level - 1] {
-      tally.add_to_difference(surprise_row(n, picks[0]), -quartic)
-      tally.add_to_difference(correction_row(n, picks[0]), quartic - cubic)
-      tally.add_to_difference(residue_row(n, picks[0]), in_residue)
+      tally.add_to_row(surprise_row(n, picks[0]), -quartic)
+      tally.add_to_row(correction_row(n, picks[0]), quartic - cubic)
+      tally.add_to_row(residue_row(n, picks[0]), in_residue)
     }
 
     if not advance(edit picks[..level], n) { return }
@@ -371,11 +371,11 @@ fn add_to_edges(edit tally: Tally, picks: [Int; top_level], n: Size) {
   (first, last) = (picks[0], picks[top_level - 1])
   if first == last {
     for other in 0..=n {
-      if other != first { tally.add_to_difference(edge_number(first, other), 1.0) }
+      if other != first { tally.add_to_row(edge_number(first, other), 1.0) }
     }
   } else if picks.all(pick => pick == first or pick == last) {
     is_midway = picks[1] != picks[2]
-    tally.add_to_difference(edge_number(first, last), if is_midway { 6.0 } else { -4.0 })
+    tally.add_to_row(edge_number(first, last), if is_midway { 6.0 } else { -4.0 })
   }
 }
 

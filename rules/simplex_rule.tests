@@ -57,7 +57,7 @@ test "an edge is rough only if the output is more than a cubic along it" {
   // Vertex 2 is the only one that's off the plane where p[1] is 0.
   to = each(1..=3)
   for from in 0..to {
-    expect (tally.difference(0, edge_number(from, to)).abs() > 1e-10) == (from == 2 or to == 2)
+    expect (tally.row_total(0, edge_number(from, to)).abs() > 1e-10) == (from == 2 or to == 2)
   }
 }
 

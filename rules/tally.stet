@@ -29,8 +29,10 @@ type Sums {
 pub type Tally {
   latest: List<F64>,
   sums: List<Sums>,
-  // There's a row for each direction, with a column for each output.
-  differences: List<F64>,
+  // Each row is a further weighted sum of samples, with a total for each output. A rule lays out
+  // its own rows. Most are differences, which are 0 for polynomials of low degree, but some just
+  // keep one sample.
+  row_totals: List<F64>,
 }
 
 // Starts a tally by sampling the cell's center.
@@ -44,7 +46,7 @@ pub fn Tally.new<E>(
   var latest = List.filled(outputs, 0.0)
   f(center, edit latest)
   sums = latest.map(value => Sums { center: value, magnitude: (weights.fine * value).abs() })
-  Tally { latest, sums, differences: List.filled(rows * outputs, 0.0) }
+  Tally { latest, sums, row_totals: List.filled(rows * outputs, 0.0) }
 }
 
 pub fn Tally.sample<E>(edit self, point: [F64], weights: Weights, f: fn([F64], edit [F64]) fails E)
@@ -62,10 +64,9 @@ pub fn Tally.sample<E>(edit self, point: [F64], weights: Weights, f: fn([F64], e
 
 pub fn Tally.outputs(self) -> Size { @sums.size }
 
-// Makes the latest sample a term of a difference, which is a sum that's 0 for polynomials of low
-// degree. The center gets whatever coefficient makes it 0 for a constant.
-pub fn Tally.add_to_difference(edit self, row: Size, coefficient: F64) {
-  edit sums = @differences.chunk(row, @latest.size)
+// Adds a multiple of the latest sample to a row, net of the value at the center.
+pub fn Tally.add_to_row(edit self, row: Size, coefficient: F64) {
+  edit sums = @row_totals.chunk(row, @latest.size)
   for output, value in @latest { sums[output] += coefficient * value }
 }
 
@@ -89,23 +90,23 @@ pub fn Tally.rounding(self, output: Size) -> F64 { noise * @magnitude(output) }
 // Returns how much of a difference rounding would explain, since a forecast magnifies it.
 pub fn Tally.forecast_rounding(self, output: Size) -> F64 { 100.0 * @rounding(output) }
 
-pub fn Tally.difference(self, output: Size, row: Size) -> F64 {
-  @differences[row * @latest.size + output]
+pub fn Tally.row_total(self, output: Size, row: Size) -> F64 {
+  @row_totals[row * @latest.size + output]
 }
 
-// Returns the size of the largest difference in the rows first..end, or 0 if there are none.
-pub fn Tally.largest_difference(self, output: Size, first: Size, end: Size) -> F64 {
+// Returns the size of the largest total in the rows first..end, or 0 if there are none.
+pub fn Tally.largest_total(self, output: Size, first: Size, end: Size) -> F64 {
   var largest = 0.0
-  for row in first..end { largest = max(largest, @difference(output, row).abs()) }
+  for row in first..end { largest = max(largest, @row_total(output, row).abs()) }
   largest
 }
 
-// Returns how far apart the differences in the rows first..end are. There has to be one.
+// Returns how far apart the totals in the rows first..end are. There has to be one.
 pub fn Tally.spread(self, output: Size, first: Size, end: Size) -> F64 {
   var least = F64.infinity(), most = -F64.infinity()
   for row in first..end {
-    difference = @difference(output, row)
-    (least, most) = (min(least, difference), max(most, difference))
+    total = @row_total(output, row)
+    (least, most) = (min(least, total), max(most, total))
   }
 
   most - least

@@ -62,8 +62,7 @@ pub fn Fitter.new(shape: Shape) -> Fitter {
 // Returns the places of a cell's samples, one after another, in the order that they're taken.
 fn places_sampled_in(shape: Shape) -> List<F64> {
   var all = List<F64>()
-  units = List.filled(shape.dimension(), 1.0)
-  _ = readings.measure(places.standard(shape), 1.0, units, 0, (point, edit _) => {
+  _ = readings.sample(places.standard(shape), 0, (point, edit _) => {
     all.extend(point)
     if shape is :simplex(_) { all.push(1.0 - point.sum()) }
   })

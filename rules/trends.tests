@@ -3,7 +3,7 @@ import ./monomials
 // Returns the fitter for a shape, and the values that a cell of that shape would have sampled.
 fn sampled(shape: Shape, f: fn([F64]) -> List<F64>) -> (Fitter, List<F64>) {
   var values = List<F64>()
-  _ = readings.measure(shape, 1.0, shape.widths(), 0, (point, edit _) => values.append(f(point)))
+  _ = readings.sample(shape, 0, (point, edit _) => values.append(f(point)))
   (Fitter.new(shape), values)
 }
 
