@@ -13,15 +13,10 @@
 // from it on two, so it's on a mirror plane. The chords aren't.
 import math { pi }
 import ../geometry/shapes { Interval, max_box_dimension }
+import ./box_stops { AxisStop, DiagonalStop, corner, inner, outer, probe, sampled_on_diagonal }
 import ./chords
 import ./parities
-import ./tally { Tally, Verdict, Weights, probe_margin, probe_weights }
-
-// These are distances from the center, where a face is at 1.
-internal const inner = F64(9.0 / 70.0).sqrt()
-internal const outer = F64(9.0 / 10.0).sqrt()
-internal const corner = F64(9.0 / 19.0).sqrt()
-internal const probe = 1.0 - 2.0 * probe_margin
+import ./tally { Tally, Verdict, Weights, probe_weights }
 
 // Of the distances tried, this one best shows the staircases that look symmetric to the pairs.
 const unpaired = 0.27
@@ -73,11 +68,6 @@ const chord_stops = [-0.907, -0.553, -0.197, 0.347, 0.751, 0.991]
 fn chord_count(n: Size) -> Size { max(n - 1, 0) }
 fn diagonal_count(n: Size) -> Size { (1 << n) / 2 }
 
-// On a line, the diagonal's near stops are the axis's inner points.
-fn samples_per_corner(n: Size) -> Size {
-  if n == 1 { 2 } else { 3 }
-}
-
 // The tally's first n rows are the axes' fourth differences. The faces' surprises and the axes'
 // seventh differences follow, and then the corners' surprise, the chords' differences and the
 // diagonals' fourth differences. The parities' rows are last.
@@ -92,7 +82,11 @@ fn parity_rows(n: Size) -> parities.Rows {
 }
 
 pub fn point_count(n: Size) -> Int {
-  1 + 7 * n + 2 * n * (n - 1) + samples_per_corner(n) * (1 << n) + chord_stops.size * chord_count(n)
+  1
+    + 7 * n
+    + 2 * n * (n - 1)
+    + sampled_on_diagonal(n) * (1 << n)
+    + chord_stops.size * chord_count(n)
 }
 
 pub fn odd_surprise(tally: Tally, n: Size, output: Size) -> parities.Surprise {
@@ -203,8 +197,7 @@ fn sample_axes<E>(
       tally.add_to_row(faces, -inner_forecast)
       tally.add_to_row(corners, -inner_forecast / 2.0)
       tally.add_to_row(seventh, seventh_shares[3 * done])
-      odd.add_on_axis(edit tally, axis, sign, 0)
-      if sides.size == 1 { odd.add_on_diagonal(edit tally, :near, done) }
+      odd.add_on_axis(edit tally, axis, sign, :inner)
 
       point[axis] = at(side, sign * outer)
       tally.sample(point, outer_weights, f)
@@ -212,13 +205,13 @@ fn sample_axes<E>(
       tally.add_to_row(faces, -outer_forecast)
       tally.add_to_row(corners, -outer_at_corners)
       tally.add_to_row(seventh, seventh_shares[3 * done + 1])
-      odd.add_on_axis(edit tally, axis, sign, 1)
+      odd.add_on_axis(edit tally, axis, sign, :outer)
 
       point[axis] = at(side, sign * probe)
       tally.sample(point, probe_weights, f)
       tally.add_to_row(faces, 1.0)
       tally.add_to_row(seventh, seventh_shares[3 * done + 2])
-      odd.add_on_axis(edit tally, axis, sign, 2)
+      odd.add_on_axis(edit tally, axis, sign, :probe)
     }
 
     point[axis] = at(side, unpaired)
@@ -268,32 +261,33 @@ fn sample_corners<E>(
   f: fn([F64], edit [F64]) fails E,
 ) fails E {
   claim if succeeds {
-    Tally.sample.calls.size == samples_per_corner(sides.size) * (1 << sides.size)
+    Tally.sample.calls.size == sampled_on_diagonal(sides.size) * (1 << sides.size)
   } except [f]
 
   count = 1 << sides.size
   weights = Weights { fine: corners_weight / F64(count), coarse: 0.0 }
   odd = parity_rows(sides.size)
   for signs in 0..count {
-    invariant Tally.sample.calls.size == samples_per_corner(sides.size) * signs
+    invariant Tally.sample.calls.size == sampled_on_diagonal(sides.size) * signs
 
     // Opposite corners are on the same diagonal.
     diagonal = diagonal_row(sides.size, min(signs, count - 1 - signs))
-    move_toward_corner(edit point, sides, signs, corner)
-    tally.sample(point, weights, f)
-    tally.add_to_row(diagonal, -(probe / corner).powi(2))  // This cancels the curvature.
-    odd.add_on_diagonal(edit tally, :middle, signs)
+    for done, stop in DiagonalStop.all[..sampled_on_diagonal(sides.size)] {
+      invariant Tally.sample.calls.size == sampled_on_diagonal(sides.size) * signs + done
 
-    move_toward_corner(edit point, sides, signs, probe)
-    tally.sample(point, probe_weights, f)
-    tally.add_to_row(corner_row(sides.size), 1.0 / F64(count))
-    tally.add_to_row(diagonal, 1.0)
-    odd.add_on_diagonal(edit tally, :far, signs)
-    if sides.size == 1 { continue }
-
-    move_toward_corner(edit point, sides, signs, inner)
-    tally.sample(point, probe_weights, f)
-    odd.add_on_diagonal(edit tally, :near, signs)
+      move_toward_corner(edit point, sides, signs, stop.distance)
+      tally.sample(point, if stop is :middle { weights } else { probe_weights }, f)
+      odd.add_on_diagonal(edit tally, stop, signs)
+      match stop {
+        // This cancels the curvature.
+        :middle => tally.add_to_row(diagonal, -(probe / corner).powi(2))
+        :far => {
+          tally.add_to_row(corner_row(sides.size), 1.0 / F64(count))
+          tally.add_to_row(diagonal, 1.0)
+        }
+        :near => {}
+      }
+    }
   }
 }
 

@@ -9,12 +9,8 @@
 // the forecasts are exact up to degree 5, as the coarser rule is.
 import math
 import ../geometry/shapes { max_box_dimension }
-import ./box_rule { corner, inner, outer, probe }
+import ./box_stops { AxisStop, DiagonalStop, corner, inner, outer, probe }
 import ./tally { Tally }
-
-// A diagonal is sampled on both sides of the center, at the distances `inner`, `corner` and
-// `probe`.
-pub type Stop = near | middle | far
 
 // A part's bend is how far it is from a forecast with one term fewer. A step misses the full
 // forecast by about as much, and a smooth part by less than this fraction of it.
@@ -39,20 +35,26 @@ pub data Rows { n: Size, first: Size }
 fn Rows.slope(self, axis: Size) -> Size { @first + axis }
 fn Rows.odd(self, axis: Size) -> Size { @slope(@n) + axis }
 fn Rows.twist(self, low: Size, high: Size) -> Size { @odd(@n) + high * (high - 1) / 2 + low }
-fn Rows.ray(self, stop: Stop, signs: Size) -> Size { @twist(0, @n) + (Int(stop) << @n) + signs }
-pub fn Rows.end(self) -> Size { @ray(:far, 1 << @n) }
+fn Rows.first_ray(self) -> Size { @twist(0, @n) }
 
-// How much an axis's inner point, outer point and probe count in its slope.
-const slope_shares: List<F64> =
-  [inner, outer, probe].map(t => share_in_forecast(0, 0.0, t, [inner, outer, probe]) / t / 2.0)
+fn Rows.ray(self, stop: DiagonalStop, signs: Size) -> Size {
+  @first_ray() + (Int(stop) << @n) + signs
+}
 
-// Takes in the latest sample, which is an axis's inner point, outer point or probe, by its position
-// in that list.
-pub fn Rows.add_on_axis(self, edit tally: Tally, axis: Size, sign: F64, point: Size) {
-  tally.add_to_row(@slope(axis), sign * slope_shares[point])
+pub fn Rows.end(self) -> Size { @first_ray() + (DiagonalStop.all.size << @n) }
+
+// How much each of an axis's stops counts in its slope.
+const slope_shares: List<F64> = AxisStop.all.map(stop => {
+  share_in_forecast(0, 0.0, stop.distance, [inner, outer, probe]) / stop.distance / 2.0
+})
+
+// Takes in the latest sample, which is on this side of the center along one axis.
+pub fn Rows.add_on_axis(self, edit tally: Tally, axis: Size, sign: F64, stop: AxisStop) {
+  tally.add_to_row(@slope(axis), sign * slope_shares[Int(stop)])
 
   // Every plane has the axis's own odd part, and it's only wanted once.
-  if point == 1 { tally.add_to_row(@odd(axis), sign * F64(2 - @n) / 2.0) }
+  if stop is :outer { tally.add_to_row(@odd(axis), sign * F64(2 - @n) / 2.0) }
+  if stop.on_diagonal(@n) is some(same) { @add_on_diagonal(edit tally, same, Int(sign > 0.0)) }
 }
 
 // Takes in the latest sample, which is on these sides of the center along two axes.
@@ -63,12 +65,28 @@ pub fn Rows.add_on_plane(self, edit tally: Tally, low: Size, high: Size, signs: 
 }
 
 // Takes in the latest sample. `signs` has a bit for each axis, which is set for its high end.
-pub fn Rows.add_on_diagonal(self, edit tally: Tally, stop: Stop, signs: Size) {
+pub fn Rows.add_on_diagonal(self, edit tally: Tally, stop: DiagonalStop, signs: Size) {
   tally.add_to_row(@ray(stop, signs), 1.0)
 }
 
-// A part's value at each stop, or what each counts for in a forecast.
-type Stops = [F64; 3]
+// A part's value at each of a diagonal's stops, or what each counts for in a forecast.
+type Stops { near: F64, middle: F64, far: F64 }
+
+fn Stops.of_each(f: fn(DiagonalStop) -> F64) -> Stops {
+  Stops { near: f(:near), middle: f(:middle), far: f(:far) }
+}
+
+fn Stops.at(self, stop: DiagonalStop) -> F64 {
+  match stop {
+    :near => @near
+    :middle => @middle
+    :far => @far
+  }
+}
+
+fn Stops.forecast(self, weights: Stops) -> F64 {
+  math.dot([weights.near, weights.middle, weights.far], [@near, @middle, @far])
+}
 
 // For a part that's odd on k axes, these forecast its middle stop, the same with one term fewer,
 // and its value at the planes' points. If k is 1, the first also needs the slope at the center.
@@ -92,12 +110,9 @@ const forecasts: List<Forecasts> = List.filled_by(max_box_dimension + 1, k => {
 })
 
 fn shares(k: Int, target: F64, known: [F64]) -> Stops {
-  var all = [0.0; 3]
-  for stop, t in [inner, corner, probe] {
-    if known.has(t) { all[stop] = share_in_forecast(k, target, t, known) }
-  }
-
-  all
+  Stops.of_each(stop => {
+    if known.has(stop.distance) { share_in_forecast(k, target, stop.distance, known) } else { 0.0 }
+  })
 }
 
 // This is Lagrange's formula, for t^k times a polynomial in t^2.
@@ -124,15 +139,15 @@ pub fn Rows.surprise(self, tally: Tally, output: Size) -> Surprise {
     (k, low, high) =
       (Int(set.count_ones()), Int(set.trailing_zeros()), 63 - Int(set.leading_zeros()))
     from_slope = forecasts[k].from_slope * tally.row_total(output, @slope(low))
-    miss = (part[1] - math.dot(forecasts[k].middle, part) - from_slope).abs()
-    bend = (part[1] - math.dot(forecasts[k].rougher, part)).abs()
+    miss = (part.middle - part.forecast(forecasts[k].middle) - from_slope).abs()
+    bend = (part.middle - part.forecast(forecasts[k].rougher)).abs()
     surprise.whole = max(surprise.whole, miss)
     surprise.rough =
       max(surprise.rough, if miss > smooth_miss * bend { miss } else { smooth_share * miss })
     if k > 2 { continue }
 
     seen = tally.row_total(output, if k == 1 { @odd(low) } else { @twist(low, high) })
-    on_planes = max(on_planes, (seen - math.dot(forecasts[k].plane, part)).abs())
+    on_planes = max(on_planes, (seen - part.forecast(forecasts[k].plane)).abs())
     most_bend = max(most_bend, bend)
   }
 
@@ -143,19 +158,17 @@ pub fn Rows.surprise(self, tally: Tally, output: Size) -> Surprise {
 
 // Returns the part for each set of axes, which has a bit for each. This is the Walsh transform.
 fn Rows.parts(self, tally: Tally, output: Size) -> List<Stops> {
-  var parts = List.filled(1 << @n, [0.0; 3])
-  for signs, edit part in parts {
-    for stop in Stop.all { part[Int(stop)] = tally.row_total(output, @ray(stop, signs)) }
-  }
+  var parts = List.filled_by(1 << @n, signs => {
+    Stops.of_each(stop => tally.row_total(output, @ray(stop, signs)))
+  })
 
   for axis in 0..@n {
     for low in 0..parts.size {
       if ((low >> axis) & 1) == 1 { continue }
       high = low + (1 << axis)
-      for stop in 0..3 {
-        (below, above) = (parts[low][stop] / 2.0, parts[high][stop] / 2.0)
-        (parts[low][stop], parts[high][stop]) = (above + below, above - below)
-      }
+      (below, above) = (parts[low], parts[high])
+      parts[low] = Stops.of_each(stop => above.at(stop) / 2.0 + below.at(stop) / 2.0)
+      parts[high] = Stops.of_each(stop => above.at(stop) / 2.0 - below.at(stop) / 2.0)
     }
   }
 
