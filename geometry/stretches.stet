@@ -47,6 +47,13 @@ pub data Spot { x: F64, remoteness: F64 }
 // Returns what a value there counts for. The square alone could overflow where the value is 0.
 pub fn Spot.weigh(self, value: F64) -> F64 { value * @remoteness * @remoteness }
 
+// Does the same for a point, which has a spot on each axis.
+pub fn weigh_at(spots: [Spot], value: F64) -> F64 {
+  var weighed = value
+  for spot in spots { weighed = spot.weigh(weighed) }
+  weighed
+}
+
 // Returns the spot that's drawn a fraction of the way from a piece's low end to its high one.
 pub fn Stretch.at(self, piece: Interval, fraction: F64) -> Spot {
   if not @straddles(piece) { return @leg(piece).at(fraction) }

@@ -86,18 +86,12 @@ pub fn Lens.aim(edit self, drawn: [F64]) {
 // Takes note of the function's values at that point, and turns them into what the rules should see.
 pub fn Lens.pass(edit self, drawn: [F64], edit out: [F64]) {
   if @center.is_empty() { @center.extend(drawn) }
-  for edit tail in @tails { tail.hear(drawn, @center, @spots[tail.axis].remoteness, out) }
-  for spot in @spots {
-    for edit value in out { value = spot.weigh(value) }
-  }
+  for edit tail in @tails { tail.hear(drawn, @center, @spots, out) }
 
-  for edit tail in @tails { tail.hear_drawn(drawn, @center, out) }
   for output, edit balance in @balances {
-    if out[output] > 0.0 {
-      balance.positive += out[output]
-    } else {
-      balance.negative -= out[output]
-    }
+    value = stretches.weigh_at(@spots, out[output])
+    out[output] = value
+    if value > 0.0 { balance.positive += value } else { balance.negative -= value }
   }
 }
 
