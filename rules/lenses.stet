@@ -110,47 +110,53 @@ pub fn Lens.has_lost_tail(self, output: Size) -> Bool {
   @tails.any(tail => tail.has_vanished(output))
 }
 
-// `lengths` has the cell's length along each axis, for choosing a cut.
+// A cell's error has no bound yet, or its tail was lost, or else the box's rule only has to be
+// corrected for what its symmetry hides. `lengths` has the cell's length along each axis, for
+// choosing a cut.
 pub fn Lens.verdict(self, tally: Tally, output: Size, volume: F64, lengths: [F64]) -> Verdict {
   cores = List.filled_by(@sides.size, axis => @chart.core(axis, @sides[axis]))
-  var verdict = box_rule.verdict(tally, cores, output)
-  seen = max(verdict.error, tally.rounding(output))
+  own = box_rule.verdict(tally, cores, output)
+  seen = max(own.error, tally.rounding(output))
+  if @unbounded_axis(output) is some(axis) {
+    blame(axis, distrusted(seen, volume))
+  } else if @has_lost_tail(output) {
+    Verdict { error: lost_factor * seen }
+  } else {
+    @with_canceled(@with_odd_tails(own, tally, output), output, lengths)
+  }
+}
 
+// Returns an axis that has to be cut before the samples can put any bound on an output's error.
+fn Lens.unbounded_axis(self, output: Size) -> Size? {
   // Along a whole arm, the samples are too far apart for a narrow peak a few scales off center.
   for axis, side in @sides {
-    if @chart.along(axis) is some(stretch) and stretch.has_whole_arm(side) {
-      return blame(axis, distrusted(seen, volume))
-    }
+    if @chart.along(axis) is some(stretch) and stretch.has_whole_arm(side) { return axis }
   }
 
-  if @tails.first_where(tail => tail.is_level(output)) is some(level) {
-    return blame(level.axis, distrusted(seen, volume))
-  }
+  if @tails.first_where(tail => tail.is_level(output)) is some(level) { return level.axis }
+  @tails.filter_map(tail => tail.axis_of_balance(output)).first()
+}
 
-  if @tails.filter_map(tail => tail.axis_of_balance(output)).first() is some(axis) {
-    return blame(axis, distrusted(seen, volume))
-  }
-
-  if @has_lost_tail(output) { return Verdict { error: lost_factor * seen } }
-
-  // A faint tail that's odd across the cell only shows in its odd parts. They count however smooth
-  // the rest is, but for no more than the far face bears out, which spares a tail that dies away.
+// A faint tail that's odd across the cell only shows in its odd parts. They count however smooth
+// the rest is, but for no more than the far face bears out, which spares a tail that dies away.
+fn Lens.with_odd_tails(self, verdict: Verdict, tally: Tally, output: Size) -> Verdict {
   spread = spread_share * (@tails.map(tail => tail.spread(output)).max() else 0.0)
-  if spread > verdict.error {
-    verdict.error =
-      max(verdict.error, min(spread, box_rule.odd_surprise(tally, @sides.size, output).whole))
-  }
+  if not (spread > verdict.error) { return verdict }
 
-  // The rules are symmetric, so tails of opposite signs could cancel in their error too. Whatever
-  // cancels counts as error, and so has to die away as the tails are cut.
+  odd = box_rule.odd_surprise(tally, @sides.size, output).whole
+  Verdict { ..verdict, error: max(verdict.error, min(spread, odd)) }
+}
+
+// The rules are symmetric, so tails of opposite signs could cancel in their error too. Whatever
+// cancels counts as error, and so has to die away as the tails are cut.
+fn Lens.with_canceled(self, verdict: Verdict, output: Size, lengths: [F64]) -> Verdict {
   balance = @balances[output]
   canceled = 2.0 * min(balance.positive, balance.negative) / F64(box_rule.point_count(@sides.size))
-  open_axes = @tails.filter_map(tail => if tail.is_open { tail.axis } else { none })
-  if canceled > verdict.error and open_axes.max_by(axis => lengths[axis]) is some(longest) {
-    return blame(longest, canceled)
-  }
+  if not (canceled > verdict.error) { return verdict }
 
-  verdict
+  open_axes = @tails.filter_map(tail => if tail.is_open { tail.axis } else { none })
+  longest = open_axes.max_by(axis => lengths[axis]) else return verdict
+  blame(longest, canceled)
 }
 
 fn blame(axis: Size, error: F64) -> Verdict { Verdict { error, roughest: axis, roughness: error } }
