@@ -2,9 +2,7 @@
 import cubature { Part, Problem, Tolerance, integrate }
 import random
 import ./families { Example, Family }
-
-// `worst` is the largest true error, as a multiple of the tolerance. `calls` is over the successes.
-pub data Survey { unfinished: Int = 0, misses: Int = 0, worst: F64 = 0.0, calls: Int = 0 }
+import ./surveys { Survey, print_row }
 
 pub fn survey(parts: List<Part>, family: Family, n: Int, tolerance: F64, trials: Int) -> Survey {
   var rng = random.new(n), found = Survey {}
@@ -17,17 +15,10 @@ pub fn survey(parts: List<Part>, family: Family, n: Int, tolerance: F64, trials:
       continue
     }
 
-    ratio = (report.totals[0].value / example.exact() - 1.0).abs() / tolerance
-    if ratio > 1.0 { found.misses += 1 }
-    found.worst = max(found.worst, ratio)
-    found.calls += report.evaluations
+    found.count(report, example.exact(), Tolerance { relative: tolerance })
   }
 
   found
-}
-
-fn print_row(columns: [Text]) {
-  Console.print(columns.map(column => column.pad_start(12)).join(""))
 }
 
 fn main() {

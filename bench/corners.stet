@@ -1,7 +1,7 @@
 // Counts how often a success gets equal steps in opposite corners of the unit box wrong.
 import cubature { Part, Problem, Tolerance, integrate }
 import random
-import ./stairs { Survey }
+import ./surveys { Survey }
 
 // The floor is exp(rate * the sum of the coordinates). The function is 1 higher where every
 // coordinate is above its upper threshold, and 1 lower where every one is below its lower one.
@@ -26,7 +26,7 @@ pub fn survey(n: Int, rate: F64, tolerance: F64, trials: Int) -> Survey {
     var low = 1.0, high = 1.0
     for (lower, upper) in thresholds { (low, high) = (low * lower, high * (1.0 - upper)) }
     floor = if rate == 0.0 { 1.0 } else { (rate.expm1() / rate).powi(n) }
-    found.count(report, floor + high - low, tolerance)
+    found.count(report, floor + high - low, Tolerance { relative: tolerance })
   }
 
   found

@@ -2,6 +2,7 @@
 import cubature { Guide, Part, Problem, Tolerance, integrate }
 import math { tau }
 import random { Rng }
+import ./surveys { Survey }
 
 // How bad the guides are. Each is a range, in scales: of a mean's distance from the center, and of
 // a deviation.
@@ -27,9 +28,6 @@ fn Axis.score(self, x: F64) -> F64 { (x - @mean) / @deviation }
 fn Axis.density(self, x: F64) -> F64 { (-@score(x).powi(2) / 2.0).exp() / tau.sqrt() / @deviation }
 fn Axis.mass_above(self, x: F64) -> F64 { (@score(x) / 2.0.sqrt()).erfc() / 2.0 }
 
-// `misses` are the successes that were outside the tolerance, and `calls` is over all successes.
-pub data Survey { unfinished: Int = 0, misses: Int = 0, calls: Int = 0 }
-
 pub fn survey(n: Int, roughness: Roughness, tolerance: Tolerance, trials: Int) -> Survey {
   var rng = random.new(1), found = Survey {}
   for _ in 0..trials {
@@ -48,9 +46,7 @@ pub fn survey(n: Int, roughness: Roughness, tolerance: Tolerance, trials: Int) -
       exact *= axis.mass_above(axis.side.0) - axis.mass_above(axis.side.1)
     }
 
-    allowed = max(tolerance.absolute, tolerance.relative * exact)
-    if not report.totals[0].value.is_near(exact, allowed) { found.misses += 1 }
-    found.calls += report.evaluations
+    found.count(report, exact, tolerance)
   }
 
   found

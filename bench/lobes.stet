@@ -3,6 +3,7 @@
 import cubature { Tolerance, integrate }
 import random { Rng }
 import ./bells { Site }
+import ./surveys { Survey }
 
 // What has to differ from one axis to the next, for a term not to be 0. In a box that's the
 // distances from the center or else the coordinates, and in a simplex it's the vertices' weights.
@@ -81,11 +82,9 @@ fn Lobes.unscaled_mean(self) -> F64 {
 // This stops a run at its first cell.
 const any_error = Tolerance { absolute: F64.infinity() }
 
-// `misses` counts the successes whose error was below the true one. `worst` is by how many times.
-data Survey { misses: Int = 0, worst: F64 = 0.0 }
-
 // Tries 1000 lobes with this mean, on a floor of exp(rate * x) in a box, where x is the first
 // coordinate. A simplex's floor is (1 + rate * x)^-(n + 1). Each is scaled to have a mean of 1.
+// A miss is a success whose own error estimate was below the true error.
 fn survey(site: Site, mean: F64, rate: F64, tolerance: Tolerance) -> Survey {
   volume = site.part().shape.volume() else panic("the part isn't flat")
   var rng = random.new(site.n), found = Survey {}
@@ -100,9 +99,7 @@ fn survey(site: Site, mean: F64, rate: F64, tolerance: Tolerance) -> Survey {
         }
     })
 
-    ratio = (report.totals[0].value - (1.0 + mean) * volume).abs() / report.totals[0].error
-    if ratio > 1.0 { found.misses += 1 }
-    found.worst = max(found.worst, ratio)
+    found.count_within(report, (1.0 + mean) * volume, report.totals[0].error)
   }
 
   found

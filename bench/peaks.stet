@@ -2,14 +2,12 @@
 import cubature { Tolerance, integrate }
 import random
 import ./bells { Bell, Landscape, Site }
+import ./surveys { Survey, print_row }
 
-// `worst` is the largest true error, as a multiple of the tolerance. `found_misses` counts the
-// misses in which a sample came within 3 of the peak's center.
-pub data Survey { misses: Int = 0, found_misses: Int = 0, worst: F64 = 0.0, calls: Int = 0 }
-
-// Integrates 100 peaks with drawn centers, and fails if any run does.
-pub fn survey(site: Site, tolerance: Tolerance, floor_mass: F64 = 0.0) -> Survey {
-  var rng = random.new(site.n), found = Survey {}
+// Integrates 100 peaks with drawn centers, and fails if any run does. The first survey is of them
+// all, and the second is of those where a sample came within 3 of the center.
+pub fn survey(site: Site, tolerance: Tolerance, floor_mass: F64 = 0.0) -> (Survey, Survey) {
+  var rng = random.new(site.n), all = Survey {}, found = Survey {}
   for _ in 0..100 {
     bell = Bell { center: site.draw_center(edit rng) }
     landscape = Landscape { site, bells: [bell], floor_mass }
@@ -19,19 +17,11 @@ pub fn survey(site: Site, tolerance: Tolerance, floor_mass: F64 = 0.0) -> Survey
       out[0] = landscape.value(point)
     })
 
-    allowed = max(tolerance.absolute, tolerance.relative * landscape.exact())
-    ratio = (report.totals[0].value - landscape.exact()).abs() / allowed
-    if ratio > 1.0 { found.misses += 1 }
-    if ratio > 1.0 and nearest <= 3.0 { found.found_misses += 1 }
-    found.worst = max(found.worst, ratio)
-    found.calls += report.evaluations
+    all.count(report, landscape.exact(), tolerance)
+    if nearest <= 3.0 { found.count(report, landscape.exact(), tolerance) }
   }
 
-  found
-}
-
-fn print_row(columns: [Text]) {
-  Console.print(columns.map(column => column.pad_start(14)).join(""))
+  (all, found)
 }
 
 fn main() {
@@ -51,15 +41,15 @@ fn main() {
         if not is_box and width < 50.0 { continue }
 
         site = Site { is_box, n, width }
-        found = survey(site, tolerance, floor_mass)
+        (all, found) = survey(site, tolerance, floor_mass)
         print_row([
           name,
           site.name(),
           "{width}",
+          "{all.misses}",
           "{found.misses}",
-          "{found.found_misses}",
-          found.worst.to_fixed(2),
-          "{found.calls / 100}",
+          all.worst.to_fixed(2),
+          "{all.calls / 100}",
         ])
       }
     }

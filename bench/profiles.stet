@@ -4,6 +4,7 @@ import cubature { Tolerance, integrate }
 import math { pi, tau }
 import random { Rng }
 import ./bells { Site }
+import ./surveys { Survey }
 
 // The first three are normal. A bump is a polynomial that comes down smoothly to 0, and stays
 // there.
@@ -50,10 +51,7 @@ fn Peak.height(self, distance: F64) -> F64 {
   height
 }
 
-// `found` counts the runs in which a sample came within 2 standard deviations, and the rest is
-// about those. `worst` is the largest true error, as a multiple of the tolerance.
-pub data Survey { found: Int = 0, misses: Int = 0, worst: F64 = 0.0 }
-
+// This only counts the runs in which a sample came within 2 standard deviations.
 pub fn survey(profile: Profile, is_box: Bool, n: Int, tolerance: F64, trials: Int) -> Survey {
   var outcome = Survey {}
   for seed in 0..trials {
@@ -67,11 +65,9 @@ pub fn survey(profile: Profile, is_box: Bool, n: Int, tolerance: F64, trials: In
       out[0] = peak.height(distance)
     })
 
-    if nearest > 2.0 { continue }
-    ratio = (report.totals[0].value - 1.0).abs() / tolerance
-    outcome.found += 1
-    if ratio > 1.0 { outcome.misses += 1 }
-    outcome.worst = max(outcome.worst, ratio)
+    if nearest <= 2.0 {
+      outcome.count(report, 1.0, Tolerance { relative: tolerance })
+    }
   }
 
   outcome

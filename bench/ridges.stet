@@ -2,7 +2,7 @@
 import cubature { Part, Problem, Tolerance, integrate }
 import math { tau }
 import random
-import ./stairs { Survey }
+import ./surveys { Survey }
 
 // Each ridge runs through the origin, which is its part's center, and is a normal density across y.
 //
@@ -49,7 +49,7 @@ pub fn survey(scene: Scene, deviation: F64, tolerance: F64, trials: Int) -> Surv
       continue
     }
 
-    found.count(report, scene.exact(), tolerance)
+    found.count(report, scene.exact(), tolerances[0])
   }
 
   found

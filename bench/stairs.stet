@@ -1,6 +1,7 @@
 // Counts how often a success gets a staircase of equal steps wrong.
-import cubature { Part, Problem, Report, Tolerance, integrate }
+import cubature { Part, Problem, Tolerance, integrate }
 import random
+import ./surveys { Survey }
 
 // A part that runs from 0 to 1 along an axis, and is symmetric about the middle of that run.
 pub data Ground { is_box: Bool, n: Int, axis: Int = 0 }
@@ -30,25 +31,6 @@ pub fn Stairs.mean(self) -> F64 {
   total
 }
 
-// `misses` are outside the tolerance, and `far_misses` by over ten times. `worst` is the largest
-// true error, as a multiple of the tolerance, and `calls` is over the successes.
-pub data Survey {
-  unfinished: Int = 0,
-  misses: Int = 0,
-  far_misses: Int = 0,
-  worst: F64 = 0.0,
-  calls: Int = 0,
-}
-
-// Takes in a success, whose tolerance was relative.
-pub fn Survey.count(edit self, report: Report, exact: F64, tolerance: F64) {
-  ratio = (report.totals[0].value / exact - 1.0).abs() / tolerance
-  if ratio > 1.0 { @misses += 1 }
-  if ratio > 10.0 { @far_misses += 1 }
-  @worst = max(@worst, ratio)
-  @calls += report.evaluations
-}
-
 // Integrates floor(kx) for drawn values of k from 2 to 20.
 pub fn survey(ground: Ground, tolerance: F64, trials: Int) -> Survey {
   var rng = random.new(1), found = Survey {}
@@ -62,7 +44,7 @@ pub fn survey(ground: Ground, tolerance: F64, trials: Int) -> Survey {
     }
 
     volume = ground.part().shape.volume() else panic("the part isn't flat")
-    found.count(report, volume * stairs.mean(), tolerance)
+    found.count(report, volume * stairs.mean(), Tolerance { relative: tolerance })
   }
 
   found

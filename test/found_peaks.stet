@@ -18,7 +18,7 @@ fn main() -> u8 {
   for (profile, n, tolerance) in settings {
     outcome = profiles.survey(profile, false, n, tolerance, 4000)
     Console.print("{profile} in {n} dimensions to {tolerance}: {outcome}")
-    if outcome.found < 1000 or 50 * outcome.misses > outcome.found or outcome.worst > 10.0 {
+    if outcome.successes < 1000 or 50 * outcome.misses > outcome.successes or outcome.worst > 10.0 {
       code = 1
     }
   }

@@ -14,7 +14,7 @@ fn main() -> u8 {
 
   var code: u8 = 0
   for site in sites {
-    found = peaks.survey(site, Tolerance { relative: 1e-4 })
+    (found, _) = peaks.survey(site, Tolerance { relative: 1e-4 })
     Console.print(
       "{site.name()}: {found.misses} misses, and at worst {found.worst.to_fixed(2)} times"
     )
