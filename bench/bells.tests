@@ -1,25 +1,16 @@
 // A success has all of each peak that a sample came near, whatever else is in the function.
 import cubature { Tolerance, integrate }
+import ../tests/fixtures { first_samples }
 
 const accuracy = 1e-5
-
-// Returns the points of a part's first samples that have room for a peak beside them.
-fn first_samples(site: Site) -> List<List<F64>> {
-  var points = List<List<F64>>()
-  _ = integrate([site.part()], [Tolerance { relative: 1.0 }], (point, edit out) => {
-    if site.holds(point) { points.push(copy point) }
-    out[0] = 1.0
-  })
-
-  points
-}
 
 // In a wide part, a peak is seldom found unless it's put beside a sample.
 fn draw_bell(site: Site, edit rng: Rng) -> Bell {
   var center = site.draw_center(edit rng)
   if rng.chance(0.7) {
     spread = rng.choice([0.0, 2.0]) else panic("there are two")
-    sample = rng.choice(first_samples(site)) else panic("the part holds its own center")
+    with_room = first_samples(site.part()).filter(point => site.holds(point))
+    sample = rng.choice(with_room) else panic("the part holds its own center")
     center = sample.map(x => x + spread * (rng.float() - 0.5))
   }
 

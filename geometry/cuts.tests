@@ -1,4 +1,5 @@
-fn box(sides: [(F64, F64)]) -> Shape { :box(sides.map(((low, high)) => Interval { low, high })) }
+import ./shapes { box }
+
 fn triangle() -> Shape { :simplex([[0.0, 0.0], [6.0, 0.0], [0.0, 8.0]]) }
 
 test "a box is cut across one axis" {

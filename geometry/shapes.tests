@@ -1,6 +1,9 @@
 import random
 
-fn box(sides: [(F64, F64)]) -> Shape { :box(sides.map(((low, high)) => Interval { low, high })) }
+pub fn box(sides: [(F64, F64)]) -> Shape {
+  :box(sides.map(((low, high)) => Interval { low, high }))
+}
+
 fn simplex(take vertices: List<List<F64>>) -> Shape { :simplex(vertices) }
 
 test "shapes that make no sense have a flaw" {

@@ -1,8 +1,7 @@
 import random
+import ../geometry/shapes { box }
+import ../tests/fixtures { discriminant, unit_box, unit_simplex }
 import ../geometry/places
-import ../geometry/shapes { Interval }
-
-fn box(sides: [(F64, F64)]) -> Shape { :box(sides.map(((low, high)) => Interval { low, high })) }
 
 fn readings_of(
   shape: Shape,
@@ -81,27 +80,14 @@ fn Look.at(self, point: [F64]) -> F64 {
     :kink => (1.0 - x).powi(7) + 0.1 * max(x - 0.85, 0.0)
     :step => F64(Int(x > 0.99))
     :stairs => (2.9 * x).floor()
-    :hidden => {
-      var product = 1.0
-      for at, a in point {
-        for b in point[..at] { product *= (a - b) * (a - b) }
-      }
-
-      product
-    }
+    :hidden => discriminant(point)
   }
 }
 
 test "an output's reading is the same alone as in any place among others" (seed: u32) {
   var rng = random.new(seed)
   n = rng.between(1, 6)
-  shape = places.standard(
-    if rng.chance(0.5) {
-      box(List.filled(n, (0.0, 1.0)))
-    } else {
-      Shape.simplex(List.filled(n + 1, []))
-    }
-  )
+  shape = places.standard(if rng.chance(0.5) { unit_box(n).shape } else { unit_simplex(n).shape })
 
   looks = List.filled_by(rng.between(2, 12), _ => Look.all[rng.below(Look.all.size)])
   together = readings_of(shape, shape.widths(), looks.size, (point, edit out) => {

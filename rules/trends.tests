@@ -1,3 +1,4 @@
+import ../tests/fixtures { unit_box, unit_simplex }
 import ./monomials
 
 // Returns the fitter for a shape, and the values that a cell of that shape would have sampled.
@@ -26,12 +27,7 @@ test "the fitter's places are those of the rule's samples" {
 
 test "a polynomial of the fit's degree is forecast at every face, with no scatter" {
   n = each(1, 2, 3, 4, 5, 8)
-  shape = places.standard(
-    each(
-      Shape.box(List.filled(n, shapes.Interval { low: 0.0, high: 0.0 })),
-      Shape.simplex(List.filled(n + 1, [])),
-    )
-  )
+  shape = places.standard(each(unit_box(n), unit_simplex(n)).shape)
   degree = degree_for(shape is :box(_), n)
   all = monomials.all_up_to(n, degree)
   (fitter, values) = sampled(shape, point => all.map(powers => monomials.value(powers, point)))

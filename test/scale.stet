@@ -4,6 +4,7 @@ import cubature {
   Estimate, Integration, LabelTolerances, Part, Problem, Report, Tolerance, integrate,
 }
 import math { pi }
+import ../bench/bells { Site }
 
 data Wrong { estimate: Estimate, exact: F64 }
 
@@ -101,8 +102,8 @@ fn main() {
 
   // Over this simplex, the sum s of the coordinates has density n * s^(n - 1).
   check("a simplex in 20 dimensions", 20.0 / 20.5 / 21.0.gamma(), () => {
-    vertices = List.filled_by(21, at => List.filled_by(20, axis => F64(Int(axis + 1 == at))))
-    integrate([Part.simplex("corner", vertices)], [Tolerance { relative: 1e-5 }], (p, edit out) => {
+    corner = Site { is_box: false, n: 20, width: 1.0 }.part()
+    integrate([corner], [Tolerance { relative: 1e-5 }], (p, edit out) => {
       out[0] = p.sum().sqrt()
     })
   })

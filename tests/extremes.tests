@@ -2,6 +2,7 @@
 import cubature { BadPart, Integration, Part, Problem, Tolerance }
 import math
 import random { Rng }
+import ./fixtures { corner }
 
 const budget = 3000
 
@@ -86,13 +87,7 @@ test "an error covers the true one, however small the values or the volume are" 
   (n, is_box) = (rng.between(1, 3), rng.chance(0.5))
   (of_values, of_width) = [(-1000, -10), (-1050, 0), (-1050, 100), (-600, -150)][rng.below(4)]
   (exponent, width) = (of_values + rng.between(-22, 22), 1.0.ldexp(of_width))
-  part = if is_box {
-    Part.box("box", List.filled(n, (0.0, width)))
-  } else {
-    Part.simplex("simplex", List.filled_by(n + 1, at => {
-      List.filled_by(n, axis => if axis + 1 == at { width } else { 0.0 })
-    }))
-  }
+  part = if is_box { Part.box("box", List.filled(n, (0.0, width))) } else { corner(n, width) }
 
   // The other outputs are 0, or of an ordinary size.
   others = List.filled_by(rng.between(1, 5), _ => F64(rng.below(2)))

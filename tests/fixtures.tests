@@ -1,4 +1,4 @@
-// Domains, tolerances and checks that several tests use.
+// Domains, functions, tolerances and checks that several tests use.
 import cubature {
   Estimate, Integration, LabelTolerances, Part, Problem, Shape, Tolerance, integrate,
 }
@@ -11,14 +11,50 @@ pub const half_line = (0.0, infinity)
 // This is the standard normal density.
 pub fn phi(x: F64) -> F64 { (-x * x / 2.0).exp() / tau.sqrt() }
 
+// This is the same in any number of dimensions.
+pub fn normal(point: [F64]) -> F64 {
+  var density = 1.0
+  for x in point { density *= phi(x) }
+  density
+}
+
+pub fn normal_at(center: [F64], point: [F64]) -> F64 {
+  var squares = 0.0
+  for axis, x in center { squares += (point[axis] - x).powi(2) }
+  (-squares / 2.0).exp() / tau.sqrt().powi(center.size)
+}
+
+// This is 0 wherever two coordinates are equal.
+pub fn discriminant(point: [F64]) -> F64 {
+  var total = 1.0
+  for at, a in point {
+    for b in point[..at] { total *= (a - b) * (a - b) }
+  }
+
+  total
+}
+
+// A test's function fails with this to stop a run.
+pub data Canceled {}
+
 pub fn unit_box(n: Int) -> Part { Part.box("box", List.filled(n, (0.0, 1.0))) }
 
-// The origin, and the point at 1 on each axis.
-pub fn unit_simplex(n: Int) -> Part {
-  vertices =
-    List.filled_by(n + 1, vertex => List.filled_by(n, axis => F64(Int(axis + 1 == vertex))))
-  Part.simplex("simplex", vertices)
+pub fn cube(n: Int, reach: F64) -> Part { Part.box("cube", List.filled(n, (-reach, reach))) }
+
+// Returns the origin, and the point at the end of each axis's leg.
+pub fn corner_vertices(legs: [F64]) -> List<List<F64>> {
+  List.filled_by(legs.size + 1, vertex => {
+    List.filled_by(legs.size, axis => if axis + 1 == vertex { legs[axis] } else { 0.0 })
+  })
 }
+
+pub fn unit_vertices(n: Int) -> List<List<F64>> { corner_vertices(List.filled(n, 1.0)) }
+
+pub fn corner(n: Int, leg: F64) -> Part {
+  Part.simplex("simplex", corner_vertices(List.filled(n, leg)))
+}
+
+pub fn unit_simplex(n: Int) -> Part { corner(n, 1.0) }
 
 pub fn relative(tolerance: F64) -> Tolerance { Tolerance { relative: tolerance } }
 pub fn absolute(tolerance: F64) -> Tolerance { Tolerance { absolute: tolerance } }

@@ -2,7 +2,7 @@
 // So what the other tests show for a lone part and its first output holds for the later ones too.
 import cubature { Cell, Integration, Interval, Part, Problem, Shape, integrate }
 import random
-import ./fixtures { relative }
+import ./fixtures { corner_vertices, relative }
 import ./scenes { Peaks }
 
 const budget = 6000
@@ -38,9 +38,7 @@ fn bystander(n: Int, edit rng: random.Rng) -> Part {
     return Part.box("other", widths.map(width => (-1.0 - width, -1.0)))
   }
 
-  Part.simplex("other", List.filled_by(n + 1, at => {
-    List.filled_by(n, axis => if axis + 1 == at { -1.0 - widths[axis] } else { -1.0 })
-  }))
+  Part.simplex("other", corner_vertices(widths).map(vertex => vertex.map(x => -1.0 - x)))
 }
 
 test "a part has the same cells among parts where the function is 0" (seed: u32) {

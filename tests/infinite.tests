@@ -1,7 +1,7 @@
 // Boxes with infinite sides.
 import cubature { BadPart, Estimate, Flaw, Guide, Integration, Part, Problem, Tolerance, integrate }
 import math { pi }
-import ./fixtures { absolute, half_line, infinity, phi, relative, unit_box, whole_line }
+import ./fixtures { absolute, half_line, infinity, normal, phi, relative, unit_box, whole_line }
 
 test "a finite box's answer and calls are pinned, so that a change to them is noticed" {
   report =
@@ -18,19 +18,14 @@ fn expect_integral(sides: [(F64, F64)], tolerance: Tolerance, exact: F64, f: fn(
 
 test "normal probabilities" {
   below = (-infinity, 1.0)
-  expect_integral([below, below], relative(1e-8), 0.707860981737, p => phi(p[0]) * phi(p[1]))
-  expect_integral([below, (-infinity, 1e6)], absolute(1e-8), 0.841344746069, p => {
-    phi(p[0]) * phi(p[1])
-  })
-
+  expect_integral([below, below], relative(1e-8), 0.707860981737, normal)
+  expect_integral([below, (-infinity, 1e6)], absolute(1e-8), 0.841344746069, normal)
   expect_integral([(10.0, infinity)], relative(1e-8), 7.61985302416e-24, p => phi(p[0]))
 }
 
 test "a probability in four dimensions takes under half a million calls" {
   part = Part.box("below", List.filled(4, (-infinity, 1.0)))
-  report = integrate([part], [relative(1e-4)], (p, edit out) => {
-    out[0] = phi(p[0]) * phi(p[1]) * phi(p[2]) * phi(p[3])
-  }, 500_000)
+  report = integrate([part], [relative(1e-4)], (p, edit out) => { out[0] = normal(p) }, 500_000)
 
   expect report.totals[0].value.is_near(0.50106717, 5e-5)
 }

@@ -2,7 +2,7 @@
 import cubature { BadPart, Cell, Guide, Integration, Interval, Part, Problem, Shape, integrate }
 import math
 import random { Rng }
-import ./fixtures { absolute, infinity, phi, relative, whole_line }
+import ./fixtures { Canceled, absolute, infinity, phi, relative, whole_line }
 
 const budget = 4000
 
@@ -123,8 +123,6 @@ test "a value that isn't finite is reported at the point that the function got" 
   expect problem == expected and calls == bad_call
 }
 
-data Canceled {}
-
 test "a run that's following tails can be stopped and resumed" (seed: u32) {
   var rng = random.new(seed)
   n = rng.between(1, 3)
@@ -149,13 +147,9 @@ test "a run that's following tails can be stopped and resumed" (seed: u32) {
 
 test "a narrow peak that one of the first samples lands on is counted in full" (seed: u32) {
   set_time_limit(120s)
-  var rng = random.new(seed), samples = List<List<F64>>()
+  var rng = random.new(seed)
   part = Part.box("space", List.filled(rng.between(1, 2), whole_line))
-  _ = integrate([part], [absolute(0.0)], (point, edit out) => {
-    samples.push(copy point)
-    out[0] = 0.0
-  })
-
+  samples = fixtures.first_samples(part)
   center = samples[rng.below(samples.size)].map(x => x + 0.1 * (rng.float() - 0.5))
   report = integrate([part], [absolute(1e-4)], (point, edit out) => {
     out[0] = 1.0

@@ -2,12 +2,10 @@
 import cubature { Estimate, Integration, Part, Problem, Tolerance }
 import math
 import random { Rng }
-import ./fixtures { absolute, infinity, own, relative }
+import ./fixtures { Canceled, absolute, infinity, own, relative }
 import ./scenes
 
 const budget = 4000
-
-data Canceled {}
 
 // The parts share three labels, and most of those are among `labels`.
 data Scene { parts: List<Part>, labels: List<Text> }

@@ -1,11 +1,8 @@
 // Labels that have tolerances of their own.
 import cubature { Estimate, Integration, LabelTolerances, Part, Problem, Report, integrate }
-import ./fixtures { absolute, infinity, own, phi, relative, whole_line }
+import ./fixtures { absolute, infinity, normal, own, phi, relative, whole_line }
 
-fn normal(point: [F64], edit out: [F64]) {
-  out[0] = 1.0
-  for x in point { out[0] *= phi(x) }
-}
+fn density(point: [F64], edit out: [F64]) { out[0] = normal(point) }
 
 fn bulk_and_tail() -> List<Part> {
   [Part.box("bulk", [(-8.0, 5.0), (-8.0, 8.0)]), Part.box("tail", [(5.0, 12.0), (-8.0, 8.0)])]
@@ -25,7 +22,7 @@ fn plate_tip_and_edge() -> List<Part> {
 }
 
 test "a run with no tolerance for a label is pinned, so that a change to it is noticed" {
-  report = integrate(bulk_and_tail(), [relative(1e-4)], normal)
+  report = integrate(bulk_and_tail(), [relative(1e-4)], density)
   expect (report.splits, report.evaluations) == (60, 4514)
   expect report.totals == [Estimate { value: 1.0000003976573277, error: 9.442444465688182e-5 }]
   expect report.labeled("tail")
@@ -52,7 +49,7 @@ fn is_within(estimate: Estimate, exact: F64, tolerance: F64) -> Bool {
 
 test "a small tail beside the bulk" {
   report =
-    integrate(bulk_and_tail(), [relative(1e-4)], normal, 50_000, [own("tail", [relative(1e-4)])])
+    integrate(bulk_and_tail(), [relative(1e-4)], density, 50_000, [own("tail", [relative(1e-4)])])
   expect is_within(report.totals[0], 1.0, 1e-4)
   expect is_within(totals_of(report, "tail")[0], 2.8665157e-7, 1e-4)
 }
@@ -63,7 +60,7 @@ test "a chance of failure in all of space" {
     Part.box("fails", [(5.0, infinity), whole_line, whole_line]),
   ]
 
-  report = integrate(parts, [relative(1e-3)], normal, 500_000, [own("fails", [relative(1e-4)])])
+  report = integrate(parts, [relative(1e-3)], density, 500_000, [own("fails", [relative(1e-4)])])
   expect is_within(report.totals[0], 1.0, 1e-3)
   expect is_within(totals_of(report, "fails")[0], 2.8665157e-7, 1e-4)
 }
@@ -75,7 +72,7 @@ test "two tails that share a label" {
     Part.box("tails", [(10.0, infinity)]),
   ]
 
-  report = integrate(parts, [relative(1e-6)], normal, by_label: [own("tails", [relative(1e-8)])])
+  report = integrate(parts, [relative(1e-6)], density, by_label: [own("tails", [relative(1e-8)])])
   expect is_within(report.totals[0], 1.0, 1e-6)
   expect is_within(totals_of(report, "tails")[0], 1.52397060483e-23, 1e-8)
 }
@@ -238,7 +235,7 @@ test "tolerances for a flat label change no split" {
 test "a label's error is infinite until its own parts have been sampled" {
   var run = Integration.with_labels(bulk_and_tail(), 1, ["bulk", "tail"])
   loose = [absolute(infinity)]
-  expect run.refine(loose, normal, 40, [
+  expect run.refine(loose, density, 40, [
     own("bulk", loose),
     own("tail", loose),
   ]) fails Problem.out_of_evaluations(40)
@@ -249,11 +246,11 @@ test "a label's error is infinite until its own parts have been sampled" {
 test "a label's tolerance can be tightened, and loosened without a call" {
   var run = Integration.with_labels(bulk_and_tail(), 1, ["tail"])
   overall = [relative(1e-2)]
-  rough = run.refine(overall, normal, by_label: [own("tail", [relative(1e-2)])])
+  rough = run.refine(overall, density, by_label: [own("tail", [relative(1e-2)])])
   tight = [own("tail", [relative(1e-6)])]
-  fine = run.refine(overall, normal, by_label: tight)
+  fine = run.refine(overall, density, by_label: tight)
   expect rough.splits < fine.splits
-  expect fine == integrate(bulk_and_tail(), overall, normal, by_label: tight)
+  expect fine == integrate(bulk_and_tail(), overall, density, by_label: tight)
   expect run.refine(overall, never_called, 0, [own("tail", [absolute(infinity)])]) == fine
 }
 

@@ -1,25 +1,10 @@
 // A peak in a wide part is counted in full, and the functions that have none stay cheap.
 import cubature { Integration, Part, Problem, integrate }
-import math { tau }
 import random
-import ./fixtures { absolute, relative, unit_box }
-
-// This is the normal density with unit variance.
-fn normal(center: [F64], point: [F64]) -> F64 {
-  var squares = 0.0
-  for axis, x in center { squares += (point[axis] - x).powi(2) }
-  (-squares / 2.0).exp() / tau.sqrt().powi(center.size)
-}
-
-fn cube(n: Int, reach: F64) -> Part { Part.box("cube", List.filled(n, (-reach, reach))) }
-
-fn corner(n: Int, leg: F64) -> Part {
-  vertices = List.filled_by(n + 1, at => List.filled_by(n, axis => leg * F64(Int(axis + 1 == at))))
-  Part.simplex("corner", vertices)
-}
+import ./fixtures { absolute, corner, cube, normal_at, relative, unit_box }
 
 fn mass_of(part: Part, center: [F64], tolerance: cubature.Tolerance) -> F64 {
-  integrate([part], [tolerance], (p, edit out) => { out[0] = normal(center, p) }).totals[0].value
+  integrate([part], [tolerance], (p, edit out) => { out[0] = normal_at(center, p) }).totals[0].value
 }
 
 test "a peak in a wide square" {
@@ -46,7 +31,7 @@ test "a peak that only the first sample sees" {
 }
 
 fn constant_and_peak(point: [F64], edit out: [F64]) {
-  out.copy_from([10_000.0, normal([9.0, -40.0], point)])
+  out.copy_from([10_000.0, normal_at([9.0, -40.0], point)])
 }
 
 test "a peak in the second output, whether or not the run is stopped on the way" {
@@ -74,7 +59,7 @@ test "peaks in later parts and later outputs" {
   centers = [[5.0, 1.0], [129.0, 29.0], [11_000.0, 0.0]]
   report = integrate(parts, List.filled(4, relative(1e-5)), (p, edit out) => {
     out[0] = 1.0
-    for at, center in centers { out[at + 1] = normal(center, p) }
+    for at, center in centers { out[at + 1] = normal_at(center, p) }
   })
 
   for at in 1..=3 { expect report.parts[at].totals[at].value.is_near(1.0, 1e-5) }
@@ -82,7 +67,7 @@ test "peaks in later parts and later outputs" {
 
 test "a peak on a level floor" {
   report = integrate([cube(2, 30.0)], [relative(1e-6)], (p, edit out) => {
-    out[0] = 0.001 + normal([5.0, 1.0], p)
+    out[0] = 0.001 + normal_at([5.0, 1.0], p)
   })
 
   expect report.totals[0].value.is_near(4.6, 4.6e-6)
@@ -146,7 +131,7 @@ test "a peak at the first sample is followed into every cell that meets there" {
 test "a peak is followed at any scale of values" {
   scale = each(1e-280, -1e290, 1e299)
   report = integrate([cube(2, 10_000.0)], [relative(1e-4)], (p, edit out) => {
-    out[0] = scale * (1e-8 + normal([0.0, 0.0], p))
+    out[0] = scale * (1e-8 + normal_at([0.0, 0.0], p))
   })
 
   expect (report.totals[0].value / scale).is_near(5.0, 5e-4)
@@ -154,14 +139,14 @@ test "a peak is followed at any scale of values" {
 
 test "a peak that's narrower than floats can follow is no success" {
   expect integrate([unit_box(1)], [relative(1e-4)], (p, edit out) => {
-    out[0] = 1.0 + 1e15 * normal([0.0], [(p[0] - 0.5) * 1e15])
+    out[0] = 1.0 + 1e15 * normal_at([0.0], [(p[0] - 0.5) * 1e15])
   }) fails Problem.precision_limit(0)
 }
 
 // The generated test in bench/bells.tests found this one.
 test "a low peak on a steep polynomial in a segment" {
   report = integrate([corner(1, 420.0)], [absolute(1e-5)], (p, edit out) => {
-    out[0] = 40.0 / 420.0 * (p[0] / 420.0).powi(7) + 0.01 * normal([378.4], p)
+    out[0] = 40.0 / 420.0 * (p[0] / 420.0).powi(7) + 0.01 * normal_at([378.4], p)
   })
 
   expect report.totals[0].value.is_near(5.01, 1e-5)
@@ -176,7 +161,7 @@ test "parts that are 10 wide find a peak wherever it is" {
     Part.box("tile", [(x, x + 10.0), (y, y + 10.0)])
   })
 
-  report = integrate(parts, [absolute(1e-4)], (p, edit out) => { out[0] = normal(center, p) })
+  report = integrate(parts, [absolute(1e-4)], (p, edit out) => { out[0] = normal_at(center, p) })
   expect report.totals[0].value.is_near(1.0, 1e-4)
 }
 

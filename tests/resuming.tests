@@ -1,6 +1,6 @@
 // However a run is stopped, resuming it makes the same splits as one that never was.
 import cubature { Integration, Problem, Tolerance }
-import ./fixtures { covers, relative, unit_box }
+import ./fixtures { Canceled, covers, relative, unit_box }
 import ./scenes
 
 const budget = 6000
@@ -11,8 +11,6 @@ type Calls = Int where 0 <= it <= budget
 // A looser run leaves some digits off each output's tolerance, and not the same number off each.
 type Stop = looser(Digits, Digits, Digits) | budget_of(Calls) | canceled_after(Calls)
 type Stops = List<Stop> where it.size <= 6
-
-data Canceled {}
 
 fn tolerances_of(digits: [Int]) -> List<Tolerance> {
   digits.map(count => relative(10.0.powi(-count)))

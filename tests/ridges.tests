@@ -2,13 +2,11 @@
 import cubature { Part, integrate }
 import math { pi }
 import random
-import ./fixtures { absolute, phi, relative }
-
-fn square(reach: F64) -> Part { Part.box("square", List.filled(2, (-reach, reach))) }
+import ./fixtures { absolute, cube, phi, relative }
 
 test "a quantity and a precise measurement of it" {
   set_time_limit(120s)
-  report = integrate([square(8.0)], [absolute(1e-2)], (p, edit out) => {
+  report = integrate([cube(2, 8.0)], [absolute(1e-2)], (p, edit out) => {
     out[0] = phi(p[0]) * phi((p[1] - 0.67 * p[0]) / 0.003) / 0.003
   })
 
@@ -20,18 +18,18 @@ fn ridge_on_floor(point: [F64]) -> F64 { 1.0 + phi((point[1] - 0.6 * point[0]) /
 test "a tilted ridge on a floor" {
   set_time_limit(120s)
   report =
-    integrate([square(1.0)], [relative(1e-3)], (p, edit out) => { out[0] = ridge_on_floor(p) })
+    integrate([cube(2, 1.0)], [relative(1e-3)], (p, edit out) => { out[0] = ridge_on_floor(p) })
   expect report.totals[0].value.is_near(6.0, 6e-3)
 }
 
 test "a run that's following a ridge can be stopped and resumed" {
   set_time_limit(120s)
-  fixtures.expect_resumable(square(1.0), 1e-3, ridge_on_floor)
+  fixtures.expect_resumable(cube(2, 1.0), 1e-3, ridge_on_floor)
 }
 
 test "two ridges along the axes of a very wide square" {
   set_time_limit(120s)
-  report = integrate([square(1e12)], [relative(1e-4)], (p, edit out) => {
+  report = integrate([cube(2, 1e12)], [relative(1e-4)], (p, edit out) => {
     out[0] = p.sum(x => (-x * x).exp())
   })
 
@@ -41,7 +39,7 @@ test "two ridges along the axes of a very wide square" {
 test "a ridge that's 30 times the tolerance, at several slopes" {
   set_time_limit(120s)
   slope = each(-0.81, -0.47, 0.13, 0.29, 0.71)
-  report = integrate([square(1.0)], [relative(1e-2)], (p, edit out) => {
+  report = integrate([cube(2, 1.0)], [relative(1e-2)], (p, edit out) => {
     out[0] = 1.0 + phi((p[1] - slope * p[0]) / 0.001) / 0.001
   })
 
@@ -50,7 +48,7 @@ test "a ridge that's 30 times the tolerance, at several slopes" {
 
 test "a ridge is followed in a later part and a later output" {
   set_time_limit(120s)
-  parts = [Part.box("aside", [(5.0, 6.0), (0.0, 1.0)]), square(1.0)]
+  parts = [Part.box("aside", [(5.0, 6.0), (0.0, 1.0)]), cube(2, 1.0)]
   report = integrate(parts, List.filled(2, relative(1e-2)), (p, edit out) => {
     out.copy_from([1.0, 1.0 + phi((p[1] - 0.29 * p[0]) / 0.001) / 0.001])
   })

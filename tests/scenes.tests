@@ -2,6 +2,7 @@
 import cubature { Part }
 import math
 import random
+import ./fixtures { corner_vertices }
 
 pub const outputs = 3
 
@@ -46,11 +47,7 @@ pub fn peaks_from(seed: u32, count: Size) -> Peaks {
     return Peaks { part: Part.box("wide", widths.map(width => (0.0, width))), centers }
   }
 
-  vertices = List.filled_by(n + 1, at => {
-    List.filled_by(n, axis => if axis + 1 == at { widths[axis] } else { 0.0 })
-  })
-
-  Peaks { part: Part.simplex("wide", vertices), centers }
+  Peaks { part: Part.simplex("wide", corner_vertices(widths)), centers }
 }
 
 pub fn Peaks.field(self, point: [F64], edit out: [F64]) {

@@ -2,23 +2,11 @@
 import cubature { Integration, Part, Problem, integrate }
 import math { pi }
 import random
-import ./fixtures { absolute, relative, unit_box, unit_simplex }
-
-fn cube(n: Int, reach: F64) -> Part { Part.box("cube", List.filled(n, (-reach, reach))) }
+import ./fixtures { absolute, cube, discriminant, relative, unit_box, unit_simplex }
 
 fn product(factors: [F64]) -> F64 {
   var total = 1.0
   for factor in factors { total *= factor }
-  total
-}
-
-// This is 0 wherever two coordinates are equal.
-fn discriminant(point: [F64]) -> F64 {
-  var total = 1.0
-  for at, a in point {
-    for b in point[..at] { total *= (a - b) * (a - b) }
-  }
-
   total
 }
 

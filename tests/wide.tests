@@ -1,15 +1,7 @@
 // A peak that's been found is counted whole however wide its part is, or the run fails.
 import cubature { Guide, Interval, Part, Problem, integrate }
 import random { Rng }
-import ./fixtures { absolute, phi, relative, whole_line }
-
-fn normal(point: [F64]) -> F64 {
-  var density = 1.0
-  for x in point { density *= phi(x) }
-  density
-}
-
-fn cube(n: Int, reach: F64) -> Part { Part.box("cube", List.filled(n, (-reach, reach))) }
+import ./fixtures { absolute, cube, normal, phi, relative, unit_vertices, whole_line }
 
 fn expect_whole(part: Part, tolerance: F64) {
   report = integrate([part], [relative(tolerance)], (p, edit out) => { out[0] = normal(p) })
@@ -53,9 +45,8 @@ fn draw_part(width: F64, edit rng: Rng) -> (Part, List<F64>) {
   part = if rng.chance(0.5) {
     Part.box("box", List.filled_by(n, _ => (0.0, width * (1.0 + rng.float()))))
   } else {
-    Part.simplex("simplex", List.filled_by(n + 1, vertex => List.filled_by(n, axis => {
-      width * (F64(Int(axis + 1 == vertex)) + 0.3 * rng.float())
-    })))
+    vertices = unit_vertices(n).map(vertex => vertex.map(x => width * (x + 0.3 * rng.float())))
+    Part.simplex("simplex", vertices)
   }
 
   samples = fixtures.first_samples(part)
