@@ -1,5 +1,5 @@
 // This file is only here for its proofs, and the package's users can't import it.
-import ./cubature { Integration, Part, Report, Tolerance, integrate }
+import ./cubature { Part, Report, Tolerance, integrate }
 
 pub data Stopped {}
 

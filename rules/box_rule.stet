@@ -13,7 +13,7 @@
 // from it on two, so it's on a mirror plane. The chords aren't.
 import math { pi }
 import ../geometry/shapes { Interval, max_box_dimension }
-import ./box_stops { AxisStop, DiagonalStop, corner, inner, outer, probe, sampled_on_diagonal }
+import ./box_stops { DiagonalStop, corner, inner, outer, probe, sampled_on_diagonal }
 import ./chords
 import ./parities
 import ./tally { Tally, Verdict, Weights, probe_weights }

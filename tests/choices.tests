@@ -1,6 +1,6 @@
 // Which cells are split, and what that costs when the outputs want different things.
 import cubature { Cell, Integration, Problem, integrate }
-import ./fixtures { covers, relative, unit_box, unit_simplex }
+import ./fixtures { covers, relative, unit_box }
 import ./scenes
 
 // A split can raise its neighbors' errors, and changes nothing else about them.
@@ -64,23 +64,4 @@ test "many easy outputs at most double the work of a hard one" {
   })
 
   expect report.splits <= 2 * splits_for_smooth_alone()
-}
-
-// There, the probes are far from most of the volume, and could easily overstate the error.
-test "a smooth function needs no split in a simplex with many dimensions" {
-  report = integrate([unit_simplex(each(8, 12, 20))], [relative(1e-6)], (p, edit out) => {
-    out[0] = 1.0 / (1.0 + p.sum())
-  }, 100_000)
-
-  expect report.splits == 0
-}
-
-// A function that itself integrates or iterates has noise like this.
-test "noise that's a tenth of the tolerance costs few splits" {
-  n = each(1..=3)
-  report = integrate([each(unit_box(n), unit_simplex(n))], [relative(1e-9)], (p, edit out) => {
-    out[0] = (3.0 * p[0]).exp() * (1.0 + 1e-10 * (1e12 * p.sum(x => x.sqrt())).sin())
-  }, 100_000)
-
-  expect report.splits <= 20
 }

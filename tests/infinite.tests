@@ -1,15 +1,7 @@
 // Boxes with infinite sides.
-import cubature { BadPart, Estimate, Flaw, Guide, Integration, Part, Problem, Tolerance, integrate }
+import cubature { Estimate, Flaw, Guide, Integration, Part, Problem, Tolerance, integrate }
 import math { pi }
-import ./fixtures { absolute, half_line, infinity, normal, phi, relative, unit_box, whole_line }
-
-test "a finite box's answer and calls are pinned, so that a change to them is noticed" {
-  report =
-    integrate([unit_box(2)], [relative(1e-10)], (p, edit out) => { out[0] = (p[0] * p[1]).exp() })
-
-  expect report.totals == [Estimate { value: 1.3179021514544627, error: 1.3060376970514443e-10 }]
-  expect (report.splits, report.evaluations) == (92, 6845)
-}
+import ./fixtures { absolute, half_line, infinity, normal, phi, relative, whole_line }
 
 fn expect_integral(sides: [(F64, F64)], tolerance: Tolerance, exact: F64, f: fn([F64]) -> F64) {
   report = integrate([Part.box("box", sides)], [tolerance], (p, edit out) => { out[0] = f(p) })

@@ -1,5 +1,5 @@
 // The rules that always hold, tried on drawn boxes with infinite sides.
-import cubature { BadPart, Cell, Guide, Integration, Interval, Part, Problem, Shape, integrate }
+import cubature { BadPart, Guide, Integration, Interval, Part, Problem, Shape, integrate }
 import math
 import random { Rng }
 import ./fixtures { Canceled, absolute, infinity, phi, relative, whole_line }

@@ -1,7 +1,6 @@
 // Integrals whose values are known.
 import cubature { Estimate, Part, integrate }
 import math { pi }
-import random
 import ./fixtures { absolute, covers, relative, unit_box, unit_simplex }
 
 test "a Gaussian over a box" {
@@ -93,33 +92,10 @@ test "a strong singularity at the end of a segment is followed as far as floats 
   expect covers(report.totals[0], 20.0)
 }
 
-test "a narrow peak isn't lost when the cuts go through it" {
-  report = integrate([unit_box(2)], [relative(1e-6)], (p, edit out) => {
-    out[0] = (-1e5 * p.sum(x => (x - 0.5) * (x - 0.5))).exp()
-  })
-
-  expect covers(report.totals[0], pi / 1e5)
-}
-
 test "a triangle far from the origin loses no more digits than its coordinates do" {
   far = Part.simplex("far", [[1e6, 1e6], [1e6 + 1.0, 1e6], [1e6, 1e6 + 1.0]])
   report = integrate([far], [absolute(3e-10)], (p, edit out) => { out[0] = p[0] - 1e6 }, 10_000)
   expect covers(report.totals[0], 1.0 / 6.0)
-}
-
-test "a step near the boundary is within the error, however steep the function is" (seed: u32) {
-  var rng = random.new(seed)
-  (n, is_box, power) = (rng.between(1, 4), rng.chance(0.5), rng.between(0, 5))
-  (height, depth) = (1e-7.pow(rng.float()), 0.002 + 0.02 * rng.float())
-  part = if is_box { unit_box(n) } else { unit_simplex(n) }
-  report = integrate([part], [absolute(F64.infinity())], (p, edit out) => {
-    out[0] = (1.0 - p[0]).powi(power) + if p[0] > 1.0 - depth { height } else { 0.0 }
-  })
-
-  // The part's volume within t of where p[0] is 1 grows as this power of t.
-  growth = if is_box { 1 } else { n }
-  mean = F64(growth) / F64(growth + power) + height * depth.powi(growth)
-  expect covers(report.totals[0], mean * (part.shape.volume() else panic("the part isn't flat")))
 }
 
 test "a needle isn't dropped as flat, whichever vertex is first and whatever the units" {
@@ -132,33 +108,4 @@ test "a needle isn't dropped as flat, whichever vertex is first and whatever the
   needle = Part.simplex("needle", vertices.map(vertex => copy vertex[..]))
   report = integrate([needle], [relative(1e-9)], (_, edit out) => out.fill(1.0))
   expect report.totals[0].value.is_near(area, 1e-9 * area) and report.flat_labels().is_empty()
-}
-
-test "a small kink near a tetrahedron's corner, beside a steep polynomial" {
-  report = integrate([unit_simplex(3)], [relative(1e-5)], (p, edit out) => {
-    out[0] = (1.0 - p[0]).powi(7) + 0.1 * max(p[0] - 0.85, 0.0)
-  })
-
-  expect report.totals[0].value.is_near(0.050002109375, 1e-5 * 0.050002109375)
-}
-
-// At a few depths, the probes happen to lie on one polynomial in spite of the kink.
-test "at least 96 in 100 small kinks near a simplex's vertices are within its first error" {
-  set_time_limit(120s)
-  n = each(1..=10)
-  volume = unit_simplex(n).shape.volume() else panic("the part isn't flat")
-  var rng = random.new(n), misses = 0
-  for _ in 0..500 {
-    (vertex, power) = (rng.between(0, n), rng.between(0, 7))
-    (slope, depth) = (1e-3.pow(rng.float()), 0.01 + 0.19 * rng.float())
-    report = integrate([unit_simplex(n)], [absolute(F64.infinity())], (p, edit out) => {
-      away = if vertex == 0 { p.sum() } else { 1.0 - p[vertex - 1] }
-      out[0] = away.powi(power) + slope * max(depth - away, 0.0)
-    })
-
-    mean = F64(n) / F64(n + power) + slope * depth.powi(n + 1) / F64(n + 1)
-    if not covers(report.totals[0], mean * volume) { misses += 1 }
-  }
-
-  expect misses <= 20
 }

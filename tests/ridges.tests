@@ -1,7 +1,6 @@
 // A thin ridge that's been found is followed along its whole length.
 import cubature { Part, integrate }
 import math { pi }
-import random
 import ./fixtures { absolute, cube, phi, relative }
 
 test "a quantity and a precise measurement of it" {
@@ -54,20 +53,4 @@ test "a ridge is followed in a later part and a later output" {
   })
 
   expect report.totals[0].value.is_near(5.0, 5e-2) and report.totals[1].value.is_near(7.0, 7e-2)
-}
-
-// Measured against such a box, even a round peak is a thin ridge along its shorter side.
-test "a peak at a box's center is counted whole in any output, whatever its sides" {
-  set_time_limit(120s)
-  var rng = random.new(each(0..12))
-  var reaches = [8.0 * 100.0.pow(rng.float()), 8.0 * 1e14.pow(rng.float())]
-  rng.shuffle(edit reaches)
-  part = Part.box("box", reaches.map(reach => (-reach, reach)))
-  output = rng.below(2)
-  report = integrate([part], List.filled(output + 1, absolute(1e-2)), (p, edit out) => {
-    out.fill(0.0)
-    out[output] = phi(p[0]) * phi(p[1])
-  })
-
-  expect report.totals[output].value.is_near(1.0, 0.1)
 }

@@ -72,3 +72,19 @@ test "a success has all of a peak at any first sample, in a part of any width" (
 
   expect report.totals[0].value.is_near(1.0, 1e-3)
 }
+
+// Measured against such a box, even a round peak is a thin ridge along its shorter side.
+test "a peak at a box's center is counted whole in any output, whatever its sides" {
+  set_time_limit(120s)
+  var rng = random.new(each(0..12))
+  var reaches = [8.0 * 100.0.pow(rng.float()), 8.0 * 1e14.pow(rng.float())]
+  rng.shuffle(edit reaches)
+  part = Part.box("box", reaches.map(reach => (-reach, reach)))
+  output = rng.below(2)
+  report = integrate([part], List.filled(output + 1, absolute(1e-2)), (p, edit out) => {
+    out.fill(0.0)
+    out[output] = phi(p[0]) * phi(p[1])
+  })
+
+  expect report.totals[output].value.is_near(1.0, 0.1)
+}
