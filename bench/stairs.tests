@@ -31,7 +31,9 @@ test "a part's first error is at least a tenth of what equal steps put it off by
 }
 
 // A simplex's samples are closer together, so few other staircases look symmetric to them.
-test "that holds when the middle of a stair is near the part's center" (seed: u32) {
+test "a simplex's first error shows equal steps when the middle of a stair is near its center" (
+  seed: u32,
+) {
   set_time_limit(120s)
   var rng = random.new(seed)
   for n in 1..=5 {

@@ -33,7 +33,7 @@ test "a flat shape isn't flawed" {
   expect simplex([[1.0], [1.0]]).flaw() is none
 }
 
-test "volumes" {
+test "boxes and simplices have their known volumes" {
   expect box([(1.0, 3.0), (-1.0, 2.0)]).volume() == 6.0
   expect simplex([[5.0], [2.0]]).volume() == 3.0
   expect simplex([[0.0, 0.0], [0.0, 3.0], [4.0, 0.0]]).volume() == 6.0

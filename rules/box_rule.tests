@@ -30,7 +30,7 @@ test "the finer rule is exact to degree 7, and the coarser one to degree 5" {
   }
 }
 
-test "it samples as many points as it says, all different and inside the box" {
+test "the rule samples as many points as it says, all different and inside the box" {
   sides = uneven_box(each(2..=8))
   var points = List<List<F64>>()
   _ = apply(sides, 0, (point, edit _) => points.push(copy point))

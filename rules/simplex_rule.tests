@@ -35,7 +35,7 @@ test "the mean of a linear function is its value at the centroid, wherever the s
   expect tally.mean(0).is_near(6.0, 1e-13) and tally.mean(1).is_near(3.0, 1e-13)
 }
 
-test "it samples as many points as it says, all inside the simplex" {
+test "the rule samples as many points as it says, all inside the simplex" {
   n = each(1, 2, 3, 4, 5, 6, 7, 8, 30)
   var count = 0
   _ = apply(unit_vertices(n), 0, (point, edit _) => {
@@ -94,7 +94,7 @@ test "a small kink or step beside any vertex counts, however steep the function 
   }
 }
 
-// That includes the depths at which it leaves no residue.
+// This includes the depths at which a kink leaves no residue.
 test "beside a gentle function, a kink counts at every depth that the rules don't reach" {
   n = each(1..=8)
   depths = List.filled_by(200, k => F64(k + 2) / 202.0 * F64(n) / F64(n + 9))

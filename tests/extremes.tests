@@ -104,7 +104,7 @@ test "an error covers the true one, however small the values or the volume are" 
   expect total.value.ldexp(up).is_near(exact, total.error.ldexp(up))
 }
 
-// The first test found this, at seed 458508597.
+// The test of extreme runs found this, at seed 458508597.
 test "a simplex that's a few subnormal floats wide isn't sampled beyond its vertices" {
   (n, floats) = (each(2..=4), each(1..=20))
   (low, high) = (22.0.ldexp(-1074), F64(22 + floats).ldexp(-1074))

@@ -8,7 +8,7 @@ fn expect_integral(sides: [(F64, F64)], tolerance: Tolerance, exact: F64, f: fn(
   expect report.totals[0].value.is_near(exact, max(tolerance.absolute, tolerance.relative * exact))
 }
 
-test "normal probabilities" {
+test "normal probabilities over half lines meet their tolerances" {
   below = (-infinity, 1.0)
   expect_integral([below, below], relative(1e-8), 0.707860981737, normal)
   expect_integral([below, (-infinity, 1e6)], absolute(1e-8), 0.841344746069, normal)
@@ -22,7 +22,7 @@ test "a probability in four dimensions takes under half a million calls" {
   expect report.totals[0].value.is_near(0.50106717, 5e-5)
 }
 
-test "an orthant of correlated normals" {
+test "an orthant of correlated normals has its known probability" {
   expect_integral(List.filled(3, half_line), relative(1e-6), 0.25, p => {
     (x, y, z) = (p[0], p[1], p[2])
     form = 3.0 * (x * x + y * y + z * z) - 2.0 * (x * y + x * z + y * z)
@@ -30,12 +30,12 @@ test "an orthant of correlated normals" {
   })
 }
 
-test "a moment whose formula would be NaN very far out" {
+test "a moment isn't sampled so far out that its formula is NaN" {
   expect_integral([half_line], relative(1e-10), 24.0, p => p[0].powi(4) * (-p[0]).exp())
   expect_integral([half_line], relative(1e-10), 31.0.gamma(), p => p[0].powi(30) * (-p[0]).exp())
 }
 
-test "slow tails, in either direction" {
+test "slow tails meet a tight tolerance, in either direction" {
   for side in [(1.0, infinity), (-infinity, -1.0)] {
     expect_integral([side], relative(1e-9), 2.0, p => p[0].abs().pow(-1.5))
   }

@@ -3,7 +3,7 @@ import cubature { Estimate, Part, integrate }
 import math { pi }
 import ./fixtures { absolute, covers, relative, unit_box, unit_simplex }
 
-test "a Gaussian over a box" {
+test "a Gaussian over a box is within its error" {
   n = each(1..=4)
   report = integrate([unit_box(n)], [relative(1e-7)], (p, edit out) => {
     out[0] = (-p.sum(x => x * x)).exp()
@@ -14,7 +14,7 @@ test "a Gaussian over a box" {
   expect total.error <= 1e-7 * total.value
 }
 
-test "a peak at the corner of a simplex" {
+test "a peak at the corner of a simplex is within its error" {
   n = each(1..=4)
   report = integrate([unit_simplex(n)], [relative(1e-7)], (p, edit out) => {
     out[0] = (1.0 + 3.0 * p.sum()).powi(-n - 1)
@@ -25,7 +25,7 @@ test "a peak at the corner of a simplex" {
   expect total.error <= 1e-7 * total.value
 }
 
-test "the mass and moments of a house, by part" {
+test "the mass and moments of a house are right for each part" {
   parts = [
     Part.box("wall", [(0.0, 2.0), (0.0, 1.0)]),
     Part.simplex("roof", [[0.0, 1.0], [2.0, 1.0], [1.0, 4.0]]),

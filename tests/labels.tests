@@ -30,14 +30,14 @@ fn is_within(estimate: Estimate, exact: F64, tolerance: F64) -> Bool {
   estimate.value.is_near(exact, tolerance * exact) and estimate.error <= tolerance * estimate.value
 }
 
-test "a small tail beside the bulk" {
+test "a small tail beside the bulk meets its own tolerance" {
   report =
     integrate(bulk_and_tail(), [relative(1e-4)], density, 50_000, [own("tail", [relative(1e-4)])])
   expect is_within(report.totals[0], 1.0, 1e-4)
   expect is_within(totals_of(report, "tail")[0], 2.8665157e-7, 1e-4)
 }
 
-test "a chance of failure in all of space" {
+test "a chance of failure in all of space meets its own tolerance" {
   parts = [
     Part.box("works", [(-infinity, 5.0), whole_line, whole_line]),
     Part.box("fails", [(5.0, infinity), whole_line, whole_line]),
@@ -48,7 +48,7 @@ test "a chance of failure in all of space" {
   expect is_within(totals_of(report, "fails")[0], 2.8665157e-7, 1e-4)
 }
 
-test "two tails that share a label" {
+test "two tails that share a label meet its tolerance together" {
   parts = [
     Part.box("bulk", [(-10.0, 10.0)]),
     Part.box("tails", [(-infinity, -10.0)]),
@@ -60,7 +60,7 @@ test "two tails that share a label" {
   expect is_within(totals_of(report, "tails")[0], 1.52397060483e-23, 1e-8)
 }
 
-test "two outputs, a triangle, and a flat label that meets a tolerance of 0" {
+test "a faint triangle meets its tolerances for two outputs, and a flat label meets one of 0" {
   report = integrate(plate_tip_and_edge(), List.filled(2, relative(1e-3)), decay, by_label: [
     own("tip", List.filled(2, relative(1e-8))),
     own("edge", List.filled(2, relative(0.0))),
@@ -260,7 +260,7 @@ test "a label that was let go fails a formula that loses its digits, but not one
   expect is_within(unnamed.totals[0], 6.48597094, 1e-8)
 }
 
-test "so does a second output" {
+test "a second output fails a formula that loses its digits, but not one that keeps them" {
   (parts, tolerances) = ([Part.box("low", [(0.0, 1.0)])], List.filled(2, relative(1e-6)))
   expect integrate(parts, tolerances, (p, edit out) => {
     out.copy_from([noisy_near_zero(p[0]), (50.0 * p[0]).sin()])

@@ -8,25 +8,25 @@ fn mass_of(part: Part, center: [F64], tolerance: cubature.Tolerance) -> F64 {
   integrate([part], [tolerance], (p, edit out) => { out[0] = normal_at(center, p) }).totals[0].value
 }
 
-test "a peak in a wide square" {
+test "a peak in a wide square is counted in full" {
   expect mass_of(cube(2, 30.0), [5.0, 1.0], relative(1e-4)).is_near(1.0, 1e-4)
 }
 
-test "a peak in a wide triangle" {
+test "a peak in a wide triangle is counted in full" {
   expect mass_of(corner(2, 90.0), [29.0, 29.0], relative(1e-6)).is_near(1.0, 1e-6)
 }
 
-test "a peak in a wide cube" {
+test "a peak in a wide cube is counted in full" {
   set_time_limit(120s)
   expect mass_of(cube(3, 50.0), [34.0, 26.0, 9.0], relative(1e-6)).is_near(1.0, 1e-6)
 }
 
-test "a peak in a wide tetrahedron" {
+test "a peak in a wide tetrahedron is counted in full" {
   set_time_limit(120s)
   expect mass_of(corner(3, 90.0), [20.0, 12.0, 12.0], relative(1e-4)).is_near(1.0, 1e-4)
 }
 
-test "a peak that only the first sample sees" {
+test "a peak that only the first sample sees is counted in full" {
   (tolerance, allowed) = each((relative(1e-4), 1e-4), (absolute(1e-8), 1e-8))
   expect mass_of(cube(2, 10_000.0), [0.0, 0.0], tolerance).is_near(1.0, allowed)
 }
@@ -35,7 +35,7 @@ fn constant_and_peak(point: [F64], edit out: [F64]) {
   out.copy_from([10_000.0, normal_at([9.0, -40.0], point)])
 }
 
-test "a peak in the second output, whether or not the run is stopped on the way" {
+test "a peak in the second output is counted in full, whether or not the run is stopped" {
   fine = [relative(1e-6), relative(1e-6)]
   var direct = Integration.new([cube(2, 50.0)], 2)
   var resumed = copy direct
@@ -48,7 +48,7 @@ test "a peak in the second output, whether or not the run is stopped on the way"
   expect resumed.cells() == direct.cells()
 }
 
-test "peaks in later parts and later outputs" {
+test "peaks in later parts and later outputs are counted in full" {
   set_time_limit(120s)
   parts = [
     Part.box("seam", [(0.0, 0.0), (0.0, 1.0)]),
@@ -66,7 +66,7 @@ test "peaks in later parts and later outputs" {
   for at in 1..=3 { expect report.parts[at].totals[at].value.is_near(1.0, 1e-5) }
 }
 
-test "a peak on a level floor" {
+test "a peak on a level floor is counted in full" {
   report = integrate([cube(2, 30.0)], [relative(1e-6)], (p, edit out) => {
     out[0] = 0.001 + normal_at([5.0, 1.0], p)
   })
@@ -97,7 +97,7 @@ test "a peak that's narrower than floats can follow is no success" {
 }
 
 // The generated test in bench/bells.tests found this one.
-test "a low peak on a steep polynomial in a segment" {
+test "a low peak on a steep polynomial in a segment is counted in full" {
   report = integrate([corner(1, 420.0)], [absolute(1e-5)], (p, edit out) => {
     out[0] = 40.0 / 420.0 * (p[0] / 420.0).powi(7) + 0.01 * normal_at([378.4], p)
   })
@@ -129,7 +129,7 @@ test "a peak is followed out of slivers that are nearly as long as their neighbo
 }
 
 // This is the triweight kernel, which is a polynomial until it reaches 0.
-test "a peak that ends just inside a simplex's cell" {
+test "a peak that ends just inside a simplex's cell is counted in full" {
   report = integrate([corner(1, 9.75)], [relative(1e-8)], (p, edit out) => {
     out[0] = 35.0 / 128.0 * max(1.0 - ((p[0] - 4.875) / 4.0).powi(2), 0.0).powi(3)
   })

@@ -19,7 +19,7 @@ test "a run with no tolerance for a label is pinned, so that a change to it is n
     == [Estimate { value: 1.1035873020417416e-6, error: 1.6086062938614336e-6 }]
 }
 
-test "so is one whose outputs take turns" {
+test "a run whose outputs take turns is pinned, so that a change to it is noticed" {
   report = integrate(plate_tip_and_edge(), List.filled(2, relative(1e-11)), decay)
   expect (report.parts.map(part => part.cell_count), report.evaluations) == ([253, 8, 0], 19390)
   expect report.totals == [

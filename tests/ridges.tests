@@ -3,7 +3,7 @@ import cubature { Part, integrate }
 import math { pi }
 import ./fixtures { absolute, cube, phi, relative }
 
-test "a quantity and a precise measurement of it" {
+test "the joint density of a quantity and a precise measurement of it is counted whole" {
   set_time_limit(120s)
   report = integrate([cube(2, 8.0)], [absolute(1e-2)], (p, edit out) => {
     out[0] = phi(p[0]) * phi((p[1] - 0.67 * p[0]) / 0.003) / 0.003
@@ -14,7 +14,7 @@ test "a quantity and a precise measurement of it" {
 
 fn ridge_on_floor(point: [F64]) -> F64 { 1.0 + phi((point[1] - 0.6 * point[0]) / 0.0003) / 0.0003 }
 
-test "a tilted ridge on a floor" {
+test "a tilted ridge on a floor is counted whole" {
   set_time_limit(120s)
   report =
     integrate([cube(2, 1.0)], [relative(1e-3)], (p, edit out) => { out[0] = ridge_on_floor(p) })
@@ -26,7 +26,7 @@ test "a run that's following a ridge can be stopped and resumed" {
   fixtures.expect_resumable(cube(2, 1.0), 1e-3, ridge_on_floor)
 }
 
-test "two ridges along the axes of a very wide square" {
+test "two ridges along the axes of a very wide square are counted whole" {
   set_time_limit(120s)
   report = integrate([cube(2, 1e12)], [relative(1e-4)], (p, edit out) => {
     out[0] = p.sum(x => (-x * x).exp())
@@ -35,7 +35,7 @@ test "two ridges along the axes of a very wide square" {
   expect (report.totals[0].value / (4e12 * pi.sqrt())).is_near(1.0, 1e-4)
 }
 
-test "a ridge that's 30 times the tolerance, at several slopes" {
+test "a ridge that's 30 times the tolerance is counted whole, at several slopes" {
   set_time_limit(120s)
   slope = each(-0.81, -0.47, 0.13, 0.29, 0.71)
   report = integrate([cube(2, 1.0)], [relative(1e-2)], (p, edit out) => {

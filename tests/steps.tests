@@ -7,7 +7,7 @@ fn corners(point: [F64]) -> F64 {
   if point.all(x => x > 0.55) { 2.0 } else if point.all(x => x < 0.2) { 0.0 } else { 1.0 }
 }
 
-test "equal steps in opposite corners, alone or after a constant" {
+test "equal steps in opposite corners don't cancel, alone or after a constant" {
   set_time_limit(120s)
   (n, tolerance, exact) = each((2, 1e-2, 1.1625), (2, 1e-8, 1.1625), (3, 1e-4, 1.083125))
   output = each(0, 1)
@@ -19,7 +19,7 @@ test "equal steps in opposite corners, alone or after a constant" {
   expect report.totals[output].value.is_near(exact, tolerance * exact)
 }
 
-test "a slanted staircase" {
+test "a slanted staircase's steps don't cancel" {
   report = integrate([unit_box(2)], [relative(1e-3)], (p, edit out) => {
     out[0] = F64(Int(p.sum() > 0.3) + Int(p.sum() > 1.9))
   })
@@ -29,7 +29,7 @@ test "a slanted staircase" {
 
 fn rise(t: F64) -> F64 { 1.0 / (1.0 + (-200.0 * t).exp()) }
 
-test "smooth steps in opposite corners" {
+test "smooth steps in opposite corners don't cancel" {
   report = integrate([unit_box(2)], [relative(1e-6)], (p, edit out) => {
     out[0] = 1.0 + rise(p[0] - 0.6) * rise(p[1] - 0.6) - rise(0.25 - p[0]) * rise(0.25 - p[1])
   })
@@ -106,13 +106,13 @@ test "faint steps in opposite corners are found behind a polynomial that the rul
   expect report.totals[0].value.is_near(3.0 + 1.1625e-3, 3e-8)
 }
 
-test "a slab whose density rises by 1 with each layer" {
+test "a slab whose density rises by 1 with each layer gets its mass cheaply" {
   slab = Part.box("slab", [(0.0, 2.0), (0.0, 3.0), (0.0, 6.5)])
   report = integrate([slab], [relative(1e-6)], (p, edit out) => { out[0] = 1.0 + p[2].floor() })
   expect report.totals[0].value.is_near(147.0, 147e-6) and report.evaluations <= 20_000
 }
 
-test "equal steps on a line" {
+test "equal steps on a line don't cancel" {
   (part, k, tolerance, exact) =
     each((unit_simplex(1), 2.9, 1e-3, 28.0 / 29.0), (unit_box(1), 4.8, 1e-8, 23.0 / 12.0))
 
@@ -157,7 +157,7 @@ test "a step near the boundary is within the error, however steep the function i
   expect covers(report.totals[0], mean * (part.shape.volume() else panic("the part isn't flat")))
 }
 
-test "a small kink near a tetrahedron's corner, beside a steep polynomial" {
+test "a small kink near a tetrahedron's corner is counted, beside a steep polynomial" {
   report = integrate([unit_simplex(3)], [relative(1e-5)], (p, edit out) => {
     out[0] = (1.0 - p[0]).powi(7) + 0.1 * max(p[0] - 0.85, 0.0)
   })

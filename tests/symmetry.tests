@@ -7,7 +7,7 @@ fn eigenvalue_density(point: [F64]) -> F64 {
   discriminant(point) * (-point.sum(x => x * x) / 2.0).exp() / (1152.0 * pi * pi)
 }
 
-test "the joint density of four eigenvalues" {
+test "the joint density of four eigenvalues isn't taken for 0" {
   set_time_limit(120s)
   (tolerance, floor) = each((relative(1e-2), 0.0), (absolute(1e-2), 1.0))
   report = integrate([cube(4, 8.0)], [tolerance], (p, edit out) => {
@@ -17,7 +17,7 @@ test "the joint density of four eigenvalues" {
   expect report.totals[0].value.is_near(1.0 + floor * 16.0.powi(4), 1e-2)
 }
 
-test "a polynomial that's 0 wherever two coordinates are equal" {
+test "a polynomial that's 0 wherever two coordinates are equal isn't taken for 0" {
   set_time_limit(120s)
   (part, tolerance, exact) =
     each((unit_box(4), 1e-3, 1.0 / 252_000.0), (unit_simplex(4), 1e-2, 1.0 / 6_054_048_000.0))
@@ -31,7 +31,7 @@ fn constant_and_petals(point: [F64], edit out: [F64]) {
   out.copy_from([1.0, 1.0 + (x * y * (x * x - y * y)).powi(2)])
 }
 
-test "a second output that's level on the mirror planes, whether or not the run is stopped" {
+test "a second output that's level on the mirror planes is right, even if the run is stopped" {
   fine = [relative(1e-6), relative(1e-6)]
   var direct = Integration.new([cube(2, 1.0)], 2)
   var resumed = copy direct

@@ -139,7 +139,7 @@ test "a tail isn't taken to end where floats turn its formula to 0" {
   expect outcome([(1e60, infinity)], loose, p => p[0].powi(3) / (1.0 + p[0] * p[0]).powi(2)) is none
 }
 
-test "that holds when another output takes the cells past that point" {
+test "a tail that floats turn to 0 fails, even if another output takes the cells past that point" {
   power = each(12..=20)
   expect integrate([Part.box("tail", [half_line])], [relative(1e-11), loose], (p, edit out) => {
     out.copy_from([(1.0 + p[0]).pow(-1.5), softened(p[0], power)])

@@ -8,13 +8,13 @@ fn expect_whole(part: Part, tolerance: F64) {
   expect report.totals[0].value.is_near(1.0, tolerance)
 }
 
-test "a normal at the center of a very wide square, or of a plane with a very large scale" {
+test "a normal is counted whole at the center of a very wide square, or of a widely scaled plane" {
   set_time_limit(120s)
   plane = Part.box("plane", List.filled(2, whole_line), List.filled(2, Guide { scale: 1e20 }))
   expect_whole(each(cube(2, 1e20), cube(2, 1e100), plane), 1e-6)
 }
 
-test "a normal at the center of a very wide box in three or four dimensions" {
+test "a normal is counted whole at the center of a very wide box in three or four dimensions" {
   set_time_limit(120s)
   (n, tolerance) = each((3, 1e-4), (4, 1e-2))
   expect_whole(cube(n, 1e20), tolerance)
