@@ -1,5 +1,5 @@
-// The two ways in which a peak is followed, checked in the user's coordinates, where the package
-// goes by places in a cell.
+// Tests that look inside a run: what its alarms and witnesses do to its cells, checked in the
+// user's coordinates, and that its count of calls does nothing to them.
 import math
 import random
 import ./geometry/places { point_at }

@@ -52,7 +52,7 @@ test "a success has all of every peak that a sample came near" (seed: u32) {
     }
   })
 
-  // An error is only an estimate, and the ticket lets a rare one be off by up to ten times.
+  // An error is only an estimate, and README.md allows a rare one to be off by up to ten times.
   for k, landscape in outputs {
     if is_found[k].has(false) { continue }
     allowed = max(tolerance.absolute, tolerance.relative * landscape.exact().abs())

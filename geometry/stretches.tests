@@ -30,7 +30,7 @@ fn any_stretch(edit rng: Rng) -> Stretch {
   Stretch.new(side, 4.0 * rng.normal(), 10.0.pow(2.0 * rng.float() - 1.0))
 }
 
-// Witnesses and alarms go by places, and so rely on this.
+// Witnesses go by places, and so rely on this.
 test "a piece's halves are drawn as the halves of the piece" (seed: u32) {
   var rng = random.new(seed)
   stretch = any_stretch(edit rng)
