@@ -54,15 +54,17 @@ fn History.step_to(self, node: Size) -> Step? {
   Step { node: parent, cut: fork.cut, side: Side.all[node - fork.lower] }
 }
 
-pub fn History.last_cut(self, cell: Size) -> Cut {
-  (@step_to(@node_of_cell[cell]) else panic("the cell was made by a cut")).cut
+fn History.step_to_half(self, node: Size) -> Step {
+  @step_to(node) else panic("the cell was made by that many cuts")
 }
+
+pub fn History.last_cut(self, cell: Size) -> Cut { @step_to_half(@node_of_cell[cell]).cut }
 
 // Returns the last cuts that made a cell, latest first.
 pub fn History.steps_back(self, cell: Size, count: Size) -> List<Step> {
   var node = @node_of_cell[cell]
   List.filled_by(count, _ => {
-    step = @step_to(node) else panic("the cell was made by that many cuts")
+    step = @step_to_half(node)
     node = step.node
     step
   })

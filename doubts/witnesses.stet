@@ -51,7 +51,7 @@ pub fn Witnesses.hand_down(edit self, split: Split, view: View) -> List<Doubt> {
 
   var halves = Side.all.map(side => Hearing.new(fitter, history, split.half(side, cells)))
   steps = history.steps_back(split.cell, held[0].age + 1)
-  cut = steps[0].cut
+  cut = history.last_cut(split.cell)
   var place = copy fitter.place_of(0), powers = fitter.blank()
   for witness in held {
     source = history.record_at(steps[witness.age].node)
